@@ -1,0 +1,48 @@
+// The order's quantities, and the rules that hold of them whatever the statements are.
+//
+// Other modules only propose changes. `Order.assign` is the one place where a quantity moves.
+
+// The most pieces in a whole order. It keeps every sum exact, as an Int and as an F64.
+pub const max_pieces = 1_000_000_000_000
+
+pub type Pieces = Int where 0 <= it <= max_pieces
+
+// A new quantity for one cell.
+pub data Change { cell: Size, quantity: Pieces }
+
+// What the statement on a line did to one cell.
+pub data Move { line: Int, cell: Size, before: Pieces, after: Pieces }
+
+pub type Order {
+  pub readonly quantities: List<Pieces>,
+  pub readonly total: Int = 0,
+  pub readonly journal: List<Move> = [],
+}
+  claim @total == @quantities.sum()
+  // The journal accounts for every piece in every cell.
+  claim every cell in 0..@quantities.size { @quantities[cell] == moved_into(cell, @journal) }
+
+spec fn moved_into(cell: Int, journal: [Move]) -> Int {
+  journal.sum(move => if move.cell == cell { move.after - move.before } else { 0 })
+}
+
+pub fn Order.new(cell_count: Size) -> Order { Order { quantities: List.filled(cell_count, 0) } }
+
+// Subtotals aren't stored, so they can't drift from their parts.
+pub fn Order.total_of(self, cells: [Size]) -> Int { cells.sum(cell => @quantities[cell]) }
+
+// Makes the changes that were proposed for bringing `cells` to `target`. Changes that break a rule
+// are a bug in the proposer, and stop the program before it can print a wrong order.
+pub fn Order.assign(edit self, line: Int, cells: [Size], target: Int, changes: [Change]) {
+  claim cells.sum(cell => @quantities[cell]) == target
+
+  for change in changes {
+    before = @quantities[change.cell]
+    if change.quantity == before { continue }
+    @quantities[change.cell] = change.quantity
+    @total += change.quantity - before
+    @journal.push(Move { line, cell: change.cell, before, after: change.quantity })
+  }
+
+  if @total_of(cells) != target { panic("a spread missed its target") }
+}

@@ -1,0 +1,31 @@
+import sim
+import tasks
+
+// Whether a proposal for bringing cells 0 and 1 to a target stops the program.
+fn is_stopped(order: Order, target: Int, changes: [Change]) -> Bool {
+  sim.allow_panics(1)
+  tasks.isolated(() => {
+    var trial = copy order
+    trial.assign(9, [0, 1], target, changes)
+    false
+  }) catch _ {
+    true
+  }
+}
+
+test "an assignment moves cells, and the journal records those that differ" {
+  var order = Order(3)
+  order.assign(1, [0, 1], 5, [Change { cell: 0, quantity: 5 }, Change { cell: 1, quantity: 0 }])
+  order.assign(2, [0, 2], 9, [Change { cell: 0, quantity: 3 }, Change { cell: 2, quantity: 6 }])
+  expect order.quantities == [3, 0, 6] and order.total == 9
+  expect order.journal == [
+    Move { line: 1, cell: 0, before: 0, after: 5 },
+    Move { line: 2, cell: 0, before: 5, after: 3 },
+    Move { line: 2, cell: 2, before: 0, after: 6 },
+  ]
+}
+
+test "changes that miss the target stop the program" {
+  expect is_stopped(Order(2), 5, [Change { cell: 0, quantity: 4 }])
+  expect not is_stopped(Order(2), 4, [Change { cell: 0, quantity: 4 }])
+}

@@ -1,0 +1,203 @@
+// Reads a plan: its dimensions, and then its statements, one on each line.
+//
+// Every name is looked up here, so a plan with a typing mistake is never run in part.
+import scan { Scanner }
+import unicode
+import ./grid { Dimension, Grid, Selection, max_cells }
+import ./order { max_pieces }
+
+pub data Script { grid: Grid, statements: List<Statement> }
+
+// `text` is the line as it was written, without its comment.
+pub data Statement { line: Int, text: Text, action: Action }
+
+pub type Action = assign(Selection, Int)
+
+pub data Mistake { line: Int, column: Int, message: Text }
+pub data Mistakes { all: List<Mistake> }
+
+const letters = ascii_set_where(c => c.is_letter() or c.is_digit() or c == '_')
+const digits = ascii_set("0123456789")
+
+pub fn parse(source: Str) -> Script {
+  var script = Script { grid: Grid(), statements: [] }, mistakes = List<Mistake>()
+  for index, written in source.trim_prefix("\u{feff}").lines() {
+    var input = scan.new(without_comment(written))
+    if input.skip_to_token() is none { continue }
+
+    is_dimension = keyword(edit input, "dimension")
+    {
+      refuse_control_chars(input)
+      if is_dimension {
+        script.add_dimension(edit input)
+      } else {
+        script.add_statement(index + 1, edit input)
+      }
+    } catch e {
+      mistakes.push(Mistake { line: index + 1, column: e.column, message: e.message })
+      if is_dimension { break }  // Each later use of its names would look like another mistake.
+    }
+  }
+
+  if not mistakes.is_empty() { fail Mistakes { all: mistakes } }
+  script
+}
+
+fn without_comment(line: Str) -> Str {
+  var is_quoted = false
+  for at, byte in line.bytes {
+    if byte == '"' { is_quoted = not is_quoted }
+    if byte == '#' and not is_quoted { return line[..at] }
+  }
+
+  line
+}
+
+// Statements and names are printed again, so they mustn't be able to control the terminal.
+fn refuse_control_chars(input: Scanner) {
+  for (at, c) in unicode.char_indices(input.text) {
+    if c != '\t' and c.is_unsafe_to_print() {
+      fail input.error_at(at, "a control character isn't allowed here")
+    }
+  }
+}
+
+// dimension NAME: MEMBER, MEMBER, ...
+fn Script.add_dimension(edit self, edit input: Scanner) {
+  if not @statements.is_empty() {
+    fail input.error_at(0, "dimensions have to come before all other statements")
+  }
+
+  title = name(edit input)
+  var dimension = Dimension(title.text)
+  input.expect_token(":")
+  loop {
+    member = name(edit input)
+    if not dimension.add(member.text) { fail member.error(input, "is listed twice") }
+    if not input.eat_token(",") { break }
+  }
+
+  expect_end(edit input)
+  @grid.add(dimension) catch e {
+    fail title.error(input, match e {
+      :same_name => "is already a dimension"
+      :too_many_cells => "would give the order more than {max_cells} cells"
+    })
+  }
+}
+
+fn Script.add_statement(edit self, line: Int, edit input: Scanner) {
+  action = @action(edit input)
+  expect_end(edit input)
+  @statements.push(Statement { line, text: input.text.trim(), action })
+}
+
+fn Script.action(self, edit input: Scanner) -> Action {
+  cells = selection(@grid, edit input)
+  input.expect_token("=")
+  :assign(cells, number(edit input, 0, max_pieces))
+}
+
+// order, or order[FILTER, FILTER, ...]
+fn selection(grid: Grid, edit input: Scanner) -> Selection {
+  if not keyword(edit input, "order") { fail input.error("expected `order` or `order[...]`") }
+
+  var selected = grid.everything(), filtered = Set<Size>()
+  if not input.eat_token("[") { return selected }
+  loop {
+    _ = input.skip_to_token()
+    start = input.offset()
+    (dimension, picked) = filter(grid, edit input)
+    title = grid.dimensions[dimension].name
+    if not filtered.add(dimension) {
+      fail input.error_at(start, "{title} is named twice; join its members with `or`")
+    }
+
+    if not picked.has(true) { fail input.error_at(start, "this leaves out every {title}") }
+    selected.picked[dimension] = picked
+    if not input.eat_token(",") { break }
+  }
+
+  input.expect_token("]")
+  selected
+}
+
+// [DIMENSION:] [not] MEMBER or MEMBER ...
+fn filter(grid: Grid, edit input: Scanner) -> (Size, List<Bool>) {
+  var first = name(edit input), named: Size? = none
+  if input.eat_token(":") {
+    named = find_dimension(grid, first, input)
+    first = name(edit input)
+  }
+
+  is_negated = first.text == "not" and not first.is_quoted
+  if is_negated { first = name(edit input) }
+
+  at = named else dimension_with(grid, first, input)
+  dimension = grid.dimensions[at]
+  var picked = List.filled(dimension.members.size, is_negated)
+  picked[find_member(dimension, first, input)] = not is_negated
+  while keyword(edit input, "or") {
+    picked[find_member(dimension, name(edit input), input)] = not is_negated
+  }
+
+  (at, picked)
+}
+
+fn find_dimension(grid: Grid, title: Name, input: Scanner) -> Size {
+  grid.find(title.text) else fail title.error(input, "isn't a dimension")
+}
+
+fn find_member(dimension: Dimension, member: Name, input: Scanner) -> Size {
+  dimension.find(member.text) else fail member.error(input, "isn't a member of {dimension.name}")
+}
+
+// Finds the one dimension that has this member.
+fn dimension_with(grid: Grid, member: Name, input: Scanner) -> Size {
+  match grid.nesting.filter(at => grid.dimensions[at].find(member.text) is not none) {
+    [] => fail member.error(input, "isn't a member of any dimension")
+    [only] => only
+    [first, ..] => fail member.error(
+      input,
+      "is in several dimensions; name one, as in `{grid.dimensions[first].name}: ...`",
+    )
+  }
+}
+
+type Name { text: Text, offset: Size, is_quoted: Bool }
+
+fn Name.error(self, input: Scanner, problem: Str) -> scan.ParseError {
+  input.error_at(@offset, "\"{@text}\" {problem}")
+}
+
+fn is_name_char(c: Char) -> Bool {
+  if Int(c) >= 128 { return not c.is_space() }
+  c is 'a'..='z' | 'A'..='Z' | '0'..='9' | '_' | '-' | '.' | '/' | '&' | '\''
+}
+
+// A word such as T-shirt or 38.5, or anything in double quotes.
+fn name(edit input: Scanner) -> Name {
+  _ = input.skip_to_token()
+  offset = input.offset()
+  is_quoted = input.eat("\"")
+  text = if is_quoted { input.eat_until('"') } else { input.eat_chars_while(is_name_char) }
+  if is_quoted and not input.eat("\"") { fail input.error_at(offset, "this quote isn't closed") }
+  if unicode.trim(text).is_empty() { fail input.error_at(offset, "expected a name") }
+  Name { text, offset, is_quoted }
+}
+
+fn number(edit input: Scanner, low: Int, high: Int) -> Int {
+  _ = input.skip_to_token()
+  start = input.offset()
+  if input.eat_while(digits).to_int() is some(value) and low <= value <= high {
+    if input.peek_byte() != '.' { return value }
+  }
+
+  fail input.error_at(start, "expected a whole number from {low} to {high}")
+}
+
+fn keyword(edit input: Scanner, word: Str) -> Bool { input.eat_keyword(word, letters) }
+
+fn expect_end(edit input: Scanner) {
+  if input.skip_to_token() is not none { fail input.error("expected the end of the line") }
+}

@@ -1,0 +1,68 @@
+const shop = """
+  dimension store: Milan, Paris, "New York"
+  dimension style: T-shirt, Milan, "not", "No. #5"
+  dimension size: 38, 38.5
+  """
+
+fn action_of(line: Str) -> Action { parse("{shop}\n{line}").statements[0].action }
+
+// The members that a selection picks in each dimension.
+fn picks(written: Str) -> List<List<Size>> {
+  :assign(selected, _) = action_of("{written} = 1") else panic("not an assignment")
+  List.filled_by(3, dimension => selected.members(dimension))
+}
+
+fn mistakes_in(source: Str) -> List<Text> {
+  _ = parse(source) catch e { return e.all.map(m => "{m.line}:{m.column}: {m.message}") }
+  []
+}
+
+// The one mistake in a statement, with its column.
+fn mistake(line: Str) -> Text { mistakes_in("{shop}\n{line}").join("\n").trim_prefix("4:") }
+
+test "a statement keeps its line and its text, without the comment" {
+  script = parse("\u{feff}# Spring\r\n\r\n{shop}\n  order[\"No. #5\"] = 4  # four\n")
+  expect script.statements.map(statement => (statement.line, statement.text))
+    == [(6, "order[\"No. #5\"] = 4")]
+}
+
+test "a selection picks members by name, in any order and any case" {
+  expect picks("order") == [[0, 1, 2], [0, 1, 2, 3], [0, 1]]
+  expect picks("order[38.5, paris]") == [[1], [0, 1, 2, 3], [1]]
+  expect picks("order[Store: Paris, size: 38.5]") == picks("order[38.5, Paris]")
+  expect picks("order[\"New York\" or Milan, style: Milan]") == [[0, 2], [1], [0, 1]]
+  expect picks("order[not Paris or Milan, \"not\"]") == [[2], [2], [0, 1]]
+}
+
+test "a mistake in a selection says where it is" {
+  expect mistake("order[Rome] = 1") == "7: \"Rome\" isn't a member of any dimension"
+  expect mistake("order[shop: Paris] = 1") == "7: \"shop\" isn't a dimension"
+  expect mistake("order[Paris or 38] = 1") == "16: \"38\" isn't a member of store"
+  expect mistake("order[Milan] = 1")
+    == "7: \"Milan\" is in several dimensions; name one, as in `store: ...`"
+  expect mistake("order[38, 38.5] = 1") == "11: size is named twice; join its members with `or`"
+  expect mistake("order[not 38 or 38.5] = 1") == "7: this leaves out every size"
+  expect mistake("order[] = 1") == "7: expected a name"
+  expect mistake("order[\"Paris] = 1") == "7: this quote isn't closed"
+  expect mistake("order[\"\u{1b}\"] = 1") == "8: a control character isn't allowed here"
+}
+
+test "a quantity is a whole number within the limit" {
+  for written in ["1.5", "-1", "1000000000001", "99999999999999999999"] {
+    expect mistake("order = {written}") == "9: expected a whole number from 0 to 1000000000000"
+  }
+
+  expect mistake("order = 1000000000000") == ""
+  expect mistake("order = 1,200") == "10: expected the end of the line"
+}
+
+test "dimensions come first, and have different names and members" {
+  expect mistakes_in("dimension a: x, X\norder[x] = 1") == ["1:17: \"X\" is listed twice"]
+  expect mistake("dimension Size: S") == "11: \"Size\" is already a dimension"
+  expect mistakes_in("order = 1\ndimension a: x")
+    == ["2:1: dimensions have to come before all other statements"]
+}
+
+test "every statement's mistake is reported" {
+  expect mistakes_in("order = \norder = 1\norder 1").size == 2
+}

@@ -1,0 +1,40 @@
+import ./fixtures { grid_of }
+import ./order { Change }
+
+// Renders an order whose cells hold 1, 2, 3, 4, 0, 0, 7 and 8.
+fn rendered(by: [Size], sizes: [Bool] = [true, true]) -> Text {
+  grid = grid_of(["store Milan Zürich", "style Coat Dress", "size S M"])
+  var order = Order(8), selection = grid.everything()
+  quantities = [1, 2, 3, 4, 0, 0, 7, 8]
+  changes = List.filled_by(8, cell => Change { cell, quantity: quantities[cell] })
+  order.assign(1, grid.cells(selection), 25, changes)
+  selection.picked[2] = copy sizes
+  render(grid, order, selection, by).trim_end()
+}
+
+test "a full table has subtotals, and leaves out empty rows" {
+  expect rendered([0, 1, 2]) == """
+    store   style   S   M  total
+    Milan   Coat    1   2      3
+    Milan   Dress   3   4      7
+    Milan   total   4   6     10
+    Zürich  Dress   7   8     15
+    Zürich  total   7   8     15
+    total          11  14     25
+    """
+}
+
+test "the dimensions can come in any order, and the others are summed" {
+  expect rendered([2, 0]) == """
+    size   Milan  Zürich  total
+    S          4       7     11
+    M          6       8     14
+    total     10      15     25
+    """
+}
+
+test "a table covers only the selected cells" {
+  expect rendered([1], sizes: [false, true])
+    == "style  total\nCoat       2\nDress     12\ntotal     14"
+  expect rendered([], sizes: [false, true]) == "total  14"
+}

@@ -1,0 +1,62 @@
+// Runs a plan's statements in turn, and writes what each one did.
+import ./grid { Grid, Selection }
+import ./order { Order, max_pieces }
+import ./refusal { Refusal }
+import ./script { Script, Statement }
+import ./spread
+import ./tables
+
+pub data Report { text: Text, refused_count: Int }
+
+pub fn run(script: Script) -> Report {
+  var session = Session { script, order: Order(script.grid.cell_count) }
+  var text = "", refused_count = 0
+  for statement in script.statements {
+    outcome = session.perform(statement) catch refusal {
+      refused_count += 1
+      "REFUSED, and nothing changed: {refusal.reason()}"
+    }
+
+    text += "line {statement.line}: {statement.text}\n{indented(outcome)}"
+  }
+
+  if not text.is_empty() { text += "\n" }
+  text += "The order\n{indented(session.whole_order())}"
+  Report { text, refused_count }
+}
+
+fn indented(text: Str) -> Text { text.lines().map(line => "  {line}\n").join("") }
+
+type Session { script: read Script, order: Order }
+
+// Returns what to print below the statement.
+fn Session.perform(edit self, statement: Statement) -> Text {
+  grid = @script.grid
+  match statement.action {
+    :assign(selection, target) => {
+      before = @order.total_of(grid.cells(selection))
+      move_count = @order.journal.size
+      assign(grid, edit @order, statement.line, selection, target)
+      "{before} -> {target}, moving {(@order.journal.size - move_count).with_noun("cell")}"
+    }
+  }
+}
+
+fn assign(grid: Grid, edit order: Order, line: Int, selection: Selection, target: Int) {
+  // An assignment reaches its target, or changes nothing.
+  claim if succeeds {
+    grid.cells(selection).sum(cell => order.quantities[cell]) == target
+  }
+
+  claim if fails { identical(order, old order) }
+
+  changes = spread.propose(grid, order, selection, target)
+  growth = changes.sum(change => change.quantity - order.quantities[change.cell])
+  if order.total + growth > max_pieces { fail Refusal.too_many_pieces }
+  order.assign(line, grid.cells(selection), target, changes)
+}
+
+fn Session.whole_order(self) -> Text {
+  grid = @script.grid
+  tables.render(grid, @order, grid.everything(), List.filled_by(grid.dimensions.size, at => at))
+}

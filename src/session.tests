@@ -1,0 +1,51 @@
+// Each test runs a few statements on a small shop, and looks at the cells or at what's printed.
+import ./script
+
+const shop = """
+  dimension store: Milan, Paris
+  dimension style: Coat, Dress
+  dimension size: S, M
+  """
+
+// In these helpers, semicolons separate the statements, and the first is on line 4.
+fn plan(statements: Str) -> Script { script.parse("{shop}\n{statements.replace("; ", "\n")}") }
+
+// Runs statements that all succeed. The cells go from Milan's small coats to Paris's medium
+// dresses.
+fn cells_after(statements: Str) -> List<Int> {
+  parsed = plan(statements)
+  var session = Session { script: parsed, order: Order(8) }
+  for statement in parsed.statements { _ = session.perform(statement) }
+  session.order.quantities.map(quantity => Int(quantity))
+}
+
+// What's printed below the last statement.
+fn outcome(statements: Str) -> Text {
+  printed = run(plan(statements)).text
+  (log, _) = printed.cut_text("\n\nThe order")
+  lines = log.lines()
+  last = lines.find_last_where(line => not line.starts_with(" ")) else panic("no statement")
+  lines[last + 1..].map(line => line[2..]).join("\n")
+}
+
+// Why the last statement was refused.
+fn refusal(statements: Str) -> Text {
+  outcome(statements).strip_prefix("REFUSED, and nothing changed: ") else "it wasn't refused"
+}
+
+test "an empty total is spread evenly" {
+  expect cells_after("order[Paris] = 12") == [0, 0, 0, 0, 3, 3, 3, 3]
+  expect outcome("order[Paris] = 12") == "0 -> 12, moving 4 cells"
+}
+
+test "a total follows the proportions of its parts, and empty cells stay empty" {
+  start = "order[Milan, Coat, S] = 1; order[Paris, Dress] = 6"
+  expect cells_after("{start}; order = 70") == [10, 0, 0, 0, 0, 0, 30, 30]
+  expect cells_after("{start}; order[S] = 8") == [2, 0, 0, 0, 0, 0, 6, 3]
+  expect outcome("{start}; order = 7") == "7 -> 7, moving 0 cells"
+}
+
+test "the whole order has a limit" {
+  expect refusal("order[Milan] = 1000000000000; order[Paris] = 1")
+    == "the order would have more than 1000000000000 pieces"
+}

@@ -3,6 +3,7 @@
 // Every name is looked up here, so a plan with a typing mistake is never run in part.
 import scan { Scanner }
 import unicode
+import ./curves { Curve, max_curve_weight }
 import ./grid { Dimension, Grid, Selection, max_cells }
 import ./order { max_pieces }
 
@@ -11,7 +12,7 @@ pub data Script { grid: Grid, statements: List<Statement> }
 // `text` is the line as it was written, without its comment.
 pub data Statement { line: Int, text: Text, action: Action }
 
-pub type Action = assign(Selection, Int)
+pub type Action = assign(Selection, Int) | curve(Selection, Curve)
 
 pub data Mistake { line: Int, column: Int, message: Text }
 pub data Mistakes { all: List<Mistake> }
@@ -93,9 +94,43 @@ fn Script.add_statement(edit self, line: Int, edit input: Scanner) {
 }
 
 fn Script.action(self, edit input: Scanner) -> Action {
+  if keyword(edit input, "curve") { return @curve(edit input) }
+
   cells = selection(@grid, edit input)
   input.expect_token("=")
   :assign(cells, number(edit input, 0, max_pieces))
+}
+
+// curve DIMENSION [for SELECTION]: MEMBER = WEIGHT, MEMBER = WEIGHT, ...
+fn Script.curve(self, edit input: Scanner) -> Action {
+  title = name(edit input)
+  at = find_dimension(@grid, title, input)
+  if @statements.any(earlier => earlier.action is :curve(_, curve) and curve.dimension != at) {
+    fail title.error(input, "isn't the dimension that the earlier curves are for")
+  }
+
+  cells = scope(@grid, edit input)
+  if cells.picked[at].has(false) { fail title.error(input, "can't also be named after `for`") }
+
+  dimension = @grid.dimensions[at]
+  var weights = List.filled(dimension.members.size, 0), listed = Set<Size>()
+  input.expect_token(":")
+  loop {
+    written = name(edit input)
+    member = find_member(dimension, written, input)
+    if not listed.add(member) { fail written.error(input, "is listed twice") }
+    input.expect_token("=")
+    weights[member] = number(edit input, 0, max_curve_weight)
+    if not input.eat_token(",") { break }
+  }
+
+  if weights.sum() == 0 { fail title.error(input, "needs a weight above 0") }
+  :curve(cells, Curve { dimension: at, weights })
+}
+
+// [for SELECTION]
+fn scope(grid: Grid, edit input: Scanner) -> Selection {
+  if keyword(edit input, "for") { selection(grid, edit input) } else { grid.everything() }
 }
 
 // order, or order[FILTER, FILTER, ...]

@@ -66,3 +66,13 @@ test "dimensions come first, and have different names and members" {
 test "every statement's mistake is reported" {
   expect mistakes_in("order = \norder = 1\norder 1").size == 2
 }
+
+test "a curve weighs the members of one dimension" {
+  expect action_of("curve size: 38.5 = 3") is :curve(_, curve) and curve.weights == [0, 3]
+  expect mistake("curve size: 38 = 0") == "7: \"size\" needs a weight above 0"
+  expect mistake("curve size: 38 = 1, 38 = 2") == "21: \"38\" is listed twice"
+  expect mistake("curve size for order[38]: 38 = 1")
+    == "7: \"size\" can't also be named after `for`"
+  expect mistake("curve size: 38 = 1\ncurve store: Paris = 1")
+    == "5:7: \"store\" isn't the dimension that the earlier curves are for"
+}

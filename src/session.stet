@@ -1,4 +1,5 @@
 // Runs a plan's statements in turn, and writes what each one did.
+import ./curves { Curves }
 import ./grid { Grid, Selection }
 import ./order { Order, max_pieces }
 import ./refusal { Refusal }
@@ -9,7 +10,7 @@ import ./tables
 pub data Report { text: Text, refused_count: Int }
 
 pub fn run(script: Script) -> Report {
-  var session = Session { script, order: Order(script.grid.cell_count) }
+  var session = Session(script.grid)
   var text = "", refused_count = 0
   for statement in script.statements {
     outcome = session.perform(statement) catch refusal {
@@ -27,36 +28,41 @@ pub fn run(script: Script) -> Report {
 
 fn indented(text: Str) -> Text { text.lines().map(line => "  {line}\n").join("") }
 
-type Session { script: read Script, order: Order }
+type Session { grid: read Grid, order: Order, curves: Curves }
+
+fn Session.new(grid: Grid) -> Session {
+  Session { grid, order: Order(grid.cell_count), curves: Curves(grid.cell_count) }
+}
 
 // Returns what to print below the statement.
 fn Session.perform(edit self, statement: Statement) -> Text {
-  grid = @script.grid
   match statement.action {
     :assign(selection, target) => {
-      before = @order.total_of(grid.cells(selection))
+      before = @order.total_of(@grid.cells(selection))
       move_count = @order.journal.size
-      assign(grid, edit @order, statement.line, selection, target)
-      "{before} -> {target}, moving {(@order.journal.size - move_count).with_noun("cell")}"
+      @assign(statement.line, selection, target)
+      return "{before} -> {target}, moving {(@order.journal.size - move_count).with_noun("cell")}"
     }
+    :curve(scope, curve) => @curves.set(@grid, scope, curve)
   }
+
+  ""
 }
 
-fn assign(grid: Grid, edit order: Order, line: Int, selection: Selection, target: Int) {
+fn Session.assign(edit self, line: Int, selection: Selection, target: Int) {
   // An assignment reaches its target, or changes nothing.
   claim if succeeds {
-    grid.cells(selection).sum(cell => order.quantities[cell]) == target
+    @grid.cells(selection).sum(cell => @order.quantities[cell]) == target
   }
 
-  claim if fails { identical(order, old order) }
+  claim if fails { identical(self, old self) }
 
-  changes = spread.propose(grid, order, selection, target)
-  growth = changes.sum(change => change.quantity - order.quantities[change.cell])
-  if order.total + growth > max_pieces { fail Refusal.too_many_pieces }
-  order.assign(line, grid.cells(selection), target, changes)
+  changes = spread.propose(@grid, @order, @curves, selection, target)
+  growth = changes.sum(change => change.quantity - @order.quantities[change.cell])
+  if @order.total + growth > max_pieces { fail Refusal.too_many_pieces }
+  @order.assign(line, @grid.cells(selection), target, changes)
 }
 
 fn Session.whole_order(self) -> Text {
-  grid = @script.grid
-  tables.render(grid, @order, grid.everything(), List.filled_by(grid.dimensions.size, at => at))
+  tables.render(@grid, @order, @grid.everything(), List.filled_by(@grid.dimensions.size, at => at))
 }

@@ -14,7 +14,7 @@ fn plan(statements: Str) -> Script { script.parse("{shop}\n{statements.replace("
 // dresses.
 fn cells_after(statements: Str) -> List<Int> {
   parsed = plan(statements)
-  var session = Session { script: parsed, order: Order(8) }
+  var session = Session(parsed.grid)
   for statement in parsed.statements { _ = session.perform(statement) }
   session.order.quantities.map(quantity => Int(quantity))
 }
@@ -48,4 +48,21 @@ test "a total follows the proportions of its parts, and empty cells stay empty" 
 test "the whole order has a limit" {
   expect refusal("order[Milan] = 1000000000000; order[Paris] = 1")
     == "the order would have more than 1000000000000 pieces"
+}
+
+test "an empty total follows the curve, but existing proportions come first" {
+  expect cells_after("curve size: S = 1, M = 3; order[Coat] = 16") == [2, 6, 0, 0, 2, 6, 0, 0]
+  expect cells_after("order[Coat] = 4; curve size: S = 1, M = 3; order[Coat] = 16")
+    == [4, 4, 0, 0, 4, 4, 0, 0]
+}
+
+test "the latest curve for a cell applies, and its scale doesn't favor a style" {
+  curves = "curve size: S = 1, M = 2; curve size for order[Dress]: S = 75, M = 25"
+  expect cells_after("{curves}; order[Milan] = 24") == [4, 8, 9, 3, 0, 0, 0, 0]
+}
+
+test "a size that the curve leaves out gets pieces only when nothing else is selected" {
+  curve = "curve size for order[Coat]: M = 1"
+  expect cells_after("{curve}; order[S] = 4") == [0, 0, 2, 0, 0, 0, 2, 0]
+  expect cells_after("{curve}; order[Coat, S] = 4") == [2, 0, 0, 0, 2, 0, 0, 0]
 }

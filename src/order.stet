@@ -1,6 +1,7 @@
 // The order's quantities, and the rules that hold of them whatever the statements are.
 //
 // Other modules only propose changes. `Order.assign` is the one place where a quantity moves.
+import ./grid { Grid, Selection }
 
 // The most pieces in a whole order. It keeps every sum exact, as an Int and as an F64.
 pub const max_pieces = 1_000_000_000_000
@@ -13,17 +14,29 @@ pub data Change { cell: Size, quantity: Pieces }
 // What the statement on a line did to one cell.
 pub data Move { line: Int, cell: Size, before: Pieces, after: Pieces }
 
+// The statement on `line` holds each of `cells` at the figure that it had then.
+pub data Hold { line: Int, selection: Selection, cells: List<Size>, figures: List<Int> }
+
 pub type Order {
   pub readonly quantities: List<Pieces>,
   pub readonly total: Int = 0,
   pub readonly journal: List<Move> = [],
+  pub readonly holds: List<Hold> = [],
 }
+  claim every hold in @holds { hold.figures == figures_of(hold.cells, @quantities) }
+  claim every method except [release] {
+    every hold in old @holds { @holds.has(hold) }
+  }
   claim @total == @quantities.sum()
   // The journal accounts for every piece in every cell.
   claim every cell in 0..@quantities.size { @quantities[cell] == moved_into(cell, @journal) }
 
 spec fn moved_into(cell: Int, journal: [Move]) -> Int {
   journal.sum(move => if move.cell == cell { move.after - move.before } else { 0 })
+}
+
+fn figures_of(cells: [Size], quantities: [Pieces]) -> List<Int> {
+  cells.map(cell => Int(quantities[cell]))
 }
 
 pub fn Order.new(cell_count: Size) -> Order { Order { quantities: List.filled(cell_count, 0) } }
@@ -45,4 +58,19 @@ pub fn Order.assign(edit self, line: Int, cells: [Size], target: Int, changes: [
   }
 
   if @total_of(cells) != target { panic("a spread missed its target") }
+  if not @holds.all(hold => hold.figures == figures_of(hold.cells, @quantities)) {
+    panic("a spread moved a held figure")
+  }
+}
+
+pub fn Order.hold(edit self, grid: Grid, line: Int, selection: Selection) {
+  cells = grid.cells(selection)
+  @holds.push(Hold { line, selection, figures: figures_of(cells, @quantities), cells })
+}
+
+// Ends the holds on exactly this selection, and returns whether there were any.
+pub fn Order.release(edit self, selection: Selection) -> Bool {
+  count = @holds.size
+  @holds.retain(hold => hold.selection != selection)
+  @holds.size < count
 }

@@ -1,5 +1,6 @@
 import sim
 import tasks
+import ./fixtures { grid_of }
 
 // Whether a proposal for bringing cells 0 and 1 to a target stops the program.
 fn is_stopped(order: Order, target: Int, changes: [Change]) -> Bool {
@@ -28,4 +29,12 @@ test "an assignment moves cells, and the journal records those that differ" {
 test "changes that miss the target stop the program" {
   expect is_stopped(Order(2), 5, [Change { cell: 0, quantity: 4 }])
   expect not is_stopped(Order(2), 4, [Change { cell: 0, quantity: 4 }])
+}
+
+test "changes that move a held cell stop the program" {
+  grid = grid_of(["size S M"])
+  var order = Order(2)
+  order.hold(grid, 1, Selection { picked: [[true, false]] })
+  expect is_stopped(order, 4, [Change { cell: 0, quantity: 4 }])
+  expect not is_stopped(order, 4, [Change { cell: 1, quantity: 4 }])
 }

@@ -1,10 +1,32 @@
 // The reasons for which a statement changes nothing, and the words for them.
 import ./order { max_pieces }
 
-pub type Refusal = too_many_pieces
+// `lines` are those of the `hold` statements that are in the way.
+pub type Refusal =
+  | too_many_pieces
+  | all_held(pieces: Int, lines: List<Int>)
+  | below_held(pieces: Int, lines: List<Int>)
+  | off_curve(lines: List<Int>)
+  | not_held
 
 pub fn Refusal.reason(self) -> Text {
   match self {
     :too_many_pieces => "the order would have more than {max_pieces} pieces"
+    :all_held(pieces, lines) => "all of it is held, at {pieces}, by {name_lines(lines)}"
+    :below_held(pieces, lines) => "it includes {pieces} pieces held by {name_lines(lines)}"
+    :off_curve(lines) => "the cells that aren't held by {name_lines(lines)} are empty, "
+      + "and the curve gives them no share"
+    :not_held => "there's no hold on exactly that; write it as it was written after `hold`"
   }
+}
+
+pub fn name_lines(lines: [Int]) -> Text {
+  "{if lines.size == 1 { "line" } else { "lines" }} {listed(lines)}"
+}
+
+// Writes "4", "4 and 6" or "4, 6 and 9".
+fn listed(numbers: [Int]) -> Text {
+  words = numbers.map(number => "{number}")
+  if words.size <= 1 { return words.join("") }
+  "{words[..words.size - 1].join(", ")} and {words[words.size - 1]}"
 }

@@ -12,7 +12,11 @@ pub data Script { grid: Grid, statements: List<Statement> }
 // `text` is the line as it was written, without its comment.
 pub data Statement { line: Int, text: Text, action: Action }
 
-pub type Action = assign(Selection, Int) | curve(Selection, Curve)
+pub type Action =
+  | assign(Selection, Int)
+  | curve(Selection, Curve)
+  | hold(Selection)
+  | release(Selection)
 
 pub data Mistake { line: Int, column: Int, message: Text }
 pub data Mistakes { all: List<Mistake> }
@@ -95,6 +99,8 @@ fn Script.add_statement(edit self, line: Int, edit input: Scanner) {
 
 fn Script.action(self, edit input: Scanner) -> Action {
   if keyword(edit input, "curve") { return @curve(edit input) }
+  if keyword(edit input, "hold") { return :hold(selection(@grid, edit input)) }
+  if keyword(edit input, "release") { return :release(selection(@grid, edit input)) }
 
   cells = selection(@grid, edit input)
   input.expect_token("=")

@@ -44,6 +44,11 @@ fn Session.perform(edit self, statement: Statement) -> Text {
       return "{before} -> {target}, moving {(@order.journal.size - move_count).with_noun("cell")}"
     }
     :curve(scope, curve) => @curves.set(@grid, scope, curve)
+    :hold(selection) => {
+      @order.hold(@grid, statement.line, selection)
+      return "held at {@order.total_of(@grid.cells(selection))}"
+    }
+    :release(selection) => if not @order.release(selection) { fail Refusal.not_held }
   }
 
   ""

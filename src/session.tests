@@ -66,3 +66,34 @@ test "a size that the curve leaves out gets pieces only when nothing else is sel
   expect cells_after("{curve}; order[S] = 4") == [0, 0, 2, 0, 0, 0, 2, 0]
   expect cells_after("{curve}; order[Coat, S] = 4") == [2, 0, 0, 0, 2, 0, 0, 0]
 }
+
+test "held cells stay as they are, and the others make up the total" {
+  start = "order = 16; hold order[Paris]"
+  expect outcome(start) == "held at 8"
+  expect cells_after("{start}; order = 28") == [5, 5, 5, 5, 2, 2, 2, 2]
+  expect cells_after("{start}; order[Coat] = 4") == [0, 0, 2, 2, 2, 2, 2, 2]
+  expect cells_after("{start}; order[Paris] = 8") == cells_after(start)
+}
+
+test "if only held cells have pieces, the rest follows the curve" {
+  start = "curve size: S = 1, M = 2; order[Paris] = 6; hold order[Paris]"
+  expect cells_after("{start}; order = 18") == [2, 4, 2, 4, 1, 2, 1, 2]
+}
+
+test "a refusal names the holds that are in the way" {
+  start = "order = 16; hold order[Paris]; hold order[Coat]; hold order[Milan, Dress, M]"
+  expect refusal("{start}; order[Paris, Dress] = 9") == "all of it is held, at 4, by line 5"
+  expect refusal("{start}; order = 13") == "it includes 14 pieces held by lines 5, 6 and 7"
+}
+
+test "a size that the curve leaves out doesn't make up for held ones" {
+  expect refusal("curve size: M = 1; hold order[M]; order = 5")
+    == "the cells that aren't held by line 5 are empty, and the curve gives them no share"
+}
+
+test "a release ends one hold, and leaves those that overlap it" {
+  start = "order = 8; hold order[Paris]; hold order[Coat]"
+  expect cells_after("{start}; release order[Paris]; order = 12") == [1, 1, 2, 2, 1, 1, 2, 2]
+  expect refusal("{start}; release order[Paris, Coat]")
+    == "there's no hold on exactly that; write it as it was written after `hold`"
+}

@@ -113,3 +113,10 @@ pub fn Grid.cells(self, selection: Selection) -> List<Size> {
 
   cells
 }
+
+// Names a cell as a plan would, as in "order[Milan, Coat, M]", but without any quotes.
+pub fn Grid.name_cell(self, cell: Size) -> Text {
+  if @dimensions.is_empty() { return "order" }
+  names = List.filled_by(@dimensions.size, at => copy @dimensions[at].members[@member(cell, at)])
+  "order[{names.join(", ")}]"
+}

@@ -6,7 +6,10 @@ import ./grid { Grid, Selection }
 // The most pieces in a whole order. It keeps every sum exact, as an Int and as an F64.
 pub const max_pieces = 1_000_000_000_000
 
+pub const max_pack = 1_000_000
+
 pub type Pieces = Int where 0 <= it <= max_pieces
+pub type Pack = Int where 1 <= it <= max_pack
 
 // A new quantity for one cell.
 pub data Change { cell: Size, quantity: Pieces }
@@ -19,6 +22,7 @@ pub data Hold { line: Int, selection: Selection, cells: List<Size>, figures: Lis
 
 pub type Order {
   pub readonly quantities: List<Pieces>,
+  pub readonly packs: List<Pack>,
   pub readonly total: Int = 0,
   pub readonly journal: List<Move> = [],
   pub readonly holds: List<Hold> = [],
@@ -28,6 +32,8 @@ pub type Order {
     every hold in old @holds { @holds.has(hold) }
   }
   claim @total == @quantities.sum()
+  claim @packs.size == @quantities.size
+  claim every cell, quantity in @quantities { quantity % @packs[cell] == 0 }
   // The journal accounts for every piece in every cell.
   claim every cell in 0..@quantities.size { @quantities[cell] == moved_into(cell, @journal) }
 
@@ -39,7 +45,9 @@ fn figures_of(cells: [Size], quantities: [Pieces]) -> List<Int> {
   cells.map(cell => Int(quantities[cell]))
 }
 
-pub fn Order.new(cell_count: Size) -> Order { Order { quantities: List.filled(cell_count, 0) } }
+pub fn Order.new(cell_count: Size) -> Order {
+  Order { quantities: List.filled(cell_count, 0), packs: List.filled(cell_count, 1) }
+}
 
 // Subtotals aren't stored, so they can't drift from their parts.
 pub fn Order.total_of(self, cells: [Size]) -> Int { cells.sum(cell => @quantities[cell]) }
@@ -52,6 +60,7 @@ pub fn Order.assign(edit self, line: Int, cells: [Size], target: Int, changes: [
   for change in changes {
     before = @quantities[change.cell]
     if change.quantity == before { continue }
+    if change.quantity % @packs[change.cell] != 0 { panic("a spread broke a pack") }
     @quantities[change.cell] = change.quantity
     @total += change.quantity - before
     @journal.push(Move { line, cell: change.cell, before, after: change.quantity })
@@ -61,6 +70,21 @@ pub fn Order.assign(edit self, line: Int, cells: [Size], target: Int, changes: [
   if not @holds.all(hold => hold.figures == figures_of(hold.cells, @quantities)) {
     panic("a spread moved a held figure")
   }
+}
+
+// A cell whose quantity isn't a whole number of the packs that were asked for.
+pub data Misfit { cell: Size }
+
+// Quantities aren't rounded to fit, since that would move figures that nobody assigned to.
+pub fn Order.set_pack(edit self, cells: [Size], pack: Pack) {
+  claim if succeeds {
+    every cell in cells { @packs[cell] == pack }
+  }
+
+  claim if fails { identical(self, old self) }
+
+  if cells.first_where(cell => @quantities[cell] % pack != 0) is some(cell) { fail Misfit { cell } }
+  for cell in cells { @packs[cell] = pack }
 }
 
 pub fn Order.hold(edit self, grid: Grid, line: Int, selection: Selection) {

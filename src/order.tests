@@ -38,3 +38,10 @@ test "changes that move a held cell stop the program" {
   expect is_stopped(order, 4, [Change { cell: 0, quantity: 4 }])
   expect not is_stopped(order, 4, [Change { cell: 1, quantity: 4 }])
 }
+
+test "changes that break a pack stop the program" {
+  var order = Order(2)
+  order.set_pack([0], 6)
+  expect is_stopped(order, 4, [Change { cell: 0, quantity: 4 }])
+  expect not is_stopped(order, 6, [Change { cell: 0, quantity: 6 }])
+}

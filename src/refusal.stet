@@ -7,6 +7,9 @@ pub type Refusal =
   | all_held(pieces: Int, lines: List<Int>)
   | below_held(pieces: Int, lines: List<Int>)
   | off_curve(lines: List<Int>)
+  | not_in_packs(target: Int, packs: List<Int>, nearest: List<Int>)
+  | gave_up
+  | misfit(cell: Text, pieces: Int, pack: Int)
   | not_held
 
 pub fn Refusal.reason(self) -> Text {
@@ -16,6 +19,13 @@ pub fn Refusal.reason(self) -> Text {
     :below_held(pieces, lines) => "it includes {pieces} pieces held by {name_lines(lines)}"
     :off_curve(lines) => "the cells that aren't held by {name_lines(lines)} are empty, "
       + "and the curve gives them no share"
+    :not_in_packs(target, packs, nearest) => {
+      advice = if nearest.is_empty() { "" } else { "; try {listed(nearest, "or")}" }
+      "the cells that can move come in packs of {listed(packs)}, which can't make {target}{advice}"
+    }
+    :gave_up => "the search for whole packs that meet every total ran out of steps; "
+      + "there may be a way, so try assigning to a smaller part, or with fewer holds"
+    :misfit(cell, pieces, pack) => "{cell} is {pieces}, which isn't a multiple of {pack}"
     :not_held => "there's no hold on exactly that; write it as it was written after `hold`"
   }
 }
@@ -25,8 +35,8 @@ pub fn name_lines(lines: [Int]) -> Text {
 }
 
 // Writes "4", "4 and 6" or "4, 6 and 9".
-fn listed(numbers: [Int]) -> Text {
+fn listed(numbers: [Int], conjunction: Str = "and") -> Text {
   words = numbers.map(number => "{number}")
   if words.size <= 1 { return words.join("") }
-  "{words[..words.size - 1].join(", ")} and {words[words.size - 1]}"
+  "{words[..words.size - 1].join(", ")} {conjunction} {words[words.size - 1]}"
 }

@@ -5,7 +5,7 @@ import scan { Scanner }
 import unicode
 import ./curves { Curve, max_curve_weight }
 import ./grid { Dimension, Grid, Selection, max_cells }
-import ./order { max_pieces }
+import ./order { Pack, max_pack, max_pieces }
 
 pub data Script { grid: Grid, statements: List<Statement> }
 
@@ -15,6 +15,7 @@ pub data Statement { line: Int, text: Text, action: Action }
 pub type Action =
   | assign(Selection, Int)
   | curve(Selection, Curve)
+  | pack(Selection, Pack)
   | hold(Selection)
   | release(Selection)
 
@@ -99,6 +100,11 @@ fn Script.add_statement(edit self, line: Int, edit input: Scanner) {
 
 fn Script.action(self, edit input: Scanner) -> Action {
   if keyword(edit input, "curve") { return @curve(edit input) }
+  if keyword(edit input, "pack") {
+    pack = number(edit input, 1, max_pack)
+    return :pack(scope(@grid, edit input), pack)
+  }
+
   if keyword(edit input, "hold") { return :hold(selection(@grid, edit input)) }
   if keyword(edit input, "release") { return :release(selection(@grid, edit input)) }
 

@@ -76,3 +76,8 @@ test "a curve weighs the members of one dimension" {
   expect mistake("curve size: 38 = 1\ncurve store: Paris = 1")
     == "5:7: \"store\" isn't the dimension that the earlier curves are for"
 }
+
+test "a pack has at least one piece" {
+  expect action_of("pack 6 for order[T-shirt]") is :pack(_, 6)
+  expect mistake("pack 0") == "6: expected a whole number from 1 to 1000000"
+}

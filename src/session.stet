@@ -44,6 +44,9 @@ fn Session.perform(edit self, statement: Statement) -> Text {
       return "{before} -> {target}, moving {(@order.journal.size - move_count).with_noun("cell")}"
     }
     :curve(scope, curve) => @curves.set(@grid, scope, curve)
+    :pack(scope, pack) => @order.set_pack(@grid.cells(scope), pack) catch misfit {
+      fail Refusal.misfit(@grid.name_cell(misfit.cell), @order.quantities[misfit.cell], pack)
+    }
     :hold(selection) => {
       @order.hold(@grid, statement.line, selection)
       return "held at {@order.total_of(@grid.cells(selection))}"

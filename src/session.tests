@@ -97,3 +97,32 @@ test "a release ends one hold, and leaves those that overlap it" {
   expect refusal("{start}; release order[Paris, Coat]")
     == "there's no hold on exactly that; write it as it was written after `hold`"
 }
+
+test "quantities come in their own packs" {
+  expect cells_after("pack 6; order[Milan] = 30") == [12, 6, 6, 6, 0, 0, 0, 0]
+  expect cells_after("pack 6; pack 4 for order[Coat]; order[Milan] = 22")
+    == [8, 8, 6, 0, 0, 0, 0, 0]
+}
+
+test "a target between packs is refused, with the nearest ones that aren't" {
+  start = "pack 6; pack 4 for order[Coat]"
+  expect refusal("{start}; order[Dress] = 20")
+    == "the cells that can move come in packs of 6, which can't make 20; try 18 or 24"
+
+  expect refusal("{start}; order = 2")
+    == "the cells that can move come in packs of 4 and 6, which can't make 2; try 0 or 4"
+
+  expect refusal("order[Paris] = 1; hold order[Paris]; pack 5 for order[Milan]; order = 10")
+    == "the cells that can move come in packs of 5, which can't make 10; try 6 or 11"
+}
+
+test "a style that wasn't ordered isn't used to fill out a pack" {
+  expect refusal("pack 4 for order[Coat]; order[Coat] = 40; order = 41")
+    == "the cells that can move come in packs of 4, which can't make 41; try 40 or 44"
+}
+
+test "a pack that doesn't fit the quantities is refused, for every cell" {
+  start = "order[Milan] = 16; order[Paris, Dress, M] = 7; pack 2"
+  expect refusal(start) == "order[Paris, Dress, M] is 7, which isn't a multiple of 2"
+  expect outcome("{start}; order[Milan, Coat, S] = 1") == "4 -> 1, moving 1 cell"
+}

@@ -17,8 +17,17 @@ pub data Change { cell: Size, quantity: Pieces }
 // What the statement on a line did to one cell.
 pub data Move { line: Int, cell: Size, before: Pieces, after: Pieces }
 
-// The statement on `line` holds each of `cells` at the figure that it had then.
-pub data Hold { line: Int, selection: Selection, cells: List<Size>, figures: List<Int> }
+// A hold is on each of some cells, or only on their total.
+pub type HoldKind = cells | total
+
+// `figures` are what the statement on `line` holds, as they were then.
+pub data Hold {
+  line: Int,
+  kind: HoldKind,
+  selection: Selection,
+  cells: List<Size>,
+  figures: List<Int>,
+}
 
 pub type Order {
   pub readonly quantities: List<Pieces>,
@@ -27,7 +36,9 @@ pub type Order {
   pub readonly journal: List<Move> = [],
   pub readonly holds: List<Hold> = [],
 }
-  claim every hold in @holds { hold.figures == figures_of(hold.cells, @quantities) }
+  claim every hold in @holds {
+    hold.figures == figures_of(hold.kind, hold.cells, @quantities)
+  }
   claim every method except [release] {
     every hold in old @holds { @holds.has(hold) }
   }
@@ -41,8 +52,11 @@ spec fn moved_into(cell: Int, journal: [Move]) -> Int {
   journal.sum(move => if move.cell == cell { move.after - move.before } else { 0 })
 }
 
-fn figures_of(cells: [Size], quantities: [Pieces]) -> List<Int> {
-  cells.map(cell => Int(quantities[cell]))
+fn figures_of(kind: HoldKind, cells: [Size], quantities: [Pieces]) -> List<Int> {
+  match kind {
+    :cells => cells.map(cell => Int(quantities[cell]))
+    :total => [cells.sum(cell => quantities[cell])]
+  }
 }
 
 pub fn Order.new(cell_count: Size) -> Order {
@@ -67,7 +81,7 @@ pub fn Order.assign(edit self, line: Int, cells: [Size], target: Int, changes: [
   }
 
   if @total_of(cells) != target { panic("a spread missed its target") }
-  if not @holds.all(hold => hold.figures == figures_of(hold.cells, @quantities)) {
+  if not @holds.all(hold => hold.figures == figures_of(hold.kind, hold.cells, @quantities)) {
     panic("a spread moved a held figure")
   }
 }
@@ -87,14 +101,14 @@ pub fn Order.set_pack(edit self, cells: [Size], pack: Pack) {
   for cell in cells { @packs[cell] = pack }
 }
 
-pub fn Order.hold(edit self, grid: Grid, line: Int, selection: Selection) {
+pub fn Order.hold(edit self, grid: Grid, line: Int, kind: HoldKind, selection: Selection) {
   cells = grid.cells(selection)
-  @holds.push(Hold { line, selection, figures: figures_of(cells, @quantities), cells })
+  @holds.push(Hold { line, kind, selection, figures: figures_of(kind, cells, @quantities), cells })
 }
 
-// Ends the holds on exactly this selection, and returns whether there were any.
-pub fn Order.release(edit self, selection: Selection) -> Bool {
+// Ends the holds of this kind on exactly this selection, and returns whether there were any.
+pub fn Order.release(edit self, kind: HoldKind, selection: Selection) -> Bool {
   count = @holds.size
-  @holds.retain(hold => hold.selection != selection)
+  @holds.retain(hold => hold.kind != kind or hold.selection != selection)
   @holds.size < count
 }

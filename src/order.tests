@@ -34,7 +34,7 @@ test "changes that miss the target stop the program" {
 test "changes that move a held cell stop the program" {
   grid = grid_of(["size S M"])
   var order = Order(2)
-  order.hold(grid, 1, Selection { picked: [[true, false]] })
+  order.hold(grid, 1, :cells, Selection { picked: [[true, false]] })
   expect is_stopped(order, 4, [Change { cell: 0, quantity: 4 }])
   expect not is_stopped(order, 4, [Change { cell: 1, quantity: 4 }])
 }
@@ -44,4 +44,16 @@ test "changes that break a pack stop the program" {
   order.set_pack([0], 6)
   expect is_stopped(order, 4, [Change { cell: 0, quantity: 4 }])
   expect not is_stopped(order, 6, [Change { cell: 0, quantity: 6 }])
+}
+
+test "changes that move a held total stop the program, though its parts may move" {
+  grid = grid_of(["size S M L"])
+  var order = Order(3)
+  order.assign(1, [2], 4, [Change { cell: 2, quantity: 4 }])
+  order.hold(grid, 2, :total, grid.everything())
+  expect is_stopped(order, 4, [Change { cell: 0, quantity: 4 }])
+  expect not is_stopped(order, 4, [
+    Change { cell: 0, quantity: 4 },
+    Change { cell: 2, quantity: 0 },
+  ])
 }

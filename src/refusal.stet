@@ -7,6 +7,7 @@ pub type Refusal =
   | all_held(pieces: Int, lines: List<Int>)
   | below_held(pieces: Int, lines: List<Int>)
   | off_curve(lines: List<Int>)
+  | against_held_totals(target: Int, lines: List<Int>)
   | not_in_packs(target: Int, packs: List<Int>, nearest: List<Int>)
   | gave_up
   | misfit(cell: Text, pieces: Int, pack: Int)
@@ -19,6 +20,8 @@ pub fn Refusal.reason(self) -> Text {
     :below_held(pieces, lines) => "it includes {pieces} pieces held by {name_lines(lines)}"
     :off_curve(lines) => "the cells that aren't held by {name_lines(lines)} are empty, "
       + "and the curve gives them no share"
+    :against_held_totals(target, lines) =>
+      "no spread reaches {target} " + "and keeps what's held by {name_lines(lines)}"
     :not_in_packs(target, packs, nearest) => {
       advice = if nearest.is_empty() { "" } else { "; try {listed(nearest, "or")}" }
       "the cells that can move come in packs of {listed(packs)}, which can't make {target}{advice}"

@@ -5,7 +5,7 @@ import scan { Scanner }
 import unicode
 import ./curves { Curve, max_curve_weight }
 import ./grid { Dimension, Grid, Selection, max_cells }
-import ./order { Pack, max_pack, max_pieces }
+import ./order { HoldKind, Pack, max_pack, max_pieces }
 
 pub data Script { grid: Grid, statements: List<Statement> }
 
@@ -16,8 +16,8 @@ pub type Action =
   | assign(Selection, Int)
   | curve(Selection, Curve)
   | pack(Selection, Pack)
-  | hold(Selection)
-  | release(Selection)
+  | hold(HoldKind, Selection)
+  | release(HoldKind, Selection)
 
 pub data Mistake { line: Int, column: Int, message: Text }
 pub data Mistakes { all: List<Mistake> }
@@ -105,8 +105,13 @@ fn Script.action(self, edit input: Scanner) -> Action {
     return :pack(scope(@grid, edit input), pack)
   }
 
-  if keyword(edit input, "hold") { return :hold(selection(@grid, edit input)) }
-  if keyword(edit input, "release") { return :release(selection(@grid, edit input)) }
+  if keyword(edit input, "hold") {
+    return :hold(hold_kind(edit input), selection(@grid, edit input))
+  }
+
+  if keyword(edit input, "release") {
+    return :release(hold_kind(edit input), selection(@grid, edit input))
+  }
 
   cells = selection(@grid, edit input)
   input.expect_token("=")
@@ -138,6 +143,13 @@ fn Script.curve(self, edit input: Scanner) -> Action {
 
   if weights.sum() == 0 { fail title.error(input, "needs a weight above 0") }
   :curve(cells, Curve { dimension: at, weights })
+}
+
+// [total of]
+fn hold_kind(edit input: Scanner) -> HoldKind {
+  if not keyword(edit input, "total") { return :cells }
+  if not keyword(edit input, "of") { fail input.error("expected `of`") }
+  :total
 }
 
 // [for SELECTION]

@@ -47,11 +47,11 @@ fn Session.perform(edit self, statement: Statement) -> Text {
     :pack(scope, pack) => @order.set_pack(@grid.cells(scope), pack) catch misfit {
       fail Refusal.misfit(@grid.name_cell(misfit.cell), @order.quantities[misfit.cell], pack)
     }
-    :hold(selection) => {
-      @order.hold(@grid, statement.line, selection)
+    :hold(kind, selection) => {
+      @order.hold(@grid, statement.line, kind, selection)
       return "held at {@order.total_of(@grid.cells(selection))}"
     }
-    :release(selection) => if not @order.release(selection) { fail Refusal.not_held }
+    :release(kind, selection) => if not @order.release(kind, selection) { fail Refusal.not_held }
   }
 
   ""

@@ -126,3 +126,42 @@ test "a pack that doesn't fit the quantities is refused, for every cell" {
   expect refusal(start) == "order[Paris, Dress, M] is 7, which isn't a multiple of 2"
   expect outcome("{start}; order[Milan, Coat, S] = 1") == "4 -> 1, moving 1 cell"
 }
+
+test "the other parts of a held total make up for an assignment" {
+  start = "order = 40; hold total of order[Paris]"
+  expect cells_after("{start}; order[Paris, Coat] = 4") == [5, 5, 5, 5, 2, 2, 8, 8]
+  expect cells_after("{start}; order = 60") == [10, 10, 10, 10, 5, 5, 5, 5]
+  expect cells_after("{start}; order[Milan, Coat] = 4") == [2, 2, 5, 5, 5, 5, 5, 5]
+}
+
+test "held totals may cross" {
+  start = "order = 40; hold total of order; hold total of order[Paris]; hold total of order[Coat]"
+  expect cells_after("{start}; order[Paris, Coat] = 4") == [8, 8, 2, 2, 2, 2, 8, 8]
+}
+
+test "a held total spills into empty cells, by the curve, only if it has to" {
+  start = "curve size: S = 1, M = 2; order[Coat] = 24; hold total of order[Paris]"
+  expect cells_after("{start}; order[Paris, Coat] = 6") == [4, 8, 0, 0, 2, 4, 2, 4]
+  expect cells_after("{start}; order[Coat] = 18") == [2, 4, 0, 0, 4, 8, 0, 0]
+}
+
+test "an assignment that contradicts held totals is refused" {
+  start = "order = 40; hold total of order[Paris]"
+  expect refusal("{start}; order[Paris] = 21")
+    == "no spread reaches 21 and keeps what's held by line 5"
+
+  expect refusal("{start}; hold order[Paris, Dress]; order[Paris, Coat, S] = 11")
+    == "no spread reaches 11 and keeps what's held by lines 5 and 6"
+}
+
+test "the parts that make up for an assignment need whole packs too" {
+  start = "pack 6 for order[Dress]; order = 48; hold total of order"
+  expect refusal("{start}; order[Coat] = 20")
+    == "the cells that can move come in packs of 1 and 6, which can't make 20; try 18 or 24"
+}
+
+test "a total is released apart from its cells" {
+  start = "order = 8; hold total of order"
+  expect refusal("{start}; release order").starts_with("there's no hold")
+  expect outcome("{start}; release total of order; order = 16") == "8 -> 16, moving 8 cells"
+}

@@ -3,6 +3,7 @@ import ./order { max_pieces }
 
 // `lines` are those of the `hold` statements that are in the way.
 pub type Refusal =
+  | below_zero(target: i128)
   | too_many_pieces
   | all_held(pieces: Int, lines: List<Int>)
   | below_held(pieces: Int, lines: List<Int>)
@@ -15,6 +16,7 @@ pub type Refusal =
 
 pub fn Refusal.reason(self) -> Text {
   match self {
+    :below_zero(target) => "that comes to {target}, and a quantity can't be below 0"
     :too_many_pieces => "the order would have more than {max_pieces} pieces"
     :all_held(pieces, lines) => "all of it is held, at {pieces}, by {name_lines(lines)}"
     :below_held(pieces, lines) => "it includes {pieces} pieces held by {name_lines(lines)}"

@@ -3,6 +3,7 @@
 // Every name is looked up here, so a plan with a typing mistake is never run in part.
 import scan { Scanner }
 import unicode
+import ./amount { Term, whole }
 import ./curves { Curve, max_curve_weight }
 import ./grid { Dimension, Grid, Selection, max_cells }
 import ./order { HoldKind, Pack, max_pack, max_pieces }
@@ -13,7 +14,7 @@ pub data Script { grid: Grid, statements: List<Statement> }
 pub data Statement { line: Int, text: Text, action: Action }
 
 pub type Action =
-  | assign(Selection, Int)
+  | assign(Selection, List<Term>)
   | curve(Selection, Curve)
   | pack(Selection, Pack)
   | hold(HoldKind, Selection)
@@ -24,6 +25,7 @@ pub data Mistakes { all: List<Mistake> }
 
 const letters = ascii_set_where(c => c.is_letter() or c.is_digit() or c == '_')
 const digits = ascii_set("0123456789")
+const digits_and_point = ascii_set("0123456789.")
 
 pub fn parse(source: Str) -> Script {
   var script = Script { grid: Grid(), statements: [] }, mistakes = List<Mistake>()
@@ -113,9 +115,64 @@ fn Script.action(self, edit input: Scanner) -> Action {
     return :release(hold_kind(edit input), selection(@grid, edit input))
   }
 
+  if not is_at_selection(input) {
+    fail input.error("expected dimension, curve, pack, hold, release or order")
+  }
+
   cells = selection(@grid, edit input)
-  input.expect_token("=")
-  :assign(cells, number(edit input, 0, max_pieces))
+  if input.eat_token("=") { return :assign(cells, terms(@grid, cells, edit input)) }
+
+  sign = if input.eat_token("+=") {
+    1
+  } else if input.eat_token("-=") {
+    -1
+  } else {
+    fail input.error("expected `=`, `+=` or `-=`")
+  }
+
+  var change = terms(@grid, cells, edit input).map(term => term.times(sign))
+  change.push(:share(whole, cells))
+  :assign(cells, change)
+}
+
+// TERM + TERM - TERM ...
+fn terms(grid: Grid, assigned: Selection, edit input: Scanner) -> List<Term> {
+  var all: List<Term> = [term(grid, assigned, edit input)]
+  loop {
+    sign = if input.eat_token("+") { 1 } else if input.eat_token("-") { -1 } else { return all }
+    all.push(term(grid, assigned, edit input).times(sign))
+  }
+}
+
+// SELECTION, NUMBER or NUMBER% [of SELECTION]
+fn term(grid: Grid, assigned: Selection, edit input: Scanner) -> Term {
+  if is_at_selection(input) { return :share(whole, selection(grid, edit input)) }
+
+  var ahead = copy input
+  _ = ahead.eat_word(digits_and_point)
+  if not ahead.eat_token("%") { return :pieces(number(edit input, 0, max_pieces)) }
+
+  part = percentage(edit input)
+  :share(part, if keyword(edit input, "of") { selection(grid, edit input) } else { assigned })
+}
+
+// Returns it in hundredths of a percent.
+fn percentage(edit input: Scanner) -> Int {
+  _ = input.skip_to_token()
+  start = input.offset()
+  (units, point) = input.eat_while(digits_and_point).cut('.')
+  places = point else ""
+  input.expect_token("%")
+  if places.size <= 2 and not (units + places).is_empty() {
+    if (units + places.pad_end(2, '0')).to_int() is some(part) { return part }
+  }
+
+  fail input.error_at(start, "expected a percentage such as 20% or 12.75%")
+}
+
+fn is_at_selection(input: Scanner) -> Bool {
+  var ahead = copy input
+  keyword(edit ahead, "order")
 }
 
 // curve DIMENSION [for SELECTION]: MEMBER = WEIGHT, MEMBER = WEIGHT, ...

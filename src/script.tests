@@ -81,3 +81,11 @@ test "a pack has at least one piece" {
   expect action_of("pack 6 for order[T-shirt]") is :pack(_, 6)
   expect mistake("pack 0") == "6: expected a whole number from 1 to 1000000"
 }
+
+test "a mistake in an assignment says what was expected" {
+  expect mistake("oder = 1").starts_with("1: expected dimension, curve, ")
+  expect mistake("order 1") == "7: expected `=`, `+=` or `-=`"
+  for written in ["%", ".%", "1.125%", "1.2.%", "99999999999999999999%"] {
+    expect mistake("order = {written}") == "9: expected a percentage such as 20% or 12.75%"
+  }
+}

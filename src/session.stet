@@ -1,4 +1,5 @@
 // Runs a plan's statements in turn, and writes what each one did.
+import ./amount
 import ./curves { Curves }
 import ./grid { Grid, Selection }
 import ./order { Order, max_pieces }
@@ -37,7 +38,8 @@ fn Session.new(grid: Grid) -> Session {
 // Returns what to print below the statement.
 fn Session.perform(edit self, statement: Statement) -> Text {
   match statement.action {
-    :assign(selection, target) => {
+    :assign(selection, terms) => {
+      target = amount.evaluate(terms, @grid, @order)
       before = @order.total_of(@grid.cells(selection))
       move_count = @order.journal.size
       @assign(statement.line, selection, target)

@@ -165,3 +165,27 @@ test "a total is released apart from its cells" {
   expect refusal("{start}; release order").starts_with("there's no hold")
   expect outcome("{start}; release total of order; order = 16") == "8 -> 16, moving 8 cells"
 }
+
+fn target_of(statement: Str) -> Text {
+  (_, rest) = outcome("order[Milan] = 200; order[Paris] = 45; {statement}").cut_text(" -> ")
+  (rest else "refused").cut(',').0
+}
+
+test "a target can be worked out from other totals" {
+  expect target_of("order[Paris] += 5") == "50"
+  expect target_of("order-=10 - 4") == "239"
+  expect target_of("order[Milan] -= 12.5%") == "175"
+  expect target_of("order[Paris] = 80% of order[Milan] + 1") == "161"
+  expect target_of("order[Paris] = 600 - order[not Paris]") == "400"
+}
+
+test "a target is rounded once, with a half going up" {
+  expect target_of("order[Paris] = 10%") == "5"
+  expect target_of("order[Paris] -= 10%") == "41"
+  expect target_of("order[Paris] = 10% + 10%") == "9"
+}
+
+test "a target outside the limits is refused" {
+  expect refusal("order = 5; order -= 8") == "that comes to -3, and a quantity can't be below 0"
+  expect refusal("order = 1000000000000; order = 90000000000000000%").contains("more than")
+}

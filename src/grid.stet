@@ -49,6 +49,14 @@ pub fn Selection.overlaps(self, other: Selection) -> Bool {
   true
 }
 
+pub fn Selection.is_within(self, other: Selection) -> Bool {
+  for dimension in 0..@picked.size {
+    if not @members(dimension).all(member => other.picked[dimension][member]) { return false }
+  }
+
+  true
+}
+
 pub type Grid {
   pub readonly dimensions: List<Dimension> = [],  // in the order they were declared
   // The dimensions' positions, from the one that changes slowest in the cell numbers to the

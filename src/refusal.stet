@@ -35,7 +35,7 @@ pub fn Refusal.reason(self) -> Text {
   }
 }
 
-pub fn name_lines(lines: [Int]) -> Text {
+fn name_lines(lines: [Int]) -> Text {
   "{if lines.size == 1 { "line" } else { "lines" }} {listed(lines)}"
 }
 

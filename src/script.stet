@@ -19,6 +19,12 @@ pub type Action =
   | pack(Selection, Pack)
   | hold(HoldKind, Selection)
   | release(HoldKind, Selection)
+  | show(Selection, by: List<Size>)
+  | explain(Selection)
+
+pub fn Script.statement_on(self, line: Int) -> read Statement {
+  @statements[@statements.partition_point(statement => statement.line < line)]
+}
 
 pub data Mistake { line: Int, column: Int, message: Text }
 pub data Mistakes { all: List<Mistake> }
@@ -115,8 +121,10 @@ fn Script.action(self, edit input: Scanner) -> Action {
     return :release(hold_kind(edit input), selection(@grid, edit input))
   }
 
+  if keyword(edit input, "show") { return show(@grid, edit input) }
+  if keyword(edit input, "explain") { return :explain(selection(@grid, edit input)) }
   if not is_at_selection(input) {
-    fail input.error("expected dimension, curve, pack, hold, release or order")
+    fail input.error("expected dimension, curve, pack, hold, release, show, explain or order")
   }
 
   cells = selection(@grid, edit input)
@@ -200,6 +208,20 @@ fn Script.curve(self, edit input: Scanner) -> Action {
 
   if weights.sum() == 0 { fail title.error(input, "needs a weight above 0") }
   :curve(cells, Curve { dimension: at, weights })
+}
+
+// show SELECTION [by DIMENSION, DIMENSION, ...]
+fn show(grid: Grid, edit input: Scanner) -> Action {
+  cells = selection(grid, edit input)
+  var by = List<Size>()
+  if not keyword(edit input, "by") { return :show(cells, by) }
+  loop {
+    title = name(edit input)
+    dimension = find_dimension(grid, title, input)
+    if by.has(dimension) { fail title.error(input, "is listed twice") }
+    by.push(dimension)
+    if not input.eat_token(",") { return :show(cells, by) }
+  }
 }
 
 // [total of]

@@ -89,3 +89,8 @@ test "a mistake in an assignment says what was expected" {
     expect mistake("order = {written}") == "9: expected a percentage such as 20% or 12.75%"
   }
 }
+
+test "a table is by different dimensions" {
+  expect action_of("show order by size, store") is :show(_, by) and by == [2, 0]
+  expect mistake("show order by size, Size") == "21: \"Size\" is listed twice"
+}

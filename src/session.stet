@@ -1,7 +1,8 @@
 // Runs a plan's statements in turn, and writes what each one did.
 import ./amount
 import ./curves { Curves }
-import ./grid { Grid, Selection }
+import ./explain
+import ./grid { Selection }
 import ./order { Order, max_pieces }
 import ./refusal { Refusal }
 import ./script { Script, Statement }
@@ -11,7 +12,7 @@ import ./tables
 pub data Report { text: Text, refused_count: Int }
 
 pub fn run(script: Script) -> Report {
-  var session = Session(script.grid)
+  var session = Session(script)
   var text = "", refused_count = 0
   for statement in script.statements {
     outcome = session.perform(statement) catch refusal {
@@ -29,31 +30,34 @@ pub fn run(script: Script) -> Report {
 
 fn indented(text: Str) -> Text { text.lines().map(line => "  {line}\n").join("") }
 
-type Session { grid: read Grid, order: Order, curves: Curves }
+type Session { script: read Script, order: Order, curves: Curves }
 
-fn Session.new(grid: Grid) -> Session {
-  Session { grid, order: Order(grid.cell_count), curves: Curves(grid.cell_count) }
+fn Session.new(script: Script) -> Session {
+  Session { script, order: Order(script.grid.cell_count), curves: Curves(script.grid.cell_count) }
 }
 
 // Returns what to print below the statement.
 fn Session.perform(edit self, statement: Statement) -> Text {
+  grid = @script.grid
   match statement.action {
     :assign(selection, terms) => {
-      target = amount.evaluate(terms, @grid, @order)
-      before = @order.total_of(@grid.cells(selection))
+      target = amount.evaluate(terms, grid, @order)
+      before = @order.total_of(grid.cells(selection))
       move_count = @order.journal.size
       @assign(statement.line, selection, target)
       return "{before} -> {target}, moving {(@order.journal.size - move_count).with_noun("cell")}"
     }
-    :curve(scope, curve) => @curves.set(@grid, scope, curve)
-    :pack(scope, pack) => @order.set_pack(@grid.cells(scope), pack) catch misfit {
-      fail Refusal.misfit(@grid.name_cell(misfit.cell), @order.quantities[misfit.cell], pack)
+    :curve(scope, curve) => @curves.set(grid, scope, curve)
+    :pack(scope, pack) => @order.set_pack(grid.cells(scope), pack) catch misfit {
+      fail Refusal.misfit(grid.name_cell(misfit.cell), @order.quantities[misfit.cell], pack)
     }
     :hold(kind, selection) => {
-      @order.hold(@grid, statement.line, kind, selection)
-      return "held at {@order.total_of(@grid.cells(selection))}"
+      @order.hold(grid, statement.line, kind, selection)
+      return "held at {@order.total_of(grid.cells(selection))}"
     }
     :release(kind, selection) => if not @order.release(kind, selection) { fail Refusal.not_held }
+    :show(selection, by) => return tables.render(grid, @order, selection, by)
+    :explain(selection) => return explain.render(@script, @order, selection)
   }
 
   ""
@@ -62,17 +66,19 @@ fn Session.perform(edit self, statement: Statement) -> Text {
 fn Session.assign(edit self, line: Int, selection: Selection, target: Int) {
   // An assignment reaches its target, or changes nothing.
   claim if succeeds {
-    @grid.cells(selection).sum(cell => @order.quantities[cell]) == target
+    @script.grid.cells(selection).sum(cell => @order.quantities[cell]) == target
   }
 
   claim if fails { identical(self, old self) }
 
-  changes = spread.propose(@grid, @order, @curves, selection, target)
+  grid = @script.grid
+  changes = spread.propose(grid, @order, @curves, selection, target)
   growth = changes.sum(change => change.quantity - @order.quantities[change.cell])
   if @order.total + growth > max_pieces { fail Refusal.too_many_pieces }
-  @order.assign(line, @grid.cells(selection), target, changes)
+  @order.assign(line, grid.cells(selection), target, changes)
 }
 
 fn Session.whole_order(self) -> Text {
-  tables.render(@grid, @order, @grid.everything(), List.filled_by(@grid.dimensions.size, at => at))
+  grid = @script.grid
+  tables.render(grid, @order, grid.everything(), List.filled_by(grid.dimensions.size, at => at))
 }

@@ -14,7 +14,7 @@ fn plan(statements: Str) -> Script { script.parse("{shop}\n{statements.replace("
 // dresses.
 fn cells_after(statements: Str) -> List<Int> {
   parsed = plan(statements)
-  var session = Session(parsed.grid)
+  var session = Session(parsed)
   for statement in parsed.statements { _ = session.perform(statement) }
   session.order.quantities.map(quantity => Int(quantity))
 }
@@ -188,4 +188,35 @@ test "a target is rounded once, with a half going up" {
 test "a target outside the limits is refused" {
   expect refusal("order = 5; order -= 8") == "that comes to -3, and a quantity can't be below 0"
   expect refusal("order = 1000000000000; order = 90000000000000000%").contains("more than")
+}
+
+test "show prints the order as it stands at that line" {
+  expect outcome("order = 16; show order[Paris]") == "total  8"
+  expect outcome("order = 16; show order[Paris] by size")
+    == "size   total\nS          4\nM          4\ntotal      8"
+}
+
+const history = """
+  order = 16; order[Paris] = 16; order[Milan] = 0; order[Paris, Coat] = 6
+  hold total of order[Paris]; order[Paris, Dress, M] = 7; order[Paris] = 1
+  """
+
+test "explain lists each statement that moved a quantity, and how" {
+  expect outcome("{history}; explain order[Coat, Paris]") == """
+    line  change  result  statement                   how
+       4      +4       4  order = 16                  by the fallback curve
+       5      +4       8  order[Paris] = 16           in proportion
+       7      -2       6  order[Paris, Coat] = 6      assigned directly
+       9      -2       4  order[Paris, Dress, M] = 7  to keep a held total
+    still in force, from line 8: hold total of order[Paris]
+    """
+}
+
+test "explain tells a total that stood still from one that nothing touched" {
+  expect outcome("{history}; explain order[Paris]").contains(
+    "9       0      14  order[Paris, Dress, M] = 7  "
+      + "only its parts moved: a part was assigned, to keep a held total"
+  )
+
+  expect outcome("order[Milan] = 4; explain order[Paris]") == "0, and no statement has moved it"
 }

@@ -35,9 +35,10 @@ pub fn Dealer.new(grid: Grid) -> Dealer {
   Dealer { grid, levels: grid.nesting.filter(at => grid.dimensions[at].members.size > 1) }
 }
 
-// Gives each cell its exact share of the packs, rounded up or down. The cells are in rising order.
+// Gives each cell its exact share of the packs, rounded up or down. The cells are in rising order,
+// and their weights are above 0.
 pub fn Dealer.deal(edit self, portions: [Portion], packs: Int, pack: Int) {
-  require not portions.is_empty() and portions.all(portion => portion.weight > 0)
+  require not portions.is_empty()
 
   @divide(portions, packs, 0, Rate { packs, pack, weight: portions.sum(portion => portion.weight) })
 }

@@ -21,22 +21,52 @@ const least_ideal = 1e-12
 pub fn Problem.ideal(self) -> List<F64> {
   var ideal = @groups.map(group => group.weight)
   for _ in 0..max_fitting_rounds {
-    var is_settled = true
-    for sum in @sums {
-      var now = 0.0
-      for group in sum.groups { now += ideal[group] }
-      if (now - F64(sum.pieces)).abs() <= 1e-6 + now * 1e-14 { continue }
-
-      is_settled = false
-      for group in sum.groups {
-        ideal[group] = max(ideal[group] / now * F64(sum.pieces), least_ideal)
-      }
-    }
-
-    if is_settled { break }
+    if @fit_once(edit ideal).all(factor => factor == 1.0) { break }
   }
 
   ideal
+}
+
+// Returns the factor by which each sum's groups were scaled.
+fn Problem.fit_once(self, edit ideal: [F64]) -> List<F64> {
+  var factors = List.filled(@sums.size, 1.0)
+  for at, sum in @sums {
+    var now = 0.0
+    for group in sum.groups { now += ideal[group] }
+    if (now - F64(sum.pieces)).abs() <= 1e-6 + now * 1e-14 { continue }
+
+    factors[at] = max(F64(sum.pieces), least_ideal) / now
+    for group in sum.groups { ideal[group] = max(ideal[group] * factors[at], least_ideal) }
+  }
+
+  factors
+}
+
+// Whether the sums can be shown to contradict each other, whatever the packs. A search would take
+// too long to find that out. When the fitting doesn't settle, its factors show which sums pull in
+// which direction, and exact arithmetic then checks that guess.
+pub fn Problem.is_contradictory(self, ideal: [F64]) -> Bool {
+  var next = copy ideal
+  factors = @fit_once(edit next)
+  @is_refuted_by(factors.map(factor => (factor.ln() * 1e15).to_int_clamped()))
+}
+
+// Multiplies each sum by its multiplier, and adds them all up. If the groups can't make the result
+// even at their largest, the problem has no answer.
+fn Problem.is_refuted_by(self, multipliers: [Int]) -> Bool {
+  var coefficients = List.filled(@groups.size, i128(0)), needed: i128 = 0
+  var largest = List.filled(@groups.size, Int.max_value())
+  for at, sum in @sums {
+    needed += i128(multipliers[at]) * sum.pieces
+    for group in sum.groups {
+      coefficients[group] += multipliers[at]
+      largest[group] = min(largest[group], sum.pieces)
+    }
+  }
+
+  var most: i128 = 0
+  for group, coefficient in coefficients { most += max(coefficient, 0) * largest[group] }
+  most < needed
 }
 
 // The largest number that divides the packs of all these groups, or 0 if there are none.

@@ -21,7 +21,11 @@ pub fn solve(problem: Problem, edit budget: Budget) -> List<Int> {
     }
   }
 
-  var search = Search { turns: plan_turns(problem), needs: problem.sums.map(sum => sum.pieces) }
+  ideal = problem.ideal()
+  if problem.is_contradictory(ideal) { fail NoAnswer.impossible }
+
+  turns = plan_turns(problem, ideal)
+  var search = Search { turns, needs: problem.sums.map(sum => sum.pieces) }
   search.run(edit budget)
   counts = search.best else fail if search.path.is_empty() { NoAnswer.impossible } else { :gave_up }
 
@@ -39,8 +43,7 @@ data Link { sum: Size, later_pack: Int = 0, ideal_left: F64 = 0.0 }
 
 // Always continues with the sum that's nearest to complete, so that a dead end shows early. Within
 // it, small packs and large groups come last, since they're best at absorbing what's left.
-fn plan_turns(problem: Problem) -> List<Turn> {
-  ideal = problem.ideal()
+fn plan_turns(problem: Problem, ideal: [F64]) -> List<Turn> {
   var links = List.filled(problem.groups.size, List<Link>())
   for at, sum in problem.sums {
     for group in sum.groups { links[group].push(Link { sum: at }) }

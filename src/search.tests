@@ -46,6 +46,18 @@ test "a search that runs out of steps doesn't call the problem impossible" {
   expect solved(one_sum([6, 10, 15], 29), steps: 1) fails :gave_up
 }
 
+test "rows and columns that differ by one piece are impossible, without a long search" {
+  var problem = Problem { groups: List.filled(16, Group { pack: 1, weight: 1.0 }), sums: [] }
+  for at in 0..4 {
+    problem.sums.push(Sum { groups: List.filled_by(4, column => at * 4 + column), pieces: 1000 })
+    problem.sums.push(Sum { groups: List.filled_by(4, row => row * 4 + at), pieces: 1000 })
+  }
+
+  expect solved(problem) == List.filled(16, 250)
+  problem.sums[0].pieces += 1
+  expect solved(problem) fails :impossible
+}
+
 test "the search finds the closest answer, whenever there is one" (
   groups: [(Pack, Weight); 4],
   whole: Target,

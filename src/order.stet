@@ -42,6 +42,7 @@ pub type Order {
   claim every method except [release] {
     every hold in old @holds { @holds.has(hold) }
   }
+  claim every method except [assign] { @quantities == old @quantities }
   claim @total == @quantities.sum()
   claim @packs.size == @quantities.size
   claim every cell, quantity in @quantities { quantity % @packs[cell] == 0 }
@@ -71,6 +72,15 @@ pub fn Order.total_of(self, cells: [Size]) -> Int { cells.sum(cell => @quantitie
 pub fn Order.assign(edit self, line: Int, cells: [Size], target: Int, changes: [Change]) {
   claim cells.sum(cell => @quantities[cell]) == target
 
+  // Nothing that's held has moved.
+  claim every hold in old @holds {
+    match hold.kind {
+      :cells => every cell in hold.cells { @quantities[cell] == (old @quantities)[cell] }
+      :total =>
+        hold.cells.sum(cell => @quantities[cell]) == hold.cells.sum(cell => (old @quantities)[cell])
+    }
+  }
+
   for change in changes {
     before = @quantities[change.cell]
     if change.quantity == before { continue }
@@ -80,10 +90,11 @@ pub fn Order.assign(edit self, line: Int, cells: [Size], target: Int, changes: [
     @journal.push(Move { line, cell: change.cell, before, after: change.quantity })
   }
 
-  if @total_of(cells) != target { panic("a spread missed its target") }
   if not @holds.all(hold => hold.figures == figures_of(hold.kind, hold.cells, @quantities)) {
     panic("a spread moved a held figure")
   }
+
+  if @total_of(cells) != target { panic("a spread missed its target") }
 }
 
 // A cell whose quantity isn't a whole number of the packs that were asked for.
@@ -102,12 +113,18 @@ pub fn Order.set_pack(edit self, cells: [Size], pack: Pack) {
 }
 
 pub fn Order.hold(edit self, grid: Grid, line: Int, kind: HoldKind, selection: Selection) {
+  claim @holds.last() is some(hold) and hold.kind == kind and hold.cells == grid.cells(selection)
+
   cells = grid.cells(selection)
   @holds.push(Hold { line, kind, selection, figures: figures_of(kind, cells, @quantities), cells })
 }
 
 // Ends the holds of this kind on exactly this selection, and returns whether there were any.
 pub fn Order.release(edit self, kind: HoldKind, selection: Selection) -> Bool {
+  claim every hold in old @holds {
+    @holds.has(hold) == (hold.kind != kind or hold.selection != selection)
+  }
+
   count = @holds.size
   @holds.retain(hold => hold.kind != kind or hold.selection != selection)
   @holds.size < count

@@ -38,6 +38,9 @@ fn Session.new(script: Script) -> Session {
 
 // Returns what to print below the statement.
 fn Session.perform(edit self, statement: Statement) -> Text {
+  // A statement that's refused changes nothing.
+  claim if fails { identical(self, old self) }
+
   grid = @script.grid
   match statement.action {
     :assign(selection, terms) => {

@@ -33,6 +33,9 @@ fn Axis.names(self, grid: Grid) -> List<Text> {
 
 // Returns a total for each combination of the axes' members, with the last axis changing fastest.
 fn figures(grid: Grid, order: Order, cells: [Size], axes: [Axis]) -> List<Int> {
+  // No piece is left out or counted twice.
+  claim result.sum() == cells.sum(cell => order.quantities[cell])
+
   var places = List.filled(cells.size, 0), count = 1
   for axis in axes {
     count *= axis.members.size

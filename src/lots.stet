@@ -29,8 +29,20 @@ pub fn Lots.sizes(self, target: Int, lines: [Int]) -> List<Int> {
   @solve(target, edit budget) catch e {
     if e is :gave_up { fail Refusal.gave_up }
     if not @is_possible_unpacked(target) { fail Refusal.against_held_totals(target, lines) }
-    fail Refusal.not_in_packs(target, @packs(), @nearest(target))
+    fail @pack_refusal(target, lines)
   }
+}
+
+// Names the held totals only if the selected cells could have reached the target without them.
+fn Lots.pack_refusal(self, target: Int, lines: [Int]) -> Refusal {
+  selected = @all.filter(lot => lot.is_selected).map(lot => Lot { ..lot, held_totals: [] })
+  alone = Lots { all: selected, held_pieces: @held_pieces, held_totals: [] }
+  var budget = Budget {}
+  _ = alone.solve(target, edit budget) catch _ {
+    return :not_in_packs(target, alone.packs(), [], @nearest(target))
+  }
+
+  :not_in_packs(target, @packs(), lines, @nearest(target))
 }
 
 // Empty regions stay empty if the others can do without them.

@@ -9,7 +9,7 @@ pub type Refusal =
   | below_held(pieces: Int, lines: List<Int>)
   | off_curve(lines: List<Int>)
   | against_held_totals(target: Int, lines: List<Int>)
-  | not_in_packs(target: Int, packs: List<Int>, nearest: List<Int>)
+  | not_in_packs(target: Int, packs: List<Int>, lines: List<Int>, nearest: List<Int>)
   | gave_up
   | misfit(cell: Text, pieces: Int, pack: Int)
   | not_held
@@ -24,9 +24,11 @@ pub fn Refusal.reason(self) -> Text {
       + "and the curve gives them no share"
     :against_held_totals(target, lines) =>
       "no spread reaches {target} " + "and keeps what's held by {name_lines(lines)}"
-    :not_in_packs(target, packs, nearest) => {
+    :not_in_packs(target, packs, lines, nearest) => {
+      holds = if lines.is_empty() { "" } else { " and keep what's held by {name_lines(lines)}" }
       advice = if nearest.is_empty() { "" } else { "; try {listed(nearest, "or")}" }
-      "the cells that can move come in packs of {listed(packs)}, which can't make {target}{advice}"
+      "the cells that can move come in packs of {listed(packs)}, "
+        + "which can't make {target}{holds}{advice}"
     }
     :gave_up => "the search for whole packs that meet every total ran out of steps; "
       + "there may be a way, so try assigning to a smaller part, or with fewer holds"
@@ -35,7 +37,14 @@ pub fn Refusal.reason(self) -> Text {
   }
 }
 
+const max_lines_named = 8
+
 fn name_lines(lines: [Int]) -> Text {
+  if lines.size > max_lines_named {
+    named = lines[..max_lines_named].map(line => "{line}").join(", ")
+    return "lines {named} and {lines.size - max_lines_named} more"
+  }
+
   "{if lines.size == 1 { "line" } else { "lines" }} {listed(lines)}"
 }
 

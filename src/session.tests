@@ -157,7 +157,11 @@ test "an assignment that contradicts held totals is refused" {
 test "the parts that make up for an assignment need whole packs too" {
   start = "pack 6 for order[Dress]; order = 48; hold total of order"
   expect refusal("{start}; order[Coat] = 20")
-    == "the cells that can move come in packs of 1 and 6, which can't make 20; try 18 or 24"
+    == "the cells that can move come in packs of 1 and 6, "
+      + "which can't make 20 and keep what's held by line 6; try 18 or 24"
+
+  expect refusal("{start}; order[Dress] = 20")
+    == "the cells that can move come in packs of 6, which can't make 20; try 18 or 24"
 }
 
 test "a total is released apart from its cells" {
@@ -219,4 +223,9 @@ test "explain tells a total that stood still from one that nothing touched" {
   )
 
   expect outcome("order[Milan] = 4; explain order[Paris]") == "0, and no statement has moved it"
+}
+
+test "a refusal names only the first few of many holds" {
+  expect refusal("{"hold order; ".repeat(10)}order = 1")
+    == "all of it is held, at 0, by lines 4, 5, 6, 7, 8, 9, 10, 11 and 2 more"
 }

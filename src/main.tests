@@ -1,4 +1,5 @@
 // These tests run the real main on a simulated machine.
+import tasks
 import server/scenarios { CommandResult, run_command, start_command }
 
 const plan = "dimension size: S, M\norder = 5\n"
@@ -58,5 +59,30 @@ test "a reader that goes away ends the tool with 141" with scenarios {
     process = start_command("plan")
     process.close_output()
     expect process.wait_for_exit(1m) == 141
+  })
+}
+
+const showroom: [u8] = embed "../examples/showroom.plan"
+
+test "the showroom gets 600 pieces, fewer coats and no change to Paris" {
+  source = showroom.utf8() else panic("the example is text")
+  report = session.run(script.parse(source))
+  expect report.refused_count == 1
+  expect report.text.contains("line 12: hold order[Paris]\n  held at 160\n")
+  expect report.text.contains("\n  Paris    54     52       54    160\n")
+  expect report.text.contains("\n  total   120    240      240    600\n")
+}
+
+// Changes some bytes of a valid plan, and perhaps cuts it short.
+test "a damaged plan is reported or run, and never panics or hangs" (
+  damage: [(u16, u8); 2],
+  end: u16?,
+) {
+  var input = copy showroom
+  for (position, byte) in damage { input[Int(position) % input.size] = byte }
+  if end is some(size) { input.truncate(Int(size) % input.size) }
+  source = input.utf8_lossy()
+  _ = tasks.isolated(limits: tasks.Limits { cpu: :total(5s), memory: 1 << 28 }, () => {
+    session.run(script.parse(source) catch _ { return 0 }).text.size
   })
 }

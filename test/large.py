@@ -1,0 +1,57 @@
+#!/usr/bin/env python3
+"""Runs large plans through the built program, and checks the totals that it prints."""
+import os
+import subprocess
+
+
+def run(stores, styles, colors, sizes, statements):
+    """Returns the lines that each statement printed, by its text, and the order's last row."""
+    counts = {"store": stores, "style": styles, "color": colors, "size": sizes}
+    plan = [
+        f"dimension {name}: " + ", ".join(f"{name}{at}" for at in range(count))
+        for name, count in counts.items()
+    ]
+    plan += ["pack 6 for order[style1]", "pack 4 for order[style2]"] + statements
+    done = subprocess.run(
+        [os.environ["PROGRAM"]], input="\n".join(plan), text=True, capture_output=True
+    )
+    assert done.returncode == 0, (done.returncode, done.stderr)
+
+    log, order = done.stdout.split("\n\nThe order\n")
+    printed = {}
+    for entry in ("\n" + log).split("\nline ")[1:]:
+        heading, *lines = entry.split("\n")
+        printed[heading.split(": ", 1)[1]] = [line.split() for line in lines]
+    return printed, order.rstrip().rsplit("\n", 1)[1].split()
+
+
+# The most cells and the most pieces that an order may have.
+printed, last_row = run(200, 500, 10, 10, [
+    "order = 900000000000",
+    "hold order[store0]",
+    "order[style3] -= 20%",
+    "hold total of order[style3]",
+    "order = 1000000000000",
+    "show order[store0]",
+    "show order[style3]",
+])
+assert last_row[-1] == "1000000000000", last_row
+assert printed["show order[store0]"][0][-1] == printed["hold order[store0]"][0][-1]
+assert printed["show order[style3]"] == [["total", "1440000000"]]
+
+# Every store's total and every style's total is held, so a change has to go around all of them.
+printed, last_row = run(50, 100, 4, 5, [
+    "order = 3000000",
+    "show order by store",
+    "show order by style",
+    *(f"hold total of order[store{at}]" for at in range(50)),
+    *(f"hold total of order[style{at}]" for at in range(100)),
+    "order[store7, style1] = 6000",
+    "show order[store7, style1]",
+    "show  order by store",
+    "show  order by style",
+])
+assert printed["show order[store7, style1]"] == [["total", "6000"]]
+assert printed["show order by store"] == printed["show  order by store"]
+assert printed["show order by style"] == printed["show  order by style"]
+assert last_row[-1] == "3000000", last_row

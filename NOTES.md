@@ -16,3 +16,24 @@
 5. A change keeps the proportions that I had, and follows the size curve where I had nothing.
 6. The order in which I name dimensions never changes a quantity.
 7. The explanation of a quantity accounts for every piece of it.
+
+## Other rules
+- Cells that share a pack size, and are in the same totals, each get their exact share rounded up or
+  down to a pack. Spare packs are evened out across members, and a tie goes to the first declared.
+- With unlike packs, each pack size gets as near to its share as the search finds. So a total can
+  rise by 2 through a pack of 6 more and a pack of 4 fewer.
+- Held totals divide the cells into regions that are in the same totals. A region that has pieces
+  keeps its zeros. An empty one is filled, by the curve, only if no way is found without that.
+- Held totals that cross are all kept, with the proportions changed as little as fitting allows.
+- Assigning the number that a total already has succeeds and moves nothing, even if it's held.
+- A target is worked out exactly, and rounded once to a whole piece, with a half going up. It's never
+  rounded to a pack. A percentage has at most two decimal places.
+- The latest `curve` or `pack` that covers a cell applies to it, and neither moves a quantity. A
+  `pack` that an existing quantity doesn't fit is refused.
+- All of a plan's curves are over one dimension. A member that a curve doesn't list gets no share,
+  unless the assignment selects only such cells, which then share evenly.
+- `release` has to name the same cells, and the same kind of hold, as a `hold`, or it's refused.
+  Other holds that overlap it stay.
+- The final table has the last declared dimension across the top. A table with three or more
+  dimensions leaves out its empty rows.
+- A pack and a curve's weight are each at most 1,000,000, which keeps the arithmetic exact.

@@ -38,8 +38,12 @@ fn Lots.pack_refusal(self, target: Int, lines: [Int]) -> Refusal {
   selected = @all.filter(lot => lot.is_selected).map(lot => Lot { ..lot, held_totals: [] })
   alone = Lots { all: selected, held_pieces: @held_pieces, held_totals: [] }
   var budget = Budget {}
-  _ = alone.solve(target, edit budget) catch _ {
-    return :not_in_packs(target, alone.packs(), [], @nearest(target))
+  _ = alone.solve(target, edit budget) catch e {
+    if e is :impossible {
+      return :not_in_packs(target, alone.packs(), [], @nearest(target))
+    }
+
+    []
   }
 
   :not_in_packs(target, @packs(), lines, @nearest(target))

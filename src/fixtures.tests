@@ -1,5 +1,7 @@
 // Helpers that several modules' tests share.
 import ./grid { Dimension, Grid }
+import ./script { Script }
+import ./session
 
 // Makes a dimension from its name and its members, as in "size S M L".
 pub fn dimension(words: Str) -> Dimension {
@@ -13,4 +15,13 @@ pub fn grid_of(dimensions: [Str]) -> Grid {
   var made = Grid()
   for words in dimensions { made.add(dimension(words)) }
   made
+}
+
+pub data Report { text: Text, refused_count: Int }
+
+// Runs a plan, and keeps all that it prints.
+pub fn report_of(plan: Script) -> Report {
+  var text = ""
+  refused_count = session.run(plan, piece => text.add(piece))
+  Report { text, refused_count }
 }

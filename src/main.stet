@@ -32,12 +32,12 @@ fn main() -> u8 {
     return exit_bad_input
   }
 
-  report = session.run(plan)
-  io.with_stdout(add => add(report.text)) catch e {
+  // Each piece has a `with_stdout` of its own, which flushes it.
+  refused_count = session.run(plan, text => io.with_stdout(add => add(text))) catch e {
     return io.report(exit_lost_output, "totals: the output is incomplete: {e}")
   }
 
-  if report.refused_count == 0 { return 0 }
-  io.print_error("totals: refused {report.refused_count.with_noun("statement")}")
+  if refused_count == 0 { return 0 }
+  io.print_error("totals: refused {refused_count.with_noun("statement")}")
   exit_refused
 }

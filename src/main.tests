@@ -1,6 +1,7 @@
 // These tests run the real main on a simulated machine.
 import tasks
 import server/scenarios { CommandResult, run_command, start_command }
+import ./fixtures { report_of }
 
 const plan = "dimension size: S, M\norder = 5\n"
 
@@ -66,7 +67,7 @@ const showroom: [u8] = embed "../examples/showroom.plan"
 
 test "the showroom gets 600 pieces, fewer coats and no change to Paris" {
   source = showroom.utf8() else panic("the example is text")
-  report = session.run(script.parse(source))
+  report = report_of(script.parse(source))
   expect report.refused_count == 1
   expect report.text.contains("line 12: hold order[Paris]\n  held at 160\n")
   expect report.text.contains("\n  Paris    54     52       54    160\n")
@@ -83,6 +84,6 @@ test "a damaged plan is reported or run, and never panics or hangs" (
   if end is some(size) { input.truncate(Int(size) % input.size) }
   source = input.utf8_lossy()
   _ = tasks.isolated(limits: tasks.Limits { cpu: :total(5s), memory: 1 << 28 }, () => {
-    session.run(script.parse(source) catch _ { return 0 }).text.size
+    report_of(script.parse(source) catch _ { return 0 }).text.size
   })
 }

@@ -1,7 +1,7 @@
 // A slow, plain model of the rules, which judges generated plans by what they print. It shares no
 // code with the program. Its shop has two stores, two styles and two sizes, and so eight cells.
+import ./fixtures { report_of }
 import ./script
-import ./session
 
 type Pick = both | first | second
 type Area = [Pick; 3]
@@ -59,7 +59,7 @@ fn Model.new(layout: [Int; 3]) -> Model {
 
 // Runs the plan with one more statement, and returns the lines that are printed below that.
 fn Model.output(self, statement: Str) -> List<Text> {
-  printed = session.run(script.parse("{@plan}{statement}")).text.lines()
+  printed = report_of(script.parse("{@plan}{statement}")).text.lines()
   start = printed.find_last_where(line => line.starts_with("line ")) else panic("no statement")
   printed[start + 1..].chunks_by(line => line.is_empty())[0].map(line => copy line)
 }

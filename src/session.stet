@@ -9,23 +9,22 @@ import ./script { Script, Statement }
 import ./spread
 import ./tables
 
-pub data Report { text: Text, refused_count: Int }
-
-pub fn run(script: Script) -> Report {
-  var session = Session(script)
-  var text = "", refused_count = 0
+// Returns how many statements were refused. Each outcome goes to `print` before the next statement
+// starts, so a run that's stopped keeps what it has reported so far.
+pub fn run<E>(script: Script, print: fn(Str) fails E) -> Int {
+  var session = Session(script), refused_count = 0
   for statement in script.statements {
     outcome = session.perform(statement) catch refusal {
       refused_count += 1
       "REFUSED, and nothing changed: {refusal.reason()}"
     }
 
-    text += "line {statement.line}: {statement.text}\n{indented(outcome)}"
+    print("line {statement.line}: {statement.text}\n{indented(outcome)}")
   }
 
-  if not text.is_empty() { text += "\n" }
-  text += "The order\n{indented(session.whole_order())}"
-  Report { text, refused_count }
+  if not script.statements.is_empty() { print("\n") }
+  print("The order\n{indented(session.whole_order())}")
+  refused_count
 }
 
 fn indented(text: Str) -> Text { text.lines().map(line => "  {line}\n").join("") }

@@ -1,4 +1,5 @@
 // Each test runs a few statements on a small shop, and looks at the cells or at what's printed.
+import ./fixtures { report_of }
 import ./script
 
 const shop = """
@@ -21,7 +22,7 @@ fn cells_after(statements: Str) -> List<Int> {
 
 // What's printed below the last statement.
 fn outcome(statements: Str) -> Text {
-  printed = run(plan(statements)).text
+  printed = report_of(plan(statements)).text
   (log, _) = printed.cut_text("\n\nThe order")
   lines = log.lines()
   last = lines.find_last_where(line => not line.starts_with(" ")) else panic("no statement")

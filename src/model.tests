@@ -1,273 +1,344 @@
 // A slow, plain model of the rules, which judges generated plans by what they print. It shares no
-// code with the program. Its shop has two stores, two styles and two sizes, and so eight cells.
+// code with the program.
 import ./fixtures { report_of }
+import ./plans { Amount, Area, Assignment, Held, Shop, Step, numbers }
 import ./script
 
-type Pick = both | first | second
-type Area = [Pick; 3]
-type Target = Int where 0 <= it <= 12
-type Pack = Int where 1 <= it <= 4
-type Weight = Int where 0 <= it <= 3
+// What a plan printed below one of its steps, and the table of the whole order after that step.
+data Printed { line: Int, text: Text, outcome: List<Text>, order: List<Text> }
 
-type Step =
-  | assign(Area, Target)
-  | assign_style(Pick, Target)  // Larger areas meet more holds, so these get cases of their own.
-  | hold_cells(Area)
-  | hold_total(Area)
-  | hold_store_total(Pick)
-  | release_latest
-  | pack(style: Pick, Pack)
-  | curve(style: Pick, small: Weight)  // Medium's weight makes the curve add up to 4.
+// Runs the steps, with a `show` of every cell after each.
+fn printed_by(shop: Shop, steps: [Step], layout: [Int]) -> List<Printed> {
+  show: Step = :show(shop.whole(), numbers(layout.size))
+  lines = plans.written(shop, steps.flat_map(step => [copy step, show]), layout)
+  report = report_of(script.parse(lines.join("\n")))
+  (log, _) = report.text.cut_text("\n\nThe order\n")
 
-const dimensions = ["store", "style", "size"]
-const members = [["Milan", "Paris"], ["Coat", "Dress"], ["S", "M"]]
-const all_cells = [0, 1, 2, 3, 4, 5, 6, 7]
+  var blocks = List<List<Text>>()
+  for line in log.lines() {
+    if line.strip_prefix("  ") is some(rest) {
+      blocks[blocks.size - 1].push(rest)
+    } else {
+      at = layout.size + blocks.size
+      expect line == "line {at + 1}: {lines[at]}"
+      blocks.push([])
+    }
+  }
 
-fn member_of(cell: Int, dimension: Int) -> Int { (cell >> (2 - dimension)) & 1 }
-
-fn cells_of(area: Area) -> List<Int> {
-  all_cells.filter(cell => {
-    [0, 1, 2].all(at => area[at] is :both or Int(area[at]) - 1 == member_of(cell, at))
+  expect report.refused_count == blocks.count(block => refusal_in(block) is not none)
+  numbers(steps.size).map(step => {
+    at = layout.size + 2 * step
+    Printed {
+      line: at + 1,
+      text: lines[at],
+      outcome: blocks[2 * step],
+      order: blocks[2 * step + 1],
+    }
   })
 }
 
-// Writes a selection with its dimensions in the order of `layout`.
-fn written(area: Area, layout: [Int]) -> Text {
-  names = layout.filter(at => area[at] is not :both).map(at => members[at][Int(area[at]) - 1])
-  if names.is_empty() { "order" } else { "order[{names.join(", ")}]" }
+fn refusal_in(outcome: [Text]) -> Str? {
+  (try outcome.first()).strip_prefix("REFUSED, and nothing changed: ")
 }
 
-data Held { area: Area, is_total: Bool }
-
-fn Held.written(self, layout: [Int]) -> Text {
-  "{if @is_total { "total of " } else { "" }}{written(@area, layout)}"
+fn words_in(lines: [Text]) -> List<List<Text>> {
+  lines.map(line => line.words().map(word => copy word))
 }
+
+data Hold { line: Int, text: Text, is_total: Bool, cells: List<Int> }
+
+// The cells before and after an assignment.
+data Event { line: Int, before: List<Int>, after: List<Int> }
 
 type Model {
-  layout: [Int; 3],
-  plan: Text,
-  cells: List<Int> = List.filled(8, 0),
-  packs: List<Int> = List.filled(8, 1),
-  curve: List<Int> = List.filled(8, 2),
-  holds: List<Held> = [],
+  shop: Shop,
+  cells: List<Int>,
+  packs: List<Int>,
+  curve: List<Int>,
+  holds: List<Hold> = [],
+  history: List<Event> = [],
 }
 
-fn Model.new(layout: [Int; 3]) -> Model {
-  lines = layout.map(at => "dimension {dimensions[at]}: {members[at].join(", ")}\n")
-  Model { layout, plan: lines.join("") }
+// Every curve has this average weight, which any generated curve's sum divides.
+const average_weight = 2520
+
+fn Model.new(shop: Shop) -> Model {
+  count = shop.cells(shop.whole()).size
+  Model {
+    shop,
+    cells: List.filled(count, 0),
+    packs: List.filled(count, 1),
+    curve: List.filled(count, average_weight),
+  }
 }
 
-// Runs the plan with one more statement, and returns the lines that are printed below that.
-fn Model.output(self, statement: Str) -> List<Text> {
-  printed = report_of(script.parse("{@plan}{statement}")).text.lines()
-  start = printed.find_last_where(line => line.starts_with("line ")) else panic("no statement")
-  printed[start + 1..].chunks_by(line => line.is_empty())[0].map(line => copy line)
+fn total(quantities: [Int], cells: [Int]) -> Int { cells.sum(cell => quantities[cell]) }
+
+fn Model.total(self, area: Area) -> Int { total(@cells, @shop.cells(area)) }
+
+fn narrowed(area: Area, dimension: Int, member: Int) -> Area {
+  var part = copy area
+  part.picks[dimension] = [member]
+  part
 }
 
-// Adds a statement to the plan, and returns whether it was accepted.
-fn Model.add(edit self, statement: Str) -> Bool {
-  is_refused = @output(statement)[0].starts_with("  REFUSED, and nothing changed: ")
-  @plan += "{statement}\n"
-  not is_refused
-}
+// The words of each row of a table. Every figure is added up afresh from the cells that it names.
+fn Model.table(self, area: Area, by: [Int]) -> List<List<Text>> {
+  if by.is_empty() { return [["total", "{@total(area)}"]] }
 
-// Reads the cells from a printed table, whose every total has to be the sum of its parts.
-fn Model.printed_cells(self) -> List<Int> {
-  var cells = List.filled(8, 0), total_rows = 0
-  for row in @output("show order by store, style, size")[1..] {
-    words = row.words().list()
-    labels = words[..words.size - 3]
-    figures = words[labels.size..].map(word => word.to_int() else panic("not a whole number"))
-    covered = all_cells.filter(cell => {
-      [0, 1].all(
-        at => labels.get(at) is none
-          or labels[at] == "total"
-          or labels[at] == members[at][member_of(cell, at)]
-      )
-    })
-
-    expect figures[2] == figures[0] + figures[1]
-    for size in 0..2 {
-      column = covered.filter(cell => member_of(cell, 2) == size)
-      if labels.has("total") {
-        expect figures[size] == column.sum(cell => cells[cell])
-      } else {
-        cells[column[0]] = figures[size]
-      }
-    }
-
-    if labels.has("total") { total_rows += 1 }
+  across = if by.size > 1 { by.last() } else { none }
+  down = by[..max(by.size - 1, 1)]
+  var header = down.map(at => copy @shop.dimensions[at].name)
+  if across is some(at) {
+    header += area.picks[at].map(pick => copy @shop.dimensions[at].members[pick])
   }
 
-  expect total_rows == 1 + [cells[..4].sum(), cells[4..].sum()].count(pieces => pieces > 0)
+  header.push("total")
+
+  var rows: List<List<Text>> = [header]
+  for first in area.picks[down[0]] {
+    block = narrowed(area, down[0], first)
+    name = @shop.dimensions[down[0]].members[first]
+    var parts: List<(List<Text>, Area)> = [([name], block)]
+    for at in down[1..] {
+      parts = parts.flat_map(((labels, part)) => area.picks[at].map(pick => {
+        (copy labels + [@shop.dimensions[at].members[pick]], narrowed(part, at, pick))
+      }))
+    }
+
+    if down.size > 1 { parts.push(([name, "total"], block)) }
+    for (labels, part) in parts {
+      if down.size == 1 or @total(part) > 0 { rows.push(@row(labels, part, across)) }
+    }
+  }
+
+  rows.push(@row(["total"], area, across))
+  rows
+}
+
+fn Model.row(self, labels: [Text], area: Area, across: Int?) -> List<Text> {
+  var row = copy labels
+  if across is some(at) {
+    row += area.picks[at].map(pick => "{@total(narrowed(area, at, pick))}")
+  }
+
+  row + ["{@total(area)}"]
+}
+
+// Reads the cells from a table of the whole order.
+fn Model.cells_in(self, table: [Text]) -> List<Int> {
+  var cells = List.filled(@cells.size, 0)
+  last = @shop.dimensions.size - 1
+  for row in words_in(table[1..]) {
+    if row.has("total") { continue }
+    var area = @shop.whole()
+    for at in 0..last {
+      area.picks[at] = [@shop.dimensions[at].members.find(row[at]) else panic("a name")]
+    }
+
+    for at, cell in @shop.cells(area) {
+      cells[cell] = row[last + at].to_int() else panic("a number")
+    }
+  }
+
   cells
 }
 
-fn total(cells: [Int], area: Area) -> Int { cells_of(area).sum(cell => cells[cell]) }
-
-fn Model.is_frozen(self, cell: Int) -> Bool {
-  @holds.any(hold => not hold.is_total and cells_of(hold.area).has(cell))
+// In ten-thousandths of a piece.
+fn Model.worth(self, amount: Amount, left: Area) -> Int {
+  match amount {
+    :pieces(count) => count * 10_000
+    :total(area) => @total(area) * 10_000
+    :percent(part, area) => part * @total(area else left)
+  }
 }
 
-// The assigned area comes first.
-fn Model.sums(self, assigned: Area) -> List<Area> {
-  [assigned].list() + @holds.filter(hold => hold.is_total).map(hold => hold.area)
+fn Model.target(self, assignment: Assignment) -> Int {
+  area = assignment.area
+  right = @worth(assignment.first, area)
+    + assignment.rest.sum(((sign, amount)) => sign * @worth(amount, area))
+  exact = match assignment.operator {
+    :set => right
+    :add => @total(area) * 10_000 + right
+    :subtract => @total(area) * 10_000 - right
+  }
+
+  exact.floor_div(10_000) + if exact.floor_mod(10_000) >= 5000 { 1 } else { 0 }
 }
 
-// A cell's weight in an assignment, which is 0 if the cell has to stay as it is.
-fn Model.weight(self, cell: Int, assigned: Area) -> Int {
-  sums = @sums(assigned).map(area => cells_of(area))
-  if @is_frozen(cell) or not sums.any(sum => sum.has(cell)) { return 0 }
+// Cells that may move, have one pack size, and are in the same sums. Sum 0 is the assigned one.
+data Lot { cells: List<Int>, weights: List<Int>, pack: Int, sums: List<Int> }
 
-  peers = all_cells.filter(peer => {
-    not @is_frozen(peer) and sums.all(sum => sum.has(peer) == sum.has(cell))
+// The lots of an assignment, and the pieces that each sum has outside them and inside them.
+data Spread { lots: List<Lot>, held_pieces: Int, sums: List<Int> }
+
+fn Model.spread(self, assigned: [Int], holds: [Hold]) -> Spread {
+  var sums: List<List<Int>> = [copy assigned]
+  sums += holds.filter(hold => hold.is_total).map(hold => hold.cells)
+  free = numbers(@cells.size).filter(cell => {
+    not holds.any(hold => not hold.is_total and hold.cells.has(cell))
   })
 
-  if peers.any(peer => @cells[peer] > 0) { return @cells[cell] }
-  if sums[0].has(cell) and sums[0].all(other => @curve[other] == 0) { return 1 }
-  @curve[cell]
+  is_off_curve = assigned.all(cell => @curve[cell] == 0)
+  var lots = List<Lot>()
+  for is_in, region in free.group_by(cell => numbers(sums.size).filter(at => sums[at].has(cell))) {
+    if is_in.is_empty() { continue }
+    weights = if total(@cells, region) > 0 {
+      @cells
+    } else if is_off_curve and is_in.has(0) {
+      List.filled(@cells.size, 1)
+    } else {
+      @curve
+    }
+
+    for pack, cells in region.filter(cell => weights[cell] > 0).group_by(cell => @packs[cell]) {
+      lots.push(Lot { cells, weights: cells.map(cell => weights[cell]), pack, sums: is_in })
+    }
+  }
+
+  inside = numbers(sums.size).map(at => {
+    lots.sum(lot => if lot.sums.has(at) { total(@cells, lot.cells) } else { 0 })
+  })
+
+  Spread { lots, held_pieces: total(@cells, assigned) - inside[0], sums: inside }
 }
 
-// Tries every quantity in every cell that may move, keeping track of what each sum still lacks.
-fn Model.can_reach(self, assigned: Area, target: Int) -> Bool {
-  areas = @sums(assigned)
-  sums = areas.map(area => cells_of(area))
-  var wanted = areas.map(area => total(@cells, area))
-  wanted[0] = target
+// Tries every quantity in every lot, keeping track of what each sum still lacks.
+fn Spread.can_reach(self, target: Int) -> Bool {
+  var wanted = copy @sums
+  wanted[0] = target - @held_pieces
+  lots = @lots.sorted_by(lot => lot.sums)
   var states = Set.of([wanted])
-  for cell in all_cells {
-    may_move = @weight(cell, assigned) > 0
+  for at, lot in lots {
+    ending = lot.sums.filter(sum => not lots[at + 1..].any(later => later.sums.has(sum)))
     var next = Set<List<Int>>()
     for lacking in states {
-      var quantity = if may_move { 0 } else { @cells[cell] }
-      loop {
-        left = List.filled_by(sums.size, at => {
-          lacking[at] - if sums[at].has(cell) { quantity } else { 0 }
-        })
-
-        if left.any(pieces => pieces < 0) { break }
-        is_dead =
-          List.filled_by(sums.size, at => left[at] > 0 and sums[at].last() == cell).has(true)
-        if not is_dead { next.add(left) }
-        if not may_move { break }
-        quantity += @packs[cell]
+      var left = copy lacking
+      while lot.sums.all(sum => left[sum] >= 0) {
+        if ending.all(sum => left[sum] == 0) { next.add(left) }
+        for sum in lot.sums { left[sum] -= lot.pack }
       }
     }
 
     states = next
   }
 
-  not states.is_empty()
+  states.has(List.filled(wanted.size, 0))
 }
 
-fn Model.assign(edit self, area: Area, target: Int) {
-  is_accepted = @add("{written(area, @layout)} = {target}")
-  after = @printed_cells()
-  expect is_accepted == @can_reach(area, target)
-  if not is_accepted or target == total(@cells, area) {
-    expect after == @cells
-    return
-  }
+fn Model.assign(edit self, assignment: Assignment, printed: Printed) {
+  assigned = @shop.cells(assignment.area)
+  target = @target(assignment)
+  spread = @spread(assigned, @holds)
+  is_refused = refusal_in(printed.outcome) is not none
+  expect is_refused == not spread.can_reach(target)
+  if is_refused { return }
 
-  expect total(after, area) == target
-  for hold in @holds { expect total(after, hold.area) == total(@cells, hold.area) }
-  for cell in all_cells {
+  after = @cells_in(printed.order)
+  moved = numbers(after.size).filter(cell => after[cell] != @cells[cell])
+  expect printed.outcome
+    == ["{total(@cells, assigned)} -> {target}, moving {moved.size.with_noun("cell")}"]
+  expect total(after, assigned) == target
+  if target == total(@cells, assigned) { expect moved.is_empty() }
+  for hold in @holds { expect total(after, hold.cells) == total(@cells, hold.cells) }
+  for cell in moved {
     expect after[cell] >= 0 and after[cell] % @packs[cell] == 0
-    if @weight(cell, area) == 0 { expect after[cell] == @cells[cell] }
+    expect spread.lots.any(lot => lot.cells.has(cell))
   }
 
-  // With one pack size and no held total, each cell is less than a pack from its exact share.
-  moving = all_cells.filter(cell => @weight(cell, area) > 0)
-  if @sums(area).size == 1 and moving.all(cell => @packs[cell] == @packs[moving[0]]) {
-    weight = moving.sum(cell => @weight(cell, area))
-    pieces = moving.sum(cell => after[cell])
-    for cell in moving {
-      expect (after[cell] * weight - pieces * @weight(cell, area)).abs() < @packs[cell] * weight
+  // Each cell is less than a pack from its exact share of its lot.
+  for lot in spread.lots {
+    weight = lot.weights.sum()
+    for at, cell in lot.cells {
+      expect (after[cell] * weight - total(after, lot.cells) * lot.weights[at]).abs()
+        < lot.pack * weight
     }
   }
 
+  @history.push(Event { line: printed.line, before: @cells, after })
   @cells = after
 }
 
-fn Model.hold(edit self, held: Held) {
-  expect @add("hold {held.written(@layout)}")
-  @holds.push(held)
+fn Model.release(edit self, held: Held, printed: Printed) {
+  cells = @shop.cells(held.area)
+  kept = @holds.filter(hold => hold.is_total != held.is_total or hold.cells != cells)
+  expect (refusal_in(printed.outcome) is none) == (kept.size < @holds.size)
+  @holds = kept
 }
 
-fn Model.take_step(edit self, step: Step) {
-  match step {
-    :assign(area, target) => @assign(area, target)
-    :assign_style(style, target) => @assign([:both, style, :both], target)
-    :hold_cells(area) => @hold(Held { area, is_total: false })
-    :hold_total(area) => @hold(Held { area, is_total: true })
-    :hold_store_total(store) => @hold(Held { area: [store, :both, :both], is_total: true })
-    :release_latest => if @holds.pop() is some(held) {
-      expect @add("release {held.written(@layout)}")
-      @holds.retain(other => other != held)
-    }
-    :pack(style, pack) => {
-      area: Area = [:both, style, :both]
-      fits = cells_of(area).all(cell => @cells[cell] % pack == 0)
-      expect @add("pack {pack} for {written(area, @layout)}") == fits
-      for cell in cells_of(area) {
-        if fits { @packs[cell] = pack }
-      }
-    }
-    :curve(style, small) => {
-      area: Area = [:both, style, :both]
-      expect @add("curve size for {written(area, @layout)}: S = {small}, M = {4 - small}")
-      for cell in cells_of(area) {
-        @curve[cell] = if member_of(cell, 2) == 0 { small } else { 4 - small }
-      }
-    }
-  }
-
-  expect @printed_cells() == @cells
+fn Model.pack(edit self, cells: [Int], pack: Int, printed: Printed) {
+  fits = cells.all(cell => @cells[cell] % pack == 0)
+  expect (refusal_in(printed.outcome) is none) == fits
+  if not fits { return }
+  for cell in cells { @packs[cell] = pack }
 }
 
-// An explanation has a row for each line that changed one of the area's cells, and no others.
-fn Model.check_explanation(self, area: Area, history: [(Int, List<Int>)]) {
-  var expected = List<List<Int?>>(), before = List.filled(8, 0)
-  for (line, after) in history {
-    if cells_of(area).any(cell => after[cell] != before[cell]) {
-      expected.push([line, total(after, area) - total(before, area), total(after, area)])
-    }
-
-    before = after
+// An explanation has a row for each line that changed one of the cells, and no others.
+fn Model.check_explanation(self, cells: [Int], printed: Printed) {
+  var expected = List<List<Int?>>()
+  for event in @history {
+    if cells.all(cell => event.after[cell] == event.before[cell]) { continue }
+    result = total(event.after, cells)
+    expected.push([event.line, result - total(event.before, cells), result])
   }
 
-  rows = @output("explain {written(area, @layout)}")
-    .map(row => { row.words().list()[..3].map(word => word.to_int()) })
-
+  rows = words_in(printed.outcome).map(row => row[..3].map(word => word.to_int()))
   expect rows.filter(row => row[0] is not none) == expected
 }
 
-// Checks every step, and returns the cells at the end.
-fn checked_run(steps: [Step], layout: [Int; 3], explained: Area) -> List<Int> {
-  var model = Model(layout), history = List<(Int, List<Int>)>()
-  for step in steps {
-    model.take_step(step)
-    history.push((model.plan.count("\n"), model.cells))
+fn Model.take_step(edit self, step: Step, printed: Printed) {
+  match step {
+    :assign(assignment) => @assign(assignment, printed)
+    :hold(held) => {
+      expect printed.outcome == ["held at {@total(held.area)}"]
+      cells = @shop.cells(held.area)
+      @holds.push(Hold { line: printed.line, text: printed.text, is_total: held.is_total, cells })
+    }
+    :release(held) => @release(held, printed)
+    :pack(area, pack) => @pack(@shop.cells(area), pack, printed)
+    :curve(area, weights) => {
+      expect printed.outcome.is_empty()
+      for cell in @shop.cells(area) {
+        @curve[cell] = weights[cell % weights.size] * weights.size * average_weight / weights.sum()
+      }
+    }
+    :show(area, by) => expect words_in(printed.outcome) == @table(area, by)
+    :explain(area) => @check_explanation(@shop.cells(area), printed)
   }
 
-  model.check_explanation(explained, history)
-  model.cells
+  expect words_in(printed.order) == @table(@shop.whole(), numbers(@shop.dimensions.size))
 }
 
-test "a generated plan keeps every rule, in whatever order its dimensions are named" (
-  style_packs: [Pack; 2],
-  draft: [Target; 2],
-  steps: [Step; 8],
-  explained: Area,
-) {
+test "a generated plan keeps every rule" (seed: u64) {
   set_time_limit(120s)
-  start: List<Step> = [
-    :pack(:first, style_packs[0]),
-    :pack(:second, style_packs[1]),
-    :assign_style(:first, draft[0] / style_packs[0] * style_packs[0]),
-    :assign_style(:second, draft[1] / style_packs[1] * style_packs[1]),
-  ]
+  (shop, steps) = plans.generated(seed)
+  var model = Model(shop)
+  for at, printed in printed_by(shop, steps, numbers(shop.dimensions.size)) {
+    // This is shown if the test fails.
+    Log.line("{printed.text}  # {printed.outcome.first() else ""}")
+    model.take_step(steps[at], printed)
+  }
+}
 
-  plan = start + steps.list()
-  expect checked_run(plan, [0, 1, 2], explained) == checked_run(plan, [2, 1, 0], explained)
+fn layouts(dimensions: [Int]) -> List<List<Int>> {
+  if dimensions.is_empty() { return [[]] }
+  dimensions.flat_map(first => {
+    layouts(dimensions.filter(other => other != first)).map(rest => rest + [first])
+  })
+}
+
+// An explanation quotes statements, and a misfit names its cell, in the order that the plan has.
+fn layout_free(step: Step, printed: Printed) -> List<Text> {
+  if step is :explain(_) | :pack(_, _) { printed.order } else { printed.outcome + printed.order }
+}
+
+test "a generated plan gives the same order, however its dimensions are arranged" (seed: u64) {
+  set_time_limit(120s)
+  (shop, steps) = plans.generated(seed)
+  runs = layouts(numbers(shop.dimensions.size)).map(layout => {
+    printed = printed_by(shop, steps, layout)
+    numbers(steps.size).map(at => layout_free(steps[at], printed[at]))
+  })
+
+  for run in runs { expect run == runs[0] }
 }

@@ -1,0 +1,216 @@
+// Makes up plans for the model to judge, and writes them out. It shares no code with the program.
+import random
+
+pub data Dimension { name: Text, members: List<Text> }
+
+// The last dimension is size. In the cells' numbers it changes fastest, and the first slowest.
+pub data Shop { dimensions: List<Dimension> }
+
+// Takes a dimension's name and its members, as in "size S M L", for each dimension.
+pub fn shop_of(dimensions: [Str]) -> Shop {
+  Shop {
+    dimensions: dimensions.map(line => {
+      words = line.words().map(word => copy word)
+      Dimension { name: words[0], members: copy words[1..] }
+    }),
+  }
+}
+
+pub fn numbers(count: Int) -> List<Int> { List.filled_by(count, at => Int(at)) }
+
+// For each dimension, the positions of the members that are picked, in rising order.
+pub data Area { picks: List<List<Int>> }
+
+pub fn Shop.whole(self) -> Area {
+  Area { picks: @dimensions.map(dimension => numbers(dimension.members.size)) }
+}
+
+pub fn Shop.cells(self, area: Area) -> List<Int> {
+  var cells: List<Int> = [0]
+  for at, dimension in @dimensions {
+    cells = cells.flat_map(cell => area.picks[at].map(pick => cell * dimension.members.size + pick))
+  }
+
+  cells
+}
+
+pub data Held { area: Area, is_total: Bool }
+
+// A percentage is in hundredths, and without an area it's of the left side.
+pub type Amount = pieces(Int) | total(Area) | percent(Int, Area?)
+
+pub table Operator | symbol: Str {
+  set              | "="
+  add              | "+="
+  subtract         | "-="
+}
+
+// The right side is `first`, and then each of `rest` with its sign, which is 1 or -1.
+pub data Assignment { area: Area, operator: Operator, first: Amount, rest: List<(Int, Amount)> }
+
+pub type Step =
+  | assign(Assignment)
+  | hold(Held)
+  | release(Held)
+  | pack(Area, Int)
+  | curve(Area, weights: List<Int>)
+  | show(Area, by: List<Int>)
+  | explain(Area)
+
+// Writes a plan, naming its dimensions in the order of `layout`. Each selection has several
+// spellings, and the writer takes them in turn.
+type Writer { shop: read Shop, layout: [Int], turn: Int = 0 }
+
+pub fn written(shop: Shop, steps: [Step], layout: [Int]) -> List<Text> {
+  var writer = Writer { shop, layout }
+  var lines = layout.map(at => {
+    "dimension {shop.dimensions[at].name}: {shop.dimensions[at].members.join(", ")}"
+  })
+
+  for step in steps { lines.push(writer.step(step)) }
+  lines
+}
+
+fn Writer.step(edit self, step: Step) -> Text {
+  match step {
+    :assign(assignment) => {
+      var line = "{@area(assignment.area)} {assignment.operator.symbol} {@amount(assignment.first)}"
+      for (sign, amount) in assignment.rest {
+        line += " {if sign > 0 { "+" } else { "-" }} {@amount(amount)}"
+      }
+
+      line
+    }
+    :hold(held) => "hold {@held(held)}"
+    :release(held) => "release {@held(held)}"
+    :pack(area, pack) => "pack {pack} for {@area(area)}"
+    :curve(area, weights) => {
+      sizes = @shop.dimensions[@shop.dimensions.size - 1].members
+      listed = numbers(sizes.size).map(at => "{sizes[at]} = {weights[at]}").join(", ")
+      "curve size for {@area(area)}: {listed}"
+    }
+    :show(area, by) => {
+      names = by.map(at => copy @shop.dimensions[at].name).join(", ")
+      "show {@area(area)}{if by.is_empty() { "" } else { " by " }}{names}"
+    }
+    :explain(area) => "explain {@area(area)}"
+  }
+}
+
+fn Writer.held(edit self, held: Held) -> Text {
+  "{if held.is_total { "total of " } else { "" }}{@area(held.area)}"
+}
+
+fn Writer.amount(edit self, amount: Amount) -> Text {
+  match amount {
+    :pieces(count) => "{count}"
+    :total(area) => @area(area)
+    :percent(part, area) => {
+      base = if area is some(other) { " of {@area(other)}" } else { "" }
+      "{part / 100}.{(part % 100).zero_pad(2)}%{base}"
+    }
+  }
+}
+
+fn Writer.area(edit self, area: Area) -> Text {
+  var filters = List<Text>()
+  for at in copy @layout {
+    dimension = @shop.dimensions[at]
+    left_out = numbers(dimension.members.size).filter(member => not area.picks[at].has(member))
+    if left_out.is_empty() { continue }
+
+    @turn += 1
+    is_negated = @turn % 2 == 0
+    named = if is_negated { left_out.reversed() } else { area.picks[at] }
+    prefix = if @turn % 3 == 0 { "{dimension.name}: " } else { "" }
+    names = named.map(member => copy dimension.members[member]).join(" or ")
+    filters.push("{prefix}{if is_negated { "not " } else { "" }}{names}")
+  }
+
+  if filters.is_empty() { "order" } else { "order[{filters.join(", ")}]" }
+}
+
+const shops = [
+  shop_of(["store Milan Paris", "style Coat Dress", "size S M"]),
+  shop_of(["store Milan Paris Tokyo", "style Coat Dress Skirt", "size S M"]),
+  shop_of(["store Milan Paris Tokyo", "style Coat Dress", "color Black Camel", "size S M L"]),
+  shop_of(["year Now Next", "buyer Ada", "style Coat Dress Skirt", "size S M"]),
+]
+
+type Generator { shop: Shop, rng: random.Rng, holds: List<Held> = [] }
+
+// A plan begins with packs and a draft, so that its other steps have something to work on.
+pub fn generated(seed: u64) -> (Shop, List<Step>) {
+  var rng = random.new(seed)
+  shop = shops[rng.below(shops.size)]
+  var maker = Generator { shop, rng }, steps = List<Step>()
+  for _ in 0..maker.rng.below(3) { steps.push(maker.pack()) }
+  for _ in 0..maker.rng.below(2) { steps.push(maker.curve()) }
+  for _ in 0..3 { steps.push(maker.assign(:set, :pieces(maker.rng.below(13)))) }
+  for _ in 0..14 { steps.push(maker.step()) }
+  steps.push(:explain(maker.area()))
+  (shop, steps)
+}
+
+fn Generator.step(edit self) -> Step {
+  match @rng.below(20) {
+    0..=5 => @assign(:set, :pieces(@rng.below(13)))
+    6..=9 => @assign(Operator.all[@rng.below(3)], @amount())
+    10..=14 => {
+      held = Held { area: @area(), is_total: @rng.chance(0.65) }
+      @holds.push(held)
+      :hold(held)
+    }
+    15 => :release(@rng.choice(@holds) else Held { area: @area(), is_total: true })
+    16 => :release(Held {
+      area: @rng.choice(@holds)?.area else @area(),
+      is_total: @rng.chance(0.5),
+    })
+    17 => @pack()
+    18 => @curve()
+    else => {
+      count = @shop.dimensions.size
+      :show(@area(), @rng.sample(numbers(count), @rng.below(count + 1)))
+    }
+  }
+}
+
+fn Generator.assign(edit self, operator: Operator, first: Amount) -> Step {
+  var rest = List<(Int, Amount)>()
+  if @rng.chance(0.15) {
+    rest.push((if @rng.chance(0.5) { 1 } else { -1 }, @amount()))
+  }
+
+  :assign(Assignment { area: @area(), operator, first, rest })
+}
+
+fn Generator.amount(edit self) -> Amount {
+  match @rng.below(6) {
+    0 => :total(@area())
+    1 => :percent(@rng.below(12_000), @area())
+    2 => :percent(@rng.below(9) * 1250, none)  // These often end in half a piece.
+    else => :pieces(@rng.below(7))
+  }
+}
+
+fn Generator.pack(edit self) -> Step { :pack(@area(), @rng.between(1, 4)) }
+
+fn Generator.curve(edit self) -> Step {
+  last = @shop.dimensions.size - 1
+  var area = @area(), weights = List<Int>()
+  area.picks[last] = @shop.whole().picks[last]
+  while weights.sum() == 0 { weights = area.picks[last].map(_ => @rng.below(4)) }
+  :curve(area, weights)
+}
+
+// Large areas meet more holds, so most dimensions are left whole.
+fn Generator.area(edit self) -> Area {
+  var area = @shop.whole()
+  for edit picks in area.picks {
+    if @rng.chance(0.4) {
+      picks = @rng.sample(picks, @rng.between(1, max(picks.size - 1, 1))).sorted()
+    }
+  }
+
+  area
+}

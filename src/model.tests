@@ -226,13 +226,113 @@ fn Spread.can_reach(self, target: Int) -> Bool {
   states.has(List.filled(wanted.size, 0))
 }
 
+fn overlap(first: [Int], second: [Int]) -> Bool { first.any(cell => second.has(cell)) }
+
+// The holds on the assigned cells, or on the cells of a total that's among these holds.
+fn Model.linked_holds(self, assigned: [Int]) -> List<Hold> {
+  var reached = copy assigned
+  for _ in @holds {
+    for hold in @holds {
+      if hold.is_total and overlap(hold.cells, reached) {
+        reached = Set.of(reached + hold.cells).keys()
+      }
+    }
+  }
+
+  @holds.filter(hold => overlap(hold.cells, reached))
+}
+
+fn listed(items: [Int], last_word: Str = "and") -> Text {
+  var text = ""
+  for at, item in items {
+    text += if at == 0 {
+      "{item}"
+    } else if at == items.size - 1 {
+      " {last_word} {item}"
+    } else {
+      ", {item}"
+    }
+  }
+
+  text
+}
+
+fn lines_of(holds: [Hold]) -> Text {
+  lines = holds.map(hold => hold.line)
+  match lines.size {
+    1 => "line {lines[0]}"
+    2..=8 => "lines {listed(lines)}"
+    else => "lines {lines[..8].map(line => "{line}").join(", ")} and {lines.size - 8} more"
+  }
+}
+
+// What has to be said of a target that can't be reached. Each reason is given only if it's true.
+fn Model.reason(self, assigned: [Int], target: Int) -> Text {
+  if target < 0 {
+    return "that comes to {target}, and a quantity can't be below 0"
+  }
+
+  freezing = @holds.filter(hold => not hold.is_total and overlap(hold.cells, assigned))
+  frozen = assigned.filter(cell => freezing.any(hold => hold.cells.has(cell)))
+  held = total(@cells, frozen)
+  if frozen == assigned {
+    return "all of it is held, at {held}, by {lines_of(freezing)}"
+  }
+
+  if target < held {
+    return "it includes {held} pieces held by {lines_of(freezing)}"
+  }
+
+  if assigned.all(cell => frozen.has(cell) or (@cells[cell] == 0 and @curve[cell] == 0)) {
+    if assigned.any(cell => @curve[cell] > 0) {
+      return "the cells that aren't held by {lines_of(freezing)} are empty, and the curve gives them no share"
+    }
+  }
+
+  // The holds that are named have to be in the way by themselves.
+  linked = @linked_holds(assigned)
+  spread = @spread(assigned, linked)
+  expect not spread.can_reach(target)
+  in_singles = Spread { ..spread, lots: spread.lots.map(lot => Lot { ..lot, pack: 1 }) }
+  if not in_singles.can_reach(target) {
+    return "no spread reaches {target} and keeps what's held by {lines_of(linked)}"
+  }
+
+  selected = spread.lots.filter(lot => lot.sums.has(0)).map(lot => Lot { ..lot, sums: [0] })
+  is_blocked = Spread { ..spread, lots: selected }.without_totals().can_reach(target)
+  packs = (if is_blocked { spread.lots } else { selected }).map(lot => lot.pack)
+  "the cells that can move come in packs of {listed(Set.of(packs).keys().sorted())}, "
+    + "which can't make {target}"
+    + (if is_blocked { " and keep what's held by {lines_of(linked)}" } else { "" })
+    + @spread(assigned, @holds).advice(target)
+}
+
+fn Spread.without_totals(self) -> Spread { Spread { ..self, sums: [@sums[0]] } }
+
+// Names the nearest targets on each side that can be reached, among the next 100 that the assigned
+// cells' packs allow.
+fn Spread.advice(self, target: Int) -> Text {
+  var step = 0, nearest = List<Int>()
+  for lot in @lots {
+    if lot.sums.has(0) { step = step.gcd(lot.pack) }
+  }
+
+  for direction in [-1, 1] {
+    others = numbers(100 * step).map(distance => target + direction * (distance + 1))
+    if others.first_where(other => @can_reach(other)) is some(other) { nearest.push(other) }
+  }
+
+  if nearest.is_empty() { "" } else { "; try {listed(nearest, "or")}" }
+}
+
 fn Model.assign(edit self, assignment: Assignment, printed: Printed) {
   assigned = @shop.cells(assignment.area)
   target = @target(assignment)
   spread = @spread(assigned, @holds)
-  is_refused = refusal_in(printed.outcome) is not none
-  expect is_refused == not spread.can_reach(target)
-  if is_refused { return }
+  if not spread.can_reach(target) {
+    expect refusal_in(printed.outcome) == @reason(assigned, target)
+    return
+  }
 
   after = @cells_in(printed.order)
   moved = numbers(after.size).filter(cell => after[cell] != @cells[cell])
@@ -262,15 +362,27 @@ fn Model.assign(edit self, assignment: Assignment, printed: Printed) {
 fn Model.release(edit self, held: Held, printed: Printed) {
   cells = @shop.cells(held.area)
   kept = @holds.filter(hold => hold.is_total != held.is_total or hold.cells != cells)
-  expect (refusal_in(printed.outcome) is none) == (kept.size < @holds.size)
+  if kept.size < @holds.size {
+    expect printed.outcome.is_empty()
+  } else {
+    expect refusal_in(printed.outcome)
+      == "there's no hold on exactly that; write it as it was written after `hold`"
+  }
+
   @holds = kept
 }
 
 fn Model.pack(edit self, cells: [Int], pack: Int, printed: Printed) {
-  fits = cells.all(cell => @cells[cell] % pack == 0)
-  expect (refusal_in(printed.outcome) is none) == fits
-  if not fits { return }
-  for cell in cells { @packs[cell] = pack }
+  misfits = cells.filter(cell => @cells[cell] % pack != 0)
+  if misfits.is_empty() {
+    expect printed.outcome.is_empty()
+    for cell in cells { @packs[cell] = pack }
+  } else {
+    expect misfits.any(cell => {
+      refusal_in(printed.outcome)
+        == "{@shop.name_of(cell)} is {@cells[cell]}, which isn't a multiple of {pack}"
+    })
+  }
 }
 
 // An explanation has a row for each line that changed one of the cells, and no others.

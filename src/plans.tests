@@ -34,6 +34,16 @@ pub fn Shop.cells(self, area: Area) -> List<Int> {
   cells
 }
 
+pub fn Shop.name_of(self, cell: Int) -> Text {
+  var names = List<Text>(), rest = cell
+  for dimension in @dimensions.reversed() {
+    names.insert(0, dimension.members[rest % dimension.members.size])
+    rest /= dimension.members.size
+  }
+
+  "order[{names.join(", ")}]"
+}
+
 pub data Held { area: Area, is_total: Bool }
 
 // A percentage is in hundredths, and without an area it's of the left side.

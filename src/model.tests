@@ -47,8 +47,15 @@ fn words_in(lines: [Text]) -> List<List<Text>> {
 
 data Hold { line: Int, text: Text, is_total: Bool, cells: List<Int> }
 
-// The cells before and after an assignment.
-data Event { line: Int, before: List<Int>, after: List<Int> }
+// What an assignment did. `by_curve` are the cells that had no proportions to follow.
+data Event {
+  line: Int,
+  text: Text,
+  assigned: List<Int>,
+  by_curve: List<Int>,
+  before: List<Int>,
+  after: List<Int>,
+}
 
 type Model {
   shop: Shop,
@@ -167,7 +174,7 @@ fn Model.target(self, assignment: Assignment) -> Int {
 }
 
 // Cells that may move, have one pack size, and are in the same sums. Sum 0 is the assigned one.
-data Lot { cells: List<Int>, weights: List<Int>, pack: Int, sums: List<Int> }
+data Lot { cells: List<Int>, weights: List<Int>, pack: Int, sums: List<Int>, is_empty: Bool }
 
 // The lots of an assignment, and the pieces that each sum has outside them and inside them.
 data Spread { lots: List<Lot>, held_pieces: Int, sums: List<Int> }
@@ -183,7 +190,8 @@ fn Model.spread(self, assigned: [Int], holds: [Hold]) -> Spread {
   var lots = List<Lot>()
   for is_in, region in free.group_by(cell => numbers(sums.size).filter(at => sums[at].has(cell))) {
     if is_in.is_empty() { continue }
-    weights = if total(@cells, region) > 0 {
+    is_empty = total(@cells, region) == 0
+    weights = if not is_empty {
       @cells
     } else if is_off_curve and is_in.has(0) {
       List.filled(@cells.size, 1)
@@ -192,7 +200,13 @@ fn Model.spread(self, assigned: [Int], holds: [Hold]) -> Spread {
     }
 
     for pack, cells in region.filter(cell => weights[cell] > 0).group_by(cell => @packs[cell]) {
-      lots.push(Lot { cells, weights: cells.map(cell => weights[cell]), pack, sums: is_in })
+      lots.push(Lot {
+        cells,
+        weights: cells.map(cell => weights[cell]),
+        pack,
+        sums: is_in,
+        is_empty,
+      })
     }
   }
 
@@ -355,7 +369,16 @@ fn Model.assign(edit self, assignment: Assignment, printed: Printed) {
     }
   }
 
-  @history.push(Event { line: printed.line, before: @cells, after })
+  by_curve = spread.lots.filter(lot => lot.is_empty).flat_map(lot => copy lot.cells)
+  @history.push(Event {
+    line: printed.line,
+    text: printed.text,
+    assigned,
+    by_curve,
+    before: @cells,
+    after,
+  })
+
   @cells = after
 }
 
@@ -385,17 +408,45 @@ fn Model.pack(edit self, cells: [Int], pack: Int, printed: Printed) {
   }
 }
 
-// An explanation has a row for each line that changed one of the cells, and no others.
-fn Model.check_explanation(self, cells: [Int], printed: Printed) {
-  var expected = List<List<Int?>>()
+// How an assignment came to move some of `cells`.
+fn Event.how(self, cells: [Int]) -> Text {
+  if @assigned == cells { return "assigned directly" }
+
+  moved = cells.filter(cell => @after[cell] != @before[cell])
+  inside = moved.filter(cell => @assigned.has(cell))
+  var causes = List<Str>()
+  if @assigned.all(cell => cells.has(cell)) {
+    if not inside.is_empty() { causes.push("a part was assigned") }
+  } else {
+    if inside.any(cell => not @by_curve.has(cell)) { causes.push("in proportion") }
+    if inside.any(cell => @by_curve.has(cell)) { causes.push("by the fallback curve") }
+  }
+
+  if inside != moved { causes.push("to keep a held total") }
+  causes.join(", ")
+}
+
+// An explanation has a row for each line that changed one of the cells, and no others. Then it
+// lists the holds on any of them.
+fn Model.explanation(self, cells: [Int]) -> List<Text> {
+  var rows: List<Text> = ["line change result statement how"]
   for event in @history {
     if cells.all(cell => event.after[cell] == event.before[cell]) { continue }
     result = total(event.after, cells)
-    expected.push([event.line, result - total(event.before, cells), result])
+    change = result - total(event.before, cells)
+    sign = if change > 0 { "+" } else { "" }
+    note = if change == 0 { "only its parts moved: " } else { "" }
+    rows.push("{event.line} {sign}{change} {result} {event.text} {note}{event.how(cells)}")
   }
 
-  rows = words_in(printed.outcome).map(row => row[..3].map(word => word.to_int()))
-  expect rows.filter(row => row[0] is not none) == expected
+  if rows.size == 1 { rows = ["0, and no statement has moved it"] }
+  for hold in @holds {
+    if overlap(hold.cells, cells) {
+      rows.push("still in force, from line {hold.line}: {hold.text}")
+    }
+  }
+
+  rows
 }
 
 fn Model.take_step(edit self, step: Step, printed: Printed) {
@@ -415,20 +466,53 @@ fn Model.take_step(edit self, step: Step, printed: Printed) {
       }
     }
     :show(area, by) => expect words_in(printed.outcome) == @table(area, by)
-    :explain(area) => @check_explanation(@shop.cells(area), printed)
+    :explain(area) => expect words_in(printed.outcome) == words_in(@explanation(@shop.cells(area)))
   }
 
   expect words_in(printed.order) == @table(@shop.whole(), numbers(@shop.dimensions.size))
 }
 
-test "a generated plan keeps every rule" (seed: u64) {
-  set_time_limit(120s)
+// Checks every step of a generated plan, and returns what the steps printed.
+fn judged(seed: u64) -> List<Text> {
   (shop, steps) = plans.generated(seed)
-  var model = Model(shop)
+  var model = Model(shop), outcomes = List<Text>()
   for at, printed in printed_by(shop, steps, numbers(shop.dimensions.size)) {
-    // This is shown if the test fails.
+    // A failing test shows its log.
     Log.line("{printed.text}  # {printed.outcome.first() else ""}")
     model.take_step(steps[at], printed)
+    outcomes.extend(printed.outcome)
+  }
+
+  outcomes
+}
+
+test "a generated plan keeps every rule" (seed: u64) {
+  set_time_limit(120s)
+  _ = judged(seed)
+}
+
+test "the generated plans meet each reason for a refusal, and each cause of a move" {
+  set_time_limit(120s)
+  outcomes = numbers(500).flat_map(seed => judged(u64(seed)))
+  for phrase in [
+    "can't be below 0",
+    "all of it is held",
+    "pieces held by lines",
+    "gives them no share",
+    "no spread reaches",
+    "and keep what's held",
+    "; try ",
+    "isn't a multiple",
+    "there's no hold",
+    "assigned directly",
+    "a part was assigned",
+    "in proportion, by the fallback curve",
+    "to keep a held total",
+    "only its parts moved",
+    "no statement has moved it",
+    "still in force",
+  ] {
+    expect outcomes.any(line => line.contains(phrase))
   }
 }
 

@@ -158,7 +158,7 @@ pub fn generated(seed: u64) -> (Shop, List<Step>) {
   for _ in 0..maker.rng.below(2) { steps.push(maker.curve()) }
   for _ in 0..3 { steps.push(maker.assign(:set, :pieces(maker.rng.below(13)))) }
   for _ in 0..14 { steps.push(maker.step()) }
-  steps.push(:explain(maker.area()))
+  for _ in 0..3 { steps.push(:explain(maker.area())) }
   (shop, steps)
 }
 

@@ -217,27 +217,80 @@ fn Model.spread(self, assigned: [Int], holds: [Hold]) -> Spread {
   Spread { lots, held_pieces: total(@cells, assigned) - inside[0], sums: inside }
 }
 
-// Tries every quantity in every lot, keeping track of what each sum still lacks.
-fn Spread.can_reach(self, target: Int) -> Bool {
-  var wanted = copy @sums
-  wanted[0] = target - @held_pieces
-  lots = @lots.sorted_by(lot => lot.sums)
-  var states = Set.of([wanted])
-  for at, lot in lots {
-    ending = lot.sums.filter(sum => not lots[at + 1..].any(later => later.sums.has(sum)))
-    var next = Set<List<Int>>()
-    for lacking in states {
-      var left = copy lacking
+fn Spread.wanted(self, target: Int) -> List<Int> { [target - @held_pieces].list() + @sums[1..] }
+
+// Whether there's a way to the target whose lots cost less than `limit` in all. It tries every
+// quantity in every lot, keeping the least cost for each list of what the sums still lack.
+fn Spread.has_way(self, target: Int, limit: F64, cost: fn(Int, Int) -> F64) -> Bool {
+  var waiting = numbers(@lots.size).sorted_by(at => @lots[at].sums)
+  var states = Map.of_pairs([(@wanted(target), 0.0)])
+  while waiting.pop() is some(at) {
+    lot = @lots[at]
+    ending = lot.sums.filter(sum => not waiting.any(later => @lots[later].sums.has(sum)))
+    var next = Map<List<Int>, F64>()
+    for lacking, so_far in states {
+      var left = copy lacking, pieces = 0
       while lot.sums.all(sum => left[sum] >= 0) {
-        if ending.all(sum => left[sum] == 0) { next.add(left) }
+        spent = so_far + cost(at, pieces)
+        if ending.all(sum => left[sum] == 0) and spent < (next.get(left) else limit) {
+          next[left] = spent
+        }
+
         for sum in lot.sums { left[sum] -= lot.pack }
+        pieces += lot.pack
       }
     }
 
     states = next
   }
 
-  states.has(List.filled(wanted.size, 0))
+  states.has(List.filled(@sums.size, 0))
+}
+
+fn Spread.can_reach(self, target: Int) -> Bool { @has_way(target, 1.0, (_, _) => 0.0) }
+
+// What each lot would get if pieces could be cut: its weight, times a factor for each of its sums.
+// Beside a lot that has pieces, an empty one weighs next to nothing.
+fn Spread.exact_shares(self, target: Int) -> List<F64> {
+  var shares = @lots.map(lot => F64(lot.weights.sum()) * if lot.is_empty { 1e-9 } else { 1.0 })
+  for _ in 0..2000 {
+    var is_settled = true
+    for sum, pieces in @wanted(target) {
+      members = numbers(@lots.size).filter(at => @lots[at].sums.has(sum))
+      var now = 0.0
+      for at in members { now += shares[at] }
+      if (now - F64(pieces)).abs() < 1e-7 { continue }
+      for at in members { shares[at] *= F64(pieces) / now }
+      is_settled = false
+    }
+
+    if is_settled { break }
+  }
+
+  shares
+}
+
+// Exact shares are found by repeated scaling, which is slow to get to a share of 0. So they're only
+// known to within this many pieces.
+const share_error = 0.1
+
+// Empty lots stay empty if they all can, and no other way is nearer to the lots' exact shares.
+fn Spread.check_proportions(self, target: Int, after: [Int]) {
+  stocked = Spread { ..self, lots: @lots.filter(lot => not lot.is_empty) }
+  if stocked.lots.size < @lots.size and stocked.can_reach(target) {
+    expect @lots.all(lot => not lot.is_empty or total(after, lot.cells) == 0)
+    return stocked.check_proportions(target, after)
+  }
+
+  shares = @exact_shares(target)
+  var squares = 0.0
+  for at, lot in @lots {
+    squares += (F64(total(after, lot.cells)) - shares[at]).powi(2)
+  }
+
+  distance = squares.sqrt() - share_error
+  if distance <= 0.0 { return }
+  expect not @has_way(target, distance.powi(2), (at, pieces) => (F64(pieces) - shares[at]).powi(2))
 }
 
 fn overlap(first: [Int], second: [Int]) -> Bool { first.any(cell => second.has(cell)) }
@@ -359,6 +412,8 @@ fn Model.assign(edit self, assignment: Assignment, printed: Printed) {
     expect after[cell] >= 0 and after[cell] % @packs[cell] == 0
     expect spread.lots.any(lot => lot.cells.has(cell))
   }
+
+  spread.check_proportions(target, after)
 
   // Each cell is less than a pack from its exact share of its lot.
   for lot in spread.lots {

@@ -12,8 +12,10 @@ pub data Problem { groups: List<Group>, sums: List<Sum> }
 
 const max_fitting_rounds = 500
 
-// Sums that can't all be met drive some groups toward 0. This keeps them safe to divide by.
-const least_ideal = 1e-12
+// Sums that can't all be met drive some groups toward 0. This keeps them safe to divide by. It has
+// to be far below any weight, since raising a group to it changes the proportions, and an empty
+// lot may weigh as little as 1e-21.
+const least_ideal = 1e-100
 
 // Returns the pieces that each group would get if pieces could be cut. It scales the groups of each
 // sum in turn until they all agree, which is known as iterative proportional fitting. The result

@@ -146,6 +146,12 @@ test "a held total spills into empty cells, by the curve, only if it has to" {
   expect cells_after("{start}; order[Coat] = 18") == [2, 4, 0, 0, 4, 8, 0, 0]
 }
 
+test "a size that the curve leaves out is spread as any other, around held totals" {
+  holds = "order[Milan, M] = 1000; hold total of order[Milan]; hold total of order[Coat]"
+  expect cells_after("curve size: M = 1; {holds}; order[S] = 400")
+    == cells_after("curve size: M = 1; {holds}; curve size: S = 1, M = 1; order[S] = 400")
+}
+
 test "an assignment that contradicts held totals is refused" {
   start = "order = 40; hold total of order[Paris]"
   expect refusal("{start}; order[Paris] = 21")

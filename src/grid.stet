@@ -3,6 +3,8 @@
 // A cell is one combination of members, and is known by its number. The numbering depends on the
 // dimensions' names and not on the order they were declared in, so nothing that's worked out from
 // cell numbers can depend on that order either.
+part proofs/grid
+
 import unicode
 
 // An order keeps every cell in memory, so a few long dimensions could otherwise exhaust it.
@@ -31,7 +33,24 @@ pub fn Dimension.find(self, member: Str) -> Size? { @positions.get(unicode.name_
 // its members are.
 pub data Selection { picked: List<List<Bool>> }
 
+// The cells, or the members, come in rising order, and so none comes twice.
+pub spec fn is_rising(numbers: [Size]) -> Bool {
+  every j in 0..numbers.size {
+    every i in 0..j { numbers[i] < numbers[j] }
+  }
+}
+
+pub spec fn Selection.picks(self, dimension: Int, member: Int) -> Bool {
+  0 <= dimension < @picked.size
+    and 0 <= member < @picked[dimension].size
+    and @picked[dimension][member]
+}
+
 pub fn Selection.members(self, dimension: Size) -> List<Size> {
+  claim is_rising(result)
+  claim if dimension < @picked.size and @picked[dimension].has(true) { not result.is_empty() }
+  claim every member: Size { result.has(member) == @picks(dimension, member) }
+
   var members = List<Size>()
   for member, is_picked in @picked[dimension] {
     if is_picked { members.push(member) }
@@ -42,6 +61,12 @@ pub fn Selection.members(self, dimension: Size) -> List<Size> {
 
 // Whether the two selections have a cell in common.
 pub fn Selection.overlaps(self, other: Selection) -> Bool {
+  claim result or any dimension in 0..@picked.size {
+    every member: Size {
+      not (@picks(dimension, member) and other.picks(dimension, member))
+    }
+  }
+
   for dimension in 0..@picked.size {
     if not @members(dimension).any(member => other.picked[dimension][member]) { return false }
   }
@@ -66,6 +91,40 @@ pub type Grid {
   strides: List<Int> = [],
   pub readonly cell_count: Size = 1,
 }
+  claim is_numbered(@dimensions, @nesting, @strides, @cell_count)
+
+// The position of a cell's member in one dimension.
+pub spec fn Grid.member_of(self, cell: Int, dimension: Int) -> Int {
+  require 0 <= dimension < @dimensions.size
+
+  cell / @strides[dimension] % @dimensions[dimension].members.size
+}
+
+// No two cells have the same members.
+pub proof fn Grid.members_identify_cell(self, first: Int, second: Int) {
+  require 0 <= first < @cell_count, 0 <= second < @cell_count
+  require every dimension in 0..@dimensions.size {
+    @member_of(first, dimension) == @member_of(second, dimension)
+  }
+
+  claim first == second
+
+  @same_starts(first, second, @nesting.size)
+}
+
+// What a selection means: it names a cell if it picks each of that cell's members.
+pub spec fn Grid.names(self, selection: Selection, cell: Int) -> Bool {
+  0 <= cell < @cell_count and every dimension in 0..@dimensions.size {
+    selection.picks(dimension, @member_of(cell, dimension))
+  }
+}
+
+// `cells` are just those that the selection names, each once.
+pub spec fn Grid.lists(self, selection: Selection, cells: [Size]) -> Bool {
+  selection.picked.size == @dimensions.size
+    and is_rising(cells)
+    and every cell: Size { cells.has(cell) == @names(selection, cell) }
+}
 
 pub fn Grid.new() -> Grid { Grid {} }
 
@@ -80,9 +139,15 @@ pub fn Grid.add(edit self, take dimension: Dimension) {
   @nesting.push(@dimensions.size)
   @strides.push(1)
   @dimensions.push(dimension)
+  prove is_nesting(@nesting, @dimensions.size)
   @nesting = @nesting.sorted_by(at => (@dimensions[at].key == "size", @dimensions[at].key[..]))
+  prove is_nesting(@nesting, @dimensions.size)
   @cell_count = 1
-  for at in @nesting.reversed() {
+  for level in reverse 0..@nesting.size {
+    invariant @strides.size == @dimensions.size and every stride in @strides { stride > 0 }
+    invariant is_numbered_from(level, @dimensions, @nesting, @strides, @cell_count)
+
+    at = @nesting[level]
     @strides[at] = @cell_count
     @cell_count *= @dimensions[at].members.size
   }
@@ -99,27 +164,65 @@ pub fn Grid.everything(self) -> Selection {
 
 // Returns the position of the cell's member in one dimension.
 pub fn Grid.member(self, cell: Size, dimension: Size) -> Size {
+  claim dimension < @dimensions.size and result == @member_of(cell, dimension)
+
   cell / @strides[dimension] % @dimensions[dimension].members.size
 }
 
 pub fn Grid.contains(self, selection: Selection, cell: Size) -> Bool {
+  claim if cell < @cell_count { result == @names(selection, cell) }
+
   @nesting.all(dimension => selection.picked[dimension][@member(cell, dimension)])
 }
 
-// Returns the selection's cells, in rising order.
-pub fn Grid.cells(self, selection: Selection) -> List<Size> {
-  var cells: List<Size> = [0]
-  for dimension in @nesting {
-    members = selection.members(dimension)
-    var longer = List<Size>()
-    for cell in cells {
-      for member in members { longer.push(cell + member * @strides[dimension]) }
-    }
+// Whether the selection says of each of this grid's members whether it's picked.
+fn Grid.fits(self, selection: Selection) -> Bool {
+  selection.picked.size == @dimensions.size
+    and every at, dimension in @dimensions { selection.picked[at].size == dimension.members.size }
+}
 
+pub fn Grid.cells(self, selection: Selection) -> List<Size> {
+  require @fits(selection)
+  claim @lists(selection, result)
+
+  // Every combination of members has a cell.
+  claim if every picked in selection.picked { picked.has(true) } { not result.is_empty() }
+
+  var cells: List<Size> = [0]
+  for level, dimension in @nesting {
+    invariant @starts_blocks(selection, level, cells)
+    invariant if every picked in selection.picked { picked.has(true) } { not cells.is_empty() }
+
+    members = selection.members(dimension)
+    proof @blocks_have_room(selection, level, cells, members)
+    longer = combinations(cells, members, @strides[dimension])
+    proof @splits_blocks(selection, level, cells, members, longer)
     cells = longer
   }
 
   cells
+}
+
+// Returns each start plus each number of strides.
+fn combinations(starts: [Size], counts: [Size], stride: Int) -> List<Size> {
+  proved require stride > 0 and is_rising(counts) and leaves_room(starts, counts, stride)
+  claim combines(starts, counts, stride, result) and is_rising(result)
+  claim result.size == starts.size * counts.size
+
+  var all = List<Size>()
+  for row, start in starts {
+    invariant is_rising(all) and every x in all { row == starts.size or x < starts[row] }
+
+    for column, count in counts {
+      invariant is_rising(all)
+      invariant every x in all { column == counts.size or x < start + counts[column] * stride }
+      invariant every x in all { row + 1 == starts.size or x < starts[row + 1] }
+
+      all.push(start + count * stride)
+    }
+  }
+
+  all
 }
 
 // Names a cell as a plan would, as in "order[Milan, Coat, M]", but without any quotes.

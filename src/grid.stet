@@ -6,6 +6,7 @@
 part proofs/grid
 
 import unicode
+import ./rising { is_rising }
 
 // An order keeps every cell in memory, so a few long dimensions could otherwise exhaust it.
 pub const max_cells = 10_000_000
@@ -32,13 +33,6 @@ pub fn Dimension.find(self, member: Str) -> Size? { @positions.get(unicode.name_
 // For each dimension, whether each of its members is picked. A cell is in the selection if all of
 // its members are.
 pub data Selection { picked: List<List<Bool>> }
-
-// The cells, or the members, come in rising order, and so none comes twice.
-pub spec fn is_rising(numbers: [Size]) -> Bool {
-  every j in 0..numbers.size {
-    every i in 0..j { numbers[i] < numbers[j] }
-  }
-}
 
 pub spec fn Selection.picks(self, dimension: Int, member: Int) -> Bool {
   0 <= dimension < @picked.size

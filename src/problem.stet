@@ -1,5 +1,6 @@
 // An assignment as a problem in whole numbers: how many packs does each group of cells get, so
 // that some sums of groups have given sizes?
+import ./rising { is_rising }
 
 // Cells that move together. `weight` is above 0, and gives the proportions to keep.
 pub data Group { pack: Int, weight: F64 }
@@ -9,6 +10,35 @@ pub data Sum { groups: List<Size>, pieces: Int }
 
 // Every group is in at least one sum.
 pub data Problem { groups: List<Group>, sums: List<Sum> }
+
+pub spec fn Problem.is_valid(self) -> Bool {
+  (every group in @groups { group.pack > 0 }) and are_valid(@sums, @groups.size)
+}
+
+pub spec fn are_valid(sums: [Sum], group_count: Int) -> Bool {
+  every sum in sums {
+    is_rising(sum.groups) and every group in sum.groups { group < group_count }
+  }
+}
+
+pub spec fn pieces_in(groups: [Size], pieces: [Int]) -> Int {
+  groups.sum(group => pieces.get(group) else 0)
+}
+
+pub spec fn are_met(sums: [Sum], pieces: [Int]) -> Bool {
+  every sum in sums { pieces_in(sum.groups, pieces) == sum.pieces }
+}
+
+pub spec fn Problem.is_in_packs(self, pieces: [Int]) -> Bool {
+  pieces.size == @groups.size and every at, group in @groups {
+    group.pack > 0 and pieces[at] >= 0 and pieces[at] % group.pack == 0
+  }
+}
+
+// The pieces for each group are whole packs, and meet every sum.
+pub spec fn Problem.is_solved_by(self, pieces: [Int]) -> Bool {
+  @is_in_packs(pieces) and are_met(@sums, pieces)
+}
 
 const max_fitting_rounds = 500
 

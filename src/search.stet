@@ -2,7 +2,10 @@
 //
 // This is a depth-first branch and bound. It settles one group at a time, and only tries counts
 // that leave each sum a multiple of the packs still to come, so it seldom has to go back.
-import ./problem { Problem }
+part proofs/search
+
+import ./problem { Problem, pieces_in }
+import ./rising
 
 // With `gave_up`, it's unknown whether there's an answer.
 pub type NoAnswer = impossible | gave_up
@@ -15,6 +18,9 @@ const polishing_steps = 20_000
 
 // Returns the pieces for each group.
 pub fn solve(problem: Problem, edit budget: Budget) -> List<Int> {
+  proved require problem.is_valid() and every sum in problem.sums { not sum.groups.is_empty() }
+  claim if succeeds { problem.is_solved_by(result) }
+
   for sum in problem.sums {
     if sum.pieces < 0 or sum.pieces % problem.common_pack(sum.groups) != 0 {
       fail NoAnswer.impossible
@@ -28,9 +34,38 @@ pub fn solve(problem: Problem, edit budget: Budget) -> List<Int> {
   var search = Search { turns, needs: problem.sums.map(sum => sum.pieces) }
   search.run(edit budget)
   counts = search.best else fail if search.path.is_empty() { NoAnswer.impossible } else { :gave_up }
+  pieces_by_group(problem, search.turns, counts)
+}
+
+fn pieces_by_group(problem: Problem, turns: [Turn], counts: [Int]) -> List<Int> {
+  proved require problem.is_valid() and is_plan_for(problem, turns)
+  proved require counts.size == turns.size and every count in counts { count >= 0 }
+  claim problem.is_in_packs(result)
+  claim every at, sum in problem.sums { pieces_in(sum.groups, result) == used(turns, counts, at) }
 
   var pieces = List.filled(problem.groups.size, 0)
-  for at, turn in search.turns { pieces[turn.group] = counts[at] * turn.pack }
+  for at, turn in turns {
+    invariant problem.is_in_packs(pieces)
+    invariant every later in at..turns.size { pieces[turns[later].group] == 0 }
+    invariant every index, sum in problem.sums {
+      pieces_in(sum.groups, pieces) == used(turns, counts[..at], index)
+    }
+
+    spec before = pieces
+    pieces[turn.group] = counts[at] * turn.pack
+    prove every index, sum in problem.sums {
+      pieces_in(sum.groups, pieces) == used(turns, counts[..at + 1], index)
+    } by {
+      rising.sum_after_change(
+        sum.groups,
+        turn.group,
+        group => before.get(group) else 0,
+        group => pieces.get(group) else 0,
+      )
+      prove counts[..at + 1][..at] == counts[..at]
+    }
+  }
+
   pieces
 }
 
@@ -44,11 +79,10 @@ data Link { sum: Size, later_pack: Int = 0, ideal_left: F64 = 0.0 }
 // Always continues with the sum that's nearest to complete, so that a dead end shows early. Within
 // it, small packs and large groups come last, since they're best at absorbing what's left.
 fn plan_turns(problem: Problem, ideal: [F64]) -> List<Turn> {
-  var links = List.filled(problem.groups.size, List<Link>())
-  for at, sum in problem.sums {
-    for group in sum.groups { links[group].push(Link { sum: at }) }
-  }
+  proved require problem.is_valid() and every sum in problem.sums { not sum.groups.is_empty() }
+  claim is_plan_for(problem, result) and is_linked(result, problem.sums.size)
 
+  links = links_by_group(problem)
   var waiting = problem.sums.map(sum => {
     sum.groups.sorted_by(group => (problem.groups[group].pack, -ideal[group], -group))
   })
@@ -56,6 +90,13 @@ fn plan_turns(problem: Problem, ideal: [F64]) -> List<Turn> {
   var open = problem.sums.map(sum => Int(sum.groups.size)), turns = List<Turn>()
   var has_turn = List.filled(problem.groups.size, false)
   while turns.size < problem.groups.size {
+    invariant has_turn.size == problem.groups.size and turns.size == has_turn.count(has => has)
+    invariant every group, has in has_turn {
+      has == any turn in turns { turn.group == group }
+    }
+
+    invariant is_plan_for(problem, turns)
+
     sum = open.find_min_by(count => (count == 0, count)) else panic("a group is in no sum")
     group = waiting[sum].pop() else panic("an open sum has a group waiting")
     if replace(edit has_turn[group], true) { continue }
@@ -64,17 +105,114 @@ fn plan_turns(problem: Problem, ideal: [F64]) -> List<Turn> {
     turns.push(Turn { group, pack, ideal: ideal[group], links: links[group] })
   }
 
-  var later = List.filled_by(problem.sums.size, sum => Link { sum })
-  for at in reverse 0..turns.size {
-    edit turn = turns[at]
-    for edit link in turn.links {
-      later[link.sum].ideal_left += turn.ideal
-      link = later[link.sum]
-      later[link.sum].later_pack = link.later_pack.gcd(turn.pack)
+  prove every has in has_turn { has }
+  prove every at, sum in problem.sums {
+    any turn in turns { is_in(turn.links, at) }
+  } by {
+    prove has_turn[sum.groups[0]]
+  }
+
+  look_ahead(edit turns, problem.sums.size)
+  turns
+}
+
+fn links_by_group(problem: Problem) -> List<List<Link>> {
+  proved require problem.is_valid()
+  claim result.size == problem.groups.size
+  claim every group, links in result { are_links_of(problem, group, links, problem.sums.size) }
+
+  var links = List.filled(problem.groups.size, List<Link>())
+  for at, sum in problem.sums {
+    invariant links.size == problem.groups.size
+    invariant every group, own in links { are_links_of(problem, group, own, at) }
+
+    for done, group in sum.groups {
+      invariant links.size == problem.groups.size
+      invariant every other, own in links {
+        if any early in 0..done { sum.groups[early] == other } {
+          are_links_of(problem, other, own, at + 1)
+        } else {
+          are_links_of(problem, other, own, at)
+        }
+      }
+
+      prove are_links_of(problem, group, links[group], at)
+      links[group].push(Link { sum: at })
+      prove are_links_of(problem, group, links[group], at + 1)
     }
   }
 
-  turns
+  links
+}
+
+// Tells each link what comes later in its sum.
+fn look_ahead(edit turns: [Turn], sum_count: Size) {
+  proved require every turn in turns { turn.pack > 0 and are_links(turn.links, sum_count) }
+  proved require every sum in 0..sum_count {
+    any turn in turns { is_in(turn.links, sum) }
+  }
+
+  claim are_alike(turns, old turns) and is_linked(turns, sum_count)
+
+  var later = List.filled_by(sum_count, sum => Link { sum })
+  for at in reverse 0..turns.size {
+    invariant are_alike(turns, old turns) and later.size == sum_count
+    invariant every sum, link in later { link.sum == sum and link.later_pack >= 0 }
+    invariant every sum, link in later {
+      if link.later_pack == 0 {
+        is_done(old turns, at, sum)
+      } else {
+        any last in at..turns.size { ends(turns[last].links, sum) }
+      }
+    }
+
+    invariant every last in at..turns.size {
+      every sum in 0..sum_count {
+        if ends(turns[last].links, sum) { is_done(old turns, last + 1, sum) }
+      }
+    }
+
+    spec before = turns
+    spec earlier = later
+    turns[at].precede(edit later)
+    prove every last in at + 1..turns.size { identical(turns[last], before[last]) }
+    prove every sum in 0..sum_count {
+      is_in(turns[at].links, sum) == is_in((old turns)[at].links, sum)
+    }
+  }
+}
+
+// `later` is what each sum has after this turn. The turn takes note of that, and adds itself.
+fn Turn.precede(edit self, edit later: [Link]) {
+  proved require @pack > 0 and are_links(@links, later.size)
+  proved require every sum, link in later { link.sum == sum and link.later_pack >= 0 }
+  claim is_alike(self, old self)
+  claim every sum, link in later { link.sum == sum and link.later_pack >= 0 }
+  claim every sum, link in old later {
+    ends(@links, sum) == (is_in(@links, sum) and link.later_pack == 0)
+      and (later[sum].later_pack == 0) == (link.later_pack == 0 and not is_in(@links, sum))
+  }
+
+  for at in 0..@links.size {
+    invariant is_alike(self, old self)
+    invariant every sum, link in later { link.sum == sum and link.later_pack >= 0 }
+    invariant every done in 0..at {
+      @links[done].later_pack == (old later)[@links[done].sum].later_pack
+    }
+
+    invariant every sum, link in later {
+      if any done in 0..at { @links[done].sum == sum } {
+        link.later_pack > 0
+      } else {
+        link.later_pack == (old later)[sum].later_pack
+      }
+    }
+
+    edit rest = later[@links[at].sum]
+    rest.ideal_left += @ideal
+    @links[at] = rest
+    rest.later_pack = rest.later_pack.gcd(@pack)
+  }
 }
 
 // The counts of packs that a turn may take are `first + i * stride`, for i from 0 to `last`. They
@@ -92,6 +230,13 @@ type Choice {
 
 // Returns the next count that's within `reach` packs of `ideal` packs.
 fn Choice.next(edit self, ideal: F64, reach: F64) -> Int? {
+  proved require @first >= 0 and @stride > 0 and @last >= 0
+  claim @first == old @first
+    and @stride == old @stride
+    and @last == old @last
+    and @count == old @count
+  claim if result is some(count) { count >= 0 and (@last > 0 or count == @first) }
+
   low = ((ideal - reach - F64(@first)) / F64(@stride)).ceil().to_int_clamped(0, @last + 1)
   high = ((ideal + reach - F64(@first)) / F64(@stride)).floor().to_int_clamped(-1, @last)
   @below = min(@below, high)
@@ -116,10 +261,20 @@ type Search {
 }
 
 fn Search.run(edit self, edit budget: Budget) {
+  proved require is_linked(@turns, @needs.size) and @path.is_empty() and @best is none
+  claim identical(@turns, old @turns)
+  claim if @best is some(counts) { meets(@turns, counts, old @needs) }
+
   var stop_at = 0
   @open_turn(0.0, edit budget)
   while not @path.is_empty() and budget.steps > stop_at {
+    invariant identical(@turns, old @turns) and @needs.size == old @needs.size
+    invariant is_path(@turns, @path, @needs)
+    invariant every sum, pieces in old @needs { @total(sum) == pieces }
+    invariant if @best is some(counts) { meets(@turns, counts, old @needs) }
+
     cost = @advance() else {
+      proof goes_back(@turns, @path, @needs)
       _ = @path.pop()
       budget.steps -= 1
       continue
@@ -129,6 +284,7 @@ fn Search.run(edit self, edit budget: Budget) {
       @open_turn(cost, edit budget)
     } else if cost < @cost_to_beat {
       if @best is none { stop_at = max(budget.steps - polishing_steps, 0) }
+      proof whole_path_meets(@turns, @path, @needs)
       @best = @path.map(choice => choice.count)
       @cost_to_beat = cost - 1e-6  // Of two answers that tie, keep the first.
     }
@@ -138,19 +294,52 @@ fn Search.run(edit self, edit budget: Budget) {
 // Moves the latest turn to its next count, and returns the cost so far. If it has no more, the turn
 // gives back its pieces.
 fn Search.advance(edit self) -> F64? {
+  proved require is_linked(@turns, @needs.size)
+    and is_path(@turns, @path, @needs)
+    and @path.size > 0
+  claim @continues(old self) and is_path(@turns, @path, @needs) and @path.size == old @path.size
+  claim if result is none {
+    @path[@path.size - 1].count == 0
+  } else {
+    is_tried(@path[@path.size - 1])
+  }
+
   turn = @turns[@path.size - 1]
   edit choice = @path[@path.size - 1]
   room = @cost_to_beat - choice.cost_before
   pack = F64(turn.pack)
   next = if room > 0.0 { choice.next(turn.ideal / pack, room.sqrt() / pack) } else { none }
   count = next else 0
-  for link in turn.links { @needs[link.sum] -= (count - choice.count) * turn.pack }
+  turn.supply(edit @needs, (count - choice.count) * turn.pack)
   choice.count = count
-  next.map(_ => choice.cost_before + (F64(count) * pack - turn.ideal).powi(2))
+  cost = choice.cost_before + (F64(count) * pack - turn.ideal).powi(2)
+  proof changes_count(@turns, old @path, old @needs, @path, @needs)
+  next.map(_ => cost)
+}
+
+// Counts some pieces toward each of the turn's sums.
+fn Turn.supply(self, edit needs: [Int], pieces: Int) {
+  proved require are_links(@links, needs.size)
+  claim every sum, need in needs {
+    need == (old needs)[sum] - if is_in(@links, sum) { pieces } else { 0 }
+  }
+
+  for at, link in @links {
+    invariant every sum, need in needs {
+      need
+        == (old needs)[sum] - if any done in 0..at { @links[done].sum == sum } { pieces } else { 0 }
+    }
+
+    needs[link.sum] -= pieces
+  }
 }
 
 // Adds the next turn to the path, unless it has no count to try.
 fn Search.open_turn(edit self, cost_before: F64, edit budget: Budget) {
+  proved require is_linked(@turns, @needs.size) and is_path(@turns, @path, @needs)
+  proved require @path.last() is none or is_tried(@path[@path.size - 1])
+  claim @continues(old self) and is_path(@turns, @path, @needs)
+
   turn = @turns[@path.size]
   (first, stride, last) = turn.counts(@needs, edit budget) else {
     budget.steps -= 1
@@ -166,24 +355,45 @@ fn Search.open_turn(edit self, cost_before: F64, edit budget: Budget) {
   aim = (turn.ideal * scale / F64(turn.pack) - F64(first)) / F64(stride)
   below = aim.to_int_clamped(0, last)
   @path.push(Choice { first, stride, last, aim, below, above: below + 1, cost_before })
+  proof goes_on(@turns, old @path, @path, @needs)
 }
 
 // Returns the `first`, `stride` and `last` of the counts that leave each sum able to be finished.
 fn Turn.counts(self, needs: [Int], edit budget: Budget) -> (Int, Int, Int)? {
+  proved require @pack > 0 and are_links(@links, needs.size)
+  claim if result is some((first, stride, last)) {
+    first >= 0 and stride > 0 and last >= 0 and every link in @links {
+      if link.later_pack == 0 { last == 0 and first * @pack == needs[link.sum] }
+    }
+  }
+
   var first = 0, stride = 1, most = Int.max_value()
-  for link in @links {
-    most = min(most, needs[link.sum] / @pack)
-    if link.later_pack == 0 { first = max(first, needs[link.sum] / @pack) }
+  for at, link in @links {
+    invariant first >= 0 and every done in 0..at {
+      if @links[done].later_pack == 0 { most * @pack <= needs[@links[done].sum] <= first * @pack }
+    }
+
+    most = min(most, needs[link.sum].floor_div(@pack))
+    if link.later_pack == 0 { first = max(first, needs[link.sum].ceil_div(@pack)) }
   }
 
   if first > most { return none }
+  spec least = first
+  prove every link in @links {
+    if link.later_pack == 0 { least == most and most * @pack == needs[link.sum] }
+  }
+
   for link in @links {
+    invariant least <= first <= most and stride > 0
+
     if link.later_pack == 0 { continue }
 
     // The remainders repeat after `period` strides.
     period = link.later_pack / link.later_pack.gcd(stride * @pack)
     var tries = 1
     while (needs[link.sum] - first * @pack) % link.later_pack != 0 {
+      invariant least <= first <= most
+
       first += stride
       if tries == period or first > most { return none }
       tries += 1

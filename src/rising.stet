@@ -1,0 +1,27 @@
+// Lists of positions, such as cells or groups, that are kept in rising order.
+
+// No position comes twice in such a list.
+pub spec fn is_rising(positions: [Size]) -> Bool {
+  every j in 0..positions.size {
+    every i in 0..j { positions[i] < positions[j] }
+  }
+}
+
+// A change at one position changes a sum just once, and only if the list has that position.
+pub proof fn sum_after_change(
+  positions: [Size],
+  changed: Size,
+  before: fn(Size) -> Int,
+  after: fn(Size) -> Int,
+) {
+  require is_rising(positions), every at in positions { at == changed or after(at) == before(at) }
+  claim positions.sum(after)
+    == positions.sum(before)
+      + if positions.has(changed) { after(changed) - before(changed) } else { 0 }
+
+  if positions.find(changed) is some(at) {
+    sum_differs_at(positions, at, before, after)
+  } else {
+    sum_same(positions, before, after)
+  }
+}

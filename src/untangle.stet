@@ -1,60 +1,179 @@
 // Solves a problem by first breaking it into smaller ones that have no groups in common.
 //
 // Most held totals lie inside one another or apart, and then each part is a single sum.
+part proofs/untangle
+
 import graph
-import ./problem { Problem, Sum }
+import ./problem { Problem, Sum, are_met, are_valid, pieces_in }
+import ./rising { is_rising }
 import ./search { Budget, NoAnswer }
 
 // Returns the pieces for each group. A sum may have no groups.
 pub fn solve(problem: Problem, edit budget: Budget) -> List<Int> {
-  sums = simplified(problem.sums)
-  var joined = graph.UnionFind()
-  for sum in sums {
-    for group in sum.groups { _ = joined.union(sum.groups[0], group) }
-  }
+  proved require problem.is_valid()
+  claim if succeeds { problem.is_solved_by(result) }
 
-  labels = joined.labels(problem.groups.size)
+  sums = simplified(problem.sums)
+  prove are_valid(sums, problem.groups.size)
+  labels = labels_by_group(sums, problem.groups.size)
   var pieces = List.filled(problem.groups.size, 0)
-  for _, linked in sums.group_by(sum => labels[sum.groups[0]]) {
-    groups = Set.of(linked.flat_map(sum => copy sum.groups)).keys().sorted()
-    part = Problem {
-      groups: groups.map(group => problem.groups[group]),
-      sums: linked.map(sum => Sum { ..sum, groups: sum.groups.map(group => rank(groups, group)) }),
+  parts = sums.group_by(sum => labels[sum.groups[0]])
+  for label, linked in parts {
+    invariant problem.is_in_packs(pieces) and is_zero_outside(sums, pieces)
+    invariant every sum in sums {
+      _rest.has(labels[sum.groups[0]]) or pieces_in(sum.groups, pieces) == sum.pieces
     }
 
-    for at, found in search.solve(part, edit budget) { pieces[groups[at]] = found }
+    prove every sum in linked { sums.has(sum) and labels[sum.groups[0]] == label }
+    prove every sum in sums { labels[sum.groups[0]] != label or linked.has(sum) }
+    spec before = pieces
+    solve_part(problem, linked, edit pieces, edit budget)
+    prove every group in 0..pieces.size { labels[group] == label or pieces[group] == before[group] }
+    prove every sum in sums {
+      if labels[sum.groups[0]] != label {
+        pieces_in(sum.groups, pieces) == pieces_in(sum.groups, before)
+      }
+    } by {
+      same_pieces(sum.groups, pieces, before)
+    }
   }
 
+  prove is_answer(sums, pieces)
   pieces
+}
+
+// Groups have the same label if a chain of sums links them.
+fn labels_by_group(sums: [Sum], group_count: Size) -> List<Size> {
+  proved require are_valid(sums, group_count)
+  claim result.size == group_count
+  claim every sum in sums {
+    every group in sum.groups { result[group] == result[sum.groups[0]] }
+  }
+
+  var joined = graph.UnionFind()
+  for at, sum in sums {
+    invariant every early in sums[..at] { are_joined(joined, early.groups) }
+
+    for done, group in sum.groups {
+      invariant every early in sums[..at] { are_joined(joined, early.groups) }
+      invariant are_joined(joined, sum.groups[..done])
+
+      _ = joined.union(sum.groups[0], group)
+    }
+  }
+
+  joined.labels(group_count)
+}
+
+// Settles the pieces of the groups that are in these sums.
+fn solve_part(problem: Problem, sums: [Sum], edit pieces: [Int], edit budget: Budget) {
+  proved require problem.is_valid() and problem.is_in_packs(pieces)
+  proved require are_valid(sums, pieces.size) and every sum in sums { not sum.groups.is_empty() }
+  claim if succeeds { problem.is_in_packs(pieces) and are_met(sums, pieces) }
+  claim every group, now in pieces { now == (old pieces)[group] or covers(sums, group) }
+
+  groups = groups_in(sums)
+  part = Problem {
+    groups: groups.map(group => problem.groups[group]),
+    sums: sums.map(sum => renumbered(sum, groups)),
+  }
+
+  found = search.solve(part, edit budget)
+  for at, group in groups {
+    invariant problem.is_in_packs(pieces)
+    invariant every done in 0..at { pieces[groups[done]] == found[done] }
+    invariant every other, now in pieces { now == (old pieces)[other] or covers(sums, other) }
+
+    pieces[group] = found[at]
+  }
+
+  prove every at, sum in sums { pieces_in(sum.groups, pieces) == sum.pieces } by {
+    renumbering_keeps_pieces(sum.groups, part.sums[at].groups, groups, pieces, found)
+  }
+}
+
+fn groups_in(sums: [Sum]) -> List<Size> {
+  claim is_rising(result) and every group: Size { result.has(group) == covers(sums, group) }
+
+  Set.of(sums.flat_map(sum => copy sum.groups)).keys().sorted()
+}
+
+// Returns the sum with each group's position in `groups` in place of its number.
+fn renumbered(sum: Sum, groups: [Size]) -> Sum {
+  proved require is_rising(groups)
+    and is_rising(sum.groups)
+    and every group in sum.groups { groups.has(group) }
+  claim result.pieces == sum.pieces
+    and is_rising(result.groups)
+    and are_places(result.groups, sum.groups, groups)
+
+  Sum { ..sum, groups: sum.groups.map(group => rank(groups, group)) }
 }
 
 // Returns sums that have the same answers, where none is empty or lies inside another. A group that
 // has to be 0 is left out of all of them.
 fn simplified(given: [Sum]) -> List<Sum> {
+  proved require are_rising(given)
+  claim if succeeds {
+    stands_for(result, given) and every sum in result { not sum.groups.is_empty() }
+  }
+
   var sums = copy given
   loop {
-    zeros = Set.of(sums.filter(sum => sum.pieces == 0).flat_map(sum => copy sum.groups))
-    for edit sum in sums {
-      sum.groups.retain(group => not zeros.has(group))
-      if sum.pieces < 0 or (sum.pieces > 0 and sum.groups.is_empty()) { fail NoAnswer.impossible }
-    }
+    invariant stands_for(sums, given)
 
-    sums.retain(sum => not sum.groups.is_empty())
-    if not subtract_nested(edit sums) { return sums }
+    spec before = sums
+    drop_zeros(edit sums)
+    proof stands_for_both(sums, before, given)
+    spec between = sums
+    is_changed = subtract_nested(edit sums)
+    proof stands_for_both(sums, between, given)
+    if not is_changed { return sums }
   }
+}
+
+// Leaves out the groups of each sum that's 0, and then the sums that have no groups.
+fn drop_zeros(edit sums: List<Sum>) {
+  proved require are_rising(sums)
+  claim if succeeds {
+    stands_for(sums, old sums) and every sum in sums { not sum.groups.is_empty() }
+  }
+
+  zeros = Set.of(sums.filter(sum => sum.pieces == 0).flat_map(sum => copy sum.groups))
+  for at, edit sum in sums {
+    invariant sums.size == old sums.size
+    invariant every done in 0..at { is_without(sums[done], (old sums)[done], zeros) }
+    invariant every later in at..sums.size { sums[later] == (old sums)[later] }
+
+    sum.groups.retain(group => not zeros.has(group))
+    if sum.pieces < 0 or (sum.pieces > 0 and sum.groups.is_empty()) { fail NoAnswer.impossible }
+  }
+
+  proof dropping_zeros_keeps_answers(sums, old sums, zeros)
+  sums.retain(sum => not sum.groups.is_empty())
 }
 
 // Takes each sum out of any that contain it, and returns whether there were any.
 fn subtract_nested(edit sums: [Sum]) -> Bool {
+  proved require are_rising(sums)
+  claim stands_for(sums, old sums) and (result or sums == old sums)
+
   var is_changed = false
   for inner in 0..sums.size {
+    invariant stands_for(sums, old sums) and (is_changed or sums == old sums)
+
     part = copy sums[inner]
     if part.groups.is_empty() { continue }
     for outer in 0..sums.size {
-      edit whole = sums[outer]
-      if outer == inner or not part.groups.all(group => has(whole.groups, group)) { continue }
-      whole.groups.retain(group => not has(part.groups, group))
-      whole.pieces -= part.pieces
+      invariant stands_for(sums, old sums)
+        and (is_changed or sums == old sums)
+        and sums[inner] == part
+
+      if outer == inner or not includes(sums[outer], part) { continue }
+      spec before = sums
+      subtract(edit sums[outer], part)
+      proof subtracting_keeps_answers(sums, before, inner, outer)
+      proof stands_for_both(sums, before, old sums)
       is_changed = true
     }
   }
@@ -62,6 +181,30 @@ fn subtract_nested(edit sums: [Sum]) -> Bool {
   is_changed
 }
 
-fn rank(rising: [Size], group: Size) -> Size { rising.partition_point(other => other < group) }
+fn includes(whole: Sum, part: Sum) -> Bool {
+  claim if result {
+    every group in part.groups { whole.groups.has(group) }
+  }
 
-fn has(rising: [Size], group: Size) -> Bool { rising.get(rank(rising, group)) == group }
+  part.groups.all(group => has(whole.groups, group))
+}
+
+fn subtract(edit whole: Sum, part: Sum) {
+  proved require is_rising(part.groups)
+  claim is_difference(whole, old whole, part)
+
+  whole.groups.retain(group => not has(part.groups, group))
+  whole.pieces -= part.pieces
+}
+
+fn rank(rising: [Size], group: Size) -> Size {
+  claim if is_rising(rising) and rising.has(group) { rising.get(result) == group }
+
+  rising.partition_point(other => other < group)
+}
+
+fn has(rising: [Size], group: Size) -> Bool {
+  claim if result or is_rising(rising) { result == rising.has(group) }
+
+  rising.get(rank(rising, group)) == group
+}

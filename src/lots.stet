@@ -1,8 +1,11 @@
 // Settles how many pieces each lot of an assignment gets, or finds out why there's no way.
+part proofs/lots
+
 import ./deal { Portion }
 import ./order { max_pieces }
-import ./problem { Group, Problem, Sum }
+import ./problem { Group, Problem, Sum, pieces_in }
 import ./refusal { Refusal }
+import ./rising { is_rising }
 import ./search { Budget }
 import ./untangle
 
@@ -10,6 +13,7 @@ import ./untangle
 pub data Lot {
   portions: List<Portion>,
   pack: Int,
+  pieces: Int,     // what its cells have now
   is_empty: Bool,  // its region has no pieces, so its weights come from the curves
   is_selected: Bool,
   held_totals: List<Size>,
@@ -19,12 +23,51 @@ fn Lot.weight(self) -> F64 { F64(@portions.sum(portion => portion.weight)) }
 
 pub data Lots {
   all: List<Lot>,
-  held_pieces: Int,        // the part of the target that's in held cells, and so in no lot
-  held_totals: List<Int>,  // what the lots in each held total have to add up to
+  total: Int,  // what the selection has now, including its held cells
+  held_total_count: Size,
+}
+
+pub spec fn Lots.is_valid(self) -> Bool {
+  every lot in @all {
+    lot.pack > 0
+      and is_rising(lot.held_totals)
+      and every total in lot.held_totals { total < @held_total_count }
+  }
+}
+
+// The sums that have to come out right are the held totals, by number, and then the selection.
+pub spec fn Lots.is_in(self, lot: Lot, sum: Int) -> Bool {
+  if sum == @held_total_count {
+    lot.is_selected
+  } else {
+    any total in lot.held_totals { total == sum }
+  }
+}
+
+// What a sum gains if the first `count` lots get these sizes.
+pub spec fn Lots.growth(self, sum: Int, sizes: [Int], count: Int) -> Int {
+  decreases count
+
+  if not (0 < count <= min(@all.size, sizes.size)) { return 0 }
+  lot = @all[count - 1]
+  @growth(sum, sizes, count - 1) + if @is_in(lot, sum) { sizes[count - 1] - lot.pieces } else { 0 }
+}
+
+// The sizes are whole packs, keep each held total and bring the selection to the target.
+pub spec fn Lots.reach(self, target: Int, sizes: [Int]) -> Bool {
+  sizes.size == @all.size
+    and (every at, lot in @all {
+      lot.pack > 0 and sizes[at] >= 0 and sizes[at] % lot.pack == 0
+    })
+    and (every total in 0..@held_total_count { @growth(total, sizes, sizes.size) == 0 })
+    and @total + @growth(@held_total_count, sizes, sizes.size) == target
 }
 
 // Returns the pieces for each lot. `lines` are the holds to name if held totals are in the way.
 pub fn Lots.sizes(self, target: Int, lines: [Int]) -> List<Int> {
+  proved require @is_valid()
+  claim if succeeds { @reach(target, result) }
+
   var budget = Budget {}
   @solve(target, edit budget) catch e {
     if e is :gave_up { fail Refusal.gave_up }
@@ -35,8 +78,10 @@ pub fn Lots.sizes(self, target: Int, lines: [Int]) -> List<Int> {
 
 // Names the held totals only if the selected cells could have reached the target without them.
 fn Lots.pack_refusal(self, target: Int, lines: [Int]) -> Refusal {
+  proved require @is_valid()
+
   selected = @all.filter(lot => lot.is_selected).map(lot => Lot { ..lot, held_totals: [] })
-  alone = Lots { all: selected, held_pieces: @held_pieces, held_totals: [] }
+  alone = Lots { all: selected, total: @total, held_total_count: 0 }
   var budget = Budget {}
   _ = alone.solve(target, edit budget) catch e {
     if e is :impossible {
@@ -51,17 +96,30 @@ fn Lots.pack_refusal(self, target: Int, lines: [Int]) -> Refusal {
 
 // Empty regions stay empty if the others can do without them.
 fn Lots.solve(self, target: Int, edit budget: Budget) -> List<Int> {
+  proved require @is_valid()
+  claim if succeeds { @reach(target, result) }
+
   if @all.any(lot => lot.is_empty) {
     var first_budget = Budget { steps: budget.steps / 2 }
     budget.steps -= first_budget.steps
     {
-      return untangle.solve(@problem(target, fills_empty: false), edit first_budget)
+      return @solve_once(target, edit first_budget, fills_empty: false)
     } catch _ {}
 
     budget.steps += first_budget.steps
   }
 
-  untangle.solve(@problem(target, fills_empty: true), edit budget)
+  @solve_once(target, edit budget, fills_empty: true)
+}
+
+fn Lots.solve_once(self, target: Int, edit budget: Budget, fills_empty: Bool) -> List<Int> {
+  proved require @is_valid()
+  claim if succeeds { @reach(target, result) }
+
+  problem = @problem(target, fills_empty)
+  sizes = untangle.solve(problem, edit budget)
+  proof @answer_reaches(problem, target, sizes)
+  sizes
 }
 
 // The weight of all the empty lots together. It's well below one piece, so that they get only what
@@ -69,30 +127,81 @@ fn Lots.solve(self, target: Int, edit budget: Budget) -> List<Int> {
 const empty_weight = 0.001
 
 fn Lots.problem(self, target: Int, fills_empty: Bool) -> Problem {
+  proved require @is_valid()
+  claim @is_posed_by(result, target)
+
   var curve_weight = 0.0
   for lot in @all {
     if lot.is_empty { curve_weight += lot.weight() }
   }
 
-  var groups = List<Group>(), sums = @held_totals.map(pieces => Sum { groups: [], pieces })
-  var selected = Sum { groups: [], pieces: target - @held_pieces }
+  groups = @all.map(lot => {
+    scale = if lot.is_empty { empty_weight / curve_weight } else { 1.0 }
+    Group { pack: lot.pack, weight: lot.weight() * scale }
+  })
+
+  var sums = List.filled(@held_total_count, Sum { groups: [], pieces: 0 })
+  var selected = Sum { groups: [], pieces: target - @total }
   var unfilled = Sum { groups: [], pieces: 0 }
   for at, lot in @all {
-    scale = if lot.is_empty { empty_weight / curve_weight } else { 1.0 }
-    groups.push(Group { pack: lot.pack, weight: lot.weight() * scale })
-    for total in lot.held_totals { sums[total].groups.push(at) }
-    if lot.is_selected { selected.groups.push(at) }
+    invariant sums.size == @held_total_count
+      and every total, sum in sums { @is_sum(sum, total, at, 0) }
+    invariant @is_sum(selected, @held_total_count, at, target - @total)
+    invariant is_rising(unfilled.groups) and every group in unfilled.groups { group < at }
+
+    spec before = sums
+    add_to_each(edit sums, lot.held_totals, at, lot.pieces)
+    prove every total, sum in sums { @is_sum(sum, total, at + 1, 0) } by {
+      @adding_keeps_sum(before[total], sum, total, at, 0)
+    }
+
+    spec selected_before = selected
+    if lot.is_selected { add_to(edit selected, at, lot.pieces) }
+    proof @adding_keeps_sum(selected_before, selected, @held_total_count, at, target - @total)
     if lot.is_empty and not fills_empty { unfilled.groups.push(at) }
   }
 
   Problem { groups, sums: sums + [selected, unfilled] }
 }
 
+fn add_to(edit sum: Sum, group: Size, pieces: Int) {
+  claim is_added(sum, old sum, group, pieces)
+
+  sum.groups.push(group)
+  sum.pieces += pieces
+}
+
+fn add_to_each(edit sums: [Sum], totals: [Size], group: Size, pieces: Int) {
+  proved require is_rising(totals)
+  claim every at, sum in sums {
+    if totals.has(at) {
+      is_added(sum, (old sums)[at], group, pieces)
+    } else {
+      sum == (old sums)[at]
+    }
+  }
+
+  for done, total in totals {
+    invariant every at, sum in sums {
+      if totals[..done].has(at) {
+        is_added(sum, (old sums)[at], group, pieces)
+      } else {
+        sum == (old sums)[at]
+      }
+    }
+
+    add_to(edit sums[total], group, pieces)
+  }
+}
+
 // Whether the target could be reached in single pieces, in which case the packs are to blame.
 fn Lots.is_possible_unpacked(self, target: Int) -> Bool {
-  var problem = @problem(target, fills_empty: true), budget = Budget {}
-  for edit group in problem.groups { group.pack = 1 }
-  _ = untangle.solve(problem, edit budget) catch _ { return false }
+  proved require @is_valid()
+
+  var budget = Budget {}
+  packed = @problem(target, fills_empty: true)
+  unpacked = Problem { ..packed, groups: packed.groups.map(group => Group { ..group, pack: 1 }) }
+  _ = untangle.solve(unpacked, edit budget) catch _ { return false }
   true
 }
 
@@ -103,17 +212,21 @@ const max_targets_tried = 100
 
 // Returns the nearest targets below and above that can be reached, if they're quick to find.
 fn Lots.nearest(self, target: Int) -> List<Int> {
-  var step = 0, nearest = List<Int>(), budget = Budget {}
+  proved require @is_valid()
+
+  var step = 0, held_pieces = @total, nearest = List<Int>(), budget = Budget {}
   for lot in @all {
-    if lot.is_selected { step = step.gcd(lot.pack) }
+    if not lot.is_selected { continue }
+    step = step.gcd(lot.pack)
+    held_pieces -= lot.pieces
   }
 
-  below = @held_pieces + (target - @held_pieces - 1).floor_div(step) * step
-  above = @held_pieces + ((target - @held_pieces).floor_div(step) + 1) * step
+  below = held_pieces + (target - held_pieces - 1).floor_div(step) * step
+  above = held_pieces + ((target - held_pieces).floor_div(step) + 1) * step
   for (first, stride) in [(below, -step), (above, step)] {
     for tried in 0..max_targets_tried {
       other = first + tried * stride
-      if other < @held_pieces or other > max_pieces or budget.steps <= 0 { break }
+      if other < held_pieces or other > max_pieces or budget.steps <= 0 { break }
       _ = @solve(other, edit budget) catch _ { continue }
       nearest.push(other)
       break

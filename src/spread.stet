@@ -18,7 +18,8 @@ pub fn propose(
   target: Int,
 ) -> List<Change> {
   cells = grid.cells(selection)
-  if order.total_of(cells) == target { return [] }
+  total = order.total_of(cells)
+  if total == target { return [] }
 
   holds = holds_in_play(order, selection)
   var frozen = Set<Size>()
@@ -27,7 +28,7 @@ pub fn propose(
   }
 
   free = cells.filter(cell => not frozen.has(cell))
-  held_pieces = order.total_of(cells) - order.total_of(free)
+  held_pieces = total - order.total_of(free)
   lines = holds
     .filter(hold => hold.kind is :cells and hold.selection.overlaps(selection))
     .map(hold => hold.line)
@@ -41,11 +42,7 @@ pub fn propose(
 
   // Selecting only sizes that the curves leave out is a way to ask for them, so they share evenly.
   is_off_curve = cells.all(cell => curves.weights[cell] == 0)
-  var lots = Lots {
-    all: [],
-    held_pieces,
-    held_totals: held_totals.map(members => order.total_of(members)),
-  }
+  var lots = Lots { all: [], total, held_total_count: held_totals.size }
 
   for region in take regions(free, held_totals) {
     lots.all.append(region.lots(order, curves, is_even: is_off_curve and region.is_selected))
@@ -122,6 +119,14 @@ fn Region.lots(self, order: Order, curves: Curves, is_even: Bool) -> List<Lot> {
 
   portions.retain(portion => portion.weight > 0)
   portions.group_by(portion => Int(order.packs[portion.cell])).map((pack, alike) => {
-    Lot { portions: alike, pack, is_empty, is_selected: @is_selected, held_totals: @held_totals }
+    pieces = alike.sum(portion => order.quantities[portion.cell])
+    Lot {
+      portions: alike,
+      pack,
+      pieces,
+      is_empty,
+      is_selected: @is_selected,
+      held_totals: @held_totals,
+    }
   })
 }

@@ -5,7 +5,7 @@ import ./deal { Portion }
 import ./order { max_pieces }
 import ./problem { Group, Problem, Sum, pieces_in }
 import ./refusal { Refusal }
-import ./rising { is_rising }
+import ./rising { includes, is_rising }
 import ./search { Budget }
 import ./untangle
 
@@ -37,11 +37,7 @@ pub spec fn Lots.is_valid(self) -> Bool {
 
 // The sums that have to come out right are the held totals, by number, and then the selection.
 pub spec fn Lots.is_in(self, lot: Lot, sum: Int) -> Bool {
-  if sum == @held_total_count {
-    lot.is_selected
-  } else {
-    any total in lot.held_totals { total == sum }
-  }
+  if sum == @held_total_count { lot.is_selected } else { includes(lot.held_totals, sum) }
 }
 
 // What a sum gains if the first `count` lots get these sizes.

@@ -7,6 +7,11 @@ pub spec fn is_rising(positions: [Size]) -> Bool {
   }
 }
 
+// This is `has`, for a proof's number, which may be of any size.
+pub spec fn includes(positions: [Size], position: Int) -> Bool {
+  any at in positions { at == position }
+}
+
 // A change at one position changes a sum just once, and only if the list has that position.
 pub proof fn sum_after_change(
   positions: [Size],

@@ -3,12 +3,15 @@
 // The target and the held totals are sums that have to come out right. They cut the cells that may
 // move into regions, whose cells are all in the same sums, and each region has a lot for each pack
 // size. A search settles the lots' sizes, and a dealer shares each lot among its cells.
+part proofs/regions
+
 import ./curves { Curves }
-import ./deal { Dealer, Portion }
+import ./deal { Dealer, Portion, can_deal }
 import ./grid { Grid, Selection }
 import ./lots { Lot, Lots }
 import ./order { Change, Hold, Order }
 import ./refusal { Refusal }
+import ./rising { includes, is_rising }
 
 pub fn propose(
   grid: Grid,
@@ -42,10 +45,10 @@ pub fn propose(
 
   // Selecting only sizes that the curves leave out is a way to ask for them, so they share evenly.
   is_off_curve = cells.all(cell => curves.weights[cell] == 0)
-  var lots = Lots { all: [], total, held_total_count: held_totals.size }
-
-  for region in take regions(free, held_totals) {
-    lots.all.append(region.lots(order, curves, is_even: is_off_curve and region.is_selected))
+  lots = Lots {
+    all: lots_of(order, curves, free, held_totals, is_off_curve),
+    total,
+    held_total_count: held_totals.size,
   }
 
   if not lots.all.any(lot => lot.is_selected) { fail Refusal.off_curve(lines) }
@@ -79,10 +82,48 @@ fn holds_in_play(order: Order, selection: Selection) -> List<read Hold> {
   holds
 }
 
+// `selected` and `held_totals` have only the cells that may move.
+fn lots_of(
+  order: Order,
+  curves: Curves,
+  selected: [Size],
+  held_totals: [List<Size>],
+  is_off_curve: Bool,
+) -> List<Lot> {
+  proved require every cells in held_totals { is_rising(cells) }
+  claim are_lots(order, result, selected, held_totals)
+
+  var lots = List<Lot>()
+  found = regions(selected, held_totals)
+  for at, region in found {
+    invariant are_lots(order, lots, selected, held_totals)
+    invariant every lot in lots {
+      every later in at..found.size { is_outside(lot, found[later].cells) }
+    }
+
+    more = region.lots(order, curves, is_even: is_off_curve and region.is_selected)
+    prove every lot in more { is_placed(lot, selected, held_totals) }
+    prove every lot in lots {
+      every other in more { are_apart(lot, other) }
+    }
+
+    prove every lot in more {
+      every later in at + 1..found.size { is_outside(lot, found[later].cells) }
+    }
+
+    lots.append(more)
+  }
+
+  lots
+}
+
 // Cells that are all in the selection or all outside it, and are in the same held totals.
 data Region { cells: List<Size>, is_selected: Bool, held_totals: List<Size> }
 
 fn regions(selected: [Size], held_totals: [List<Size>]) -> List<Region> {
+  proved require every cells in held_totals { is_rising(cells) }
+  claim are_regions(result, selected, held_totals)
+
   // The first region is for the cells that nothing has included so far.
   var found: List<Region> = [
     Region { cells: [], is_selected: false, held_totals: [] },
@@ -91,34 +132,103 @@ fn regions(selected: [Size], held_totals: [List<Size>]) -> List<Region> {
 
   var region_of = Map.of(selected, cell => (cell, Size(1)))
   for total, cells in held_totals {
-    var parts = Map<Size, Size>()  // for a region, the new one for its cells that are in this total
-    for cell in cells {
-      edit region = region_of.get_or_insert(cell, 0)
-      if not parts.has(region) {
-        parts[region] = found.size
-        found.push(Region { ..found[region], held_totals: found[region].held_totals + [total] })
-      }
+    invariant is_division(found, region_of, selected, held_totals[..total])
 
-      region = parts[region]
-    }
+    spec before = found
+    spec earlier = region_of
+    split(edit found, edit region_of, cells, total)
+    proof splitting_divides(found, region_of, before, earlier, selected, held_totals[..total + 1])
   }
 
-  for cell, region in region_of { found[region].cells.push(cell) }
-  found.retain(region => not region.cells.is_empty())
-  for edit region in found { region.cells.sort() }
-  found
+  prove held_totals[..held_totals.size] == held_totals
+  filled(found, region_of, proof_only(selected), proof_only(held_totals))
+}
+
+// Moves the cells of a held total to new regions, one for each region that they were in.
+fn split(edit found: List<Region>, edit region_of: Map<Size, Size>, cells: [Size], total: Size) {
+  proved require is_rising(cells) and is_map_into(found, region_of)
+  claim is_split(found, region_of, old found, old region_of, cells, total)
+
+  var parts = Map<Size, Size>()  // for a region, the new one for its cells that are in this total
+  for at, cell in cells {
+    invariant is_split(found, region_of, old found, old region_of, cells[..at], total)
+    invariant every whole, part in parts {
+      whole < old found.size
+        and part < found.size
+        and is_part(found[part], (old found)[whole], total)
+    }
+
+    prove not cells[..at].has(cell)
+    edit region = region_of.get_or_insert(cell, 0)
+    if not parts.has(region) {
+      parts[region] = found.size
+      found.push(Region { ..found[region], held_totals: found[region].held_totals + [total] })
+    }
+
+    region = parts[region]
+  }
+}
+
+// Gives each region its cells, and leaves out those that have none.
+fn filled(
+  take found: List<Region>,
+  region_of: Map<Size, Size>,
+  selected: ProofOnly<List<Size>>,
+  held_totals: ProofOnly<List<List<Size>>>,
+) -> List<Region> {
+  proved require is_division(found, region_of, selected, held_totals)
+  claim are_regions(result, selected, held_totals)
+
+  var cells = List.filled(found.size, List<Size>())
+  for cell, region in region_of {
+    invariant cells.size == found.size
+    invariant every at, own in cells {
+      own.all_distinct(member => member)
+        and every member in own { region_of.get(member) == at and not _rest.has(member) }
+    }
+
+    cells[region].push(cell)
+  }
+
+  var kept = List<Region>()
+  for at, region in found {
+    invariant are_regions(kept, selected, held_totals)
+    invariant every early in kept {
+      every cell in early.cells { region_of.get(cell) is some(own) and own < at }
+    }
+
+    if cells[at].is_empty() { continue }
+    own = cells[at].sorted()
+    prove is_rising(own) and every cell in own { region_of.get(cell) == at }
+    kept.push(Region { ..region, cells: own })
+  }
+
+  kept
 }
 
 // A region that has pieces keeps its proportions, zeros included. An empty one follows the curves.
 fn Region.lots(self, order: Order, curves: Curves, is_even: Bool) -> List<Lot> {
+  proved require is_rising(@cells)
+  claim are_distinct(result) and every lot in result { is_lot(order, lot) and @has_lot(lot) }
+
   is_empty = order.total_of(@cells) == 0
   var portions = @cells.map(cell => {
     fallback = if is_even { 1 } else { curves.weights[cell] }
     Portion { cell, weight: if is_empty { fallback } else { order.quantities[cell] } }
   })
 
+  prove portions.all_distinct(portion => portion.cell)
   portions.retain(portion => portion.weight > 0)
-  portions.group_by(portion => Int(order.packs[portion.cell])).map((pack, alike) => {
+  prove portions.all_distinct(portion => portion.cell)
+  prove every portion in portions { @cells.has(portion.cell) and portion.weight > 0 }
+  by_pack = portions.group_by(portion => Int(order.packs[portion.cell]))
+  prove every pack, alike in by_pack {
+    alike.all_distinct(portion => portion.cell) and every portion in alike {
+      portions.has(portion) and order.packs.get(portion.cell) == pack
+    }
+  }
+
+  by_pack.map((pack, alike) => {
     pieces = alike.sum(portion => order.quantities[portion.cell])
     Lot {
       portions: alike,

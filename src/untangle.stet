@@ -5,7 +5,7 @@ part proofs/untangle
 
 import graph
 import ./problem { Problem, Sum, are_met, are_valid, pieces_in }
-import ./rising { is_rising }
+import ./rising { includes, is_rising }
 import ./search { Budget, NoAnswer }
 
 // Returns the pieces for each group. A sum may have no groups.
@@ -169,7 +169,7 @@ fn subtract_nested(edit sums: [Sum]) -> Bool {
         and (is_changed or sums == old sums)
         and sums[inner] == part
 
-      if outer == inner or not includes(sums[outer], part) { continue }
+      if outer == inner or not contains(sums[outer], part) { continue }
       spec before = sums
       subtract(edit sums[outer], part)
       proof subtracting_keeps_answers(sums, before, inner, outer)
@@ -181,7 +181,7 @@ fn subtract_nested(edit sums: [Sum]) -> Bool {
   is_changed
 }
 
-fn includes(whole: Sum, part: Sum) -> Bool {
+fn contains(whole: Sum, part: Sum) -> Bool {
   claim if result {
     every group in part.groups { whole.groups.has(group) }
   }

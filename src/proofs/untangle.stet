@@ -2,9 +2,7 @@
 part of untangle
 
 spec fn covers(sums: [Sum], group: Int) -> Bool {
-  any sum in sums {
-    any member in sum.groups { member == group }
-  }
+  any sum in sums { includes(sum.groups, group) }
 }
 
 spec fn are_rising(sums: [Sum]) -> Bool {

@@ -53,13 +53,18 @@ pub fn Selection.members(self, dimension: Size) -> List<Size> {
   members
 }
 
-// Whether the two selections have a cell in common.
-pub fn Selection.overlaps(self, other: Selection) -> Bool {
-  claim result or any dimension in 0..@picked.size {
+// In some dimension, no member is picked by both.
+pub spec fn Selection.is_apart_from(self, other: Selection) -> Bool {
+  any dimension in 0..@picked.size {
     every member: Size {
       not (@picks(dimension, member) and other.picks(dimension, member))
     }
   }
+}
+
+// Whether the two selections have a cell in common.
+pub fn Selection.overlaps(self, other: Selection) -> Bool {
+  claim result or @is_apart_from(other)
 
   for dimension in 0..@picked.size {
     if not @members(dimension).any(member => other.picked[dimension][member]) { return false }
@@ -121,6 +126,13 @@ pub spec fn Grid.lists(self, selection: Selection, cells: [Size]) -> Bool {
 }
 
 pub fn Grid.new() -> Grid { Grid {} }
+
+pub proof fn Grid.apart_share_no_cell(self, first: Selection, second: Selection, cell: Size) {
+  require first.picked.size == @dimensions.size, first.is_apart_from(second)
+  claim not (@names(first, cell) and @names(second, cell))
+
+  prove every dimension in 0..@dimensions.size { 0 <= @member_of(cell, dimension) < 1 << 56 }
+}
 
 pub type GridError = same_name | too_many_cells
 

@@ -1,7 +1,10 @@
 // The order's quantities, and the rules that hold of them whatever the statements are.
 //
 // Other modules only propose changes. `Order.assign` is the one place where a quantity moves.
+part proofs/order
+
 import ./grid { Grid, Selection }
+import ./rising { is_rising }
 
 // The most pieces in a whole order. It keeps every sum exact, as an Int and as an F64.
 pub const max_pieces = 1_000_000_000_000
@@ -36,8 +39,9 @@ pub type Order {
   pub readonly journal: List<Move> = [],
   pub readonly holds: List<Hold> = [],
 }
+  claim every hold in @holds { is_kept(hold, @quantities) }
   claim every hold in @holds {
-    hold.figures == figures_of(hold.kind, hold.cells, @quantities)
+    is_rising(hold.cells) and every cell in hold.cells { cell < @quantities.size }
   }
   claim every method except [release] {
     every hold in old @holds { @holds.has(hold) }
@@ -48,6 +52,14 @@ pub type Order {
   claim every cell, quantity in @quantities { quantity % @packs[cell] == 0 }
   // The journal accounts for every piece in every cell.
   claim every cell in 0..@quantities.size { @quantities[cell] == moved_into(cell, @journal) }
+
+// The figures that are held are what they were when the hold was made.
+spec fn is_kept(hold: Hold, quantities: [Pieces]) -> Bool {
+  hold.figures == match hold.kind {
+    :cells => hold.cells.map(cell => Int(quantities.get(cell) else 0))
+    :total => [sum_of(hold.cells, quantities)]
+  }
+}
 
 spec fn moved_into(cell: Int, journal: [Move]) -> Int {
   journal.sum(move => if move.cell == cell { move.after - move.before } else { 0 })
@@ -60,17 +72,67 @@ fn figures_of(kind: HoldKind, cells: [Size], quantities: [Pieces]) -> List<Int> 
   }
 }
 
+// The order has a quantity for each of the grid's cells, and each hold is on the cells that it
+// names.
+pub spec fn Order.is_on(self, grid: Grid) -> Bool {
+  @quantities.size == grid.cell_count
+    and every hold in @holds { grid.lists(hold.selection, hold.cells) }
+}
+
 pub fn Order.new(cell_count: Size) -> Order {
+  claim result.quantities.size == cell_count and result.holds.is_empty()
+
   Order { quantities: List.filled(cell_count, 0), packs: List.filled(cell_count, 1) }
 }
 
 // Subtotals aren't stored, so they can't drift from their parts.
 pub fn Order.total_of(self, cells: [Size]) -> Int { cells.sum(cell => @quantities[cell]) }
 
-// Makes the changes that were proposed for bringing `cells` to `target`. Changes that break a rule
-// are a bug in the proposer, and stop the program before it can print a wrong order.
+pub spec fn sum_of(cells: [Size], quantities: [Pieces]) -> Int {
+  cells.sum(cell => quantities.get(cell) else 0)
+}
+
+// The pieces that some changes would add to some cells.
+pub spec fn growth(cells: [Size], quantities: [Pieces], changes: [Change]) -> Int {
+  changes.sum(change => {
+    if cells.has(change.cell) { change.quantity - (quantities.get(change.cell) else 0) } else { 0 }
+  })
+}
+
+// The changes are to different cells, are in whole packs, and keep every hold.
+pub spec fn Order.allows(self, changes: [Change]) -> Bool {
+  changes.all_distinct(change => change.cell)
+    and (every change in changes {
+      change.cell < @packs.size and change.quantity % @packs[change.cell] == 0
+    })
+    and every hold in @holds {
+      match hold.kind {
+        :cells => every change in changes { not hold.cells.has(change.cell) }
+        :total => growth(hold.cells, @quantities, changes) == 0
+      }
+    }
+}
+
+pub spec fn Order.would_reach(self, cells: [Size], target: Int, changes: [Change]) -> Bool {
+  is_rising(cells)
+    and (every cell in cells { cell < @quantities.size })
+    and sum_of(cells, @quantities) + growth(cells, @quantities, changes) == target
+}
+
+// Makes the changes that were proposed for bringing `cells` to `target`. The proposer has to prove
+// that they keep the rules. They're checked here too, so that even a build which skipped the proofs
+// can't print a wrong order.
 pub fn Order.assign(edit self, line: Int, cells: [Size], target: Int, changes: [Change]) {
+  proved require @allows(changes) and @would_reach(cells, target, changes)
+
+  // None of the checks ever fails.
+  claim stop never called
+
   claim cells.sum(cell => @quantities[cell]) == target
+  claim @holds == old @holds and @packs == old @packs
+  claim every cell, quantity in @quantities {
+    quantity == (old @quantities)[cell] or any change in changes { change.cell == cell }
+  }
 
   // Nothing that's held has moved.
   claim every hold in old @holds {
@@ -81,21 +143,37 @@ pub fn Order.assign(edit self, line: Int, cells: [Size], target: Int, changes: [
     }
   }
 
-  for change in changes {
+  for at, change in changes {
+    invariant has_changes(@quantities, old @quantities, changes[..at])
+    invariant @total == @quantities.sum()
+    invariant every cell, quantity in @quantities { quantity % @packs[cell] == 0 }
+    invariant every cell in 0..@quantities.size { @quantities[cell] == moved_into(cell, @journal) }
+
+    proof one_more_change(@quantities, old @quantities, changes, at)
     before = @quantities[change.cell]
     if change.quantity == before { continue }
-    if change.quantity % @packs[change.cell] != 0 { panic("a spread broke a pack") }
+    if change.quantity % @packs[change.cell] != 0 { stop("a spread broke a pack") }
     @quantities[change.cell] = change.quantity
     @total += change.quantity - before
     @journal.push(Move { line, cell: change.cell, before, after: change.quantity })
   }
 
-  if not @holds.all(hold => hold.figures == figures_of(hold.kind, hold.cells, @quantities)) {
-    panic("a spread moved a held figure")
+  prove has_changes(@quantities, old @quantities, changes)
+  prove every hold in @holds { is_kept(hold, @quantities) } by {
+    hold_is_kept(hold, @quantities, old @quantities, changes)
   }
 
-  if @total_of(cells) != target { panic("a spread missed its target") }
+  for hold in @holds {
+    if hold.figures != figures_of(hold.kind, hold.cells, @quantities) {
+      stop("a spread moved a held figure")
+    }
+  }
+
+  proof sum_grows(cells, @quantities, old @quantities, changes)
+  if @total_of(cells) != target { stop("a spread missed its target") }
 }
+
+fn stop(broken_rule: Str) -> never { panic("{broken_rule}") }
 
 // A cell whose quantity isn't a whole number of the packs that were asked for.
 pub data Misfit { cell: Size }
@@ -113,6 +191,8 @@ pub fn Order.set_pack(edit self, cells: [Size], pack: Pack) {
 }
 
 pub fn Order.hold(edit self, grid: Grid, line: Int, kind: HoldKind, selection: Selection) {
+  proved require @is_on(grid)
+  claim @is_on(grid)
   claim @holds.last() is some(hold) and hold.kind == kind and hold.cells == grid.cells(selection)
 
   cells = grid.cells(selection)

@@ -30,6 +30,7 @@ pub fn run<E>(script: Script, print: fn(Str) fails E) -> Int {
 fn indented(text: Str) -> Text { text.lines().map(line => "  {line}\n").join("") }
 
 type Session { script: read Script, order: Order, curves: Curves }
+  claim @order.is_on(@script.grid)
 
 fn Session.new(script: Script) -> Session {
   Session { script, order: Order(script.grid.cell_count), curves: Curves(script.grid.cell_count) }
@@ -72,6 +73,12 @@ fn Session.assign(edit self, line: Int, selection: Selection, target: Int) {
   }
 
   claim if fails { identical(self, old self) }
+
+  // It leaves alone each cell that's in neither its selection nor a held total.
+  claim every cell, quantity in old @order.quantities {
+    @order.quantities[cell] == quantity
+      or spread.may_move(@script.grid, old @order, selection, cell)
+  }
 
   grid = @script.grid
   changes = spread.propose(grid, @order, @curves, selection, target)

@@ -3,15 +3,21 @@
 // The target and the held totals are sums that have to come out right. They cut the cells that may
 // move into regions, whose cells are all in the same sums, and each region has a lot for each pack
 // size. A search settles the lots' sizes, and a dealer shares each lot among its cells.
-part proofs/regions
+part proofs/regions, proofs/spread
 
 import ./curves { Curves }
 import ./deal { Dealer, Portion, can_deal }
 import ./grid { Grid, Selection }
 import ./lots { Lot, Lots }
-import ./order { Change, Hold, Order }
+import ./order { Change, Hold, Order, growth, sum_of }
 import ./refusal { Refusal }
 import ./rising { includes, is_rising }
+
+// An assignment can only reach its own cells, and those of held totals.
+pub spec fn may_move(grid: Grid, order: Order, selection: Selection, cell: Int) -> Bool {
+  grid.names(selection, cell)
+    or any hold in order.holds { hold.kind is :total and grid.names(hold.selection, cell) }
+}
 
 pub fn propose(
   grid: Grid,
@@ -20,17 +26,22 @@ pub fn propose(
   selection: Selection,
   target: Int,
 ) -> List<Change> {
+  proved require order.is_on(grid)
+  claim if succeeds {
+    order.allows(result) and order.would_reach(grid.cells(selection), target, result)
+  }
+
+  claim if succeeds {
+    every change in result { may_move(grid, order, selection, change.cell) }
+  }
+
   cells = grid.cells(selection)
   total = order.total_of(cells)
   if total == target { return [] }
 
   holds = holds_in_play(order, selection)
-  var frozen = Set<Size>()
-  for hold in holds {
-    if hold.kind is :cells { frozen.extend(hold.cells) }
-  }
-
-  free = cells.filter(cell => not frozen.has(cell))
+  frozen = frozen_by(holds)
+  free = thawed(cells, frozen)
   held_pieces = total - order.total_of(free)
   lines = holds
     .filter(hold => hold.kind is :cells and hold.selection.overlaps(selection))
@@ -39,9 +50,8 @@ pub fn propose(
   if free.is_empty() { fail Refusal.all_held(held_pieces, lines) }
   if target < held_pieces { fail Refusal.below_held(held_pieces, lines) }
 
-  held_totals = holds
-    .filter(hold => hold.kind is :total)
-    .map(hold => hold.cells.filter(cell => not frozen.has(cell)))
+  held_totals = holds.filter(hold => hold.kind is :total).map(hold => thawed(hold.cells, frozen))
+  proof free_cells_are_safe(grid, order, selection, cells, holds, frozen, free, held_totals)
 
   // Selecting only sizes that the curves leave out is a way to ask for them, so they share evenly.
   is_off_curve = cells.all(cell => curves.weights[cell] == 0)
@@ -53,33 +63,106 @@ pub fn propose(
 
   if not lots.all.any(lot => lot.is_selected) { fail Refusal.off_curve(lines) }
 
+  proof lots_are_valid(order, lots, free, held_totals)
+  sizes = lots.sizes(target, holds.map(hold => hold.line))
+  changes = dealt(grid, proof_only(order), lots, sizes)
+  proof dealing_keeps_rules(order, cells, free, held_totals, lots, target, sizes, changes)
+  changes
+}
+
+// Shares each lot's pieces among its cells.
+fn dealt(grid: Grid, order: ProofOnly<Order>, lots: Lots, sizes: [Int]) -> List<Change> {
+  proved require order.quantities.size == grid.cell_count and sizes.size == lots.all.size
+  proved require are_distinct(lots.all)
+  proved require every at, lot in lots.all {
+    is_lot(order, lot) and sizes[at] >= 0 and sizes[at] % lot.pack == 0
+  }
+
+  claim is_deal(order, lots, sizes, result, sizes.size)
+
   var dealer = Dealer(grid)
-  for at, pieces in lots.sizes(target, holds.map(hold => hold.line)) {
-    lot = lots.all[at]
-    dealer.deal(lot.portions, pieces / lot.pack, lot.pack)
+  for at, lot in lots.all {
+    invariant identical(dealer.grid, grid) and is_deal(order, lots, sizes, dealer.changes, at)
+
+    spec before = dealer.changes
+    dealer.deal(lot.portions, sizes[at] / lot.pack, lot.pack)
+    prove dealer.changes == before + dealer.changes[before.size..]
+    proof one_more_lot(order, lots, sizes, before, dealer.changes[before.size..], at)
   }
 
   dealer.changes
 }
 
+fn frozen_by(holds: [read Hold]) -> Set<Size> {
+  claim every cell: Size {
+    result.has(cell) == any hold in holds { hold.kind is :cells and hold.cells.has(cell) }
+  }
+
+  var frozen = Set<Size>()
+  for hold in holds {
+    if hold.kind is :cells { frozen.extend(hold.cells) }
+  }
+
+  frozen
+}
+
+fn thawed(cells: [Size], frozen: Set<Size>) -> List<Size> {
+  claim if is_rising(cells) { is_thawed(result, cells, frozen) }
+
+  cells.filter(cell => not frozen.has(cell))
+}
+
 // Returns the holds that the assignment touches, either directly or through a chain of held totals
 // that have to make up for it.
 fn holds_in_play(order: Order, selection: Selection) -> List<read Hold> {
+  claim are_in_play(result, order.holds, selection)
+
   var is_in_play = List.filled(order.holds.size, false), reached: List<Selection> = [selection]
-  while reached.pop() is some(area) {
-    for at, hold in order.holds {
-      if is_in_play[at] or not hold.selection.overlaps(area) { continue }
-      is_in_play[at] = true
-      if hold.kind is :total { reached.push(hold.selection) }
+  loop {
+    invariant is_in_play.size == order.holds.size
+    invariant reached.has(selection) or is_followed(selection, order.holds, is_in_play)
+    invariant every at, hold in order.holds {
+      if is_in_play[at] and hold.kind is :total {
+        reached.has(hold.selection) or is_followed(hold.selection, order.holds, is_in_play)
+      }
     }
+
+    spec waiting = reached
+    area = reached.pop() else break
+    prove every other in waiting { other == area or reached.has(other) }
+    follow(area, order.holds, edit is_in_play, edit reached)
   }
 
   var holds = List<read Hold>()
   for at, hold in order.holds {
+    invariant every done in 0..at { not is_in_play[done] or holds.has(order.holds[done]) }
+    invariant every kept in holds {
+      any done in 0..at { is_in_play[done] and kept == order.holds[done] }
+    }
+
     if is_in_play[at] { holds.push(hold) }
   }
 
   holds
+}
+
+// Brings the holds that overlap an area into play, and adds the totals among them to `reached`.
+fn follow(area: Selection, holds: [Hold], edit is_in_play: [Bool], edit reached: List<Selection>) {
+  proved require is_in_play.size == holds.size
+  claim is_followed(area, holds, is_in_play)
+  claim only_adds(holds, is_in_play, reached, old is_in_play, old reached)
+
+  for at, hold in holds {
+    invariant every done in 0..at {
+      is_in_play[done] or holds[done].selection.is_apart_from(area)
+    }
+
+    invariant only_adds(holds, is_in_play, reached, old is_in_play, old reached)
+
+    if is_in_play[at] or not hold.selection.overlaps(area) { continue }
+    is_in_play[at] = true
+    if hold.kind is :total { reached.push(hold.selection) }
+  }
 }
 
 // `selected` and `held_totals` have only the cells that may move.

@@ -150,3 +150,14 @@ spec fn are_lots(order: Order, lots: [Lot], selected: [Size], held_totals: [List
   are_distinct(lots)
     and every lot in lots { is_lot(order, lot) and is_placed(lot, selected, held_totals) }
 }
+
+proof fn lots_are_valid(order: Order, lots: Lots, selected: [Size], held_totals: [List<Size>]) {
+  require are_lots(order, lots.all, selected, held_totals),
+    lots.held_total_count == held_totals.size
+  claim lots.is_valid()
+
+  prove every lot in lots.all {
+    lot.pack > 0
+      and has_sums(lot.portions[0].cell, lot.is_selected, lot.held_totals, selected, held_totals)
+  }
+}

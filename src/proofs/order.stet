@@ -1,0 +1,63 @@
+// Why changes that the order allows pass each of its checks.
+part of order
+
+// `now` is `before`, with these changes made.
+spec fn has_changes(now: [Pieces], before: [Pieces], changes: [Change]) -> Bool {
+  now.size == before.size
+    and (every change in changes {
+      change.cell < now.size and now[change.cell] == change.quantity
+    })
+    and every cell, quantity in now {
+      quantity == before[cell] or any change in changes { change.cell == cell }
+    }
+}
+
+proof fn one_more_change(now: [Pieces], before: [Pieces], changes: [Change], at: Int) {
+  require 0 <= at < changes.size,
+    changes.all_distinct(change => change.cell),
+    changes[at].cell < now.size
+  require has_changes(now, before, changes[..at])
+  claim has_changes(
+    now.with_item_at(changes[at].cell, changes[at].quantity),
+    before,
+    changes[..at + 1],
+  )
+}
+
+proof fn sum_grows(cells: [Size], now: [Pieces], before: [Pieces], changes: [Change]) {
+  require is_rising(cells),
+    changes.all_distinct(change => change.cell),
+    has_changes(now, before, changes)
+  claim sum_of(cells, now) == sum_of(cells, before) + growth(cells, before, changes)
+  decreases changes.size
+
+  if changes.size == 0 {
+    prove now == before
+  } else {
+    last = changes[changes.size - 1]
+    earlier = now.with_item_at(last.cell, before[last.cell])
+    sum_grows(cells, earlier, before, changes[..changes.size - 1])
+    rising.sum_after_change(
+      cells,
+      last.cell,
+      cell => earlier.get(cell) else 0,
+      cell => now.get(cell) else 0,
+    )
+  }
+}
+
+proof fn hold_is_kept(hold: Hold, now: [Pieces], before: [Pieces], changes: [Change]) {
+  require is_rising(hold.cells), every cell in hold.cells { cell < before.size }
+  require changes.all_distinct(change => change.cell), has_changes(now, before, changes)
+  require match hold.kind {
+    :cells => every change in changes { not hold.cells.has(change.cell) }
+    :total => growth(hold.cells, before, changes) == 0
+  }
+
+  claim match hold.kind {
+    :cells => every cell in hold.cells { now[cell] == before[cell] }
+    :total => hold.cells.sum(cell => now[cell]) == hold.cells.sum(cell => before[cell])
+  }
+
+  sum_grows(hold.cells, now, before, changes)
+}

@@ -41,8 +41,8 @@ pub spec fn Selection.picks(self, dimension: Int, member: Int) -> Bool {
 }
 
 pub fn Selection.members(self, dimension: Size) -> List<Size> {
-  claim is_rising(result)
-  claim if dimension < @picked.size and @picked[dimension].has(true) { not result.is_empty() }
+  claim dimension < @picked.size and is_rising(result)
+  claim if @picked[dimension].has(true) { not result.is_empty() }
   claim every member: Size { result.has(member) == @picks(dimension, member) }
 
   var members = List<Size>()

@@ -152,7 +152,7 @@ pub fn Order.assign(edit self, line: Int, cells: [Size], target: Int, changes: [
     proof one_more_change(@quantities, old @quantities, changes, at)
     before = @quantities[change.cell]
     if change.quantity == before { continue }
-    if change.quantity % @packs[change.cell] != 0 { stop("a spread broke a pack") }
+    if change.quantity % @packs[change.cell] != 0 { stop(:pack) }
     @quantities[change.cell] = change.quantity
     @total += change.quantity - before
     @journal.push(Move { line, cell: change.cell, before, after: change.quantity })
@@ -164,16 +164,22 @@ pub fn Order.assign(edit self, line: Int, cells: [Size], target: Int, changes: [
   }
 
   for hold in @holds {
-    if hold.figures != figures_of(hold.kind, hold.cells, @quantities) {
-      stop("a spread moved a held figure")
-    }
+    if hold.figures != figures_of(hold.kind, hold.cells, @quantities) { stop(:hold) }
   }
 
   proof sum_grows(cells, @quantities, old @quantities, changes)
-  if @total_of(cells) != target { stop("a spread missed its target") }
+  if @total_of(cells) != target { stop(:target) }
 }
 
-fn stop(broken_rule: Str) -> never { panic("{broken_rule}") }
+type Check = pack | hold | target
+
+fn stop(failed_check: Check) -> never {
+  match failed_check {
+    :pack => panic("a spread broke a pack")
+    :hold => panic("a spread moved a held figure")
+    :target => panic("a spread missed its target")
+  }
+}
 
 // A cell whose quantity isn't a whole number of the packs that were asked for.
 pub data Misfit { cell: Size }

@@ -1,83 +1,225 @@
 // Prints part of an order as a table, with its subtotals.
+part proofs/tables
+
 import unicode
 import ./grid { Grid, Selection }
 import ./order { Order }
+import ./rising { includes, is_rising }
 
 // Breaks the selected cells down by the dimensions in `by`. If there are several, the last one goes
 // across the top, and each row ends with its total.
 pub fn render(grid: Grid, order: Order, selection: Selection, by: [Size]) -> Text {
   if by.is_empty() { return "total  {order.total_of(grid.cells(selection))}\n" }
 
-  axes = by.map(dimension => Axis { dimension, members: selection.members(dimension) })
-  down = if axes.size > 1 { axes[..axes.size - 1] } else { axes[..] }
-  headings = if axes.size > 1 { axes[down.size].names(grid) } else { [] }
+  table = Table(grid, order, selection, by)
+  var lines: List<List<Text>> = [table.header()]
+  for row in take table.rows() { lines.push(table.words(row)) }
 
-  var header = down.map(axis => copy grid.dimensions[axis.dimension].name) + headings
-  header.push("total")
-  var table = Table { rows: [header], label_count: down.size, column_count: headings.size }
-  table.add_block(grid, down, [], figures(grid, order, grid.cells(selection), axes))
-
-  alignments = List.filled_by(table.rows[0].size, at => {
-    if at < down.size { unicode.Align.left } else { unicode.Align.right }
+  alignments = List.filled_by(lines[0].size, at => {
+    if at < table.label_count() { unicode.Align.left } else { unicode.Align.right }
   })
 
-  unicode.format_table(table.rows, alignments)
+  unicode.format_table(lines, alignments)
 }
 
 // The selected members of one dimension.
 data Axis { dimension: Size, members: List<Size> }
 
-fn Axis.names(self, grid: Grid) -> List<Text> {
-  @members.map(member => copy grid.dimensions[@dimension].members[member])
+type Table { grid: read Grid, order: read Order, cells: List<Size>, axes: List<Axis> }
+  claim @axes.size > 0 and every axis in @axes {
+    axis.dimension < @grid.dimensions.size and is_rising(axis.members) and every cell in @cells {
+      includes(axis.members, @grid.member_of(cell, axis.dimension))
+    }
+  }
+
+fn Table.new(grid: Grid, order: Order, selection: Selection, by: [Size]) -> Table {
+  require not by.is_empty()
+  claim identical(result.grid, grid) and identical(result.order, order)
+  claim grid.lists(selection, result.cells) and result.axes.map(axis => axis.dimension) == by
+
+  axes = by.map(dimension => Axis { dimension, members: selection.members(dimension) })
+  Table { grid, order, cells: grid.cells(selection), axes }
+}
+
+fn Table.label_count(self) -> Size { max(@axes.size - 1, 1) }
+
+// The members that go across the top.
+fn Table.columns(self) -> [Size] {
+  if @axes.size > 1 { @axes[@axes.size - 1].members } else { [] }
+}
+
+// `members` are for the first few axes. If they're fewer than the labels, the row is a subtotal.
+data Row { members: List<Size>, figures: List<Int>, total: Int }
+
+spec fn Table.has_member(self, cell: Size, axis: Int, member: Size) -> Bool {
+  0 <= axis < @axes.size and @grid.member_of(cell, @axes[axis].dimension) == member
+}
+
+spec fn Table.is_under(self, members: [Size], cell: Size) -> Bool {
+  every axis, member in members { @has_member(cell, axis, member) }
+}
+
+spec fn Table.pieces_where(self, is_counted: fn(Size) -> Bool) -> Int {
+  @cells.sum(cell => if is_counted(cell) { @order.quantities.get(cell) else 0 } else { 0 })
+}
+
+// Each of the row's numbers is the sum of just the cells that its labels and its heading name.
+spec fn Table.is_right(self, row: Row) -> Bool {
+  row.members.size <= @label_count()
+    and row.total == @pieces_where(cell => @is_under(row.members, cell))
+    and (@columns().is_empty() or row.total == row.figures.sum())
+    and row.figures.size == @columns().size
+    and every column, member in @columns() {
+      row.figures[column] == @pieces_where(
+        cell => @is_under(row.members, cell) and @has_member(cell, @axes.size - 1, member)
+      )
+    }
+}
+
+// What the rows add up to, without the subtotals.
+spec fn Table.sum_of(self, rows: [Row]) -> Int {
+  rows.sum(row => if row.members.size == @label_count() { row.total } else { 0 })
+}
+
+fn Table.rows(self) -> List<Row> {
+  claim every row in result { @is_right(row) }
+
+  // The last row is the whole table's total, and the rows that aren't subtotals add up to it.
+  claim result.last() is some(last) and last.members.is_empty() and last.total == @sum_of(result)
+
+  var rows = List<Row>()
+  @add_block(edit rows, [], @figures())
+  rows
 }
 
 // Returns a total for each combination of the axes' members, with the last axis changing fastest.
-fn figures(grid: Grid, order: Order, cells: [Size], axes: [Axis]) -> List<Int> {
+fn Table.figures(self) -> List<Int> {
   // No piece is left out or counted twice.
-  claim result.sum() == cells.sum(cell => order.quantities[cell])
+  claim result.sum() == @cells.sum(cell => @order.quantities[cell])
+  claim @is_block([], result)
 
-  var places = List.filled(cells.size, 0), count = 1
-  for axis in axes {
+  var places = List.filled(@cells.size, 0), count = 1
+  for level, axis in @axes {
+    invariant places.size == @cells.size and count * @span(level) == @span(0)
+    invariant every at, cell in @cells { @is_placed(cell, level, places[at]) }
+
     count *= axis.members.size
-    for at, cell in cells {
-      member = grid.member(cell, axis.dimension)
-      places[at] = places[at] * axis.members.size + axis.members.partition_point(m => m < member)
+    for at, cell in @cells {
+      invariant places.size == @cells.size
+      invariant every other, its in @cells {
+        @is_placed(its, if other < at { level + 1 } else { level }, places[other])
+      }
+
+      member = @grid.member(cell, axis.dimension)
+      rank = axis.members.partition_point(other => other < member)
+      proof @places_further(cell, level, places[at], rank)
+      places[at] = places[at] * axis.members.size + rank
     }
   }
 
   var totals = List.filled(count, 0)
-  for at, cell in cells { totals[places[at]] += order.quantities[cell] }
+  for at, cell in @cells {
+    invariant totals.size == count
+      and totals.sum() == @cells[..at].sum(done => @order.quantities[done])
+    invariant every place, total in totals {
+      total == @cells[..at].sum(done => if @place(done, 0) == place {
+        @order.quantities.get(done) else 0
+      } else {
+        0
+      })
+    }
+
+    totals[places[at]] += @order.quantities[cell]
+  }
+
   totals
 }
 
-type Table { rows: List<List<Text>>, label_count: Size, column_count: Size }
-
-// Adds the rows that begin with `labels`. The whole table ends with its total, and so does each
+// Adds the rows that begin with `members`. The whole table ends with its total, and so does each
 // member of the first dimension.
-fn Table.add_block(edit self, grid: Grid, down: [Axis], labels: [Text], totals: [Int]) {
-  // Most combinations of several dimensions are empty in a real order, and would bury the rest.
-  if not labels.is_empty() and down.size > 1 and totals.sum() == 0 { return }
-  if labels.size == down.size { return @add_row(labels, totals) }
-
-  names = down[labels.size].names(grid)
-  size = totals.size / names.size
-  for at, name in names {
-    @add_block(grid, down, copy labels + [name], totals[at * size..(at + 1) * size])
+fn Table.add_block(self, edit rows: List<Row>, members: [Size], totals: [Int]) {
+  proved require members.size <= @label_count() and @is_block(members, totals)
+  proved require every row in rows { @is_right(row) }
+  claim every row in rows { @is_right(row) }
+  claim @sum_of(rows) == @sum_of(old rows) + totals.sum()
+  claim if members.is_empty() {
+    rows.last() is some(last) and last.members.is_empty() and last.total == totals.sum()
   }
 
-  if labels.size <= 1 { @add_row(copy labels + ["total"], totals) }
+  // Most combinations of several dimensions are empty in a real order, and would bury the rest.
+  if not members.is_empty() and @label_count() > 1 and totals.sum() == 0 { return }
+  if members.size == @label_count() { return rows.push(@row(members, totals)) }
+
+  below = @axes[members.size].members
+  size = totals.size / below.size
+  prove size == @span(members.size + 1)
+  for at, member in below {
+    invariant every row in rows { @is_right(row) }
+    invariant at * size <= totals.size
+      and @sum_of(rows) == @sum_of(old rows) + totals[..at * size].sum()
+
+    part = totals[at * size..(at + 1) * size]
+    proof @part_is_block(members, totals, at, part)
+    @add_block(edit rows, copy members + [member], part)
+  }
+
+  if members.size <= 1 { rows.push(@row(members, totals)) }
 }
 
-// Adds a row that sums `totals` by column.
-fn Table.add_row(edit self, labels: [Text], totals: [Int]) {
-  var row = copy labels
-  row.grow_to(@label_count, "")
-  for column in 0..@column_count {
-    var sum = 0
-    for at in column..totals.size by @column_count { sum += totals[at] }
-    row.push("{sum}")
+// Returns a row that sums `totals` by column.
+fn Table.row(self, members: [Size], totals: [Int]) -> Row {
+  proved require members.size <= @label_count() and @is_block(members, totals)
+  claim @is_right(result) and result.members == members and result.total == totals.sum()
+
+  var figures = List.filled(@columns().size, 0)
+  if not figures.is_empty() {
+    for at, total in totals {
+      invariant figures.size == @columns().size and figures.sum() == totals[..at].sum()
+      invariant every column, figure in figures { figure == @column_sum(members, column, at) }
+
+      prove every column in 0..figures.size {
+        @column_sum(members, column, at + 1)
+          == @column_sum(members, column, at) + if at % figures.size == column { total } else { 0 }
+      } by {
+        @column_grows(members, totals, column, at)
+      }
+
+      figures[at % figures.size] += total
+    }
+
+    prove every column, member in @columns() {
+      figures[column] == @pieces_where(
+        cell => @is_under(members, cell) and @has_member(cell, @axes.size - 1, member)
+      )
+    } by {
+      @column_is_whole(members, column)
+    }
   }
 
-  row.push("{totals.sum()}")
-  @rows.push(row)
+  proof @block_adds_up(members, totals, totals.size)
+  Row { members: copy members, figures, total: totals.sum() }
+}
+
+fn Table.name(self, axis: Size, member: Size) -> Text {
+  @grid.dimensions[@axes[axis].dimension].members[member]
+}
+
+fn Table.header(self) -> List<Text> {
+  labels = @axes[..@label_count()].map(axis => copy @grid.dimensions[axis.dimension].name)
+  labels + @columns().map(member => @name(@axes.size - 1, member)) + ["total"]
+}
+
+fn Table.words(self, row: Row) -> List<Text> {
+  proved require row.members.size <= @label_count()
+
+  // The labels name the row's members, and each number is written in its own column.
+  claim result.size == @label_count() + row.figures.size + 1
+  claim every axis, member in row.members { result[axis] == @name(axis, member) }
+  claim every column, figure in row.figures { result[@label_count() + column] == "{figure}" }
+  claim result[result.size - 1] == "{row.total}"
+
+  var words = List.filled_by(row.members.size, axis => @name(axis, row.members[axis]))
+  if words.size < @label_count() { words.push("total") }
+  words.grow_to(@label_count(), "")
+  words + row.figures.map(figure => "{figure}") + ["{row.total}"]
 }

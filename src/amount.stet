@@ -15,13 +15,31 @@ pub fn Term.times(self, sign: Int) -> Term {
   }
 }
 
+// What the terms come to, in ten-thousandths of a piece.
+pub spec fn exact_sum(terms: [Term], grid: Grid, order: Order) -> Int {
+  terms.sum(term => match term {
+    :pieces(count) => count * 10_000
+    :share(part, selection) => part * order.pieces_in(grid, selection)
+  })
+}
+
+// `pieces` is the nearest whole number, and a half goes up.
+pub spec fn rounds_to(exact: Int, pieces: Int) -> Bool { -5000 <= exact - pieces * 10_000 < 5000 }
+
 // Adds up the terms exactly, and then rounds once to the nearest piece, with a half going up.
 pub fn evaluate(terms: [Term], grid: Grid, order: Order) -> Pieces {
+  proved require order.is_on(grid)
+  spec exact = exact_sum(terms, grid, order)
+  claim if succeeds { rounds_to(exact, result) }
+  claim succeeds == (-5000 <= exact < max_pieces * 10_000 + 5000)
+
   var sum: i128 = 0
-  for term in terms {
+  for at, term in terms {
+    invariant sum == exact_sum(terms[..at], grid, order)
+
     sum += match term {
       :pieces(count) => i128(count) * whole
-      :share(part, selection) => i128(part) * order.total_of(grid.cells(selection))
+      :share(part, selection) => i128(part) * order.total_in(grid, selection)
     }
   }
 

@@ -4,7 +4,7 @@
 part proofs/order
 
 import ./grid { Grid, Selection }
-import ./rising { is_rising }
+import ./rising { includes, is_rising }
 
 // The most pieces in a whole order. It keeps every sum exact, as an Int and as an F64.
 pub const max_pieces = 1_000_000_000_000
@@ -79,10 +79,39 @@ pub spec fn Order.is_on(self, grid: Grid) -> Bool {
     and every hold in @holds { grid.lists(hold.selection, hold.cells) }
 }
 
+// A total: the pieces in all the cells that a selection names.
+pub spec fn Order.pieces_in(self, grid: Grid, selection: Selection) -> Int {
+  range_list(0, @quantities.size)
+    .sum(cell => if grid.names(selection, cell) { @quantities.get(cell) else 0 } else { 0 })
+}
+
+// Adding up a selection's list of cells gives its total.
+pub proof fn Order.list_has_pieces(self, grid: Grid, selection: Selection, cells: [Size]) {
+  about grid.lists(selection, cells), @pieces_in(grid, selection)
+
+  require @quantities.size == grid.cell_count, grid.lists(selection, cells)
+
+  claim sum_of(cells, @quantities) == @pieces_in(grid, selection)
+
+  sum_by_range(cells, @quantities, @quantities.size)
+  sum_same(
+    range_list(0, @quantities.size),
+    cell => if includes(cells, cell) { @quantities.get(cell) else 0 } else { 0 },
+    cell => if grid.names(selection, cell) { @quantities.get(cell) else 0 } else { 0 },
+  )
+}
+
 pub fn Order.new(cell_count: Size) -> Order {
   claim result.quantities.size == cell_count and result.holds.is_empty()
 
   Order { quantities: List.filled(cell_count, 0), packs: List.filled(cell_count, 1) }
+}
+
+pub fn Order.total_in(self, grid: Grid, selection: Selection) -> Int {
+  proved require @is_on(grid)
+  claim result == @pieces_in(grid, selection)
+
+  @total_of(grid.cells(selection))
 }
 
 // Subtotals aren't stored, so they can't drift from their parts.

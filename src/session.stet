@@ -41,11 +41,43 @@ fn Session.perform(edit self, statement: Statement) -> Text {
   // A statement that's refused changes nothing.
   claim if fails { identical(self, old self) }
 
+  // Only an assignment moves a quantity, and one that's accepted reaches the target that it gives.
+  claim statement.action is :assign(_, _) or @order.quantities == old @order.quantities
+  claim if succeeds and statement.action is :assign(selection, terms) {
+    amount.rounds_to(
+      amount.exact_sum(terms, @script.grid, old @order),
+      @order.pieces_in(@script.grid, selection),
+    )
+  }
+
+  // A hold is in force from its statement until one that releases it.
+  claim if statement.action is :hold(kind, selection) {
+    succeeds and any hold in @order.holds { hold.kind == kind and hold.selection == selection }
+  }
+
+  claim every hold in old @order.holds {
+    @order.holds.has(hold)
+      != (statement.action is :release(kind, selection)
+        and hold.kind == kind
+        and hold.selection == selection)
+  }
+
+  // No statement moves a figure that's held.
+  claim every hold in old @order.holds {
+    match hold.kind {
+      :cells => every cell, quantity in old @order.quantities {
+        if @script.grid.names(hold.selection, cell) { @order.quantities[cell] == quantity }
+      }
+      :total => @order.pieces_in(@script.grid, hold.selection)
+        == (old @order).pieces_in(@script.grid, hold.selection)
+    }
+  }
+
   grid = @script.grid
   match statement.action {
     :assign(selection, terms) => {
       target = amount.evaluate(terms, grid, @order)
-      before = @order.total_of(grid.cells(selection))
+      before = @order.total_in(grid, selection)
       move_count = @order.journal.size
       @assign(statement.line, selection, target)
       return "{before} -> {target}, moving {(@order.journal.size - move_count).with_noun("cell")}"
@@ -56,7 +88,7 @@ fn Session.perform(edit self, statement: Statement) -> Text {
     }
     :hold(kind, selection) => {
       @order.hold(grid, statement.line, kind, selection)
-      return "held at {@order.total_of(grid.cells(selection))}"
+      return "held at {@order.total_in(grid, selection)}"
     }
     :release(kind, selection) => if not @order.release(kind, selection) { fail Refusal.not_held }
     :show(selection, by) => return tables.render(grid, @order, selection, by)
@@ -68,9 +100,7 @@ fn Session.perform(edit self, statement: Statement) -> Text {
 
 fn Session.assign(edit self, line: Int, selection: Selection, target: Int) {
   // An assignment reaches its target, or changes nothing.
-  claim if succeeds {
-    @script.grid.cells(selection).sum(cell => @order.quantities[cell]) == target
-  }
+  claim if succeeds { @order.pieces_in(@script.grid, selection) == target }
 
   claim if fails { identical(self, old self) }
 

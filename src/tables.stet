@@ -9,7 +9,10 @@ import ./rising { includes, is_rising }
 // Breaks the selected cells down by the dimensions in `by`. If there are several, the last one goes
 // across the top, and each row ends with its total.
 pub fn render(grid: Grid, order: Order, selection: Selection, by: [Size]) -> Text {
-  if by.is_empty() { return "total  {order.total_of(grid.cells(selection))}\n" }
+  proved require order.is_on(grid)
+  claim if by.is_empty() { result == "total  {order.total_in(grid, selection)}\n" }
+
+  if by.is_empty() { return "total  {order.total_in(grid, selection)}\n" }
 
   table = Table(grid, order, selection, by)
   var lines: List<List<Text>> = [table.header()]

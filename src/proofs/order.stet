@@ -61,3 +61,25 @@ proof fn hold_is_kept(hold: Hold, now: [Pieces], before: [Pieces], changes: [Cha
 
   sum_grows(hold.cells, now, before, changes)
 }
+
+proof fn sum_by_range(cells: [Size], quantities: [Pieces], end: Int) {
+  require end >= 0, is_rising(cells), every cell in cells { cell < end }
+  claim sum_of(cells, quantities) == range_list(0, end)
+    .sum(cell => if includes(cells, cell) { quantities.get(cell) else 0 } else { 0 })
+  decreases end
+
+  if end > 0 {
+    rest = if cells.last() is some(last) and last == end - 1 {
+      cells[..cells.size - 1]
+    } else {
+      cells
+    }
+
+    sum_by_range(rest, quantities, end - 1)
+    sum_same(
+      range_list(0, end - 1),
+      cell => if includes(rest, cell) { quantities.get(cell) else 0 } else { 0 },
+      cell => if includes(cells, cell) { quantities.get(cell) else 0 } else { 0 },
+    )
+  }
+}

@@ -25,6 +25,7 @@ pub data Lots {
   all: List<Lot>,
   total: Int,  // what the selection has now, including its held cells
   held_total_count: Size,
+  room: Int,  // how many more pieces the whole order may have
 }
 
 pub spec fn Lots.is_valid(self) -> Bool {
@@ -77,7 +78,7 @@ fn Lots.pack_refusal(self, target: Int, lines: [Int]) -> Refusal {
   proved require @is_valid()
 
   selected = @all.filter(lot => lot.is_selected).map(lot => Lot { ..lot, held_totals: [] })
-  alone = Lots { all: selected, total: @total, held_total_count: 0 }
+  alone = Lots { ..self, all: selected, held_total_count: 0 }
   var budget = Budget {}
   _ = alone.solve(target, edit budget) catch e {
     if e is :impossible {
@@ -223,7 +224,8 @@ fn Lots.nearest(self, target: Int) -> List<Int> {
     for tried in 0..max_targets_tried {
       other = first + tried * stride
       if other < held_pieces or other > max_pieces or budget.steps <= 0 { break }
-      _ = @solve(other, edit budget) catch _ { continue }
+      sizes = @solve(other, edit budget) catch _ { continue }
+      if sizes.sum() - @all.sum(lot => lot.pieces) > @room { continue }
       nearest.push(other)
       break
     }

@@ -117,6 +117,13 @@ test "a target between packs is refused, with the nearest ones that aren't" {
     == "the cells that can move come in packs of 5, which can't make 10; try 6 or 11"
 }
 
+test "a refusal doesn't suggest a target that would take the order past its limit" {
+  start = "order[Milan] = 999999999990; pack 6 for order[Paris]"
+  expect refusal("{start}; order[Paris] = 8").ends_with("can't make 8; try 6")
+  expect refusal("{start}; order[Milan] -= 2; order[Paris] = 8")
+    .ends_with("can't make 8; try 6 or 12")
+}
+
 test "a style that wasn't ordered isn't used to fill out a pack" {
   expect refusal("pack 4 for order[Coat]; order[Coat] = 40; order = 41")
     == "the cells that can move come in packs of 4, which can't make 41; try 40 or 44"

@@ -9,7 +9,7 @@ import ./curves { Curves }
 import ./deal { Dealer, Portion, can_deal }
 import ./grid { Grid, Selection }
 import ./lots { Lot, Lots }
-import ./order { Change, Hold, Order, growth, sum_of }
+import ./order { Change, Hold, Order, growth, max_pieces, sum_of }
 import ./refusal { Refusal }
 import ./rising { includes, is_rising }
 
@@ -59,6 +59,7 @@ pub fn propose(
     all: lots_of(order, curves, free, held_totals, is_off_curve),
     total,
     held_total_count: held_totals.size,
+    room: max_pieces - order.total,
   }
 
   if not lots.all.any(lot => lot.is_selected) { fail Refusal.off_curve(lines) }

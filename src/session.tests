@@ -159,6 +159,11 @@ test "a size that the curve leaves out is spread as any other, around held total
     == cells_after("curve size: M = 1; {holds}; curve size: S = 1, M = 1; order[S] = 400")
 }
 
+test "the parts that make up for a size that the curve leaves out still follow the curve" {
+  start = "curve size: M = 1; order[Milan, Coat, S] = 8; hold total of order[Milan]"
+  expect cells_after("{start}; order[Milan, Coat, S] = 2") == [2, 3, 0, 3, 0, 0, 0, 0]
+}
+
 test "an assignment that contradicts held totals is refused" {
   start = "order = 40; hold total of order[Paris]"
   expect refusal("{start}; order[Paris] = 21")

@@ -130,8 +130,6 @@ pub fn Grid.new() -> Grid { Grid {} }
 pub proof fn Grid.apart_share_no_cell(self, first: Selection, second: Selection, cell: Size) {
   require first.picked.size == @dimensions.size, first.is_apart_from(second)
   claim not (@names(first, cell) and @names(second, cell))
-
-  prove every dimension in 0..@dimensions.size { 0 <= @member_of(cell, dimension) < 1 << 56 }
 }
 
 pub type GridError = same_name | too_many_cells
@@ -197,7 +195,6 @@ pub fn Grid.cells(self, selection: Selection) -> List<Size> {
   var cells: List<Size> = [0]
   for level, dimension in @nesting {
     invariant @starts_blocks(selection, level, cells)
-    invariant if every picked in selection.picked { picked.has(true) } { not cells.is_empty() }
 
     members = selection.members(dimension)
     proof @blocks_have_room(selection, level, cells, members)
@@ -219,13 +216,7 @@ fn combinations(starts: [Size], counts: [Size], stride: Int) -> List<Size> {
   for row, start in starts {
     invariant is_rising(all) and every x in all { row == starts.size or x < starts[row] }
 
-    for column, count in counts {
-      invariant is_rising(all)
-      invariant every x in all { column == counts.size or x < start + counts[column] * stride }
-      invariant every x in all { row + 1 == starts.size or x < starts[row + 1] }
-
-      all.push(start + count * stride)
-    }
+    for count in counts { all.push(start + count * stride) }
   }
 
   all

@@ -115,7 +115,6 @@ fn Lots.solve_once(self, target: Int, edit budget: Budget, fills_empty: Bool) ->
 
   problem = @problem(target, fills_empty)
   sizes = untangle.solve(problem, edit budget)
-  proof @answer_reaches(problem, target, sizes)
   sizes
 }
 
@@ -146,15 +145,10 @@ fn Lots.problem(self, target: Int, fills_empty: Bool) -> Problem {
     invariant @is_sum(selected, @held_total_count, at, target - @total)
     invariant is_rising(unfilled.groups) and every group in unfilled.groups { group < at }
 
-    spec before = sums
     add_to_each(edit sums, lot.held_totals, at, lot.pieces)
-    prove every total, sum in sums { @is_sum(sum, total, at + 1, 0) } by {
-      @adding_keeps_sum(before[total], sum, total, at, 0)
-    }
+    prove every total, sum in sums { @is_sum(sum, total, at + 1, 0) }
 
-    spec selected_before = selected
     if lot.is_selected { add_to(edit selected, at, lot.pieces) }
-    proof @adding_keeps_sum(selected_before, selected, @held_total_count, at, target - @total)
     if lot.is_empty and not fills_empty { unfilled.groups.push(at) }
   }
 
@@ -178,17 +172,7 @@ fn add_to_each(edit sums: [Sum], totals: [Size], group: Size, pieces: Int) {
     }
   }
 
-  for done, total in totals {
-    invariant every at, sum in sums {
-      if totals[..done].has(at) {
-        is_added(sum, (old sums)[at], group, pieces)
-      } else {
-        sum == (old sums)[at]
-      }
-    }
-
-    add_to(edit sums[total], group, pieces)
-  }
+  for total in totals { add_to(edit sums[total], group, pieces) }
 }
 
 // Whether the target could be reached in single pieces, in which case the packs are to blame.

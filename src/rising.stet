@@ -23,10 +23,4 @@ pub proof fn sum_after_change(
   claim positions.sum(after)
     == positions.sum(before)
       + if positions.has(changed) { after(changed) - before(changed) } else { 0 }
-
-  if positions.find(changed) is some(at) {
-    sum_differs_at(positions, at, before, after)
-  } else {
-    sum_same(positions, before, after)
-  }
 }

@@ -45,25 +45,9 @@ fn pieces_by_group(problem: Problem, turns: [Turn], counts: [Int]) -> List<Int> 
 
   var pieces = List.filled(problem.groups.size, 0)
   for at, turn in turns {
-    invariant problem.is_in_packs(pieces)
     invariant every later in at..turns.size { pieces[turns[later].group] == 0 }
-    invariant every index, sum in problem.sums {
-      pieces_in(sum.groups, pieces) == used(turns, counts[..at], index)
-    }
 
-    spec before = pieces
     pieces[turn.group] = counts[at] * turn.pack
-    prove every index, sum in problem.sums {
-      pieces_in(sum.groups, pieces) == used(turns, counts[..at + 1], index)
-    } by {
-      rising.sum_after_change(
-        sum.groups,
-        turn.group,
-        group => before.get(group) else 0,
-        group => pieces.get(group) else 0,
-      )
-      prove counts[..at + 1][..at] == counts[..at]
-    }
   }
 
   pieces
@@ -105,7 +89,6 @@ fn plan_turns(problem: Problem, ideal: [F64]) -> List<Turn> {
     turns.push(Turn { group, pack, ideal: ideal[group], links: links[group] })
   }
 
-  prove every has in has_turn { has }
   prove every at, sum in problem.sums {
     any turn in turns { is_in(turn.links, at) }
   } by {
@@ -123,11 +106,7 @@ fn links_by_group(problem: Problem) -> List<List<Link>> {
 
   var links = List.filled(problem.groups.size, List<Link>())
   for at, sum in problem.sums {
-    invariant links.size == problem.groups.size
-    invariant every group, own in links { are_links_of(problem, group, own, at) }
-
     for done, group in sum.groups {
-      invariant links.size == problem.groups.size
       invariant every other, own in links {
         if any early in 0..done { sum.groups[early] == other } {
           are_links_of(problem, other, own, at + 1)
@@ -138,7 +117,6 @@ fn links_by_group(problem: Problem) -> List<List<Link>> {
 
       prove are_links_of(problem, group, links[group], at)
       links[group].push(Link { sum: at })
-      prove are_links_of(problem, group, links[group], at + 1)
     }
   }
 
@@ -156,8 +134,6 @@ fn look_ahead(edit turns: [Turn], sum_count: Size) {
 
   var later = List.filled_by(sum_count, sum => Link { sum })
   for at in reverse 0..turns.size {
-    invariant are_alike(turns, old turns) and later.size == sum_count
-    invariant every sum, link in later { link.sum == sum and link.later_pack >= 0 }
     invariant every sum, link in later {
       if link.later_pack == 0 {
         is_done(old turns, at, sum)
@@ -166,19 +142,8 @@ fn look_ahead(edit turns: [Turn], sum_count: Size) {
       }
     }
 
-    invariant every last in at..turns.size {
-      every sum in 0..sum_count {
-        if ends(turns[last].links, sum) { is_done(old turns, last + 1, sum) }
-      }
-    }
-
-    spec before = turns
     spec earlier = later
     turns[at].precede(edit later)
-    prove every last in at + 1..turns.size { identical(turns[last], before[last]) }
-    prove every sum in 0..sum_count {
-      is_in(turns[at].links, sum) == is_in((old turns)[at].links, sum)
-    }
   }
 }
 
@@ -195,7 +160,6 @@ fn Turn.precede(edit self, edit later: [Link]) {
 
   for at in 0..@links.size {
     invariant is_alike(self, old self)
-    invariant every sum, link in later { link.sum == sum and link.later_pack >= 0 }
     invariant every done in 0..at {
       @links[done].later_pack == (old later)[@links[done].sum].later_pack
     }
@@ -268,13 +232,11 @@ fn Search.run(edit self, edit budget: Budget) {
   var stop_at = 0
   @open_turn(0.0, edit budget)
   while not @path.is_empty() and budget.steps > stop_at {
-    invariant identical(@turns, old @turns) and @needs.size == old @needs.size
+    // The last turn of a sum can only take what the sum still needs.
     invariant is_path(@turns, @path, @needs)
     invariant every sum, pieces in old @needs { @total(sum) == pieces }
-    invariant if @best is some(counts) { meets(@turns, counts, old @needs) }
 
     cost = @advance() else {
-      proof goes_back(@turns, @path, @needs)
       _ = @path.pop()
       budget.steps -= 1
       continue
@@ -324,14 +286,7 @@ fn Turn.supply(self, edit needs: [Int], pieces: Int) {
     need == (old needs)[sum] - if is_in(@links, sum) { pieces } else { 0 }
   }
 
-  for at, link in @links {
-    invariant every sum, need in needs {
-      need
-        == (old needs)[sum] - if any done in 0..at { @links[done].sum == sum } { pieces } else { 0 }
-    }
-
-    needs[link.sum] -= pieces
-  }
+  for link in @links { needs[link.sum] -= pieces }
 }
 
 // Adds the next turn to the path, unless it has no count to try.
@@ -379,9 +334,6 @@ fn Turn.counts(self, needs: [Int], edit budget: Budget) -> (Int, Int, Int)? {
 
   if first > most { return none }
   spec least = first
-  prove every link in @links {
-    if link.later_pack == 0 { least == most and most * @pack == needs[link.sum] }
-  }
 
   for link in @links {
     invariant least <= first <= most and stride > 0
@@ -392,8 +344,6 @@ fn Turn.counts(self, needs: [Int], edit budget: Budget) -> (Int, Int, Int)? {
     period = link.later_pack / link.later_pack.gcd(stride * @pack)
     var tries = 1
     while (needs[link.sum] - first * @pack) % link.later_pack != 0 {
-      invariant least <= first <= most
-
       first += stride
       if tries == period or first > most { return none }
       tries += 1

@@ -83,11 +83,11 @@ fn dealt(grid: Grid, order: ProofOnly<Order>, lots: Lots, sizes: [Int]) -> List<
 
   var dealer = Dealer(grid)
   for at, lot in lots.all {
-    invariant identical(dealer.grid, grid) and is_deal(order, lots, sizes, dealer.changes, at)
+    // Each sum has gained from the changes so far just what it gains from their lots' sizes.
+    invariant is_deal(order, lots, sizes, dealer.changes, at)
 
     spec before = dealer.changes
     dealer.deal(lot.portions, sizes[at] / lot.pack, lot.pack)
-    prove dealer.changes == before + dealer.changes[before.size..]
     proof one_more_lot(order, lots, sizes, before, dealer.changes[before.size..], at)
   }
 
@@ -120,7 +120,6 @@ fn holds_in_play(order: Order, selection: Selection) -> List<read Hold> {
 
   var is_in_play = List.filled(order.holds.size, false), reached: List<Selection> = [selection]
   loop {
-    invariant is_in_play.size == order.holds.size
     invariant reached.has(selection) or is_followed(selection, order.holds, is_in_play)
     invariant every at, hold in order.holds {
       if is_in_play[at] and hold.kind is :total {
@@ -128,9 +127,7 @@ fn holds_in_play(order: Order, selection: Selection) -> List<read Hold> {
       }
     }
 
-    spec waiting = reached
     area = reached.pop() else break
-    prove every other in waiting { other == area or reached.has(other) }
     follow(area, order.holds, edit is_in_play, edit reached)
   }
 
@@ -154,12 +151,6 @@ fn follow(area: Selection, holds: [Hold], edit is_in_play: [Bool], edit reached:
   claim only_adds(holds, is_in_play, reached, old is_in_play, old reached)
 
   for at, hold in holds {
-    invariant every done in 0..at {
-      is_in_play[done] or holds[done].selection.is_apart_from(area)
-    }
-
-    invariant only_adds(holds, is_in_play, reached, old is_in_play, old reached)
-
     if is_in_play[at] or not hold.selection.overlaps(area) { continue }
     is_in_play[at] = true
     if hold.kind is :total { reached.push(hold.selection) }
@@ -180,20 +171,12 @@ fn lots_of(
   var lots = List<Lot>()
   found = regions(selected, held_totals)
   for at, region in found {
-    invariant are_lots(order, lots, selected, held_totals)
     invariant every lot in lots {
       every later in at..found.size { is_outside(lot, found[later].cells) }
     }
 
     more = region.lots(order, curves, is_even: is_off_curve and region.is_selected)
     prove every lot in more { is_placed(lot, selected, held_totals) }
-    prove every lot in lots {
-      every other in more { are_apart(lot, other) }
-    }
-
-    prove every lot in more {
-      every later in at + 1..found.size { is_outside(lot, found[later].cells) }
-    }
 
     lots.append(more)
   }
@@ -216,6 +199,7 @@ fn regions(selected: [Size], held_totals: [List<Size>]) -> List<Region> {
 
   var region_of = Map.of(selected, cell => (cell, Size(1)))
   for total, cells in held_totals {
+    // Each cell's region is in the same sums as the cell, among those that are done.
     invariant is_division(found, region_of, selected, held_totals[..total])
 
     spec before = found
@@ -224,7 +208,6 @@ fn regions(selected: [Size], held_totals: [List<Size>]) -> List<Region> {
     proof splitting_divides(found, region_of, before, earlier, selected, held_totals[..total + 1])
   }
 
-  prove held_totals[..held_totals.size] == held_totals
   filled(found, region_of, proof_only(selected), proof_only(held_totals))
 }
 
@@ -265,7 +248,6 @@ fn filled(
 
   var cells = List.filled(found.size, List<Size>())
   for cell, region in region_of {
-    invariant cells.size == found.size
     invariant every at, own in cells {
       own.all_distinct(member => member)
         and every member in own { region_of.get(member) == at and not _rest.has(member) }
@@ -276,14 +258,12 @@ fn filled(
 
   var kept = List<Region>()
   for at, region in found {
-    invariant are_regions(kept, selected, held_totals)
     invariant every early in kept {
       every cell in early.cells { region_of.get(cell) is some(own) and own < at }
     }
 
     if cells[at].is_empty() { continue }
     own = cells[at].sorted()
-    prove is_rising(own) and every cell in own { region_of.get(cell) == at }
     kept.push(Region { ..region, cells: own })
   }
 

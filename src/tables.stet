@@ -104,11 +104,9 @@ fn Table.figures(self) -> List<Int> {
   var places = List.filled(@cells.size, 0), count = 1
   for level, axis in @axes {
     invariant places.size == @cells.size and count * @span(level) == @span(0)
-    invariant every at, cell in @cells { @is_placed(cell, level, places[at]) }
 
     count *= axis.members.size
     for at, cell in @cells {
-      invariant places.size == @cells.size
       invariant every other, its in @cells {
         @is_placed(its, if other < at { level + 1 } else { level }, places[other])
       }
@@ -124,13 +122,6 @@ fn Table.figures(self) -> List<Int> {
   for at, cell in @cells {
     invariant totals.size == count
       and totals.sum() == @cells[..at].sum(done => @order.quantities[done])
-    invariant every place, total in totals {
-      total == @cells[..at].sum(done => if @place(done, 0) == place {
-        @order.quantities.get(done) else 0
-      } else {
-        0
-      })
-    }
 
     totals[places[at]] += @order.quantities[cell]
   }

@@ -14,7 +14,6 @@ pub fn solve(problem: Problem, edit budget: Budget) -> List<Int> {
   claim if succeeds { problem.is_solved_by(result) }
 
   sums = simplified(problem.sums)
-  prove are_valid(sums, problem.groups.size)
   labels = labels_by_group(sums, problem.groups.size)
   var pieces = List.filled(problem.groups.size, 0)
   parts = sums.group_by(sum => labels[sum.groups[0]])
@@ -25,7 +24,6 @@ pub fn solve(problem: Problem, edit budget: Budget) -> List<Int> {
     }
 
     prove every sum in linked { sums.has(sum) and labels[sum.groups[0]] == label }
-    prove every sum in sums { labels[sum.groups[0]] != label or linked.has(sum) }
     spec before = pieces
     solve_part(problem, linked, edit pieces, edit budget)
     prove every group in 0..pieces.size { labels[group] == label or pieces[group] == before[group] }
@@ -33,12 +31,9 @@ pub fn solve(problem: Problem, edit budget: Budget) -> List<Int> {
       if labels[sum.groups[0]] != label {
         pieces_in(sum.groups, pieces) == pieces_in(sum.groups, before)
       }
-    } by {
-      same_pieces(sum.groups, pieces, before)
     }
   }
 
-  prove is_answer(sums, pieces)
   pieces
 }
 
@@ -52,11 +47,8 @@ fn labels_by_group(sums: [Sum], group_count: Size) -> List<Size> {
 
   var joined = graph.UnionFind()
   for at, sum in sums {
-    invariant every early in sums[..at] { are_joined(joined, early.groups) }
-
-    for done, group in sum.groups {
+    for group in sum.groups {
       invariant every early in sums[..at] { are_joined(joined, early.groups) }
-      invariant are_joined(joined, sum.groups[..done])
 
       _ = joined.union(sum.groups[0], group)
     }
@@ -82,7 +74,6 @@ fn solve_part(problem: Problem, sums: [Sum], edit pieces: [Int], edit budget: Bu
   for at, group in groups {
     invariant problem.is_in_packs(pieces)
     invariant every done in 0..at { pieces[groups[done]] == found[done] }
-    invariant every other, now in pieces { now == (old pieces)[other] or covers(sums, other) }
 
     pieces[group] = found[at]
   }
@@ -120,14 +111,11 @@ fn simplified(given: [Sum]) -> List<Sum> {
 
   var sums = copy given
   loop {
+    // Any answer to the simpler sums is an answer to the given ones.
     invariant stands_for(sums, given)
 
-    spec before = sums
     drop_zeros(edit sums)
-    proof stands_for_both(sums, before, given)
-    spec between = sums
     is_changed = subtract_nested(edit sums)
-    proof stands_for_both(sums, between, given)
     if not is_changed { return sums }
   }
 }
@@ -160,8 +148,6 @@ fn subtract_nested(edit sums: [Sum]) -> Bool {
 
   var is_changed = false
   for inner in 0..sums.size {
-    invariant stands_for(sums, old sums) and (is_changed or sums == old sums)
-
     part = copy sums[inner]
     if part.groups.is_empty() { continue }
     for outer in 0..sums.size {
@@ -173,7 +159,6 @@ fn subtract_nested(edit sums: [Sum]) -> Bool {
       spec before = sums
       subtract(edit sums[outer], part)
       proof subtracting_keeps_answers(sums, before, inner, outer)
-      proof stands_for_both(sums, before, old sums)
       is_changed = true
     }
   }

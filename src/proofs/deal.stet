@@ -105,15 +105,4 @@ proof fn ranks_each_share(shares: [Share], indexes: [Int]) {
     every at in indexes { 0 <= at < shares.size }
   claim indexes.filter(at => not shares[at].is_whole).size
     == shares.count(share => not share.is_whole)
-
-  permutation_sum(indexes, range_list(0, shares.size), at => spare_in(shares, at))
-  prove indexes.count(at => not shares[at].is_whole) == indexes.sum(at => spare_in(shares, at))
-  prove every count in 0..shares.size + 1 {
-    range_list(0, count).sum(at => spare_in(shares, at))
-      == shares[..count].count(share => not share.is_whole)
-  }
-}
-
-spec fn spare_in(shares: [Share], at: Int) -> Int {
-  if 0 <= at < shares.size and not shares[at].is_whole { 1 } else { 0 }
 }

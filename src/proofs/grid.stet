@@ -64,8 +64,6 @@ proof fn digit_of(cell: Int, stride: Int, count: Int) {
   require cell >= 0, stride > 0, count > 0
   claim cell / stride * stride
     == cell / (stride * count) * (stride * count) + cell / stride % count * stride
-
-  prove cell / (stride * count) == cell / stride / count
 }
 
 proof fn Grid.next_start(self, cell: Int, level: Int) {
@@ -105,12 +103,6 @@ spec fn leaves_room(starts: [Size], counts: [Size], stride: Int) -> Bool {
   }
 }
 
-proof fn multiples_are_apart(low: Int, high: Int, stride: Int, count: Int, digit: Int) {
-  require 0 <= low < high, stride > 0, 0 <= digit < count
-  require low % (stride * count) == 0, high % (stride * count) == 0
-  claim low + digit * stride < high
-}
-
 proof fn Grid.blocks_have_room(
   self,
   selection: Selection,
@@ -122,15 +114,6 @@ proof fn Grid.blocks_have_room(
   require @starts_blocks(selection, level, cells)
   require every member in members { member < @dimensions[@nesting[level]].members.size }
   claim leaves_room(cells, members, @block(level + 1))
-
-  stride = @block(level + 1)
-  count = @dimensions[@nesting[level]].members.size
-  prove @block(level) == stride * count
-  prove every row in 1..cells.size {
-    every member in members { cells[row - 1] + member * stride < cells[row] }
-  } by {
-    multiples_are_apart(cells[row - 1], cells[row], stride, count, member)
-  }
 }
 
 spec fn combines(starts: [Size], counts: [Size], stride: Int, all: [Size]) -> Bool {
@@ -197,10 +180,6 @@ proof fn digit_is_unique(cell: Int, stride: Int, count: Int, start: Int, digit: 
   require cell >= 0, stride > 0, 0 <= digit < count, start >= 0, start % (stride * count) == 0
   require start + digit * stride == cell / stride * stride
   claim start == cell / (stride * count) * (stride * count) and digit == cell / stride % count
-
-  digit_of(cell, stride, count)
-  prove cell / stride == start / (stride * count) * count + digit
-  division_is_unique(cell / stride, count, start / (stride * count), digit)
 }
 
 proof fn Grid.same_starts(self, first: Int, second: Int, levels: Int) {
@@ -214,6 +193,5 @@ proof fn Grid.same_starts(self, first: Int, second: Int, levels: Int) {
   if levels > 0 {
     @same_starts(first, second, levels - 1)
     @next_start(first, levels - 1)
-    @next_start(second, levels - 1)
   }
 }

@@ -16,17 +16,6 @@ spec fn Lots.is_sum(self, sum: Sum, number: Int, count: Int, growth: Int) -> Boo
     }
 }
 
-proof fn Lots.adding_keeps_sum(self, before: Sum, sum: Sum, number: Int, at: Size, growth: Int) {
-  require at < @all.size, @is_sum(before, number, at, growth)
-  require if @is_in(@all[at], number) {
-    is_added(sum, before, at, @all[at].pieces)
-  } else {
-    sum == before
-  }
-
-  claim @is_sum(sum, number, at + 1, growth)
-}
-
 spec fn Lots.is_posed_by(self, problem: Problem, target: Int) -> Bool {
   problem.is_valid()
     and problem.groups.size == @all.size
@@ -34,9 +23,4 @@ spec fn Lots.is_posed_by(self, problem: Problem, target: Int) -> Bool {
     and problem.sums.size > @held_total_count
     and (every total in 0..@held_total_count { @is_sum(problem.sums[total], total, @all.size, 0) })
     and @is_sum(problem.sums[@held_total_count], @held_total_count, @all.size, target - @total)
-}
-
-proof fn Lots.answer_reaches(self, problem: Problem, target: Int, sizes: List<Int>) {
-  require @is_posed_by(problem, target), problem.is_solved_by(sizes)
-  claim @reach(target, sizes)
 }

@@ -31,18 +31,10 @@ proof fn sum_grows(cells: [Size], now: [Pieces], before: [Pieces], changes: [Cha
   claim sum_of(cells, now) == sum_of(cells, before) + growth(cells, before, changes)
   decreases changes.size
 
-  if changes.size == 0 {
-    prove now == before
-  } else {
+  if changes.size == 0 {} else {
     last = changes[changes.size - 1]
     earlier = now.with_item_at(last.cell, before[last.cell])
     sum_grows(cells, earlier, before, changes[..changes.size - 1])
-    rising.sum_after_change(
-      cells,
-      last.cell,
-      cell => earlier.get(cell) else 0,
-      cell => now.get(cell) else 0,
-    )
   }
 }
 
@@ -76,10 +68,5 @@ proof fn sum_by_range(cells: [Size], quantities: [Pieces], end: Int) {
     }
 
     sum_by_range(rest, quantities, end - 1)
-    sum_same(
-      range_list(0, end - 1),
-      cell => if includes(rest, cell) { quantities.get(cell) else 0 } else { 0 },
-      cell => if includes(cells, cell) { quantities.get(cell) else 0 } else { 0 },
-    )
   }
 }

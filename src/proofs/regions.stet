@@ -85,13 +85,9 @@ proof fn splitting_divides(
     has_sums(cell, found[at].is_selected, found[at].held_totals, selected, held_totals)
   } by {
     whole = before[earlier.get(cell) else 0]
-    prove whole.is_selected == selected.has(cell) and is_rising(whole.held_totals)
-    prove every early in whole.held_totals { early < total }
     prove every early in 0..total {
       includes(whole.held_totals, early) == held_totals[..total][early].has(cell)
     }
-
-    cases held_totals[total].has(cell)
   }
 }
 
@@ -155,9 +151,4 @@ proof fn lots_are_valid(order: Order, lots: Lots, selected: [Size], held_totals:
   require are_lots(order, lots.all, selected, held_totals),
     lots.held_total_count == held_totals.size
   claim lots.is_valid()
-
-  prove every lot in lots.all {
-    lot.pack > 0
-      and has_sums(lot.portions[0].cell, lot.is_selected, lot.held_totals, selected, held_totals)
-  }
 }

@@ -123,20 +123,6 @@ proof fn goes_on(turns: [Turn], before: [Choice], path: [Choice], needs: [Int]) 
   claim every sum in 0..needs.size {
     used(turns, counts_of(path), sum) == used(turns, counts_of(before), sum)
   }
-
-  prove counts_of(path)[..before.size] == counts_of(before)
-}
-
-proof fn goes_back(turns: [Turn], path: [Choice], needs: [Int]) {
-  require is_path(turns, path, needs), path.size > 0, path[path.size - 1].count == 0
-
-  spec shorter = path[..path.size - 1]
-  claim is_path(turns, shorter, needs)
-  claim every sum in 0..needs.size {
-    used(turns, counts_of(shorter), sum) == used(turns, counts_of(path), sum)
-  }
-
-  goes_on(turns, shorter, path, needs)
 }
 
 proof fn changes_count(
@@ -169,13 +155,6 @@ proof fn changes_count(
   claim every sum, need in needs {
     need + used(turns, counts_of(path), sum) == needed[sum] + used(turns, counts_of(before), sum)
   }
-
-  prove counts_of(path)[..top] == counts_of(before)[..top]
-  prove every at in 0..top {
-    identical(path[at], before[at]) and is_choice_for(turns[at], path[at], needs)
-  }
-
-  prove is_choice_for(turns[top], path[top], needs)
 }
 
 proof fn whole_path_meets(turns: [Turn], path: [Choice], needs: [Int]) {

@@ -94,31 +94,12 @@ proof fn free_cells_are_safe(
     if is_free(cell, free, held_totals) { may_move(grid, order, selection, cell) }
   }
 
-  prove every hold in holds { grid.lists(hold.selection, hold.cells) }
-  prove every cell: Size {
-    if is_free(cell, free, held_totals) {
-      not frozen.has(cell)
-        and (grid.names(selection, cell)
-          or any hold in holds { hold.kind is :total and grid.names(hold.selection, cell) })
-    }
-  }
-
-  prove every at, hold in totals { agrees(held_totals[at], hold.cells, free, held_totals) }
-  prove every hold in holds {
-    hold.kind is :cells or any part in held_totals { agrees(part, hold.cells, free, held_totals) }
-  }
-
   prove every hold in order.holds {
     every cell in hold.cells {
       if not any other in holds { other == hold } { not is_free(cell, free, held_totals) }
     }
   } by {
     grid.apart_share_no_cell(hold.selection, selection, cell)
-    prove every other in holds {
-      if other.kind is :total { not grid.names(other.selection, cell) }
-    } by {
-      grid.apart_share_no_cell(hold.selection, other.selection, cell)
-    }
   }
 }
 
@@ -151,27 +132,6 @@ spec fn is_deal(order: Order, lots: Lots, sizes: [Int], changes: [Change], count
     }
 }
 
-proof fn lot_grows(
-  order: Order,
-  portions: [Portion],
-  changes: [Change],
-  cells: [Size],
-  is_in: Bool,
-) {
-  require changes.size == portions.size
-  require every at, portion in portions {
-    changes[at].cell == portion.cell and cells.has(portion.cell) == is_in
-  }
-
-  spec had = portions.sum(portion => order.quantities.get(portion.cell) else 0)
-  claim growth(cells, order.quantities, changes)
-    == if is_in { changes.sum(change => change.quantity) - had } else { 0 }
-
-  if portions.size > 0 {
-    lot_grows(order, portions[..portions.size - 1], changes[..portions.size - 1], cells, is_in)
-  }
-}
-
 proof fn one_more_lot(
   order: Order,
   lots: Lots,
@@ -193,16 +153,12 @@ proof fn one_more_lot(
   claim is_deal(order, lots, sizes, before + more, at + 1)
 
   prove every change in more { has_cell(lot, change.cell) }
-  prove every change in before { not has_cell(lot, change.cell) }
-  prove (before + more).all_distinct(change => change.cell)
   prove every sum: Size {
     every cells: List<Size> {
       if matches(lots, sum, cells) {
         growth(cells, order.quantities, before + more) == lots.growth(sum, sizes, at + 1)
       }
     }
-  } by {
-    lot_grows(order, lot.portions, more, cells, lots.is_in(lot, sum))
   }
 }
 

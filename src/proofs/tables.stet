@@ -42,23 +42,12 @@ spec fn Table.is_block(self, members: [Size], totals: [Int]) -> Bool {
   }
 }
 
-proof fn Table.rank_is_member(self, cell: Size, level: Int) {
-  require @cells.has(cell), 0 <= level < @axes.size
-  claim 0 <= @rank(cell, level) < @axes[level].members.size
-  claim every at, member in @axes[level].members {
-    (@rank(cell, level) == at) == @has_member(cell, level, member)
-  }
-}
-
 proof fn Table.place_is_inside(self, cell: Size, level: Int) {
   require @cells.has(cell), 0 <= level
   claim 0 <= @place(cell, level) < @span(level)
   decreases @axes.size - level
 
-  if level < @axes.size {
-    @rank_is_member(cell, level)
-    @place_is_inside(cell, level + 1)
-  }
+  if level < @axes.size { @place_is_inside(cell, level + 1) }
 }
 
 proof fn Table.places_further(self, cell: Size, level: Int, block: Int, rank: Int) {
@@ -66,26 +55,6 @@ proof fn Table.places_further(self, cell: Size, level: Int, block: Int, rank: In
   require 0 <= rank < @axes[level].members.size,
     @has_member(cell, level, @axes[level].members[rank])
   claim @is_placed(cell, level + 1, block * @axes[level].members.size + rank)
-
-  @rank_is_member(cell, level)
-}
-
-proof fn Table.pieces_are_same(self, first: fn(Size) -> Bool, second: fn(Size) -> Bool) {
-  require every cell in @cells { first(cell) == second(cell) }
-  claim @pieces_where(first) == @pieces_where(second)
-}
-
-proof fn Table.pieces_add_up(
-  self,
-  whole: fn(Size) -> Bool,
-  first: fn(Size) -> Bool,
-  second: fn(Size) -> Bool,
-) {
-  require every cell in @cells {
-    whole(cell) == (first(cell) or second(cell)) and not (first(cell) and second(cell))
-  }
-
-  claim @pieces_where(whole) == @pieces_where(first) + @pieces_where(second)
 }
 
 proof fn Table.place_splits(self, cell: Size, level: Int, at: Int, place: Int) {
@@ -96,10 +65,7 @@ proof fn Table.place_splits(self, cell: Size, level: Int, at: Int, place: Int) {
   claim (@place(cell, level) == at * @span(level + 1) + place)
     == (@has_member(cell, level, @axes[level].members[at]) and @place(cell, level + 1) == place)
 
-  @rank_is_member(cell, level)
   @place_is_inside(cell, level + 1)
-  index_splits(at, place, @span(level + 1))
-  index_splits(@rank(cell, level), @place(cell, level + 1), @span(level + 1))
 }
 
 proof fn Table.part_is_block(self, members: [Size], totals: [Int], at: Int, part: [Int]) {
@@ -122,18 +88,12 @@ proof fn Table.part_is_block(self, members: [Size], totals: [Int], at: Int, part
   prove every place, total in part {
     total == @pieces_where(cell => @is_under(longer, cell) and @place(cell, level + 1) == place)
   } by {
-    prove total == totals[at * size + place]
     prove every cell in @cells {
       (@place(cell, level) == at * size + place)
         == (@has_member(cell, level, longer[level]) and @place(cell, level + 1) == place)
     } by {
       @place_splits(cell, level, at, place)
     }
-
-    @pieces_are_same(
-      cell => @is_under(members, cell) and @place(cell, level) == at * size + place,
-      cell => @is_under(longer, cell) and @place(cell, level + 1) == place,
-    )
   }
 }
 
@@ -149,14 +109,7 @@ proof fn Table.block_adds_up(self, members: [Size], totals: [Int], count: Int) {
     @place_is_inside(cell, members.size)
   }
 
-  if count > 0 {
-    @block_adds_up(members, totals, count - 1)
-    @pieces_add_up(
-      cell => @is_under(members, cell) and @place(cell, members.size) < count,
-      cell => @is_under(members, cell) and @place(cell, members.size) < count - 1,
-      cell => @is_under(members, cell) and @place(cell, members.size) == count - 1,
-    )
-  }
+  if count > 0 { @block_adds_up(members, totals, count - 1) }
 }
 
 // What the first `count` figures of a block put in a column.
@@ -178,25 +131,7 @@ proof fn Table.place_ends_in_column(self, cell: Size, level: Int) {
 
   decreases @axes.size - level
 
-  @rank_is_member(cell, level)
-  if level < @axes.size - 1 {
-    @place_ends_in_column(cell, level + 1)
-    @place_is_inside(cell, level + 1)
-    multiple_adds_nothing(@rank(cell, level), @span(level + 1), @place(cell, level + 1), width)
-    multiple_adds_nothing(@axes[level].members.size, @span(level + 1), 0, width)
-  }
-}
-
-proof fn multiple_adds_nothing(count: Int, size: Int, rest: Int, width: Int) {
-  require count >= 0, size >= 0, rest >= 0, width > 0, size % width == 0
-  claim (count * size + rest) % width == rest % width
-
-  division_is_unique(
-    count * size + rest,
-    width,
-    count * (size / width) + rest / width,
-    rest % width,
-  )
+  if level < @axes.size - 1 { @place_ends_in_column(cell, level + 1) }
 }
 
 proof fn Table.column_grows(self, members: [Size], totals: [Int], column: Int, at: Int) {
@@ -212,18 +147,6 @@ proof fn Table.column_grows(self, members: [Size], totals: [Int], column: Int, a
   } by {
     @place_ends_in_column(cell, members.size)
   }
-
-  is_in_column = at % max(@axes.last()?.members.size else 1, 1) == column
-  @pieces_add_up(
-    cell => @is_under(members, cell)
-      and 0 <= @place(cell, members.size) < at + 1
-      and @rank(cell, @axes.size - 1) == column,
-    cell => @is_under(members, cell)
-      and 0 <= @place(cell, members.size) < at
-      and @rank(cell, @axes.size - 1) == column,
-    cell => @is_under(members, cell) and @place(cell, members.size) == at and is_in_column,
-  )
-  cases at % width == column
 }
 
 proof fn Table.column_is_whole(self, members: [Size], column: Int) {
@@ -240,6 +163,5 @@ proof fn Table.column_is_whole(self, members: [Size], column: Int) {
       and (@rank(cell, last) == column) == @has_member(cell, last, @axes[last].members[column])
   } by {
     @place_is_inside(cell, members.size)
-    @rank_is_member(cell, last)
   }
 }

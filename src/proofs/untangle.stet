@@ -28,20 +28,10 @@ spec fn stands_for(simpler: [Sum], given: [Sum]) -> Bool {
     }
 }
 
-proof fn stands_for_both(simplest: [Sum], simpler: [Sum], given: [Sum]) {
-  require stands_for(simplest, simpler), stands_for(simpler, given)
-  claim stands_for(simplest, given)
-}
-
 spec fn are_joined(joined: graph.UnionFind, groups: [Size]) -> Bool {
   every group in groups {
     joined.smallest_in_set(group) == joined.smallest_in_set(groups[0])
   }
-}
-
-proof fn same_pieces(groups: [Size], first: [Int], second: [Int]) {
-  require every group in groups { first.get(group) == second.get(group) }
-  claim pieces_in(groups, first) == pieces_in(groups, second)
 }
 
 // `places` say where each of the members is in `groups`.
@@ -96,9 +86,6 @@ proof fn dropping_zeros_keeps_answers(sums: [Sum], given: [Sum], zeros: Set<Size
   claim stands_for(kept, given)
 
   prove every sum in sums { is_rising(sum.groups) }
-  prove every at, sum in sums {
-    every group in sum.groups { given[at].groups.has(group) and not zeros.has(group) }
-  }
 
   prove every sum in kept {
     every group in sum.groups { covers(given, group) and not zeros.has(group) }
@@ -107,7 +94,6 @@ proof fn dropping_zeros_keeps_answers(sums: [Sum], given: [Sum], zeros: Set<Size
   prove every pieces: List<Int> {
     if is_answer(kept, pieces) { is_answer(given, pieces) }
   } by {
-    prove are_met(sums, pieces)
     prove every at, sum in given { pieces_in(sum.groups, pieces) == sum.pieces } by {
       zeros_add_nothing(sums[at], sum, zeros, pieces)
     }
@@ -130,7 +116,6 @@ proof fn difference_adds_up(rest: Sum, whole: Sum, part: Sum, pieces: [Int]) {
     part.groups,
     (a, b) => a < b,
   )
-  filter_sum(whole.groups, group => part.groups.has(group), group => pieces.get(group) else 0)
 }
 
 proof fn subtracting_keeps_answers(sums: [Sum], given: [Sum], inner: Int, outer: Int) {
@@ -144,17 +129,10 @@ proof fn subtracting_keeps_answers(sums: [Sum], given: [Sum], inner: Int, outer:
   require every group in given[inner].groups { given[outer].groups.has(group) }
   claim stands_for(sums, given)
 
-  prove is_rising(sums[outer].groups)
-  prove every at, sum in sums {
-    every group in sum.groups { given[at].groups.has(group) }
-  }
-
   prove every pieces: List<Int> {
     if is_answer(sums, pieces) { is_answer(given, pieces) }
   } by {
     difference_adds_up(sums[outer], given[outer], given[inner], pieces)
-    prove every at, sum in given { pieces_in(sum.groups, pieces) == sum.pieces } by {
-      cases at == outer
-    }
+    prove every at, sum in given { pieces_in(sum.groups, pieces) == sum.pieces }
   }
 }

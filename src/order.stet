@@ -47,6 +47,7 @@ pub type Order {
     every hold in old @holds { @holds.has(hold) }
   }
   claim every method except [assign] { @quantities == old @quantities }
+  claim every method except [set_pack] { @packs == old @packs }
   claim @total == @quantities.sum()
   claim @packs.size == @quantities.size
   claim every cell, quantity in @quantities { quantity % @packs[cell] == 0 }
@@ -158,7 +159,7 @@ pub fn Order.assign(edit self, line: Int, cells: [Size], target: Int, changes: [
   claim stop never called
 
   claim cells.sum(cell => @quantities[cell]) == target
-  claim @holds == old @holds and @packs == old @packs
+  claim @holds == old @holds
   claim every cell, quantity in @quantities {
     quantity == (old @quantities)[cell] or any change in changes { change.cell == cell }
   }
@@ -218,6 +219,8 @@ pub fn Order.set_pack(edit self, cells: [Size], pack: Pack) {
   claim if succeeds {
     every cell in cells { @packs[cell] == pack }
   }
+
+  claim every cell, before in old @packs { @packs[cell] == before or includes(cells, cell) }
 
   claim if fails { identical(self, old self) }
 

@@ -50,6 +50,15 @@ fn Session.perform(edit self, statement: Statement) -> Text {
     )
   }
 
+  // Only a `pack` changes which packs a cell comes in, and only for the cells that it names.
+  claim every cell, before in old @order.packs {
+    if succeeds and statement.action is :pack(scope, pack) and @script.grid.names(scope, cell) {
+      @order.packs[cell] == pack
+    } else {
+      @order.packs[cell] == before
+    }
+  }
+
   // A hold is in force from its statement until one that releases it.
   claim if statement.action is :hold(kind, selection) {
     succeeds and any hold in @order.holds { hold.kind == kind and hold.selection == selection }

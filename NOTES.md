@@ -7,6 +7,8 @@
   one of the existing proportions. A target that only such a cell could reach is refused.
 - **What is a pack?** Here it's a number of pieces of one cell, so that the cell is a multiple of
   it. There are no assorted packs that mix sizes.
+- **If one empty region has to be filled, should the others still be kept empty?** Here they're tried
+  all together. Once one is needed, any of them may get pieces, where that's nearer the proportions.
 
 ## Rules that must always hold
 1. Every total is the sum of its parts, and every part is a whole number of pieces, zero or more.
@@ -16,6 +18,7 @@
 5. A change keeps the proportions that I had, and follows the size curve where I had nothing.
 6. The order in which I name dimensions never changes a quantity.
 7. The explanation of a quantity accounts for every piece of it.
+8. An assignment moves nothing outside its own cells, except to keep a total that I hold.
 
 ## Other rules
 - Cells that share a pack size, and are in the same totals, each get their exact share rounded up or
@@ -23,7 +26,7 @@
 - With unlike packs, each pack size gets as near to its share as the search finds. So a total can
   rise by 2 through a pack of 6 more and a pack of 4 fewer.
 - Held totals divide the cells into regions that are in the same totals. A region that has pieces
-  keeps its zeros. An empty one is filled, by the curve, only if no way is found without that.
+  keeps its zeros. Empty ones are filled, by the curve, only if no way is found without that.
 - Held totals that cross are all kept, with the proportions changed as little as fitting allows.
 - Assigning the number that a total already has succeeds and moves nothing, even if it's held.
 - A target is worked out exactly, and rounded once to a whole piece, with a half going up. It's never
@@ -36,4 +39,8 @@
   Other holds that overlap it stay.
 - The final table has the last declared dimension across the top. A table with three or more
   dimensions leaves out its empty rows.
+- A refusal over packs suggests the nearest target on each side that would be accepted, if it finds
+  one among the next 100 that the packs allow.
+- `explain` says "by the fallback curve" of any spread into empty cells, including an even one.
+- Each statement's outcome is printed before the next one runs.
 - A pack and a curve's weight are each at most 1,000,000, which keeps the arithmetic exact.

@@ -74,22 +74,42 @@ A change follows the proportions of the cells that may move, so an empty cell st
 all empty, it follows the curve, and is even across the other dimensions. NOTES.md has the finer rules.
 
 ## How sure it is
+The proofs begin once a plan has been read, and end before its output is laid out. They're about
+statements that finish, so they don't rule out running out of memory, or every other kind of crash.
+
 **Proved**
+- Each combination of members has exactly one cell. A selection names just the cells whose members it
+  picks, and a total counts each of those once.
+- An assignment that's accepted meets its target exactly. The target is the sum of its terms, rounded
+  once, with a half going up.
 - A refused statement changes nothing: no quantity, pack, curve or hold.
-- Quantities are whole numbers, never below 0, and a table's breakdown adds up to the cells that it
-  covers. Which row a piece lands in, and the printed subtotals, are only tested.
+- Only an assignment moves quantities, and it leaves alone every cell that's in neither its selection
+  nor a held total.
+- A hold is in force from its statement until it's released, and no statement moves what it holds. A
+  release ends no hold on anything else.
+- Every quantity is a whole number of its cell's packs, and never below 0. Only a `pack` that names
+  a cell changes its pack.
+- The program also checks the target, the holds and the packs on every assignment. It's proved that
+  no plan makes one of those checks fail.
+- Each number in a table's row, including a subtotal, is the sum of just the selected cells that its
+  labels and its column name. The rows that aren't subtotals add up to the last one. The headings,
+  the order of the rows and lining them up are only tested.
+- When packs are shared among cells by weight, each cell is less than a pack from its exact share.
+  Which cells share them, with what weights, and how many packs they get, is only tested.
 - The recorded moves of a cell add up to its quantity. What `explain` prints from them is only tested.
-- A hold stays in force until it's released, and a release ends no hold on anything else.
 
-**Checked on every assignment.** The target is met exactly, no held figure moves, and every cell is in
-whole packs. It's proved that no assignment gets past these checks. If one failed, the program would
-stop without printing an order.
-
-**Only tested,** mostly against a plain model on generated plans:
-- Reading a plan, working out its targets, and finding the cells that a selection names.
-- A spread follows the proportions or the curve, and the order of the dimensions doesn't matter.
-- An assignment is refused only when the rules leave no way to reach it. The exception is a search
-  that runs out of steps, which says so. It takes many held totals that cross, or huge unlike packs.
+**Only tested,** mostly against a plain model that judges what generated plans print. Its shops have
+up to four dimensions and 36 cells, and small quantities.
+- Reading a plan: finding members by name, `or` and `not`, and turning `+=`, `-=` and `%` into terms.
+- An assignment is refused only when the rules leave no way to reach it. No proof says that one is
+  ever accepted. The exception is a search that runs out of steps, which says so. It takes many held
+  totals that cross, or huge unlike packs.
+- A refusal's reason and lines are true, and its "try" numbers are the nearest that would work.
+- A spread follows the proportions or the curve, as nearly as its packs and held totals allow. A held
+  total that the assignment doesn't reach keeps its parts as they are.
+- Every order of the dimensions gives the same quantities.
+- The rows of an explanation, with their "how", and the holds that it lists.
+- A run that's stopped has already printed what its earlier statements did.
 
 An order may have 10 million cells and a trillion pieces. At that size an assignment to the whole
 order takes a few seconds, and a short plan needs about 2 GB.

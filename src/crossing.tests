@@ -1,0 +1,28 @@
+// Plans for a chain of stores, where many totals are held and they cross.
+import ./fixtures { report_of }
+import ./plans { numbers }
+import ./script
+
+// Has `each` pieces in every cell, and holds the total of every store and of every style.
+fn chain_of(stores: Int, styles: Int, each: Int) -> Text {
+  var plan = ""
+  var holds = ""
+  for (name, count) in [("store", stores), ("style", styles)] {
+    members = numbers(count).map(at => "{name}{at}")
+    plan += "dimension {name}: {members.join(", ")}\n"
+    for member in members { holds += "hold total of order[{member}]\n" }
+  }
+
+  "{plan}dimension size: S, M, L\norder = {stores * styles * 3 * each}\n{holds}"
+}
+
+// The different quantities of size M in the order that results.
+fn mediums(plan: Str) -> List<Text> {
+  (_, table) = report_of(script.parse(plan)).text.cut_text("The order\n")
+  rows = (table else panic("an order is printed")).lines().filter(row => not row.contains("total"))
+  Set.of(rows.map(row => copy row.words().list()[3])).keys().sorted()
+}
+
+test "10% more of 3 pieces is 3 or 4, in the last store as in the first" {
+  expect mediums("{chain_of(20, 20, 3)}order[M] += 10%") == ["3", "4"]
+}

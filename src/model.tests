@@ -1,7 +1,7 @@
 // A slow, plain model of the rules, which judges generated plans by what they print. It shares no
 // code with the program.
 import ./fixtures { report_of }
-import ./plans { Amount, Area, Assignment, Held, Shop, Step, numbers }
+import ./plans { Amount, Area, Assignment, Crossing, Held, Shop, Step, numbers }
 import ./script
 
 // What a plan printed below one of its steps, and the table of the whole order after that step.
@@ -592,4 +592,31 @@ test "a generated plan gives the same order, however its dimensions are arranged
   })
 
   for run in runs { expect run == runs[0] }
+}
+
+// Returns what the last statement printed, and the cells after it.
+fn run_crossing(crossing: Crossing, target: Int) -> (Text, List<Int>) {
+  report = report_of(script.parse(crossing.written(target)))
+  (log, table) = report.text.cut_text("\n\nThe order\n")
+  rows = (table else panic("an order is printed")).lines().map(row => copy row)
+  ((log.lines().last() else panic("it has statements")).trim(), Model(crossing.shop).cells_in(rows))
+}
+
+test "however many held totals cross, no lot is 2 packs from its exact share" (seed: u64) {
+  set_time_limit(120s)
+  pack = [1, 6][Int(seed % 2)]
+  crossing = plans.crossing(seed, [pack])
+  assigned = crossing.shop.cells(crossing.area)
+  target = total(crossing.way, assigned)
+  (outcome, after) = run_crossing(crossing, target)
+  if outcome.contains("ran out of steps") { return }
+
+  model = Model { ..Model(crossing.shop), cells: crossing.before, packs: crossing.packs }
+  spread = model.spread(assigned, crossing.held.map(area => {
+    Hold { line: 0, text: "", is_total: true, cells: crossing.shop.cells(area) }
+  }))
+
+  for at, share in spread.exact_shares(target) {
+    expect (F64(total(after, spread.lots[at].cells)) - share).abs() < F64(2 * pack)
+  }
 }

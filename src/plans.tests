@@ -224,3 +224,78 @@ fn Generator.area(edit self) -> Area {
 
   area
 }
+
+// A shop with many held totals that cross, and a way to change `area` that keeps them all. It's too
+// large for a model to try every way, so one is made up along with it.
+pub data Crossing {
+  shop: Shop,
+  packs: List<Int>,  // for each cell
+  before: List<Int>,
+  held: List<Area>,
+  area: Area,
+  way: List<Int>,
+}
+
+fn numbered(name: Str, count: Int) -> Dimension {
+  Dimension { name, members: numbers(count).map(at => "{name}{at}") }
+}
+
+fn Shop.member(self, dimension: Int, member: Int) -> Area {
+  var area = @whole()
+  area.picks[dimension] = [member]
+  area
+}
+
+// Each style comes in one of `packs`. Every store's and style's total is held, and the first size
+// changes. Or the sizes' totals are held too, and that size changes in the first store.
+pub fn crossing(seed: u64, packs: [Int]) -> Crossing {
+  var rng = random.new(seed)
+  counts = [rng.between(6, 20), rng.between(6, 20), 3]
+  shop = Shop {
+    dimensions: [numbered("store", counts[0]), numbered("style", counts[1]), numbered("size", 3)],
+  }
+
+  style_packs = numbers(counts[1]).map(_ => packs[rng.below(packs.size)])
+  cell_packs = shop.cells(shop.whole()).map(cell => style_packs[cell / 3 % counts[1]])
+  most = [1, 2, 5, 50][rng.below(4)]
+  before = cell_packs.map(pack => pack * rng.between(1, most))
+
+  holds_sizes = rng.chance(0.5)
+  held = numbers(if holds_sizes { 3 } else { 2 }).flat_map(dimension => {
+    numbers(counts[dimension]).map(member => shop.member(dimension, member))
+  })
+
+  var area = shop.member(2, 0), way = copy before
+  if holds_sizes { area.picks[0] = [0] }
+
+  // A cell trades with another size of its style. If need be, another store trades the other way.
+  direction = if rng.chance(0.5) { 1 } else { -1 }
+  for cell in shop.cells(area) {
+    other = cell + rng.between(1, 2)
+    var moves: List<(Int, Int)> = [(cell, 1), (other, -1)]
+    if holds_sizes {
+      away = rng.between(1, counts[0] - 1) * counts[1] * 3
+      moves += [(cell + away, -1), (other + away, 1)]
+    }
+
+    pieces = direction * cell_packs[cell] * rng.between(0, most.ceil_div(3))
+    if moves.all(((at, sign)) => way[at] + sign * pieces >= 0) {
+      for (at, sign) in moves { way[at] += sign * pieces }
+    }
+  }
+
+  Crossing { shop, packs: cell_packs, before, held, area, way }
+}
+
+pub fn Crossing.written(self, target: Int) -> Text {
+  var lines = written(@shop, [], numbers(3))
+  for cell, pieces in @before {
+    lines.push("pack {@packs[cell]} for {@shop.name_of(cell)}")
+    lines.push("{@shop.name_of(cell)} = {pieces}")
+  }
+
+  var writer = Writer { shop: @shop, layout: [0, 1, 2] }
+  for area in @held { lines.push("hold total of {writer.area(area)}") }
+  lines.push("{writer.area(@area)} = {target}")
+  lines.join("\n")
+}

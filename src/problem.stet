@@ -40,6 +40,18 @@ pub spec fn Problem.is_solved_by(self, pieces: [Int]) -> Bool {
   @is_in_packs(pieces) and are_met(@sums, pieces)
 }
 
+// Checks an answer that was found without a proof.
+pub fn Problem.accepts(self, pieces: [Int]) -> Bool {
+  claim if result { @is_solved_by(pieces) }
+
+  if pieces.size != @groups.size { return false }
+  for at, group in @groups {
+    if group.pack <= 0 or pieces[at] < 0 or pieces[at] % group.pack != 0 { return false }
+  }
+
+  @sums.all(sum => sum.groups.sum(group => pieces[group]) == sum.pieces)
+}
+
 const max_fitting_rounds = 500
 
 // Sums that can't all be met drive some groups toward 0. This keeps them safe to divide by. It has

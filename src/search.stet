@@ -6,6 +6,7 @@ part proofs/search
 
 import ./problem { Problem, pieces_in }
 import ./rising
+import ./trades
 
 // With `gave_up`, it's unknown whether there's an answer.
 pub type NoAnswer = impossible | gave_up
@@ -34,7 +35,10 @@ pub fn solve(problem: Problem, edit budget: Budget) -> List<Int> {
   var search = Search { turns, needs: problem.sums.map(sum => sum.pieces) }
   search.run(edit budget)
   counts = search.best else fail if search.path.is_empty() { NoAnswer.impossible } else { :gave_up }
-  pieces_by_group(problem, search.turns, counts)
+  answer = pieces_by_group(problem, search.turns, counts)
+
+  // A search that was cut short has only tried other counts for its last few groups.
+  if search.path.is_empty() { answer } else { trades.evened(problem, ideal, answer) }
 }
 
 fn pieces_by_group(problem: Problem, turns: [Turn], counts: [Int]) -> List<Int> {

@@ -1,0 +1,200 @@
+// Gets nearer to a problem's ideal by trading packs between its groups.
+//
+// Where many sums cross, the search can't go back far enough to undo its early roundings, and they
+// all land on its last groups. A trade can be anywhere: it gives one group a pack more or fewer.
+// That upsets the group's sums, so further trades follow, in a chain, until they're no worse off.
+import ./problem { Problem }
+
+// Returns an answer that's at least as near to the ideal as the given one.
+pub fn evened(problem: Problem, ideal: [F64], answer: [Int]) -> List<Int> {
+  claim problem.is_solved_by(result)
+
+  var draft = Draft(problem, ideal, answer)
+  draft.even_out()
+  if not problem.accepts(draft.pieces) { panic("a chain of trades broke a sum or a pack") }
+  draft.pieces
+}
+
+// The pieces that a group gains, which are one pack more or fewer.
+data Trade { group: Size, pieces: Int }
+
+// What some trades would do together. `shifts` are the pieces that each sum would gain, if any.
+// `miss` is how much further the sums would be from being met, and `cost` is how much the squares
+// of the groups' distances from their ideals would grow.
+data Chain {
+  trades: List<Trade> = [],
+  shifts: List<(Size, Int)> = [],
+  miss: Int = 0,
+  cost: F64 = 0.0,
+}
+
+fn Chain.shift(self, sum: Size) -> Int {
+  @shifts.sum(((other, pieces)) => if other == sum { pieces } else { 0 })
+}
+
+// A trade that could be added to a chain, with the `miss` and `cost` that the chain would then
+// have.
+data Offer { chain: read Chain, trade: Trade, miss: Int, cost: F64 }
+
+fn Offer.rank(self) -> (Int, F64) { (@miss, @cost) }
+
+fn Offer.is_gain(self) -> Bool { @miss < 0 or (@miss == 0 and @cost < -1e-6) }
+
+// How many chains to follow at once. Most gains are found with few, so those are tried first.
+const widths = [1, 8, 64, 512]
+
+const max_chain_trades = 12
+
+// How many trades may be considered, so that the time grows no faster than the problem.
+const steps_per_group = 1000
+
+type Draft {
+  problem: read Problem,
+  ideal: [F64],
+  sums_by_group: List<List<Size>>,
+  pieces: List<Int>,
+  lacking: List<Int>,  // for each sum, and below 0 if it has too many
+  steps: Int,
+}
+
+fn Draft.new(problem: Problem, ideal: [F64], pieces: [Int]) -> Draft {
+  var sums_by_group = List.filled(problem.groups.size, List<Size>())
+  for at, sum in problem.sums {
+    for group in sum.groups { sums_by_group[group].push(at) }
+  }
+
+  Draft {
+    problem,
+    ideal,
+    sums_by_group,
+    pieces: copy pieces,
+    lacking: problem.sums.map(sum => sum.pieces - sum.groups.sum(group => pieces[group])),
+    steps: steps_per_group * problem.groups.size,
+  }
+}
+
+fn Draft.pack(self, group: Size) -> Int { @problem.groups[group].pack }
+
+fn Draft.excess(self, group: Size) -> F64 { F64(@pieces[group]) - @ideal[group] }
+
+// Whether the group has something other than its ideal, rounded up or down.
+fn Draft.is_stray(self, group: Size) -> Bool { @excess(group).abs() >= F64(@pack(group)) }
+
+fn Draft.add(edit self, group: Size, pieces: Int) {
+  @pieces[group] += pieces
+  for sum in @sums_by_group[group] { @lacking[sum] -= pieces }
+}
+
+// Brings in the strays, beginning with the furthest.
+fn Draft.even_out(edit self) {
+  var effort = 0
+  while effort < widths.size {
+    var has_gained = false
+    strays = List.filled_by(@pieces.size, group => group).filter(group => @is_stray(group))
+    for group in strays.sorted_by(group => -@excess(group).abs()) {
+      if not @is_stray(group) { continue }
+      pieces = if @excess(group) > 0.0 { -@pack(group) } else { @pack(group) }
+      start = Chain {}
+      first = @offer(start, Trade { group, pieces }) else panic("an ideal isn't below 0")
+      if @trade_on(@accepted(first), widths[effort]) { has_gained = true }
+    }
+
+    effort = if has_gained { 0 } else { effort + 1 }
+  }
+}
+
+// Looks for a gain among the chains that begin with `start`. If it finds one, it makes its trades.
+fn Draft.trade_on(edit self, take start: Chain, width: Size) -> Bool {
+  var chains: List<Chain> = [start], seen = Set<List<(Size, Int)>>()
+  for _ in 0..max_chain_trades {
+    if @steps <= 0 { break }
+
+    var offers = List<Offer>()
+    for chain in chains {
+      sum = @upset_by(chain) else continue
+      direction = (@lacking[sum] - chain.shift(sum)).sign()
+      @steps -= @problem.sums[sum].groups.size
+      for group in @problem.sums[sum].groups {
+        offer = @offer(chain, Trade { group, pieces: direction * @pack(group) }) else continue
+
+        // A chain that has spent what its first trade saved seldom ends in a gain.
+        if offer.cost < 0.0 { offers.push(offer) }
+      }
+    }
+
+    if offers.min_by(offer => offer.rank()) is some(best) and best.is_gain() {
+      for trade in @accepted(best).trades { @add(trade.group, trade.pieces) }
+      return true
+    }
+
+    chains = @most_promising(offers, width, edit seen)
+  }
+
+  false
+}
+
+// The smallest sum that the chain would take further from being met.
+fn Draft.upset_by(self, chain: Chain) -> Size? {
+  chain.shifts
+    .filter(((sum, pieces)) => (@lacking[sum] - pieces).abs() > @lacking[sum].abs())
+    .map(((sum, _)) => sum)
+    .min_by(sum => @problem.sums[sum].groups.size)
+}
+
+// Returns none if the trade would undo an earlier one, or take its group below 0.
+fn Draft.offer(self, chain: Chain, trade: Trade) -> Offer? {
+  from chain
+
+  traded = chain.trades.sum(other => if other.group == trade.group { other.pieces } else { 0 })
+  if traded * trade.pieces < 0 or @pieces[trade.group] + traded + trade.pieces < 0 { return none }
+
+  var miss = chain.miss
+  for sum in @sums_by_group[trade.group] {
+    lacking = @lacking[sum] - chain.shift(sum)
+    miss += (lacking - trade.pieces).abs() - lacking.abs()
+  }
+
+  excess = @excess(trade.group) + F64(traded)
+  cost = chain.cost + F64(trade.pieces) * (2.0 * excess + F64(trade.pieces))
+  Offer { chain, trade, miss, cost }
+}
+
+// Returns the offer's chain with its trade added.
+fn Draft.accepted(self, offer: Offer) -> Chain {
+  sums = @sums_by_group[offer.trade.group]
+  var shifts = offer.chain.shifts.filter(((sum, _)) => not sums.has(sum))
+  for sum in sums {
+    shifts.push((sum, offer.chain.shift(sum) + offer.trade.pieces))
+  }
+
+  Chain {
+    trades: offer.chain.trades + [offer.trade],
+    shifts: shifts.filter(((_, pieces)) => pieces != 0).sorted(),
+    miss: offer.miss,
+    cost: offer.cost,
+  }
+}
+
+// Takes the cheapest offer for each size of miss in turn. Going by the miss alone would leave out
+// the large packs, which are sometimes the only way. `seen` has the shifts of the chains so far.
+fn Draft.most_promising(
+  self,
+  offers: [Offer],
+  width: Size,
+  edit seen: Set<List<(Size, Int)>>,
+) -> List<Chain> {
+  ranked = offers.sorted_by(offer => offer.rank())
+  var queues = ranked.chunks_by(offer => offer.miss), kept = List<Chain>(), place = 0
+  while not queues.is_empty() {
+    for queue in queues {
+      chain = @accepted(queue[place])
+      if seen.add(chain.shifts) { kept.push(chain) }
+      if kept.size == width { return kept }
+    }
+
+    place += 1
+    queues.retain(queue => place < queue.size)
+  }
+
+  kept
+}

@@ -1,0 +1,23 @@
+import ./problem { Group, Sum }
+
+// Two rows and two columns, each of which adds up to 12.
+fn square(packs: [Int]) -> Problem {
+  lines: List<List<Size>> = [[0, 1], [2, 3], [0, 2], [1, 3]]
+  Problem {
+    groups: packs.map(pack => Group { pack, weight: 1.0 }),
+    sums: lines.map(groups => Sum { groups, pieces: 12 }),
+  }
+}
+
+test "a lopsided answer is evened out, as far as its packs allow" {
+  ideal = [6.0; 4]
+  expect evened(square([1, 1, 1, 1]), ideal, [12, 0, 0, 12]) == [6, 6, 6, 6]
+  expect evened(square([2, 3, 3, 2]), ideal, [12, 0, 0, 12]) == [6, 6, 6, 6]
+  expect evened(square([12, 1, 1, 1]), ideal, [12, 0, 0, 12]) == [12, 0, 0, 12]
+}
+
+test "the check on an answer sees a missed sum, a broken pack and a quantity below 0" {
+  problem = square([2, 1, 1, 1])
+  expect problem.accepts([4, 8, 8, 4])
+  expect not problem.accepts(each([4, 8, 8, 5], [5, 7, 7, 5], [14, -2, -2, 14]))
+}

@@ -26,3 +26,7 @@ fn mediums(plan: Str) -> List<Text> {
 test "10% more of 3 pieces is 3 or 4, in the last store as in the first" {
   expect mediums("{chain_of(20, 20, 3)}order[M] += 10%") == ["3", "4"]
 }
+
+test "10% more of a single piece is 1 or 2, and isn't refused" {
+  expect mediums("{chain_of(20, 20, 1)}order[M] += 10%") == ["1", "2"]
+}

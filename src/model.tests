@@ -602,15 +602,29 @@ fn run_crossing(crossing: Crossing, target: Int) -> (Text, List<Int>) {
   ((log.lines().last() else panic("it has statements")).trim(), Model(crossing.shop).cells_in(rows))
 }
 
+test "however many held totals cross, a target is reached if there's a way" (seed: u64) {
+  set_time_limit(120s)
+  packs: List<List<Int>> = [[1], [1, 2, 6], [4, 6, 12], [3, 4, 5, 6, 10, 12]]
+  crossing = plans.crossing(seed, packs[Int(seed % 4)])
+  assigned = crossing.shop.cells(crossing.area)
+  target = total(crossing.way, assigned)
+  (outcome, after) = run_crossing(crossing, target)
+  expect outcome.starts_with("{total(crossing.before, assigned)} -> {target},")
+  expect total(after, assigned) == target
+  for area in crossing.held {
+    cells = crossing.shop.cells(area)
+    expect total(crossing.way, cells) == total(crossing.before, cells)
+    expect total(after, cells) == total(crossing.before, cells)
+  }
+}
+
 test "however many held totals cross, no lot is 2 packs from its exact share" (seed: u64) {
   set_time_limit(120s)
   pack = [1, 6][Int(seed % 2)]
   crossing = plans.crossing(seed, [pack])
   assigned = crossing.shop.cells(crossing.area)
   target = total(crossing.way, assigned)
-  (outcome, after) = run_crossing(crossing, target)
-  if outcome.contains("ran out of steps") { return }
-
+  (_, after) = run_crossing(crossing, target)
   model = Model { ..Model(crossing.shop), cells: crossing.before, packs: crossing.packs }
   spread = model.spread(assigned, crossing.held.map(area => {
     Hold { line: 0, text: "", is_total: true, cells: crossing.shop.cells(area) }

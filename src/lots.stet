@@ -195,7 +195,7 @@ const max_targets_tried = 100
 fn Lots.nearest(self, target: Int) -> List<Int> {
   proved require @is_valid()
 
-  var step = 0, held_pieces = @total, nearest = List<Int>(), budget = Budget {}
+  var step = 0, held_pieces = @total, nearest = List<Int>()
   for lot in @all {
     if not lot.is_selected { continue }
     step = step.gcd(lot.pack)
@@ -205,6 +205,7 @@ fn Lots.nearest(self, target: Int) -> List<Int> {
   below = held_pieces + (target - held_pieces - 1).floor_div(step) * step
   above = held_pieces + ((target - held_pieces).floor_div(step) + 1) * step
   for (first, stride) in [(below, -step), (above, step)] {
+    var budget = Budget {}
     for tried in 0..max_targets_tried {
       other = first + tried * stride
       if other < held_pieces or other > max_pieces or budget.steps <= 0 { break }

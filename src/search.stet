@@ -34,7 +34,11 @@ pub fn solve(problem: Problem, edit budget: Budget) -> List<Int> {
   turns = plan_turns(problem, ideal)
   var search = Search { turns, needs: problem.sums.map(sum => sum.pieces) }
   search.run(edit budget)
-  counts = search.best else fail if search.path.is_empty() { NoAnswer.impossible } else { :gave_up }
+  counts = search.best else {
+    if search.path.is_empty() { fail NoAnswer.impossible }
+    return trades.from_ideal(problem, ideal) else fail NoAnswer.gave_up
+  }
+
   answer = pieces_by_group(problem, search.turns, counts)
 
   // A search that was cut short has only tried other counts for its last few groups.

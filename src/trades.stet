@@ -1,4 +1,4 @@
-// Gets nearer to a problem's ideal by trading packs between its groups.
+// Gets near to a problem's ideal by trading packs between its groups.
 //
 // Where many sums cross, the search can't go back far enough to undo its early roundings, and they
 // all land on its last groups. A trade can be anywhere: it gives one group a pack more or fewer.
@@ -13,6 +13,18 @@ pub fn evened(problem: Problem, ideal: [F64], answer: [Int]) -> List<Int> {
   draft.even_out()
   if not problem.accepts(draft.pieces) { panic("a chain of trades broke a sum or a pack") }
   draft.pieces
+}
+
+// Rounds the ideal, and then trades until every sum is met. With none, there may still be an
+// answer.
+pub fn from_ideal(problem: Problem, ideal: [F64]) -> List<Int>? {
+  claim if result is some(answer) { problem.is_solved_by(answer) }
+
+  var draft = Draft(problem, ideal, List.filled(ideal.size, 0))
+  draft.round_ideal()
+  draft.meet_sums()
+  if draft.lacking.any(pieces => pieces != 0) { return none }
+  evened(problem, ideal, draft.pieces)
 }
 
 // The pieces that a group gains, which are one pack more or fewer.
@@ -47,6 +59,9 @@ const max_chain_trades = 12
 
 // How many trades may be considered, so that the time grows no faster than the problem.
 const steps_per_group = 1000
+
+// Meeting the sums gets more, since the assignment is refused if it fails.
+const extra_steps_for_sums = 5_000_000
 
 type Draft {
   problem: read Problem,
@@ -85,6 +100,37 @@ fn Draft.add(edit self, group: Size, pieces: Int) {
   for sum in @sums_by_group[group] { @lacking[sum] -= pieces }
 }
 
+// Rounds each group up or down, whichever leaves it and its sums nearer to their ideals so far.
+fn Draft.round_ideal(edit self) {
+  var owed = List.filled(@lacking.size, 0.0)
+  for group in 0..@pieces.size {
+    pack = F64(@pack(group))
+    down = (@ideal[group] / pack).floor()
+    past_half = @ideal[group] - (down + 0.5) * pack
+    var shortfall = past_half
+    for sum in @sums_by_group[group] { shortfall += past_half + owed[sum] }
+
+    count = down.to_int_clamped() + if shortfall > 0.0 { 1 } else { 0 }
+    @add(group, count * @pack(group))
+    for sum in @sums_by_group[group] { owed[sum] -= @excess(group) }
+  }
+}
+
+fn Draft.meet_sums(edit self) {
+  @steps += extra_steps_for_sums
+  var effort = 0
+  while effort < widths.size {
+    var has_gained = false
+    for sum in 0..@lacking.size {
+      while @lacking[sum] != 0 and @trade_on(Chain {}, widths[effort], unmet: sum) {
+        has_gained = true
+      }
+    }
+
+    effort = if has_gained { 0 } else { effort + 1 }
+  }
+}
+
 // Brings in the strays, beginning with the furthest.
 fn Draft.even_out(edit self) {
   var effort = 0
@@ -104,21 +150,22 @@ fn Draft.even_out(edit self) {
 }
 
 // Looks for a gain among the chains that begin with `start`. If it finds one, it makes its trades.
-fn Draft.trade_on(edit self, take start: Chain, width: Size) -> Bool {
+// `unmet` is a sum to get nearer to at any cost.
+fn Draft.trade_on(edit self, take start: Chain, width: Size, unmet: Size? = none) -> Bool {
   var chains: List<Chain> = [start], seen = Set<List<(Size, Int)>>()
   for _ in 0..max_chain_trades {
     if @steps <= 0 { break }
 
     var offers = List<Offer>()
     for chain in chains {
-      sum = @upset_by(chain) else continue
+      sum = (@upset_by(chain) else unmet) else continue
       direction = (@lacking[sum] - chain.shift(sum)).sign()
       @steps -= @problem.sums[sum].groups.size
       for group in @problem.sums[sum].groups {
         offer = @offer(chain, Trade { group, pieces: direction * @pack(group) }) else continue
 
         // A chain that has spent what its first trade saved seldom ends in a gain.
-        if offer.cost < 0.0 { offers.push(offer) }
+        if offer.cost < 0.0 or unmet is not none { offers.push(offer) }
       }
     }
 

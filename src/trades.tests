@@ -21,3 +21,8 @@ test "the check on an answer sees a missed sum, a broken pack and a quantity bel
   expect problem.accepts([4, 8, 8, 4])
   expect not problem.accepts(each([4, 8, 8, 5], [5, 7, 7, 5], [14, -2, -2, 14]))
 }
+
+test "a rounded ideal is brought to its sums, if it can be" {
+  expect from_ideal(square([4, 1, 1, 1]), [5.5, 6.5, 6.5, 5.5]) == [4, 8, 8, 4]
+  expect from_ideal(square([5, 5, 1, 1]), [6.0; 4]) is none
+}

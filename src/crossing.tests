@@ -30,3 +30,20 @@ test "10% more of 3 pieces is 3 or 4, in the last store as in the first" {
 test "10% more of a single piece is 1 or 2, and isn't refused" {
   expect mediums("{chain_of(20, 20, 1)}order[M] += 10%") == ["1", "2"]
 }
+
+test "a refusal says that it's the packs, when each store's T-shirts have to make up for its coats" {
+  stores = ["Milan", "Paris", "Tokyo", "Rome", "Oslo"]
+  plan = """
+    dimension store: {stores.join(", ")}
+    dimension style: Coat, T-shirt
+    pack 6 for order[T-shirt]
+    order = 1200
+    {stores.map(store => "hold total of order[{store}]").join("\n")}
+    order[Coat] = 500
+    """
+
+  expect report_of(script.parse(plan)).text.contains(
+    "the cells that can move come in packs of 1 and 6, which can't make 500 "
+      + "and keep what's held by lines 5, 6, 7, 8 and 9; try 498 or 504"
+  )
+}

@@ -634,3 +634,21 @@ test "however many held totals cross, no lot is 2 packs from its exact share" (s
     expect (F64(total(after, spread.lots[at].cells)) - share).abs() < F64(2 * pack)
   }
 }
+
+// Each store's other cells make up for the assigned ones, so these can only move by whole packs of
+// those. One pack more is always possible.
+test "however many held totals cross, a refusal blames the packs that are at fault" (seed: u64) {
+  set_time_limit(120s)
+  (small, large) = [(1, 2), (1, 6), (2, 4), (3, 12), (4, 12)][Int(seed % 5)]
+  var crossing = plans.crossing(seed, [large])
+  crossing.area.picks[0] = crossing.shop.whole().picks[0]
+  crossing.held.retain(area => area.picks[2].size > 1)
+  assigned = crossing.shop.cells(crossing.area)
+  for cell in assigned { crossing.packs[cell] = small }
+
+  now = total(crossing.before, assigned)
+  (outcome, after) = run_crossing(crossing, now + small)
+  expect after == crossing.before
+  expect outcome.contains("come in packs of {small} and {large}, which can't make {now + small} ")
+  expect outcome.ends_with("; try {now} or {now + large}")
+}

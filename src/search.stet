@@ -5,6 +5,7 @@
 part proofs/search
 
 import ./problem { Problem, pieces_in }
+import ./remainders
 import ./rising
 import ./trades
 
@@ -27,6 +28,8 @@ pub fn solve(problem: Problem, edit budget: Budget) -> List<Int> {
       fail NoAnswer.impossible
     }
   }
+
+  if remainders.rule_out(problem) { fail NoAnswer.impossible }
 
   ideal = problem.ideal()
   if problem.is_contradictory(ideal) { fail NoAnswer.impossible }

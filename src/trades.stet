@@ -152,7 +152,7 @@ fn Draft.even_out(edit self) {
 // Looks for a gain among the chains that begin with `start`. If it finds one, it makes its trades.
 // `unmet` is a sum to get nearer to at any cost.
 fn Draft.trade_on(edit self, take start: Chain, width: Size, unmet: Size? = none) -> Bool {
-  var chains: List<Chain> = [start], seen = Set<List<(Size, Int)>>()
+  var chains: List<Chain> = [start], seen = Set.of([List<(Size, Int)>()])
   for _ in 0..max_chain_trades {
     if @steps <= 0 { break }
 

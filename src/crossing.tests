@@ -47,3 +47,28 @@ test "a refusal says that it's the packs, when each store's T-shirts have to mak
       + "and keep what's held by lines 5, 6, 7, 8 and 9; try 498 or 504"
   )
 }
+
+test "giving Milan its first coats doesn't give Paris dresses, where it had none" {
+  plan = """
+    dimension store: Milan, Paris, Tokyo
+    dimension style: Coat, Dress, Skirt
+    pack 2 for order[Skirt]
+    order[Milan, Dress] = 2
+    order[Milan, Skirt] = 4
+    order[Paris, Coat] = 5
+    order[Paris, Skirt] = 6
+    order[Tokyo] = 6
+    order[Tokyo, Dress] = 4
+    hold total of order[Milan]
+    hold total of order[Paris]
+    hold total of order[Tokyo]
+    hold total of order[Coat]
+    hold total of order[Dress]
+    order[Milan, Coat] = 4
+    show order[Paris, Dress]
+    """
+
+  report = report_of(script.parse(plan))
+  expect report.refused_count == 0
+  expect report.text.contains("show order[Paris, Dress]\n  total  0\n")
+}

@@ -274,11 +274,14 @@ fn Spread.exact_shares(self, target: Int) -> List<F64> {
 // known to within this many pieces.
 const share_error = 0.1
 
-// Empty lots stay empty if they all can, and no other way is nearer to the lots' exact shares.
+// Empty lots stay empty if they all can, apart from the assigned ones if those are all empty. No
+// other way is nearer to the lots' exact shares.
 fn Spread.check_proportions(self, target: Int, after: [Int]) {
-  stocked = Spread { ..self, lots: @lots.filter(lot => not lot.is_empty) }
+  is_new = @lots.all(lot => lot.is_empty or not lot.sums.has(0))
+  lots = @lots.filter(lot => not lot.is_empty or (is_new and lot.sums.has(0)))
+  stocked = Spread { ..self, lots }
   if stocked.lots.size < @lots.size and stocked.can_reach(target) {
-    expect @lots.all(lot => not lot.is_empty or total(after, lot.cells) == 0)
+    expect @lots.all(lot => lots.has(lot) or total(after, lot.cells) == 0)
     return stocked.check_proportions(target, after)
   }
 
@@ -528,8 +531,8 @@ fn Model.take_step(edit self, step: Step, printed: Printed) {
 }
 
 // Checks every step of a generated plan, and returns what the steps printed.
-fn judged(seed: u64) -> List<Text> {
-  (shop, steps) = plans.generated(seed)
+fn judged(plan: (Shop, List<Step>)) -> List<Text> {
+  (shop, steps) = plan
   var model = Model(shop), outcomes = List<Text>()
   for at, printed in printed_by(shop, steps, numbers(shop.dimensions.size)) {
     // A failing test shows its log.
@@ -543,12 +546,17 @@ fn judged(seed: u64) -> List<Text> {
 
 test "a generated plan keeps every rule" (seed: u64) {
   set_time_limit(120s)
-  _ = judged(seed)
+  _ = judged(plans.generated(seed))
+}
+
+test "a plan that fills gaps among held totals keeps every rule" (seed: u64) {
+  set_time_limit(120s)
+  _ = judged(plans.with_gaps(seed))
 }
 
 test "the generated plans meet each reason for a refusal, and each cause of a move" {
   set_time_limit(120s)
-  outcomes = numbers(500).flat_map(seed => judged(u64(seed)))
+  outcomes = numbers(500).flat_map(seed => judged(plans.generated(u64(seed))))
   for phrase in [
     "can't be below 0",
     "all of it is held",

@@ -225,6 +225,28 @@ fn Generator.area(edit self) -> Area {
   area
 }
 
+// Some stores have none of some styles. The totals of both are held, and then each gap is assigned
+// to.
+pub fn with_gaps(seed: u64) -> (Shop, List<Step>) {
+  var rng = random.new(seed), steps = List<Step>(), fillings = List<Step>()
+  shop = shop_of(["store Milan Paris Tokyo", "style Coat Dress Skirt", "size S"])
+  steps.push(:pack(shop.member(1, 2), 2))
+  for store in 0..3 {
+    for style in 0..3 {
+      area = Area { picks: [[store], [style], [0]] }
+      pieces = rng.between(1, 3) * if style == 2 { 2 } else { 1 }
+      step: Step = :assign(Assignment { area, operator: :set, first: :pieces(pieces), rest: [] })
+      if rng.chance(0.3) { fillings.push(step) } else { steps.push(step) }
+    }
+  }
+
+  for at in 0..6 {
+    steps.push(:hold(Held { area: shop.member(at / 3, at % 3), is_total: true }))
+  }
+
+  (shop, steps + fillings)
+}
+
 // A shop with many held totals that cross, and a way to change `area` that keeps them all. It's too
 // large for a model to try every way, so one is made up along with it.
 pub data Crossing {

@@ -7,8 +7,9 @@
   one of the existing proportions. A target that only such a cell could reach is refused.
 - **What is a pack?** Here it's a number of pieces of one cell, so that the cell is a multiple of
   it. There are no assorted packs that mix sizes.
-- **If one empty region has to be filled, should the others still be kept empty?** Here they're tried
-  all together. Once one is needed, any of them may get pieces, where that's nearer the proportions.
+- **If a held total has to spill into one empty region, should the others still be kept empty?** Here
+  they're tried all together. Once one is needed, any of them may get pieces, where that's nearer the
+  proportions.
 
 ## Rules that must always hold
 1. Every total is the sum of its parts, and every part is a whole number of pieces, zero or more.
@@ -27,6 +28,7 @@
   rise by 2 through a pack of 6 more and a pack of 4 fewer.
 - Held totals divide the cells into regions that are in the same totals. A region that has pieces
   keeps its zeros. Empty ones are filled, by the curve, only if no way is found without that.
+  Assigning to cells that are all empty fills those, and is no reason to fill any others.
 - Held totals that cross are all kept, with the proportions changed as little as fitting allows.
 - Assigning the number that a total already has succeeds and moves nothing, even if it's held.
 - A target is worked out exactly, and rounded once to a whole piece, with a half going up. It's never

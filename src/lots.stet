@@ -91,12 +91,18 @@ fn Lots.pack_refusal(self, target: Int, lines: [Int]) -> Refusal {
   :not_in_packs(target, @packs(), lines, @nearest(target))
 }
 
+// Whether each lot is empty, and may be able to stay so. A selection that's all empty can't.
+fn Lots.may_stay_empty(self) -> List<Bool> {
+  has_pieces = @all.any(lot => lot.is_selected and not lot.is_empty)
+  @all.map(lot => lot.is_empty and (has_pieces or not lot.is_selected))
+}
+
 // Empty regions stay empty if the others can do without them.
 fn Lots.solve(self, target: Int, edit budget: Budget) -> List<Int> {
   proved require @is_valid()
   claim if succeeds { @reach(target, result) }
 
-  if @all.any(lot => lot.is_empty) {
+  if @may_stay_empty().has(true) {
     var first_budget = Budget { steps: budget.steps / 2 }
     budget.steps -= first_budget.steps
     {
@@ -139,6 +145,7 @@ fn Lots.problem(self, target: Int, fills_empty: Bool) -> Problem {
   var sums = List.filled(@held_total_count, Sum { groups: [], pieces: 0 })
   var selected = Sum { groups: [], pieces: target - @total }
   var unfilled = Sum { groups: [], pieces: 0 }
+  may_stay_empty = @may_stay_empty()
   for at, lot in @all {
     invariant sums.size == @held_total_count
       and every total, sum in sums { @is_sum(sum, total, at, 0) }
@@ -149,7 +156,7 @@ fn Lots.problem(self, target: Int, fills_empty: Bool) -> Problem {
     prove every total, sum in sums { @is_sum(sum, total, at + 1, 0) }
 
     if lot.is_selected { add_to(edit selected, at, lot.pieces) }
-    if lot.is_empty and not fills_empty { unfilled.groups.push(at) }
+    if may_stay_empty[at] and not fills_empty { unfilled.groups.push(at) }
   }
 
   Problem { groups, sums: sums + [selected, unfilled] }

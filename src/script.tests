@@ -94,3 +94,8 @@ test "a table is by different dimensions" {
   expect action_of("show order by size, store") is :show(_, by) and by == [2, 0]
   expect mistake("show order by size, Size") == "21: \"Size\" is listed twice"
 }
+
+test "a plan whose lines end with CR alone isn't taken for one long comment" {
+  expect mistakes_in("# Spring\rdimension size: S, M\rorder = 5\r")
+    == ["1:9: a control character isn't allowed here"]
+}

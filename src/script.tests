@@ -99,3 +99,14 @@ test "a plan whose lines end with CR alone isn't taken for one long comment" {
   expect mistakes_in("# Spring\rdimension size: S, M\rorder = 5\r")
     == ["1:9: a control character isn't allowed here"]
 }
+
+test "what an editor may show as the next line is never skipped as part of a comment" {
+  line_break = each("\n", "\r\n", "\r", "\u{b}", "\u{c}", "\u{85}", "\u{2028}", "\u{2029}")
+  source = "{each("", "order = 1 ")}# a note{line_break}hold order"
+  expect not mistakes_in(source).is_empty()
+    or parse(source).statements.any(statement => statement.text == "hold order")
+}
+
+test "a comment may have anything but the start of another line" {
+  expect mistakes_in("order = 1 # \u{200f}32\" \u{1b}\t\u{c}\r\r\n") == []
+}

@@ -44,5 +44,6 @@
 - A refusal over packs suggests the nearest target on each side that would be accepted, if it finds
   one among the next 100 that the packs allow.
 - `explain` says "by the fallback curve" of any spread into empty cells, including an even one.
+- Lines end with LF or CR LF. Any other line break is a mistake, even inside a comment.
 - Each statement's outcome is printed before the next one runs.
 - A pack and a curve's weight are each at most 1,000,000, which keeps the arithmetic exact.

@@ -57,14 +57,24 @@ pub fn parse(source: Str) -> Script {
   script
 }
 
+// A comment that could hide a statement is kept, so that its line break is reported as a mistake.
 fn without_comment(line: Str) -> Str {
   var is_quoted = false
   for at, byte in line.bytes {
     if byte == '"' { is_quoted = not is_quoted }
-    if byte == '#' and not is_quoted { return line[..at] }
+    if byte == '#' and not is_quoted {
+      return if has_line_break(line[at..]) { line } else { line[..at] }
+    }
   }
 
   line
+}
+
+// Only LF ends a line here, but an editor may start a new one at any of these.
+fn has_line_break(text: Str) -> Bool {
+  text.trim_end()
+    .char_list()
+    .any(c => c is '\r' | '\u{b}' | '\u{c}' | '\u{85}' | '\u{2028}' | '\u{2029}')
 }
 
 // Statements and names are printed again, so they mustn't be able to control the terminal.

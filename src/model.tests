@@ -610,10 +610,7 @@ fn run_crossing(crossing: Crossing, target: Int) -> (Text, List<Int>) {
   ((log.lines().last() else panic("it has statements")).trim(), Model(crossing.shop).cells_in(rows))
 }
 
-test "however many held totals cross, a target is reached if there's a way" (seed: u64) {
-  set_time_limit(120s)
-  packs: List<List<Int>> = [[1], [1, 2, 6], [4, 6, 12], [3, 4, 5, 6, 10, 12]]
-  crossing = plans.crossing(seed, packs[Int(seed % 4)])
+fn check_is_reached(crossing: Crossing) {
   assigned = crossing.shop.cells(crossing.area)
   target = total(crossing.way, assigned)
   (outcome, after) = run_crossing(crossing, target)
@@ -624,6 +621,18 @@ test "however many held totals cross, a target is reached if there's a way" (see
     expect total(crossing.way, cells) == total(crossing.before, cells)
     expect total(after, cells) == total(crossing.before, cells)
   }
+}
+
+// A very long run can still find a plan with six packs that the search gives up on. See README.md.
+test "however many held totals cross, a target is reached if there's a way" (seed: u64) {
+  set_time_limit(120s)
+  packs: List<List<Int>> = [[1], [1, 2, 6], [4, 6, 12], [3, 4, 5, 6, 10, 12]]
+  check_is_reached(plans.crossing(seed, packs[Int(seed % 4)]))
+}
+
+test "a target is reached through a long chain of trades between unlike packs" {
+  set_time_limit(120s)
+  check_is_reached(plans.crossing(429496729647, [3, 4, 5, 6, 10, 12]))
 }
 
 test "however many held totals cross, no lot is 2 packs from its exact share" (seed: u64) {

@@ -53,15 +53,15 @@ fn Offer.rank(self) -> (Int, F64) { (@miss, @cost) }
 fn Offer.is_gain(self) -> Bool { @miss < 0 or (@miss == 0 and @cost < -1e-6) }
 
 // How many chains to follow at once. Most gains are found with few, so those are tried first.
-const widths = [1, 8, 64, 512]
+const widths = [1, 8, 64, 512, 4096]
 
-const max_chain_trades = 12
+const max_chain_trades = 24
 
 // How many trades may be considered, so that the time grows no faster than the problem.
 const steps_per_group = 1000
 
 // Meeting the sums gets more, since the assignment is refused if it fails.
-const extra_steps_for_sums = 5_000_000
+const extra_steps_for_sums = 30_000_000
 
 type Draft {
   problem: read Problem,

@@ -55,3 +55,16 @@ assert printed["show order[store7, style1]"] == [["total", "6000"]]
 assert printed["show order by store"] == printed["show  order by store"]
 assert printed["show order by style"] == printed["show  order by style"]
 assert last_row[-1] == "3000000", last_row
+
+# The same holds on a thin order, where every store and style has to round a share of 1.1 pieces.
+printed, last_row = run(50, 100, 1, 5, [
+    "pack 1",
+    "order = 25000",
+    *(f"hold total of order[store{at}]" for at in range(50)),
+    *(f"hold total of order[style{at}]" for at in range(100)),
+    "order[size0] += 10%",
+    "show order[size0] by store, style",
+])
+rows = printed["show order[size0] by store, style"][1:-1]
+assert {pieces for row in rows for pieces in row[1:-1]} == {"1", "2"}
+assert last_row[-1] == "25000", last_row

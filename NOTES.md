@@ -10,6 +10,11 @@
 - **If a held total has to spill into one empty region, should the others still be kept empty?** Here
   they're tried all together. Once one is needed, any of them may get pieces, where that's nearer the
   proportions.
+- **How near should a subtotal that isn't held stay to its share?** Here each cell is kept near, and
+  subtotals are only evened out. With under a pack for each cell, a size due 86 of 100 may get 80.
+- **Should `explain` tell an even spread from one by a curve?** Here it says "by the fallback curve"
+  of any spread into empty cells, even if the plan has no curve, or the curve leaves that size out.
+- **May a member be named "total"?** Here it may, and in a table it then looks just like a subtotal.
 
 ## Rules that must always hold
 1. Every total is the sum of its parts, and every part is a whole number of pieces, zero or more.
@@ -29,7 +34,7 @@
 - Held totals divide the cells into regions that are in the same totals. A region that has pieces
   keeps its zeros. Empty ones are filled, by the curve, only if no way is found without that.
   Assigning to cells that are all empty fills those, and is no reason to fill any others.
-- Held totals that cross are all kept, with the proportions changed as little as fitting allows.
+- Held totals that cross are all kept, with the proportions changed as little as the search finds.
 - Assigning the number that a total already has succeeds and moves nothing, even if it's held.
 - A target is worked out exactly, and rounded once to a whole piece, with a half going up. It's never
   rounded to a pack. A percentage has at most two decimal places.
@@ -43,7 +48,7 @@
   dimensions leaves out its empty rows.
 - A refusal over packs suggests the nearest target on each side that would be accepted, if it finds
   one among the next 100 that the packs allow.
-- `explain` says "by the fallback curve" of any spread into empty cells, including an even one.
+- `not` covers every member after it, so `order[not Paris or Milan]` leaves out both.
 - Lines end with LF or CR LF. Any other line break is a mistake, even inside a comment.
 - Each statement's outcome is printed before the next one runs.
 - A pack and a curve's weight are each at most 1,000,000, which keeps the arithmetic exact.

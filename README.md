@@ -76,6 +76,8 @@ all empty, it follows the curve, and is even across the other dimensions. NOTES.
 ## How sure it is
 The proofs begin once a plan has been read, and end before its output is laid out. They're about
 statements that finish, so they don't rule out running out of memory, or every other kind of crash.
+When a spread is too large to search in full, it's finished by trading packs between cells. That step
+isn't proved. Its answer is checked on every call, and a wrong one would stop the program.
 
 **Proved**
 - Each combination of members has exactly one cell. A selection names just the cells whose members it
@@ -99,17 +101,20 @@ statements that finish, so they don't rule out running out of memory, or every o
 - The recorded moves of a cell add up to its quantity. What `explain` prints from them is only tested.
 
 **Only tested,** mostly against a plain model that judges what generated plans print. Its shops have
-up to four dimensions and 36 cells, and small quantities.
+up to four dimensions and 36 cells, and small quantities. Held totals that cross are also tried on
+shops of up to 20 stores and 20 styles.
 - Reading a plan: finding members by name, `or` and `not`, and turning `+=`, `-=` and `%` into terms.
 - An assignment is refused only when the rules leave no way to reach it. No proof says that one is
-  ever accepted. The exception is a search that runs out of steps, which says so. It takes many held
-  totals that cross, or huge unlike packs.
+  ever accepted. The exception is a search that runs out of steps, which says so. That's rare: it
+  has been seen with huge unlike packs, and with unlike packs under many held totals that cross.
 - A refusal's reason and lines are true, and its "try" numbers are the nearest that would work.
-- A spread follows the proportions or the curve, as nearly as its packs and held totals allow. A held
+- A spread follows the proportions or the curve. Where many held totals cross, it's near them but may
+  not be the nearest way. A subtotal that you don't hold can be a few packs from its share. A held
   total that the assignment doesn't reach keeps its parts as they are.
 - Every order of the dimensions gives the same quantities.
 - The rows of an explanation, with their "how", and the holds that it lists.
 - A run that's stopped has already printed what its earlier statements did.
 
 An order may have 10 million cells and a trillion pieces. At that size an assignment to the whole
-order takes a few seconds, and a short plan needs about 2 GB.
+order takes a few seconds, and a short plan needs about 2 GB. With the totals of 200 stores and 500
+styles all held, an assignment can take 10 seconds.

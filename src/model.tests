@@ -1,5 +1,6 @@
 // A slow, plain model of the rules, which judges generated plans by what they print. It shares no
 // code with the program.
+import random
 import ./fixtures { report_of }
 import ./plans { Amount, Area, Assignment, Crossing, Held, Shop, Step, numbers }
 import ./script
@@ -336,6 +337,22 @@ fn lines_of(holds: [Hold]) -> Text {
   }
 }
 
+// What to say of a held total, if it rules out the target whatever the other cells and rules are.
+fn Model.objection(self, hold: Hold, assigned: [Int], target: Int) -> Text? {
+  figure = total(@cells, hold.cells)
+  has_more = hold.cells.any(cell => not assigned.has(cell))
+  has_fewer = assigned.any(cell => not hold.cells.has(cell))
+  if not hold.is_total or target == figure { return none }
+  match (has_more, has_fewer) {
+    (false, false) => "its total is held at {figure} by line {hold.line}"
+    (true, false) if target > figure =>
+      "it's part of a total that's held at {figure} by line {hold.line}"
+    (false, true) if target < figure =>
+      "it includes a total that's held at {figure} by line {hold.line}"
+    else => none
+  }
+}
+
 // What has to be said of a target that can't be reached. Each reason is given only if it's true.
 fn Model.reason(self, assigned: [Int], target: Int) -> Text {
   if target < 0 {
@@ -360,6 +377,12 @@ fn Model.reason(self, assigned: [Int], target: Int) -> Text {
   }
 
   // The holds that are named have to be in the way by themselves.
+  for hold in @holds {
+    objection = @objection(hold, assigned, target) else continue
+    expect not @spread(assigned, [hold]).can_reach(target)
+    return objection
+  }
+
   linked = @linked_holds(assigned)
   spread = @spread(assigned, linked)
   expect not spread.can_reach(target)
@@ -562,6 +585,9 @@ test "the generated plans meet each reason for a refusal, and each cause of a mo
     "all of it is held",
     "pieces held by lines",
     "gives them no share",
+    "its total is held at",
+    "it's part of a total",
+    "it includes a total",
     "no spread reaches",
     "and keep what's held",
     "; try ",
@@ -668,4 +694,30 @@ test "however many held totals cross, a refusal blames the packs that are at fau
   expect after == crossing.before
   expect outcome.contains("come in packs of {small} and {large}, which can't make {now + small} ")
   expect outcome.ends_with("; try {now} or {now + large}")
+}
+
+// It assigns to a held total's own cells, to just one of them, or to the whole order.
+test "however many held totals cross, one that rules out a target is named alone" (seed: u64) {
+  set_time_limit(120s)
+  var crossing = plans.crossing(seed, [3, 4, 5, 6, 10, 12])
+  var rng = random.new(seed)
+  held = crossing.held[rng.below(crossing.held.size)]
+  figure = total(crossing.before, crossing.shop.cells(held))
+  (area, target) = match rng.below(3) {
+    0 => (held, figure + 1)
+    1 => (Area { picks: held.picks.map(picks => copy picks[..1]) }, figure + 1)
+    else => (crossing.shop.whole(), figure - 1)
+  }
+
+  crossing.area = area
+  first_line = crossing.written(target).lines().size - crossing.held.size
+  model = Model { ..Model(crossing.shop), cells: crossing.before }
+  objections = numbers(crossing.held.size).filter_map(at => {
+    cells = crossing.shop.cells(crossing.held[at])
+    hold = Hold { line: first_line + at, text: "", is_total: true, cells }
+    model.objection(hold, crossing.shop.cells(area), target)
+  })
+
+  (outcome, after) = run_crossing(crossing, target)
+  expect refusal_in([outcome]) == objections[0] and after == crossing.before
 }

@@ -25,6 +25,8 @@
 6. The order in which I name dimensions never changes a quantity.
 7. The explanation of a quantity accounts for every piece of it.
 8. An assignment moves nothing outside its own cells, except to keep a total that I hold.
+9. When a refusal names one held total as the reason, that hold is in force at that figure, and rules
+   out my number by itself.
 
 ## Other rules
 - Cells that share a pack size, and are in the same totals, each get their exact share rounded up or
@@ -46,6 +48,10 @@
   Other holds that overlap it stay.
 - The final table has the last declared dimension across the top. A table with three or more
   dimensions leaves out its empty rows.
+- A refusal names one held total alone, with its figure, if I assign another number to exactly its
+  cells, more than its figure to some of them, or less than its figure to cells that include them all.
+  That goes by the cells, however they're written, and the earliest such hold is named. A target
+  outside the limits, held cells, and a curve that gives the rest no share are reported first.
 - A refusal over packs suggests the nearest target on each side that would be accepted, if it finds
   one among the next 100 that the packs allow.
 - `not` covers every member after it, so `order[not Paris or Milan]` leaves out both.

@@ -166,8 +166,7 @@ test "the parts that make up for a size that the curve leaves out still follow t
 
 test "an assignment that contradicts held totals is refused" {
   start = "order = 40; hold total of order[Paris]"
-  expect refusal("{start}; order[Paris] = 21")
-    == "no spread reaches 21 and keeps what's held by line 5"
+  expect refusal("{start}; order[Paris] = 21") == "its total is held at 20 by line 5"
 
   expect refusal("{start}; hold order[Paris, Dress]; order[Paris, Coat, S] = 11")
     == "no spread reaches 11 and keeps what's held by lines 5 and 6"

@@ -10,7 +10,7 @@ import ./deal { Dealer, Portion, can_deal }
 import ./grid { Grid, Selection }
 import ./lots { Lot, Lots }
 import ./order { Change, Hold, Order, growth, max_pieces, sum_of }
-import ./refusal { Refusal }
+import ./refusal { Nesting, Refusal }
 import ./rising { includes, is_rising }
 
 // An assignment can only reach its own cells, and those of held totals.
@@ -63,12 +63,29 @@ pub fn propose(
   }
 
   if not lots.all.any(lot => lot.is_selected) { fail Refusal.off_curve(lines) }
+  for hold in holds {
+    nesting = rules_out(hold, selection, target) else continue
+    fail Refusal.ruled_out(nesting, hold.figures[0], hold.line)
+  }
 
   proof lots_are_valid(order, lots, free, held_totals)
   sizes = lots.sizes(target, holds.map(hold => hold.line))
   changes = dealt(grid, proof_only(order), lots, sizes)
   proof dealing_keeps_rules(order, cells, free, held_totals, lots, target, sizes, changes)
   changes
+}
+
+// Whether a held total rules out the target by itself, and if so how. That takes no search.
+fn rules_out(hold: Hold, selection: Selection, target: Int) -> Nesting? {
+  if hold.kind is :cells { return none }
+
+  held = hold.figures[0]
+  match (selection.is_within(hold.selection), hold.selection.is_within(selection)) {
+    (true, true) if target != held => :same
+    (true, false) if target > held => :inside
+    (false, true) if target < held => :around
+    else => none
+  }
 }
 
 // Shares each lot's pieces among its cells.

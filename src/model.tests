@@ -48,12 +48,13 @@ fn words_in(lines: [Text]) -> List<List<Text>> {
 
 data Hold { line: Int, text: Text, is_total: Bool, cells: List<Int> }
 
-// What an assignment did. `by_curve` are the cells that had no proportions to follow.
+// What an assignment did. `by_curve` and `evenly` are the cells that had no proportions to follow.
 data Event {
   line: Int,
   text: Text,
   assigned: List<Int>,
   by_curve: List<Int>,
+  evenly: List<Int>,
   before: List<Int>,
   after: List<Int>,
 }
@@ -63,6 +64,7 @@ type Model {
   cells: List<Int>,
   packs: List<Int>,
   curve: List<Int>,
+  covered: List<Int> = [],  // the cells that the plan has written a curve for
   holds: List<Hold> = [],
   history: List<Event> = [],
 }
@@ -450,12 +452,14 @@ fn Model.assign(edit self, assignment: Assignment, printed: Printed) {
     }
   }
 
-  by_curve = spread.lots.filter(lot => lot.is_empty).flat_map(lot => copy lot.cells)
+  empty = spread.lots.filter(lot => lot.is_empty).flat_map(lot => copy lot.cells)
+  by_curve = empty.filter(cell => @covered.has(cell) and @curve[cell] > 0)
   @history.push(Event {
     line: printed.line,
     text: printed.text,
     assigned,
     by_curve,
+    evenly: empty.filter(cell => not by_curve.has(cell)),
     before: @cells,
     after,
   })
@@ -499,8 +503,9 @@ fn Event.how(self, cells: [Int]) -> Text {
   if @assigned.all(cell => cells.has(cell)) {
     if not inside.is_empty() { causes.push("a part was assigned") }
   } else {
-    if inside.any(cell => not @by_curve.has(cell)) { causes.push("in proportion") }
+    if inside.any(cell => not (@by_curve + @evenly).has(cell)) { causes.push("in proportion") }
     if inside.any(cell => @by_curve.has(cell)) { causes.push("by the fallback curve") }
+    if inside.any(cell => @evenly.has(cell)) { causes.push("evenly") }
   }
 
   if inside != moved { causes.push("to keep a held total") }
@@ -543,6 +548,7 @@ fn Model.take_step(edit self, step: Step, printed: Printed) {
     :curve(area, weights) => {
       expect printed.outcome.is_empty()
       for cell in @shop.cells(area) {
+        @covered.push_unique(cell)
         @curve[cell] = weights[cell % weights.size] * weights.size * average_weight / weights.sum()
       }
     }
@@ -596,6 +602,9 @@ test "the generated plans meet each reason for a refusal, and each cause of a mo
     "assigned directly",
     "a part was assigned",
     "in proportion, by the fallback curve",
+    "in proportion, evenly",
+    "by the fallback curve, evenly",
+    "evenly, to keep a held total",
     "to keep a held total",
     "only its parts moved",
     "no statement has moved it",

@@ -12,8 +12,6 @@
   proportions.
 - **How near should a subtotal that isn't held stay to its share?** Here each cell is kept near, and
   subtotals are only evened out. With under a pack for each cell, a size due 86 of 100 may get 80.
-- **Should `explain` tell an even spread from one by a curve?** Here it says "by the fallback curve"
-  of any spread into empty cells, even if the plan has no curve, or the curve leaves that size out.
 - **May a member be named "total"?** Here it may, and in a table it then looks just like a subtotal.
 
 ## Rules that must always hold
@@ -27,6 +25,7 @@
 8. An assignment moves nothing outside its own cells, except to keep a total that I hold.
 9. When a refusal names one held total as the reason, that hold is in force at that figure, and rules
    out my number by itself.
+10. An explanation says "by the fallback curve" only where a curve gave those cells a share.
 
 ## Other rules
 - Cells that share a pack size, and are in the same totals, each get their exact share rounded up or
@@ -44,6 +43,8 @@
   `pack` that an existing quantity doesn't fit is refused.
 - All of a plan's curves are over one dimension. A member that a curve doesn't list gets no share,
   unless the assignment selects only such cells, which then share evenly.
+- Of a spread into empty cells, `explain` says "by the fallback curve" for those that a curve gave a
+  share when that statement ran, and "evenly" for the rest. A row may have both, in that order.
 - `release` has to name the same cells, and the same kind of hold, as a `hold`, or it's refused.
   Other holds that overlap it stay.
 - The final table has the last declared dimension across the top. A table with three or more

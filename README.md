@@ -71,7 +71,8 @@ that you leave out is summed over. You can also write `order[Coat or Dress, not 
 | `explain order[Paris, M]` | Lists the statements that have moved that quantity. |
 
 A change follows the proportions of the cells that may move, so an empty cell stays empty. If they're
-all empty, it follows the curve, and is even across the other dimensions. NOTES.md has the finer rules.
+all empty, it follows the curve, and is even across the other dimensions. Where there's no curve it's
+even across them all, and `explain` says "evenly". NOTES.md has the finer rules.
 
 ## How sure it is
 The proofs begin once a plan has been read, and end before its output is laid out. They're about

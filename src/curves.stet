@@ -11,12 +11,18 @@ pub data Curve { dimension: Size, weights: List<Int> }
 // Where it isn't, the ratios within the curve are still exact.
 const average_weight = 16 * 27 * 25 * 7 * 11 * 13 * 17 * 19 * 23
 
-// Each cell's weight, from the latest curve that covers it.
-pub type Curves { pub readonly weights: List<Int> }
+// Each cell's weight, from the latest curve that covers it. One that no curve covers has the
+// average.
+pub type Curves { pub readonly weights: List<Int>, is_covered: List<Bool> }
 
 pub fn Curves.new(cell_count: Size) -> Curves {
-  Curves { weights: List.filled(cell_count, average_weight) }
+  Curves {
+    weights: List.filled(cell_count, average_weight),
+    is_covered: List.filled(cell_count, false),
+  }
 }
+
+pub fn Curves.gives_share(self, cell: Size) -> Bool { @is_covered[cell] and @weights[cell] > 0 }
 
 pub fn Curves.set(edit self, grid: Grid, scope: Selection, curve: Curve) {
   require curve.weights.sum() > 0
@@ -24,5 +30,6 @@ pub fn Curves.set(edit self, grid: Grid, scope: Selection, curve: Curve) {
   scale = average_weight * curve.weights.size / curve.weights.sum()
   for cell in grid.cells(scope) {
     @weights[cell] = curve.weights[grid.member(cell, curve.dimension)] * scale
+    @is_covered[cell] = true
   }
 }

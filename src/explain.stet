@@ -9,6 +9,7 @@ table Cause  | words: Str {
   part       | "a part was assigned"
   proportion | "in proportion"
   curve      | "by the fallback curve"
+  even       | "evenly"
   held_total | "to keep a held total"
 }
 
@@ -50,15 +51,16 @@ fn causes(grid: Grid, statement: Statement, explained: Selection, moves: [Move])
   is_part = assigned.is_within(explained)
   var found = Set<Cause>()
   for move in moves {
-    found.add(cause_of(grid.contains(assigned, move.cell), is_part, move.before))
+    found.add(cause_of(grid.contains(assigned, move.cell), is_part, move.before, move.had_share))
   }
 
   Cause.all.filter(cause => found.has(cause))
 }
 
-table cause_of(is_assigned: Bool, is_part: Bool, before: Int) -> Cause {
-  false | _    | _ => :held_total
-  _     | true | _ => :part
-  _     | _    | 0 => :curve
-  _     | _    | _ => :proportion
+table cause_of(is_assigned: Bool, is_part: Bool, before: Int, had_share: Bool) -> Cause {
+  false | _    | _ | _     => :held_total
+  _     | true | _ | _     => :part
+  _     | _    | 0 | true  => :curve
+  _     | _    | 0 | false => :even
+  _     | _    | _ | _     => :proportion
 }

@@ -3,6 +3,7 @@
 // Other modules only propose changes. `Order.assign` is the one place where a quantity moves.
 part proofs/order
 
+import ./curves { Curves }
 import ./grid { Grid, Selection }
 import ./rising { includes, is_rising }
 
@@ -17,8 +18,8 @@ pub type Pack = Int where 1 <= it <= max_pack
 // A new quantity for one cell.
 pub data Change { cell: Size, quantity: Pieces }
 
-// What the statement on a line did to one cell.
-pub data Move { line: Int, cell: Size, before: Pieces, after: Pieces }
+// What the statement on a line did to one cell, and whether a curve gave that cell a share then.
+pub data Move { line: Int, cell: Size, before: Pieces, after: Pieces, had_share: Bool }
 
 // A hold is on each of some cells, or only on their total.
 pub type HoldKind = cells | total
@@ -152,7 +153,14 @@ pub spec fn Order.would_reach(self, cells: [Size], target: Int, changes: [Change
 // Makes the changes that were proposed for bringing `cells` to `target`. The proposer has to prove
 // that they keep the rules. They're checked here too, so that even a build which skipped the proofs
 // can't print a wrong order.
-pub fn Order.assign(edit self, line: Int, cells: [Size], target: Int, changes: [Change]) {
+pub fn Order.assign(
+  edit self,
+  line: Int,
+  cells: [Size],
+  target: Int,
+  changes: [Change],
+  curves: Curves,
+) {
   proved require @allows(changes) and @would_reach(cells, target, changes)
 
   // None of the checks ever fails.
@@ -185,7 +193,8 @@ pub fn Order.assign(edit self, line: Int, cells: [Size], target: Int, changes: [
     if change.quantity % @packs[change.cell] != 0 { stop(:pack) }
     @quantities[change.cell] = change.quantity
     @total += change.quantity - before
-    @journal.push(Move { line, cell: change.cell, before, after: change.quantity })
+    had_share = curves.gives_share(change.cell)
+    @journal.push(Move { line, cell: change.cell, before, after: change.quantity, had_share })
   }
 
   prove has_changes(@quantities, old @quantities, changes)

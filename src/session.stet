@@ -123,7 +123,7 @@ fn Session.assign(edit self, line: Int, selection: Selection, target: Int) {
   changes = spread.propose(grid, @order, @curves, selection, target)
   growth = changes.sum(change => change.quantity - @order.quantities[change.cell])
   if @order.total + growth > max_pieces { fail Refusal.too_many_pieces }
-  @order.assign(line, grid.cells(selection), target, changes)
+  @order.assign(line, grid.cells(selection), target, changes, @curves)
 }
 
 fn Session.whole_order(self) -> Text {

@@ -226,7 +226,7 @@ const history = """
 test "explain lists each statement that moved a quantity, and how" {
   expect outcome("{history}; explain order[Coat, Paris]") == """
     line  change  result  statement                   how
-       4      +4       4  order = 16                  by the fallback curve
+       4      +4       4  order = 16                  evenly
        5      +4       8  order[Paris] = 16           in proportion
        7      -2       6  order[Paris, Coat] = 6      assigned directly
        9      -2       4  order[Paris, Dress, M] = 7  to keep a held total

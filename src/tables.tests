@@ -1,3 +1,4 @@
+import ./curves { Curves }
 import ./fixtures { grid_of }
 import ./order { Change }
 
@@ -7,7 +8,7 @@ fn rendered(by: [Size], sizes: [Bool] = [true, true]) -> Text {
   var order = Order(8), selection = grid.everything()
   quantities = [1, 2, 3, 4, 0, 0, 7, 8]
   changes = List.filled_by(8, cell => Change { cell, quantity: quantities[cell] })
-  order.assign(1, grid.cells(selection), 25, changes)
+  order.assign(1, grid.cells(selection), 25, changes, Curves(grid.cell_count))
   selection.picked[2] = copy sizes
   render(grid, order, selection, by).trim_end()
 }

@@ -55,6 +55,17 @@ test "a plan that can't be read isn't run, and ends with exit code 2" with scena
   })
 }
 
+test "a plan with a member named total isn't run" with scenarios {
+  with_tool(() => {
+    input = "dimension store: Milan, Paris\ndimension style: Dress, \"Total\"\norder = 40\n"
+    expect run_command("", input: input) == CommandResult {
+      exit_code: 2,
+      stderr: "totals: line 2, column 25: \"Total\" can't be a member, "
+        + "since in a table it would look like a subtotal\n",
+    }
+  })
+}
+
 test "a reader that goes away ends the tool with 141" with scenarios {
   with_tool(() => {
     process = start_command("plan")

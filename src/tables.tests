@@ -1,6 +1,7 @@
 import ./curves { Curves }
-import ./fixtures { grid_of }
+import ./fixtures { grid_of, report_of }
 import ./order { Change }
+import ./script
 
 // Renders an order whose cells hold 1, 2, 3, 4, 0, 0, 7 and 8.
 fn rendered(by: [Size], sizes: [Bool] = [true, true]) -> Text {
@@ -38,4 +39,27 @@ test "a table covers only the selected cells" {
   expect rendered([1], sizes: [false, true])
     == "style  total\nCoat       2\nDress     12\ntotal     14"
   expect rendered([], sizes: [false, true]) == "total  14"
+}
+
+test "a member's name may have the word total in it" {
+  plan = """
+    dimension store: Milan, Paris
+    dimension style: "Total look", Dress
+    order = 40
+    show order["total look"]
+    """
+
+  expect report_of(script.parse(plan)).text == """
+    line 3: order = 40
+      0 -> 40, moving 4 cells
+    line 4: show order["total look"]
+      total  20
+
+    The order
+      store  Total look  Dress  total
+      Milan          10     10     20
+      Paris          10     10     20
+      total          20     20     40
+
+    """
 }

@@ -63,3 +63,27 @@ test "a member's name may have the word total in it" {
 
     """
 }
+
+// The name is a table's own word for its subtotal, in any mix of capitals. Names are matched
+// without the spaces around them, which a table doesn't show either.
+test "no member's row or column is headed like a subtotal" {
+  subtotal = rendered([0]).lines().last()?.cut(' ').0 else panic("a table has a last row")
+  capitals = each(0..(1 << subtotal.size))
+  var name = ""
+  for at, c in subtotal.char_list() {
+    name += if (capitals >> at) & 1 == 1 { "{c}".upper_ascii() } else { "{c}" }
+  }
+
+  (left, right) = each(("", ""), ("\"", "\""), ("\" ", "\""), ("\"", "\u{a0}\""))
+  written = "{left}{name}{right}"
+  (stores, styles) = each(("{written}, Milan", "Dress"), ("Milan", "Dress, {written}"))
+  source = "dimension store: {stores}\ndimension style: {styles}\norder = 4"
+  plan = script.parse(source) catch mistakes {
+    expect mistakes.all is [mistake]
+      and source.lines()[mistake.line - 1][mistake.column - 1..].starts_with(written)
+    return
+  }
+
+  // The last row and the last column are the only subtotals.
+  expect report_of(plan).text.lower_ascii().count(subtotal) == 2
+}

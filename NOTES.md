@@ -12,7 +12,6 @@
   proportions.
 - **How near should a subtotal that isn't held stay to its share?** Here each cell is kept near, and
   subtotals are only evened out. With under a pack for each cell, a size due 86 of 100 may get 80.
-- **May a member be named "total"?** Here it may, and in a table it then looks just like a subtotal.
 
 ## Rules that must always hold
 1. Every total is the sum of its parts, and every part is a whole number of pieces, zero or more.
@@ -55,6 +54,8 @@
   outside the limits, held cells, and a curve that gives the rest no share are reported first.
 - A refusal over packs suggests the nearest target on each side that would be accepted, if it finds
   one among the next 100 that the packs allow.
+- Spaces at the ends of a quoted name don't count, so `" total "` can't be a member either. A
+  dimension may be named "total".
 - `not` covers every member after it, so `order[not Paris or Milan]` leaves out both.
 - Lines end with LF or CR LF. Any other line break is a mistake, even inside a comment.
 - Each statement's outcome is printed before the next one runs.

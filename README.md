@@ -51,7 +51,8 @@ can't be read or has a mistake, and then none of it runs. It's 3 if output was l
 
 ## The language
 There's one statement on each line, and `#` starts a comment. Dimensions come first. Names may be in
-any case, and one with a space needs double quotes, as in `"New York"`.
+any case, and one with a space needs double quotes, as in `"New York"`. A member can't be named
+"total", which is what tables call their subtotals, but `"Total look"` is fine.
 
 `order` selects everything, and `order[Paris, Coat]` a part. Members go in any order, and a dimension
 that you leave out is summed over. You can also write `order[Coat or Dress, not Paris]`, and

@@ -97,6 +97,10 @@ fn Script.add_dimension(edit self, edit input: Scanner) {
   input.expect_token(":")
   loop {
     member = name(edit input)
+    if unicode.name_key(member.text) == "total" {
+      fail member.error(input, "can't be a member, since in a table it would look like a subtotal")
+    }
+
     if not dimension.add(member.text) { fail member.error(input, "is listed twice") }
     if not input.eat_token(",") { break }
   }

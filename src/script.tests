@@ -63,6 +63,12 @@ test "dimensions come first, and have different names and members" {
     == ["2:1: dimensions have to come before all other statements"]
 }
 
+test "a dimension may be named total, though a member may not" {
+  expect mistakes_in("dimension total: a, b") == []
+  expect mistakes_in("dimension style: total, Dress")
+    == ["1:18: \"total\" can't be a member, since in a table it would look like a subtotal"]
+}
+
 test "every statement's mistake is reported" {
   expect mistakes_in("order = \norder = 1\norder 1").size == 2
 }

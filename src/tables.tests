@@ -74,16 +74,19 @@ test "no member's row or column is headed like a subtotal" {
     name += if (capitals >> at) & 1 == 1 { "{c}".upper_ascii() } else { "{c}" }
   }
 
+  longer = each("", "s", "-look")
   (left, right) = each(("", ""), ("\"", "\""), ("\" ", "\""), ("\"", "\u{a0}\""))
-  written = "{left}{name}{right}"
+  written = "{left}{name}{longer}{right}"
   (stores, styles) = each(("{written}, Milan", "Dress"), ("Milan", "Dress, {written}"))
   source = "dimension store: {stores}\ndimension style: {styles}\norder = 4"
   plan = script.parse(source) catch mistakes {
+    expect longer.is_empty()
     expect mistakes.all is [mistake]
       and source.lines()[mistake.line - 1][mistake.column - 1..].starts_with(written)
     return
   }
 
   // The last row and the last column are the only subtotals.
-  expect report_of(plan).text.lower_ascii().count(subtotal) == 2
+  printed = report_of(plan).text.lower_ascii().replace("\u{a0}", " ")
+  expect printed.words().list().count(word => word == subtotal) == 2
 }

@@ -1,17 +1,7 @@
 # Notes
 
 ## Open questions about the spec
-- **Does holding a subtotal freeze its parts, or only their sum?** "No change to the Paris store"
-  needs the first, and "six hundred overall" the second, so the language has both.
-- **May a cell at zero gain pieces when the cells around it have some?** Here it may not: a zero is
-  one of the existing proportions. A target that only such a cell could reach is refused.
-- **What is a pack?** Here it's a number of pieces of one cell, so that the cell is a multiple of
-  it. There are no assorted packs that mix sizes.
-- **If a held total has to spill into one empty region, should the others still be kept empty?** Here
-  they're tried all together. Once one is needed, any of them may get pieces, where that's nearer the
-  proportions.
-- **How near should a subtotal that isn't held stay to its share?** Here each cell is kept near, and
-  subtotals are only evened out. With under a pack for each cell, a size due 86 of 100 may get 80.
+None.
 
 ## Rules that must always hold
 1. Every total is the sum of its parts, and every part is a whole number of pieces, zero or more.
@@ -27,13 +17,22 @@
 10. An explanation says "by the fallback curve" only where a curve gave those cells a share.
 
 ## Other rules
+- There are two kinds of hold: `hold` freezes each of its cells, and `hold total of` only their sum.
+- A zero beside pieces stays zero, since it's one of the existing proportions. A target that only
+  such a cell could reach is refused.
+- A pack is a number of pieces of one cell, so that the cell is a multiple of it. There are no
+  assorted packs that mix sizes.
 - Cells that share a pack size, and are in the same totals, each get their exact share rounded up or
   down to a pack. Spare packs are evened out across members, and a tie goes to the first declared.
+- A subtotal that isn't held is only evened out, while each cell is kept near its share. With under a
+  pack for each cell, a size due 86 of 100 may get 80.
 - With unlike packs, each pack size gets as near to its share as the search finds. So a total can
   rise by 2 through a pack of 6 more and a pack of 4 fewer.
 - Held totals divide the cells into regions that are in the same totals. A region that has pieces
   keeps its zeros. Empty ones are filled, by the curve, only if no way is found without that.
   Assigning to cells that are all empty fills those, and is no reason to fill any others.
+- When a held total has to spill, the empty regions are tried all together. Once one is needed, any
+  of them may get pieces, where that's nearer the proportions.
 - Held totals that cross are all kept, with the proportions changed as little as the search finds.
 - Assigning the number that a total already has succeeds and moves nothing, even if it's held.
 - A target is worked out exactly, and rounded once to a whole piece, with a half going up. It's never

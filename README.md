@@ -119,4 +119,5 @@ shops of up to 20 stores and 20 styles.
 
 An order may have 10 million cells and a trillion pieces. At that size an assignment to the whole
 order takes a few seconds, and a short plan needs about 2 GB. With the totals of 200 stores and 500
-styles all held, an assignment can take 10 seconds.
+styles all held, an assignment can take 10 seconds. Many thousands of separate holds make a plan slow:
+assigning to 20,000 cells and holding each one in turn takes about 20 seconds.

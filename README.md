@@ -87,6 +87,9 @@ isn't proved. Its answer is checked on every call, and a wrong one would stop th
 - An assignment that's accepted meets its target exactly. The target is the sum of its terms, rounded
   once, with a half going up.
 - A refused statement changes nothing: no quantity, pack, curve or hold.
+- When a refusal says that a total is "held at 18 by line 14", that hold is in force at that figure,
+  and no order at all could have both it and the target. That such a hold is always named, that it's
+  the earliest, and the words around it are only tested.
 - Only an assignment moves quantities, and it leaves alone every cell that's in neither its selection
   nor a held total.
 - A hold is in force from its statement until it's released, and no statement moves what it holds. A
@@ -109,12 +112,13 @@ shops of up to 20 stores and 20 styles.
 - An assignment is refused only when the rules leave no way to reach it. No proof says that one is
   ever accepted. The exception is a search that runs out of steps, which says so. That's rare: it
   has been seen with huge unlike packs, and with unlike packs under many held totals that cross.
-- A refusal's reason and lines are true, and its "try" numbers are the nearest that would work.
+- Any other refusal's reason and lines are true, and its "try" numbers are the nearest that would work.
 - A spread follows the proportions or the curve. Where many held totals cross, it's near them but may
   not be the nearest way. A subtotal that you don't hold can be a few packs from its share. A held
   total that the assignment doesn't reach keeps its parts as they are.
 - Every order of the dimensions gives the same quantities.
-- The rows of an explanation, with their "how", and the holds that it lists.
+- The rows of an explanation, with their "how", and the holds that it lists. That includes saying
+  "by the fallback curve" only where a curve gave those cells a share.
 - A run that's stopped has already printed what its earlier statements did.
 
 An order may have 10 million cells and a trillion pieces. At that size an assignment to the whole

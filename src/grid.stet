@@ -73,7 +73,18 @@ pub fn Selection.overlaps(self, other: Selection) -> Bool {
   true
 }
 
+// Every member that it picks is picked by the other too.
+pub spec fn Selection.is_part_of(self, other: Selection) -> Bool {
+  every dimension: Size {
+    every member: Size {
+      not @picks(dimension, member) or other.picks(dimension, member)
+    }
+  }
+}
+
 pub fn Selection.is_within(self, other: Selection) -> Bool {
+  claim if result { @is_part_of(other) }
+
   for dimension in 0..@picked.size {
     if not @members(dimension).all(member => other.picked[dimension][member]) { return false }
   }

@@ -61,7 +61,9 @@ fn Session.perform(edit self, statement: Statement) -> Text {
 
   // A hold is in force from its statement until one that releases it.
   claim if statement.action is :hold(kind, selection) {
-    succeeds and any hold in @order.holds { hold.kind == kind and hold.selection == selection }
+    succeeds and any hold in @order.holds {
+      hold.line == statement.line and hold.kind == kind and hold.selection == selection
+    }
   }
 
   claim every hold in old @order.holds {
@@ -117,6 +119,11 @@ fn Session.assign(edit self, line: Int, selection: Selection, target: Int) {
   claim every cell, quantity in old @order.quantities {
     @order.quantities[cell] == quantity
       or spread.may_move(@script.grid, old @order, selection, cell)
+  }
+
+  // A held total that's named alone is in force at that figure, and rules out the target by itself.
+  claim if fails :ruled_out(_, pieces, line) {
+    spread.is_in_the_way(@script.grid, old @order, selection, target, pieces, line)
   }
 
   grid = @script.grid

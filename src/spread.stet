@@ -19,6 +19,26 @@ pub spec fn may_move(grid: Grid, order: Order, selection: Selection, cell: Int) 
     or any hold in order.holds { hold.kind is :total and grid.names(hold.selection, cell) }
 }
 
+// The line holds a total at `pieces`, and no order at all has both that total and the target.
+pub spec fn is_in_the_way(
+  grid: Grid,
+  order: Order,
+  selection: Selection,
+  target: Int,
+  pieces: Int,
+  line: Int,
+) -> Bool {
+  any hold in order.holds {
+    hold.line == line
+      and hold.kind is :total
+      and order.pieces_in(grid, hold.selection) == pieces
+      and every other: Order {
+        other.pieces_in(grid, hold.selection) != pieces
+          or other.pieces_in(grid, selection) != target
+      }
+  }
+}
+
 pub fn propose(
   grid: Grid,
   order: Order,
@@ -33,6 +53,10 @@ pub fn propose(
 
   claim if succeeds {
     every change in result { may_move(grid, order, selection, change.cell) }
+  }
+
+  claim if fails :ruled_out(_, pieces, line) {
+    is_in_the_way(grid, order, selection, target, pieces, line)
   }
 
   cells = grid.cells(selection)
@@ -65,6 +89,7 @@ pub fn propose(
   if not lots.all.any(lot => lot.is_selected) { fail Refusal.off_curve(lines) }
   for hold in holds {
     nesting = rules_out(hold, selection, target) else continue
+    proof hold_is_in_the_way(grid, order, selection, target, hold)
     fail Refusal.ruled_out(nesting, hold.figures[0], hold.line)
   }
 

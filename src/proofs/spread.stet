@@ -203,3 +203,31 @@ proof fn dealing_keeps_rules(
     }
   }
 }
+
+proof fn hold_is_in_the_way(
+  grid: Grid,
+  order: Order,
+  selection: Selection,
+  target: Int,
+  hold: Hold,
+) {
+  require order.is_on(grid), order.holds.has(hold), hold.kind is :total, hold.figures.size == 1
+
+  spec held = hold.figures[0]
+
+  require (target > held and selection.is_part_of(hold.selection))
+    or (target < held and hold.selection.is_part_of(selection))
+
+  claim is_in_the_way(grid, order, selection, target, held, hold.line)
+
+  order.list_has_pieces(grid, hold.selection, hold.cells)
+  prove every other: Order {
+    other.pieces_in(grid, hold.selection) != held or other.pieces_in(grid, selection) != target
+  } by {
+    if target > held {
+      other.part_has_no_more(grid, selection, hold.selection)
+    } else {
+      other.part_has_no_more(grid, hold.selection, selection)
+    }
+  }
+}

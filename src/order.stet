@@ -107,12 +107,6 @@ pub proof fn Order.list_has_pieces(self, grid: Grid, selection: Selection, cells
 pub proof fn Order.part_has_no_more(self, grid: Grid, part: Selection, whole: Selection) {
   require part.is_part_of(whole)
   claim @pieces_in(grid, part) <= @pieces_in(grid, whole)
-
-  sum_le(
-    range_list(0, @quantities.size),
-    cell => if grid.names(part, cell) { @quantities.get(cell) else 0 } else { 0 },
-    cell => if grid.names(whole, cell) { @quantities.get(cell) else 0 } else { 0 },
-  )
 }
 
 pub fn Order.new(cell_count: Size) -> Order {

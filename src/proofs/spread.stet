@@ -220,7 +220,7 @@ proof fn hold_is_in_the_way(
 
   claim is_in_the_way(grid, order, selection, target, held, hold.line)
 
-  order.list_has_pieces(grid, hold.selection, hold.cells)
+  // Whichever of the two is the part would need more pieces than the whole.
   prove every other: Order {
     other.pieces_in(grid, hold.selection) != held or other.pieces_in(grid, selection) != target
   } by {

@@ -27,6 +27,7 @@ def run(stores, styles, colors, sizes, statements):
 
 # The most cells and the most pieces that an order may have.
 printed, last_row = run(200, 500, 10, 10, [
+    "curve size for order[style4]: size0 = 1, size1 = 2",
     "order = 900000000000",
     "hold order[store0]",
     "order[style3] -= 20%",
@@ -34,10 +35,12 @@ printed, last_row = run(200, 500, 10, 10, [
     "order = 1000000000000",
     "show order[store0]",
     "show order[style3]",
+    "explain order[size0]",
 ])
 assert last_row[-1] == "1000000000000", last_row
 assert printed["show order[store0]"][0][-1] == printed["hold order[store0]"][0][-1]
 assert printed["show order[style3]"] == [["total", "1440000000"]]
+assert " ".join(printed["explain order[size0]"][1]).endswith(" by the fallback curve, evenly")
 
 # Every store's total and every style's total is held, so a change has to go around all of them.
 printed, last_row = run(50, 100, 4, 5, [

@@ -15,6 +15,10 @@ None.
 9. When a refusal names one held total as the reason, that hold is in force at that figure, and rules
    out my number by itself.
 10. An explanation says "by the fallback curve" only where a curve gave those cells a share.
+11. The value of any total is exactly the sum of its cells' pieces times their prices.
+12. No budget in force is ever exceeded.
+13. A `spend` that's accepted leaves its cells worth no more than its sum. It does just what assigning
+    its number would do, so it keeps every rule that an assignment keeps.
 
 ## Other rules
 - There are two kinds of hold: `hold` freezes each of its cells, and `hold total of` only their sum.
@@ -59,3 +63,16 @@ None.
 - Lines end with LF or CR LF. Any other line break is a mistake, even inside a comment.
 - Each statement's outcome is printed before the next one runs.
 - A pack and a curve's weight are each at most 1,000,000, which keeps the arithmetic exact.
+- Money may be written as a percentage's number is, so `.5` and `5.` are 0.50 and 5.00.
+- The cell that's named for having no price is the first by the dimensions and members as they were
+  declared. It's reported before any other reason.
+- A budget is on its cells, however they're written. One that replaces another has its own line, and
+  one that's refused leaves the old one in force. `explain` doesn't list budgets.
+- A budget is the last reason to be reported, and of several the one on the earliest line is named.
+  A "try" number that a budget would refuse is left out, and no other is looked for.
+- For a `spend`, the numbers "that the packs allow" are the held pieces plus any whole packs of its
+  cells that can move. A number whose own search runs out of steps doesn't fit, since assigning it
+  would be refused.
+- A `spend` is refused for its holds only if the fewest pieces that they allow don't fit. It names
+  every hold on its cells, and those that are linked to them through held totals. If it finds no
+  number and a search ran out of steps, it says that instead.

@@ -233,6 +233,13 @@ fn combinations(starts: [Size], counts: [Size], stride: Int) -> List<Size> {
   all
 }
 
+// A cell's position if the cells were listed by the dimensions as they were declared.
+pub fn Grid.declared_rank(self, cell: Size) -> Int {
+  var rank = 0
+  for at, dimension in @dimensions { rank = rank * dimension.members.size + @member(cell, at) }
+  rank
+}
+
 // Names a cell as a plan would, as in "order[Milan, Coat, M]", but without any quotes.
 pub fn Grid.name_cell(self, cell: Size) -> Text {
   if @dimensions.is_empty() { return "order" }

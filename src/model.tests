@@ -2,7 +2,7 @@
 // code with the program.
 import random
 import ./fixtures { report_of }
-import ./plans { Amount, Area, Assignment, Crossing, Held, Shop, Step, numbers }
+import ./plans { Amount, Area, Assignment, Crossing, Held, Shop, Step, in_money, numbers }
 import ./script
 
 // What a plan printed below one of its steps, and the table of the whole order after that step.
@@ -67,6 +67,7 @@ type Model {
   covered: List<Int> = [],  // the cells that the plan has written a curve for
   holds: List<Hold> = [],
   history: List<Event> = [],
+  prices: Map<Int, Int> = Map(),  // in cents, by cell
 }
 
 // Every curve has this average weight, which any generated curve's sum divides.
@@ -86,6 +87,14 @@ fn total(quantities: [Int], cells: [Int]) -> Int { cells.sum(cell => quantities[
 
 fn Model.total(self, area: Area) -> Int { total(@cells, @shop.cells(area)) }
 
+fn Model.value(self, quantities: [Int], cells: [Int]) -> Int {
+  cells.sum(cell => quantities[cell] * (@prices.get(cell) else panic("the cell has a price")))
+}
+
+fn Model.figure(self, area: Area, is_money: Bool) -> Text {
+  if is_money { in_money(@value(@cells, @shop.cells(area))) } else { "{@total(area)}" }
+}
+
 fn narrowed(area: Area, dimension: Int, member: Int) -> Area {
   var part = copy area
   part.picks[dimension] = [member]
@@ -93,8 +102,8 @@ fn narrowed(area: Area, dimension: Int, member: Int) -> Area {
 }
 
 // The words of each row of a table. Every figure is added up afresh from the cells that it names.
-fn Model.table(self, area: Area, by: [Int]) -> List<List<Text>> {
-  if by.is_empty() { return [["total", "{@total(area)}"]] }
+fn Model.table(self, area: Area, by: [Int], is_money: Bool = false) -> List<List<Text>> {
+  if by.is_empty() { return [["total", @figure(area, is_money)]] }
 
   across = if by.size > 1 { by.last() } else { none }
   down = by[..max(by.size - 1, 1)]
@@ -118,21 +127,21 @@ fn Model.table(self, area: Area, by: [Int]) -> List<List<Text>> {
 
     if down.size > 1 { parts.push(([name, "total"], block)) }
     for (labels, part) in parts {
-      if down.size == 1 or @total(part) > 0 { rows.push(@row(labels, part, across)) }
+      if down.size == 1 or @total(part) > 0 { rows.push(@row(labels, part, across, is_money)) }
     }
   }
 
-  rows.push(@row(["total"], area, across))
+  rows.push(@row(["total"], area, across, is_money))
   rows
 }
 
-fn Model.row(self, labels: [Text], area: Area, across: Int?) -> List<Text> {
+fn Model.row(self, labels: [Text], area: Area, across: Int?, is_money: Bool) -> List<Text> {
   var row = copy labels
   if across is some(at) {
-    row += area.picks[at].map(pick => "{@total(narrowed(area, at, pick))}")
+    row += area.picks[at].map(pick => @figure(narrowed(area, at, pick), is_money))
   }
 
-  row + ["{@total(area)}"]
+  row + [@figure(area, is_money)]
 }
 
 // Reads the cells from a table of the whole order.
@@ -535,6 +544,18 @@ fn Model.explanation(self, cells: [Int]) -> List<Text> {
   rows
 }
 
+// If a cell has no price, the step has to be refused for the first such cell.
+fn Model.is_priced(self, area: Area, printed: Printed) -> Bool {
+  cell = @shop.cells(area).first_where(cell => not @prices.has(cell)) else return true
+  expect refusal_in(printed.outcome) == "{@shop.name_of(cell)} has no price"
+  false
+}
+
+fn Model.price(edit self, cells: [Int], cents: Int, printed: Printed) {
+  expect printed.outcome.is_empty()
+  for cell in cells { @prices[cell] = cents }
+}
+
 fn Model.take_step(edit self, step: Step, printed: Printed) {
   match step {
     :assign(assignment) => @assign(assignment, printed)
@@ -554,6 +575,10 @@ fn Model.take_step(edit self, step: Step, printed: Printed) {
     }
     :show(area, by) => expect words_in(printed.outcome) == @table(area, by)
     :explain(area) => expect words_in(printed.outcome) == words_in(@explanation(@shop.cells(area)))
+    :price(area, cents) => @price(@shop.cells(area), cents, printed)
+    :show_value(area, by) => if @is_priced(area, printed) {
+      expect words_in(printed.outcome) == @table(area, by, is_money: true)
+    }
   }
 
   expect words_in(printed.order) == @table(@shop.whole(), numbers(@shop.dimensions.size))
@@ -576,6 +601,11 @@ fn judged(plan: (Shop, List<Step>)) -> List<Text> {
 test "a generated plan keeps every rule" (seed: u64) {
   set_time_limit(120s)
   _ = judged(plans.generated(seed))
+}
+
+test "a generated plan with money keeps every rule" (seed: u64) {
+  set_time_limit(120s)
+  _ = judged(plans.with_money(seed))
 }
 
 test "a plan that fills gaps among held totals keeps every rule" (seed: u64) {

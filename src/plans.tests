@@ -66,6 +66,8 @@ pub type Step =
   | curve(Area, weights: List<Int>)
   | show(Area, by: List<Int>)
   | explain(Area)
+  | price(Area, cents: Int)
+  | show_value(Area, by: List<Int>)
 
 // Writes a plan, naming its dimensions in the order of `layout`. Each selection has several
 // spellings, and the writer takes them in turn.
@@ -99,12 +101,18 @@ fn Writer.step(edit self, step: Step) -> Text {
       listed = numbers(sizes.size).map(at => "{sizes[at]} = {weights[at]}").join(", ")
       "curve size for {@area(area)}: {listed}"
     }
-    :show(area, by) => {
-      names = by.map(at => copy @shop.dimensions[at].name).join(", ")
-      "show {@area(area)}{if by.is_empty() { "" } else { " by " }}{names}"
-    }
+    :show(area, by) => "show {@table(area, by)}"
     :explain(area) => "explain {@area(area)}"
+    :price(area, cents) => "price {in_money(cents)} for {@area(area)}"
+    :show_value(area, by) => "show value of {@table(area, by)}"
   }
+}
+
+pub fn in_money(cents: Int) -> Text { "{cents / 100}.{cents / 10 % 10}{cents % 10}" }
+
+fn Writer.table(edit self, area: Area, by: [Int]) -> Text {
+  names = by.map(at => copy @shop.dimensions[at].name).join(", ")
+  "{@area(area)}{if by.is_empty() { "" } else { " by " }}{names}"
 }
 
 fn Writer.held(edit self, held: Held) -> Text {
@@ -178,12 +186,36 @@ fn Generator.step(edit self) -> Step {
     })
     17 => @pack()
     18 => @curve()
-    else => {
-      count = @shop.dimensions.size
-      :show(@area(), @rng.sample(numbers(count), @rng.below(count + 1)))
-    }
+    else => :show(@area(), @by())
   }
 }
+
+fn Generator.by(edit self) -> List<Int> {
+  count = @shop.dimensions.size
+  @rng.sample(numbers(count), @rng.below(count + 1))
+}
+
+// Mixes statements about money into a generated plan. Most plans begin by pricing every cell.
+pub fn with_money(seed: u64) -> (Shop, List<Step>) {
+  (shop, plain) = generated(seed)
+  var maker = Generator { shop, rng: random.new(~seed) }, steps = List<Step>()
+  if maker.rng.chance(0.85) { steps.push(:price(shop.whole(), maker.price())) }
+  for step in plain {
+    if maker.rng.chance(0.5) { steps.push(maker.money_step()) }
+    steps.push(step)
+  }
+
+  (shop, steps)
+}
+
+fn Generator.money_step(edit self) -> Step {
+  match @rng.below(4) {
+    0..=2 => :price(@area(), @price())
+    else => :show_value(@area(), @by())
+  }
+}
+
+fn Generator.price(edit self) -> Int { [100, 105, 250, 999, 2000][@rng.below(5)] }
 
 fn Generator.assign(edit self, operator: Operator, first: Amount) -> Step {
   var rest = List<(Int, Amount)>()

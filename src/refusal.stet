@@ -21,6 +21,7 @@ pub type Refusal =
   | gave_up
   | misfit(cell: Text, pieces: Int, pack: Int)
   | not_held
+  | no_price(cell: Text)
 
 pub fn Refusal.reason(self) -> Text {
   match self {
@@ -43,6 +44,7 @@ pub fn Refusal.reason(self) -> Text {
       + "there may be a way, so try assigning to a smaller part, or with fewer holds"
     :misfit(cell, pieces, pack) => "{cell} is {pieces}, which isn't a multiple of {pack}"
     :not_held => "there's no hold on exactly that; write it as it was written after `hold`"
+    :no_price(cell) => "{cell} has no price"
   }
 }
 

@@ -6,7 +6,9 @@ import unicode
 import ./amount { Term, whole }
 import ./curves { Curve, max_curve_weight }
 import ./grid { Dimension, Grid, Selection, max_cells }
+import ./money { Price, max_price }
 import ./order { HoldKind, Pack, max_pack, max_pieces }
+import ./tables { Unit }
 
 pub data Script { grid: Grid, statements: List<Statement> }
 
@@ -17,9 +19,10 @@ pub type Action =
   | assign(Selection, List<Term>)
   | curve(Selection, Curve)
   | pack(Selection, Pack)
+  | price(Selection, Price)
   | hold(HoldKind, Selection)
   | release(HoldKind, Selection)
-  | show(Selection, by: List<Size>)
+  | show(Unit, Selection, by: List<Size>)
   | explain(Selection)
 
 pub fn Script.statement_on(self, line: Int) -> read Statement {
@@ -127,6 +130,11 @@ fn Script.action(self, edit input: Scanner) -> Action {
     return :pack(scope(@grid, edit input), pack)
   }
 
+  if keyword(edit input, "price") {
+    price = cents(edit input, 1, max_price)
+    return :price(scope(@grid, edit input), price)
+  }
+
   if keyword(edit input, "hold") {
     return :hold(hold_kind(edit input), selection(@grid, edit input))
   }
@@ -138,7 +146,9 @@ fn Script.action(self, edit input: Scanner) -> Action {
   if keyword(edit input, "show") { return show(@grid, edit input) }
   if keyword(edit input, "explain") { return :explain(selection(@grid, edit input)) }
   if not is_at_selection(input) {
-    fail input.error("expected dimension, curve, pack, hold, release, show, explain or order")
+    fail input.error(
+      "expected dimension, curve, pack, price, hold, release, show, explain or order"
+    )
   }
 
   cells = selection(@grid, edit input)
@@ -182,14 +192,26 @@ fn term(grid: Grid, assigned: Selection, edit input: Scanner) -> Term {
 fn percentage(edit input: Scanner) -> Int {
   _ = input.skip_to_token()
   start = input.offset()
+  part = hundredths(edit input)
+  input.expect_token("%")
+  part else fail input.error_at(start, "expected a percentage such as 20% or 12.75%")
+}
+
+fn cents(edit input: Scanner, low: Int, high: Int) -> Int {
+  _ = input.skip_to_token()
+  start = input.offset()
+  if hundredths(edit input) is some(value) and low <= value <= high { return value }
+
+  range = "from {money.text(low)} to {money.text(high)}"
+  fail input.error_at(start, "expected money {range}, with at most two decimal places")
+}
+
+// Reads a number that has at most two decimal places.
+fn hundredths(edit input: Scanner) -> Int? {
   (units, point) = input.eat_while(digits_and_point).cut('.')
   places = point else ""
-  input.expect_token("%")
-  if places.size <= 2 and not (units + places).is_empty() {
-    if (units + places.pad_end(2, '0')).to_int() is some(part) { return part }
-  }
-
-  fail input.error_at(start, "expected a percentage such as 20% or 12.75%")
+  if places.size > 2 or (units + places).is_empty() { return none }
+  (units + places.pad_end(2, '0')).to_int()
 }
 
 fn is_at_selection(input: Scanner) -> Bool {
@@ -224,25 +246,31 @@ fn Script.curve(self, edit input: Scanner) -> Action {
   :curve(cells, Curve { dimension: at, weights })
 }
 
-// show SELECTION [by DIMENSION, DIMENSION, ...]
+// show [value of] SELECTION [by DIMENSION, DIMENSION, ...]
 fn show(grid: Grid, edit input: Scanner) -> Action {
+  unit: Unit = if word_of(edit input, "value") { :money } else { :pieces }
   cells = selection(grid, edit input)
   var by = List<Size>()
-  if not keyword(edit input, "by") { return :show(cells, by) }
+  if not keyword(edit input, "by") { return :show(unit, cells, by) }
   loop {
     title = name(edit input)
     dimension = find_dimension(grid, title, input)
     if by.has(dimension) { fail title.error(input, "is listed twice") }
     by.push(dimension)
-    if not input.eat_token(",") { return :show(cells, by) }
+    if not input.eat_token(",") { return :show(unit, cells, by) }
   }
 }
 
 // [total of]
 fn hold_kind(edit input: Scanner) -> HoldKind {
-  if not keyword(edit input, "total") { return :cells }
+  if word_of(edit input, "total") { :total } else { :cells }
+}
+
+// [WORD of]
+fn word_of(edit input: Scanner, word: Str) -> Bool {
+  if not keyword(edit input, word) { return false }
   if not keyword(edit input, "of") { fail input.error("expected `of`") }
-  :total
+  true
 }
 
 // [for SELECTION]

@@ -88,6 +88,32 @@ test "a pack has at least one piece" {
   expect mistake("pack 0") == "6: expected a whole number from 1 to 1000000"
 }
 
+test "a price is in cents, and has at most two decimal places" {
+  for (written, cents) in [
+    ("129.50", 12_950),
+    ("185.5", 18_550),
+    ("420", 42_000),
+    ("0.01", 1),
+    (".5", 50),
+    ("5.", 500),
+    ("10000000.00", 1_000_000_000),
+  ] {
+    expect action_of("price {written} for order[Paris]") is :price(_, price) and price == cents
+  }
+
+  for written in ["0", "0.001", "1.500", "10000000.01", "-1", "$5", ".", "1.2.", "9".repeat(20)] {
+    expect mistake("price {written}")
+      == "7: expected money from 0.01 to 10000000.00, with at most two decimal places"
+  }
+
+  expect mistake("price 1,200") == "8: expected the end of the line"
+}
+
+test "a table may be of value" {
+  expect action_of("show value of order by size") is :show(:money, _, _)
+  expect mistake("show value order") == "12: expected `of`"
+}
+
 test "a mistake in an assignment says what was expected" {
   expect mistake("oder = 1").starts_with("1: expected dimension, curve, ")
   expect mistake("order 1") == "7: expected `=`, `+=` or `-=`"
@@ -97,7 +123,7 @@ test "a mistake in an assignment says what was expected" {
 }
 
 test "a table is by different dimensions" {
-  expect action_of("show order by size, store") is :show(_, by) and by == [2, 0]
+  expect action_of("show order by size, store") is :show(:pieces, _, by) and by == [2, 0]
   expect mistake("show order by size, Size") == "21: \"Size\" is listed twice"
 }
 

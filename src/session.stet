@@ -4,6 +4,7 @@ import ./curves { Curves }
 import ./explain
 import ./grid { Selection }
 import ./order { Order, max_pieces }
+import ./prices { Prices }
 import ./refusal { Refusal }
 import ./script { Script, Statement }
 import ./spread
@@ -29,11 +30,12 @@ pub fn run<E>(script: Script, print: fn(Str) fails E) -> Int {
 
 fn indented(text: Str) -> Text { text.lines().map(line => "  {line}\n").join("") }
 
-type Session { script: read Script, order: Order, curves: Curves }
+type Session { script: read Script, order: Order, curves: Curves, prices: Prices }
   claim @order.is_on(@script.grid)
 
 fn Session.new(script: Script) -> Session {
-  Session { script, order: Order(script.grid.cell_count), curves: Curves(script.grid.cell_count) }
+  count = script.grid.cell_count
+  Session { script, order: Order(count), curves: Curves(count), prices: Prices(count) }
 }
 
 // Returns what to print below the statement.
@@ -97,12 +99,16 @@ fn Session.perform(edit self, statement: Statement) -> Text {
     :pack(scope, pack) => @order.set_pack(grid.cells(scope), pack) catch misfit {
       fail Refusal.misfit(grid.name_cell(misfit.cell), @order.quantities[misfit.cell], pack)
     }
+    :price(scope, price) => @prices.set(grid.cells(scope), price)
     :hold(kind, selection) => {
       @order.hold(grid, statement.line, kind, selection)
       return "held at {@order.total_in(grid, selection)}"
     }
     :release(kind, selection) => if not @order.release(kind, selection) { fail Refusal.not_held }
-    :show(selection, by) => return tables.render(grid, @order, selection, by)
+    :show(unit, selection, by) => {
+      if unit is :money { @prices.check_cover(grid, grid.cells(selection)) }
+      return tables.render(grid, @order, @prices, unit, selection, by)
+    }
     :explain(selection) => return explain.render(@script, @order, selection)
   }
 
@@ -135,5 +141,6 @@ fn Session.assign(edit self, line: Int, selection: Selection, target: Int) {
 
 fn Session.whole_order(self) -> Text {
   grid = @script.grid
-  tables.render(grid, @order, grid.everything(), List.filled_by(grid.dimensions.size, at => at))
+  by: List<Size> = List.filled_by(grid.dimensions.size, at => at)
+  tables.render(grid, @order, @prices, :pieces, grid.everything(), by)
 }

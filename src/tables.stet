@@ -3,18 +3,44 @@ part proofs/tables
 
 import unicode
 import ./grid { Grid, Selection }
+import ./money
 import ./order { Order }
+import ./prices { Prices }
 import ./rising { includes, is_rising }
+
+// What a table's figures count.
+pub type Unit = pieces | money
+
+fn Unit.text(self, figure: i128) -> Text {
+  match self {
+    :pieces => "{figure}"
+    :money => money.text(figure)
+  }
+}
 
 // Breaks the selected cells down by the dimensions in `by`. If there are several, the last one goes
 // across the top, and each row ends with its total.
-pub fn render(grid: Grid, order: Order, selection: Selection, by: [Size]) -> Text {
+pub fn render(
+  grid: Grid,
+  order: Order,
+  prices: Prices,
+  unit: Unit,
+  selection: Selection,
+  by: [Size],
+) -> Text {
   proved require order.is_on(grid)
-  claim if by.is_empty() { result == "total  {order.total_in(grid, selection)}\n" }
+  claim if by.is_empty() and unit is :pieces {
+    result == "total  {order.total_in(grid, selection)}\n"
+  }
 
-  if by.is_empty() { return "total  {order.total_in(grid, selection)}\n" }
+  if by.is_empty() {
+    return match unit {
+      :pieces => "total  {order.total_in(grid, selection)}\n"
+      :money => "total  {money.text(prices.value_of(order, grid.cells(selection)))}\n"
+    }
+  }
 
-  table = Table(grid, order, selection, by)
+  table = Table(grid, order, prices, unit, selection, by)
   var lines: List<List<Text>> = [table.header()]
   for row in take table.rows() { lines.push(table.words(row)) }
 
@@ -28,20 +54,35 @@ pub fn render(grid: Grid, order: Order, selection: Selection, by: [Size]) -> Tex
 // The selected members of one dimension.
 data Axis { dimension: Size, members: List<Size> }
 
-type Table { grid: read Grid, order: read Order, cells: List<Size>, axes: List<Axis> }
+type Table {
+  grid: read Grid,
+  order: read Order,
+  prices: read Prices,
+  unit: Unit,
+  cells: List<Size>,
+  axes: List<Axis>,
+}
   claim @axes.size > 0 and every axis in @axes {
     axis.dimension < @grid.dimensions.size and is_rising(axis.members) and every cell in @cells {
       includes(axis.members, @grid.member_of(cell, axis.dimension))
     }
   }
 
-fn Table.new(grid: Grid, order: Order, selection: Selection, by: [Size]) -> Table {
+fn Table.new(
+  grid: Grid,
+  order: Order,
+  prices: Prices,
+  unit: Unit,
+  selection: Selection,
+  by: [Size],
+) -> Table {
   require not by.is_empty()
   claim identical(result.grid, grid) and identical(result.order, order)
+  claim identical(result.prices, prices) and result.unit == unit
   claim grid.lists(selection, result.cells) and result.axes.map(axis => axis.dimension) == by
 
   axes = by.map(dimension => Axis { dimension, members: selection.members(dimension) })
-  Table { grid, order, cells: grid.cells(selection), axes }
+  Table { grid, order, prices, unit, cells: grid.cells(selection), axes }
 }
 
 fn Table.label_count(self) -> Size { max(@axes.size - 1, 1) }
@@ -52,7 +93,7 @@ fn Table.columns(self) -> [Size] {
 }
 
 // `members` are for the first few axes. If they're fewer than the labels, the row is a subtotal.
-data Row { members: List<Size>, figures: List<Int>, total: Int }
+data Row { members: List<Size>, figures: List<i128>, total: i128 }
 
 spec fn Table.has_member(self, cell: Size, axis: Int, member: Size) -> Bool {
   0 <= axis < @axes.size and @grid.member_of(cell, @axes[axis].dimension) == member
@@ -62,18 +103,24 @@ spec fn Table.is_under(self, members: [Size], cell: Size) -> Bool {
   every axis, member in members { @has_member(cell, axis, member) }
 }
 
-spec fn Table.pieces_where(self, is_counted: fn(Size) -> Bool) -> Int {
-  @cells.sum(cell => if is_counted(cell) { @order.quantities.get(cell) else 0 } else { 0 })
+// What a cell counts for: its pieces, or its pieces times its price.
+spec fn Table.amount(self, cell: Size) -> Int {
+  pieces = @order.quantities.get(cell) else 0
+  if @unit is :money { pieces * (@prices.cents.get(cell) else 0) } else { pieces }
+}
+
+spec fn Table.amount_where(self, is_counted: fn(Size) -> Bool) -> Int {
+  @cells.sum(cell => if is_counted(cell) { @amount(cell) } else { 0 })
 }
 
 // Each of the row's numbers is the sum of just the cells that its labels and its heading name.
 spec fn Table.is_right(self, row: Row) -> Bool {
   row.members.size <= @label_count()
-    and row.total == @pieces_where(cell => @is_under(row.members, cell))
+    and row.total == @amount_where(cell => @is_under(row.members, cell))
     and (@columns().is_empty() or row.total == row.figures.sum())
     and row.figures.size == @columns().size
     and every column, member in @columns() {
-      row.figures[column] == @pieces_where(
+      row.figures[column] == @amount_where(
         cell => @is_under(row.members, cell) and @has_member(cell, @axes.size - 1, member)
       )
     }
@@ -96,9 +143,9 @@ fn Table.rows(self) -> List<Row> {
 }
 
 // Returns a total for each combination of the axes' members, with the last axis changing fastest.
-fn Table.figures(self) -> List<Int> {
+fn Table.figures(self) -> List<i128> {
   // No piece is left out or counted twice.
-  claim result.sum() == @cells.sum(cell => @order.quantities[cell])
+  claim result.sum() == @cells.sum(cell => @amount(cell))
   claim @is_block([], result)
 
   var places = List.filled(@cells.size, 0), count = 1
@@ -118,20 +165,28 @@ fn Table.figures(self) -> List<Int> {
     }
   }
 
-  var totals = List.filled(count, 0)
+  var totals = List.filled(count, i128(0))
   for at, cell in @cells {
-    invariant totals.size == count
-      and totals.sum() == @cells[..at].sum(done => @order.quantities[done])
+    invariant totals.size == count and totals.sum() == @cells[..at].sum(done => @amount(done))
 
-    totals[places[at]] += @order.quantities[cell]
+    totals[places[at]] += @figure(cell)
   }
 
   totals
 }
 
+fn Table.figure(self, cell: Size) -> i128 {
+  claim result == @amount(cell)
+
+  match @unit {
+    :pieces => @order.quantities[cell]
+    :money => @prices.value(cell, @order.quantities[cell])
+  }
+}
+
 // Adds the rows that begin with `members`. The whole table ends with its total, and so does each
 // member of the first dimension.
-fn Table.add_block(self, edit rows: List<Row>, members: [Size], totals: [Int]) {
+fn Table.add_block(self, edit rows: List<Row>, members: [Size], totals: [i128]) {
   proved require members.size <= @label_count() and @is_block(members, totals)
   proved require every row in rows { @is_right(row) }
   claim every row in rows { @is_right(row) }
@@ -161,11 +216,11 @@ fn Table.add_block(self, edit rows: List<Row>, members: [Size], totals: [Int]) {
 }
 
 // Returns a row that sums `totals` by column.
-fn Table.row(self, members: [Size], totals: [Int]) -> Row {
+fn Table.row(self, members: [Size], totals: [i128]) -> Row {
   proved require members.size <= @label_count() and @is_block(members, totals)
   claim @is_right(result) and result.members == members and result.total == totals.sum()
 
-  var figures = List.filled(@columns().size, 0)
+  var figures = List.filled(@columns().size, i128(0))
   if not figures.is_empty() {
     for at, total in totals {
       invariant figures.size == @columns().size and figures.sum() == totals[..at].sum()
@@ -182,7 +237,7 @@ fn Table.row(self, members: [Size], totals: [Int]) -> Row {
     }
 
     prove every column, member in @columns() {
-      figures[column] == @pieces_where(
+      figures[column] == @amount_where(
         cell => @is_under(members, cell) and @has_member(cell, @axes.size - 1, member)
       )
     } by {
@@ -209,11 +264,14 @@ fn Table.words(self, row: Row) -> List<Text> {
   // The labels name the row's members, and each number is written in its own column.
   claim result.size == @label_count() + row.figures.size + 1
   claim every axis, member in row.members { result[axis] == @name(axis, member) }
-  claim every column, figure in row.figures { result[@label_count() + column] == "{figure}" }
-  claim result[result.size - 1] == "{row.total}"
+  claim every column, figure in row.figures {
+    result[@label_count() + column] == @unit.text(figure)
+  }
+
+  claim result[result.size - 1] == @unit.text(row.total)
 
   var words = List.filled_by(row.members.size, axis => @name(axis, row.members[axis]))
   if words.size < @label_count() { words.push("total") }
   words.grow_to(@label_count(), "")
-  words + row.figures.map(figure => "{figure}") + ["{row.total}"]
+  words + row.figures.map(figure => @unit.text(figure)) + [@unit.text(row.total)]
 }

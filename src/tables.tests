@@ -11,7 +11,7 @@ fn rendered(by: [Size], sizes: [Bool] = [true, true]) -> Text {
   changes = List.filled_by(8, cell => Change { cell, quantity: quantities[cell] })
   order.assign(1, grid.cells(selection), 25, changes, Curves(grid.cell_count))
   selection.picked[2] = copy sizes
-  render(grid, order, selection, by).trim_end()
+  render(grid, order, Prices(8), :pieces, selection, by).trim_end()
 }
 
 test "a full table has subtotals, and leaves out empty rows" {

@@ -36,9 +36,9 @@ spec fn Table.is_placed(self, cell: Size, level: Int, block: Int) -> Bool {
   block * @span(level) + @place(cell, level) == @place(cell, 0)
 }
 
-spec fn Table.is_block(self, members: [Size], totals: [Int]) -> Bool {
+spec fn Table.is_block(self, members: [Size], totals: [i128]) -> Bool {
   totals.size == @span(members.size) and every place, total in totals {
-    total == @pieces_where(cell => @is_under(members, cell) and @place(cell, members.size) == place)
+    total == @amount_where(cell => @is_under(members, cell) and @place(cell, members.size) == place)
   }
 }
 
@@ -68,7 +68,7 @@ proof fn Table.place_splits(self, cell: Size, level: Int, at: Int, place: Int) {
   @place_is_inside(cell, level + 1)
 }
 
-proof fn Table.part_is_block(self, members: [Size], totals: [Int], at: Int, part: [Int]) {
+proof fn Table.part_is_block(self, members: [Size], totals: [i128], at: Int, part: [i128]) {
   spec level = members.size
 
   require level < @axes.size, 0 <= at < @axes[level].members.size, @is_block(members, totals)
@@ -86,7 +86,7 @@ proof fn Table.part_is_block(self, members: [Size], totals: [Int], at: Int, part
   }
 
   prove every place, total in part {
-    total == @pieces_where(cell => @is_under(longer, cell) and @place(cell, level + 1) == place)
+    total == @amount_where(cell => @is_under(longer, cell) and @place(cell, level + 1) == place)
   } by {
     prove every cell in @cells {
       (@place(cell, level) == at * size + place)
@@ -97,12 +97,12 @@ proof fn Table.part_is_block(self, members: [Size], totals: [Int], at: Int, part
   }
 }
 
-proof fn Table.block_adds_up(self, members: [Size], totals: [Int], count: Int) {
+proof fn Table.block_adds_up(self, members: [Size], totals: [i128], count: Int) {
   require @is_block(members, totals), 0 <= count <= totals.size
   claim totals[..count].sum()
-    == @pieces_where(cell => @is_under(members, cell) and @place(cell, members.size) < count)
+    == @amount_where(cell => @is_under(members, cell) and @place(cell, members.size) < count)
   claim if count == totals.size {
-    totals.sum() == @pieces_where(cell => @is_under(members, cell))
+    totals.sum() == @amount_where(cell => @is_under(members, cell))
   }
 
   prove every cell in @cells { 0 <= @place(cell, members.size) < totals.size } by {
@@ -114,7 +114,7 @@ proof fn Table.block_adds_up(self, members: [Size], totals: [Int], count: Int) {
 
 // What the first `count` figures of a block put in a column.
 spec fn Table.column_sum(self, members: [Size], column: Int, count: Int) -> Int {
-  @pieces_where(cell => {
+  @amount_where(cell => {
     @is_under(members, cell)
       and 0 <= @place(cell, members.size) < count
       and @rank(cell, @axes.size - 1) == column
@@ -134,7 +134,7 @@ proof fn Table.place_ends_in_column(self, cell: Size, level: Int) {
   if level < @axes.size - 1 { @place_ends_in_column(cell, level + 1) }
 }
 
-proof fn Table.column_grows(self, members: [Size], totals: [Int], column: Int, at: Int) {
+proof fn Table.column_grows(self, members: [Size], totals: [i128], column: Int, at: Int) {
   spec width = @axes[@axes.size - 1].members.size
 
   require members.size < @axes.size, width > 0, @is_block(members, totals), 0 <= at < totals.size
@@ -154,7 +154,7 @@ proof fn Table.column_is_whole(self, members: [Size], column: Int) {
 
   require 0 <= column < @axes[last].members.size
 
-  claim @column_sum(members, column, @span(members.size)) == @pieces_where(
+  claim @column_sum(members, column, @span(members.size)) == @amount_where(
     cell => @is_under(members, cell) and @has_member(cell, last, @axes[last].members[column])
   )
 

@@ -48,6 +48,8 @@ fn words_in(lines: [Text]) -> List<List<Text>> {
 
 data Hold { line: Int, text: Text, is_total: Bool, cells: List<Int> }
 
+data Budget { line: Int, cells: List<Int>, cents: Int }
+
 // What an assignment did. `by_curve` and `evenly` are the cells that had no proportions to follow.
 data Event {
   line: Int,
@@ -68,6 +70,8 @@ type Model {
   holds: List<Hold> = [],
   history: List<Event> = [],
   prices: Map<Int, Int> = Map(),  // in cents, by cell
+  budgets: List<Budget> = [],
+  plain: List<Step> = [],  // the accepted steps so far, without any money
 }
 
 // Every curve has this average weight, which any generated curve's sum divides.
@@ -365,7 +369,8 @@ fn Model.objection(self, hold: Hold, assigned: [Int], target: Int) -> Text? {
 }
 
 // What has to be said of a target that can't be reached. Each reason is given only if it's true.
-fn Model.reason(self, assigned: [Int], target: Int) -> Text {
+fn Model.reason(self, area: Area, target: Int) -> Text {
+  assigned = @shop.cells(area)
   if target < 0 {
     return "that comes to {target}, and a quantity can't be below 0"
   }
@@ -408,25 +413,52 @@ fn Model.reason(self, assigned: [Int], target: Int) -> Text {
   "the cells that can move come in packs of {listed(Set.of(packs).keys().sorted())}, "
     + "which can't make {target}"
     + (if is_blocked { " and keep what's held by {lines_of(linked)}" } else { "" })
-    + @spread(assigned, @holds).advice(target)
+    + @advice(area, target)
 }
 
 fn Spread.without_totals(self) -> Spread { Spread { ..self, sums: [@sums[0]] } }
 
 // Names the nearest targets on each side that can be reached, among the next 100 that the assigned
-// cells' packs allow.
-fn Spread.advice(self, target: Int) -> Text {
+// cells' packs allow. It leaves out any that a budget would refuse.
+fn Model.advice(self, area: Area, target: Int) -> Text {
+  spread = @spread(@shop.cells(area), @holds)
   var step = 0, nearest = List<Int>()
-  for lot in @lots {
+  for lot in spread.lots {
     if lot.sums.has(0) { step = step.gcd(lot.pack) }
   }
 
   for direction in [-1, 1] {
     others = numbers(100 * step).map(distance => target + direction * (distance + 1))
-    if others.first_where(other => @can_reach(other)) is some(other) { nearest.push(other) }
+    if others.first_where(other => spread.can_reach(other)) is some(other) { nearest.push(other) }
   }
 
+  nearest.retain(other => @budget_against(area, other) is none)
   if nearest.is_empty() { "" } else { "; try {listed(nearest, "or")}" }
+}
+
+// The cells after an assignment, if the program would accept it in a plan that had no money. The
+// model allows several spreads, so only the program can say which one it makes.
+fn Model.trial(self, area: Area, target: Int) -> List<Int>? {
+  steps = @plain + [plans.assigning(area, target)]
+  lines = plans.written(@shop, steps, numbers(@shop.dimensions.size))
+  report = report_of(script.parse(lines.join("\n")))
+  if report.refused_count > 0 { return none }
+
+  table = report.text.cut_text("\n\nThe order\n").1 else panic("an order is printed")
+  @cells_in(table.lines().map(row => copy row))
+}
+
+// What to say of the earliest budget that these quantities exceed.
+fn Model.excess(self, quantities: [Int]) -> Text? {
+  exceeded = @budgets.filter(budget => @value(quantities, budget.cells) > budget.cents)
+  budget = try exceeded.min_by(budget => budget.line)
+  "line {budget.line}'s budget is {in_money(budget.cents)}, "
+    + "and its cells would be worth {in_money(@value(quantities, budget.cells))}"
+}
+
+fn Model.budget_against(self, area: Area, target: Int) -> Text? {
+  if @budgets.is_empty() { return none }
+  @excess(@trial(area, target) else panic("the target can be reached"))
 }
 
 fn Model.assign(edit self, assignment: Assignment, printed: Printed) {
@@ -434,11 +466,18 @@ fn Model.assign(edit self, assignment: Assignment, printed: Printed) {
   target = @target(assignment)
   spread = @spread(assigned, @holds)
   if not spread.can_reach(target) {
-    expect refusal_in(printed.outcome) == @reason(assigned, target)
+    expect refusal_in(printed.outcome) == @reason(assignment.area, target)
     return
   }
 
+  if @budget_against(assignment.area, target) is some(reason) {
+    expect refusal_in(printed.outcome) == reason
+    return
+  }
+
+  // Money has no part in how an assignment is spread.
   after = @cells_in(printed.order)
+  if not @prices.is_empty() { expect @trial(assignment.area, target) == after }
   moved = numbers(after.size).filter(cell => after[cell] != @cells[cell])
   expect printed.outcome
     == ["{total(@cells, assigned)} -> {target}, moving {moved.size.with_noun("cell")}"]
@@ -552,8 +591,35 @@ fn Model.is_priced(self, area: Area, printed: Printed) -> Bool {
 }
 
 fn Model.price(edit self, cells: [Int], cents: Int, printed: Printed) {
-  expect printed.outcome.is_empty()
-  for cell in cells { @prices[cell] = cents }
+  var next = copy self
+  for cell in cells { next.prices[cell] = cents }
+  expect refusal_in(printed.outcome) == next.excess(@cells)
+  if printed.outcome.is_empty() { self = next }
+}
+
+fn Model.budget(edit self, cells: [Int], cents: Int, printed: Printed) {
+  var next = copy self
+  next.budgets.retain(budget => budget.cells != cells)
+  next.budgets.push(Budget { line: printed.line, cells, cents })
+  if next.excess(@cells) is some(reason) {
+    expect refusal_in(printed.outcome) == reason
+    return
+  }
+
+  worth = @value(@cells, cells)
+  expect printed.outcome == ["worth {in_money(worth)}, with {in_money(cents - worth)} left"]
+  self = next
+}
+
+fn Model.release_budget(edit self, cells: [Int], printed: Printed) {
+  if @budgets.any(budget => budget.cells == cells) {
+    expect printed.outcome.is_empty()
+  } else {
+    expect refusal_in(printed.outcome)
+      == "there's no budget on exactly that; name the cells that its `budget` named"
+  }
+
+  @budgets.retain(budget => budget.cells != cells)
 }
 
 fn Model.take_step(edit self, step: Step, printed: Printed) {
@@ -579,8 +645,17 @@ fn Model.take_step(edit self, step: Step, printed: Printed) {
     :show_value(area, by) => if @is_priced(area, printed) {
       expect words_in(printed.outcome) == @table(area, by, is_money: true)
     }
+    :budget(area, cents) => if @is_priced(area, printed) {
+      @budget(@shop.cells(area), cents, printed)
+    }
+    :release_budget(area) => @release_budget(@shop.cells(area), printed)
   }
 
+  if step is :assign(_) | :hold(_) | :release(_) | :pack(_, _) | :curve(_, _) {
+    if refusal_in(printed.outcome) is none { @plain.push(step) }
+  }
+
+  expect @excess(@cells) is none
   expect words_in(printed.order) == @table(@shop.whole(), numbers(@shop.dimensions.size))
 }
 

@@ -21,6 +21,16 @@ pub data Change { cell: Size, quantity: Pieces }
 // What the statement on a line did to one cell, and whether a curve gave that cell a share then.
 pub data Move { line: Int, cell: Size, before: Pieces, after: Pieces, had_share: Bool }
 
+// The quantities as some changes would leave them.
+pub type Preview { quantities: [Pieces], changed: Map<Size, Pieces> }
+
+pub fn Preview.new(order: Order, changes: [Change]) -> Preview {
+  changed = Map.of(changes, change => (change.cell, change.quantity))
+  Preview { quantities: order.quantities, changed }
+}
+
+pub fn Preview.quantity(self, cell: Size) -> Pieces { @changed.get(cell) else @quantities[cell] }
+
 // A hold is on each of some cells, or only on their total.
 pub type HoldKind = cells | total
 

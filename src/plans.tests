@@ -68,6 +68,12 @@ pub type Step =
   | explain(Area)
   | price(Area, cents: Int)
   | show_value(Area, by: List<Int>)
+  | budget(Area, cents: Int)
+  | release_budget(Area)
+
+pub fn assigning(area: Area, pieces: Int) -> Step {
+  :assign(Assignment { area, operator: :set, first: :pieces(pieces), rest: [] })
+}
 
 // Writes a plan, naming its dimensions in the order of `layout`. Each selection has several
 // spellings, and the writer takes them in turn.
@@ -105,6 +111,8 @@ fn Writer.step(edit self, step: Step) -> Text {
     :explain(area) => "explain {@area(area)}"
     :price(area, cents) => "price {in_money(cents)} for {@area(area)}"
     :show_value(area, by) => "show value of {@table(area, by)}"
+    :budget(area, cents) => "budget {in_money(cents)} for {@area(area)}"
+    :release_budget(area) => "release budget for {@area(area)}"
   }
 }
 
@@ -155,7 +163,7 @@ const shops = [
   shop_of(["year Now Next", "buyer Ada", "style Coat Dress Skirt", "size S M"]),
 ]
 
-type Generator { shop: Shop, rng: random.Rng, holds: List<Held> = [] }
+type Generator { shop: Shop, rng: random.Rng, holds: List<Held> = [], budgeted: List<Area> = [] }
 
 // A plan begins with packs and a draft, so that its other steps have something to work on.
 pub fn generated(seed: u64) -> (Shop, List<Step>) {
@@ -209,11 +217,21 @@ pub fn with_money(seed: u64) -> (Shop, List<Step>) {
 }
 
 fn Generator.money_step(edit self) -> Step {
-  match @rng.below(4) {
+  match @rng.below(9) {
     0..=2 => :price(@area(), @price())
+    3..=5 => {
+      area = @area()
+      @budgeted.push(area)
+      :budget(area, @sum())
+    }
+    6 => :budget(@rng.choice(@budgeted) else @area(), @sum())
+    7 => :release_budget(@rng.choice(@budgeted) else @area())
     else => :show_value(@area(), @by())
   }
 }
+
+// It's often just what some pieces cost, or a cent less.
+fn Generator.sum(edit self) -> Int { max(@price() * @rng.below(16) - @rng.below(2), 0) }
 
 fn Generator.price(edit self) -> Int { [100, 105, 250, 999, 2000][@rng.below(5)] }
 
@@ -267,7 +285,7 @@ pub fn with_gaps(seed: u64) -> (Shop, List<Step>) {
     for style in 0..3 {
       area = Area { picks: [[store], [style], [0]] }
       pieces = rng.between(1, 3) * if style == 2 { 2 } else { 1 }
-      step: Step = :assign(Assignment { area, operator: :set, first: :pieces(pieces), rest: [] })
+      step = assigning(area, pieces)
       if rng.chance(0.3) { fillings.push(step) } else { steps.push(step) }
     }
   }

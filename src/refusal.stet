@@ -1,4 +1,5 @@
 // The reasons for which a statement changes nothing, and the words for them.
+import ./money
 import ./order { max_pieces }
 
 // How the assigned cells lie against those of a held total.
@@ -22,6 +23,8 @@ pub type Refusal =
   | misfit(cell: Text, pieces: Int, pack: Int)
   | not_held
   | no_price(cell: Text)
+  | over_budget(line: Int, limit: Int, worth: i128)
+  | no_budget
 
 pub fn Refusal.reason(self) -> Text {
   match self {
@@ -45,6 +48,9 @@ pub fn Refusal.reason(self) -> Text {
     :misfit(cell, pieces, pack) => "{cell} is {pieces}, which isn't a multiple of {pack}"
     :not_held => "there's no hold on exactly that; write it as it was written after `hold`"
     :no_price(cell) => "{cell} has no price"
+    :over_budget(line, limit, worth) => "line {line}'s budget is {money.text(limit)}, "
+      + "and its cells would be worth {money.text(worth)}"
+    :no_budget => "there's no budget on exactly that; name the cells that its `budget` named"
   }
 }
 

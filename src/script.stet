@@ -6,7 +6,7 @@ import unicode
 import ./amount { Term, whole }
 import ./curves { Curve, max_curve_weight }
 import ./grid { Dimension, Grid, Selection, max_cells }
-import ./money { Price, max_price }
+import ./money { Price, max_price, max_sum }
 import ./order { HoldKind, Pack, max_pack, max_pieces }
 import ./tables { Unit }
 
@@ -20,6 +20,8 @@ pub type Action =
   | curve(Selection, Curve)
   | pack(Selection, Pack)
   | price(Selection, Price)
+  | budget(Selection, limit: Int)
+  | release_budget(Selection)
   | hold(HoldKind, Selection)
   | release(HoldKind, Selection)
   | show(Unit, Selection, by: List<Size>)
@@ -135,11 +137,17 @@ fn Script.action(self, edit input: Scanner) -> Action {
     return :price(scope(@grid, edit input), price)
   }
 
+  if keyword(edit input, "budget") {
+    limit = cents(edit input, 0, max_sum)
+    return :budget(scope(@grid, edit input), limit)
+  }
+
   if keyword(edit input, "hold") {
     return :hold(hold_kind(edit input), selection(@grid, edit input))
   }
 
   if keyword(edit input, "release") {
+    if keyword(edit input, "budget") { return :release_budget(scope(@grid, edit input)) }
     return :release(hold_kind(edit input), selection(@grid, edit input))
   }
 
@@ -147,7 +155,7 @@ fn Script.action(self, edit input: Scanner) -> Action {
   if keyword(edit input, "explain") { return :explain(selection(@grid, edit input)) }
   if not is_at_selection(input) {
     fail input.error(
-      "expected dimension, curve, pack, price, hold, release, show, explain or order"
+      "expected dimension, curve, pack, price, budget, hold, release, show, explain or order"
     )
   }
 

@@ -109,6 +109,14 @@ test "a price is in cents, and has at most two decimal places" {
   expect mistake("price 1,200") == "8: expected the end of the line"
 }
 
+test "a budget is from 0 to a trillion" {
+  expect action_of("budget 0") is :budget(_, 0)
+  expect action_of("budget 1000000000000.00 for order[Paris]") is :budget(_, 100_000_000_000_000)
+  expect action_of("release budget") is :release_budget(_)
+  expect mistake("budget 1000000000000.01")
+    == "8: expected money from 0.00 to 1000000000000.00, with at most two decimal places"
+}
+
 test "a table may be of value" {
   expect action_of("show value of order by size") is :show(:money, _, _)
   expect mistake("show value order") == "12: expected `of`"

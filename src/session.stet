@@ -1,9 +1,11 @@
 // Runs a plan's statements in turn, and writes what each one did.
 import ./amount
+import ./budgets { Budget, Budgets }
 import ./curves { Curves }
 import ./explain
 import ./grid { Selection }
-import ./order { Order, max_pieces }
+import ./money { Price }
+import ./order { Change, Order, Preview, max_pieces }
 import ./prices { Prices }
 import ./refusal { Refusal }
 import ./script { Script, Statement }
@@ -30,12 +32,18 @@ pub fn run<E>(script: Script, print: fn(Str) fails E) -> Int {
 
 fn indented(text: Str) -> Text { text.lines().map(line => "  {line}\n").join("") }
 
-type Session { script: read Script, order: Order, curves: Curves, prices: Prices }
+type Session { script: read Script, order: Order, curves: Curves, prices: Prices, budgets: Budgets }
   claim @order.is_on(@script.grid)
 
 fn Session.new(script: Script) -> Session {
   count = script.grid.cell_count
-  Session { script, order: Order(count), curves: Curves(count), prices: Prices(count) }
+  Session {
+    script,
+    order: Order(count),
+    curves: Curves(count),
+    prices: Prices(count),
+    budgets: Budgets(),
+  }
 }
 
 // Returns what to print below the statement.
@@ -99,7 +107,12 @@ fn Session.perform(edit self, statement: Statement) -> Text {
     :pack(scope, pack) => @order.set_pack(grid.cells(scope), pack) catch misfit {
       fail Refusal.misfit(grid.name_cell(misfit.cell), @order.quantities[misfit.cell], pack)
     }
-    :price(scope, price) => @prices.set(grid.cells(scope), price)
+    :price(scope, price) => @set_price(scope, price)
+    :budget(scope, limit) => {
+      worth = @set_budget(statement.line, scope, limit)
+      return "worth {money.text(worth)}, with {money.text(limit - worth)} left"
+    }
+    :release_budget(scope) => if not @budgets.release(scope) { fail Refusal.no_budget }
     :hold(kind, selection) => {
       @order.hold(grid, statement.line, kind, selection)
       return "held at {@order.total_in(grid, selection)}"
@@ -133,10 +146,60 @@ fn Session.assign(edit self, line: Int, selection: Selection, target: Int) {
   }
 
   grid = @script.grid
-  changes = spread.propose(grid, @order, @curves, selection, target)
+  changes = spread.propose(grid, @order, @curves, selection, target) catch refusal {
+    :not_in_packs(_, packs, lines, nearest) = refusal else fail refusal
+    advice = nearest.filter(other => not @is_over_budget(selection, other))
+    fail Refusal.not_in_packs(target, packs, lines, advice)
+  }
+
   growth = changes.sum(change => change.quantity - @order.quantities[change.cell])
   if @order.total + growth > max_pieces { fail Refusal.too_many_pieces }
+  @check_budgets(changes)
   @order.assign(line, grid.cells(selection), target, changes, @curves)
+}
+
+// Refuses changes that would exceed a budget, and names the earliest.
+fn Session.check_budgets(self, changes: [Change]) {
+  if @budgets.all.is_empty() { return }
+
+  after = Preview(@order, changes)
+  for budget in @budgets.all {
+    budget.check(cell => @prices.value(cell, after.quantity(cell)))
+  }
+}
+
+// Whether it's a budget that would refuse this assignment.
+fn Session.is_over_budget(self, selection: Selection, target: Int) -> Bool {
+  if @budgets.all.is_empty() { return false }
+
+  changes = spread.propose(@script.grid, @order, @curves, selection, target) catch _ {
+    return false
+  }
+
+  @check_budgets(changes) catch _ { return true }
+  false
+}
+
+fn Session.set_price(edit self, scope: Selection, price: Price) {
+  grid = @script.grid
+  for budget in @budgets.all {
+    budget.check(cell => {
+      pieces = @order.quantities[cell]
+      if grid.contains(scope, cell) { i128(pieces) * price } else { @prices.value(cell, pieces) }
+    })
+  }
+
+  @prices.set(grid.cells(scope), price)
+}
+
+// Returns what the budget's cells are worth.
+fn Session.set_budget(edit self, line: Int, selection: Selection, limit: Int) -> i128 {
+  cells = @script.grid.cells(selection)
+  @prices.check_cover(@script.grid, cells)
+  worth = @prices.value_of(@order, cells)
+  if worth > limit { fail Refusal.over_budget(line, limit, worth) }
+  @budgets.set(Budget { line, selection, cells, limit })
+  worth
 }
 
 fn Session.whole_order(self) -> Text {

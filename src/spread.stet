@@ -59,44 +59,103 @@ pub fn propose(
     is_in_the_way(grid, order, selection, target, pieces, line)
   }
 
-  cells = grid.cells(selection)
-  total = order.total_of(cells)
+  total = order.total_in(grid, selection)
   if total == target { return [] }
 
-  holds = holds_in_play(order, selection)
-  frozen = frozen_by(holds)
-  free = thawed(cells, frozen)
-  held_pieces = total - order.total_of(free)
-  lines = holds
+  spread = Spread(grid, order, selection)
+  held_pieces = total - order.total_of(spread.free)
+  lines = spread.holds
     .filter(hold => hold.kind is :cells and hold.selection.overlaps(selection))
     .map(hold => hold.line)
 
-  if free.is_empty() { fail Refusal.all_held(held_pieces, lines) }
+  if spread.free.is_empty() { fail Refusal.all_held(held_pieces, lines) }
   if target < held_pieces { fail Refusal.below_held(held_pieces, lines) }
 
-  held_totals = holds.filter(hold => hold.kind is :total).map(hold => thawed(hold.cells, frozen))
-  proof free_cells_are_safe(grid, order, selection, cells, holds, frozen, free, held_totals)
-
-  // Selecting only sizes that the curves leave out is a way to ask for them, so they share evenly.
-  is_off_curve = cells.all(cell => curves.weights[cell] == 0)
-  lots = Lots {
-    all: lots_of(order, curves, free, held_totals, is_off_curve),
-    total,
-    held_total_count: held_totals.size,
-    room: max_pieces - order.total,
-  }
-
+  lots = spread.lots(curves)
   if not lots.all.any(lot => lot.is_selected) { fail Refusal.off_curve(lines) }
-  for hold in holds {
+  for hold in spread.holds {
     nesting = rules_out(hold, selection, target) else continue
     proof hold_is_in_the_way(grid, order, selection, target, hold)
     fail Refusal.ruled_out(nesting, hold.figures[0], hold.line)
   }
 
-  proof lots_are_valid(order, lots, free, held_totals)
-  sizes = lots.sizes(target, holds.map(hold => hold.line))
-  changes = dealt(grid, proof_only(order), lots, sizes)
-  proof dealing_keeps_rules(order, cells, free, held_totals, lots, target, sizes, changes)
+  sizes = lots.sizes(target, spread.lines())
+  spread.changes(lots, proof_only(target), sizes)
+}
+
+// What an assignment to a selection has to work with, whatever its target.
+pub type Spread {
+  pub readonly grid: read Grid,
+  pub readonly order: read Order,
+  pub readonly selection: read Selection,
+  pub readonly cells: List<Size>,
+  holds: List<read Hold>,  // those that it touches
+  // The cells that may move, in the selection and in each held total.
+  free: List<Size>,
+  held_totals: List<List<Size>>,
+}
+  claim @order.is_on(@grid) and @grid.lists(@selection, @cells)
+  claim are_in_play(@holds, @order.holds, @selection)
+  claim is_safe(@order, @cells, @free, @held_totals)
+  claim every cells in @held_totals { is_rising(cells) }
+  claim every cell: Size {
+    if is_free(cell, @free, @held_totals) { may_move(@grid, @order, @selection, cell) }
+  }
+
+pub fn Spread.new(grid: Grid, order: Order, selection: Selection) -> Spread {
+  proved require order.is_on(grid)
+  claim identical(result.grid, grid) and identical(result.order, order)
+  claim result.selection == selection and result.cells == grid.cells(selection)
+
+  cells = grid.cells(selection)
+  holds = holds_in_play(order, selection)
+  frozen = frozen_by(holds)
+  free = thawed(cells, frozen)
+  held_totals = holds.filter(hold => hold.kind is :total).map(hold => thawed(hold.cells, frozen))
+  proof free_cells_are_safe(grid, order, selection, cells, holds, frozen, free, held_totals)
+  Spread { grid, order, selection, cells, holds, free, held_totals }
+}
+
+// The lines of the holds that it touches.
+pub fn Spread.lines(self) -> List<Int> { @holds.map(hold => hold.line) }
+
+pub spec fn Spread.is_cut_into(self, lots: Lots) -> Bool {
+  lots.is_valid()
+    and are_lots(@order, lots.all, @free, @held_totals)
+    and lots.held_total_count == @held_totals.size
+    and lots.total == sum_of(@cells, @order.quantities)
+}
+
+pub fn Spread.lots(self, curves: Curves) -> Lots {
+  claim @is_cut_into(result)
+
+  // Selecting only sizes that the curves leave out is a way to ask for them, so they share evenly.
+  is_off_curve = @cells.all(cell => curves.weights[cell] == 0)
+  lots = Lots {
+    all: lots_of(@order, curves, @free, @held_totals, is_off_curve),
+    total: @order.total_of(@cells),
+    held_total_count: @held_totals.size,
+    room: max_pieces - @order.total,
+  }
+
+  proof lots_are_valid(@order, lots, @free, @held_totals)
+  lots
+}
+
+// The changes bring the selection to the target, keep every hold and pack, and go no further than
+// an assignment may.
+pub spec fn Spread.is_met_by(self, target: Int, changes: [Change]) -> Bool {
+  @order.allows(changes)
+    and @order.would_reach(@cells, target, changes)
+    and every change in changes { may_move(@grid, @order, @selection, change.cell) }
+}
+
+pub fn Spread.changes(self, lots: Lots, target: ProofOnly<Int>, sizes: [Int]) -> List<Change> {
+  proved require @is_cut_into(lots) and lots.reach(target, sizes)
+  claim @is_met_by(target, result)
+
+  changes = dealt(@grid, proof_only(@order), lots, sizes)
+  proof dealing_keeps_rules(@order, @cells, @free, @held_totals, lots, target, sizes, changes)
   changes
 }
 

@@ -45,7 +45,11 @@ pub fn render(script: Script, order: Order, selection: Selection) -> Text {
 }
 
 fn causes(grid: Grid, statement: Statement, explained: Selection, moves: [Move]) -> List<Cause> {
-  :assign(assigned, _) = statement.action else panic("only an assignment moves cells")
+  assigned = match statement.action {
+    :assign(selection, _) | :spend(selection, _) => selection
+    else => panic("only an assignment or a spend moves cells")
+  }
+
   if assigned == explained { return [:direct] }
 
   is_part = assigned.is_within(explained)

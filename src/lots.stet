@@ -98,7 +98,7 @@ fn Lots.may_stay_empty(self) -> List<Bool> {
 }
 
 // Empty regions stay empty if the others can do without them.
-fn Lots.solve(self, target: Int, edit budget: Budget) -> List<Int> {
+pub fn Lots.solve(self, target: Int, edit budget: Budget) -> List<Int> {
   proved require @is_valid()
   claim if succeeds { @reach(target, result) }
 
@@ -193,6 +193,25 @@ fn Lots.is_possible_unpacked(self, target: Int) -> Bool {
   true
 }
 
+pub fn Lots.has_room_for(self, sizes: [Int]) -> Bool {
+  sizes.sum() - @all.sum(lot => lot.pieces) <= @room
+}
+
+// Far below the weight of any lot, so that the slack gets only what none of them can take.
+const slack_weight = 1e-30
+
+// Returns a target that can be reached, at or not far below `most`. It adds a group of slack to the
+// selection, so it's only impossible if every target up to `most` is.
+pub fn Lots.target_up_to(self, most: Int) -> Int {
+  proved require @is_valid()
+
+  var problem = @problem(most, fills_empty: true), budget = Budget {}
+  slack = problem.groups.size
+  problem.groups.push(Group { pack: 1, weight: slack_weight })
+  add_to(edit problem.sums[@held_total_count], slack, 0)
+  most - untangle.solve(problem, edit budget)[slack]
+}
+
 fn Lots.packs(self) -> List<Int> { Set.of(@all.map(lot => lot.pack)).keys().sorted() }
 
 // How many targets to try in each direction, for the advice in a refusal.
@@ -217,7 +236,7 @@ fn Lots.nearest(self, target: Int) -> List<Int> {
       other = first + tried * stride
       if other < held_pieces or other > max_pieces or budget.steps <= 0 { break }
       sizes = @solve(other, edit budget) catch _ { continue }
-      if sizes.sum() - @all.sum(lot => lot.pieces) > @room { continue }
+      if not @has_room_for(sizes) { continue }
       nearest.push(other)
       break
     }

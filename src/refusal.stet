@@ -25,6 +25,7 @@ pub type Refusal =
   | no_price(cell: Text)
   | over_budget(line: Int, limit: Int, worth: i128)
   | no_budget
+  | held_over_sum(sum: Int, lines: List<Int>)
 
 pub fn Refusal.reason(self) -> Text {
   match self {
@@ -51,6 +52,8 @@ pub fn Refusal.reason(self) -> Text {
     :over_budget(line, limit, worth) => "line {line}'s budget is {money.text(limit)}, "
       + "and its cells would be worth {money.text(worth)}"
     :no_budget => "there's no budget on exactly that; name the cells that its `budget` named"
+    :held_over_sum(sum, lines) =>
+      "what's held by {name_lines(lines)} can't be kept within {money.text(sum)}"
   }
 }
 

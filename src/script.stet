@@ -22,6 +22,7 @@ pub type Action =
   | price(Selection, Price)
   | budget(Selection, limit: Int)
   | release_budget(Selection)
+  | spend(Selection, sum: Int)
   | hold(HoldKind, Selection)
   | release(HoldKind, Selection)
   | show(Unit, Selection, by: List<Size>)
@@ -142,6 +143,12 @@ fn Script.action(self, edit input: Scanner) -> Action {
     return :budget(scope(@grid, edit input), limit)
   }
 
+  if keyword(edit input, "spend") {
+    sum = cents(edit input, 0, max_sum)
+    if not keyword(edit input, "on") { fail input.error("expected `on`") }
+    return :spend(selection(@grid, edit input), sum)
+  }
+
   if keyword(edit input, "hold") {
     return :hold(hold_kind(edit input), selection(@grid, edit input))
   }
@@ -155,7 +162,7 @@ fn Script.action(self, edit input: Scanner) -> Action {
   if keyword(edit input, "explain") { return :explain(selection(@grid, edit input)) }
   if not is_at_selection(input) {
     fail input.error(
-      "expected dimension, curve, pack, price, budget, hold, release, show, explain or order"
+      "expected dimension, curve, pack, price, budget, spend, hold, release, show, explain or order"
     )
   }
 

@@ -117,6 +117,13 @@ test "a budget is from 0 to a trillion" {
     == "8: expected money from 0.00 to 1000000000000.00, with at most two decimal places"
 }
 
+test "a sum to spend is from 0 to a trillion, and is on a selection" {
+  expect action_of("spend 0 on order") is :spend(_, 0)
+  expect action_of("spend 1000000000000 on order[Paris]") is :spend(_, 100_000_000_000_000)
+  expect mistake("spend 1000000000000.01 on order").starts_with("7: expected money from 0.00 to ")
+  expect mistake("spend 5") == "8: expected `on`"
+}
+
 test "a table may be of value" {
   expect action_of("show value of order by size") is :show(:money, _, _)
   expect mistake("show value order") == "12: expected `of`"

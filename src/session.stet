@@ -9,7 +9,8 @@ import ./order { Change, Order, Preview, max_pieces }
 import ./prices { Prices }
 import ./refusal { Refusal }
 import ./script { Script, Statement }
-import ./spread
+import ./spend
+import ./spread { Spread }
 import ./tables
 
 // Returns how many statements were refused. Each outcome goes to `print` before the next statement
@@ -51,8 +52,10 @@ fn Session.perform(edit self, statement: Statement) -> Text {
   // A statement that's refused changes nothing.
   claim if fails { identical(self, old self) }
 
-  // Only an assignment moves a quantity, and one that's accepted reaches the target that it gives.
-  claim statement.action is :assign(_, _) or @order.quantities == old @order.quantities
+  // Only an assignment or a spend moves a quantity. An assignment that's accepted reaches the
+  // target that it gives.
+  claim statement.action is :assign(_, _) | :spend(_, _)
+    or @order.quantities == old @order.quantities
   claim if succeeds and statement.action is :assign(selection, terms) {
     amount.rounds_to(
       amount.exact_sum(terms, @script.grid, old @order),
@@ -101,7 +104,14 @@ fn Session.perform(edit self, statement: Statement) -> Text {
       before = @order.total_in(grid, selection)
       move_count = @order.journal.size
       @assign(statement.line, selection, target)
-      return "{before} -> {target}, moving {(@order.journal.size - move_count).with_noun("cell")}"
+      return movement(before, target, @order.journal.size - move_count)
+    }
+    :spend(selection, sum) => {
+      before = @order.total_in(grid, selection)
+      move_count = @order.journal.size
+      @spend(statement.line, selection, sum)
+      moved = movement(before, @order.total_in(grid, selection), @order.journal.size - move_count)
+      return "{moved}, worth {money.text(@prices.value_of(@order, grid.cells(selection)))}"
     }
     :curve(scope, curve) => @curves.set(grid, scope, curve)
     :pack(scope, pack) => @order.set_pack(grid.cells(scope), pack) catch misfit {
@@ -128,6 +138,10 @@ fn Session.perform(edit self, statement: Statement) -> Text {
   ""
 }
 
+fn movement(before: Int, after: Int, cell_count: Int) -> Text {
+  "{before} -> {after}, moving {cell_count.with_noun("cell")}"
+}
+
 fn Session.assign(edit self, line: Int, selection: Selection, target: Int) {
   // An assignment reaches its target, or changes nothing.
   claim if succeeds { @order.pieces_in(@script.grid, selection) == target }
@@ -152,10 +166,23 @@ fn Session.assign(edit self, line: Int, selection: Selection, target: Int) {
     fail Refusal.not_in_packs(target, packs, lines, advice)
   }
 
+  @apply(line, grid.cells(selection), target, changes)
+}
+
+fn Session.spend(edit self, line: Int, selection: Selection, sum: Int) {
+  grid = @script.grid
+  cells = grid.cells(selection)
+  @prices.check_cover(grid, cells)
+  purchase = spend.most_for(Spread(grid, @order, selection), @curves, @prices, sum)
+  @apply(line, cells, purchase.pieces, purchase.changes)
+}
+
+// Makes the changes, unless they'd overfill the order or exceed a budget.
+fn Session.apply(edit self, line: Int, cells: [Size], target: Int, changes: [Change]) {
   growth = changes.sum(change => change.quantity - @order.quantities[change.cell])
   if @order.total + growth > max_pieces { fail Refusal.too_many_pieces }
   @check_budgets(changes)
-  @order.assign(line, grid.cells(selection), target, changes, @curves)
+  @order.assign(line, cells, target, changes, @curves)
 }
 
 // Refuses changes that would exceed a budget, and names the earliest.

@@ -1,0 +1,156 @@
+// Finds how many pieces a sum buys, by working out what assigning various numbers would do.
+//
+// More pieces mostly cost more, so halving gets near to the answer. But rounding to packs can make
+// a larger number cheaper, so the next ones are then tried too, and the search goes on from any
+// that fits.
+import ./curves { Curves }
+import ./lots { Lots }
+import ./order { Change, Preview, max_pieces }
+import ./packing { Packing }
+import ./prices { Prices }
+import ./refusal { Refusal }
+import ./search { Budget }
+import ./spread { Spread }
+
+// Of the numbers that the packs allow, none of this many after the one that's bought may fit.
+const look_ahead = 100
+
+// A number of pieces, and the changes that assigning it would make.
+pub data Purchase { pieces: Int, changes: List<Change> }
+
+// `sum` is in cents, and each selected cell has a price.
+pub fn most_for(spread: Spread, curves: Curves, prices: Prices, sum: Int) -> Purchase {
+  lots = spread.lots(curves)
+  var search = Search { spread, lots, prices, sum }
+  _ = search.weigh(lots.total)
+  if range_of(spread, lots, prices, sum) is some(range) { search.run(range) }
+
+  take search.best else {
+    if search.has_given_up { fail Refusal.gave_up }
+    fail Refusal.held_over_sum(sum, spread.lines())
+  }
+}
+
+// The numbers that may fit. They're the held pieces and some whole packs, from `least` to `most`.
+type Range { held_pieces: Int, packing: Packing, least: Int, most: Int }
+
+// Returns none if no cell can move, or those that can't are already worth too much.
+fn range_of(spread: Spread, lots: Lots, prices: Prices, sum: Int) -> Range? {
+  selected = lots.all.filter(lot => lot.is_selected)
+  cells = selected.flat_map(lot => lot.portions.map(portion => portion.cell))
+  cheapest = try cells.map(cell => prices.cents[cell]).min()
+  held_value = prices.value_of(spread.order, spread.cells) - prices.value_of(spread.order, cells)
+  if held_value > sum { return none }
+
+  held_pieces = lots.total - spread.order.total_of(cells)
+  most = min(held_pieces + Int(sum - held_value) / cheapest, max_pieces)
+  packing = Packing(Set.of(selected.map(lot => lot.pack)).keys())
+  Range { held_pieces, packing, least: held_pieces, most }
+}
+
+// The numbers that the packs allow, from `first` on, in one direction.
+fn Range.nearest(self, first: Int, direction: Int) -> List<Int> {
+  @packing.nearest(first - @held_pieces, direction, look_ahead).map(pieces => @held_pieces + pieces)
+}
+
+// `too_much` is a number that can be reached, but costs too much or overfills the order.
+type Verdict = fits | too_much | impossible | gave_up
+
+type Search {
+  spread: read Spread,
+  lots: read Lots,
+  prices: read Prices,
+  sum: Int,
+  verdicts: Map<Int, Verdict> = Map(),
+  best: Purchase? = none,  // the most that's known to fit
+  has_given_up: Bool = false,
+}
+
+fn Search.run(edit self, range: Range) {
+  var start = @best?.pieces else @fewest(range)
+  loop {
+    @climb(range, start)
+    ahead = range.nearest((@best?.pieces else start) + 1, 1).filter(pieces => pieces <= range.most)
+    start = ahead.reversed().first_where(pieces => @weigh(pieces) is :fits) else return
+  }
+}
+
+// Returns the fewest pieces that the holds allow, or any number that's found to fit on the way.
+fn Search.fewest(edit self, range: Range) -> Int {
+  var ruled_out = range.least - 1, fewest = min(@lots.total, range.most + 1), next = range.least
+  while @best is none and ruled_out + 1 < fewest {
+    if @reachable(range, ruled_out, next) is some(pieces) {
+      fewest = pieces
+    } else {
+      ruled_out = next
+    }
+
+    next = ruled_out + (fewest - ruled_out) / 2
+  }
+
+  fewest
+}
+
+// Looks above `start` for a place where the numbers stop fitting.
+fn Search.climb(edit self, range: Range, start: Int) {
+  var low = start, high = range.most + 1
+  while low + 1 < high {
+    middle = low + (high - low) / 2
+    if @reachable(range, low, middle) is some(pieces) and @weigh(pieces) is not :fits {
+      high = pieces
+    } else {
+      low = middle
+    }
+  }
+}
+
+// Weighs and returns a number that can be reached, above `floor` and at or near below `ceiling`.
+fn Search.reachable(edit self, range: Range, floor: Int, ceiling: Int) -> Int? {
+  for pieces in range.nearest(ceiling, -1) {
+    if pieces <= floor { return none }
+    match @weigh(pieces) {
+      :fits | :too_much => return pieces
+      :impossible => {}
+      :gave_up => break
+    }
+  }
+
+  // Held totals can leave a gap that's too long to step across.
+  pieces = @lots.target_up_to(ceiling) catch e {
+    if e is :gave_up { @has_given_up = true }
+    return none
+  }
+
+  if pieces <= floor { return none }
+  _ = @weigh(pieces)
+  pieces
+}
+
+fn Search.weigh(edit self, pieces: Int) -> Verdict {
+  if @verdicts.get(pieces) is some(known) { return known }
+
+  verdict = @try_to_buy(pieces)
+  @verdicts[pieces] = verdict
+  if verdict is :gave_up { @has_given_up = true }
+  verdict
+}
+
+// Does what an assignment would, as far as its changes, and keeps those if they're the best so far.
+fn Search.try_to_buy(edit self, pieces: Int) -> Verdict {
+  var changes = List<Change>()
+  if pieces != @lots.total {
+    var budget = Budget {}
+    sizes = @lots.solve(pieces, edit budget) catch e {
+      return if e is :gave_up { :gave_up } else { :impossible }
+    }
+
+    if not @lots.has_room_for(sizes) { return :too_much }
+    changes = @spread.changes(@lots, proof_only(pieces), sizes)
+  }
+
+  after = Preview(@spread.order, changes)
+  worth = @spread.cells.sum(cell => @prices.value(cell, after.quantity(cell)))
+  if worth > @sum { return :too_much }
+  if pieces > (@best?.pieces else -1) { @best = Purchase { pieces, changes } }
+  :fits
+}

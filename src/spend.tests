@@ -1,0 +1,175 @@
+import ./fixtures { report_of }
+import ./script
+
+test "a spend buys more or fewer, around held cells, and is explained as an assignment" {
+  plan = """
+    dimension store: Milan, Paris
+    dimension style: Coat, Dress
+    dimension size: S, M, L
+    curve size: S = 1, M = 2, L = 1
+    price 420 for order[Coat]
+    price 180 for order[Dress]
+    spend 24000 on order
+    hold order[Paris]
+    spend 36100 on order
+    spend 11999.99 on order
+    spend 12000 on order[Paris]
+    spend 6000 on order[Milan, Coat]
+    order[Milan, Coat] += 2
+    explain order[Milan, Coat]
+    show value of order by store, style
+    """
+
+  expect report_of(script.parse(plan)).text == """
+    line 4: curve size: S = 1, M = 2, L = 1
+    line 5: price 420 for order[Coat]
+    line 6: price 180 for order[Dress]
+    line 7: spend 24000 on order
+      0 -> 80, moving 12 cells, worth 24000.00
+    line 8: hold order[Paris]
+      held at 40
+    line 9: spend 36100 on order
+      80 -> 120, moving 6 cells, worth 36000.00
+    line 10: spend 11999.99 on order
+      REFUSED, and nothing changed: what's held by line 8 can't be kept within 11999.99
+    line 11: spend 12000 on order[Paris]
+      40 -> 40, moving 0 cells, worth 12000.00
+    line 12: spend 6000 on order[Milan, Coat]
+      40 -> 14, moving 3 cells, worth 5880.00
+    line 13: order[Milan, Coat] += 2
+      14 -> 16, moving 2 cells
+    line 14: explain order[Milan, Coat]
+      line  change  result  statement                         how
+         7     +20      20  spend 24000 on order              by the fallback curve
+         9     +20      40  spend 36100 on order              in proportion
+        12     -26      14  spend 6000 on order[Milan, Coat]  assigned directly
+        13      +2      16  order[Milan, Coat] += 2           assigned directly
+    line 15: show value of order by store, style
+      store      Coat     Dress     total
+      Milan   6720.00   7200.00  13920.00
+      Paris   8400.00   3600.00  12000.00
+      total  15120.00  10800.00  25920.00
+
+    The order
+      store  style   S   M   L  total
+      Milan  Coat    5   8   3     16
+      Milan  Dress  10  20  10     40
+      Milan  total  15  28  13     56
+      Paris  Coat    5  10   5     20
+      Paris  Dress   5  10   5     20
+      Paris  total  10  20  10     40
+      total         25  48  23     96
+
+    """
+}
+
+test "a spend looks past a number that costs too much" {
+  plan = """
+    dimension store: Milan, Paris, Tokyo
+    dimension style: Coat, Dress, T-shirt
+    dimension color: Black, Camel
+    dimension size: S, M, L
+    curve size: S = 1, M = 2, L = 1
+    pack 2 for order[Coat]
+    pack 6 for order[T-shirt]
+    order = 480
+    price 420 for order[Coat]
+    price 185.50 for order[Dress]
+    price 39.90 for order[T-shirt]
+    spend 90000 on order
+    show value of order by style
+    """
+
+  expect report_of(script.parse(plan)).text == """
+    line 5: curve size: S = 1, M = 2, L = 1
+    line 6: pack 2 for order[Coat]
+    line 7: pack 6 for order[T-shirt]
+    line 8: order = 480
+      0 -> 480, moving 54 cells
+    line 9: price 420 for order[Coat]
+    line 10: price 185.50 for order[Dress]
+    line 11: price 39.90 for order[T-shirt]
+    line 12: spend 90000 on order
+      480 -> 421, moving 29 cells, worth 89959.10
+    line 13: show value of order by style
+      style       total
+      Coat     58800.00
+      Dress    25413.50
+      T-shirt   5745.60
+      total    89959.10
+
+    The order
+      store  style    color    S    M    L  total
+      Milan  Coat     Black    6   12    6     24
+      Milan  Coat     Camel    4   12    6     22
+      Milan  Dress    Black    6   11    6     23
+      Milan  Dress    Camel    6   11    6     23
+      Milan  T-shirt  Black    6   12    6     24
+      Milan  T-shirt  Camel    6   12    6     24
+      Milan  total            34   70   36    140
+      Paris  Coat     Black    6   12    6     24
+      Paris  Coat     Camel    6   12    6     24
+      Paris  Dress    Black    6   11    5     22
+      Paris  Dress    Camel    5   12    5     22
+      Paris  T-shirt  Black    6   12    6     24
+      Paris  T-shirt  Camel    6   12    6     24
+      Paris  total            35   71   34    140
+      Tokyo  Coat     Black    6   12    4     22
+      Tokyo  Coat     Camel    6   10    8     24
+      Tokyo  Dress    Black    6   12    6     24
+      Tokyo  Dress    Camel    6   11    6     23
+      Tokyo  T-shirt  Black    6   12    6     24
+      Tokyo  T-shirt  Camel    6   12    6     24
+      Tokyo  total            36   69   36    141
+      total                  105  210  106    421
+
+    """
+}
+
+test "a spend keeps held totals" {
+  plan = """
+    dimension store: Milan, Paris
+    dimension style: Coat, Dress
+    price 300 for order[Coat]
+    price 100 for order[Dress]
+    order = 80
+    hold total of order[Paris]
+    spend 7999 on order
+    spend 50000 on order[Paris]
+    spend 50000 on order[Paris, Coat]
+    spend 0 on order[Paris, Coat]
+    spend 4000 on order
+    show value of order by store, style
+    """
+
+  expect report_of(script.parse(plan)).text == """
+    line 3: price 300 for order[Coat]
+    line 4: price 100 for order[Dress]
+    line 5: order = 80
+      0 -> 80, moving 4 cells
+    line 6: hold total of order[Paris]
+      held at 40
+    line 7: spend 7999 on order
+      REFUSED, and nothing changed: what's held by line 6 can't be kept within 7999.00
+    line 8: spend 50000 on order[Paris]
+      40 -> 40, moving 0 cells, worth 8000.00
+    line 9: spend 50000 on order[Paris, Coat]
+      20 -> 40, moving 2 cells, worth 12000.00
+    line 10: spend 0 on order[Paris, Coat]
+      40 -> 0, moving 2 cells, worth 0.00
+    line 11: spend 4000 on order
+      80 -> 40, moving 2 cells, worth 4000.00
+    line 12: show value of order by store, style
+      store  Coat    Dress    total
+      Milan  0.00     0.00     0.00
+      Paris  0.00  4000.00  4000.00
+      total  0.00  4000.00  4000.00
+
+    The order
+      store  Coat  Dress  total
+      Milan     0      0      0
+      Paris     0     40     40
+      total     0     40     40
+
+    """
+}

@@ -67,3 +67,57 @@ test "budgets overlap, are replaced and released, and refuse what would exceed t
 
     """
 }
+
+test "a budget refuses advice, pieces that keep a held total, and a spend" {
+  plan = """
+    dimension store: Milan, Paris
+    dimension style: Coat, Dress
+    pack 6
+    price 50
+    order = 96
+    budget 2700 for order[Paris]
+    order[Paris] = 50
+    order[Paris] = 56
+    order[Paris] = 70
+    hold total of order
+    order[Milan] = 36
+    spend 1800 on order[Milan]
+    spend 2100 on order[Milan]
+    explain order[Paris]
+    """
+
+  expect report_of(script.parse(plan)).text == """
+    line 3: pack 6
+    line 4: price 50
+    line 5: order = 96
+      0 -> 96, moving 4 cells
+    line 6: budget 2700 for order[Paris]
+      worth 2400.00, with 300.00 left
+    line 7: order[Paris] = 50
+      REFUSED, and nothing changed: the cells that can move come in packs of 6, which can't make 50; try 48 or 54
+    line 8: order[Paris] = 56
+      REFUSED, and nothing changed: the cells that can move come in packs of 6, which can't make 56; try 54
+    line 9: order[Paris] = 70
+      REFUSED, and nothing changed: the cells that can move come in packs of 6, which can't make 70
+    line 10: hold total of order
+      held at 96
+    line 11: order[Milan] = 36
+      REFUSED, and nothing changed: line 6's budget is 2700.00, and its cells would be worth 3000.00
+    line 12: spend 1800 on order[Milan]
+      REFUSED, and nothing changed: line 6's budget is 2700.00, and its cells would be worth 3000.00
+    line 13: spend 2100 on order[Milan]
+      48 -> 42, moving 2 cells, worth 2100.00
+    line 14: explain order[Paris]
+      line  change  result  statement                   how
+         5     +48      48  order = 96                  evenly
+        13      +6      54  spend 2100 on order[Milan]  to keep a held total
+      still in force, from line 10: hold total of order
+
+    The order
+      store  Coat  Dress  total
+      Milan    24     18     42
+      Paris    24     30     54
+      total    48     48     96
+
+    """
+}

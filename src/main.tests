@@ -66,6 +66,17 @@ test "a plan with a member named total isn't run" with scenarios {
   })
 }
 
+test "a plan with a price of three decimal places isn't run" with scenarios {
+  with_tool(() => {
+    input = "dimension style: Coat, Dress\norder = 10\nprice 129.505 for order[Coat]\n"
+    expect run_command("", input: input) == CommandResult {
+      exit_code: 2,
+      stderr: "totals: line 3, column 7: expected money from 0.01 to 10000000.00, "
+        + "with at most two decimal places\n",
+    }
+  })
+}
+
 test "a reader that goes away ends the tool with 141" with scenarios {
   with_tool(() => {
     process = start_command("plan")

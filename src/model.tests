@@ -622,6 +622,58 @@ fn Model.release_budget(edit self, cells: [Int], printed: Printed) {
   @budgets.retain(budget => budget.cells != cells)
 }
 
+fn Model.fits(self, area: Area, pieces: Int, cents: Int) -> Bool {
+  @trial(area, pieces) is some(after) and @value(after, @shop.cells(area)) <= cents
+}
+
+// Whether a number fits, and none of the next 100 that the packs allow does.
+fn Model.is_most(self, area: Area, pieces: Int, cents: Int) -> Bool {
+  spread = @spread(@shop.cells(area), @holds)
+  var made = Set.of([spread.held_pieces]), next = List<Int>()
+  packs = spread.lots.filter(lot => lot.sums.has(0)).map(lot => lot.pack)
+  for other in spread.held_pieces..=pieces + 100 * (packs.min() else 0) {
+    if not packs.any(pack => made.has(other - pack)) { continue }
+    made.add(other)
+    if other > pieces and other <= @affordable(area, cents) { next.push(other) }
+  }
+
+  @fits(area, pieces, cents) and not next.first_items(100).any(other => @fits(area, other, cents))
+}
+
+// No more pieces than this can be within the sum.
+fn Model.affordable(self, area: Area, cents: Int) -> Int {
+  cents / (@shop.cells(area).filter_map(cell => @prices.get(cell)).min() else panic("it's priced"))
+}
+
+// A spend that finds a number has to do all that assigning it would.
+fn Model.spend(edit self, area: Area, cents: Int, printed: Printed) {
+  cells = @shop.cells(area)
+  if refusal_in(printed.outcome) is some(reason) {
+    if reason.starts_with("line ") {
+      expect numbers(@affordable(area, cents) + 1).any(pieces => {
+        @is_most(area, pieces, cents) and @budget_against(area, pieces) == reason
+      })
+
+      return
+    }
+
+    holds = @linked_holds(cells)
+    expect reason == "what's held by {lines_of(holds)} can't be kept within {in_money(cents)}"
+    spread = @spread(cells, holds)
+    fewest = numbers(total(@cells, cells) + 1).first_where(pieces => spread.can_reach(pieces))
+    expect fewest is some(pieces) and not @fits(area, pieces, cents)
+    return
+  }
+
+  after = @cells_in(printed.order)
+  pieces = total(after, cells)
+  expect @is_most(area, pieces, cents)
+
+  (movement, worth) = printed.outcome[0].cut_text(", worth ")
+  expect printed.outcome.size == 1 and worth == in_money(@value(after, cells))
+  @take_step(plans.assigning(area, pieces), Printed { ..printed, outcome: [movement] })
+}
+
 fn Model.take_step(edit self, step: Step, printed: Printed) {
   match step {
     :assign(assignment) => @assign(assignment, printed)
@@ -649,6 +701,7 @@ fn Model.take_step(edit self, step: Step, printed: Printed) {
       @budget(@shop.cells(area), cents, printed)
     }
     :release_budget(area) => @release_budget(@shop.cells(area), printed)
+    :spend(area, cents) => if @is_priced(area, printed) { @spend(area, cents, printed) }
   }
 
   if step is :assign(_) | :hold(_) | :release(_) | :pack(_, _) | :curve(_, _) {
@@ -719,6 +772,22 @@ test "the generated plans meet each reason for a refusal, and each cause of a mo
   }
 }
 
+test "the generated plans with money meet each of its outcomes" {
+  set_time_limit(120s)
+  outcomes = numbers(60).flat_map(seed => judged(plans.with_money(u64(seed))))
+  for phrase in [
+    "has no price",
+    " left",
+    "'s budget is",
+    "there's no budget",
+    ", worth ",
+    "can't be kept within",
+    "  spend ",
+  ] {
+    expect outcomes.any(line => line.contains(phrase))
+  }
+}
+
 fn layouts(dimensions: [Int]) -> List<List<Int>> {
   if dimensions.is_empty() { return [[]] }
   dimensions.flat_map(first => {
@@ -726,14 +795,16 @@ fn layouts(dimensions: [Int]) -> List<List<Int>> {
   })
 }
 
-// An explanation quotes statements, and a misfit names its cell, in the order that the plan has.
+// An explanation quotes statements, and a refusal names a cell, in the order that the plan has.
 fn layout_free(step: Step, printed: Printed) -> List<Text> {
-  if step is :explain(_) | :pack(_, _) { printed.order } else { printed.outcome + printed.order }
+  has_name =
+    step is :explain(_) | :pack(_, _) or printed.outcome.any(line => line.ends_with("price"))
+  if has_name { printed.order } else { printed.outcome + printed.order }
 }
 
 test "a generated plan gives the same order, however its dimensions are arranged" (seed: u64) {
   set_time_limit(120s)
-  (shop, steps) = plans.generated(seed)
+  (shop, steps) = each(plans.generated(seed), plans.with_money(seed))
   runs = layouts(numbers(shop.dimensions.size)).map(layout => {
     printed = printed_by(shop, steps, layout)
     numbers(steps.size).map(at => layout_free(steps[at], printed[at]))

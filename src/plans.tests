@@ -70,6 +70,7 @@ pub type Step =
   | show_value(Area, by: List<Int>)
   | budget(Area, cents: Int)
   | release_budget(Area)
+  | spend(Area, cents: Int)
 
 pub fn assigning(area: Area, pieces: Int) -> Step {
   :assign(Assignment { area, operator: :set, first: :pieces(pieces), rest: [] })
@@ -113,6 +114,7 @@ fn Writer.step(edit self, step: Step) -> Text {
     :show_value(area, by) => "show value of {@table(area, by)}"
     :budget(area, cents) => "budget {in_money(cents)} for {@area(area)}"
     :release_budget(area) => "release budget for {@area(area)}"
+    :spend(area, cents) => "spend {in_money(cents)} on {@area(area)}"
   }
 }
 
@@ -217,7 +219,7 @@ pub fn with_money(seed: u64) -> (Shop, List<Step>) {
 }
 
 fn Generator.money_step(edit self) -> Step {
-  match @rng.below(9) {
+  match @rng.below(12) {
     0..=2 => :price(@area(), @price())
     3..=5 => {
       area = @area()
@@ -226,6 +228,7 @@ fn Generator.money_step(edit self) -> Step {
     }
     6 => :budget(@rng.choice(@budgeted) else @area(), @sum())
     7 => :release_budget(@rng.choice(@budgeted) else @area())
+    8..=10 => :spend(@area(), @sum())
     else => :show_value(@area(), @by())
   }
 }

@@ -74,5 +74,5 @@ None.
   cells that can move. A number whose own search runs out of steps doesn't fit, since assigning it
   would be refused.
 - A `spend` is refused for its holds only if the fewest pieces that they allow don't fit. It names
-  every hold on its cells, and those that are linked to them through held totals. If it finds no
-  number and a search ran out of steps, it says that instead.
+  every hold on its cells, and those that are linked to them through held totals. If the search
+  for those fewest pieces runs out of steps, and no number is found, it says that instead.

@@ -212,6 +212,35 @@ pub fn Lots.target_up_to(self, most: Int) -> Int {
   most - untangle.solve(problem, edit budget)[slack]
 }
 
+// Returns how far the held totals let the target go toward `far`. Nothing past that can be reached,
+// though it may not be reachable itself.
+//
+// Just past the limit, a search would run out of steps, and the fitting is too slow to show that
+// the sums contradict each other. So this works inward, starting each fitting where the last
+// contradiction left off, and afresh if that shows nothing. The present total can be reached, so a
+// contradiction at one target holds for all those beyond it.
+pub fn Lots.limit_toward(self, far: Int) -> Int {
+  proved require @is_valid()
+
+  var within = @total, past = far + (far - @total).sign(), target = far, last: List<F64>? = none
+  while (past - within).abs() > 1 {
+    problem = @problem(target, fills_empty: true)
+    var found: List<F64>? = none
+    if last is some(weights) { found = problem.reweighed(weights).contradiction() }
+    if found is none { found = problem.contradiction() }
+    if found is none {
+      within = target
+    } else {
+      past = target
+      last = found
+    }
+
+    target = (within + past) / 2
+  }
+
+  within
+}
+
 fn Lots.packs(self) -> List<Int> { Set.of(@all.map(lot => lot.pack)).keys().sorted() }
 
 // How many targets to try in each direction, for the advice in a refusal.

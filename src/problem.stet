@@ -95,6 +95,17 @@ pub fn Problem.is_contradictory(self, ideal: [F64]) -> Bool {
   @is_refuted_by(factors.map(factor => (factor.ln() * 1e15).to_int_clamped()))
 }
 
+// Returns the ideal, if it shows that the sums contradict each other.
+pub fn Problem.contradiction(self) -> List<F64>? {
+  ideal = @ideal()
+  if @is_contradictory(ideal) { ideal } else { none }
+}
+
+pub fn Problem.reweighed(self, weights: [F64]) -> Problem {
+  groups = List.filled_by(@groups.size, at => Group { ..@groups[at], weight: weights[at] })
+  Problem { groups, sums: @sums }
+}
+
 // Multiplies each sum by its multiplier, and adds them all up. If the groups can't make the result
 // even at their largest, the problem has no answer.
 fn Problem.is_refuted_by(self, multipliers: [Int]) -> Bool {

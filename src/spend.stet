@@ -26,7 +26,7 @@ pub fn most_for(spread: Spread, curves: Curves, prices: Prices, sum: Int) -> Pur
   if range_of(spread, lots, prices, sum) is some(range) { search.run(range) }
 
   take search.best else {
-    if search.has_given_up { fail Refusal.gave_up }
+    if search.is_fewest_unsure { fail Refusal.gave_up }
     fail Refusal.held_over_sum(sum, spread.lines())
   }
 }
@@ -43,9 +43,12 @@ fn range_of(spread: Spread, lots: Lots, prices: Prices, sum: Int) -> Range? {
   if held_value > sum { return none }
 
   held_pieces = lots.total - spread.order.total_of(cells)
-  most = min(held_pieces + Int(sum - held_value) / cheapest, max_pieces)
+  affordable = min(held_pieces + Int(sum - held_value) / cheapest, max_pieces)
+
+  // The limit is found by working inward, so it helps to begin well outside it.
+  most = min(affordable, lots.limit_toward(2 * max(affordable, lots.total)))
   packing = Packing(Set.of(selected.map(lot => lot.pack)).keys())
-  Range { held_pieces, packing, least: held_pieces, most }
+  Range { held_pieces, packing, least: lots.limit_toward(held_pieces), most }
 }
 
 // The numbers that the packs allow, from `first` on, in one direction.
@@ -63,7 +66,7 @@ type Search {
   sum: Int,
   verdicts: Map<Int, Verdict> = Map(),
   best: Purchase? = none,  // the most that's known to fit
-  has_given_up: Bool = false,
+  is_fewest_unsure: Bool = false,
 }
 
 fn Search.run(edit self, range: Range) {
@@ -79,15 +82,16 @@ fn Search.run(edit self, range: Range) {
 fn Search.fewest(edit self, range: Range) -> Int {
   var ruled_out = range.least - 1, fewest = min(@lots.total, range.most + 1), next = range.least
   while @best is none and ruled_out + 1 < fewest {
-    if @reachable(range, ruled_out, next) is some(pieces) {
-      fewest = pieces
-    } else {
-      ruled_out = next
+    found = @reachable(range, ruled_out, next) catch _ {
+      @is_fewest_unsure = true
+      none
     }
 
+    if found is some(pieces) { fewest = pieces } else { ruled_out = next }
     next = ruled_out + (fewest - ruled_out) / 2
   }
 
+  if @verdicts.get(fewest) == :gave_up { @is_fewest_unsure = true }
   fewest
 }
 
@@ -96,15 +100,17 @@ fn Search.climb(edit self, range: Range, start: Int) {
   var low = start, high = range.most + 1
   while low + 1 < high {
     middle = low + (high - low) / 2
-    if @reachable(range, low, middle) is some(pieces) and @weigh(pieces) is not :fits {
-      high = pieces
-    } else {
-      low = middle
+    found = @reachable(range, low, middle) catch _ {
+      high = middle
+      continue
     }
+
+    if found is some(pieces) and @weigh(pieces) is not :fits { high = pieces } else { low = middle }
   }
 }
 
 // Weighs and returns a number that can be reached, above `floor` and at or near below `ceiling`.
+// It fails if it can't tell whether there's one.
 fn Search.reachable(edit self, range: Range, floor: Int, ceiling: Int) -> Int? {
   for pieces in range.nearest(ceiling, -1) {
     if pieces <= floor { return none }
@@ -116,11 +122,7 @@ fn Search.reachable(edit self, range: Range, floor: Int, ceiling: Int) -> Int? {
   }
 
   // Held totals can leave a gap that's too long to step across.
-  pieces = @lots.target_up_to(ceiling) catch e {
-    if e is :gave_up { @has_given_up = true }
-    return none
-  }
-
+  pieces = @lots.target_up_to(ceiling) catch :impossible { return none }
   if pieces <= floor { return none }
   _ = @weigh(pieces)
   pieces
@@ -131,7 +133,6 @@ fn Search.weigh(edit self, pieces: Int) -> Verdict {
 
   verdict = @try_to_buy(pieces)
   @verdicts[pieces] = verdict
-  if verdict is :gave_up { @has_given_up = true }
   verdict
 }
 

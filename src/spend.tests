@@ -173,3 +173,35 @@ test "a spend keeps held totals" {
 
     """
 }
+
+// Assigning 10356 or 10360 runs out of steps, and 10364 costs too much.
+test "a spend says so if it can't tell what the fewest pieces are" {
+  set_time_limit(120s)
+  plan = """
+    dimension store: store0, store1, store2
+    dimension style: style0, style1, style2
+    dimension size: size0, size1, size2
+    pack 12 for order[style0]
+    order[store0,style0] = 2784
+    order[store1,style0] = 492
+    pack 4 for order[style1]
+    order[store0,style1] = 312
+    order[store1,style1] = 248
+    order[store2,style1] = 228
+    pack 12 for order[style2]
+    order[store0,style2] = 768
+    order[store1,style2] = 3540
+    order[store2,style2] = 2460
+    hold total of order[style0 or style1, size2 or size1]
+    hold total of order[store1 or store2, style0 or style2]
+    hold total of order[store1]
+    hold total of order[store0]
+    price 9999
+    price 1 for order[style1 or style0]
+    price 420 for order[store0 or store1]
+    price 39.9 for order[store0, style1 or style0, size1]
+    spend 13813752.60 on order
+    """
+
+  expect report_of(script.parse(plan)).text.contains("ran out of steps; there may be a way")
+}

@@ -5,9 +5,10 @@ import ./refusal { Refusal }
 // `limit` is in cents.
 pub data Budget { line: Int, selection: Selection, cells: List<Size>, limit: Int }
 
-// Refuses if the budget would be exceeded, were each cell worth what `value` says.
-pub fn Budget.check(self, value: fn(Size) -> i128) {
-  worth = @cells.sum(cell => value(cell))
+// Refuses if `worth`, which is what its cells would be worth, exceeds the budget.
+pub fn Budget.check(self, worth: i128) {
+  claim fails == (worth > @limit)
+
   if worth > @limit { fail Refusal.over_budget(@line, @limit, worth) }
 }
 
@@ -18,12 +19,17 @@ pub fn Budgets.new() -> Budgets { Budgets {} }
 
 // Replaces any budget on the same cells.
 pub fn Budgets.set(edit self, take budget: Budget) {
+  claim @all == (old @all).filter(other => other.selection != budget.selection) + [budget]
+
   _ = @release(budget.selection)
   @all.push(budget)
 }
 
 // Ends the budget on exactly this selection, and returns whether there was one.
 pub fn Budgets.release(edit self, selection: Selection) -> Bool {
+  claim @all == (old @all).filter(budget => budget.selection != selection)
+  claim if not result { identical(self, old self) }
+
   count = @all.size
   @all.retain(budget => budget.selection != selection)
   @all.size < count

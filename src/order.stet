@@ -22,14 +22,33 @@ pub data Change { cell: Size, quantity: Pieces }
 pub data Move { line: Int, cell: Size, before: Pieces, after: Pieces, had_share: Bool }
 
 // The quantities as some changes would leave them.
-pub type Preview { quantities: [Pieces], changed: Map<Size, Pieces> }
-
-pub fn Preview.new(order: Order, changes: [Change]) -> Preview {
-  changed = Map.of(changes, change => (change.cell, change.quantity))
-  Preview { quantities: order.quantities, changed }
+pub spec fn changed(quantities: [Pieces], changes: [Change]) -> [Pieces] {
+  range_list(0, quantities.size).map(cell => {
+    changes.first_where(change => change.cell == cell)?.quantity else (quantities.get(cell) else 0)
+  })
 }
 
-pub fn Preview.quantity(self, cell: Size) -> Pieces { @changed.get(cell) else @quantities[cell] }
+// Looks up those quantities, without copying the ones that stay.
+pub type Preview { before: [Pieces], moved: Map<Size, Pieces> }
+
+pub spec fn Preview.quantities(self) -> [Pieces] {
+  range_list(0, @before.size).map(cell => @moved.get(cell) else (@before.get(cell) else 0))
+}
+
+pub fn Preview.new(order: Order, changes: [Change]) -> Preview {
+  proved require order.allows(changes)
+  claim result.quantities() == changed(order.quantities, changes)
+
+  moved = Map.of(changes, change => (change.cell, change.quantity))
+  Preview { before: order.quantities, moved }
+}
+
+pub fn Preview.quantity(self, cell: Size) -> Pieces {
+  claim @quantities().get(cell) == result
+
+  before = @before[cell]
+  @moved.get(cell) else before
+}
 
 // A hold is on each of some cells, or only on their total.
 pub type HoldKind = cells | total
@@ -183,6 +202,7 @@ pub fn Order.assign(
   claim stop never called
 
   claim cells.sum(cell => @quantities[cell]) == target
+  claim @quantities == changed(old @quantities, changes)
   claim @holds == old @holds
   claim every cell, quantity in @quantities {
     quantity == (old @quantities)[cell] or any change in changes { change.cell == cell }

@@ -5,7 +5,7 @@ import ./curves { Curves }
 import ./explain
 import ./grid { Selection }
 import ./money { Price }
-import ./order { Change, Order, Preview, max_pieces }
+import ./order { Change, Order, Preview, changed, max_pieces, sum_of }
 import ./prices { Prices }
 import ./refusal { Refusal }
 import ./script { Script, Statement }
@@ -34,7 +34,13 @@ pub fn run<E>(script: Script, print: fn(Str) fails E) -> Int {
 fn indented(text: Str) -> Text { text.lines().map(line => "  {line}\n").join("") }
 
 type Session { script: read Script, order: Order, curves: Curves, prices: Prices, budgets: Budgets }
-  claim @order.is_on(@script.grid)
+  claim @order.is_on(@script.grid) and @prices.cents.size == @script.grid.cell_count
+  // No budget in force is ever exceeded, and none counts on a cell that has no price.
+  claim every budget in @budgets.all {
+    @script.grid.lists(budget.selection, budget.cells)
+      and @prices.cover(budget.cells)
+      and @prices.worth(budget.cells, @order.quantities) <= budget.limit
+  }
 
 fn Session.new(script: Script) -> Session {
   count = script.grid.cell_count
@@ -61,6 +67,47 @@ fn Session.perform(edit self, statement: Statement) -> Text {
       amount.exact_sum(terms, @script.grid, old @order),
       @order.pieces_in(@script.grid, selection),
     )
+  }
+
+  // A spend that's accepted leaves its cells worth no more than its sum, and moves only what an
+  // assignment to them may.
+  claim if succeeds and statement.action is :spend(selection, sum) {
+    @prices.worth(@script.grid.cells(selection), @order.quantities) <= sum
+      and every cell, quantity in old @order.quantities {
+        @order.quantities[cell] == quantity
+          or spread.may_move(@script.grid, old @order, selection, cell)
+      }
+  }
+
+  // No statement takes a cell that has no price to be worth nothing.
+  claim if succeeds
+      and statement.action is :show(:money, selection, _)
+        | :budget(selection, _)
+        | :spend(selection, _) {
+    @prices.cover(@script.grid.cells(selection))
+  }
+
+  // Only a `price` changes a price, and only for the cells that it names.
+  claim every cell, before in old @prices.cents {
+    if succeeds and statement.action is :price(scope, price) and @script.grid.names(scope, cell) {
+      @prices.cents[cell] == price
+    } else {
+      @prices.cents[cell] == before
+    }
+  }
+
+  // A budget is in force from its statement until one that replaces or releases it.
+  claim if succeeds and statement.action is :budget(scope, limit) {
+    any budget in @budgets.all {
+      budget.line == statement.line and budget.selection == scope and budget.limit == limit
+    }
+  }
+
+  claim every budget in old @budgets.all {
+    @budgets.all.has(budget)
+      or (succeeds
+        and statement.action is :budget(scope, _) | :release_budget(scope)
+        and budget.selection == scope)
   }
 
   // Only a `pack` changes which packs a cell comes in, and only for the cells that it names.
@@ -166,10 +213,23 @@ fn Session.assign(edit self, line: Int, selection: Selection, target: Int) {
     fail Refusal.not_in_packs(target, packs, lines, advice)
   }
 
-  @apply(line, grid.cells(selection), target, changes)
+  cells = grid.cells(selection)
+  @apply(line, cells, target, changes)
+  proof @order.list_has_pieces(grid, selection, cells)
 }
 
 fn Session.spend(edit self, line: Int, selection: Selection, sum: Int) {
+  claim if fails { identical(self, old self) }
+  claim if succeeds {
+    @prices.cover(@script.grid.cells(selection))
+      and @prices.worth(@script.grid.cells(selection), @order.quantities) <= sum
+  }
+
+  claim every cell, quantity in old @order.quantities {
+    @order.quantities[cell] == quantity
+      or spread.may_move(@script.grid, old @order, selection, cell)
+  }
+
   grid = @script.grid
   cells = grid.cells(selection)
   @prices.check_cover(grid, cells)
@@ -179,6 +239,9 @@ fn Session.spend(edit self, line: Int, selection: Selection, sum: Int) {
 
 // Makes the changes, unless they'd overfill the order or exceed a budget.
 fn Session.apply(edit self, line: Int, cells: [Size], target: Int, changes: [Change]) {
+  proved require @order.allows(changes) and @order.would_reach(cells, target, changes)
+  claim if succeeds { sum_of(cells, @order.quantities) == target }
+
   growth = changes.sum(change => change.quantity - @order.quantities[change.cell])
   if @order.total + growth > max_pieces { fail Refusal.too_many_pieces }
   @check_budgets(changes)
@@ -187,12 +250,15 @@ fn Session.apply(edit self, line: Int, cells: [Size], target: Int, changes: [Cha
 
 // Refuses changes that would exceed a budget, and names the earliest.
 fn Session.check_budgets(self, changes: [Change]) {
+  proved require @order.allows(changes)
+  claim succeeds == every budget in @budgets.all {
+    @prices.worth(budget.cells, changed(@order.quantities, changes)) <= budget.limit
+  }
+
   if @budgets.all.is_empty() { return }
 
   after = Preview(@order, changes)
-  for budget in @budgets.all {
-    budget.check(cell => @prices.value(cell, after.quantity(cell)))
-  }
+  for budget in @budgets.all { budget.check(@prices.value_after(after, budget.cells)) }
 }
 
 // Whether it's a budget that would refuse this assignment.
@@ -210,13 +276,10 @@ fn Session.is_over_budget(self, selection: Selection, target: Int) -> Bool {
 fn Session.set_price(edit self, scope: Selection, price: Price) {
   grid = @script.grid
   for budget in @budgets.all {
-    budget.check(cell => {
-      pieces = @order.quantities[cell]
-      if grid.contains(scope, cell) { i128(pieces) * price } else { @prices.value(cell, pieces) }
-    })
+    budget.check(@prices.value_if_set(grid, @order, budget.cells, scope, price))
   }
 
-  @prices.set(grid.cells(scope), price)
+  @prices.set(grid, scope, price)
 }
 
 // Returns what the budget's cells are worth.
@@ -224,8 +287,9 @@ fn Session.set_budget(edit self, line: Int, selection: Selection, limit: Int) ->
   cells = @script.grid.cells(selection)
   @prices.check_cover(@script.grid, cells)
   worth = @prices.value_of(@order, cells)
-  if worth > limit { fail Refusal.over_budget(line, limit, worth) }
-  @budgets.set(Budget { line, selection, cells, limit })
+  budget = Budget { line, selection, cells, limit }
+  budget.check(worth)
+  @budgets.set(budget)
   worth
 }
 

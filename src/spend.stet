@@ -5,7 +5,7 @@
 // that fits.
 import ./curves { Curves }
 import ./lots { Lots }
-import ./order { Change, Preview, max_pieces }
+import ./order { Change, Preview, changed, max_pieces }
 import ./packing { Packing }
 import ./prices { Prices }
 import ./refusal { Refusal }
@@ -18,8 +18,16 @@ const look_ahead = 100
 // A number of pieces, and the changes that assigning it would make.
 pub data Purchase { pieces: Int, changes: List<Change> }
 
+// The changes keep every rule of an assignment, and leave the cells worth no more than the sum.
+pub spec fn Purchase.is_within(self, spread: Spread, prices: Prices, sum: Int) -> Bool {
+  spread.is_met_by(@pieces, @changes)
+    and prices.worth(spread.cells, changed(spread.order.quantities, @changes)) <= sum
+}
+
 // `sum` is in cents, and each selected cell has a price.
 pub fn most_for(spread: Spread, curves: Curves, prices: Prices, sum: Int) -> Purchase {
+  claim if succeeds { result.is_within(spread, prices, sum) }
+
   lots = spread.lots(curves)
   var search = Search { spread, lots, prices, sum }
   _ = search.weigh(lots.total)
@@ -36,6 +44,8 @@ type Range { held_pieces: Int, packing: Packing, least: Int, most: Int }
 
 // Returns none if no cell can move, or those that can't are already worth too much.
 fn range_of(spread: Spread, lots: Lots, prices: Prices, sum: Int) -> Range? {
+  proved require lots.is_valid()
+
   selected = lots.all.filter(lot => lot.is_selected)
   cells = selected.flat_map(lot => lot.portions.map(portion => portion.cell))
   cheapest = try cells.map(cell => prices.cents[cell]).min()
@@ -68,6 +78,11 @@ type Search {
   best: Purchase? = none,  // the most that's known to fit
   is_fewest_unsure: Bool = false,
 }
+  claim @spread.is_cut_into(@lots)
+  claim if @best is some(best) { best.is_within(@spread, @prices, @sum) }
+  claim every method {
+    identical(@spread, old @spread) and identical(@prices, old @prices) and @sum == old @sum
+  }
 
 fn Search.run(edit self, range: Range) {
   var start = @best?.pieces else @fewest(range)
@@ -149,8 +164,7 @@ fn Search.try_to_buy(edit self, pieces: Int) -> Verdict {
     changes = @spread.changes(@lots, proof_only(pieces), sizes)
   }
 
-  after = Preview(@spread.order, changes)
-  worth = @spread.cells.sum(cell => @prices.value(cell, after.quantity(cell)))
+  worth = @prices.value_after(Preview(@spread.order, changes), @spread.cells)
   if worth > @sum { return :too_much }
   if pieces > (@best?.pieces else -1) { @best = Purchase { pieces, changes } }
   :fits

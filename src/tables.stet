@@ -33,6 +33,10 @@ pub fn render(
     result == "total  {order.total_in(grid, selection)}\n"
   }
 
+  claim if by.is_empty() and unit is :money {
+    result == "total  {money.text(prices.value_of(order, grid.cells(selection)))}\n"
+  }
+
   if by.is_empty() {
     return match unit {
       :pieces => "total  {order.total_in(grid, selection)}\n"

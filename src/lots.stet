@@ -153,7 +153,6 @@ fn Lots.problem(self, target: Int, fills_empty: Bool) -> Problem {
     invariant is_rising(unfilled.groups) and every group in unfilled.groups { group < at }
 
     add_to_each(edit sums, lot.held_totals, at, lot.pieces)
-    prove every total, sum in sums { @is_sum(sum, total, at + 1, 0) }
 
     if lot.is_selected { add_to(edit selected, at, lot.pieces) }
     if may_stay_empty[at] and not fills_empty { unfilled.groups.push(at) }

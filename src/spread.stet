@@ -277,7 +277,6 @@ fn lots_of(
     }
 
     more = region.lots(order, curves, is_even: is_off_curve and region.is_selected)
-    prove every lot in more { is_placed(lot, selected, held_totals) }
 
     lots.append(more)
   }

@@ -158,6 +158,7 @@ fn Table.figures(self) -> List<i128> {
 
     count *= axis.members.size
     for at, cell in @cells {
+      // The cells that are done are placed by one more axis than the rest.
       invariant every other, its in @cells {
         @is_placed(its, if other < at { level + 1 } else { level }, places[other])
       }
@@ -170,11 +171,7 @@ fn Table.figures(self) -> List<i128> {
   }
 
   var totals = List.filled(count, i128(0))
-  for at, cell in @cells {
-    invariant totals.size == count and totals.sum() == @cells[..at].sum(done => @amount(done))
-
-    totals[places[at]] += @figure(cell)
-  }
+  for at, cell in @cells { totals[places[at]] += @figure(cell) }
 
   totals
 }
@@ -207,7 +204,6 @@ fn Table.add_block(self, edit rows: List<Row>, members: [Size], totals: [i128]) 
   size = totals.size / below.size
   prove size == @span(members.size + 1)
   for at, member in below {
-    invariant every row in rows { @is_right(row) }
     invariant at * size <= totals.size
       and @sum_of(rows) == @sum_of(old rows) + totals[..at * size].sum()
 

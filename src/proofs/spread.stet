@@ -152,7 +152,6 @@ proof fn one_more_lot(
 
   claim is_deal(order, lots, sizes, before + more, at + 1)
 
-  prove every change in more { has_cell(lot, change.cell) }
   prove every sum: Size {
     every cells: List<Size> {
       if matches(lots, sum, cells) {

@@ -68,6 +68,7 @@ None.
   declared. It's reported before any other reason.
 - A budget is on its cells, however they're written. One that replaces another has its own line, and
   one that's refused leaves the old one in force. `explain` doesn't list budgets.
+- `release budget` that names no budget's very cells says "there's no budget on exactly that".
 - A budget is the last reason to be reported, and of several the one on the earliest line is named.
   A "try" number that a budget would refuse is left out, and no other is looked for.
 - For a `spend`, the numbers "that the packs allow" are the held pieces plus any whole packs of its

@@ -49,6 +49,50 @@ Part of what it prints:
 The exit code is 0 if every statement ran, and 1 if any was refused, as here. It's 2 if the plan
 can't be read or has a mistake, and then none of it runs. It's 3 if output was lost.
 
+## Money
+Give the cells prices, and you can see the order's value, limit it, and write to it. This is
+examples/money.plan:
+
+    dimension store: Milan, Paris
+    dimension style: Coat, Dress
+    dimension size: S, M, L
+
+    curve size: S = 1, M = 2, L = 1
+    price 420 for order[Coat]
+    price 179.50 for order[Dress]
+    spend 24000 on order
+    budget 12500 for order[Paris]
+    order[Paris, Coat] += 2
+    spend 6000 on order[Milan, Coat]
+    show value of order by store, style
+
+Part of what it prints:
+
+    line 9: spend 24000 on order
+      0 -> 80, moving 12 cells, worth 23980.00
+    line 10: budget 12500 for order[Paris]
+      worth 11990.00, with 510.00 left
+    line 11: order[Paris, Coat] += 2
+      REFUSED, and nothing changed: line 10's budget is 12500.00, and its cells would be worth 12830.00
+    line 12: spend 6000 on order[Milan, Coat]
+      20 -> 14, moving 3 cells, worth 5880.00
+    line 13: show value of order by store, style
+      store      Coat    Dress     total
+      Milan   5880.00  3590.00   9470.00
+      Paris   8400.00  3590.00  11990.00
+      total  14280.00  7180.00  21460.00
+
+Money has no currency sign and at most two decimal places, and is never rounded. A price is from 0.01
+to 10 million, and a budget or a sum to spend from 0 to a trillion. `show value`, `budget` and `spend`
+are refused if one of their cells has no price, even an empty one.
+
+A budget never reshapes a spread. It only refuses a statement that would exceed it, even a new price.
+
+A number fits a `spend` if, budgets aside, assigning it would be accepted and leave those cells worth
+no more than the sum. With unlike packs one more piece can cost less, so `spend` takes a number that
+fits where none of the next 100 that the packs allow does. A still larger one may fit, which is mostly
+seen with packs in the hundreds.
+
 ## The language
 There's one statement on each line, and `#` starts a comment. Dimensions come first. Names may be in
 any case, and one with a space needs double quotes, as in `"New York"`. A member can't be named
@@ -70,6 +114,11 @@ that you leave out is summed over. You can also write `order[Coat or Dress, not 
 | `release order[Paris]`, `release total of order[Coat]` | Ends that hold. |
 | `show order[Coat] by store, size` | Prints a table, or without `by`, one total. |
 | `explain order[Paris, M]` | Lists the statements that have moved that quantity. |
+| `price 129.50 for order[Coat]` | Prices a piece in each of those cells. The latest price applies, and `for` is optional. |
+| `show value of order[Paris] by style` | Prints what `show` would, in money. |
+| `budget 9000 for order[Paris]` | Limits what those cells may be worth, and replaces any budget on the same cells. `for` is optional. |
+| `release budget for order[Paris]` | Ends that budget. |
+| `spend 6000 on order[Milan, Coat]` | Assigns the number of pieces that the sum buys, whether more or fewer than now. It sets no budget. |
 
 A change follows the proportions of the cells that may move, so an empty cell stays empty. If they're
 all empty, it follows the curve, and is even across the other dimensions. Where there's no curve it's
@@ -86,12 +135,12 @@ isn't proved. Its answer is checked on every call, and a wrong one would stop th
   picks, and a total counts each of those once.
 - An assignment that's accepted meets its target exactly. The target is the sum of its terms, rounded
   once, with a half going up.
-- A refused statement changes nothing: no quantity, pack, curve or hold.
+- A refused statement changes nothing: no quantity, pack, curve, hold, price or budget.
 - When a refusal says that a total is "held at 18 by line 14", that hold is in force at that figure,
   and no order at all could have both it and the target. That such a hold is always named, that it's
   the earliest, and the words around it are only tested.
-- Only an assignment moves quantities, and it leaves alone every cell that's in neither its selection
-  nor a held total.
+- Only an assignment or a `spend` moves quantities, and it leaves alone every cell that's in neither
+  its selection nor a held total.
 - A hold is in force from its statement until it's released, and no statement moves what it holds. A
   release ends no hold on anything else.
 - Every quantity is a whole number of its cell's packs, and never below 0. Only a `pack` that names
@@ -101,6 +150,14 @@ isn't proved. Its answer is checked on every call, and a wrong one would stop th
 - Each number in a table's row, including a subtotal, is the sum of just the selected cells that its
   labels and its column name. The rows that aren't subtotals add up to the last one. The headings,
   the order of the rows and lining them up are only tested.
+- In a table of value, those numbers are exactly the cells' pieces times their prices, in cents.
+  Writing cents with a decimal point is only tested.
+- Only a `price` that names a cell changes its price. No `show value`, `budget` or `spend` is accepted
+  if one of its cells has none.
+- No budget in force is ever exceeded. One that's accepted stays in force until a `budget` or a
+  `release budget` for the same cells is accepted.
+- A `spend` that's accepted leaves its cells worth no more than its sum. The rules above for holds and
+  packs cover it too. That it buys as much as it should is only tested.
 - When packs are shared among cells by weight, each cell is less than a pack from its exact share.
   Which cells share them, with what weights, and how many packs they get, is only tested.
 - The recorded moves of a cell add up to its quantity. What `explain` prints from them is only tested.
@@ -113,6 +170,10 @@ shops of up to 20 stores and 20 styles.
   ever accepted. The exception is a search that runs out of steps, which says so. That's rare: it
   has been seen with huge unlike packs, and with unlike packs under many held totals that cross.
 - Any other refusal's reason and lines are true, and its "try" numbers are the nearest that would work.
+- A budget refuses only what would exceed it, and the figures that it reports are true.
+- A `spend` does just what assigning its number would, and none of the next 100 numbers fits. It's
+  refused for its holds only if the fewest pieces that they allow don't fit. Under several held totals
+  that cross, the search for those can run out of steps, which says so.
 - A spread follows the proportions or the curve. Where many held totals cross, it's near them but may
   not be the nearest way. A subtotal that you don't hold can be a few packs from its share. A held
   total that the assignment doesn't reach keeps its parts as they are.
@@ -125,3 +186,8 @@ An order may have 10 million cells and a trillion pieces. At that size an assign
 order takes a few seconds, and a short plan needs about 2 GB. With the totals of 200 stores and 500
 styles all held, an assignment can take 10 seconds. Many thousands of separate holds make a plan slow:
 assigning to 20,000 cells and holding each one in turn takes about 20 seconds.
+
+A `spend` works out over a hundred assignments. Over 100,000 cells with ordinary packs it takes 2 to 7
+seconds, or 10 to 25 with many held totals and unlike packs. Over a million cells it takes half a
+minute, and the time grows in step with the cells that may move. Even a small `spend` can take 20
+seconds where many of those assignments run out of steps.

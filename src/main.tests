@@ -96,12 +96,22 @@ test "the showroom gets 600 pieces, fewer coats and no change to Paris" {
   expect report.text.contains("\n  total   120    240      240    600\n")
 }
 
+const priced: [u8] = embed "../examples/money.plan"
+
+test "the plan with money spends its sums, and keeps Paris within its budget" {
+  report = report_of(script.parse(priced.utf8() else panic("the example is text")))
+  expect report.refused_count == 1
+  expect report.text.contains("\n  0 -> 80, moving 12 cells, worth 23980.00\n")
+  expect report.text.contains("line 10's budget is 12500.00, and its cells would be worth 12830.00")
+  expect report.text.contains("\n  total  14280.00  7180.00  21460.00\n")
+}
+
 // Changes some bytes of a valid plan, and perhaps cuts it short.
 test "a damaged plan is reported or run, and never panics or hangs" (
   damage: [(u16, u8); 2],
   end: u16?,
 ) {
-  var input = copy showroom
+  var input = copy each(showroom, priced)
   for (position, byte) in damage { input[Int(position) % input.size] = byte }
   if end is some(size) { input.truncate(Int(size) % input.size) }
   source = input.utf8_lossy()

@@ -71,3 +71,32 @@ printed, last_row = run(50, 100, 1, 5, [
 rows = printed["show order[size0] by store, style"][1:-1]
 assert {pieces for row in rows for pieces in row[1:-1]} == {"1", "2"}
 assert last_row[-1] == "25000", last_row
+
+# The most cells and the most pieces, at the highest price and then within the largest budget.
+printed, last_row = run(200, 500, 10, 10, [
+    "price 10000000",
+    "order = 1000000000000",
+    "show value of order by store, size",
+    "price 1",
+    "budget 1000000000000",
+    "spend 5000.99 on order[store1, style7]",
+    "show order[store1, style7]",
+])
+assert printed["show value of order by store, size"][-1][-1] == "10000000000000000000.00"
+assert " ".join(printed["budget 1000000000000"][0]) == "worth 1000000000000.00, with 0.00 left"
+assert printed["show order[store1, style7]"] == [["total", "5000"]]
+
+# Spends over 100,000 cells. The second asks for more than the held totals allow.
+printed, last_row = run(50, 100, 4, 5, [
+    *(f"price {20 + 7 * at}.50 for order[style{at}]" for at in range(100)),
+    "spend 900000000 on order",
+    "show value of order",
+    *(f"order[store{at}, size0] += {97 * at}" for at in range(50)),
+    *(f"hold total of order[store{at}]" for at in range(50)),
+    "spend 1000000000000 on order[size0]",
+    "show order[size0]",
+])
+worth = printed["show value of order"][0][-1]
+assert printed["spend 900000000 on order"][0][-1] == worth
+assert 0 <= 900000000_00 - int(worth.replace(".", "")) < 5000_00, worth
+assert printed["show order[size0]"] == [["total", last_row[-1]]]

@@ -209,8 +209,7 @@ fn Session.assign(edit self, line: Int, selection: Selection, target: Int) {
   grid = @script.grid
   changes = spread.propose(grid, @order, @curves, selection, target) catch refusal {
     :not_in_packs(_, packs, lines, nearest) = refusal else fail refusal
-    advice = nearest.filter(other => not @is_over_budget(selection, other))
-    fail Refusal.not_in_packs(target, packs, lines, advice)
+    fail Refusal.not_in_packs(target, packs, lines, @within_budgets(selection, nearest))
   }
 
   cells = grid.cells(selection)
@@ -241,6 +240,7 @@ fn Session.spend(edit self, line: Int, selection: Selection, sum: Int) {
 fn Session.apply(edit self, line: Int, cells: [Size], target: Int, changes: [Change]) {
   proved require @order.allows(changes) and @order.would_reach(cells, target, changes)
   claim if succeeds { sum_of(cells, @order.quantities) == target }
+  claim if fails { fails :too_many_pieces | :over_budget(_, _, _) }
 
   growth = changes.sum(change => change.quantity - @order.quantities[change.cell])
   if @order.total + growth > max_pieces { fail Refusal.too_many_pieces }
@@ -259,6 +259,11 @@ fn Session.check_budgets(self, changes: [Change]) {
 
   after = Preview(@order, changes)
   for budget in @budgets.all { budget.check(@prices.value_after(after, budget.cells)) }
+}
+
+// Leaves out the targets that a budget would refuse.
+fn Session.within_budgets(self, selection: Selection, targets: [Int]) -> List<Int> {
+  targets.filter(target => not @is_over_budget(selection, target))
 }
 
 // Whether it's a budget that would refuse this assignment.

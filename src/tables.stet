@@ -12,6 +12,8 @@ import ./rising { includes, is_rising }
 pub type Unit = pieces | money
 
 fn Unit.text(self, figure: i128) -> Text {
+  claim result == if self is :pieces { "{figure}" } else { money.text(figure) }
+
   match self {
     :pieces => "{figure}"
     :money => money.text(figure)

@@ -187,7 +187,7 @@ order takes a few seconds, and a short plan needs about 2 GB. With the totals of
 styles all held, an assignment can take 10 seconds. Many thousands of separate holds make a plan slow:
 assigning to 20,000 cells and holding each one in turn takes about 20 seconds.
 
-A `spend` works out over a hundred assignments. Over 100,000 cells with ordinary packs it takes 2 to 7
+A `spend` works out over a hundred assignments. Over 100,000 cells with ordinary packs it takes 2 to 12
 seconds, or 10 to 25 with many held totals and unlike packs. Over a million cells it takes half a
 minute, and the time grows in step with the cells that may move. Even a small `spend` can take 20
 seconds where many of those assignments run out of steps.

@@ -348,3 +348,11 @@ test "a budget plays no part in choosing what a spend buys, and a spend sets non
 
   expect outcome("price 10; spend 80 on order; order = 16") == "8 -> 16, moving 8 cells"
 }
+
+// A number that isn't in whole packs of dresses takes a coat, which costs more than the sum.
+test "a spend gets to the end of a long stretch where few numbers fit" {
+  start = "pack 50 for order[Dress]; order[Coat] = 1; order[Dress] = 100000000000; "
+    + "price 0.01; price 10000000 for order[Coat]"
+
+  expect outcome("{start}; spend 5000000.07 on order").contains(" -> 500000000,")
+}

@@ -85,11 +85,23 @@ type Search {
   }
 
 fn Search.run(edit self, range: Range) {
-  var start = @best?.pieces else @fewest(range)
+  start = @best?.pieces else @fewest(range)
+  @climb(range, start)
+
+  // Numbers that fit may be scattered over a long stretch. So while it keeps finding them, it skips
+  // further and further ahead. It only stops when it has skipped nothing.
+  var reached = @best?.pieces else start, gained = 0
   loop {
-    @climb(range, start)
-    ahead = range.nearest((@best?.pieces else start) + 1, 1).filter(pieces => pieces <= range.most)
-    start = ahead.reversed().first_where(pieces => @weigh(pieces) is :fits) else return
+    skipped = gained / 2
+    ahead = range.nearest(reached + skipped + 1, 1).filter(pieces => pieces <= range.most)
+    if ahead.reversed().first_where(pieces => @weigh(pieces) is :fits) is some(pieces) {
+      gained += pieces - reached
+      reached = pieces
+    } else if skipped > 0 {
+      gained = 0
+    } else {
+      return
+    }
   }
 }
 

@@ -205,3 +205,21 @@ test "a spend says so if it can't tell what the fewest pieces are" {
 
   expect report_of(script.parse(plan)).text.contains("ran out of steps; there may be a way")
 }
+
+// Milan can have up to 151,960 belts beside each million coats.
+test "a spend gets to the end of a long stretch between two gaps" {
+  set_time_limit(120s)
+  plan = """
+    dimension store: Milan, Paris
+    dimension style: Belt, Coat
+    pack 1000000 for order[Coat]
+    order[Paris, Belt] = 151960
+    order[Coat] = 100000000000
+    hold total of order[Belt]
+    hold total of order[Coat]
+    price 1
+    spend 7000999999 on order[Milan]
+    """
+
+  expect report_of(script.parse(plan)).text.contains(" -> 7000151960,")
+}

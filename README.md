@@ -189,5 +189,6 @@ assigning to 20,000 cells and holding each one in turn takes about 20 seconds.
 
 A `spend` works out over a hundred assignments. Over 100,000 cells with ordinary packs it takes 2 to 12
 seconds, or 10 to 25 with many held totals and unlike packs. Over a million cells it takes half a
-minute, and the time grows in step with the cells that may move. Even a small `spend` can take 20
-seconds where many of those assignments run out of steps.
+minute, and the time grows in step with the cells that may move. Even a small `spend` is slow if
+many of those assignments run out of steps. Under held totals that cross, that has taken 20 seconds
+with packs of 500, and a few minutes with packs of a million.

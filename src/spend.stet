@@ -94,7 +94,7 @@ fn Search.run(edit self, range: Range) {
   loop {
     skipped = gained / 2
     ahead = range.nearest(reached + skipped + 1, 1).filter(pieces => pieces <= range.most)
-    if ahead.reversed().first_where(pieces => @weigh(pieces) is :fits) is some(pieces) {
+    if @last_to_fit(ahead, is_hasty: skipped > 0) is some(pieces) {
       gained += pieces - reached
       reached = pieces
     } else if skipped > 0 {
@@ -103,6 +103,17 @@ fn Search.run(edit self, range: Range) {
       return
     }
   }
+}
+
+// Running out of steps is slow, so a hasty look ends at the first number that does.
+fn Search.last_to_fit(edit self, numbers: [Int], is_hasty: Bool) -> Int? {
+  for pieces in reverse numbers {
+    verdict = @weigh(pieces)
+    if verdict is :fits { return pieces }
+    if verdict is :gave_up and is_hasty { break }
+  }
+
+  none
 }
 
 // Returns the fewest pieces that the holds allow, or any number that's found to fit on the way.

@@ -36,7 +36,8 @@ None.
   keeps its zeros. Empty ones are filled, by the curve, only if no way is found without that.
   Assigning to cells that are all empty fills those, and is no reason to fill any others.
 - When a held total has to spill, the empty regions are tried all together. Once one is needed, any
-  of them may get pieces, where that's nearer the proportions.
+  of them may get pieces, where that's nearer the proportions. They weigh a thousandth of a piece
+  between them, so they may get a piece more than they must when the rest grows many times over.
 - Held totals that cross are all kept, with the proportions changed as little as the search finds.
 - Assigning the number that a total already has succeeds and moves nothing, even if it's held.
 - A target is worked out exactly, and rounded once to a whole piece, with a half going up. It's never

@@ -218,6 +218,10 @@ pub fn with_money(seed: u64) -> (Shop, List<Step>) {
   (shop, steps)
 }
 
+// It keeps a spend to about as many pieces as other steps assign. The model tries every way to
+// spread them, and with hundreds it runs out of memory.
+const spending_limit = 2000
+
 fn Generator.money_step(edit self) -> Step {
   match @rng.below(12) {
     0..=2 => :price(@area(), @price())
@@ -228,7 +232,7 @@ fn Generator.money_step(edit self) -> Step {
     }
     6 => :budget(@rng.choice(@budgeted) else @area(), @sum())
     7 => :release_budget(@rng.choice(@budgeted) else @area())
-    8..=10 => :spend(@area(), @sum())
+    8..=10 => :spend(@area(), @sum() % spending_limit)
     else => :show_value(@area(), @by())
   }
 }

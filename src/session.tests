@@ -356,3 +356,9 @@ test "a spend gets to the end of a long stretch where few numbers fit" {
 
   expect outcome("{start}; spend 5000000.07 on order").contains(" -> 500000000,")
 }
+
+// With no weight at all for the empty dresses, the coats would get 140 and 0, and the dresses 9.
+test "when a held total's part grows many times over, an empty region may get a piece more" {
+  start = "order[Milan, Coat] = 3; order[Paris, Coat] = 137; hold total of order[Coat]"
+  expect cells_after("{start}; order[Milan] = 149") == [93, 46, 5, 5, 0, 1, 0, 0]
+}

@@ -1,7 +1,9 @@
 # Notes
 
 ## Open questions about the spec
-None.
+- Should an `undo` ever override a hold, a pack or a budget that came after the statement that it
+  takes back? Its ticket doesn't say, and has those statements "stay as they are". So rules 2, 4 and
+  12 win, and such an `undo` is refused.
 
 ## Rules that must always hold
 1. Every total is the sum of its parts, and every part is a whole number of pieces, zero or more.
@@ -19,6 +21,8 @@ None.
 12. No budget in force is ever exceeded.
 13. A `spend` that's accepted leaves its cells worth no more than its sum. It does just what assigning
     its number would do, so it keeps every rule that an assignment keeps.
+14. After an accepted `undo`, every cell has exactly the pieces that it had before the statement that
+    was taken back.
 
 ## Other rules
 - There are two kinds of hold: `hold` freezes each of its cells, and `hold total of` only their sum.
@@ -78,3 +82,8 @@ None.
 - A `spend` is refused for its holds only if the fewest pieces that they allow don't fit. It names
   every hold on its cells, and those that are linked to them through held totals. If the search
   for those fewest pieces runs out of steps, and no number is found, it says that instead.
+- An `undo` is refused if it would move a held cell or a held total, leave a cell outside its present
+  packs, or exceed a budget at the present prices. It's never done in part.
+- A refused `undo` takes nothing back, so the next one tries the same statement and never skips it.
+- Of an `undo`'s reasons, holds come first, and each one that's in the way is named. Then comes the
+  first cell, as they were declared, that wouldn't fit its pack, and then the earliest budget.

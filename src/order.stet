@@ -1,6 +1,6 @@
 // The order's quantities, and the rules that hold of them whatever the statements are.
 //
-// Other modules only propose changes. `Order.assign` is the one place where a quantity moves.
+// Other modules only propose changes. `Order.apply` is the one place where a quantity moves.
 part proofs/order
 
 import ./curves { Curves }
@@ -76,7 +76,7 @@ pub type Order {
   claim every method except [release] {
     every hold in old @holds { @holds.has(hold) }
   }
-  claim every method except [assign] { @quantities == old @quantities }
+  claim every method except [assign, apply] { @quantities == old @quantities }
   claim every method except [set_pack] { @packs == old @packs }
   claim @total == @quantities.sum()
   claim @packs.size == @quantities.size
@@ -185,9 +185,7 @@ pub spec fn Order.would_reach(self, cells: [Size], target: Int, changes: [Change
     and sum_of(cells, @quantities) + growth(cells, @quantities, changes) == target
 }
 
-// Makes the changes that were proposed for bringing `cells` to `target`. The proposer has to prove
-// that they keep the rules. They're checked here too, so that even a build which skipped the proofs
-// can't print a wrong order.
+// Makes the changes that were proposed for bringing `cells` to `target`, and checks that they did.
 pub fn Order.assign(
   edit self,
   line: Int,
@@ -202,6 +200,23 @@ pub fn Order.assign(
   claim stop never called
 
   claim cells.sum(cell => @quantities[cell]) == target
+  claim @quantities == changed(old @quantities, changes)
+  claim @holds == old @holds
+
+  @apply(line, changes, curves)
+  proof sum_grows(cells, @quantities, old @quantities, changes)
+  if @total_of(cells) != target { stop(:target) }
+}
+
+// Makes changes, and records them in the journal. The proposer has to prove that they keep the
+// rules. They're checked here too, so that even a build which skipped the proofs can't print a
+// wrong order.
+pub fn Order.apply(edit self, line: Int, changes: [Change], curves: Curves) {
+  proved require @allows(changes)
+
+  // None of the checks ever fails.
+  claim stop never called
+
   claim @quantities == changed(old @quantities, changes)
   claim @holds == old @holds
   claim every cell, quantity in @quantities {
@@ -241,9 +256,6 @@ pub fn Order.assign(
   for hold in @holds {
     if hold.figures != figures_of(hold.kind, hold.cells, @quantities) { stop(:hold) }
   }
-
-  proof sum_grows(cells, @quantities, old @quantities, changes)
-  if @total_of(cells) != target { stop(:target) }
 }
 
 type Check = pack | hold | target

@@ -2,7 +2,8 @@
 import unicode
 import ./grid { Grid, Selection }
 import ./order { Move, Order }
-import ./script { Script, Statement }
+import ./script { Script }
+import ./undo { History }
 
 table Cause  | words: Str {
   direct     | "assigned directly"
@@ -13,7 +14,7 @@ table Cause  | words: Str {
   held_total | "to keep a held total"
 }
 
-pub fn render(script: Script, order: Order, selection: Selection) -> Text {
+pub fn render(script: Script, order: Order, history: History, selection: Selection) -> Text {
   grid = script.grid
   var rows: List<List<Text>> = [["line", "change", "result", "statement", "how"]], running = 0
   for all_moves in order.journal.chunks_by(move => move.line) {
@@ -23,7 +24,12 @@ pub fn render(script: Script, order: Order, selection: Selection) -> Text {
     statement = script.statement_on(moves[0].line)
     change = moves.sum(move => move.after - move.before)
     running += change
-    words = causes(grid, statement, selection, moves).map(cause => cause.words).join(", ")
+    words = if history.taken_back.get(statement.line) is some(line) {
+      "took back line {line}"
+    } else {
+      causes(grid, statement.assigned(), selection, moves).map(cause => cause.words).join(", ")
+    }
+
     rows.push([
       "{statement.line}",
       if change > 0 { "+{change}" } else { "{change}" },
@@ -44,12 +50,7 @@ pub fn render(script: Script, order: Order, selection: Selection) -> Text {
   text
 }
 
-fn causes(grid: Grid, statement: Statement, explained: Selection, moves: [Move]) -> List<Cause> {
-  assigned = match statement.action {
-    :assign(selection, _) | :spend(selection, _) => selection
-    else => panic("only an assignment or a spend moves cells")
-  }
-
+fn causes(grid: Grid, assigned: Selection, explained: Selection, moves: [Move]) -> List<Cause> {
   if assigned == explained { return [:direct] }
 
   is_part = assigned.is_within(explained)

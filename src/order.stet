@@ -36,7 +36,7 @@ pub spec fn Preview.quantities(self) -> [Pieces] {
 }
 
 pub fn Preview.new(order: Order, changes: [Change]) -> Preview {
-  proved require order.allows(changes)
+  proved require order.has_cells_for(changes)
   claim result.quantities() == changed(order.quantities, changes)
 
   moved = Map.of(changes, change => (change.cell, change.quantity))
@@ -165,6 +165,12 @@ pub spec fn growth(cells: [Size], quantities: [Pieces], changes: [Change]) -> In
   })
 }
 
+// The changes are to different cells of the order.
+pub spec fn Order.has_cells_for(self, changes: [Change]) -> Bool {
+  changes.all_distinct(change => change.cell)
+    and every change in changes { change.cell < @quantities.size }
+}
+
 // The changes are to different cells, are in whole packs, and keep every hold.
 pub spec fn Order.allows(self, changes: [Change]) -> Bool {
   changes.all_distinct(change => change.cell)
@@ -177,6 +183,21 @@ pub spec fn Order.allows(self, changes: [Change]) -> Bool {
         :total => growth(hold.cells, @quantities, changes) == 0
       }
     }
+}
+
+// Returns the lines of the holds that these changes would break.
+pub fn Order.holds_against(self, changes: [Change]) -> List<Int> {
+  if @holds.is_empty() { return [] }
+
+  after = Preview(self, changes)
+  @holds.filter_map(hold => if after.breaks(hold) { hold.line } else { none })
+}
+
+fn Preview.breaks(self, hold: Hold) -> Bool {
+  match hold.kind {
+    :cells => hold.cells.any(cell => @moved.has(cell))
+    :total => hold.cells.sum(cell => @quantity(cell)) != hold.figures[0]
+  }
 }
 
 pub spec fn Order.would_reach(self, cells: [Size], target: Int, changes: [Change]) -> Bool {

@@ -26,6 +26,9 @@ pub type Refusal =
   | over_budget(line: Int, limit: Int, worth: i128)
   | no_budget
   | held_over_sum(sum: Int, lines: List<Int>)
+  | nothing_to_undo
+  | undo_moves_held(line: Int, lines: List<Int>)
+  | undo_misfit(line: Int, cell: Text, pieces: Int, pack: Int)
 
 pub fn Refusal.reason(self) -> Text {
   match self {
@@ -54,6 +57,11 @@ pub fn Refusal.reason(self) -> Text {
     :no_budget => "there's no budget on exactly that; name the cells that its `budget` named"
     :held_over_sum(sum, lines) =>
       "what's held by {name_lines(lines)} can't be kept within {money.text(sum)}"
+    :nothing_to_undo => "there's nothing to undo"
+    :undo_moves_held(line, lines) =>
+      "taking back line {line} would move what's held by {name_lines(lines)}"
+    :undo_misfit(line, cell, pieces, pack) =>
+      "taking back line {line} would leave {cell} at {pieces}, which isn't a multiple of {pack}"
   }
 }
 

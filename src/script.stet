@@ -23,10 +23,19 @@ pub type Action =
   | budget(Selection, limit: Int)
   | release_budget(Selection)
   | spend(Selection, sum: Int)
+  | undo
   | hold(HoldKind, Selection)
   | release(HoldKind, Selection)
   | show(Unit, Selection, by: List<Size>)
   | explain(Selection)
+
+// The cells that an assignment or a spend writes to.
+pub fn Statement.assigned(self) -> read Selection {
+  match @action {
+    :assign(selection, _) | :spend(selection, _) => selection
+    else => panic("it's an assignment or a spend")
+  }
+}
 
 pub fn Script.statement_on(self, line: Int) -> read Statement {
   @statements[@statements.partition_point(statement => statement.line < line)]
@@ -149,6 +158,7 @@ fn Script.action(self, edit input: Scanner) -> Action {
     return :spend(selection(@grid, edit input), sum)
   }
 
+  if keyword(edit input, "undo") { return :undo }
   if keyword(edit input, "hold") {
     return :hold(hold_kind(edit input), selection(@grid, edit input))
   }
@@ -162,7 +172,8 @@ fn Script.action(self, edit input: Scanner) -> Action {
   if keyword(edit input, "explain") { return :explain(selection(@grid, edit input)) }
   if not is_at_selection(input) {
     fail input.error(
-      "expected dimension, curve, pack, price, budget, spend, hold, release, show, explain or order"
+      "expected dimension, curve, pack, price, budget, spend, undo, hold, release, show, explain "
+        + "or order"
     )
   }
 

@@ -137,6 +137,19 @@ test "a mistake in an assignment says what was expected" {
   }
 }
 
+test "an undo is alone on its line" {
+  expect action_of("  undo  # as they were") is :undo
+  for rest in ["2", "order", "undo", "= 4"] {
+    expect mistake("undo {rest}") == "6: expected the end of the line"
+  }
+
+  expect mistake("undo2").starts_with("1: expected dimension, curve, ")
+}
+
+test "undo can still be the name of a dimension or a member" {
+  expect mistakes_in("dimension undo: undo, redo\norder[undo] = 1\nshow order by undo") == []
+}
+
 test "a table is by different dimensions" {
   expect action_of("show order by size, store") is :show(:pieces, _, by) and by == [2, 0]
   expect mistake("show order by size, Size") == "21: \"Size\" is listed twice"

@@ -12,6 +12,7 @@ import ./script { Script, Statement }
 import ./spend
 import ./spread { Spread }
 import ./tables
+import ./undo { Entry, History }
 
 // Returns how many statements were refused. Each outcome goes to `print` before the next statement
 // starts, so a run that's stopped keeps what it has reported so far.
@@ -33,7 +34,14 @@ pub fn run<E>(script: Script, print: fn(Str) fails E) -> Int {
 
 fn indented(text: Str) -> Text { text.lines().map(line => "  {line}\n").join("") }
 
-type Session { script: read Script, order: Order, curves: Curves, prices: Prices, budgets: Budgets }
+type Session {
+  script: read Script,
+  order: Order,
+  curves: Curves,
+  prices: Prices,
+  budgets: Budgets,
+  history: History,
+}
   claim @order.is_on(@script.grid) and @prices.cents.size == @script.grid.cell_count
   // No budget in force is ever exceeded, and none counts on a cell that has no price.
   claim every budget in @budgets.all {
@@ -50,6 +58,7 @@ fn Session.new(script: Script) -> Session {
     curves: Curves(count),
     prices: Prices(count),
     budgets: Budgets(),
+    history: History(),
   }
 }
 
@@ -58,9 +67,9 @@ fn Session.perform(edit self, statement: Statement) -> Text {
   // A statement that's refused changes nothing.
   claim if fails { identical(self, old self) }
 
-  // Only an assignment or a spend moves a quantity. An assignment that's accepted reaches the
-  // target that it gives.
-  claim statement.action is :assign(_, _) | :spend(_, _)
+  // Only an assignment, a spend or an undo moves a quantity. An assignment that's accepted reaches
+  // the target that it gives.
+  claim statement.action is :assign(_, _) | :spend(_, _) | :undo
     or @order.quantities == old @order.quantities
   claim if succeeds and statement.action is :assign(selection, terms) {
     amount.rounds_to(
@@ -160,6 +169,15 @@ fn Session.perform(edit self, statement: Statement) -> Text {
       moved = movement(before, @order.total_in(grid, selection), @order.journal.size - move_count)
       return "{moved}, worth {money.text(@prices.value_of(@order, grid.cells(selection)))}"
     }
+    :undo => {
+      latest = @history.entries.last() else fail Refusal.nothing_to_undo
+      selection = @script.statement_on(latest.line).assigned()
+      before = @order.total_in(grid, selection)
+      move_count = @order.journal.size
+      @undo(statement.line, latest)
+      moved = movement(before, @order.total_in(grid, selection), @order.journal.size - move_count)
+      return "took back line {latest.line}: {moved}"
+    }
     :curve(scope, curve) => @curves.set(grid, scope, curve)
     :pack(scope, pack) => @order.set_pack(grid.cells(scope), pack) catch misfit {
       fail Refusal.misfit(grid.name_cell(misfit.cell), @order.quantities[misfit.cell], pack)
@@ -179,7 +197,7 @@ fn Session.perform(edit self, statement: Statement) -> Text {
       if unit is :money { @prices.check_cover(grid, grid.cells(selection)) }
       return tables.render(grid, @order, @prices, unit, selection, by)
     }
-    :explain(selection) => return explain.render(@script, @order, selection)
+    :explain(selection) => return explain.render(@script, @order, @history, selection)
   }
 
   ""
@@ -245,7 +263,17 @@ fn Session.apply(edit self, line: Int, cells: [Size], target: Int, changes: [Cha
   growth = changes.sum(change => change.quantity - @order.quantities[change.cell])
   if @order.total + growth > max_pieces { fail Refusal.too_many_pieces }
   @check_budgets(changes)
+  start = @order.journal.size
   @order.assign(line, cells, target, changes, @curves)
+  @history.record(Entry { line, start, end: @order.journal.size })
+}
+
+// Takes back the latest entry in the history, unless that would break a hold, a pack or a budget.
+fn Session.undo(edit self, line: Int, latest: Entry) {
+  changes = latest.reversal(@script.grid, @order)
+  @check_budgets(changes)
+  @order.apply(line, changes, @curves)
+  @history.take_back(line)
 }
 
 // Refuses changes that would exceed a budget, and names the earliest.

@@ -77,6 +77,16 @@ test "a plan with a price of three decimal places isn't run" with scenarios {
   })
 }
 
+test "a plan with something after an undo isn't run" with scenarios {
+  with_tool(() => {
+    input = "dimension store: Milan, Paris\ndimension style: Coat, Dress\norder = 40\nundo 2\n"
+    expect run_command("", input: input) == CommandResult {
+      exit_code: 2,
+      stderr: "totals: line 4, column 6: expected the end of the line\n",
+    }
+  })
+}
+
 test "a reader that goes away ends the tool with 141" with scenarios {
   with_tool(() => {
     process = start_command("plan")

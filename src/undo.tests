@@ -1,0 +1,276 @@
+// Whole plans, and all that they print.
+import ./fixtures { Report, report_of }
+import ./script
+
+test "an undo brings back the sizes that were cut" {
+  plan = """
+    dimension style: Coat, Dress
+    dimension size: XS, S, M, L
+    curve size: XS = 1, S = 3, M = 4, L = 2
+    order = 40
+    order[Coat] = 3
+    show order[Coat] by size
+    undo   # as they were
+    """
+
+  text = """
+    line 3: curve size: XS = 1, S = 3, M = 4, L = 2
+    line 4: order = 40
+      0 -> 40, moving 8 cells
+    line 5: order[Coat] = 3
+      20 -> 3, moving 4 cells
+    line 6: show order[Coat] by size
+      size   total
+      XS         0
+      S          1
+      M          1
+      L          1
+      total      3
+    line 7: undo
+      took back line 5: 3 -> 20, moving 4 cells
+
+    The order
+      style  XS   S   M  L  total
+      Coat    2   6   8  4     20
+      Dress   2   6   8  4     20
+      total   4  12  16  8     40
+
+    """
+
+  expect report_of(script.parse(plan)) == Report { text, refused_count: 0 }
+}
+
+test "each undo goes one further back, as far as the start of the plan" {
+  plan = """
+    dimension store: Milan, Paris
+    dimension style: Coat, Dress
+    undo
+    order = 40
+    order[Milan] += 50%
+    order[Paris, Coat] = 4
+    undo
+    undo
+    show order by store, style
+    undo
+    undo
+    """
+
+  text = """
+    line 3: undo
+      REFUSED, and nothing changed: there's nothing to undo
+    line 4: order = 40
+      0 -> 40, moving 4 cells
+    line 5: order[Milan] += 50%
+      20 -> 30, moving 2 cells
+    line 6: order[Paris, Coat] = 4
+      10 -> 4, moving 1 cell
+    line 7: undo
+      took back line 6: 4 -> 10, moving 1 cell
+    line 8: undo
+      took back line 5: 30 -> 20, moving 2 cells
+    line 9: show order by store, style
+      store  Coat  Dress  total
+      Milan    10     10     20
+      Paris    10     10     20
+      total    20     20     40
+    line 10: undo
+      took back line 4: 40 -> 0, moving 4 cells
+    line 11: undo
+      REFUSED, and nothing changed: there's nothing to undo
+
+    The order
+      store  Coat  Dress  total
+      Milan     0      0      0
+      Paris     0      0      0
+      total     0      0      0
+
+    """
+
+  expect report_of(script.parse(plan)) == Report { text, refused_count: 2 }
+}
+
+test "an undo takes back a statement that moved nothing, and passes over one that was refused" {
+  plan = """
+    dimension store: Milan, Paris
+    dimension style: Coat, Dress
+    pack 6 for order[Dress]
+    order[Dress] = 24
+    order[Coat] = 10
+    order[Coat] = 10
+    order[Dress] = 25
+    undo
+    undo
+    order[Milan, Coat] = 7
+    undo
+    undo
+    """
+
+  text = """
+    line 3: pack 6 for order[Dress]
+    line 4: order[Dress] = 24
+      0 -> 24, moving 2 cells
+    line 5: order[Coat] = 10
+      0 -> 10, moving 2 cells
+    line 6: order[Coat] = 10
+      10 -> 10, moving 0 cells
+    line 7: order[Dress] = 25
+      REFUSED, and nothing changed: the cells that can move come in packs of 6, which can't make 25; try 24 or 30
+    line 8: undo
+      took back line 6: 10 -> 10, moving 0 cells
+    line 9: undo
+      took back line 5: 10 -> 0, moving 2 cells
+    line 10: order[Milan, Coat] = 7
+      0 -> 7, moving 1 cell
+    line 11: undo
+      took back line 10: 7 -> 0, moving 1 cell
+    line 12: undo
+      took back line 4: 24 -> 0, moving 2 cells
+
+    The order
+      store  Coat  Dress  total
+      Milan     0      0      0
+      Paris     0      0      0
+      total     0      0      0
+
+    """
+
+  expect report_of(script.parse(plan)) == Report { text, refused_count: 1 }
+}
+
+test "an undo takes back a spend, and a later price still applies" {
+  plan = """
+    dimension store: Milan, Paris
+    dimension style: Coat, Dress
+    price 420 for order[Coat]
+    price 180 for order[Dress]
+    order = 40
+    spend 6000 on order[Milan, Coat]
+    price 400 for order[Coat]
+    undo
+    show value of order by store, style
+    explain order[Milan]
+    """
+
+  text = """
+    line 3: price 420 for order[Coat]
+    line 4: price 180 for order[Dress]
+    line 5: order = 40
+      0 -> 40, moving 4 cells
+    line 6: spend 6000 on order[Milan, Coat]
+      10 -> 14, moving 1 cell, worth 5880.00
+    line 7: price 400 for order[Coat]
+    line 8: undo
+      took back line 6: 14 -> 10, moving 1 cell
+    line 9: show value of order by store, style
+      store     Coat    Dress     total
+      Milan  4000.00  1800.00   5800.00
+      Paris  4000.00  1800.00   5800.00
+      total  8000.00  3600.00  11600.00
+    line 10: explain order[Milan]
+      line  change  result  statement                         how
+         5     +20      20  order = 40                        evenly
+         6      +4      24  spend 6000 on order[Milan, Coat]  a part was assigned
+         8      -4      20  undo                              took back line 6
+
+    The order
+      store  Coat  Dress  total
+      Milan    10     10     20
+      Paris    10     10     20
+      total    20     20     40
+
+    """
+
+  expect report_of(script.parse(plan)) == Report { text, refused_count: 0 }
+}
+
+test "an undo brings back the cells that made up for a held total" {
+  plan = """
+    dimension store: Milan, Paris
+    dimension style: Coat, Dress
+    order = 40
+    hold total of order[Milan]
+    order[Milan, Coat] = 16
+    undo
+    explain order[Milan, Dress]
+    explain order[Milan]
+    explain order[Paris]
+    """
+
+  text = """
+    line 3: order = 40
+      0 -> 40, moving 4 cells
+    line 4: hold total of order[Milan]
+      held at 20
+    line 5: order[Milan, Coat] = 16
+      10 -> 16, moving 2 cells
+    line 6: undo
+      took back line 5: 16 -> 10, moving 2 cells
+    line 7: explain order[Milan, Dress]
+      line  change  result  statement                how
+         3     +10      10  order = 40               evenly
+         5      -6       4  order[Milan, Coat] = 16  to keep a held total
+         6      +6      10  undo                     took back line 5
+      still in force, from line 4: hold total of order[Milan]
+    line 8: explain order[Milan]
+      line  change  result  statement                how
+         3     +20      20  order = 40               evenly
+         5       0      20  order[Milan, Coat] = 16  only its parts moved: a part was assigned, to keep a held total
+         6       0      20  undo                     only its parts moved: took back line 5
+      still in force, from line 4: hold total of order[Milan]
+    line 9: explain order[Paris]
+      line  change  result  statement   how
+         3     +20      20  order = 40  evenly
+
+    The order
+      store  Coat  Dress  total
+      Milan    10     10     20
+      Paris    10     10     20
+      total    20     20     40
+
+    """
+
+  expect report_of(script.parse(plan)) == Report { text, refused_count: 0 }
+}
+
+test "a later curve still applies after an undo" {
+  plan = """
+    dimension style: Coat, Dress
+    dimension size: XS, S, M, L
+    curve size: S = 1, M = 1
+    order[Coat] = 12
+    curve size: M = 2, L = 1
+    undo
+    order[Coat] = 12
+    explain order[Coat, M]
+    explain order[Coat, S]
+    """
+
+  text = """
+    line 3: curve size: S = 1, M = 1
+    line 4: order[Coat] = 12
+      0 -> 12, moving 2 cells
+    line 5: curve size: M = 2, L = 1
+    line 6: undo
+      took back line 4: 12 -> 0, moving 2 cells
+    line 7: order[Coat] = 12
+      0 -> 12, moving 2 cells
+    line 8: explain order[Coat, M]
+      line  change  result  statement         how
+         4      +6       6  order[Coat] = 12  by the fallback curve
+         6      -6       0  undo              took back line 4
+         7      +8       8  order[Coat] = 12  by the fallback curve
+    line 9: explain order[Coat, S]
+      line  change  result  statement         how
+         4      +6       6  order[Coat] = 12  by the fallback curve
+         6      -6       0  undo              took back line 4
+
+    The order
+      style  XS  S  M  L  total
+      Coat    0  0  8  4     12
+      Dress   0  0  0  0      0
+      total   0  0  8  4     12
+
+    """
+
+  expect report_of(script.parse(plan)) == Report { text, refused_count: 0 }
+}

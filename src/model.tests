@@ -50,7 +50,8 @@ data Hold { line: Int, text: Text, is_total: Bool, cells: List<Int> }
 
 data Budget { line: Int, cells: List<Int>, cents: Int }
 
-// What an assignment did. `by_curve` and `evenly` are the cells that had no proportions to follow.
+// What an assignment or an undo did. `by_curve` and `evenly` are the cells that had no proportions
+// to follow.
 data Event {
   line: Int,
   text: Text,
@@ -59,6 +60,7 @@ data Event {
   evenly: List<Int>,
   before: List<Int>,
   after: List<Int>,
+  took_back: Int? = none,  // a line, if it's an undo
 }
 
 type Model {
@@ -515,6 +517,63 @@ fn Model.assign(edit self, assignment: Assignment, printed: Printed) {
   @cells = after
 }
 
+// The whole order goes back to how it was, unless that breaks a hold, a pack or a budget.
+fn Model.undo(edit self, printed: Printed) {
+  latest = @history.last_where(event => {
+    event.took_back is none and not @history.any(other => other.took_back == event.line)
+  }) else {
+    expect refusal_in(printed.outcome) == "there's nothing to undo"
+    return
+  }
+
+  if @reason_to_keep(latest) is some(reason) {
+    expect refusal_in(printed.outcome) == reason
+    return
+  }
+
+  after = latest.before
+  moved = numbers(after.size).count(cell => after[cell] != @cells[cell])
+  figures = "{total(@cells, latest.assigned)} -> {total(after, latest.assigned)}"
+  expect printed.outcome
+    == ["took back line {latest.line}: {figures}, moving {moved.with_noun("cell")}"]
+  @history.push(Event {
+    line: printed.line,
+    text: printed.text,
+    assigned: [],
+    by_curve: [],
+    evenly: [],
+    before: @cells,
+    after,
+    took_back: latest.line,
+  })
+
+  @cells = after
+}
+
+// Why an assignment can't be taken back.
+fn Model.reason_to_keep(self, event: Event) -> Text? {
+  broken = @holds.filter(hold => {
+    if hold.is_total {
+      return total(event.before, hold.cells) != total(@cells, hold.cells)
+    }
+
+    hold.cells.any(cell => event.before[cell] != @cells[cell])
+  })
+
+  if not broken.is_empty() {
+    return "taking back line {event.line} would move what's held by {lines_of(broken)}"
+  }
+
+  for cell, pieces in event.before {
+    if pieces % @packs[cell] != 0 {
+      return "taking back line {event.line} would leave {@shop.name_of(cell)} at {pieces}, "
+        + "which isn't a multiple of {@packs[cell]}"
+    }
+  }
+
+  @excess(event.before)
+}
+
 fn Model.release(edit self, held: Held, printed: Printed) {
   cells = @shop.cells(held.area)
   kept = @holds.filter(hold => hold.is_total != held.is_total or hold.cells != cells)
@@ -541,8 +600,9 @@ fn Model.pack(edit self, cells: [Int], pack: Int, printed: Printed) {
   }
 }
 
-// How an assignment came to move some of `cells`.
+// How a statement came to move some of `cells`.
 fn Event.how(self, cells: [Int]) -> Text {
+  if @took_back is some(line) { return "took back line {line}" }
   if @assigned == cells { return "assigned directly" }
 
   moved = cells.filter(cell => @after[cell] != @before[cell])
@@ -702,9 +762,10 @@ fn Model.take_step(edit self, step: Step, printed: Printed) {
     }
     :release_budget(area) => @release_budget(@shop.cells(area), printed)
     :spend(area, cents) => if @is_priced(area, printed) { @spend(area, cents, printed) }
+    :undo => @undo(printed)
   }
 
-  if step is :assign(_) | :hold(_) | :release(_) | :pack(_, _) | :curve(_, _) {
+  if step is :assign(_) | :hold(_) | :release(_) | :pack(_, _) | :curve(_, _) | :undo {
     if refusal_in(printed.outcome) is none { @plain.push(step) }
   }
 
@@ -734,6 +795,11 @@ test "a generated plan keeps every rule" (seed: u64) {
 test "a generated plan with money keeps every rule" (seed: u64) {
   set_time_limit(120s)
   _ = judged(plans.with_money(seed))
+}
+
+test "a generated plan with undos keeps every rule" (seed: u64) {
+  set_time_limit(120s)
+  _ = judged(plans.with_undos(seed))
 }
 
 test "a plan that fills gaps among held totals keeps every rule" (seed: u64) {
@@ -788,6 +854,30 @@ test "the generated plans with money meet each of its outcomes" {
   }
 }
 
+test "the generated plans with undos meet each of its outcomes" {
+  set_time_limit(120s)
+  outcomes = numbers(100).flat_map(seed => {
+    (shop, steps) = plans.with_undos(u64(seed))
+    printed_by(shop, steps, numbers(shop.dimensions.size))
+      .filter(printed => printed.text == "undo" or printed.text.starts_with("explain"))
+      .flat_map(printed => copy printed.outcome)
+  })
+
+  for phrase in [
+    "nothing to undo",
+    "moving 0 cells",
+    "moving 4 cells",
+    "would move what's held by line ",
+    "would move what's held by lines",
+    "isn't a multiple",
+    "'s budget is",
+    "  took back line",
+    "only its parts moved: took back line",
+  ] {
+    expect outcomes.any(line => line.contains(phrase))
+  }
+}
+
 fn layouts(dimensions: [Int]) -> List<List<Int>> {
   if dimensions.is_empty() { return [[]] }
   dimensions.flat_map(first => {
@@ -797,14 +887,14 @@ fn layouts(dimensions: [Int]) -> List<List<Int>> {
 
 // An explanation quotes statements, and a refusal names a cell, in the order that the plan has.
 fn layout_free(step: Step, printed: Printed) -> List<Text> {
-  has_name =
-    step is :explain(_) | :pack(_, _) or printed.outcome.any(line => line.ends_with("price"))
+  has_name = step is :explain(_) | :pack(_, _)
+    or printed.outcome.any(line => line.ends_with("price") or line.contains("would leave"))
   if has_name { printed.order } else { printed.outcome + printed.order }
 }
 
 test "a generated plan gives the same order, however its dimensions are arranged" (seed: u64) {
   set_time_limit(120s)
-  (shop, steps) = each(plans.generated(seed), plans.with_money(seed))
+  (shop, steps) = each(plans.generated(seed), plans.with_money(seed), plans.with_undos(seed))
   runs = layouts(numbers(shop.dimensions.size)).map(layout => {
     printed = printed_by(shop, steps, layout)
     numbers(steps.size).map(at => layout_free(steps[at], printed[at]))

@@ -71,6 +71,7 @@ pub type Step =
   | budget(Area, cents: Int)
   | release_budget(Area)
   | spend(Area, cents: Int)
+  | undo
 
 pub fn assigning(area: Area, pieces: Int) -> Step {
   :assign(Assignment { area, operator: :set, first: :pieces(pieces), rest: [] })
@@ -115,6 +116,7 @@ fn Writer.step(edit self, step: Step) -> Text {
     :budget(area, cents) => "budget {in_money(cents)} for {@area(area)}"
     :release_budget(area) => "release budget for {@area(area)}"
     :spend(area, cents) => "spend {in_money(cents)} on {@area(area)}"
+    :undo => "undo"
   }
 }
 
@@ -213,6 +215,25 @@ pub fn with_money(seed: u64) -> (Shop, List<Step>) {
   for step in plain {
     if maker.rng.chance(0.5) { steps.push(maker.money_step()) }
     steps.push(step)
+  }
+
+  (shop, steps)
+}
+
+// Mixes undos, often several in a row, into a generated plan. Half of the plans have money.
+pub fn with_undos(seed: u64) -> (Shop, List<Step>) {
+  (shop, others) = if seed % 2 == 0 { generated(seed) } else { with_money(seed) }
+  var maker = Generator { shop, rng: random.new(seed +% 1) }, steps = List<Step>()
+  for step in others {
+    steps.push(step)
+
+    // Few steps would otherwise set a pack or a budget just before an undo.
+    if maker.rng.chance(0.1) { steps += [maker.pack(), :undo] }
+    if seed % 2 == 1 and maker.rng.chance(0.1) {
+      steps += [:budget(maker.area(), maker.sum()), :undo]
+    }
+
+    while maker.rng.chance(0.15) { steps.push(:undo) }
   }
 
   (shop, steps)

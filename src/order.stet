@@ -21,6 +21,20 @@ pub data Change { cell: Size, quantity: Pieces }
 // What the statement on a line did to one cell, and whether a curve gave that cell a share then.
 pub data Move { line: Int, cell: Size, before: Pieces, after: Pieces, had_share: Bool }
 
+// There's one move for each cell that differs between `before` and `after`, and for no other.
+pub spec fn is_record(moves: [Move], before: [Pieces], after: [Pieces]) -> Bool {
+  before.size == after.size
+    and moves.all_distinct(move => move.cell)
+    and (every move in moves {
+      move.cell < before.size
+        and move.before == before[move.cell]
+        and move.before != after[move.cell]
+    })
+    and every cell, quantity in after {
+      quantity == before[cell] or any move in moves { move.cell == cell }
+    }
+}
+
 // The quantities as some changes would leave them.
 pub spec fn changed(quantities: [Pieces], changes: [Change]) -> [Pieces] {
   range_list(0, quantities.size).map(cell => {
@@ -77,6 +91,7 @@ pub type Order {
     every hold in old @holds { @holds.has(hold) }
   }
   claim every method except [assign, apply] { @quantities == old @quantities }
+  claim every method except [assign, apply] { @journal == old @journal }
   claim every method except [set_pack] { @packs == old @packs }
   claim @total == @quantities.sum()
   claim @packs.size == @quantities.size
@@ -177,27 +192,45 @@ pub spec fn Order.allows(self, changes: [Change]) -> Bool {
     and (every change in changes {
       change.cell < @packs.size and change.quantity % @packs[change.cell] == 0
     })
-    and every hold in @holds {
-      match hold.kind {
-        :cells => every change in changes { not hold.cells.has(change.cell) }
-        :total => growth(hold.cells, @quantities, changes) == 0
-      }
-    }
+    and every hold in @holds { keeps(changes, hold, @quantities) }
+}
+
+pub spec fn keeps(changes: [Change], hold: Hold, quantities: [Pieces]) -> Bool {
+  match hold.kind {
+    :cells => every change in changes { not hold.cells.has(change.cell) }
+    :total => growth(hold.cells, quantities, changes) == 0
+  }
+}
+
+// These quantities are in whole packs, and have every held figure.
+pub spec fn Order.could_be(self, quantities: [Pieces]) -> Bool {
+  quantities.size == @packs.size
+    and (every cell, quantity in quantities { quantity % @packs[cell] == 0 })
+    and every hold in @holds { is_kept(hold, quantities) }
 }
 
 // Returns the lines of the holds that these changes would break.
 pub fn Order.holds_against(self, changes: [Change]) -> List<Int> {
+  proved require @has_cells_for(changes)
+  claim result.is_empty() == every hold in @holds { keeps(changes, hold, @quantities) }
+
   if @holds.is_empty() { return [] }
 
   after = Preview(self, changes)
-  @holds.filter_map(hold => if after.breaks(hold) { hold.line } else { none })
-}
+  var lines = List<Int>()
+  for at, hold in @holds {
+    invariant lines.is_empty() == every done in 0..at { keeps(changes, @holds[done], @quantities) }
 
-fn Preview.breaks(self, hold: Hold) -> Bool {
-  match hold.kind {
-    :cells => hold.cells.any(cell => @moved.has(cell))
-    :total => hold.cells.sum(cell => @quantity(cell)) != hold.figures[0]
+    proof sum_grows(hold.cells, after.quantities(), @quantities, changes)
+    is_broken = match hold.kind {
+      :cells => hold.cells.any(cell => after.moved.has(cell))
+      :total => hold.cells.sum(cell => after.quantity(cell)) != hold.figures[0]
+    }
+
+    if is_broken { lines.push(hold.line) }
   }
+
+  lines
 }
 
 pub spec fn Order.would_reach(self, cells: [Size], target: Int, changes: [Change]) -> Bool {
@@ -223,6 +256,8 @@ pub fn Order.assign(
   claim cells.sum(cell => @quantities[cell]) == target
   claim @quantities == changed(old @quantities, changes)
   claim @holds == old @holds
+  claim @journal.size >= old @journal.size and @journal[..old @journal.size] == old @journal
+  claim is_record(@journal[old @journal.size..], old @quantities, @quantities)
 
   @apply(line, changes, curves)
   proof sum_grows(cells, @quantities, old @quantities, changes)
@@ -240,6 +275,8 @@ pub fn Order.apply(edit self, line: Int, changes: [Change], curves: Curves) {
 
   claim @quantities == changed(old @quantities, changes)
   claim @holds == old @holds
+  claim @journal.size >= old @journal.size and @journal[..old @journal.size] == old @journal
+  claim is_record(@journal[old @journal.size..], old @quantities, @quantities)
   claim every cell, quantity in @quantities {
     quantity == (old @quantities)[cell] or any change in changes { change.cell == cell }
   }
@@ -258,6 +295,8 @@ pub fn Order.apply(edit self, line: Int, changes: [Change], curves: Curves) {
     invariant @total == @quantities.sum()
     invariant every cell, quantity in @quantities { quantity % @packs[cell] == 0 }
     invariant every cell in 0..@quantities.size { @quantities[cell] == moved_into(cell, @journal) }
+    invariant @journal.size >= old @journal.size and @journal[..old @journal.size] == old @journal
+    invariant is_record(@journal[old @journal.size..], old @quantities, @quantities)
 
     proof one_more_change(@quantities, old @quantities, changes, at)
     before = @quantities[change.cell]

@@ -5,7 +5,7 @@ import ./curves { Curves }
 import ./explain
 import ./grid { Selection }
 import ./money { Price }
-import ./order { Change, Order, Preview, changed, max_pieces, sum_of }
+import ./order { Change, Order, Pieces, Preview, changed, max_pieces, sum_of }
 import ./prices { Prices }
 import ./refusal { Refusal }
 import ./script { Script, Statement }
@@ -43,12 +43,19 @@ type Session {
   history: History,
 }
   claim @order.is_on(@script.grid) and @prices.cents.size == @script.grid.cell_count
+  claim @history.leads_to(@order.journal, @order.quantities)
   // No budget in force is ever exceeded, and none counts on a cell that has no price.
   claim every budget in @budgets.all {
     @script.grid.lists(budget.selection, budget.cells)
       and @prices.cover(budget.cells)
       and @prices.worth(budget.cells, @order.quantities) <= budget.limit
   }
+
+// These quantities keep every hold, pack and budget in force.
+spec fn Session.could_be(self, quantities: [Pieces]) -> Bool {
+  @order.could_be(quantities)
+    and every budget in @budgets.all { @prices.worth(budget.cells, quantities) <= budget.limit }
+}
 
 fn Session.new(script: Script) -> Session {
   count = script.grid.cell_count
@@ -86,6 +93,24 @@ fn Session.perform(edit self, statement: Statement) -> Text {
         @order.quantities[cell] == quantity
           or spread.may_move(@script.grid, old @order, selection, cell)
       }
+  }
+
+  // Each assignment or spend that's accepted joins the history, with the order as it found it. An
+  // undo takes the latest one off, and every cell gets back just what it had then.
+  claim if succeeds and statement.action is :assign(_, _) | :spend(_, _) {
+    @history.is_after(old @history, statement.line, old @order.quantities)
+  } else if succeeds and statement.action is :undo {
+    (old @history).entries.last() is some(latest)
+      and @order.quantities == latest.before
+      and identical(@history.entries + [latest], old @history.entries)
+  } else {
+    identical(@history, old @history)
+  }
+
+  // An undo is refused only if there's nothing left, or the old order would break a rule now.
+  claim if statement.action is :undo {
+    succeeds
+      == ((old @history).entries.last() is some(latest) and (old self).could_be(latest.before))
   }
 
   // No statement takes a cell that has no price to be worth nothing.
@@ -213,6 +238,8 @@ fn Session.assign(edit self, line: Int, selection: Selection, target: Int) {
 
   claim if fails { identical(self, old self) }
 
+  claim if succeeds { @history.is_after(old @history, line, old @order.quantities) }
+
   // It leaves alone each cell that's in neither its selection nor a held total.
   claim every cell, quantity in old @order.quantities {
     @order.quantities[cell] == quantity
@@ -237,6 +264,7 @@ fn Session.assign(edit self, line: Int, selection: Selection, target: Int) {
 
 fn Session.spend(edit self, line: Int, selection: Selection, sum: Int) {
   claim if fails { identical(self, old self) }
+  claim if succeeds { @history.is_after(old @history, line, old @order.quantities) }
   claim if succeeds {
     @prices.cover(@script.grid.cells(selection))
       and @prices.worth(@script.grid.cells(selection), @order.quantities) <= sum
@@ -258,18 +286,28 @@ fn Session.spend(edit self, line: Int, selection: Selection, sum: Int) {
 fn Session.apply(edit self, line: Int, cells: [Size], target: Int, changes: [Change]) {
   proved require @order.allows(changes) and @order.would_reach(cells, target, changes)
   claim if succeeds { sum_of(cells, @order.quantities) == target }
+  claim if succeeds { @history.is_after(old @history, line, old @order.quantities) }
   claim if fails { fails :too_many_pieces | :over_budget(_, _, _) }
 
   growth = changes.sum(change => change.quantity - @order.quantities[change.cell])
   if @order.total + growth > max_pieces { fail Refusal.too_many_pieces }
   @check_budgets(changes)
   start = @order.journal.size
+  before: ProofOnly<List<Pieces>> = proof_only(@order.quantities)
   @order.assign(line, cells, target, changes, @curves)
-  @history.record(Entry { line, start, end: @order.journal.size })
+  @history.record(Entry { line, start, end: @order.journal.size, before })
 }
 
 // Takes back the latest entry in the history, unless that would break a hold, a pack or a budget.
 fn Session.undo(edit self, line: Int, latest: Entry) {
+  proved require identical(@history.entries.last(), some(latest))
+  claim succeeds == (old self).could_be(latest.before)
+  claim if fails { identical(self, old self) }
+  claim if succeeds {
+    @order.quantities == latest.before
+      and identical(@history.entries + [latest], old @history.entries)
+  }
+
   changes = latest.reversal(@script.grid, @order)
   @check_budgets(changes)
   @order.apply(line, changes, @curves)

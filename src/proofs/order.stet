@@ -70,3 +70,15 @@ proof fn sum_by_range(cells: [Size], quantities: [Pieces], end: Int) {
     sum_by_range(rest, quantities, end - 1)
   }
 }
+
+// Changes that each move a cell are allowed just when their result keeps every hold and pack.
+pub proof fn Order.allows_just_what_could_be(self, changes: [Change], after: [Pieces]) {
+  require @has_cells_for(changes), after == changed(@quantities, changes)
+  require every change in changes { change.quantity != @quantities[change.cell] }
+  claim @allows(changes) == @could_be(after)
+
+  prove has_changes(after, @quantities, changes)
+  prove every hold in @holds { keeps(changes, hold, @quantities) == is_kept(hold, after) } by {
+    sum_grows(hold.cells, after, @quantities, changes)
+  }
+}

@@ -259,6 +259,8 @@ fn Session.assign(edit self, line: Int, selection: Selection, target: Int) {
 
   cells = grid.cells(selection)
   @apply(line, cells, target, changes)
+
+  // `apply` brings the list of cells to the target, and their sum is the selection's total.
   proof @order.list_has_pieces(grid, selection, cells)
 }
 
@@ -306,6 +308,15 @@ fn Session.undo(edit self, line: Int, latest: Entry) {
   claim if succeeds {
     @order.quantities == latest.before
       and identical(@history.entries + [latest], old @history.entries)
+  }
+
+  // It moves no cell that's held, even by a hold that came after the statement that it takes back.
+  claim every hold in old @order.holds {
+    if hold.kind is :cells {
+      every cell, quantity in old @order.quantities {
+        if @script.grid.names(hold.selection, cell) { @order.quantities[cell] == quantity }
+      }
+    }
   }
 
   changes = latest.reversal(@script.grid, @order)

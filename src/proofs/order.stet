@@ -77,7 +77,6 @@ pub proof fn Order.allows_just_what_could_be(self, changes: [Change], after: [Pi
   require every change in changes { change.quantity != @quantities[change.cell] }
   claim @allows(changes) == @could_be(after)
 
-  prove has_changes(after, @quantities, changes)
   prove every hold in @holds { keeps(changes, hold, @quantities) == is_kept(hold, after) } by {
     sum_grows(hold.cells, after, @quantities, changes)
   }

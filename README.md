@@ -93,6 +93,37 @@ no more than the sum. With unlike packs one more piece can cost less, so `spend`
 fits where none of the next 100 that the packs allow does. A still larger one may fit, which is mostly
 seen with packs in the hundreds.
 
+## Taking a change back
+`undo` takes back the latest accepted assignment or `spend` that hasn't been taken back yet. Every cell
+that it moved gets back the pieces that it had, even one that was cut to zero. This is
+examples/undo.plan:
+
+    dimension style: Coat, Dress
+    dimension size: XS, S, M, L
+
+    curve size: XS = 1, S = 3, M = 4, L = 2
+    order = 40
+    order[Coat] = 3   # far fewer coats, and none in XS
+    undo              # as they were
+    explain order[Coat, XS]
+
+Part of what it prints:
+
+    line 7: undo
+      took back line 6: 3 -> 20, moving 4 cells
+    line 8: explain order[Coat, XS]
+      line  change  result  statement        how
+         5      +2       2  order = 40       by the fallback curve
+         6      -2       0  order[Coat] = 3  in proportion
+         7      +2       2  undo             took back line 6
+
+The two figures are the pieces in line 6's selection, and the count is of all the cells that moved.
+Another `undo` goes one further back, and an `undo` is never itself taken back.
+
+Only quantities go back. Later prices, curves, packs, holds and budgets stay, so an `undo` is refused
+if it would move a held figure, break a pack or exceed a budget. Release or change what's in the way,
+and the next `undo` tries the same statement again.
+
 ## The language
 There's one statement on each line, and `#` starts a comment. Dimensions come first. Names may be in
 any case, and one with a space needs double quotes, as in `"New York"`. A member can't be named
@@ -119,6 +150,7 @@ that you leave out is summed over. You can also write `order[Coat or Dress, not 
 | `budget 9000 for order[Paris]` | Limits what those cells may be worth, and replaces any budget on the same cells. `for` is optional. |
 | `release budget for order[Paris]` | Ends that budget. |
 | `spend 6000 on order[Milan, Coat]` | Assigns the number of pieces that the sum buys, whether more or fewer than now. It sets no budget. |
+| `undo` | Takes back the latest assignment or `spend` that still stands. Only quantities go back. |
 
 A change follows the proportions of the cells that may move, so an empty cell stays empty. If they're
 all empty, it follows the curve, and is even across the other dimensions. Where there's no curve it's
@@ -139,8 +171,11 @@ isn't proved. Its answer is checked on every call, and a wrong one would stop th
 - When a refusal says that a total is "held at 18 by line 14", that hold is in force at that figure,
   and no order at all could have both it and the target. That such a hold is always named, that it's
   the earliest, and the words around it are only tested.
-- Only an assignment or a `spend` moves quantities, and it leaves alone every cell that's in neither
-  its selection nor a held total.
+- Only an assignment, a `spend` or an `undo` moves quantities. An assignment or a `spend` leaves alone
+  every cell that's in neither its selection nor a held total.
+- After an accepted `undo`, every cell has exactly the pieces that it had before the latest accepted
+  assignment or `spend` that hadn't been taken back. An `undo` is refused just when there's none left,
+  or those pieces would break a hold, a pack or a budget in force. What it prints is only tested.
 - A hold is in force from its statement until it's released, and no statement moves what it holds. A
   release ends no hold on anything else.
 - Every quantity is a whole number of its cell's packs, and never below 0. Only a `pack` that names
@@ -183,9 +218,9 @@ shops of up to 20 stores and 20 styles.
 - A run that's stopped has already printed what its earlier statements did.
 
 An order may have 10 million cells and a trillion pieces. At that size an assignment to the whole
-order takes a few seconds, and a short plan needs about 2 GB. With the totals of 200 stores and 500
-styles all held, an assignment can take 10 seconds. Many thousands of separate holds make a plan slow:
-assigning to 20,000 cells and holding each one in turn takes about 20 seconds.
+order takes a few seconds, as does taking it back, and a short plan needs about 2 GB. With the totals
+of 200 stores and 500 styles all held, an assignment can take 10 seconds. Many thousands of separate
+holds make a plan slow: assigning to 20,000 cells and holding each one in turn takes about 20 seconds.
 
 A `spend` works out over a hundred assignments. Over 100,000 cells with ordinary packs it takes 2 to 12
 seconds, or 10 to 25 with many held totals and unlike packs. Over a million cells it takes half a

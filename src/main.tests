@@ -116,12 +116,21 @@ test "the plan with money spends its sums, and keeps Paris within its budget" {
   expect report.text.contains("\n  total  14280.00  7180.00  21460.00\n")
 }
 
+const taken_back: [u8] = embed "../examples/undo.plan"
+
+test "the plan with an undo gets its coats back" {
+  report = report_of(script.parse(taken_back.utf8() else panic("the example is text")))
+  expect report.refused_count == 0
+  expect report.text.contains("line 7: undo\n  took back line 6: 3 -> 20, moving 4 cells\n")
+  expect report.text.contains("\n     7      +2       2  undo             took back line 6\n")
+}
+
 // Changes some bytes of a valid plan, and perhaps cuts it short.
 test "a damaged plan is reported or run, and never panics or hangs" (
   damage: [(u16, u8); 2],
   end: u16?,
 ) {
-  var input = copy each(showroom, priced)
+  var input = copy each(showroom, priced, taken_back)
   for (position, byte) in damage { input[Int(position) % input.size] = byte }
   if end is some(size) { input.truncate(Int(size) % input.size) }
   source = input.utf8_lossy()

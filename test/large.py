@@ -100,3 +100,20 @@ worth = printed["show value of order"][0][-1]
 assert printed["spend 900000000 on order"][0][-1] == worth
 assert 0 <= 900000000_00 - int(worth.replace(".", "")) < 5000_00, worth
 assert printed["show order[size0]"] == [["total", last_row[-1]]]
+
+# Takes back a change to every cell of the largest order, under a held total and a budget.
+printed, last_row = run(200, 500, 10, 10, [
+    "price 1",
+    "order = 1000000000000",
+    "show order by store, size",
+    "hold total of order",
+    "order[size0] = 0",
+    "budget 1000000000000",
+    "undo",
+    "show  order by store, size",
+])
+had = printed["show order by store, size"][-1][1]
+assert " ".join(printed["undo"][0]) == (
+    f"took back line 11: 0 -> {had}, moving 10,000,000 cells"
+), printed["undo"]
+assert printed["show order by store, size"] == printed["show  order by store, size"]

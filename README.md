@@ -157,34 +157,38 @@ all empty, it follows the curve, and is even across the other dimensions. Where 
 even across them all, and `explain` says "evenly". NOTES.md has the finer rules.
 
 ## How sure it is
-The proofs begin once a plan has been read, and end before its output is laid out. They're about
-statements that finish, so they don't rule out running out of memory, or every other kind of crash.
-When a spread is too large to search in full, it's finished by trading packs between cells. That step
-isn't proved. Its answer is checked on every call, and a wrong one would stop the program.
+The proofs cover what a statement does to the order, once the plan has been read. They leave three
+gaps:
+- What's printed is only tested, unless a rule below says otherwise. That includes each statement's
+  report, such as "440 -> 600", and all of `explain`.
+- No proof says that an assignment, a `spend` or a `budget` is accepted when it should be.
+- They don't rule out a very long wait, running out of memory, or every other kind of crash. In
+  particular, the last step of a very large spread isn't proved. Its answer is checked on every call,
+  and a wrong one would stop the program.
 
 **Proved**
 - Each combination of members has exactly one cell. A selection names just the cells whose members it
   picks, and a total counts each of those once.
-- An assignment that's accepted meets its target exactly. The target is the sum of its terms, rounded
-  once, with a half going up.
+- An assignment that's accepted meets its target exactly. The target is its right side, worked out
+  exactly and then rounded once, with a half going up.
 - A refused statement changes nothing: no quantity, pack, curve, hold, price or budget.
 - When a refusal says that a total is "held at 18 by line 14", that hold is in force at that figure,
-  and no order at all could have both it and the target. That such a hold is always named, that it's
-  the earliest, and the words around it are only tested.
-- Only an assignment, a `spend` or an `undo` moves quantities. An assignment or a `spend` leaves alone
-  every cell that's in neither its selection nor a held total.
+  and no order could have both it and the target. That the earliest such hold is always named is only
+  tested.
+- Only an assignment, a `spend` or an `undo` moves quantities. An assignment or a `spend` moves only
+  its own cells and cells in held totals.
 - After an accepted `undo`, every cell has exactly the pieces that it had before the latest accepted
   assignment or `spend` that hadn't been taken back. An `undo` is refused just when there's none left,
-  or those pieces would break a hold, a pack or a budget in force. What it prints is only tested.
+  or those pieces would break a hold, a pack or a budget in force.
 - A hold is in force from its statement until it's released, and no statement moves what it holds. A
   release ends no hold on anything else.
 - Every quantity is a whole number of its cell's packs, and never below 0. Only a `pack` that names
   a cell changes its pack.
-- The program also checks the target, the holds and the packs on every assignment. It's proved that
-  no plan makes one of those checks fail.
-- Each number in a table's row, including a subtotal, is the sum of just the selected cells that its
-  labels and its column name. The rows that aren't subtotals add up to the last one. The headings,
-  the order of the rows and lining them up are only tested.
+- The program also checks the target, the holds and the packs on every assignment, and no plan can
+  make one of those checks fail.
+- Each number in a table, including a subtotal, is the sum of just the selected cells that its row
+  and its column stand for. The rows that aren't subtotals add up to the last one. The headings, the
+  order of the rows and lining them up are only tested.
 - In a table of value, those numbers are exactly the cells' pieces times their prices, in cents.
   Writing cents with a decimal point is only tested.
 - Only a `price` that names a cell changes its price. No `show value`, `budget` or `spend` is accepted
@@ -193,17 +197,19 @@ isn't proved. Its answer is checked on every call, and a wrong one would stop th
   `release budget` for the same cells is accepted.
 - A `spend` that's accepted leaves its cells worth no more than its sum. The rules above for holds and
   packs cover it too. That it buys as much as it should is only tested.
-- When packs are shared among cells by weight, each cell is less than a pack from its exact share.
-  Which cells share them, with what weights, and how many packs they get, is only tested.
-- The recorded moves of a cell add up to its quantity. What `explain` prints from them is only tested.
+- A spread follows the proportions or the curve, but only its rounding is proved: when a group of
+  cells shares some packs, each cell is less than a pack from its exact share. Choosing the groups,
+  their proportions and their packs is only tested. Nothing is proved about how near a subtotal is to
+  its share, and under held totals it can be far out (bug 1 in REVIEWS.md).
+- The moves that are recorded for `explain` add up to each cell's quantity.
 
 **Only tested,** mostly against a plain model that judges what generated plans print. Its shops have
 up to four dimensions and 36 cells, and small quantities. Held totals that cross are also tried on
 shops of up to 20 stores and 20 styles.
 - Reading a plan: finding members by name, `or` and `not`, and turning `+=`, `-=` and `%` into terms.
-- An assignment is refused only when the rules leave no way to reach it. No proof says that one is
-  ever accepted. The exception is a search that runs out of steps, which says so. That's rare: it
-  has been seen with huge unlike packs, and with unlike packs under many held totals that cross.
+- An assignment is refused only when the rules leave no way to reach it. The exception is a search
+  that runs out of steps, which says so. That's rare: it has been seen with huge unlike packs, and
+  with ordinary unlike packs under held totals that cross.
 - Any other refusal's reason and lines are true, and its "try" numbers are the nearest that would work.
 - A budget refuses only what would exceed it, and the figures that it reports are true.
 - A `spend` does just what assigning its number would, and none of the next 100 numbers fits. It's

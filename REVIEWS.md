@@ -84,3 +84,96 @@ README.md or NOTES.md allows each of these, but they could hurt a user.
    left side, so with 100 in Milan and nothing in Tokyo it gives 100, where a reader expects 110.
 5. **A later hold blocks `undo`,** and every earlier `undo` with it, until it's released. This is the
    open question in NOTES.md. The refusal names the hold, and I saw nothing lost by it.
+
+## 2027-01-09, of 0b14c2f
+A second look at the same code, where the review above didn't go. Four more bugs, numbered on from
+its three: a size curve that's lost, a plan that takes gigabytes, a refusal that gives no real reason,
+and a garbled tab. I found no crash, and didn't try bugs 1 to 3 again.
+
+**What I tried**
+- About 6,000 shops with no holds, most with unlike packs, for how near each style is to its curve.
+- 1,500 sparse, uneven shops with every store's and style's total held, against the exact proportions
+  and the range that can be reached. 12,000 more with identical stores, to compare their style totals.
+  Where I could work out the shares and no empty cell was filled, no cell was more than 3 of the
+  largest packs from its share. Identical stores were at most 6 such packs apart.
+- 4,000 such shops with prices: where an assignment was accepted, I spent just what it had cost
+  instead. No `spend` was refused or bought fewer pieces.
+- The command: a missing file, a folder, a link, a pipe, UTF-16, closed input and output, a full disk,
+  a plan cut short at every byte, the same plan twice, and its own output as a plan. All ended cleanly.
+- Text as it's pasted: tabs, no-break spaces, curly quotes and `#` in a list. A plan with no dimensions.
+- Long plans with one very long dimension, one large hold, or many `explain`s.
+
+The plans use `dim` from above.
+
+### Bug 4: other styles' packs make a style lose its size curve, with no holds at all
+    dim store 50; dim style 10
+    echo 'dimension size: S, M, L'
+    echo 'curve size: S = 1, M = 2, L = 1'
+    echo 'pack 24 for order[not style10]'
+    echo 'order = 600'
+    echo 'show order by style, size'
+
+style10 comes in single pieces and gets 48, so it should have 12, 24 and 12, give or take a few. SPEC.md
+has an empty order follow the curve, and README.md lets a subtotal be only "a few packs" from its share.
+The program orders no S and no L of it in any store, with no warning:
+
+    style      S    M    L  total
+    style10    0   48    0     48
+
+`explain order[style10]` calls that "by the fallback curve". Zeros stay zero, so it lasts: a later
+`order = 6000` gives 0, 480 and 0.
+- With `order[style10] = 48` in place of `order = 600`, it gets 12, 24 and 12. So does style1, if that's
+  the style without a pack.
+- With 100 stores, 2 colors and packs of 12, style10 gets 3, 54 and 3, where 15, 30 and 15 are due.
+- It's common where there are few pieces for each cell. In 516 of 1,296 shops of 20 to 100 stores, with
+  packs of 6, 12 or 24 for all but the last style, a size of that style was more than 5 pieces from its
+  share. In 839 shops with no packs, none was more than 2 out.
+
+### Bug 5: a 3 MB plan with one long dimension takes 9.6 GB
+    dim sku 100000
+    seq -f 'order[sku%g] = 2' 100000
+
+This enters a flat list of articles, a line for each, in a hundredth of the cells that are allowed. It
+should take about a second: as many lines over 100 by 1,000 cells take 0.8 seconds and 154 MB. It took
+44 seconds and 9.6 GB, which is more than many laptops have. README.md's only figure is about 2 GB, for
+a short plan on the largest order. With 25,000 articles it takes 617 MB, so four times the list needs
+sixteen times the memory. 20,000 articles in 5 stores, a line for each cell, take 2 GB.
+
+### Bug 6: with no packs and nine cells, a refusal blames the search and not the holds
+    dimension store: Milan, Paris, Tokyo
+    dimension style: Coat, Dress, Skirt
+    order[Milan, Coat or Skirt] = 600
+    order[Paris, Skirt] = 700
+    order[Tokyo, Dress] = 400
+    hold total of order[Milan]
+    hold total of order[Paris]
+    hold total of order[Tokyo]
+    hold total of order[Coat]
+    hold total of order[Skirt]
+    order[Dress] += 5
+
+The holds fix the order at 1,700 and the other styles at 1,300, so the dresses can only be 400. Refusing
+is right, but SPEC.md has it say why, as it does for `+= 50`: "no spread reaches 450 and keeps what's
+held by lines 6, 7, 8, 9 and 10". For `+= 5` it names no hold, and says "the search for whole packs that
+meet every total ran out of steps; there may be a way". README.md calls that rare, and tells of it only
+with unlike packs. It happened for `+= 1` in 47 of 400 half-empty shops of up to 48 cells, held likewise.
+
+### Bug 7: `explain` garbles a tab
+    printf 'dimension store: Milan, Paris\norder[Paris]\t= 3\nexplain order\n'
+
+A tab is accepted as a space, and a line that's pasted from a spreadsheet has them. `explain` should
+show the statement with the tab or a space. It prints the replacement character, U+FFFD, in its place.
+A table does the same to a tab in a quoted name. The figures are right.
+
+### For the owner to decide
+README.md or NOTES.md allows each of these, or promises nothing about it.
+
+6. **A `spend` can say that the holds don't fit its sum when they do.** Take Milan and Paris, Coat and
+   Sock, `price 10`, `price 100 for order[Milan, Coat]` and `order = 200`, and hold the totals of Milan
+   and of Coat. `spend 5970 on order` is refused: what's held "can't be kept within 5970.00". Yet
+   `order = 300` keeps both holds and is worth just that, since more pieces move coats to Paris.
+7. **A `#` in a list of members drops the rest of it.** `dimension style: Coat #101, Dress #102` declares
+   only Coat, and `order = 600` then orders 600 coats with no warning.
+8. **Two more long plans are slow,** on a million cells. After one `hold order[not store1]`, 10,000
+   one-cell lines for store1 take 16 seconds. After three changes to the whole order, 500 `explain`s of
+   20 cells each take 30 seconds.

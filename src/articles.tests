@@ -1,0 +1,26 @@
+// Plans with a long list of articles, and a line for each.
+import tasks
+import ./fixtures { report_of }
+import ./plans { numbers }
+import ./script
+
+fn dimension(name: Str, count: Int) -> Text {
+  "dimension {name}: {numbers(count).map(at => "{name}{at}").join(", ")}\n"
+}
+
+// Runs a plan within some memory, and returns the order's total.
+fn total_within(megabytes: Int, plan: Str) -> Int? {
+  tasks.isolated(limits: tasks.Limits { cpu: :total(30s), memory: megabytes << 20 }, () => {
+    report = report_of(script.parse(plan))
+    report.text.trim_end().cut_last(' ').1?.to_int()
+  })
+}
+
+test "100,000 articles, or 20,000 in 5 stores, are entered within 500 MB" {
+  set_time_limit(120s)
+  lines = numbers(100_000).map(at => "order[sku{at}] = 2\n").join("")
+  expect total_within(500, dimension("sku", 100_000) + lines) == 200_000
+
+  by_store = numbers(100_000).map(at => "order[store{at % 5}, sku{at / 5}] = 2\n").join("")
+  expect total_within(500, dimension("store", 5) + dimension("sku", 20_000) + by_store) == 200_000
+}

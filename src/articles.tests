@@ -24,3 +24,33 @@ test "100,000 articles, or 20,000 in 5 stores, are entered within 500 MB" {
   by_store = numbers(100_000).map(at => "order[store{at % 5}, sku{at / 5}] = 2\n").join("")
   expect total_within(500, dimension("store", 5) + dimension("sku", 20_000) + by_store) == 200_000
 }
+
+// Each `*` is a selection.
+const statements = [
+  "* = 2",
+  "* += 10% of * + *",
+  "curve size for *: size0 = 1",
+  "pack 6 for *",
+  "price 9 for *",
+  "budget 9 for *",
+  "release budget for *",
+  "spend 9 on *",
+  "hold *",
+  "release total of *",
+  "show * by sku",
+  "explain *",
+]
+
+const selections = ["order", "order[store1]", "order[sku7 or sku9]", "order[store1, not sku7]"]
+
+// A byte for each article on each line would be 100 MB.
+test "a statement takes memory for what it says, however long the dimensions are" {
+  set_time_limit(120s)
+  line = each(statements).replace("*", each(selections))
+  plan = dimension("store", 5)
+    + dimension("sku", 20_000)
+    + dimension("size", 3)
+    + "{line}\n".repeat(5000)
+  limits = tasks.Limits { cpu: :total(30s), memory: 20 << 20 }
+  expect tasks.isolated(limits: limits, () => script.parse(plan).statements.size) == 5000
+}

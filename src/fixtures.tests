@@ -1,5 +1,6 @@
 // Helpers that several modules' tests share.
 import ./grid { Dimension, Grid }
+import ./picks { Picks }
 import ./script { Script }
 import ./session
 
@@ -15,6 +16,10 @@ pub fn grid_of(dimensions: [Str]) -> Grid {
   var made = Grid()
   for words in dimensions { made.add(dimension(words)) }
   made
+}
+
+pub fn picks_of(is_picked: [Bool]) -> Picks {
+  Picks(is_picked.size, List.filled_by(is_picked.size, at => Size(at)).filter(at => is_picked[at]))
 }
 
 pub data Report { text: Text, refused_count: Int }

@@ -6,6 +6,7 @@
 part proofs/grid
 
 import unicode
+import ./picks { Picks }
 import ./rising { is_rising }
 
 // An order keeps every cell in memory, so a few long dimensions could otherwise exhaust it.
@@ -30,27 +31,22 @@ pub fn Dimension.add(edit self, member: Str) -> Bool {
 
 pub fn Dimension.find(self, member: Str) -> Size? { @positions.get(unicode.name_key(member)) }
 
-// For each dimension, whether each of its members is picked. A cell is in the selection if all of
-// its members are.
-pub data Selection { picked: List<List<Bool>> }
+// For each dimension, the members that are picked. A cell is in the selection if all of its
+// members are.
+pub data Selection { picked: List<Picks> }
 
 pub spec fn Selection.picks(self, dimension: Int, member: Int) -> Bool {
   0 <= dimension < @picked.size
-    and 0 <= member < @picked[dimension].size
-    and @picked[dimension][member]
+    and 0 <= member < @picked[dimension].member_count
+    and @picked[dimension].has(member)
 }
 
 pub fn Selection.members(self, dimension: Size) -> List<Size> {
   claim dimension < @picked.size and is_rising(result)
-  claim if @picked[dimension].has(true) { not result.is_empty() }
+  claim if @picked[dimension].is_any() { not result.is_empty() }
   claim every member: Size { result.has(member) == @picks(dimension, member) }
 
-  var members = List<Size>()
-  for member, is_picked in @picked[dimension] {
-    if is_picked { members.push(member) }
-  }
-
-  members
+  @picked[dimension].members()
 }
 
 // In some dimension, no member is picked by both.
@@ -67,7 +63,7 @@ pub fn Selection.overlaps(self, other: Selection) -> Bool {
   claim result or @is_apart_from(other)
 
   for dimension in 0..@picked.size {
-    if not @members(dimension).any(member => other.picked[dimension][member]) { return false }
+    if not @members(dimension).any(member => other.picked[dimension].has(member)) { return false }
   }
 
   true
@@ -86,7 +82,7 @@ pub fn Selection.is_within(self, other: Selection) -> Bool {
   claim if result { @is_part_of(other) }
 
   for dimension in 0..@picked.size {
-    if not @members(dimension).all(member => other.picked[dimension][member]) { return false }
+    if not @members(dimension).all(member => other.picked[dimension].has(member)) { return false }
   }
 
   true
@@ -174,7 +170,7 @@ pub fn Grid.find(self, name: Str) -> Size? {
 }
 
 pub fn Grid.everything(self) -> Selection {
-  Selection { picked: @dimensions.map(dimension => List.filled(dimension.members.size, true)) }
+  Selection { picked: @dimensions.map(dimension => Picks.all(dimension.members.size)) }
 }
 
 // Returns the position of the cell's member in one dimension.
@@ -187,13 +183,14 @@ pub fn Grid.member(self, cell: Size, dimension: Size) -> Size {
 pub fn Grid.contains(self, selection: Selection, cell: Size) -> Bool {
   claim if cell < @cell_count { result == @names(selection, cell) }
 
-  @nesting.all(dimension => selection.picked[dimension][@member(cell, dimension)])
+  @nesting.all(dimension => selection.picked[dimension].has(@member(cell, dimension)))
 }
 
 // Whether the selection says of each of this grid's members whether it's picked.
 fn Grid.fits(self, selection: Selection) -> Bool {
-  selection.picked.size == @dimensions.size
-    and every at, dimension in @dimensions { selection.picked[at].size == dimension.members.size }
+  selection.picked.size == @dimensions.size and every at, dimension in @dimensions {
+    selection.picked[at].member_count == dimension.members.size
+  }
 }
 
 pub fn Grid.cells(self, selection: Selection) -> List<Size> {
@@ -201,7 +198,7 @@ pub fn Grid.cells(self, selection: Selection) -> List<Size> {
   claim @lists(selection, result)
 
   // Every combination of members has a cell.
-  claim if every picked in selection.picked { picked.has(true) } { not result.is_empty() }
+  claim if every picked in selection.picked { picked.is_any() } { not result.is_empty() }
 
   var cells: List<Size> = [0]
   for level, dimension in @nesting {

@@ -1,13 +1,13 @@
-import ./fixtures { dimension, grid_of }
+import ./fixtures { dimension, grid_of, picks_of }
 
-type Picks { store: [Bool; 2], size: [Bool; 3], style: [Bool; 2] }
+type Choice { store: [Bool; 2], size: [Bool; 3], style: [Bool; 2] }
 
 fn shop() -> Grid {
   grid_of(["store Milan Paris", "size S M L", "style Coat Dress"])
 }
 
-fn Picks.selection(self) -> Selection {
-  Selection { picked: [copy @store[..], copy @size[..], copy @style[..]] }
+fn Choice.selection(self) -> Selection {
+  Selection { picked: [picks_of(@store), picks_of(@size), picks_of(@style)] }
 }
 
 test "names are matched whatever their case, and can't repeat" {
@@ -25,14 +25,14 @@ test "cells are numbered by the dimensions' names, with size last" {
   expect (grid.member(8, 0), grid.member(8, 1), grid.member(8, 2)) == (1, 2, 0)
 }
 
-test "a selection's cells are just those that it contains" (picks: Picks) {
+test "a selection's cells are just those that it contains" (choice: Choice) {
   grid = shop()
-  selection = picks.selection()
+  selection = choice.selection()
   expect grid.cells(selection)
     == grid.cells(grid.everything()).filter(cell => grid.contains(selection, cell))
 }
 
-test "selections overlap if they share a cell" (first: Picks, second: Picks) {
+test "selections overlap if they share a cell" (first: Choice, second: Choice) {
   grid = shop()
   expect first.selection().overlaps(second.selection())
     == grid.cells(first.selection()).any(cell => grid.contains(second.selection(), cell))

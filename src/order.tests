@@ -1,7 +1,7 @@
 import sim
 import tasks
 import ./curves { Curve }
-import ./fixtures { grid_of }
+import ./fixtures { grid_of, picks_of }
 
 // Whether a proposal for bringing cells 0 and 1 to a target stops the program.
 fn is_stopped(order: Order, target: Int, changes: [Change]) -> Bool {
@@ -39,7 +39,7 @@ test "changes that miss the target stop the program" {
 test "changes that move a held cell stop the program" {
   grid = grid_of(["size S M"])
   var order = Order(2)
-  order.hold(grid, 1, :cells, Selection { picked: [[true, false]] })
+  order.hold(grid, 1, :cells, Selection { picked: [picks_of([true, false])] })
   expect is_stopped(order, 4, [Change { cell: 0, quantity: 4 }])
   expect not is_stopped(order, 4, [Change { cell: 1, quantity: 4 }])
 }

@@ -24,3 +24,15 @@ pub proof fn sum_after_change(
     == positions.sum(before)
       + if positions.has(changed) { after(changed) - before(changed) } else { 0 }
 }
+
+pub fn rank(rising: [Size], position: Size) -> Size {
+  claim if is_rising(rising) and rising.has(position) { rising.get(result) == position }
+
+  rising.partition_point(other => other < position)
+}
+
+pub fn has(rising: [Size], position: Size) -> Bool {
+  claim if result or is_rising(rising) { result == rising.has(position) }
+
+  rising.get(rank(rising, position)) == position
+}

@@ -8,6 +8,7 @@ import ./curves { Curve, max_curve_weight }
 import ./grid { Dimension, Grid, Selection, max_cells }
 import ./money { Price, max_price, max_sum }
 import ./order { HoldKind, Pack, max_pack, max_pieces }
+import ./picks { Picks }
 import ./tables { Unit }
 
 pub data Script { grid: Grid, statements: List<Statement> }
@@ -249,14 +250,17 @@ fn is_at_selection(input: Scanner) -> Bool {
 fn Script.curve(self, edit input: Scanner) -> Action {
   title = name(edit input)
   at = find_dimension(@grid, title, input)
-  if @statements.any(earlier => earlier.action is :curve(_, curve) and curve.dimension != at) {
+  latest = @statements.last_where(earlier => earlier.action is :curve(_, _))
+  if latest?.action is some(:curve(_, curve)) and curve.dimension != at {
     fail title.error(input, "isn't the dimension that the earlier curves are for")
   }
 
   cells = scope(@grid, edit input)
-  if cells.picked[at].has(false) { fail title.error(input, "can't also be named after `for`") }
-
   dimension = @grid.dimensions[at]
+  if cells.picked[at].count() < dimension.members.size {
+    fail title.error(input, "can't also be named after `for`")
+  }
+
   var weights = List.filled(dimension.members.size, 0), listed = Set<Size>()
   input.expect_token(":")
   loop {
@@ -319,7 +323,7 @@ fn selection(grid: Grid, edit input: Scanner) -> Selection {
       fail input.error_at(start, "{title} is named twice; join its members with `or`")
     }
 
-    if not picked.has(true) { fail input.error_at(start, "this leaves out every {title}") }
+    if picked.count() == 0 { fail input.error_at(start, "this leaves out every {title}") }
     selected.picked[dimension] = picked
     if not input.eat_token(",") { break }
   }
@@ -329,7 +333,7 @@ fn selection(grid: Grid, edit input: Scanner) -> Selection {
 }
 
 // [DIMENSION:] [not] MEMBER or MEMBER ...
-fn filter(grid: Grid, edit input: Scanner) -> (Size, List<Bool>) {
+fn filter(grid: Grid, edit input: Scanner) -> (Size, Picks) {
   var first = name(edit input), named: Size? = none
   if input.eat_token(":") {
     named = find_dimension(grid, first, input)
@@ -341,13 +345,12 @@ fn filter(grid: Grid, edit input: Scanner) -> (Size, List<Bool>) {
 
   at = named else dimension_with(grid, first, input)
   dimension = grid.dimensions[at]
-  var picked = List.filled(dimension.members.size, is_negated)
-  picked[find_member(dimension, first, input)] = not is_negated
+  var members: List<Size> = [find_member(dimension, first, input)]
   while keyword(edit input, "or") {
-    picked[find_member(dimension, name(edit input), input)] = not is_negated
+    members.push(find_member(dimension, name(edit input), input))
   }
 
-  (at, picked)
+  (at, Picks(dimension.members.size, members, is_negated))
 }
 
 fn find_dimension(grid: Grid, title: Name, input: Scanner) -> Size {

@@ -98,7 +98,7 @@ fn renumbered(sum: Sum, groups: [Size]) -> Sum {
     and is_rising(result.groups)
     and are_places(result.groups, sum.groups, groups)
 
-  Sum { ..sum, groups: sum.groups.map(group => rank(groups, group)) }
+  Sum { ..sum, groups: sum.groups.map(group => rising.rank(groups, group)) }
 }
 
 // Returns sums that have the same answers, where none is empty or lies inside another. A group that
@@ -171,25 +171,13 @@ fn contains(whole: Sum, part: Sum) -> Bool {
     every group in part.groups { whole.groups.has(group) }
   }
 
-  part.groups.all(group => has(whole.groups, group))
+  part.groups.all(group => rising.has(whole.groups, group))
 }
 
 fn subtract(edit whole: Sum, part: Sum) {
   proved require is_rising(part.groups)
   claim is_difference(whole, old whole, part)
 
-  whole.groups.retain(group => not has(part.groups, group))
+  whole.groups.retain(group => not rising.has(part.groups, group))
   whole.pieces -= part.pieces
-}
-
-fn rank(rising: [Size], group: Size) -> Size {
-  claim if is_rising(rising) and rising.has(group) { rising.get(result) == group }
-
-  rising.partition_point(other => other < group)
-}
-
-fn has(rising: [Size], group: Size) -> Bool {
-  claim if result or is_rising(rising) { result == rising.has(group) }
-
-  rising.get(rank(rising, group)) == group
 }

@@ -72,3 +72,24 @@ test "giving Milan its first coats doesn't give Paris dresses, where it had none
   expect report.refused_count == 0
   expect report.text.contains("show order[Paris, Dress]\n  total  0\n")
 }
+
+test "when the holds leave a style just one total, a refusal names them, even for a small change" {
+  plan = """
+    dimension store: Milan, Paris, Tokyo
+    dimension style: Coat, Dress, Skirt
+    order[Milan, Coat or Skirt] = 600
+    order[Paris, Skirt] = 700
+    order[Tokyo, Dress] = 400
+    hold total of order[Milan]
+    hold total of order[Paris]
+    hold total of order[Tokyo]
+    hold total of order[Coat]
+    hold total of order[Skirt]
+    """
+
+  (change, target) = each(("+= 5", 405), ("-= 1", 399), ("+= 50", 450))
+  expect report_of(script.parse("{plan}\norder[Dress] {change}")).text.contains(
+    "line 11: order[Dress] {change}\n  REFUSED, and nothing changed: "
+      + "no spread reaches {target} and keeps what's held by lines 6, 7, 8, 9 and 10\n"
+  )
+}

@@ -1,4 +1,5 @@
 // Plans for a chain of stores, where many totals are held and they cross.
+import random
 import ./fixtures { report_of }
 import ./plans { numbers }
 import ./script
@@ -92,4 +93,43 @@ test "when the holds leave a style just one total, a refusal names them, even fo
     "line 11: order[Dress] {change}\n  REFUSED, and nothing changed: "
       + "no spread reaches {target} and keeps what's held by lines 6, 7, 8, 9 and 10\n"
   )
+}
+
+// A half-empty table of up to 100 cells has the totals of some rows and columns held, and then the
+// first column's total changes. An empty cell is filled if need be, so the totals alone say how far
+// that can go. The targets are at and around those limits.
+test "with no packs, a store's or a style's total is reached, or else the holds are named" (
+  seed: u64,
+) {
+  set_time_limit(120s)
+  var rng = random.new(seed)
+  (row, column) = if rng.chance(0.5) { ("store", "style") } else { ("style", "store") }
+  rows = numbers(rng.between(2, 10)).map(at => "{row}{at}")
+  columns = numbers(rng.between(2, 10)).map(at => "{column}{at}")
+  var plan = "dimension {row}: {rows.join(", ")}\ndimension {column}: {columns.join(", ")}\n"
+  most = [9, 900, 9_000_000_000][rng.below(3)]
+  cells = rows.map(_ => columns.map(_ => rng.below(2) * rng.below(most)))
+  for at, line in cells {
+    for other, pieces in line { plan += "order[{rows[at]}, {columns[other]}] = {pieces}\n" }
+  }
+
+  held_rows = numbers(rows.size)[rng.below(2)..].list()
+  held_columns = numbers(columns.size)[rng.between(1, 2)..].list()
+  for at in held_rows { plan += "hold total of order[{rows[at]}]\n" }
+  for at in held_columns { plan += "hold total of order[{columns[at]}]\n" }
+
+  // What the held rows have beyond the held columns has to go in the other columns.
+  left = held_rows.sum(at => cells[at].sum()) - held_columns.sum(at => cells.sum(line => line[at]))
+  for near in [left, cells.sum(line => line[0])] {
+    target = max(near + rng.between(-3, 3), 0)
+    is_too_few = held_columns.size == columns.size - 1 and target < left
+    is_too_many = held_rows.size == rows.size and target > left
+    text = report_of(script.parse("{plan}order[{columns[0]}] = {target}")).text
+    outcome = text.cut_text("\n\nThe order\n").0.cut_last('\n').1 else panic("it has statements")
+    if is_too_few or is_too_many {
+      expect outcome.contains("no spread reaches {target} and keeps what's held by line")
+    } else {
+      expect outcome.contains(" -> {target},")
+    }
+  }
 }

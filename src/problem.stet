@@ -124,6 +124,16 @@ fn Problem.is_refuted_by(self, multipliers: [Int]) -> Bool {
   most < needed
 }
 
+// For each group, the sums that it's in.
+pub fn Problem.sums_by_group(self) -> List<List<Size>> {
+  var sums = List.filled(@groups.size, List<Size>())
+  for at, sum in @sums {
+    for group in sum.groups { sums[group].push(at) }
+  }
+
+  sums
+}
+
 // The largest number that divides the packs of all these groups, or 0 if there are none.
 pub fn Problem.common_pack(self, groups: [Size]) -> Int {
   var common = 0

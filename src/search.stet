@@ -4,6 +4,7 @@
 // that leave each sum a multiple of the packs still to come, so it seldom has to go back.
 part proofs/search
 
+import ./flows
 import ./problem { Problem, pieces_in }
 import ./remainders
 import ./rising
@@ -34,18 +35,34 @@ pub fn solve(problem: Problem, edit budget: Budget) -> List<Int> {
   ideal = problem.ideal()
   if problem.is_contradictory(ideal) { fail NoAnswer.impossible }
 
+  // The fitting misses a small contradiction, but in a table the flow finds any.
+  flow = flows.solve(problem, ideal)
+
   turns = plan_turns(problem, ideal)
   var search = Search { turns, needs: problem.sums.map(sum => sum.pieces) }
   search.run(edit budget)
   counts = search.best else {
     if search.path.is_empty() { fail NoAnswer.impossible }
-    return trades.from_ideal(problem, ideal) else fail NoAnswer.gave_up
+    return without_search(problem, ideal, flow)
   }
 
   answer = pieces_by_group(problem, search.turns, counts)
 
   // A search that was cut short has only tried other counts for its last few groups.
   if search.path.is_empty() { answer } else { trades.evened(problem, ideal, answer) }
+}
+
+// For when the search has run out of steps. In a table with like packs the flow is an answer,
+// though it's further from the ideal than trades would get.
+fn without_search(problem: Problem, ideal: [F64], flow: List<Int>?) -> List<Int> {
+  claim if succeeds { problem.is_solved_by(result) }
+
+  if trades.from_ideal(problem, ideal) is some(answer) { return answer }
+  if flow is some(pieces) and problem.accepts(pieces) {
+    return trades.evened(problem, ideal, pieces)
+  }
+
+  fail NoAnswer.gave_up
 }
 
 fn pieces_by_group(problem: Problem, turns: [Turn], counts: [Int]) -> List<Int> {

@@ -73,15 +73,10 @@ type Draft {
 }
 
 fn Draft.new(problem: Problem, ideal: [F64], pieces: [Int]) -> Draft {
-  var sums_by_group = List.filled(problem.groups.size, List<Size>())
-  for at, sum in problem.sums {
-    for group in sum.groups { sums_by_group[group].push(at) }
-  }
-
   Draft {
     problem,
     ideal,
-    sums_by_group,
+    sums_by_group: problem.sums_by_group(),
     pieces: copy pieces,
     lacking: problem.sums.map(sum => sum.pieces - sum.groups.sum(group => pieces[group])),
     steps: steps_per_group * problem.groups.size,

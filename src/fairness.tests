@@ -70,3 +70,34 @@ test "a style keeps its size curve in two colors" {
       total     60
     """)
 }
+
+fn holds(name: Str, count: Int) -> Text {
+  numbers(count).map(at => "hold total of order[{name}{at + 1}]\n").join("")
+}
+
+fn sizes_by_store(styles: Int, start: Str) -> Text {
+  plan = dimension("store", 2) + dimension("style", styles) + dimension("size", 5) + start
+  printed("{plan}{holds("style", styles)}order[size3] += 25%\nshow order by store, size")
+}
+
+test "under held totals, stores that are alike share a size's increase" {
+  text = sizes_by_store(40, "order = 800\n" + each("", holds("store", 2)))
+  expect text.contains("  160 -> 200, moving 80 cells\n")
+  expect text.contains("""
+      store   size1  size2  size3  size4  size5  total
+      store1     75     75    100     75     75    400
+      store2     75     75    100     75     75    400
+      total     150    150    200    150    150    800
+    """)
+}
+
+test "under held totals, stores that are alike share a size's increase in packs" {
+  text = sizes_by_store(16, "pack 6\norder = 1920\n")
+  expect text.contains("  384 -> 480, moving 32 cells\n")
+  expect text.contains("""
+      store   size1  size2  size3  size4  size5  total
+      store1    180    180    240    180    180    960
+      store2    180    180    240    180    180    960
+      total     360    360    480    360    360   1920
+    """)
+}

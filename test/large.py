@@ -72,6 +72,20 @@ rows = printed["show order[size0] by store, style"][1:-1]
 assert {pieces for row in rows for pieces in row[1:-1]} == {"1", "2"}
 assert last_row[-1] == "25000", last_row
 
+# The same holds on many stores that are alike, which each give up a fifth of one size.
+printed, last_row = run(200, 500, 1, 5, [
+    "pack 1",
+    "order = 1000000",
+    *(f"hold total of order[store{at}]" for at in range(200)),
+    *(f"hold total of order[style{at}]" for at in range(500)),
+    "order[size2] -= 20%",
+    "show order by store, size",
+    "show order by style, size",
+])
+for by, due in [("store", [1050, 1050, 800, 1050, 1050]), ("style", [420, 420, 320, 420, 420])]:
+    for row in printed[f"show order by {by}, size"][1:-1]:
+        assert all(abs(int(pieces) - share) <= 3 for pieces, share in zip(row[1:], due)), row
+
 # The most cells and the most pieces, at the highest price and then within the largest budget.
 printed, last_row = run(200, 500, 10, 10, [
     "price 10000000",

@@ -68,7 +68,8 @@ pub fn Dealer.new(grid: Grid) -> Dealer {
 }
 
 // Gives each cell its exact share of the packs, rounded up or down. The cells are in rising order.
-pub fn Dealer.deal(edit self, portions: [Portion], packs: Int, pack: Int) {
+// `spares` may say which of them should be rounded up, in place of the dealer's own choice.
+pub fn Dealer.deal(edit self, portions: [Portion], packs: Int, pack: Int, spares: [Bool]? = none) {
   require not portions.is_empty()
   proved require can_deal(@grid, portions) and packs >= 0 and pack > 0
 
@@ -80,7 +81,32 @@ pub fn Dealer.deal(edit self, portions: [Portion], packs: Int, pack: Int) {
     is_fair(@changes[start + at], portion, packs, pack, weight_of(portions))
   }
 
-  @divide(portions, packs, 0, Rate { packs, pack, weight: portions.sum(portion => portion.weight) })
+  rate = Rate { packs, pack, weight: portions.sum(portion => portion.weight) }
+  if spares is some(chosen) {
+    @round_each(portions, rate, chosen)
+  } else {
+    @divide(portions, packs, 0, rate)
+  }
+}
+
+// Divides the packs among the cells in one step.
+fn Dealer.round_each(edit self, portions: [Portion], rate: Rate, spares: [Bool]) {
+  require spares.size == portions.size
+  proved require can_deal(@grid, portions) and rate.weight == weight_of(portions)
+  proved require rate.packs >= 0 and rate.pack > 0 and rate.weight > 0
+  claim extends(@changes, old @changes, portions, rate.packs, rate)
+
+  parts = portions.chunks(1).list()
+  shares = parts.map(part => rate.share(part))
+  proof shares_bracket(portions, parts, shares, rate.packs, rate)
+  rounded =
+    round_shares(shares, spares.map(is_spare => if is_spare { 1.0 } else { 0.0 }), rate.packs)
+  for at, portion in portions {
+    invariant extends(@changes, old @changes, portions[..at], rounded[..at].sum(), rate)
+
+    proof rounding_is_near(shares[at], rate, portion.weight, rounded[at])
+    @changes.push(Change { cell: portion.cell, quantity: rounded[at] * rate.pack })
+  }
 }
 
 // Divides packs among cells that have the same members in all the levels before `level`.

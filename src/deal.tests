@@ -25,6 +25,13 @@ test "along one dimension, the largest remainders get the spare packs, and ties 
   expect dealt(sizes, [1, 1, 1], 5, pack: 6) == [12, 12, 6]
 }
 
+test "spare packs go to the cells that are chosen, but never past a cell's share rounded up" {
+  portions = List.filled_by(4, cell => Portion { cell, weight: [1, 1, 2, 4][cell] })
+  var dealer = Dealer(grid_of(["size XS S M L"]))
+  dealer.deal(portions, 4, 6, [false, true, true, true].list())
+  expect dealer.changes.map(change => change.quantity) == [0, 6, 6, 12]
+}
+
 test "a thin order is even across stores and styles, and keeps its size curve" {
   grid = grid_of(["store a b c d e", "style a b c d", "size S M L"])
   weights = List.filled_by(60, cell => if grid.member(cell, 2) == 1 { 2 } else { 1 })

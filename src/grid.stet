@@ -180,6 +180,11 @@ pub fn Grid.member(self, cell: Size, dimension: Size) -> Size {
   cell / @strides[dimension] % @dimensions[dimension].members.size
 }
 
+// The cell that has this member in one dimension, and is like `cell` in the others.
+pub fn Grid.with_member(self, cell: Size, dimension: Size, member: Size) -> Size {
+  cell + (member - @member(cell, dimension)) * @strides[dimension]
+}
+
 pub fn Grid.contains(self, selection: Selection, cell: Size) -> Bool {
   claim if cell < @cell_count { result == @names(selection, cell) }
 

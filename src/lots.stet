@@ -19,7 +19,7 @@ pub data Lot {
   held_totals: List<Size>,
 }
 
-fn Lot.weight(self) -> F64 { F64(@portions.sum(portion => portion.weight)) }
+pub fn Lot.weight(self) -> F64 { F64(@portions.sum(portion => portion.weight)) }
 
 pub data Lots {
   all: List<Lot>,

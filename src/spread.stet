@@ -12,6 +12,8 @@ import ./lots { Lot, Lots }
 import ./order { Change, Hold, Order, growth, max_pieces, sum_of }
 import ./refusal { Nesting, Refusal }
 import ./rising { includes, is_rising }
+import ./spares
+import ./subtotals { Axis, Subtotals }
 
 // An assignment can only reach its own cells, and those of held totals.
 pub spec fn may_move(grid: Grid, order: Order, selection: Selection, cell: Int) -> Bool {
@@ -93,6 +95,7 @@ pub type Spread {
   // The cells that may move, in the selection and in each held total.
   free: List<Size>,
   held_totals: List<List<Size>>,
+  axes: List<Axis>,
 }
   claim @order.is_on(@grid) and @grid.lists(@selection, @cells)
   claim are_in_play(@holds, @order.holds, @selection)
@@ -113,7 +116,21 @@ pub fn Spread.new(grid: Grid, order: Order, selection: Selection) -> Spread {
   free = thawed(cells, frozen)
   held_totals = holds.filter(hold => hold.kind is :total).map(hold => thawed(hold.cells, frozen))
   proof free_cells_are_safe(grid, order, selection, cells, holds, frozen, free, held_totals)
-  Spread { grid, order, selection, cells, holds, free, held_totals }
+  var areas: List<read Selection> = [selection]
+  for hold in holds {
+    if hold.kind is :total { areas.push(hold.selection) }
+  }
+
+  Spread {
+    grid,
+    order,
+    selection,
+    cells,
+    holds,
+    free,
+    held_totals,
+    axes: subtotals.axes_of(grid, areas),
+  }
 }
 
 // The lines of the holds that it touches.
@@ -154,7 +171,13 @@ pub fn Spread.changes(self, lots: Lots, target: ProofOnly<Int>, sizes: [Int]) ->
   proved require @is_cut_into(lots) and lots.reach(target, sizes)
   claim @is_met_by(target, result)
 
-  changes = dealt(@grid, proof_only(@order), lots, sizes)
+  var changes = dealt(@grid, proof_only(@order), lots, sizes, none)
+  counted = spares.counted(Subtotals(@grid, @axes), lots.all, sizes.map(size => F64(size)), changes)
+  if counted.is_lopsided() {
+    chosen = spares.chosen(counted, lots.all, sizes, changes)
+    changes = dealt(@grid, proof_only(@order), lots, sizes, chosen)
+  }
+
   proof dealing_keeps_rules(@order, @cells, @free, @held_totals, lots, target, sizes, changes)
   changes
 }
@@ -172,8 +195,14 @@ fn rules_out(hold: Hold, selection: Selection, target: Int) -> Nesting? {
   }
 }
 
-// Shares each lot's pieces among its cells.
-fn dealt(grid: Grid, order: ProofOnly<Order>, lots: Lots, sizes: [Int]) -> List<Change> {
+// Shares each lot's pieces among its cells. `chosen` may say which cells get the spare packs.
+fn dealt(
+  grid: Grid,
+  order: ProofOnly<Order>,
+  lots: Lots,
+  sizes: [Int],
+  chosen: List<List<Bool>>?,
+) -> List<Change> {
   proved require order.quantities.size == grid.cell_count and sizes.size == lots.all.size
   proved require are_distinct(lots.all)
   proved require every at, lot in lots.all {
@@ -188,7 +217,12 @@ fn dealt(grid: Grid, order: ProofOnly<Order>, lots: Lots, sizes: [Int]) -> List<
     invariant is_deal(order, lots, sizes, dealer.changes, at)
 
     spec before = dealer.changes
-    dealer.deal(lot.portions, sizes[at] / lot.pack, lot.pack)
+    dealer.deal(
+      lot.portions,
+      sizes[at] / lot.pack,
+      lot.pack,
+      if chosen is some(all) { all[at] } else { none },
+    )
     proof one_more_lot(order, lots, sizes, before, dealer.changes[before.size..], at)
   }
 

@@ -1,0 +1,127 @@
+// Moves spare packs between the cells of a lot, so that they don't pile up on one store or size.
+//
+// A cell has a spare pack if its share of its lot was rounded up. Passing that to a cell that was
+// rounded down changes no sum, and leaves both as near to their shares as they have to be.
+import random
+import ./lots { Lot }
+import ./order { Change }
+import ./subtotals { Subtotals }
+
+// Counts a deal, which has a change for each of the lots' cells in turn. `shares` are the pieces
+// that each lot's cells should have between them.
+pub fn counted(take subtotals: Subtotals, lots: [Lot], shares: [F64], deal: [Change]) -> Subtotals {
+  var numbers = subtotals.buffer(), done = 0
+  for at, lot in lots {
+    rate = shares[at] / lot.weight()
+    for portion in lot.portions {
+      excess = F64(deal[done].quantity) - rate * F64(portion.weight)
+      subtotals.find(portion.cell, edit numbers)
+      for number in numbers { subtotals.count(number, lot.pack, excess) }
+      done += 1
+    }
+  }
+
+  subtotals
+}
+
+type Rounding = down | exact | up
+
+// Returns which of each lot's cells should have its spare packs. `subtotals` have counted the deal
+// against the lots' sizes.
+pub fn chosen(
+  take subtotals: Subtotals,
+  lots: [Lot],
+  sizes: [Int],
+  deal: [Change],
+) -> List<List<Bool>> {
+  var draft = List<List<Rounding>>(), done = 0
+  for at, lot in lots {
+    weight = lot.portions.sum(portion => portion.weight)
+    draft.push(lot.portions.map(portion => {
+      excess = i128(deal[done].quantity) * weight - i128(sizes[at]) * portion.weight
+      done += 1
+      if excess < 0 { Rounding.down } else if excess > 0 { :up } else { :exact }
+    }))
+  }
+
+  var mover = Mover { own: subtotals.buffer(), other: subtotals.buffer() }
+  best = subtotals.evened(draft, deal.size, (edit tally, edit roundings) => {
+    for at, lot in lots { mover.go_through(edit tally, lot, edit roundings[at]) }
+  })
+
+  best.map(roundings => roundings.map(rounding => rounding is :up))
+}
+
+// `own` and `other` are the subtotals of a cell and of its partner. The seed is fixed, so a plan
+// always gives the same order.
+type Mover { own: List<Int>, other: List<Int>, rng: random.Rng = random.new(0) }
+
+// Finds a partner for each cell that could help a subtotal that's out.
+fn Mover.go_through(edit self, edit subtotals: Subtotals, lot: Lot, edit roundings: [Rounding]) {
+  for at, portion in lot.portions {
+    if subtotals.steps <= 0 { return }
+    if roundings[at] is :exact { continue }
+
+    pieces = F64(if roundings[at] is :up { -lot.pack } else { lot.pack })
+    subtotals.find(portion.cell, edit @own)
+    subtotals.steps -= @own.size
+    if not @own.any(number => subtotals.wants(number, pieces)) { continue }
+
+    subtotals.steps -= @own.size * min(partners_tried, roundings.size)
+    partner = @best_partner(subtotals, lot, roundings, at, pieces) else continue
+    subtotals.find(lot.portions[partner].cell, edit @other)
+    for number in @own { subtotals.add(number, pieces) }
+    for number in @other { subtotals.add(number, -pieces) }
+    roundings.swap(at, partner)
+  }
+}
+
+const partners_tried = 16
+
+// The cell that's best to take `pieces` from, for the one at `at`, if any is a gain.
+fn Mover.best_partner(
+  edit self,
+  subtotals: Subtotals,
+  lot: Lot,
+  roundings: [Rounding],
+  at: Size,
+  pieces: F64,
+) -> Size? {
+  var best: Size? = none, least = -1e-9
+  for turn in 0..min(partners_tried, roundings.size) {
+    partner = if roundings.size <= partners_tried {
+      turn
+    } else {
+      @draw_partner(subtotals, lot, at)
+    }
+
+    if roundings[partner] is :exact or roundings[partner] == roundings[at] { continue }
+
+    subtotals.find(lot.portions[partner].cell, edit @other)
+    var cost = 0.0
+    for place, number in @own {
+      if number == @other[place] { continue }
+      cost += subtotals.cost(number, pieces) + subtotals.cost(@other[place], -pieces)
+    }
+
+    if cost < least {
+      least = cost
+      best = partner
+    }
+  }
+
+  best
+}
+
+// A cell that differs in just one dimension upsets the fewest subtotals, so most draws are for one.
+fn Mover.draw_partner(edit self, subtotals: Subtotals, lot: Lot, at: Size) -> Size {
+  if @rng.below(4) > 0 {
+    axis = subtotals.axes[@rng.below(subtotals.axes.size)]
+    member = axis.members[@rng.below(axis.members.size)]
+    cell = subtotals.grid.with_member(lot.portions[at].cell, axis.dimension, member)
+    place = lot.portions.partition_point(portion => portion.cell < cell)
+    if place < lot.portions.size { return place }
+  }
+
+  @rng.below(lot.portions.size)
+}

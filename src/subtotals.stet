@@ -1,0 +1,154 @@
+// Keeps count of how far rounding has taken each subtotal, by one or two dimensions, from its
+// share. Other modules propose trades to even them out, and this says which are gains.
+import ./grid { Grid, Selection }
+import ./rising
+
+// A spread is left as it is unless some subtotal is this many packs from its share.
+const lopsided = 2.0
+
+// It's then brought to under a pack, if that's quick. Shares are inexact, so this is a bit less.
+const even = 0.99
+
+// `excess` is the pieces that it has beyond its share, and `pack` the largest among its cells. A
+// trade is a gain if it lowers the sum of each excess squared, times its `weight`.
+data Subtotal { excess: F64 = 0.0, pack: F64 = 1.0, weight: F64 = 1.0 }
+
+fn Subtotal.is_out_by(self, packs: F64) -> Bool { @excess.abs() >= (packs - 1e-6) * @pack }
+
+// The members of one dimension that a spread can reach, if there are several.
+pub data Axis { dimension: Size, members: List<Size> }
+
+// `areas` have all the cells that a spread can reach.
+pub fn axes_of(grid: Grid, areas: [read Selection]) -> List<Axis> {
+  axes = grid.nesting.map(dimension => {
+    var members = Set<Size>()
+    for area in areas { members.extend(area.members(dimension)) }
+    Axis { dimension, members: members.keys().sorted() }
+  })
+
+  axes.filter(axis => axis.members.size > 1)
+}
+
+fn Axis.place(self, member: Size) -> Size {
+  if @members.get(member) == member { member } else { rising.rank(@members, member) }
+}
+
+// The subtotals by two axes are numbered from `start`, with the second axis changing fastest.
+data Pair { first: Size, second: Size, start: Int }
+
+// The subtotals by one axis come first, and then those by two.
+pub type Subtotals {
+  pub readonly grid: read Grid,
+  pub readonly axes: [Axis],
+  starts: List<Int>,  // for each axis
+  pairs: List<Pair>,
+  all: List<Subtotal>,
+  goal: F64 = lopsided,  // how many packs count as being out
+  pub steps: Int = 0,    // what's left for the trades to look at
+}
+
+pub fn Subtotals.new(grid: Grid, axes: [Axis]) -> Subtotals {
+  var starts = List<Int>(), pairs = List<Pair>(), count = 0
+  for axis in axes {
+    starts.push(count)
+    count += axis.members.size
+  }
+
+  for second in 0..axes.size {
+    for first in 0..second {
+      pairs.push(Pair { first, second, start: count })
+      count += axes[first].members.size * axes[second].members.size
+    }
+  }
+
+  Subtotals { grid, axes, starts, pairs, all: List.filled(count, Subtotal {}) }
+}
+
+// Room for the numbers of one cell's subtotals.
+pub fn Subtotals.buffer(self) -> List<Int> { List.filled(@axes.size + @pairs.size, 0) }
+
+// Finds the subtotals that a cell is in.
+pub fn Subtotals.find(self, cell: Size, edit numbers: [Int]) {
+  for at, axis in @axes { numbers[at] = axis.place(@grid.member(cell, axis.dimension)) }
+  for at, pair in @pairs {
+    row = numbers[pair.first] * @axes[pair.second].members.size
+    numbers[@axes.size + at] = pair.start + row + numbers[pair.second]
+  }
+
+  for at, start in @starts { numbers[at] += start }
+}
+
+// Counts some cells of a subtotal, which have `excess` pieces beyond their share.
+pub fn Subtotals.count(edit self, number: Int, pack: Int, excess: F64) {
+  edit subtotal = @all[number]
+  subtotal.excess += excess
+  if subtotal.pack < F64(pack) {
+    subtotal.pack = F64(pack)
+    subtotal.weight = 1.0 / F64(pack * pack)
+  }
+}
+
+pub fn Subtotals.is_lopsided(self) -> Bool { @all.any(subtotal => subtotal.is_out_by(lopsided)) }
+
+// Whether a subtotal is out, and these pieces go the right way for it.
+pub fn Subtotals.wants(self, number: Int, pieces: F64) -> Bool {
+  @all[number].excess * pieces < 0.0 and @all[number].is_out_by(@goal)
+}
+
+// What adding pieces to a subtotal would cost. A gain is below 0.
+pub fn Subtotals.cost(self, number: Int, pieces: F64) -> F64 {
+  subtotal = @all[number]
+  subtotal.weight * pieces * (2.0 * subtotal.excess + pieces)
+}
+
+pub fn Subtotals.add(edit self, number: Int, pieces: F64) { @all[number].excess += pieces }
+
+const max_rounds = 200
+
+// How much may be looked at, so that the time grows no faster than the order.
+const polishing_steps = 2_000_000
+const steps_per_cell = 100
+
+// Has `trade` go over a draft again and again, and returns the fairest that it has been.
+pub fn Subtotals.evened<T: Copy>(
+  edit self,
+  take draft: T,
+  cell_count: Size,
+  trade: fn(edit Subtotals, edit T),
+) -> T {
+  var best = copy draft, least = @unfairness()
+  for (goal, steps) in [(lopsided, steps_per_cell * cell_count), (even, 0)] {
+    @goal = goal
+    @steps = steps + polishing_steps
+    for _ in 0..max_rounds {
+      if @steps <= 0 or not @all.any(subtotal => subtotal.is_out_by(goal)) { break }
+
+      trade(edit self, edit draft)
+      unfairness = @unfairness()
+      if unfairness < least {
+        least = unfairness
+        best = draft
+      }
+
+      // What's still out counts for more, so that in time it's mended even if that puts others out.
+      // Otherwise a subtotal that takes two trades to mend would stay as it is.
+      for edit subtotal in @all {
+        if subtotal.is_out_by(goal) { subtotal.weight *= 1.5 }
+      }
+
+      @steps -= @all.size
+    }
+  }
+
+  best
+}
+
+// It goes mostly by the worst subtotals.
+fn Subtotals.unfairness(self) -> F64 {
+  var sum = 0.0
+  for subtotal in @all {
+    if subtotal.is_out_by(even) { sum += (subtotal.excess / subtotal.pack).powi(6) }
+  }
+
+  sum
+}

@@ -192,8 +192,8 @@ fn Shop.check_subtotals(self, weights: [Int], assigned: [Int], after: [Int]) {
     for second in first..4 {
       by = [first, second]
       for cells in @subtotals(by) {
-        // Under held totals, a style in small packs has to make up for one in large packs.
-        own = if @held.is_empty() {
+        // Under held totals, single pieces have to make up for the rounding of large packs.
+        own = if @held.is_empty() or not @packs.has(1) {
           cells.map(cell => @packs[@member(cell, style)])
         } else {
           @packs

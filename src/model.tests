@@ -237,11 +237,23 @@ fn Model.spread(self, assigned: [Int], holds: [Hold]) -> Spread {
 
 fn Spread.wanted(self, target: Int) -> List<Int> { [target - @held_pieces].list() + @sums[1..] }
 
-// Whether there's a way to the target whose lots cost less than `limit` in all. It tries every
-// quantity in every lot, keeping the least cost for each list of what the sums still lack.
+// Whether there's a way to the target whose lots cost less than `limit` in all.
 fn Spread.has_way(self, target: Int, limit: F64, cost: fn(Int, Int) -> F64) -> Bool {
+  not @ways(target, limit, is_listed: false, cost).is_empty()
+}
+
+// It tries every quantity in every lot, keeping the least cost for each list of what the sums still
+// lack. If `is_listed`, it keeps the ways apart, and returns each one's lots with its cost.
+fn Spread.ways(
+  self,
+  target: Int,
+  limit: F64,
+  is_listed: Bool,
+  cost: fn(Int, Int) -> F64,
+) -> List<(List<Int>, F64)> {
   var waiting = numbers(@lots.size).sorted_by(at => @lots[at].sums)
-  var states = Map.of_pairs([(@wanted(target), 0.0)])
+  start = @wanted(target) + List.filled(if is_listed { @lots.size } else { 0 }, 0)
+  var states = Map.of_pairs([(start, 0.0)])
   while waiting.pop() is some(at) {
     lot = @lots[at]
     ending = lot.sums.filter(sum => not waiting.any(later => @lots[later].sums.has(sum)))
@@ -250,6 +262,7 @@ fn Spread.has_way(self, target: Int, limit: F64, cost: fn(Int, Int) -> F64) -> B
       var left = copy lacking, pieces = 0
       while lot.sums.all(sum => left[sum] >= 0) {
         spent = so_far + cost(at, pieces)
+        if is_listed { left[@sums.size + at] = pieces }
         if ending.all(sum => left[sum] == 0) and spent < (next.get(left) else limit) {
           next[left] = spent
         }
@@ -262,7 +275,10 @@ fn Spread.has_way(self, target: Int, limit: F64, cost: fn(Int, Int) -> F64) -> B
     states = next
   }
 
-  states.has(List.filled(@sums.size, 0))
+  states.filter_map((state, spent) => {
+    if state[..@sums.size].any(lacking => lacking != 0) { return none }
+    (copy state[@sums.size..], spent)
+  })
 }
 
 fn Spread.can_reach(self, target: Int) -> Bool { @has_way(target, 1.0, (_, _) => 0.0) }
@@ -293,14 +309,15 @@ fn Spread.exact_shares(self, target: Int) -> List<F64> {
 const share_error = 0.1
 
 // Empty lots stay empty if they all can, apart from the assigned ones if those are all empty. No
-// other way is nearer to the lots' exact shares.
-fn Spread.check_proportions(self, target: Int, after: [Int]) {
+// other way is nearer to the lots' exact shares, unless the nearest would be lopsided under held
+// totals. Even then, no lot is further out than the largest pack, or than one of the nearest way's.
+fn Spread.check_proportions(self, shop: Shop, target: Int, after: [Int]) {
   is_new = @lots.all(lot => lot.is_empty or not lot.sums.has(0))
   lots = @lots.filter(lot => not lot.is_empty or (is_new and lot.sums.has(0)))
   stocked = Spread { ..self, lots }
   if stocked.lots.size < @lots.size and stocked.can_reach(target) {
     expect @lots.all(lot => lots.has(lot) or total(after, lot.cells) == 0)
-    return stocked.check_proportions(target, after)
+    return stocked.check_proportions(shop, target, after)
   }
 
   shares = @exact_shares(target)
@@ -311,7 +328,46 @@ fn Spread.check_proportions(self, target: Int, after: [Int]) {
 
   distance = squares.sqrt() - share_error
   if distance <= 0.0 { return }
-  expect not @has_way(target, distance.powi(2), (at, pieces) => (F64(pieces) - shares[at]).powi(2))
+
+  limit = distance.powi(2)
+  if not @has_way(target, limit, (at, pieces) => (F64(pieces) - shares[at]).powi(2)) { return }
+
+  expect @sums.size > 1
+  nearer = @ways(target, limit, is_listed: true, (at, pieces) => (F64(pieces) - shares[at]).powi(2))
+  least = nearer.min_by(((_, cost)) => cost)?.1 else panic("there's a way")
+  largest = F64(@lots.map(lot => lot.pack).max() else panic("there's a lot"))
+  reached = furthest(@lots.map(lot => total(after, lot.cells)), shares)
+  expect nearer.any(((way, cost)) => {
+    cost.sqrt() <= least.sqrt() + share_error
+      and @is_lopsided(shop, way, shares)
+      and reached <= max(largest, furthest(way, shares)) + share_error
+  })
+}
+
+fn furthest(way: [Int], shares: [F64]) -> F64 {
+  var most = 0.0
+  for at, pieces in way { most = max(most, (F64(pieces) - shares[at]).abs()) }
+  most
+}
+
+// Whether the lots' sizes alone take a subtotal by one or two dimensions 1.5 packs from its share.
+fn Spread.is_lopsided(self, shop: Shop, way: [Int], shares: [F64]) -> Bool {
+  whole = shop.whole()
+  members = numbers(whole.picks.size)
+    .flat_map(at => whole.picks[at].map(pick => shop.cells(narrowed(whole, at, pick))))
+  members.any(first => members.any(second => {
+    var excess = 0.0, pack = 1
+    for at, lot in @lots {
+      off = F64(way[at]) - shares[at]
+      for place, cell in lot.cells {
+        if off.abs() < 1e-6 or not (first.has(cell) and second.has(cell)) { continue }
+        excess += off * F64(lot.weights[place]) / F64(lot.weights.sum())
+        pack = max(pack, lot.pack)
+      }
+    }
+
+    excess.abs() >= 1.5 * F64(pack) - share_error
+  }))
 }
 
 fn overlap(first: [Int], second: [Int]) -> Bool { first.any(cell => second.has(cell)) }
@@ -491,7 +547,7 @@ fn Model.assign(edit self, assignment: Assignment, printed: Printed) {
     expect spread.lots.any(lot => lot.cells.has(cell))
   }
 
-  spread.check_proportions(target, after)
+  spread.check_proportions(@shop, target, after)
 
   // Each cell is less than a pack from its exact share of its lot.
   for lot in spread.lots {
@@ -790,6 +846,11 @@ fn judged(plan: (Shop, List<Step>)) -> List<Text> {
 test "a generated plan keeps every rule" (seed: u64) {
   set_time_limit(120s)
   _ = judged(plans.generated(seed))
+}
+
+test "a plan whose nearest spread would be lopsided keeps every rule" {
+  set_time_limit(120s)
+  _ = judged(plans.generated(each(2484, 22875, 47760)))
 }
 
 test "a generated plan with money keeps every rule" (seed: u64) {

@@ -7,45 +7,60 @@ import ./lots { Lot }
 import ./order { Change }
 import ./subtotals { Subtotals }
 
-// Counts a deal, which has a change for each of the lots' cells in turn. `shares` are the pieces
-// that each lot's cells should have between them.
-pub fn counted(take subtotals: Subtotals, lots: [Lot], shares: [F64], deal: [Change]) -> Subtotals {
+// Whether a deal, which has a change for each of the lots' cells in turn, leaves a subtotal far
+// from its share. `shares` are the pieces that each lot's cells are due between them.
+pub fn is_lopsided(take subtotals: Subtotals, lots: [Lot], shares: [F64], deal: [Change]) -> Bool {
   var numbers = subtotals.buffer(), done = 0
   for at, lot in lots {
-    rate = shares[at] / lot.weight()
-    for portion in lot.portions {
-      excess = F64(deal[done].quantity) - rate * F64(portion.weight)
-      subtotals.find(portion.cell, edit numbers)
-      for number in numbers { subtotals.count(number, lot.pack, excess) }
-      done += 1
-    }
+    count(edit subtotals, edit numbers, lot, shares[at], deal[done..])
+    done += lot.portions.size
   }
 
-  subtotals
+  subtotals.are_lopsided()
+}
+
+fn count(edit subtotals: Subtotals, edit numbers: [Int], lot: Lot, share: F64, deal: [Change]) {
+  rate = share / lot.weight()
+  for at, portion in lot.portions {
+    excess = F64(deal[at].quantity) - rate * F64(portion.weight)
+    subtotals.find(portion.cell, edit numbers)
+    for number in numbers { subtotals.count(number, lot.pack, excess) }
+  }
 }
 
 type Rounding = down | exact | up
 
-// Returns which of each lot's cells should have its spare packs. `subtotals` have counted the deal
-// against the lots' sizes.
+fn roundings_of(lot: Lot, size: Int, deal: [Change]) -> List<Rounding> {
+  weight = lot.portions.sum(portion => portion.weight)
+  List.filled_by(lot.portions.size, at => {
+    excess = i128(deal[at].quantity) * weight - i128(size) * lot.portions[at].weight
+    if excess < 0 { Rounding.down } else if excess > 0 { :up } else { :exact }
+  })
+}
+
+const steps_per_cell = 300
+
+// Returns which of each lot's cells should have its spare packs.
 pub fn chosen(
   take subtotals: Subtotals,
   lots: [Lot],
   sizes: [Int],
   deal: [Change],
 ) -> List<List<Bool>> {
+  var mover = Mover { own: subtotals.buffer(), other: subtotals.buffer() }
   var draft = List<List<Rounding>>(), done = 0
+
+  // Mending each lot as it's counted keeps the errors from growing, and large ones are slow to
+  // mend.
   for at, lot in lots {
-    weight = lot.portions.sum(portion => portion.weight)
-    draft.push(lot.portions.map(portion => {
-      excess = i128(deal[done].quantity) * weight - i128(sizes[at]) * portion.weight
-      done += 1
-      if excess < 0 { Rounding.down } else if excess > 0 { :up } else { :exact }
-    }))
+    count(edit subtotals, edit mover.own, lot, F64(sizes[at]), deal[done..])
+    draft.push(roundings_of(lot, sizes[at], deal[done..]))
+    subtotals.steps = steps_per_cell * lot.portions.size
+    mover.go_through(edit subtotals, lot, edit draft[at])
+    done += lot.portions.size
   }
 
-  var mover = Mover { own: subtotals.buffer(), other: subtotals.buffer() }
-  best = subtotals.evened(draft, deal.size, (edit tally, edit roundings) => {
+  best = subtotals.evened(draft, steps_per_cell * deal.size, (edit tally, edit roundings) => {
     for at, lot in lots { mover.go_through(edit tally, lot, edit roundings[at]) }
   })
 

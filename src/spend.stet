@@ -184,7 +184,7 @@ fn Search.try_to_buy(edit self, pieces: Int) -> Verdict {
     }
 
     if not @lots.has_room_for(sizes) { return :too_much }
-    changes = @spread.changes(@lots, proof_only(pieces), sizes)
+    changes = @spread.changes(@lots, pieces, sizes)
   }
 
   worth = @prices.value_after(Preview(@spread.order, changes), @spread.cells)

@@ -82,7 +82,7 @@ pub fn propose(
   }
 
   sizes = lots.sizes(target, spread.lines())
-  spread.changes(lots, proof_only(target), sizes)
+  spread.changes(lots, target, sizes)
 }
 
 // What an assignment to a selection has to work with, whatever its target.
@@ -167,17 +167,35 @@ pub spec fn Spread.is_met_by(self, target: Int, changes: [Change]) -> Bool {
     and every change in changes { may_move(@grid, @order, @selection, change.cell) }
 }
 
-pub fn Spread.changes(self, lots: Lots, target: ProofOnly<Int>, sizes: [Int]) -> List<Change> {
+// Deals the lots' sizes to their cells. If that leaves a subtotal lopsided, it evens out the sizes,
+// and then the cells that get the spare packs.
+pub fn Spread.changes(self, lots: Lots, target: Int, sizes: [Int]) -> List<Change> {
   proved require @is_cut_into(lots) and lots.reach(target, sizes)
   claim @is_met_by(target, result)
 
-  var changes = dealt(@grid, proof_only(@order), lots, sizes, none)
-  counted = spares.counted(Subtotals(@grid, @axes), lots.all, sizes.map(size => F64(size)), changes)
-  if counted.is_lopsided() {
-    chosen = spares.chosen(counted, lots.all, sizes, changes)
-    changes = dealt(@grid, proof_only(@order), lots, sizes, chosen)
+  draft = @deal(lots, proof_only(target), sizes, none)
+  if not spares.is_lopsided(@subtotals(), lots.all, lots.shares(target, sizes), draft) {
+    return draft
   }
 
+  evened = lots.evened(@subtotals(), target, sizes)
+  second = if evened == sizes { draft } else { @deal(lots, proof_only(target), evened, none) }
+  @deal(lots, proof_only(target), evened, spares.chosen(@subtotals(), lots.all, evened, second))
+}
+
+fn Spread.subtotals(self) -> Subtotals { Subtotals(@grid, @axes) }
+
+fn Spread.deal(
+  self,
+  lots: Lots,
+  target: ProofOnly<Int>,
+  sizes: [Int],
+  chosen: List<List<Bool>>?,
+) -> List<Change> {
+  proved require @is_cut_into(lots) and lots.reach(target, sizes)
+  claim @is_met_by(target, result)
+
+  changes = dealt(@grid, proof_only(@order), lots, sizes, chosen)
   proof dealing_keeps_rules(@order, @cells, @free, @held_totals, lots, target, sizes, changes)
   changes
 }

@@ -6,7 +6,10 @@ import ./rising
 // A spread is left as it is unless some subtotal is this many packs from its share.
 const lopsided = 2.0
 
-// It's then brought to under a pack, if that's quick. Shares are inexact, so this is a bit less.
+// Then the lots' sizes are brought within this, and so are their cells. That's three packs in all.
+const tolerable = 1.5
+
+// If it's quick, both are brought to under a pack. Shares are inexact, so this is a bit less.
 const even = 0.99
 
 // `excess` is the pieces that it has beyond its share, and `pack` the largest among its cells. A
@@ -43,8 +46,8 @@ pub type Subtotals {
   starts: List<Int>,  // for each axis
   pairs: List<Pair>,
   all: List<Subtotal>,
-  goal: F64 = lopsided,  // how many packs count as being out
-  pub steps: Int = 0,    // what's left for the trades to look at
+  goal: F64 = tolerable,  // how many packs count as being out
+  pub steps: Int = 0,     // what's left for the trades to look at
 }
 
 pub fn Subtotals.new(grid: Grid, axes: [Axis]) -> Subtotals {
@@ -84,11 +87,15 @@ pub fn Subtotals.count(edit self, number: Int, pack: Int, excess: F64) {
   subtotal.excess += excess
   if subtotal.pack < F64(pack) {
     subtotal.pack = F64(pack)
-    subtotal.weight = 1.0 / F64(pack * pack)
+    subtotal.weight = 1.0 / F64(pack)
   }
 }
 
-pub fn Subtotals.is_lopsided(self) -> Bool { @all.any(subtotal => subtotal.is_out_by(lopsided)) }
+pub fn Subtotals.are_lopsided(self) -> Bool { @all.any(subtotal => subtotal.is_out_by(lopsided)) }
+
+pub fn Subtotals.are_tolerable(self) -> Bool {
+  not @all.any(subtotal => subtotal.is_out_by(tolerable))
+}
 
 // Whether a subtotal is out, and these pieces go the right way for it.
 pub fn Subtotals.wants(self, number: Int, pieces: F64) -> Bool {
@@ -101,30 +108,33 @@ pub fn Subtotals.cost(self, number: Int, pieces: F64) -> F64 {
   subtotal.weight * pieces * (2.0 * subtotal.excess + pieces)
 }
 
+// What the first small part of a piece would cost, for each piece.
+pub fn Subtotals.slope(self, number: Int) -> F64 { @all[number].weight * @all[number].excess }
+
 pub fn Subtotals.add(edit self, number: Int, pieces: F64) { @all[number].excess += pieces }
 
-const max_rounds = 200
+// It stops when this many rounds in a row have gained next to nothing.
+const patience = 20
 
 // How much may be looked at, so that the time grows no faster than the order.
 const polishing_steps = 2_000_000
-const steps_per_cell = 100
 
 // Has `trade` go over a draft again and again, and returns the fairest that it has been.
 pub fn Subtotals.evened<T: Copy>(
   edit self,
   take draft: T,
-  cell_count: Size,
+  steps: Int,
   trade: fn(edit Subtotals, edit T),
 ) -> T {
   var best = copy draft, least = @unfairness()
-  for (goal, steps) in [(lopsided, steps_per_cell * cell_count), (even, 0)] {
+  for (goal, more) in [(tolerable, steps), (even, 0)] {
     @goal = goal
-    @steps = steps + polishing_steps
-    for _ in 0..max_rounds {
-      if @steps <= 0 or not @all.any(subtotal => subtotal.is_out_by(goal)) { break }
-
+    @steps = more + polishing_steps
+    var idle_rounds = 0
+    while idle_rounds < patience and @steps > 0 and @all.any(subtotal => subtotal.is_out_by(goal)) {
       trade(edit self, edit draft)
       unfairness = @unfairness()
+      idle_rounds = if unfairness < 0.95 * least { 0 } else { idle_rounds + 1 }
       if unfairness < least {
         least = unfairness
         best = draft
@@ -143,11 +153,11 @@ pub fn Subtotals.evened<T: Copy>(
   best
 }
 
-// It goes mostly by the worst subtotals.
-fn Subtotals.unfairness(self) -> F64 {
+// How bad they are as a whole. It goes mostly by the worst subtotals.
+pub fn Subtotals.unfairness(self) -> F64 {
   var sum = 0.0
   for subtotal in @all {
-    if subtotal.is_out_by(even) { sum += (subtotal.excess / subtotal.pack).powi(6) }
+    if subtotal.is_out_by(even) { sum += (subtotal.excess.powi(2) / subtotal.pack).powi(3) }
   }
 
   sum

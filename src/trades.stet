@@ -21,10 +21,18 @@ pub fn from_ideal(problem: Problem, ideal: [F64]) -> List<Int>? {
   claim if result is some(answer) { problem.is_solved_by(answer) }
 
   var draft = Draft(problem, ideal, List.filled(ideal.size, 0))
-  draft.round_ideal()
-  draft.meet_sums()
-  if draft.lacking.any(pieces => pieces != 0) { return none }
+  draft.round_ideal(by_pack: false)
+  draft.steps += extra_steps_for_sums
+  if not draft.meet_sums() { return none }
   evened(problem, ideal, draft.pieces)
+}
+
+// A quicker try, in which each pack size keeps near to its own share of each sum. The answer isn't
+// evened out, since that would let the small packs make up for the large ones again.
+pub fn pack_by_pack(problem: Problem, ideal: [F64]) -> List<Int>? {
+  var draft = Draft(problem, ideal, List.filled(ideal.size, 0))
+  draft.round_ideal(by_pack: true)
+  if draft.meet_sums() { draft.pieces } else { none }
 }
 
 // The pieces that a group gains, which are one pack more or fewer.
@@ -96,23 +104,25 @@ fn Draft.add(edit self, group: Size, pieces: Int) {
 }
 
 // Rounds each group up or down, whichever leaves it and its sums nearer to their ideals so far.
-fn Draft.round_ideal(edit self) {
-  var owed = List.filled(@lacking.size, 0.0)
+// With `by_pack`, only the groups that have its own pack count toward those.
+fn Draft.round_ideal(edit self, by_pack: Bool) {
+  var owed = Map<(Size, Int), F64>()
   for group in 0..@pieces.size {
     pack = F64(@pack(group))
+    kind = if by_pack { @pack(group) } else { 0 }
     down = (@ideal[group] / pack).floor()
     past_half = @ideal[group] - (down + 0.5) * pack
     var shortfall = past_half
-    for sum in @sums_by_group[group] { shortfall += past_half + owed[sum] }
+    for sum in @sums_by_group[group] { shortfall += past_half + (owed.get((sum, kind)) else 0.0) }
 
     count = down.to_int_clamped() + if shortfall > 0.0 { 1 } else { 0 }
     @add(group, count * @pack(group))
-    for sum in @sums_by_group[group] { owed[sum] -= @excess(group) }
+    for sum in @sums_by_group[group] { owed.get_or_insert((sum, kind), 0.0) -= @excess(group) }
   }
 }
 
-fn Draft.meet_sums(edit self) {
-  @steps += extra_steps_for_sums
+// Returns whether it met them all.
+fn Draft.meet_sums(edit self) -> Bool {
   var effort = 0
   while effort < widths.size {
     var has_gained = false
@@ -124,6 +134,8 @@ fn Draft.meet_sums(edit self) {
 
     effort = if has_gained { 0 } else { effort + 1 }
   }
+
+  @lacking.all(pieces => pieces == 0)
 }
 
 // Brings in the strays, beginning with the furthest.

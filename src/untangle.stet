@@ -37,6 +37,20 @@ pub fn solve(problem: Problem, edit budget: Budget) -> List<Int> {
   pieces
 }
 
+// The same problem with no sum inside another, and its ideal. It has to have an answer.
+pub fn simplest(problem: Problem) -> (Problem, List<F64>) {
+  proved require problem.is_valid()
+
+  sums = simplified(problem.sums) catch _ { panic("the problem has an answer") }
+  simple = Problem { groups: problem.groups, sums }
+  var ideal = simple.ideal()
+  for group, own in simple.sums_by_group() {
+    if own.is_empty() { ideal[group] = 0.0 }
+  }
+
+  (simple, ideal)
+}
+
 // Groups have the same label if a chain of sums links them.
 fn labels_by_group(sums: [Sum], group_count: Size) -> List<Size> {
   proved require are_valid(sums, group_count)

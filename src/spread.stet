@@ -174,16 +174,16 @@ pub fn Spread.changes(self, lots: Lots, target: Int, sizes: [Int]) -> List<Chang
   claim @is_met_by(target, result)
 
   draft = @deal(lots, proof_only(target), sizes, none)
-  if not spares.is_lopsided(@subtotals(), lots.all, lots.shares(target, sizes), draft) {
+  if not spares.is_lopsided(@subtotals(lots), lots.all, lots.shares(target, sizes), draft) {
     return draft
   }
 
-  evened = lots.evened(@subtotals(), target, sizes)
+  evened = lots.evened(@subtotals(lots), target, sizes)
   second = if evened == sizes { draft } else { @deal(lots, proof_only(target), evened, none) }
-  @deal(lots, proof_only(target), evened, spares.chosen(@subtotals(), lots.all, evened, second))
+  @deal(lots, proof_only(target), evened, spares.chosen(@subtotals(lots), lots.all, evened, second))
 }
 
-fn Spread.subtotals(self) -> Subtotals { Subtotals(@grid, @axes) }
+fn Spread.subtotals(self, lots: Lots) -> Subtotals { Subtotals(@grid, @axes, lots.all) }
 
 fn Spread.deal(
   self,

@@ -1,6 +1,7 @@
 // Keeps count of how far rounding has taken each subtotal, by one or two dimensions, from its
 // share. Other modules propose trades to even them out, and this says which are gains.
 import ./grid { Grid, Selection }
+import ./lots { Lot }
 import ./rising
 
 // A spread is left as it is unless some subtotal is this many packs from its share.
@@ -32,12 +33,14 @@ pub fn axes_of(grid: Grid, areas: [read Selection]) -> List<Axis> {
   axes.filter(axis => axis.members.size > 1)
 }
 
-fn Axis.place(self, member: Size) -> Size {
+fn Axis.place(self, grid: Grid, cell: Size) -> Size {
+  member = grid.member(cell, @dimension)
   if @members.get(member) == member { member } else { rising.rank(@members, member) }
 }
 
-// The subtotals by two axes are numbered from `start`, with the second axis changing fastest.
-data Pair { first: Size, second: Size, start: Int }
+// The subtotals by two axes are numbered from `start`, with the second axis changing fastest. Where
+// one store and one style cross, few of them have any cells, so `in_use` numbers just those.
+data Pair { first: Size, second: Size, start: Int, in_use: Map<Int, Int>? = none }
 
 // The subtotals by one axis come first, and then those by two.
 pub type Subtotals {
@@ -50,21 +53,38 @@ pub type Subtotals {
   pub steps: Int = 0,     // what's left for the trades to look at
 }
 
-pub fn Subtotals.new(grid: Grid, axes: [Axis]) -> Subtotals {
+pub fn Subtotals.new(grid: Grid, axes: [Axis], lots: [Lot]) -> Subtotals {
   var starts = List<Int>(), pairs = List<Pair>(), count = 0
   for axis in axes {
     starts.push(count)
     count += axis.members.size
   }
 
-  for second in 0..axes.size {
-    for first in 0..second {
-      pairs.push(Pair { first, second, start: count })
-      count += axes[first].members.size * axes[second].members.size
+  cell_count = lots.sum(lot => lot.portions.size)
+  for second, across in axes {
+    for first, down in axes[..second] {
+      var pair = Pair { first, second, start: count }
+      size = down.members.size * across.members.size
+      if size > 4 * cell_count { pair.in_use = places_in_use(grid, down, across, lots) }
+      count += pair.in_use?.size else size
+      pairs.push(pair)
     }
   }
 
   Subtotals { grid, axes, starts, pairs, all: List.filled(count, Subtotal {}) }
+}
+
+fn places_in_use(grid: Grid, down: Axis, across: Axis, lots: [Lot]) -> Map<Int, Int> {
+  var in_use = Map<Int, Int>()
+  for lot in lots {
+    for portion in lot.portions {
+      place =
+        down.place(grid, portion.cell) * across.members.size + across.place(grid, portion.cell)
+      if not in_use.has(place) { in_use[place] = in_use.size }
+    }
+  }
+
+  in_use
 }
 
 // Room for the numbers of one cell's subtotals.
@@ -72,10 +92,11 @@ pub fn Subtotals.buffer(self) -> List<Int> { List.filled(@axes.size + @pairs.siz
 
 // Finds the subtotals that a cell is in.
 pub fn Subtotals.find(self, cell: Size, edit numbers: [Int]) {
-  for at, axis in @axes { numbers[at] = axis.place(@grid.member(cell, axis.dimension)) }
+  for at, axis in @axes { numbers[at] = axis.place(@grid, cell) }
   for at, pair in @pairs {
-    row = numbers[pair.first] * @axes[pair.second].members.size
-    numbers[@axes.size + at] = pair.start + row + numbers[pair.second]
+    place = numbers[pair.first] * @axes[pair.second].members.size + numbers[pair.second]
+    numbers[@axes.size + at] = pair.start
+      + if pair.in_use is some(in_use) { in_use[place] } else { place }
   }
 
   for at, start in @starts { numbers[at] += start }
@@ -116,10 +137,13 @@ pub fn Subtotals.add(edit self, number: Int, pieces: F64) { @all[number].excess 
 // It stops when this many rounds in a row have gained next to nothing.
 const patience = 20
 
-// How much may be looked at, so that the time grows no faster than the order.
-const polishing_steps = 2_000_000
+// With more subtotals than this, they're seldom all made even, and a `spend` would be slow to try.
+const max_made_even = 5000
 
-// Has `trade` go over a draft again and again, and returns the fairest that it has been.
+const base_steps = 1_000_000
+
+// Has `trade` go over a draft again and again, and returns the fairest that it has been. `steps`
+// limit how much it may look at, so that the time grows no faster than the order.
 pub fn Subtotals.evened<T: Copy>(
   edit self,
   take draft: T,
@@ -128,8 +152,10 @@ pub fn Subtotals.evened<T: Copy>(
 ) -> T {
   var best = copy draft, least = @unfairness()
   for (goal, more) in [(tolerable, steps), (even, 0)] {
+    if goal == even and @all.size > max_made_even { break }
+
     @goal = goal
-    @steps = more + polishing_steps
+    @steps = more + base_steps
     var idle_rounds = 0
     while idle_rounds < patience and @steps > 0 and @all.any(subtotal => subtotal.is_out_by(goal)) {
       trade(edit self, edit draft)

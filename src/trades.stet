@@ -32,6 +32,7 @@ pub fn from_ideal(problem: Problem, ideal: [F64]) -> List<Int>? {
 pub fn pack_by_pack(problem: Problem, ideal: [F64]) -> List<Int>? {
   var draft = Draft(problem, ideal, List.filled(ideal.size, 0))
   draft.round_ideal(by_pack: true)
+  draft.steps = quick_steps_per_group * ideal.size
   if draft.meet_sums() { draft.pieces } else { none }
 }
 
@@ -67,6 +68,7 @@ const max_chain_trades = 24
 
 // How many trades may be considered, so that the time grows no faster than the problem.
 const steps_per_group = 1000
+const quick_steps_per_group = 200
 
 // Meeting the sums gets more, since the assignment is refused if it fails.
 const extra_steps_for_sums = 30_000_000

@@ -4,7 +4,7 @@ import os
 import subprocess
 
 
-def run(stores, styles, colors, sizes, statements):
+def run(stores, styles, colors, sizes, statements, seconds=None):
     """Returns the lines that each statement printed, by its text, and the order's last row."""
     counts = {"store": stores, "style": styles, "color": colors, "size": sizes}
     plan = [
@@ -13,7 +13,8 @@ def run(stores, styles, colors, sizes, statements):
     ]
     plan += ["pack 6 for order[style1]", "pack 4 for order[style2]"] + statements
     done = subprocess.run(
-        [os.environ["PROGRAM"]], input="\n".join(plan), text=True, capture_output=True
+        [os.environ["PROGRAM"]], input="\n".join(plan), text=True, capture_output=True,
+        timeout=seconds,
     )
     assert done.returncode == 0, (done.returncode, done.stderr)
 
@@ -114,6 +115,18 @@ worth = printed["show value of order"][0][-1]
 assert printed["spend 900000000 on order"][0][-1] == worth
 assert 0 <= 900000000_00 - int(worth.replace(".", "")) < 5000_00, worth
 assert printed["show order[size0]"] == [["total", last_row[-1]]]
+
+# A spend under three kinds of held total, with unlike packs. Each assignment there takes seconds.
+printed, last_row = run(50, 100, 1, 5, [
+    "price 100",
+    *(f"pack {[6, 10, 12][at % 3]} for order[style{at}]" for at in range(100)),
+    "order = 1500000",
+    *(f"hold total of order[store{at}]" for at in range(50)),
+    *(f"hold total of order[style{at}]" for at in range(100)),
+    *(f"hold total of order[size{at}]" for at in range(5)),
+    "spend 10000000 on order[store0, style0]",
+], seconds=30)
+assert printed["spend 10000000 on order[store0, style0]"][0][:3] == ["300", "->", "15000,"]
 
 # Takes back a change to every cell of the largest order, under a held total and a budget.
 printed, last_row = run(200, 500, 10, 10, [

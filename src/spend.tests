@@ -1,4 +1,7 @@
-import ./fixtures { report_of }
+import random
+import ./fixtures { grid_of, picks_of, report_of }
+import ./grid { Selection }
+import ./order { Order }
 import ./script
 
 test "a spend buys more or fewer, around held cells, and is explained as an assignment" {
@@ -222,4 +225,51 @@ test "a spend gets to the end of a long stretch between two gaps" {
     """
 
   expect report_of(script.parse(plan)).text.contains(" -> 7000151960,")
+}
+
+// An assignment may take seconds, so what counts is how many a spend works out. At one price, or
+// with more money than the held totals can use, the most that can be reached is the answer.
+test "a spend works out no smaller number, when the mix of pieces can't matter" (seed: u64) {
+  set_time_limit(120s)
+  var rng = random.new(seed)
+  grid = grid_of(["store a b c", "style a b c", "size S M"])
+  var order = Order(grid.cell_count), prices = Prices(grid.cell_count)
+  curves = Curves(grid.cell_count)
+  all = grid.everything()
+  is_one_price = rng.chance(0.5)
+  for style in 0..3 {
+    area = all.narrowed(1, style)
+    pack = [6, 10, 12][rng.below(3)]
+    order.set_pack(grid.cells(area), pack)
+    target = pack * rng.between(30, 300)
+    order.assign(
+      1,
+      grid.cells(area),
+      target,
+      spread.propose(grid, order, curves, area, target),
+      curves,
+    )
+    prices.set(grid, area, if is_one_price { 100 } else { rng.between(100, 900) })
+  }
+
+  for dimension in 0..rng.between(1, 2) {
+    for member in 0..3 { order.hold(grid, 2, :total, all.narrowed(dimension, member)) }
+  }
+
+  selection = each(all.narrowed(2, 0), all.narrowed(0, 0).narrowed(1, 0))
+  around = Spread(grid, order, selection)
+  lots = around.lots(curves)
+  sum = if is_one_price { rng.between(0, 200 * order.total) } else { 1000 * order.total }
+  var search = Search { spread: around, lots, prices, sum }
+  search.run(range_of(around, lots, prices, sum) else panic("the cells can move"))
+
+  bought = search.best?.pieces else panic("0 fits")
+  expect search.verdicts.keys().min() == bought
+}
+
+fn Selection.narrowed(self, dimension: Size, member: Size) -> Selection {
+  var part = copy self
+  part.picked[dimension] =
+    picks_of(List.filled_by(@picked[dimension].member_count, at => at == member))
+  part
 }

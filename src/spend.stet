@@ -2,7 +2,7 @@
 //
 // More pieces mostly cost more, so halving gets near to the answer. But rounding to packs can make
 // a larger number cheaper, so the next ones are then tried too, and the search goes on from any
-// that fits.
+// that fits. None of that is needed if the most that can be reached is sure to fit.
 import ./curves { Curves }
 import ./lots { Lots }
 import ./order { Change, Preview, changed, max_pieces }
@@ -40,7 +40,8 @@ pub fn most_for(spread: Spread, curves: Curves, prices: Prices, sum: Int) -> Pur
 }
 
 // The numbers that may fit. They're the held pieces and some whole packs, from `least` to `most`.
-type Range { held_pieces: Int, packing: Packing, least: Int, most: Int }
+// With `is_all_affordable`, none of them can cost too much, however it's spread.
+type Range { held_pieces: Int, packing: Packing, least: Int, most: Int, is_all_affordable: Bool }
 
 // Returns none if no cell can move, or those that can't are already worth too much.
 fn range_of(spread: Spread, lots: Lots, prices: Prices, sum: Int) -> Range? {
@@ -58,7 +59,8 @@ fn range_of(spread: Spread, lots: Lots, prices: Prices, sum: Int) -> Range? {
   // The limit is found by working inward, so it helps to begin well outside it.
   most = min(affordable, lots.limit_toward(2 * max(affordable, lots.total)))
   packing = Packing(Set.of(selected.map(lot => lot.pack)).keys())
-  Range { held_pieces, packing, least: lots.limit_toward(held_pieces), most }
+  is_all_affordable = cells.all(cell => held_value + prices.value(cell, most - held_pieces) <= sum)
+  Range { held_pieces, packing, least: lots.limit_toward(held_pieces), most, is_all_affordable }
 }
 
 // The numbers that the packs allow, from `first` on, in one direction.
@@ -85,6 +87,11 @@ type Search {
   }
 
 fn Search.run(edit self, range: Range) {
+  if range.is_all_affordable {
+    highest = range.nearest(range.most, -1).reversed()
+    if @last_to_fit(highest, is_hasty: false) is not none { return }
+  }
+
   start = @best?.pieces else @fewest(range)
   @climb(range, start)
 

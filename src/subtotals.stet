@@ -7,7 +7,8 @@ import ./rising
 // A spread is left as it is unless some subtotal is this many packs from its share.
 const lopsided = 2.0
 
-// Then the lots' sizes are brought within this, and so are their cells. That's three packs in all.
+// Under held totals, the lots' sizes are then brought within this, and so are their cells. That's
+// three packs in all. Otherwise only the cells are rounded, and just mustn't be lopsided.
 const tolerable = 1.5
 
 // If it's quick, both are brought to under a pack. Shares are inexact, so this is a bit less.
@@ -49,8 +50,8 @@ pub type Subtotals {
   starts: List<Int>,  // for each axis
   pairs: List<Pair>,
   all: List<Subtotal>,
-  goal: F64 = tolerable,  // how many packs count as being out
-  pub steps: Int = 0,     // what's left for the trades to look at
+  goal: F64,           // how many packs count as being out
+  pub steps: Int = 0,  // what's left for the trades to look at
 }
 
 pub fn Subtotals.new(grid: Grid, axes: [Axis], lots: [Lot]) -> Subtotals {
@@ -71,7 +72,8 @@ pub fn Subtotals.new(grid: Grid, axes: [Axis], lots: [Lot]) -> Subtotals {
     }
   }
 
-  Subtotals { grid, axes, starts, pairs, all: List.filled(count, Subtotal {}) }
+  goal = if lots.all(lot => lot.held_totals.is_empty()) { lopsided } else { tolerable }
+  Subtotals { grid, axes, starts, pairs, goal, all: List.filled(count, Subtotal {}) }
 }
 
 fn places_in_use(grid: Grid, down: Axis, across: Axis, lots: [Lot]) -> Map<Int, Int> {
@@ -151,7 +153,7 @@ pub fn Subtotals.evened<T: Copy>(
   trade: fn(edit Subtotals, edit T),
 ) -> T {
   var best = copy draft, least = @unfairness()
-  for (goal, more) in [(tolerable, steps), (even, 0)] {
+  for (goal, more) in [(@goal, steps), (even, 0)] {
     if goal == even and @all.size > max_made_even { break }
 
     @goal = goal

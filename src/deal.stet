@@ -5,10 +5,14 @@
 // was rounded down in one division has a better claim in the next.
 part proofs/deal
 
-import ./grid { Grid, max_cells }
+import ./grid { Grid }
 import ./order { Change }
 
 pub data Portion { cell: Size, weight: Int }
+
+// A subtotal that's kept close to its exact share: the cells that have both of two members. The
+// two may be the same.
+data Margin { dimension: Size, member: Size, outer_dimension: Size, outer_member: Size }
 
 // `packs` packs, each of `pack` pieces, go to a total weight of `weight`.
 data Rate { packs: Int, pack: Int, weight: Int }
@@ -49,8 +53,8 @@ pub spec fn is_near(count: Int, dividend: Int, divisor: Int) -> Bool {
 // One dealer serves a whole assignment, so that rounding evens out across its deals.
 pub type Dealer {
   pub readonly grid: read Grid,
-  levels: List<Size>,           // the dimensions to divide by, from first to last
-  owed: Map<Int, F64> = Map(),  // by margin, the pieces lost to rounding so far
+  levels: List<Size>,              // the dimensions to divide by, from first to last
+  owed: Map<Margin, F64> = Map(),  // pieces lost to rounding so far
   pub readonly changes: List<Change> = [],
 }
   claim every at, dimension in @grid.dimensions { dimension.members.size == 1 or @levels.has(at) }
@@ -158,11 +162,13 @@ fn Dealer.divide(edit self, portions: [Portion], packs: Int, level: Size, rate: 
   }
 }
 
-// Numbers a subtotal that's kept close to its exact share: the cells that have this cell's members
-// in two levels. The two may be the same.
-fn Dealer.margin(self, cell: Size, level: Size, outer: Size) -> Int {
-  members = @grid.member(cell, @levels[level]) * max_cells + @grid.member(cell, @levels[outer])
-  (members * @levels.size + level) * @levels.size + outer
+fn Dealer.margin(self, cell: Size, level: Size, outer: Size) -> Margin {
+  Margin {
+    dimension: @levels[level],
+    member: @grid.member(cell, @levels[level]),
+    outer_dimension: @levels[outer],
+    outer_member: @grid.member(cell, @levels[outer]),
+  }
 }
 
 // Adds up how far a part and each of its margins would fall short, if it lost `loss` pieces.

@@ -274,3 +274,23 @@ test "a later curve still applies after an undo" {
 
   expect report_of(script.parse(plan)) == Report { text, refused_count: 0 }
 }
+
+test "an undo never overrides a later hold" {
+  plan = """
+    dimension store: Milan, Paris
+    order = 40
+    order = 60
+    hold total of order[Paris]
+    undo
+    release total of order[Paris]
+    undo
+    """
+
+  expect report_of(script.parse(plan)).text.contains("""
+    line 5: undo
+      REFUSED, and nothing changed: taking back line 3 would move what's held by line 4
+    line 6: release total of order[Paris]
+    line 7: undo
+      took back line 3: 60 -> 40, moving 2 cells
+    """)
+}

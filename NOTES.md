@@ -1,9 +1,10 @@
 # Notes
 
 ## Open questions about the spec
-- Should an `undo` ever override a hold, a pack or a budget that came after the statement that it
-  takes back? Its ticket doesn't say, and has those statements "stay as they are". So rules 2, 4 and
-  12 win, and such an `undo` is refused.
+- Under held totals with unlike packs, what should a subtotal be counted in? The ticket says the
+  largest pack among its own cells, but that can't always be met. If one style comes in singles and
+  the rest in 24s, each with its total held, a size's target can leave that style to make up 12 pieces
+  alone. The target and the holds win, and README.md gives a looser bound there.
 
 ## Rules that must always hold
 1. Every total is the sum of its parts, and every part is a whole number of pieces, zero or more.
@@ -23,6 +24,10 @@
     its number would do, so it keeps every rule that an assignment keeps.
 14. After an accepted `undo`, every cell has exactly the pieces that it had before the statement that
     was taken back.
+15. An `undo` never overrides a later hold, pack or budget.
+16. Neither held totals nor other styles' packs pile the rounding onto one store or size, however
+    large the order.
+17. Fairer subtotals never cost me a target, a hold or a pack, and each cell stays near its share.
 
 ## Other rules
 - There are two kinds of hold: `hold` freezes each of its cells, and `hold total of` only their sum.
@@ -32,8 +37,9 @@
   assorted packs that mix sizes.
 - Cells that share a pack size, and are in the same totals, each get their exact share rounded up or
   down to a pack. Spare packs are evened out across members, and a tie goes to the first declared.
-- A subtotal that isn't held is only evened out, while each cell is kept near its share. With under a
-  pack for each cell, a size due 86 of 100 may get 80.
+- If that would leave a subtotal by one or two dimensions two packs or more from its share, packs are
+  moved between cells to even it out. A tie may then go to any member, but always the same one for the
+  same plan. A spread that's nearer than that is left as it is.
 - With unlike packs, each pack size gets as near to its share as the search finds. So a total can
   rise by 2 through a pack of 6 more and a pack of 4 fewer.
 - Held totals divide the cells into regions that are in the same totals. A region that has pieces
@@ -43,6 +49,8 @@
   of them may get pieces, where that's nearer the proportions. They weigh a thousandth of a piece
   between them, so they may get a piece more than they must when the rest grows many times over.
 - Held totals that cross are all kept, with the proportions changed as little as the search finds.
+  Where that's lopsided, a region may get its share rounded the other way. Evening out takes none more
+  than the largest pack from its share, unless the search had left one as far.
 - Assigning the number that a total already has succeeds and moves nothing, even if it's held.
 - A target is worked out exactly, and rounded once to a whole piece, with a half going up. It's never
   rounded to a pack. A percentage has at most two decimal places.

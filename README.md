@@ -125,9 +125,10 @@ if it would move a held figure, break a pack or exceed a budget. Release or chan
 and the next `undo` tries the same statement again.
 
 ## The language
-There's one statement on each line, and `#` starts a comment. Dimensions come first. Names may be in
-any case, and one with a space needs double quotes, as in `"New York"`. A member can't be named
-"total", which is what tables call their subtotals, but `"Total look"` is fine.
+There's one statement on each line, and `#` starts a comment. It does so even in a list of members,
+unless it's in quotes: `Coat #101, Dress #102` declares only Coat, so write `"Coat #101"`. Dimensions
+come first. Names may be in any case, and one with a space needs double quotes, as in `"New York"`. A
+member can't be named "total", which is what tables call their subtotals, but `"Total look"` is fine.
 
 `order` selects everything, and `order[Paris, Coat]` a part. Members go in any order, and a dimension
 that you leave out is summed over. You can also write `order[Coat or Dress, not Paris]`, and
@@ -156,6 +157,23 @@ A change follows the proportions of the cells that may move, so an empty cell st
 all empty, it follows the curve, and is even across the other dimensions. Where there's no curve it's
 even across them all, and `explain` says "evenly". NOTES.md has the finer rules.
 
+## How near a subtotal is to its share
+After an assignment, a subtotal by one or two dimensions, such as a size or one store's share of a
+size, is within three packs of its exact share. That's counted in the largest pack among its own cells,
+and is mostly under two. Where packs are unlike, a style's total has to be what the packs allow, and
+its sizes and stores share whatever that style got. The bound is tested and not proved, and it stops
+holding in these cases:
+- Unlike packs can force an order far from its proportions, with no warning. From 120 coats in packs
+  of 12 and 300 T-shirts in packs of 25, `order -= 5%` gives 24 and 375, the only way to make 399.
+- With unlike packs under held totals, the small packs have to make up for the large ones. So count in
+  the largest pack that can move: a style in singles may be 24 or more out beside packs of 24. Of 2,000
+  such generated shops, a few were past three of those packs too, and the worst was under five.
+- It's about one statement. The next starts from the rounded figures, so errors can add up or be
+  scaled up with the order.
+- Subtotals by three or more dimensions aren't evened out.
+- The evening out has a limited number of steps, and says nothing if they run out. It's been tried on
+  shops of up to four dimensions, and may fall short with many more.
+
 ## How sure it is
 The proofs cover what a statement does to the order, once the plan has been read. They leave three
 gaps:
@@ -163,8 +181,8 @@ gaps:
   report, such as "440 -> 600", and all of `explain`.
 - No proof says that an assignment, a `spend` or a `budget` is accepted when it should be.
 - They don't rule out a very long wait, running out of memory, or every other kind of crash. In
-  particular, the last step of a very large spread isn't proved. Its answer is checked on every call,
-  and a wrong one would stop the program.
+  particular, the trades that finish a very large spread, or even out a lopsided one, aren't proved.
+  Their answer is checked on every call, and a wrong one would stop the program.
 
 **Proved**
 - Each combination of members has exactly one cell. A selection names just the cells whose members it
@@ -200,36 +218,55 @@ gaps:
 - A spread follows the proportions or the curve, but only its rounding is proved: when a group of
   cells shares some packs, each cell is less than a pack from its exact share. Choosing the groups,
   their proportions and their packs is only tested. Nothing is proved about how near a subtotal is to
-  its share, and under held totals it can be far out (bug 1 in REVIEWS.md).
+  its share.
 - The moves that are recorded for `explain` add up to each cell's quantity.
 
 **Only tested,** mostly against a plain model that judges what generated plans print. Its shops have
 up to four dimensions and 36 cells, and small quantities. Held totals that cross are also tried on
-shops of up to 20 stores and 20 styles.
+shops of up to 20 stores and 20 styles, and subtotals on up to 3,000 cells and one shop of 500,000.
 - Reading a plan: finding members by name, `or` and `not`, and turning `+=`, `-=` and `%` into terms.
 - An assignment is refused only when the rules leave no way to reach it. The exception is a search
-  that runs out of steps, which says so. That's rare: it has been seen with huge unlike packs, and
-  with ordinary unlike packs under held totals that cross.
+  that runs out of steps, which says so. It has been seen with huge unlike packs, and with ordinary
+  unlike packs under held totals that cross, where it's common for a very large change. With no packs,
+  and only stores' and styles' totals held, a change to a store's or a style's total never runs out.
 - Any other refusal's reason and lines are true, and its "try" numbers are the nearest that would work.
 - A budget refuses only what would exceed it, and the figures that it reports are true.
 - A `spend` does just what assigning its number would, and none of the next 100 numbers fits. It's
   refused for its holds only if the fewest pieces that they allow don't fit. Under several held totals
   that cross, the search for those can run out of steps, which says so.
 - A spread follows the proportions or the curve. Where many held totals cross, it's near them but may
-  not be the nearest way. A subtotal that you don't hold can be a few packs from its share. A held
+  not be the nearest way. Its subtotals are as near to their shares as the section above says. A held
   total that the assignment doesn't reach keeps its parts as they are.
 - Every order of the dimensions gives the same quantities.
 - The rows of an explanation, with their "how", and the holds that it lists. That includes saying
   "by the fallback curve" only where a curve gave those cells a share.
 - A run that's stopped has already printed what its earlier statements did.
 
+## Size and time
 An order may have 10 million cells and a trillion pieces. At that size an assignment to the whole
 order takes a few seconds, as does taking it back, and a short plan needs about 2 GB. With the totals
-of 200 stores and 500 styles all held, an assignment can take 10 seconds. Many thousands of separate
-holds make a plan slow: assigning to 20,000 cells and holding each one in turn takes about 20 seconds.
+of 200 stores and 500 styles all held, an assignment can take 10 seconds, or 30 with unlike packs or
+10 million cells. A plan with a line for each of 100,000 articles takes a second and under 100 MB.
 
-A `spend` works out over a hundred assignments. Over 100,000 cells with ordinary packs it takes 2 to 12
-seconds, or 10 to 25 with many held totals and unlike packs. Over a million cells it takes half a
-minute, and the time grows in step with the cells that may move. Even a small `spend` is slow if
-many of those assignments run out of steps. Under held totals that cross, that has taken 20 seconds
-with packs of 500, and a few minutes with packs of a million.
+Two things make a long plan slow:
+- A budget, on a large order: 20,000 one-cell lines on a million cells take up to 90 seconds.
+- Many thousands of separate holds: assigning to 20,000 cells and holding each one in turn takes about
+  5 seconds, and the time grows with the square of their number.
+
+A `spend` mostly takes little more than one assignment if its cells have one price, or if its sum is
+more than the held totals can use. With 25,000 cells in packs of 6, 10 and 12, and every store's,
+style's and size's total held, that's 1 to 20 seconds. But each number that runs out of steps adds
+about 5 seconds there, and a `spend` that met a run of them took over a minute.
+
+Any other `spend` works out over a hundred assignments, and its time grows in step with the cells that
+may move:
+
+| The order | Time |
+|-|-|
+| 100,000 cells with ordinary packs | 3 to 15 seconds |
+| The same, with many held totals and unlike packs | 10 to 30 seconds |
+| A million cells | about a minute |
+| The shop of 25,000 cells above, with several prices among the cells spent on | 3 to 10 minutes |
+
+Even a small `spend` is slow if many of its assignments run out of steps. Under held totals that
+cross, that has taken 20 seconds with packs of 500, and a few minutes with packs of a million.

@@ -150,6 +150,8 @@ proof fn Grid.splits_blocks(
 
   stride = @block(level + 1)
   count = @dimensions[@nesting[level]].members.size
+
+  // A block has one part for each member.
   prove @block(level) == stride * count
   prove every cell in 0..@cell_count {
     if any start in longer { start == @start_of(cell, level + 1) } {

@@ -226,6 +226,7 @@ proof fn hold_is_in_the_way(
     if target > held {
       other.part_has_no_more(grid, selection, hold.selection)
     } else {
+      // Here the held total is the part.
       other.part_has_no_more(grid, hold.selection, selection)
     }
   }

@@ -263,7 +263,12 @@ test "a spend works out no smaller number, when the mix of pieces can't matter" 
   var search = Search { spread: around, lots, prices, sum }
   search.run(range_of(around, lots, prices, sum) else panic("the cells can move"))
 
-  bought = search.best?.pieces else panic("0 fits")
+  // A store may hold more than the other styles can take, so 0 doesn't always fit. Then none may.
+  bought = search.best?.pieces else {
+    expect lots.target_up_to(sum / 100) fails :impossible
+    return
+  }
+
   expect search.verdicts.keys().min() == bought
 }
 

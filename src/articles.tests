@@ -1,7 +1,7 @@
 // Plans with a long list of articles, and a line for each.
 import tasks
-import ./fixtures { report_of }
 import ./plans { numbers }
+import ./reports { report_of }
 import ./script
 
 fn dimension(name: Str, count: Int) -> Text {
@@ -11,7 +11,7 @@ fn dimension(name: Str, count: Int) -> Text {
 // Runs a plan within some memory, and returns the order's total.
 fn total_within(megabytes: Int, plan: Str) -> Int? {
   tasks.isolated(limits: tasks.Limits { cpu: :total(30s), memory: megabytes << 20 }, () => {
-    report = report_of(script.parse(plan))
+    report = report_of(plan)
     report.text.trim_end().cut_last(' ').1?.to_int()
   })
 }

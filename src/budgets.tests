@@ -1,5 +1,4 @@
-import ./fixtures { report_of }
-import ./script
+import ./reports { report_of }
 
 test "budgets overlap, are replaced and released, and refuse what would exceed them" {
   plan = """
@@ -24,7 +23,7 @@ test "budgets overlap, are replaced and released, and refuse what would exceed t
     show value of order by store
     """
 
-  expect report_of(script.parse(plan)).text == """
+  expect report_of(plan).text == """
     line 3: price 100
     line 4: price 300 for order[Coat]
     line 5: order = 80
@@ -86,7 +85,7 @@ test "a budget refuses advice, pieces that keep a held total, and a spend" {
     explain order[Paris]
     """
 
-  expect report_of(script.parse(plan)).text == """
+  expect report_of(plan).text == """
     line 3: pack 6
     line 4: price 50
     line 5: order = 96

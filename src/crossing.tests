@@ -1,8 +1,7 @@
 // Plans for a chain of stores, where many totals are held and they cross.
 import random
-import ./fixtures { report_of }
 import ./plans { numbers }
-import ./script
+import ./reports { report_of }
 
 // Has `each` pieces in every cell, and holds the total of every store and of every style.
 fn chain_of(stores: Int, styles: Int, each: Int) -> Text {
@@ -19,8 +18,7 @@ fn chain_of(stores: Int, styles: Int, each: Int) -> Text {
 
 // The different quantities of size M in the order that results.
 fn mediums(plan: Str) -> List<Text> {
-  (_, table) = report_of(script.parse(plan)).text.cut_text("The order\n")
-  rows = (table else panic("an order is printed")).lines().filter(row => not row.contains("total"))
+  rows = report_of(plan).order().filter(row => not row.contains("total"))
   Set.of(rows.map(row => copy row.words().list()[3])).keys().sorted()
 }
 
@@ -43,7 +41,7 @@ test "a refusal says that it's the packs, when each store's T-shirts have to mak
     order[Coat] = 500
     """
 
-  expect report_of(script.parse(plan)).text.contains(
+  expect report_of(plan).text.contains(
     "the cells that can move come in packs of 1 and 6, which can't make 500 "
       + "and keep what's held by lines 5, 6, 7, 8 and 9; try 498 or 504"
   )
@@ -69,7 +67,7 @@ test "giving Milan its first coats doesn't give Paris dresses, where it had none
     show order[Paris, Dress]
     """
 
-  report = report_of(script.parse(plan))
+  report = report_of(plan)
   expect report.refused_count == 0
   expect report.text.contains("show order[Paris, Dress]\n  total  0\n")
 }
@@ -89,7 +87,7 @@ test "when the holds leave a style just one total, a refusal names them, even fo
     """
 
   (change, target) = each(("+= 5", 405), ("-= 1", 399), ("+= 50", 450))
-  expect report_of(script.parse("{plan}\norder[Dress] {change}")).text.contains(
+  expect report_of("{plan}\norder[Dress] {change}").text.contains(
     "line 11: order[Dress] {change}\n  REFUSED, and nothing changed: "
       + "no spread reaches {target} and keeps what's held by lines 6, 7, 8, 9 and 10\n"
   )
@@ -124,8 +122,7 @@ test "with no packs, a store's or a style's total is reached, or else the holds 
     target = max(near + rng.between(-3, 3), 0)
     is_too_few = held_columns.size == columns.size - 1 and target < left
     is_too_many = held_rows.size == rows.size and target > left
-    text = report_of(script.parse("{plan}order[{columns[0]}] = {target}")).text
-    outcome = text.cut_text("\n\nThe order\n").0.cut_last('\n').1 else panic("it has statements")
+    outcome = report_of("{plan}order[{columns[0]}] = {target}").last_outcome()
     if is_too_few or is_too_many {
       expect outcome.contains("no spread reaches {target} and keeps what's held by line")
     } else {

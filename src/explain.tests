@@ -1,5 +1,4 @@
-import ./fixtures { report_of }
-import ./script
+import ./reports { report_of }
 
 test "a spread with no curve is explained as even, whatever curve comes later" {
   plan = """
@@ -11,7 +10,7 @@ test "a spread with no curve is explained as even, whatever curve comes later" {
     explain order[Milan, M]
     """
 
-  expect report_of(script.parse(plan)).text == """
+  expect report_of(plan).text == """
     line 3: order = 60
       0 -> 60, moving 6 cells
     line 4: curve size: S = 1, M = 2, L = 1
@@ -42,7 +41,7 @@ test "a curve is credited only for the cells that it covers" {
     explain order[M]
     """
 
-  expect report_of(script.parse(plan)).text == """
+  expect report_of(plan).text == """
     line 3: curve size for order[Coat]: S = 1, M = 2, L = 1
     line 4: order = 96
       0 -> 96, moving 7 cells
@@ -77,7 +76,7 @@ test "a spread over sizes that the curve leaves out is explained as even" {
     explain order[Milan]
     """
 
-  expect report_of(script.parse(plan)).text == """
+  expect report_of(plan).text == """
     line 3: curve size: S = 1, M = 2
     line 4: order = 60
       0 -> 60, moving 4 cells

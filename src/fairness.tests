@@ -1,14 +1,13 @@
 // Rounding to packs mustn't pile up on one store or size.
 import random
-import ./fixtures { report_of }
 import ./plans { numbers }
-import ./script
+import ./reports { report_of }
 
 fn dimension(name: Str, count: Int) -> Text {
   "dimension {name}: {numbers(count).map(at => "{name}{at + 1}").join(", ")}\n"
 }
 
-fn printed(plan: Str) -> Text { report_of(script.parse(plan)).text }
+fn printed(plan: Str) -> Text { report_of(plan).text }
 
 const sizes = "dimension size: S, M, L\ncurve size: S = 1, M = 2, L = 1\n"
 
@@ -140,12 +139,11 @@ fn Shop.subtotals(self, by: [Int]) -> List<List<Int>> {
 
 // Returns the cells after some statements, or none if one was refused.
 fn Shop.after(self, statements: Str) -> List<Int>? {
-  report = report_of(script.parse(@draft + statements))
+  report = report_of(@draft + statements)
   if report.refused_count > 0 { return none }
 
   var cells = @cells().map(_ => 0)
-  table = report.text.cut_text("The order\n").1 else panic("an order is printed")
-  for row in table.lines()[1..].filter(row => not row.contains("total")) {
+  for row in report.order()[1..].filter(row => not row.contains("total")) {
     figures = row.words().map(word => word.trim_chars(letters).to_int() else panic("a number"))
     first =
       (((figures[0] - 1) * @counts[1] + figures[1] - 1) * @counts[2] + figures[2] - 1) * @counts[3]

@@ -1,8 +1,6 @@
-// Helpers that several modules' tests share.
+// Builds the program's own grids and picks, for the tests of its modules.
 import ./grid { Dimension, Grid }
 import ./picks { Picks }
-import ./script { Script }
-import ./session
 
 // Makes a dimension from its name and its members, as in "size S M L".
 pub fn dimension(words: Str) -> Dimension {
@@ -20,13 +18,4 @@ pub fn grid_of(dimensions: [Str]) -> Grid {
 
 pub fn picks_of(is_picked: [Bool]) -> Picks {
   Picks(is_picked.size, List.filled_by(is_picked.size, at => Size(at)).filter(at => is_picked[at]))
-}
-
-pub data Report { text: Text, refused_count: Int }
-
-// Runs a plan, and keeps all that it prints.
-pub fn report_of(plan: Script) -> Report {
-  var text = ""
-  refused_count = session.run(plan, piece => text.add(piece))
-  Report { text, refused_count }
 }

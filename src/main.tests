@@ -1,7 +1,7 @@
 // These tests run the real main on a simulated machine.
 import tasks
 import server/scenarios { CommandResult, run_command, start_command }
-import ./fixtures { report_of }
+import ./reports { report_of }
 
 const plan = "dimension size: S, M\norder = 5\n"
 
@@ -99,7 +99,7 @@ const showroom: [u8] = embed "../examples/showroom.plan"
 
 test "the showroom gets 600 pieces, fewer coats and no change to Paris" {
   source = showroom.utf8() else panic("the example is text")
-  report = report_of(script.parse(source))
+  report = report_of(source)
   expect report.refused_count == 1
   expect report.text.contains("line 12: hold order[Paris]\n  held at 160\n")
   expect report.text.contains("\n  Paris    54     52       54    160\n")
@@ -109,7 +109,7 @@ test "the showroom gets 600 pieces, fewer coats and no change to Paris" {
 const priced: [u8] = embed "../examples/money.plan"
 
 test "the plan with money spends its sums, and keeps Paris within its budget" {
-  report = report_of(script.parse(priced.utf8() else panic("the example is text")))
+  report = report_of(priced.utf8() else panic("the example is text"))
   expect report.refused_count == 1
   expect report.text.contains("\n  0 -> 80, moving 12 cells, worth 23980.00\n")
   expect report.text.contains("line 10's budget is 12500.00, and its cells would be worth 12830.00")
@@ -119,7 +119,7 @@ test "the plan with money spends its sums, and keeps Paris within its budget" {
 const taken_back: [u8] = embed "../examples/undo.plan"
 
 test "the plan with an undo gets its coats back" {
-  report = report_of(script.parse(taken_back.utf8() else panic("the example is text")))
+  report = report_of(taken_back.utf8() else panic("the example is text"))
   expect report.refused_count == 0
   expect report.text.contains("line 7: undo\n  took back line 6: 3 -> 20, moving 4 cells\n")
   expect report.text.contains("\n     7      +2       2  undo             took back line 6\n")
@@ -135,6 +135,6 @@ test "a damaged plan is reported or run, and never panics or hangs" (
   if end is some(size) { input.truncate(Int(size) % input.size) }
   source = input.utf8_lossy()
   _ = tasks.isolated(limits: tasks.Limits { cpu: :total(5s), memory: 1 << 28 }, () => {
-    report_of(script.parse(source) catch _ { return 0 }).text.size
+    (report_of(source) catch _ { return 0 }).text.size
   })
 }

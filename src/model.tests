@@ -1,9 +1,8 @@
 // A slow, plain model of the rules, which judges generated plans by what they print. It shares no
 // code with the program.
 import random
-import ./fixtures { report_of }
 import ./plans { Amount, Area, Assignment, Crossing, Held, Shop, Step, in_money, numbers }
-import ./script
+import ./reports { report_of }
 
 // What a plan printed below one of its steps, and the table of the whole order after that step.
 data Printed { line: Int, text: Text, outcome: List<Text>, order: List<Text> }
@@ -12,35 +11,26 @@ data Printed { line: Int, text: Text, outcome: List<Text>, order: List<Text> }
 fn printed_by(shop: Shop, steps: [Step], layout: [Int]) -> List<Printed> {
   show: Step = :show(shop.whole(), numbers(layout.size))
   lines = plans.written(shop, steps.flat_map(step => [copy step, show]), layout)
-  report = report_of(script.parse(lines.join("\n")))
-  (log, _) = report.text.cut_text("\n\nThe order\n")
-
-  var blocks = List<List<Text>>()
-  for line in log.lines() {
-    if line.strip_prefix("  ") is some(rest) {
-      blocks[blocks.size - 1].push(rest)
-    } else {
-      at = layout.size + blocks.size
-      expect line == "line {at + 1}: {lines[at]}"
-      blocks.push([])
-    }
+  report = report_of(lines.join("\n"))
+  blocks = report.blocks()
+  for index, block in blocks {
+    at = layout.size + index
+    expect block.heading == "line {at + 1}: {lines[at]}"
   }
 
-  expect report.refused_count == blocks.count(block => refusal_in(block) is not none)
+  expect report.refused_count == blocks.count(block => refusal_in(block.outcome) is not none)
   numbers(steps.size).map(step => {
     at = layout.size + 2 * step
     Printed {
       line: at + 1,
       text: lines[at],
-      outcome: blocks[2 * step],
-      order: blocks[2 * step + 1],
+      outcome: blocks[2 * step].outcome,
+      order: blocks[2 * step + 1].outcome,
     }
   })
 }
 
-fn refusal_in(outcome: [Text]) -> Str? {
-  (try outcome.first()).strip_prefix("REFUSED, and nothing changed: ")
-}
+fn refusal_in(outcome: [Text]) -> Str? { reports.refusal_in(try outcome.first()) }
 
 fn words_in(lines: [Text]) -> List<List<Text>> {
   lines.map(line => line.words().map(word => copy word))
@@ -499,11 +489,8 @@ fn Model.advice(self, area: Area, target: Int) -> Text {
 fn Model.trial(self, area: Area, target: Int) -> List<Int>? {
   steps = @plain + [plans.assigning(area, target)]
   lines = plans.written(@shop, steps, numbers(@shop.dimensions.size))
-  report = report_of(script.parse(lines.join("\n")))
-  if report.refused_count > 0 { return none }
-
-  table = report.text.cut_text("\n\nThe order\n").1 else panic("an order is printed")
-  @cells_in(table.lines().map(row => copy row))
+  report = report_of(lines.join("\n"))
+  if report.refused_count > 0 { none } else { @cells_in(report.order()) }
 }
 
 // What to say of the earliest budget that these quantities exceed.
@@ -966,10 +953,8 @@ test "a generated plan gives the same order, however its dimensions are arranged
 
 // Returns what the last statement printed, and the cells after it.
 fn run_crossing(crossing: Crossing, target: Int) -> (Text, List<Int>) {
-  report = report_of(script.parse(crossing.written(target)))
-  (log, table) = report.text.cut_text("\n\nThe order\n")
-  rows = (table else panic("an order is printed")).lines().map(row => copy row)
-  ((log.lines().last() else panic("it has statements")).trim(), Model(crossing.shop).cells_in(rows))
+  report = report_of(crossing.written(target))
+  (report.last_outcome(), Model(crossing.shop).cells_in(report.order()))
 }
 
 fn check_is_reached(crossing: Crossing) {

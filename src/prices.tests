@@ -1,5 +1,4 @@
-import ./fixtures { report_of }
-import ./script
+import ./reports { report_of }
 
 test "a value needs a price for every cell, and uses the latest" {
   plan = """
@@ -21,7 +20,7 @@ test "a value needs a price for every cell, and uses the latest" {
     show value of order[M] by style, store
     """
 
-  expect report_of(script.parse(plan)).text == """
+  expect report_of(plan).text == """
     line 4: curve size: S = 1, M = 2
     line 5: price 185.5 for order[Dress]
     line 6: price 420 for order[Paris, Coat]
@@ -78,7 +77,7 @@ test "a value is exact at the limits, and members may be named like the words fo
     spend 0.07 on order[value]
     """
 
-  expect report_of(script.parse(plan)).text == """
+  expect report_of(plan).text == """
     line 2: order[price] = 999999999990
       0 -> 999999999990, moving 1 cell
     line 3: order[value or budget] = 10

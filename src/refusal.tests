@@ -1,5 +1,4 @@
-import ./fixtures { report_of }
-import ./script
+import ./reports { report_of }
 
 test "a held total that rules out a number by itself is named alone, with its figure" {
   plan = """
@@ -22,7 +21,7 @@ test "a held total that rules out a number by itself is named alone, with its fi
     order[Belt or Scarf] = 17
     """
 
-  expect report_of(script.parse(plan)).text == """
+  expect report_of(plan).text == """
     line 3: order = 126
       0 -> 126, moving 21 cells
     line 5: hold total of order[Milan]
@@ -77,7 +76,7 @@ test "the earliest such hold that's in force is named, however its cells were wr
     order[Milan, Coat] = 40
     """
 
-  expect report_of(script.parse(plan)).text == """
+  expect report_of(plan).text == """
     line 3: order = 80
       0 -> 80, moving 4 cells
     line 4: hold total of order[Coat]
@@ -120,7 +119,7 @@ test "a refusal that has another reason, or needs several holds, keeps its words
     order[Milan, Dress] = 50
     """
 
-  expect report_of(script.parse(plan)).text == """
+  expect report_of(plan).text == """
     line 3: order = 120
       0 -> 120, moving 6 cells
     line 4: hold total of order[Milan]
@@ -162,6 +161,6 @@ test "a number that a held total rules out isn't said to be one that there may b
     order[Tokyo or Oslo or Lima] = 1922
     """
 
-  expect report_of(script.parse(plan)).text
+  expect report_of(plan).text
     .contains("REFUSED, and nothing changed: it's part of a total that's held at 1920 by line 7\n")
 }

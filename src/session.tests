@@ -1,5 +1,5 @@
 // Each test runs a few statements on a small shop, and looks at the cells or at what's printed.
-import ./fixtures { report_of }
+import ./reports { refusal_in, report_of }
 import ./script
 
 const shop = """
@@ -9,30 +9,22 @@ const shop = """
   """
 
 // In these helpers, semicolons separate the statements, and the first is on line 4.
-fn plan(statements: Str) -> Script { script.parse("{shop}\n{statements.replace("; ", "\n")}") }
+fn plan(statements: Str) -> Text { "{shop}\n{statements.replace("; ", "\n")}" }
 
 // Runs statements that all succeed. The cells go from Milan's small coats to Paris's medium
 // dresses.
 fn cells_after(statements: Str) -> List<Int> {
-  parsed = plan(statements)
+  parsed = script.parse(plan(statements))
   var session = Session(parsed)
   for statement in parsed.statements { _ = session.perform(statement) }
   session.order.quantities.map(quantity => Int(quantity))
 }
 
 // What's printed below the last statement.
-fn outcome(statements: Str) -> Text {
-  printed = report_of(plan(statements)).text
-  (log, _) = printed.cut_text("\n\nThe order")
-  lines = log.lines()
-  last = lines.find_last_where(line => not line.starts_with(" ")) else panic("no statement")
-  lines[last + 1..].map(line => line[2..]).join("\n")
-}
+fn outcome(statements: Str) -> Text { report_of(plan(statements)).last_outcome() }
 
 // Why the last statement was refused.
-fn refusal(statements: Str) -> Text {
-  outcome(statements).strip_prefix("REFUSED, and nothing changed: ") else "it wasn't refused"
-}
+fn refusal(statements: Str) -> Text { refusal_in(outcome(statements)) else "it wasn't refused" }
 
 test "an empty total is spread evenly" {
   expect cells_after("order[Paris] = 12") == [0, 0, 0, 0, 3, 3, 3, 3]
@@ -275,7 +267,7 @@ test "a value needs a price for every cell, and the first without one goes by th
     show value of order
     """
 
-  expect report_of(script.parse(source)).text.contains("changed: order[S, Milan] has no price\n")
+  expect report_of(source).text.contains("changed: order[S, Milan] has no price\n")
 }
 
 test "a budget may be met to the cent, by pieces or by a price" {

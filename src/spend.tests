@@ -1,8 +1,8 @@
 import random
-import ./fixtures { grid_of, picks_of, report_of }
+import ./fixtures { grid_of, picks_of }
 import ./grid { Selection }
 import ./order { Order }
-import ./script
+import ./reports { report_of }
 
 test "a spend buys more or fewer, around held cells, and is explained as an assignment" {
   plan = """
@@ -23,7 +23,7 @@ test "a spend buys more or fewer, around held cells, and is explained as an assi
     show value of order by store, style
     """
 
-  expect report_of(script.parse(plan)).text == """
+  expect report_of(plan).text == """
     line 4: curve size: S = 1, M = 2, L = 1
     line 5: price 420 for order[Coat]
     line 6: price 180 for order[Dress]
@@ -83,7 +83,7 @@ test "a spend looks past a number that costs too much" {
     show value of order by style
     """
 
-  expect report_of(script.parse(plan)).text == """
+  expect report_of(plan).text == """
     line 5: curve size: S = 1, M = 2, L = 1
     line 6: pack 2 for order[Coat]
     line 7: pack 6 for order[T-shirt]
@@ -145,7 +145,7 @@ test "a spend keeps held totals" {
     show value of order by store, style
     """
 
-  expect report_of(script.parse(plan)).text == """
+  expect report_of(plan).text == """
     line 3: price 300 for order[Coat]
     line 4: price 100 for order[Dress]
     line 5: order = 80
@@ -206,7 +206,7 @@ test "a spend says so if it can't tell what the fewest pieces are" {
     spend 13813752.60 on order
     """
 
-  expect report_of(script.parse(plan)).text.contains("ran out of steps; there may be a way")
+  expect report_of(plan).text.contains("ran out of steps; there may be a way")
 }
 
 // Milan can have up to 151,960 belts beside each million coats.
@@ -224,7 +224,7 @@ test "a spend gets to the end of a long stretch between two gaps" {
     spend 7000999999 on order[Milan]
     """
 
-  expect report_of(script.parse(plan)).text.contains(" -> 7000151960,")
+  expect report_of(plan).text.contains(" -> 7000151960,")
 }
 
 // An assignment may take seconds, so what counts is how many a spend works out. At one price, or

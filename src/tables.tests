@@ -1,7 +1,7 @@
 import ./curves { Curves }
-import ./fixtures { grid_of, picks_of, report_of }
+import ./fixtures { grid_of, picks_of }
 import ./order { Change }
-import ./script
+import ./reports { report_of }
 
 // Renders an order whose cells hold 1, 2, 3, 4, 0, 0, 7 and 8.
 fn rendered(by: [Size], sizes: [Bool] = [true, true]) -> Text {
@@ -49,7 +49,7 @@ test "a member's name may have the word total in it" {
     show order["total look"]
     """
 
-  expect report_of(script.parse(plan)).text == """
+  expect report_of(plan).text == """
     line 3: order = 40
       0 -> 40, moving 4 cells
     line 4: show order["total look"]
@@ -79,7 +79,7 @@ test "no member's row or column is headed like a subtotal" {
   written = "{left}{name}{longer}{right}"
   (stores, styles) = each(("{written}, Milan", "Dress"), ("Milan", "Dress, {written}"))
   source = "dimension store: {stores}\ndimension style: {styles}\norder = 4"
-  plan = script.parse(source) catch mistakes {
+  report = report_of(source) catch mistakes {
     expect longer.is_empty()
     expect mistakes.all is [mistake]
       and source.lines()[mistake.line - 1][mistake.column - 1..].starts_with(written)
@@ -87,6 +87,6 @@ test "no member's row or column is headed like a subtotal" {
   }
 
   // The last row and the last column are the only subtotals.
-  printed = report_of(plan).text.lower_ascii().replace("\u{a0}", " ")
+  printed = report.text.lower_ascii().replace("\u{a0}", " ")
   expect printed.words().list().count(word => word == subtotal) == 2
 }

@@ -1,6 +1,5 @@
 // Whole plans, and all that they print.
-import ./fixtures { Report, report_of }
-import ./script
+import ./reports { Report, report_of }
 
 test "an undo brings back the sizes that were cut" {
   plan = """
@@ -37,7 +36,7 @@ test "an undo brings back the sizes that were cut" {
 
     """
 
-  expect report_of(script.parse(plan)) == Report { text, refused_count: 0 }
+  expect report_of(plan) == Report { text, refused_count: 0 }
 }
 
 test "each undo goes one further back, as far as the start of the plan" {
@@ -86,7 +85,7 @@ test "each undo goes one further back, as far as the start of the plan" {
 
     """
 
-  expect report_of(script.parse(plan)) == Report { text, refused_count: 2 }
+  expect report_of(plan) == Report { text, refused_count: 2 }
 }
 
 test "an undo takes back a statement that moved nothing, and passes over one that was refused" {
@@ -134,7 +133,7 @@ test "an undo takes back a statement that moved nothing, and passes over one tha
 
     """
 
-  expect report_of(script.parse(plan)) == Report { text, refused_count: 1 }
+  expect report_of(plan) == Report { text, refused_count: 1 }
 }
 
 test "an undo takes back a spend, and a later price still applies" {
@@ -180,7 +179,7 @@ test "an undo takes back a spend, and a later price still applies" {
 
     """
 
-  expect report_of(script.parse(plan)) == Report { text, refused_count: 0 }
+  expect report_of(plan) == Report { text, refused_count: 0 }
 }
 
 test "an undo brings back the cells that made up for a held total" {
@@ -229,7 +228,7 @@ test "an undo brings back the cells that made up for a held total" {
 
     """
 
-  expect report_of(script.parse(plan)) == Report { text, refused_count: 0 }
+  expect report_of(plan) == Report { text, refused_count: 0 }
 }
 
 test "a later curve still applies after an undo" {
@@ -272,7 +271,7 @@ test "a later curve still applies after an undo" {
 
     """
 
-  expect report_of(script.parse(plan)) == Report { text, refused_count: 0 }
+  expect report_of(plan) == Report { text, refused_count: 0 }
 }
 
 test "an undo never overrides a later hold" {
@@ -286,7 +285,7 @@ test "an undo never overrides a later hold" {
     undo
     """
 
-  expect report_of(script.parse(plan)).text.contains("""
+  expect report_of(plan).text.contains("""
     line 5: undo
       REFUSED, and nothing changed: taking back line 3 would move what's held by line 4
     line 6: release total of order[Paris]

@@ -1,33 +1,23 @@
 // Plans for a chain of stores, where many totals are held and they cross.
 import random
-import ./plans { numbers }
+import ./plans { numbered_shop, numbers }
 import ./reports { report_of }
 
-// Has `each` pieces in every cell, and holds the total of every store and of every style.
-fn chain_of(stores: Int, styles: Int, each: Int) -> Text {
-  var plan = ""
-  var holds = ""
-  for (name, count) in [("store", stores), ("style", styles)] {
-    members = numbers(count).map(at => "{name}{at}")
-    plan += "dimension {name}: {members.join(", ")}\n"
-    for member in members { holds += "hold total of order[{member}]\n" }
-  }
-
-  "{plan}dimension size: S, M, L\norder = {stores * styles * 3 * each}\n{holds}"
-}
-
-// The different quantities of size M in the order that results.
-fn mediums(plan: Str) -> List<Text> {
-  rows = report_of(plan).order().filter(row => not row.contains("total"))
-  Set.of(rows.map(row => copy row.words().list()[3])).keys().sorted()
+// Each of 20 stores has `pieces` of each of 20 styles in each size, and the total of every store
+// and of every style is held. Returns the different quantities of size2, after 10% more of it.
+fn quantities_after_rise(pieces: Int) -> List<Int> {
+  shop = numbered_shop([("store", 20), ("style", 20), ("size", 3)])
+  start = "{shop.declarations()}order = {20 * 20 * 3 * pieces}\n{shop.holds(0)}{shop.holds(1)}"
+  after = shop.cells_in(report_of("{start}order[size2] += 10%").order())
+  Set.of(shop.cells(shop.member(2, 1)).map(cell => after[cell])).keys().sorted()
 }
 
 test "10% more of 3 pieces is 3 or 4, in the last store as in the first" {
-  expect mediums("{chain_of(20, 20, 3)}order[M] += 10%") == ["3", "4"]
+  expect quantities_after_rise(3) == [3, 4]
 }
 
 test "10% more of a single piece is 1 or 2, and isn't refused" {
-  expect mediums("{chain_of(20, 20, 1)}order[M] += 10%") == ["1", "2"]
+  expect quantities_after_rise(1) == [1, 2]
 }
 
 test "a refusal says that it's the packs, when each store's T-shirts have to make up for its coats" {
@@ -102,9 +92,9 @@ test "with no packs, a store's or a style's total is reached, or else the holds 
   set_time_limit(120s)
   var rng = random.new(seed)
   (row, column) = if rng.chance(0.5) { ("store", "style") } else { ("style", "store") }
-  rows = numbers(rng.between(2, 10)).map(at => "{row}{at}")
-  columns = numbers(rng.between(2, 10)).map(at => "{column}{at}")
-  var plan = "dimension {row}: {rows.join(", ")}\ndimension {column}: {columns.join(", ")}\n"
+  shop = numbered_shop([(row, rng.between(2, 10)), (column, rng.between(2, 10))])
+  (rows, columns) = (shop.dimensions[0].members, shop.dimensions[1].members)
+  var plan = shop.declarations()
   most = [9, 900, 9_000_000_000][rng.below(3)]
   cells = rows.map(_ => columns.map(_ => rng.below(2) * rng.below(most)))
   for at, line in cells {

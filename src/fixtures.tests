@@ -3,7 +3,7 @@ import ./grid { Dimension, Grid }
 import ./picks { Picks }
 
 // Makes a dimension from its name and its members, as in "size S M L".
-pub fn dimension(words: Str) -> Dimension {
+pub fn dimension_of(words: Str) -> Dimension {
   names = words.words().list()
   var made = Dimension(names[0])
   for member in names[1..] { expect made.add(member) }
@@ -12,7 +12,7 @@ pub fn dimension(words: Str) -> Dimension {
 
 pub fn grid_of(dimensions: [Str]) -> Grid {
   var made = Grid()
-  for words in dimensions { made.add(dimension(words)) }
+  for words in dimensions { made.add(dimension_of(words)) }
   made
 }
 

@@ -1,4 +1,4 @@
-import ./fixtures { dimension, grid_of, picks_of }
+import ./fixtures { dimension_of, grid_of, picks_of }
 
 type Choice { store: [Bool; 2], size: [Bool; 3], style: [Bool; 2] }
 
@@ -11,11 +11,11 @@ fn Choice.selection(self) -> Selection {
 }
 
 test "names are matched whatever their case, and can't repeat" {
-  var grid = shop(), colors = dimension("color Écru")
+  var grid = shop(), colors = dimension_of("color Écru")
   expect grid.find("SIZE") == 1 and grid.find("color") is none
   expect colors.find("écru") == 0
   expect not colors.add("ÉCRU")
-  expect grid.add(dimension("Store Rome")) fails :same_name
+  expect grid.add(dimension_of("Store Rome")) fails :same_name
 }
 
 test "cells are numbered by the dimensions' names, with size last" {
@@ -40,7 +40,7 @@ test "selections overlap if they share a cell" (first: Choice, second: Choice) {
 
 test "a grid may reach the limit on cells, but not pass it" {
   var grid = Grid()
-  for name in 0..7 { grid.add(dimension("d{name} 0 1 2 3 4 5 6 7 8 9")) }
+  for name in 0..7 { grid.add(dimension_of("d{name} 0 1 2 3 4 5 6 7 8 9")) }
   expect grid.cell_count == max_cells
-  expect grid.add(dimension("more a b")) fails :too_many_cells
+  expect grid.add(dimension_of("more a b")) fails :too_many_cells
 }

@@ -140,25 +140,6 @@ fn Model.row(self, labels: [Text], area: Area, across: Int?, is_money: Bool) -> 
   row + [@figure(area, is_money)]
 }
 
-// Reads the cells from a table of the whole order.
-fn Model.cells_in(self, table: [Text]) -> List<Int> {
-  var cells = List.filled(@cells.size, 0)
-  last = @shop.dimensions.size - 1
-  for row in words_in(table[1..]) {
-    if row.has("total") { continue }
-    var area = @shop.whole()
-    for at in 0..last {
-      area.picks[at] = [@shop.dimensions[at].members.find(row[at]) else panic("a name")]
-    }
-
-    for at, cell in @shop.cells(area) {
-      cells[cell] = row[last + at].to_int() else panic("a number")
-    }
-  }
-
-  cells
-}
-
 // In ten-thousandths of a piece.
 fn Model.worth(self, amount: Amount, left: Area) -> Int {
   match amount {
@@ -490,7 +471,7 @@ fn Model.trial(self, area: Area, target: Int) -> List<Int>? {
   steps = @plain + [plans.assigning(area, target)]
   lines = plans.written(@shop, steps, numbers(@shop.dimensions.size))
   report = report_of(lines.join("\n"))
-  if report.refused_count > 0 { none } else { @cells_in(report.order()) }
+  if report.refused_count > 0 { none } else { @shop.cells_in(report.order()) }
 }
 
 // What to say of the earliest budget that these quantities exceed.
@@ -521,7 +502,7 @@ fn Model.assign(edit self, assignment: Assignment, printed: Printed) {
   }
 
   // Money has no part in how an assignment is spread.
-  after = @cells_in(printed.order)
+  after = @shop.cells_in(printed.order)
   if not @prices.is_empty() { expect @trial(assignment.area, target) == after }
   moved = numbers(after.size).filter(cell => after[cell] != @cells[cell])
   expect printed.outcome
@@ -768,7 +749,7 @@ fn Model.spend(edit self, area: Area, cents: Int, printed: Printed) {
     return
   }
 
-  after = @cells_in(printed.order)
+  after = @shop.cells_in(printed.order)
   pieces = total(after, cells)
   expect @is_most(area, pieces, cents)
 
@@ -954,7 +935,7 @@ test "a generated plan gives the same order, however its dimensions are arranged
 // Returns what the last statement printed, and the cells after it.
 fn run_crossing(crossing: Crossing, target: Int) -> (Text, List<Int>) {
   report = report_of(crossing.written(target))
-  (report.last_outcome(), Model(crossing.shop).cells_in(report.order()))
+  (report.last_outcome(), crossing.shop.cells_in(report.order()))
 }
 
 fn check_is_reached(crossing: Crossing) {

@@ -16,6 +16,25 @@ pub fn shop_of(dimensions: [Str]) -> Shop {
   }
 }
 
+// Takes a name and a count for each dimension. The members of ("size", 2) are size1 and size2.
+pub fn numbered_shop(counts: [(Str, Int)]) -> Shop {
+  Shop {
+    dimensions: counts.map(((name, count)) => {
+      Dimension { name, members: numbers(count).map(at => "{name}{at + 1}") }
+    }),
+  }
+}
+
+// The lines that begin a plan for this shop.
+pub fn Shop.declarations(self) -> Text {
+  written(self, [], numbers(@dimensions.size)).join("\n") + "\n"
+}
+
+// The lines that hold the total of each member of one dimension.
+pub fn Shop.holds(self, dimension: Int) -> Text {
+  @dimensions[dimension].members.map(member => "hold total of order[{member}]\n").join("")
+}
+
 pub fn numbers(count: Int) -> List<Int> { List.filled_by(count, at => Int(at)) }
 
 // For each dimension, the positions of the members that are picked, in rising order.
@@ -23,6 +42,13 @@ pub data Area { picks: List<List<Int>> }
 
 pub fn Shop.whole(self) -> Area {
   Area { picks: @dimensions.map(dimension => numbers(dimension.members.size)) }
+}
+
+// All the cells that have one member.
+pub fn Shop.member(self, dimension: Int, member: Int) -> Area {
+  var area = @whole()
+  area.picks[dimension] = [member]
+  area
 }
 
 pub fn Shop.cells(self, area: Area) -> List<Int> {
@@ -34,14 +60,34 @@ pub fn Shop.cells(self, area: Area) -> List<Int> {
   cells
 }
 
+// The position of a cell's member in one dimension.
+pub fn Shop.member_of(self, cell: Int, dimension: Int) -> Int {
+  var rest = cell
+  for later in @dimensions[dimension + 1..] { rest /= later.members.size }
+  rest % @dimensions[dimension].members.size
+}
+
 pub fn Shop.name_of(self, cell: Int) -> Text {
-  var names = List<Text>(), rest = cell
-  for dimension in @dimensions.reversed() {
-    names.insert(0, dimension.members[rest % dimension.members.size])
-    rest /= dimension.members.size
+  names = numbers(@dimensions.size).map(at => copy @dimensions[at].members[@member_of(cell, at)])
+  "order[{names.join(", ")}]"
+}
+
+// Reads every cell from a table of the whole order, which has to have two dimensions or more.
+pub fn Shop.cells_in(self, table: [Text]) -> List<Int> {
+  var cells = @cells(@whole()).map(_ => 0)
+  last = @dimensions.size - 1
+  for line in table[1..] {
+    row = line.words().map(word => copy word)
+    if row.has("total") { continue }
+    var area = @whole()
+    for at in 0..last {
+      area.picks[at] = [@dimensions[at].members.find(row[at]) else panic("a name")]
+    }
+
+    for at, cell in @cells(area) { cells[cell] = row[last + at].to_int() else panic("a number") }
   }
 
-  "order[{names.join(", ")}]"
+  cells
 }
 
 pub data Held { area: Area, is_total: Bool }
@@ -336,25 +382,12 @@ pub data Crossing {
   way: List<Int>,
 }
 
-fn numbered(name: Str, count: Int) -> Dimension {
-  Dimension { name, members: numbers(count).map(at => "{name}{at}") }
-}
-
-fn Shop.member(self, dimension: Int, member: Int) -> Area {
-  var area = @whole()
-  area.picks[dimension] = [member]
-  area
-}
-
 // Each style comes in one of `packs`. Every store's and style's total is held, and the first size
 // changes. Or the sizes' totals are held too, and that size changes in the first store.
 pub fn crossing(seed: u64, packs: [Int]) -> Crossing {
   var rng = random.new(seed)
   counts = [rng.between(6, 20), rng.between(6, 20), 3]
-  shop = Shop {
-    dimensions: [numbered("store", counts[0]), numbered("style", counts[1]), numbered("size", 3)],
-  }
-
+  shop = numbered_shop([("store", counts[0]), ("style", counts[1]), ("size", 3)])
   style_packs = numbers(counts[1]).map(_ => packs[rng.below(packs.size)])
   cell_packs = shop.cells(shop.whole()).map(cell => style_packs[cell / 3 % counts[1]])
   most = [1, 2, 5, 50][rng.below(4)]

@@ -1,7 +1,8 @@
 // Plans for a chain of stores, where many totals are held and they cross.
 import random
-import ./plans { numbered_shop, numbers }
-import ./reports { report_of }
+import ./model { Hold, Model }
+import ./plans { Area, Crossing, numbered_shop, numbers, total }
+import ./reports { refusal_in, report_of }
 
 // Each of 20 stores has `pieces` of each of 20 styles in each size, and the total of every store
 // and of every style is held. Returns the different quantities of size2, after 10% more of it.
@@ -119,4 +120,96 @@ test "with no packs, a store's or a style's total is reached, or else the holds 
       expect outcome.contains(" -> {target},")
     }
   }
+}
+
+// Returns what the last statement printed, and the cells after it.
+fn run_crossing(crossing: Crossing, target: Int) -> (Text, List<Int>) {
+  report = report_of(crossing.written(target))
+  (report.last_outcome(), crossing.shop.cells_in(report.order()))
+}
+
+fn check_is_reached(crossing: Crossing) {
+  assigned = crossing.shop.cells(crossing.area)
+  target = total(crossing.way, assigned)
+  (outcome, after) = run_crossing(crossing, target)
+  expect outcome.starts_with("{total(crossing.before, assigned)} -> {target},")
+  expect total(after, assigned) == target
+  for area in crossing.held {
+    cells = crossing.shop.cells(area)
+    expect total(crossing.way, cells) == total(crossing.before, cells)
+    expect total(after, cells) == total(crossing.before, cells)
+  }
+}
+
+// A very long run can still find a plan with six packs that the search gives up on. See README.md.
+test "however many held totals cross, a target is reached if there's a way" (seed: u64) {
+  set_time_limit(120s)
+  packs: List<List<Int>> = [[1], [1, 2, 6], [4, 6, 12], [3, 4, 5, 6, 10, 12]]
+  check_is_reached(plans.crossing(seed, packs[Int(seed % 4)]))
+}
+
+test "a target is reached through a long chain of trades between unlike packs" {
+  set_time_limit(120s)
+  check_is_reached(plans.crossing(429496729647, [3, 4, 5, 6, 10, 12]))
+}
+
+test "however many held totals cross, no lot is 2 packs from its exact share" (seed: u64) {
+  set_time_limit(120s)
+  pack = [1, 6][Int(seed % 2)]
+  crossing = plans.crossing(seed, [pack])
+  assigned = crossing.shop.cells(crossing.area)
+  target = total(crossing.way, assigned)
+  (_, after) = run_crossing(crossing, target)
+  judge = Model { ..Model(crossing.shop), cells: crossing.before, packs: crossing.packs }
+  spread = judge.spread(assigned, crossing.held.map(area => {
+    Hold { line: 0, text: "", is_total: true, cells: crossing.shop.cells(area) }
+  }))
+
+  for at, share in spread.exact_shares(target) {
+    expect (F64(total(after, spread.lots[at].cells)) - share).abs() < F64(2 * pack)
+  }
+}
+
+// Each store's other cells make up for the assigned ones, so these can only move by whole packs of
+// those. One pack more is always possible.
+test "however many held totals cross, a refusal blames the packs that are at fault" (seed: u64) {
+  set_time_limit(120s)
+  (small, large) = [(1, 2), (1, 6), (2, 4), (3, 12), (4, 12)][Int(seed % 5)]
+  var crossing = plans.crossing(seed, [large])
+  crossing.area.picks[0] = crossing.shop.whole().picks[0]
+  crossing.held.retain(area => area.picks[2].size > 1)
+  assigned = crossing.shop.cells(crossing.area)
+  for cell in assigned { crossing.packs[cell] = small }
+
+  now = total(crossing.before, assigned)
+  (outcome, after) = run_crossing(crossing, now + small)
+  expect after == crossing.before
+  expect outcome.contains("come in packs of {small} and {large}, which can't make {now + small} ")
+  expect outcome.ends_with("; try {now} or {now + large}")
+}
+
+// It assigns to a held total's own cells, to just one of them, or to the whole order.
+test "however many held totals cross, one that rules out a target is named alone" (seed: u64) {
+  set_time_limit(120s)
+  var crossing = plans.crossing(seed, [3, 4, 5, 6, 10, 12])
+  var rng = random.new(seed)
+  held = crossing.held[rng.below(crossing.held.size)]
+  figure = total(crossing.before, crossing.shop.cells(held))
+  (area, target) = match rng.below(3) {
+    0 => (held, figure + 1)
+    1 => (Area { picks: held.picks.map(picks => copy picks[..1]) }, figure + 1)
+    else => (crossing.shop.whole(), figure - 1)
+  }
+
+  crossing.area = area
+  first_line = crossing.written(target).lines().size - crossing.held.size
+  judge = Model { ..Model(crossing.shop), cells: crossing.before }
+  objections = numbers(crossing.held.size).filter_map(at => {
+    cells = crossing.shop.cells(crossing.held[at])
+    hold = Hold { line: first_line + at, text: "", is_total: true, cells }
+    judge.objection(hold, crossing.shop.cells(area), target)
+  })
+
+  (outcome, after) = run_crossing(crossing, target)
+  expect refusal_in(outcome) == objections[0] and after == crossing.before
 }

@@ -1,34 +1,11 @@
-// A slow, plain model of the rules, which judges generated plans by what they print. It shares no
-// code with the program.
-import random
-import ./plans { Amount, Area, Assignment, Crossing, Held, Shop, Step, in_money, numbers }
+// A slow, plain model of the rules, which judges a plan's steps by what they print. It shares no
+// code with the program. generated.tests runs it, and ways.tests has its search.
+import ./plans { Amount, Area, Assignment, Held, Shop, Step, in_money, numbers, total }
 import ./reports { report_of }
+import ./ways { Lot, Spread }
 
 // What a plan printed below one of its steps, and the table of the whole order after that step.
-data Printed { line: Int, text: Text, outcome: List<Text>, order: List<Text> }
-
-// Runs the steps, with a `show` of every cell after each.
-fn printed_by(shop: Shop, steps: [Step], layout: [Int]) -> List<Printed> {
-  show: Step = :show(shop.whole(), numbers(layout.size))
-  lines = plans.written(shop, steps.flat_map(step => [copy step, show]), layout)
-  report = report_of(lines.join("\n"))
-  blocks = report.blocks()
-  for index, block in blocks {
-    at = layout.size + index
-    expect block.heading == "line {at + 1}: {lines[at]}"
-  }
-
-  expect report.refused_count == blocks.count(block => refusal_in(block.outcome) is not none)
-  numbers(steps.size).map(step => {
-    at = layout.size + 2 * step
-    Printed {
-      line: at + 1,
-      text: lines[at],
-      outcome: blocks[2 * step].outcome,
-      order: blocks[2 * step + 1].outcome,
-    }
-  })
-}
+pub data Printed { line: Int, text: Text, outcome: List<Text>, order: List<Text> }
 
 fn refusal_in(outcome: [Text]) -> Str? { reports.refusal_in(try outcome.first()) }
 
@@ -36,13 +13,13 @@ fn words_in(lines: [Text]) -> List<List<Text>> {
   lines.map(line => line.words().map(word => copy word))
 }
 
-data Hold { line: Int, text: Text, is_total: Bool, cells: List<Int> }
+pub data Hold { line: Int, text: Text, is_total: Bool, cells: List<Int> }
 
-data Budget { line: Int, cells: List<Int>, cents: Int }
+pub data Budget { line: Int, cells: List<Int>, cents: Int }
 
 // What an assignment or an undo did. `by_curve` and `evenly` are the cells that had no proportions
 // to follow.
-data Event {
+pub data Event {
   line: Int,
   text: Text,
   assigned: List<Int>,
@@ -53,7 +30,7 @@ data Event {
   took_back: Int? = none,  // a line, if it's an undo
 }
 
-type Model {
+pub data Model {
   shop: Shop,
   cells: List<Int>,
   packs: List<Int>,
@@ -69,7 +46,7 @@ type Model {
 // Every curve has this average weight, which any generated curve's sum divides.
 const average_weight = 2520
 
-fn Model.new(shop: Shop) -> Model {
+pub fn Model.new(shop: Shop) -> Model {
   count = shop.cells(shop.whole()).size
   Model {
     shop,
@@ -79,8 +56,6 @@ fn Model.new(shop: Shop) -> Model {
   }
 }
 
-fn total(quantities: [Int], cells: [Int]) -> Int { cells.sum(cell => quantities[cell]) }
-
 fn Model.total(self, area: Area) -> Int { total(@cells, @shop.cells(area)) }
 
 fn Model.value(self, quantities: [Int], cells: [Int]) -> Int {
@@ -89,12 +64,6 @@ fn Model.value(self, quantities: [Int], cells: [Int]) -> Int {
 
 fn Model.figure(self, area: Area, is_money: Bool) -> Text {
   if is_money { in_money(@value(@cells, @shop.cells(area))) } else { "{@total(area)}" }
-}
-
-fn narrowed(area: Area, dimension: Int, member: Int) -> Area {
-  var part = copy area
-  part.picks[dimension] = [member]
-  part
 }
 
 // The words of each row of a table. Every figure is added up afresh from the cells that it names.
@@ -112,12 +81,12 @@ fn Model.table(self, area: Area, by: [Int], is_money: Bool = false) -> List<List
 
   var rows: List<List<Text>> = [header]
   for first in area.picks[down[0]] {
-    block = narrowed(area, down[0], first)
+    block = area.narrowed(down[0], first)
     name = @shop.dimensions[down[0]].members[first]
     var parts: List<(List<Text>, Area)> = [([name], block)]
     for at in down[1..] {
       parts = parts.flat_map(((labels, part)) => area.picks[at].map(pick => {
-        (copy labels + [@shop.dimensions[at].members[pick]], narrowed(part, at, pick))
+        (copy labels + [@shop.dimensions[at].members[pick]], part.narrowed(at, pick))
       }))
     }
 
@@ -134,7 +103,7 @@ fn Model.table(self, area: Area, by: [Int], is_money: Bool = false) -> List<List
 fn Model.row(self, labels: [Text], area: Area, across: Int?, is_money: Bool) -> List<Text> {
   var row = copy labels
   if across is some(at) {
-    row += area.picks[at].map(pick => @figure(narrowed(area, at, pick), is_money))
+    row += area.picks[at].map(pick => @figure(area.narrowed(at, pick), is_money))
   }
 
   row + [@figure(area, is_money)]
@@ -162,13 +131,7 @@ fn Model.target(self, assignment: Assignment) -> Int {
   exact.floor_div(10_000) + if exact.floor_mod(10_000) >= 5000 { 1 } else { 0 }
 }
 
-// Cells that may move, have one pack size, and are in the same sums. Sum 0 is the assigned one.
-data Lot { cells: List<Int>, weights: List<Int>, pack: Int, sums: List<Int>, is_empty: Bool }
-
-// The lots of an assignment, and the pieces that each sum has outside them and inside them.
-data Spread { lots: List<Lot>, held_pieces: Int, sums: List<Int> }
-
-fn Model.spread(self, assigned: [Int], holds: [Hold]) -> Spread {
+pub fn Model.spread(self, assigned: [Int], holds: [Hold]) -> Spread {
   var sums: List<List<Int>> = [copy assigned]
   sums += holds.filter(hold => hold.is_total).map(hold => hold.cells)
   free = numbers(@cells.size).filter(cell => {
@@ -204,141 +167,6 @@ fn Model.spread(self, assigned: [Int], holds: [Hold]) -> Spread {
   })
 
   Spread { lots, held_pieces: total(@cells, assigned) - inside[0], sums: inside }
-}
-
-fn Spread.wanted(self, target: Int) -> List<Int> { [target - @held_pieces].list() + @sums[1..] }
-
-// Whether there's a way to the target whose lots cost less than `limit` in all.
-fn Spread.has_way(self, target: Int, limit: F64, cost: fn(Int, Int) -> F64) -> Bool {
-  not @ways(target, limit, is_listed: false, cost).is_empty()
-}
-
-// It tries every quantity in every lot, keeping the least cost for each list of what the sums still
-// lack. If `is_listed`, it keeps the ways apart, and returns each one's lots with its cost.
-fn Spread.ways(
-  self,
-  target: Int,
-  limit: F64,
-  is_listed: Bool,
-  cost: fn(Int, Int) -> F64,
-) -> List<(List<Int>, F64)> {
-  var waiting = numbers(@lots.size).sorted_by(at => @lots[at].sums)
-  start = @wanted(target) + List.filled(if is_listed { @lots.size } else { 0 }, 0)
-  var states = Map.of_pairs([(start, 0.0)])
-  while waiting.pop() is some(at) {
-    lot = @lots[at]
-    ending = lot.sums.filter(sum => not waiting.any(later => @lots[later].sums.has(sum)))
-    var next = Map<List<Int>, F64>()
-    for lacking, so_far in states {
-      var left = copy lacking, pieces = 0
-      while lot.sums.all(sum => left[sum] >= 0) {
-        spent = so_far + cost(at, pieces)
-        if is_listed { left[@sums.size + at] = pieces }
-        if ending.all(sum => left[sum] == 0) and spent < (next.get(left) else limit) {
-          next[left] = spent
-        }
-
-        for sum in lot.sums { left[sum] -= lot.pack }
-        pieces += lot.pack
-      }
-    }
-
-    states = next
-  }
-
-  states.filter_map((state, spent) => {
-    if state[..@sums.size].any(lacking => lacking != 0) { return none }
-    (copy state[@sums.size..], spent)
-  })
-}
-
-fn Spread.can_reach(self, target: Int) -> Bool { @has_way(target, 1.0, (_, _) => 0.0) }
-
-// What each lot would get if pieces could be cut: its weight, times a factor for each of its sums.
-// Beside a lot that has pieces, an empty one weighs next to nothing.
-fn Spread.exact_shares(self, target: Int) -> List<F64> {
-  var shares = @lots.map(lot => F64(lot.weights.sum()) * if lot.is_empty { 1e-9 } else { 1.0 })
-  for _ in 0..2000 {
-    var is_settled = true
-    for sum, pieces in @wanted(target) {
-      members = numbers(@lots.size).filter(at => @lots[at].sums.has(sum))
-      var now = 0.0
-      for at in members { now += shares[at] }
-      if (now - F64(pieces)).abs() < 1e-7 { continue }
-      for at in members { shares[at] *= F64(pieces) / now }
-      is_settled = false
-    }
-
-    if is_settled { break }
-  }
-
-  shares
-}
-
-// Exact shares are found by repeated scaling, which is slow to get to a share of 0. So they're only
-// known to within this many pieces.
-const share_error = 0.1
-
-// Empty lots stay empty if they all can, apart from the assigned ones if those are all empty. No
-// other way is nearer to the lots' exact shares, unless the nearest would be lopsided under held
-// totals. Even then, no lot is further out than the largest pack, or than one of the nearest way's.
-fn Spread.check_proportions(self, shop: Shop, target: Int, after: [Int]) {
-  is_new = @lots.all(lot => lot.is_empty or not lot.sums.has(0))
-  lots = @lots.filter(lot => not lot.is_empty or (is_new and lot.sums.has(0)))
-  stocked = Spread { ..self, lots }
-  if stocked.lots.size < @lots.size and stocked.can_reach(target) {
-    expect @lots.all(lot => lots.has(lot) or total(after, lot.cells) == 0)
-    return stocked.check_proportions(shop, target, after)
-  }
-
-  shares = @exact_shares(target)
-  var squares = 0.0
-  for at, lot in @lots {
-    squares += (F64(total(after, lot.cells)) - shares[at]).powi(2)
-  }
-
-  distance = squares.sqrt() - share_error
-  if distance <= 0.0 { return }
-
-  limit = distance.powi(2)
-  if not @has_way(target, limit, (at, pieces) => (F64(pieces) - shares[at]).powi(2)) { return }
-
-  expect @sums.size > 1
-  nearer = @ways(target, limit, is_listed: true, (at, pieces) => (F64(pieces) - shares[at]).powi(2))
-  least = nearer.min_by(((_, cost)) => cost)?.1 else panic("there's a way")
-  largest = F64(@lots.map(lot => lot.pack).max() else panic("there's a lot"))
-  reached = furthest(@lots.map(lot => total(after, lot.cells)), shares)
-  expect nearer.any(((way, cost)) => {
-    cost.sqrt() <= least.sqrt() + share_error
-      and @is_lopsided(shop, way, shares)
-      and reached <= max(largest, furthest(way, shares)) + share_error
-  })
-}
-
-fn furthest(way: [Int], shares: [F64]) -> F64 {
-  var most = 0.0
-  for at, pieces in way { most = max(most, (F64(pieces) - shares[at]).abs()) }
-  most
-}
-
-// Whether the lots' sizes alone take a subtotal by one or two dimensions 1.5 packs from its share.
-fn Spread.is_lopsided(self, shop: Shop, way: [Int], shares: [F64]) -> Bool {
-  whole = shop.whole()
-  members = numbers(whole.picks.size)
-    .flat_map(at => whole.picks[at].map(pick => shop.cells(narrowed(whole, at, pick))))
-  members.any(first => members.any(second => {
-    var excess = 0.0, pack = 1
-    for at, lot in @lots {
-      off = F64(way[at]) - shares[at]
-      for place, cell in lot.cells {
-        if off.abs() < 1e-6 or not (first.has(cell) and second.has(cell)) { continue }
-        excess += off * F64(lot.weights[place]) / F64(lot.weights.sum())
-        pack = max(pack, lot.pack)
-      }
-    }
-
-    excess.abs() >= 1.5 * F64(pack) - share_error
-  }))
 }
 
 fn overlap(first: [Int], second: [Int]) -> Bool { first.any(cell => second.has(cell)) }
@@ -382,7 +210,7 @@ fn lines_of(holds: [Hold]) -> Text {
 }
 
 // What to say of a held total, if it rules out the target whatever the other cells and rules are.
-fn Model.objection(self, hold: Hold, assigned: [Int], target: Int) -> Text? {
+pub fn Model.objection(self, hold: Hold, assigned: [Int], target: Int) -> Text? {
   figure = total(@cells, hold.cells)
   has_more = hold.cells.any(cell => not assigned.has(cell))
   has_fewer = assigned.any(cell => not hold.cells.has(cell))
@@ -437,15 +265,13 @@ fn Model.reason(self, area: Area, target: Int) -> Text {
   }
 
   selected = spread.lots.filter(lot => lot.sums.has(0)).map(lot => Lot { ..lot, sums: [0] })
-  is_blocked = Spread { ..spread, lots: selected }.without_totals().can_reach(target)
+  is_blocked = Spread { ..spread, lots: selected, sums: [spread.sums[0]] }.can_reach(target)
   packs = (if is_blocked { spread.lots } else { selected }).map(lot => lot.pack)
   "the cells that can move come in packs of {listed(Set.of(packs).keys().sorted())}, "
     + "which can't make {target}"
     + (if is_blocked { " and keep what's held by {lines_of(linked)}" } else { "" })
     + @advice(area, target)
 }
-
-fn Spread.without_totals(self) -> Spread { Spread { ..self, sums: [@sums[0]] } }
 
 // Names the nearest targets on each side that can be reached, among the next 100 that the assigned
 // cells' packs allow. It leaves out any that a budget would refuse.
@@ -758,7 +584,7 @@ fn Model.spend(edit self, area: Area, cents: Int, printed: Printed) {
   @take_step(plans.assigning(area, pieces), Printed { ..printed, outcome: [movement] })
 }
 
-fn Model.take_step(edit self, step: Step, printed: Printed) {
+pub fn Model.take_step(edit self, step: Step, printed: Printed) {
   match step {
     :assign(assignment) => @assign(assignment, printed)
     :hold(held) => {
@@ -795,231 +621,4 @@ fn Model.take_step(edit self, step: Step, printed: Printed) {
 
   expect @excess(@cells) is none
   expect words_in(printed.order) == @table(@shop.whole(), numbers(@shop.dimensions.size))
-}
-
-// Checks every step of a generated plan, and returns what the steps printed.
-fn judged(plan: (Shop, List<Step>)) -> List<Text> {
-  (shop, steps) = plan
-  var model = Model(shop), outcomes = List<Text>()
-  for at, printed in printed_by(shop, steps, numbers(shop.dimensions.size)) {
-    // A failing test shows its log.
-    Log.line("{printed.text}  # {printed.outcome.first() else ""}")
-    model.take_step(steps[at], printed)
-    outcomes.extend(printed.outcome)
-  }
-
-  outcomes
-}
-
-test "a generated plan keeps every rule" (seed: u64) {
-  set_time_limit(120s)
-  _ = judged(plans.generated(seed))
-}
-
-test "a plan whose nearest spread would be lopsided keeps every rule" {
-  set_time_limit(120s)
-  _ = judged(plans.generated(each(2484, 22875, 47760)))
-}
-
-test "a generated plan with money keeps every rule" (seed: u64) {
-  set_time_limit(120s)
-  _ = judged(plans.with_money(seed))
-}
-
-test "a generated plan with undos keeps every rule" (seed: u64) {
-  set_time_limit(120s)
-  _ = judged(plans.with_undos(seed))
-}
-
-test "a plan that fills gaps among held totals keeps every rule" (seed: u64) {
-  set_time_limit(120s)
-  _ = judged(plans.with_gaps(seed))
-}
-
-test "the generated plans meet each reason for a refusal, and each cause of a move" {
-  set_time_limit(120s)
-  outcomes = numbers(500).flat_map(seed => judged(plans.generated(u64(seed))))
-  for phrase in [
-    "can't be below 0",
-    "all of it is held",
-    "pieces held by lines",
-    "gives them no share",
-    "its total is held at",
-    "it's part of a total",
-    "it includes a total",
-    "no spread reaches",
-    "and keep what's held",
-    "; try ",
-    "isn't a multiple",
-    "there's no hold",
-    "assigned directly",
-    "a part was assigned",
-    "in proportion, by the fallback curve",
-    "in proportion, evenly",
-    "by the fallback curve, evenly",
-    "evenly, to keep a held total",
-    "to keep a held total",
-    "only its parts moved",
-    "no statement has moved it",
-    "still in force",
-  ] {
-    expect outcomes.any(line => line.contains(phrase))
-  }
-}
-
-test "the generated plans with money meet each of its outcomes" {
-  set_time_limit(120s)
-  outcomes = numbers(60).flat_map(seed => judged(plans.with_money(u64(seed))))
-  for phrase in [
-    "has no price",
-    " left",
-    "'s budget is",
-    "there's no budget",
-    ", worth ",
-    "can't be kept within",
-    "  spend ",
-  ] {
-    expect outcomes.any(line => line.contains(phrase))
-  }
-}
-
-test "the generated plans with undos meet each of its outcomes" {
-  set_time_limit(120s)
-  outcomes = numbers(100).flat_map(seed => {
-    (shop, steps) = plans.with_undos(u64(seed))
-    printed_by(shop, steps, numbers(shop.dimensions.size))
-      .filter(printed => printed.text == "undo" or printed.text.starts_with("explain"))
-      .flat_map(printed => copy printed.outcome)
-  })
-
-  for phrase in [
-    "nothing to undo",
-    "moving 0 cells",
-    "moving 4 cells",
-    "would move what's held by line ",
-    "would move what's held by lines",
-    "isn't a multiple",
-    "'s budget is",
-    "  took back line",
-    "only its parts moved: took back line",
-  ] {
-    expect outcomes.any(line => line.contains(phrase))
-  }
-}
-
-fn layouts(dimensions: [Int]) -> List<List<Int>> {
-  if dimensions.is_empty() { return [[]] }
-  dimensions.flat_map(first => {
-    layouts(dimensions.filter(other => other != first)).map(rest => rest + [first])
-  })
-}
-
-// An explanation quotes statements, and a refusal names a cell, in the order that the plan has.
-fn layout_free(step: Step, printed: Printed) -> List<Text> {
-  has_name = step is :explain(_) | :pack(_, _)
-    or printed.outcome.any(line => line.ends_with("price") or line.contains("would leave"))
-  if has_name { printed.order } else { printed.outcome + printed.order }
-}
-
-test "a generated plan gives the same order, however its dimensions are arranged" (seed: u64) {
-  set_time_limit(120s)
-  (shop, steps) = each(plans.generated(seed), plans.with_money(seed), plans.with_undos(seed))
-  runs = layouts(numbers(shop.dimensions.size)).map(layout => {
-    printed = printed_by(shop, steps, layout)
-    numbers(steps.size).map(at => layout_free(steps[at], printed[at]))
-  })
-
-  for run in runs { expect run == runs[0] }
-}
-
-// Returns what the last statement printed, and the cells after it.
-fn run_crossing(crossing: Crossing, target: Int) -> (Text, List<Int>) {
-  report = report_of(crossing.written(target))
-  (report.last_outcome(), crossing.shop.cells_in(report.order()))
-}
-
-fn check_is_reached(crossing: Crossing) {
-  assigned = crossing.shop.cells(crossing.area)
-  target = total(crossing.way, assigned)
-  (outcome, after) = run_crossing(crossing, target)
-  expect outcome.starts_with("{total(crossing.before, assigned)} -> {target},")
-  expect total(after, assigned) == target
-  for area in crossing.held {
-    cells = crossing.shop.cells(area)
-    expect total(crossing.way, cells) == total(crossing.before, cells)
-    expect total(after, cells) == total(crossing.before, cells)
-  }
-}
-
-// A very long run can still find a plan with six packs that the search gives up on. See README.md.
-test "however many held totals cross, a target is reached if there's a way" (seed: u64) {
-  set_time_limit(120s)
-  packs: List<List<Int>> = [[1], [1, 2, 6], [4, 6, 12], [3, 4, 5, 6, 10, 12]]
-  check_is_reached(plans.crossing(seed, packs[Int(seed % 4)]))
-}
-
-test "a target is reached through a long chain of trades between unlike packs" {
-  set_time_limit(120s)
-  check_is_reached(plans.crossing(429496729647, [3, 4, 5, 6, 10, 12]))
-}
-
-test "however many held totals cross, no lot is 2 packs from its exact share" (seed: u64) {
-  set_time_limit(120s)
-  pack = [1, 6][Int(seed % 2)]
-  crossing = plans.crossing(seed, [pack])
-  assigned = crossing.shop.cells(crossing.area)
-  target = total(crossing.way, assigned)
-  (_, after) = run_crossing(crossing, target)
-  model = Model { ..Model(crossing.shop), cells: crossing.before, packs: crossing.packs }
-  spread = model.spread(assigned, crossing.held.map(area => {
-    Hold { line: 0, text: "", is_total: true, cells: crossing.shop.cells(area) }
-  }))
-
-  for at, share in spread.exact_shares(target) {
-    expect (F64(total(after, spread.lots[at].cells)) - share).abs() < F64(2 * pack)
-  }
-}
-
-// Each store's other cells make up for the assigned ones, so these can only move by whole packs of
-// those. One pack more is always possible.
-test "however many held totals cross, a refusal blames the packs that are at fault" (seed: u64) {
-  set_time_limit(120s)
-  (small, large) = [(1, 2), (1, 6), (2, 4), (3, 12), (4, 12)][Int(seed % 5)]
-  var crossing = plans.crossing(seed, [large])
-  crossing.area.picks[0] = crossing.shop.whole().picks[0]
-  crossing.held.retain(area => area.picks[2].size > 1)
-  assigned = crossing.shop.cells(crossing.area)
-  for cell in assigned { crossing.packs[cell] = small }
-
-  now = total(crossing.before, assigned)
-  (outcome, after) = run_crossing(crossing, now + small)
-  expect after == crossing.before
-  expect outcome.contains("come in packs of {small} and {large}, which can't make {now + small} ")
-  expect outcome.ends_with("; try {now} or {now + large}")
-}
-
-// It assigns to a held total's own cells, to just one of them, or to the whole order.
-test "however many held totals cross, one that rules out a target is named alone" (seed: u64) {
-  set_time_limit(120s)
-  var crossing = plans.crossing(seed, [3, 4, 5, 6, 10, 12])
-  var rng = random.new(seed)
-  held = crossing.held[rng.below(crossing.held.size)]
-  figure = total(crossing.before, crossing.shop.cells(held))
-  (area, target) = match rng.below(3) {
-    0 => (held, figure + 1)
-    1 => (Area { picks: held.picks.map(picks => copy picks[..1]) }, figure + 1)
-    else => (crossing.shop.whole(), figure - 1)
-  }
-
-  crossing.area = area
-  first_line = crossing.written(target).lines().size - crossing.held.size
-  model = Model { ..Model(crossing.shop), cells: crossing.before }
-  objections = numbers(crossing.held.size).filter_map(at => {
-    cells = crossing.shop.cells(crossing.held[at])
-    hold = Hold { line: first_line + at, text: "", is_total: true, cells }
-    model.objection(hold, crossing.shop.cells(area), target)
-  })
-
-  (outcome, after) = run_crossing(crossing, target)
-  expect refusal_in([outcome]) == objections[0] and after == crossing.before
 }

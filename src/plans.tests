@@ -37,8 +37,16 @@ pub fn Shop.holds(self, dimension: Int) -> Text {
 
 pub fn numbers(count: Int) -> List<Int> { List.filled_by(count, at => Int(at)) }
 
+pub fn total(quantities: [Int], cells: [Int]) -> Int { cells.sum(cell => quantities[cell]) }
+
 // For each dimension, the positions of the members that are picked, in rising order.
 pub data Area { picks: List<List<Int>> }
+
+pub fn Area.narrowed(self, dimension: Int, member: Int) -> Area {
+  var part = copy self
+  part.picks[dimension] = [member]
+  part
+}
 
 pub fn Shop.whole(self) -> Area {
   Area { picks: @dimensions.map(dimension => numbers(dimension.members.size)) }
@@ -46,9 +54,7 @@ pub fn Shop.whole(self) -> Area {
 
 // All the cells that have one member.
 pub fn Shop.member(self, dimension: Int, member: Int) -> Area {
-  var area = @whole()
-  area.picks[dimension] = [member]
-  area
+  @whole().narrowed(dimension, member)
 }
 
 pub fn Shop.cells(self, area: Area) -> List<Int> {

@@ -10,48 +10,69 @@ pub data Spread { lots: List<Lot>, held_pieces: Int, sums: List<Int> }
 
 fn Spread.wanted(self, target: Int) -> List<Int> { [target - @held_pieces].list() + @sums[1..] }
 
-// Whether there's a way to the target whose lots cost less than `limit` in all.
-fn Spread.has_way(self, target: Int, limit: F64, cost: fn(Int, Int) -> F64) -> Bool {
-  not @ways(target, limit, is_listed: false, cost).is_empty()
-}
+// A lot's place in the search. It's the last lot of the sums in `ending`, so it has to meet those.
+data Turn { lot: Int, ending: List<Int> }
 
-// It tries every quantity in every lot, keeping the least cost for each list of what the sums still
-// lack. If `is_listed`, it keeps the ways apart, and returns each one's lots with its cost.
-fn Spread.ways(
-  self,
-  target: Int,
-  limit: F64,
-  is_listed: Bool,
-  cost: fn(Int, Int) -> F64,
-) -> List<(List<Int>, F64)> {
-  var waiting = numbers(@lots.size).sorted_by(at => @lots[at].sums)
-  start = @wanted(target) + List.filled(if is_listed { @lots.size } else { 0 }, 0)
-  var states = Map.of_pairs([(start, 0.0)])
-  while waiting.pop() is some(at) {
-    lot = @lots[at]
-    ending = lot.sums.filter(sum => not waiting.any(later => @lots[later].sums.has(sum)))
-    var next = Map<List<Int>, F64>()
-    for lacking, so_far in states {
-      var left = copy lacking, pieces = 0
-      while lot.sums.all(sum => left[sum] >= 0) {
-        spent = so_far + cost(at, pieces)
-        if is_listed { left[@sums.size + at] = pieces }
-        if ending.all(sum => left[sum] == 0) and spent < (next.get(left) else limit) {
-          next[left] = spent
-        }
-
-        for sum in lot.sums { left[sum] -= lot.pack }
-        pieces += lot.pack
-      }
-    }
-
-    states = next
+fn Spread.turns(self) -> List<Turn> {
+  var waiting = numbers(@lots.size).sorted_by(at => @lots[at].sums), turns = List<Turn>()
+  while waiting.pop() is some(lot) {
+    ending = @lots[lot].sums.filter(sum => not waiting.any(later => @lots[later].sums.has(sum)))
+    turns.push(Turn { lot, ending })
   }
 
-  states.filter_map((state, spent) => {
-    if state[..@sums.size].any(lacking => lacking != 0) { return none }
-    (copy state[@sums.size..], spent)
-  })
+  turns
+}
+
+// Visits each quantity that the turn's lot can take, with what the sums would then still lack.
+fn Spread.each_quantity(self, turn: Turn, lacking: [Int], visit: fn(Int, List<Int>)) {
+  lot = @lots[turn.lot]
+  var left = copy lacking, pieces = 0
+  while lot.sums.all(sum => left[sum] >= 0) {
+    if turn.ending.all(sum => left[sum] == 0) { visit(pieces, left) }
+    for sum in lot.sums { left[sum] -= lot.pack }
+    pieces += lot.pack
+  }
+}
+
+// Whether there's a way to the target whose lots cost less than `limit` in all. It only has to keep
+// the least cost for each list of what the sums still lack, so it's much quicker than `ways`.
+fn Spread.has_way(self, target: Int, limit: F64, cost: fn(Int, Int) -> F64) -> Bool {
+  var least = Map.of_pairs([(@wanted(target), 0.0)])
+  for turn in @turns() {
+    var next = Map<List<Int>, F64>()
+    for lacking, so_far in least {
+      @each_quantity(turn, lacking, (pieces, left) => {
+        spent = so_far + cost(turn.lot, pieces)
+        if spent < (next.get(left) else limit) { next[left] = spent }
+      })
+    }
+
+    least = next
+  }
+
+  least.has(@sums.map(_ => 0))
+}
+
+// The pieces for each lot so far, what they cost, and what each sum still lacks.
+data Way { pieces: List<Int>, cost: F64, lacking: List<Int> }
+
+// Every way to the target whose lots cost less than `limit` in all.
+fn Spread.ways(self, target: Int, limit: F64, cost: fn(Int, Int) -> F64) -> List<Way> {
+  var ways: List<Way> = [Way { pieces: @lots.map(_ => 0), cost: 0.0, lacking: @wanted(target) }]
+  for turn in @turns() {
+    var next = List<Way>()
+    for way in ways {
+      @each_quantity(turn, way.lacking, (pieces, lacking) => {
+        var longer = Way { ..way, cost: way.cost + cost(turn.lot, pieces), lacking }
+        longer.pieces[turn.lot] = pieces
+        if longer.cost < limit { next.push(longer) }
+      })
+    }
+
+    ways = next
+  }
+
+  ways.filter(way => way.lacking.all(pieces => pieces == 0))
 }
 
 pub fn Spread.can_reach(self, target: Int) -> Bool { @has_way(target, 1.0, (_, _) => 0.0) }
@@ -106,14 +127,14 @@ pub fn Spread.check_proportions(self, shop: Shop, target: Int, after: [Int]) {
   if not @has_way(target, limit, (at, pieces) => (F64(pieces) - shares[at]).powi(2)) { return }
 
   expect @sums.size > 1
-  nearer = @ways(target, limit, is_listed: true, (at, pieces) => (F64(pieces) - shares[at]).powi(2))
-  least = nearer.min_by(((_, cost)) => cost)?.1 else panic("there's a way")
+  nearer = @ways(target, limit, (at, pieces) => (F64(pieces) - shares[at]).powi(2))
+  least = nearer.min_by(way => way.cost)?.cost else panic("there's a way")
   largest = F64(@lots.map(lot => lot.pack).max() else panic("there's a lot"))
   reached = furthest(@lots.map(lot => total(after, lot.cells)), shares)
-  expect nearer.any(((way, cost)) => {
-    cost.sqrt() <= least.sqrt() + share_error
-      and @is_lopsided(shop, way, shares)
-      and reached <= max(largest, furthest(way, shares)) + share_error
+  expect nearer.any(way => {
+    way.cost.sqrt() <= least.sqrt() + share_error
+      and @is_lopsided(shop, way.pieces, shares)
+      and reached <= max(largest, furthest(way.pieces, shares)) + share_error
   })
 }
 

@@ -1,4 +1,37 @@
 import ./reports { report_of }
+import ./small_shop { outcome, refusal }
+
+test "a budget may be met to the cent, by pieces or by a price" {
+  start = "price 10; order = 16; budget 100 for order[Paris]"
+  expect outcome(start) == "worth 80.00, with 20.00 left"
+  expect outcome("{start}; order[Paris] = 10") == "8 -> 10, moving 2 cells"
+  expect outcome("{start}; price 15 for order[Coat]") == ""
+  expect refusal("{start}; order[Paris] = 11")
+    == "line 6's budget is 100.00, and its cells would be worth 110.00"
+
+  expect refusal("{start}; price 15.01 for order[Coat]")
+    == "line 6's budget is 100.00, and its cells would be worth 100.04"
+}
+
+test "a budget that replaces another takes its own place among the lines" {
+  start = "price 1; budget 10 for order[Paris]; budget 30; budget 12 for order[not Milan]"
+  expect refusal("{start}; order = 40").starts_with("line 6's")
+  expect refusal("{start}; order = 26").starts_with("line 7's")
+  expect outcome("{start}; order = 24") == "0 -> 24, moving 8 cells"
+}
+
+test "a budget is released only by its very cells" {
+  start = "price 1; budget 0 for order[Paris]"
+  expect outcome("{start}; release budget for order[not Milan]; order = 8").starts_with("0 -> 8")
+  expect refusal("{start}; release budget")
+    == "there's no budget on exactly that; name the cells that its `budget` named"
+}
+
+test "the limit on pieces is reported before a budget" {
+  expect refusal(
+    "price 1; order[Milan] = 1000000000000; budget 0 for order[Paris]; order[Paris] = 1"
+  ).starts_with("the order would have more")
+}
 
 test "budgets overlap, are replaced and released, and refuse what would exceed them" {
   plan = """

@@ -1,4 +1,30 @@
 import ./reports { report_of }
+import ./small_shop { outcome }
+
+const history = """
+  order = 16; order[Paris] = 16; order[Milan] = 0; order[Paris, Coat] = 6
+  hold total of order[Paris]; order[Paris, Dress, M] = 7; order[Paris] = 1
+  """
+
+test "explain lists each statement that moved a quantity, and how" {
+  expect outcome("{history}; explain order[Coat, Paris]") == """
+    line  change  result  statement                   how
+       4      +4       4  order = 16                  evenly
+       5      +4       8  order[Paris] = 16           in proportion
+       7      -2       6  order[Paris, Coat] = 6      assigned directly
+       9      -2       4  order[Paris, Dress, M] = 7  to keep a held total
+    still in force, from line 8: hold total of order[Paris]
+    """
+}
+
+test "explain tells a total that stood still from one that nothing touched" {
+  expect outcome("{history}; explain order[Paris]").contains(
+    "9       0      14  order[Paris, Dress, M] = 7  "
+      + "only its parts moved: a part was assigned, to keep a held total"
+  )
+
+  expect outcome("order[Milan] = 4; explain order[Paris]") == "0, and no statement has moved it"
+}
 
 test "a spread with no curve is explained as even, whatever curve comes later" {
   plan = """

@@ -1,4 +1,35 @@
 import ./reports { report_of }
+import ./small_shop { cells_after, outcome }
+
+test "the latest price that covers a cell applies to all its pieces, even held ones" {
+  start = "price 10; order = 16; hold order[Paris]; price 0.25 for order[Coat]"
+  expect outcome(start) == "" and cells_after(start) == [2, 2, 2, 2, 2, 2, 2, 2]
+  expect outcome("{start}; show value of order[Paris]") == "total  41.00"
+  expect outcome("{start}; show value of order[S] by store, style") == """
+    store  Coat  Dress  total
+    Milan  0.50  20.00  20.50
+    Paris  0.50  20.00  20.50
+    total  1.00  40.00  41.00
+    """
+}
+
+test "a value is exact at the limits" {
+  start = "order = 1000000000000; price 10000000; price 9999999.99 for order[Milan, Coat, S]"
+  expect outcome("{start}; order[Milan, Coat, S] -= 1; show value of order")
+    == "total  9999999998740000000.01"
+}
+
+// The cells are numbered with the sizes changing fastest, wherever those are declared.
+test "a value needs a price for every cell, and the first without one goes by the declarations" {
+  source = """
+    dimension size: S, M
+    dimension store: Paris, Milan
+    price 5 for order[S, Paris]
+    show value of order
+    """
+
+  expect report_of(source).text.contains("changed: order[S, Milan] has no price\n")
+}
 
 test "a value needs a price for every cell, and uses the latest" {
   plan = """

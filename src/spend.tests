@@ -3,6 +3,54 @@ import ./fixtures { grid_of, picks_of }
 import ./grid { Selection }
 import ./order { Order }
 import ./reports { report_of }
+import ./small_shop { outcome, refusal }
+
+test "a spend gets across the gaps that large packs leave" {
+  start = "pack 120 for order[Coat]; pack 121 for order[Dress]; price 1; price 900 for order[Coat]"
+  expect outcome("{start}; spend 1000 on order").starts_with("0 -> 968,")
+}
+
+test "a spend gets across the gaps that a held total's packs leave" {
+  start = "order[Coat] = 1007; pack 500 for order[Dress]; order[Dress] = 2000; hold total of order"
+  expect outcome("{start}; price 1; spend 506 on order[Coat]").starts_with("1007 -> 7,")
+  expect outcome("{start}; price 1; spend 2999 on order[Coat]").starts_with("1007 -> 2507,")
+  expect refusal("{start}; price 1; spend 6.99 on order[Coat]")
+    == "what's held by line 7 can't be kept within 6.99"
+}
+
+test "a spend goes just as far as held totals allow, at any size" {
+  figure = each(1000, 100_000_007)
+  start = "order[Milan, Coat] = 7; order[Paris] = 40; order[Milan, Dress] = {figure}; "
+    + "order[Paris, Dress] = {figure}; hold total of order[Milan]; hold total of order[Coat]; price 1"
+
+  // At the least, Milan has all the coats.
+  expect outcome("{start}; spend {figure + 7} on order").contains(" -> {figure + 7},")
+  expect refusal("{start}; spend {figure + 6} on order")
+    == "what's held by lines 8 and 9 can't be kept within {figure + 6}.00"
+
+  expect outcome("{start}; hold total of order[Paris]; spend 1000000000000 on order[S]")
+    .contains(" -> {2 * figure + 27},")
+}
+
+test "a spend stops at the limit on pieces" {
+  expect outcome("price 0.01; order[Milan] = 4; spend 1000000000000 on order[Paris]")
+    == "0 -> 999999999996, moving 4 cells, worth 9999999999.96"
+}
+
+test "a budget plays no part in choosing what a spend buys, and a spend sets none" {
+  expect refusal("price 10; budget 100; spend 205 on order")
+    == "line 5's budget is 100.00, and its cells would be worth 200.00"
+
+  expect outcome("price 10; spend 80 on order; order = 16") == "8 -> 16, moving 8 cells"
+}
+
+// A number that isn't in whole packs of dresses takes a coat, which costs more than the sum.
+test "a spend gets to the end of a long stretch where few numbers fit" {
+  start = "pack 50 for order[Dress]; order[Coat] = 1; order[Dress] = 100000000000; "
+    + "price 0.01; price 10000000 for order[Coat]"
+
+  expect outcome("{start}; spend 5000000.07 on order").contains(" -> 500000000,")
+}
 
 test "a spend buys more or fewer, around held cells, and is explained as an assignment" {
   plan = """

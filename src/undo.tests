@@ -1,5 +1,69 @@
-// Whole plans, and all that they print.
 import ./reports { Report, report_of }
+import ./small_shop { cells_after, outcome, refusal }
+
+test "an undo brings back a cell that was cut to zero" {
+  start = "order[Milan, Coat, S] = 1; order[Milan, Coat, M] = 9; order[Coat] = 2"
+  expect cells_after(start) == [0, 2, 0, 0, 0, 0, 0, 0]
+  expect cells_after("{start}; undo") == [1, 9, 0, 0, 0, 0, 0, 0]
+  expect outcome("{start}; undo") == "took back line 6: 2 -> 10, moving 2 cells"
+  expect refusal("{start}; undo; undo; undo; undo") == "there's nothing to undo"
+}
+
+test "an undo is explained by the line that it took back" {
+  expect outcome("order = 8; undo; explain order").lines().last()
+    == "   5      -8       0  undo       took back line 4"
+}
+
+test "an undo never moves a held cell, and can be tried again after a release" {
+  start = "order = 8; order[Coat] = 8; hold order[Paris]; hold order[Dress]; hold order[Milan, S]"
+  reason = "taking back line 5 would move what's held by lines 6 and 8"
+  expect refusal("{start}; undo") == reason and refusal("{start}; undo; undo") == reason
+  expect outcome("{start}; undo; release order[Paris]; release order[Milan, S]; undo")
+    == "took back line 5: 8 -> 4, moving 4 cells"
+}
+
+test "an undo may move the parts of a held total, but not the total" {
+  start = "order = 16; hold total of order[Milan]; order[Milan, Coat] = 6"
+  expect cells_after("{start}; hold total of order; undo") == [2, 2, 2, 2, 2, 2, 2, 2]
+  expect refusal("{start}; undo; undo") == "taking back line 4 would move what's held by line 5"
+
+  // The dresses weren't in line 6's selection.
+  expect refusal("{start}; hold total of order[Dress]; undo")
+    == "taking back line 6 would move what's held by line 7"
+}
+
+test "an undo that moves nothing is accepted under any hold" {
+  expect outcome("order = 8; order = 8; hold order; undo")
+    == "took back line 5: 8 -> 8, moving 0 cells"
+}
+
+test "an undo never leaves a cell outside its packs" {
+  start = "order = 24; order = 48"
+  expect refusal("{start}; pack 2 for order[Dress]; undo")
+    == "taking back line 5 would leave order[Milan, Dress, S] at 3, which isn't a multiple of 2"
+  expect cells_after("{start}; pack 3; undo") == [3, 3, 3, 3, 3, 3, 3, 3]
+}
+
+test "an undo never exceeds a budget, at the prices that apply now" {
+  start = "price 10; order = 16; budget 160; spend 80 on order"
+  expect outcome("{start}; undo") == "took back line 7: 8 -> 16, moving 8 cells"
+  expect refusal("{start}; price 10.01 for order[Coat]; undo")
+    == "line 6's budget is 160.00, and its cells would be worth 160.08"
+  expect refusal("{start}; budget 79.99 for order[Paris]; undo")
+    == "line 8's budget is 79.99, and its cells would be worth 80.00"
+}
+
+test "an undo passes over a statement that a budget refused" {
+  expect outcome("price 10; budget 80; order = 8; order = 9; undo")
+    == "took back line 6: 8 -> 0, moving 8 cells"
+}
+
+test "an undo is refused for holds first, then for packs, and last for a budget" {
+  start = "price 1; order = 24; order = 16; budget 16; pack 2"
+  expect refusal("{start}; hold order; undo").ends_with("held by line 9")
+  expect refusal("{start}; undo").ends_with("isn't a multiple of 2")
+  expect refusal("{start}; pack 1; undo").starts_with("line 7's budget")
+}
 
 test "an undo brings back the sizes that were cut" {
   plan = """

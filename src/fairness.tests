@@ -1,7 +1,7 @@
 // Rounding to packs mustn't pile up on one store or size.
 import random
 import ./plans { Shop, numbered_shop, numbers }
-import ./reports { report_of }
+import ./reports { Report, report_of }
 
 // The positions of the dimensions. Only a generated shop has them all.
 const store = 0
@@ -96,6 +96,78 @@ test "under held totals, stores that are alike share a size's increase in packs"
       store2    180    180    240    180    180    960
       total     360    360    480    360    360   1920
     """)
+}
+
+test "under held totals, singles and packs of 6 share a size's increase" {
+  plan = """
+    dimension store: Milan, Paris
+    dimension style: style1, style2, style3, style4, style5, style6
+    dimension size: S, M, L
+    pack 1
+    pack 6 for order[style2 or style4 or style6]
+    order = 432
+    hold total of order[Milan]
+    hold total of order[Paris]
+    hold total of order[style1]
+    hold total of order[style2]
+    hold total of order[style3]
+    hold total of order[style4]
+    hold total of order[style5]
+    hold total of order[style6]
+    order[M] += 12
+    show order by store, size
+    """
+
+  text = """
+    line 4: pack 1
+    line 5: pack 6 for order[style2 or style4 or style6]
+    line 6: order = 432
+      0 -> 432, moving 36 cells
+    line 7: hold total of order[Milan]
+      held at 216
+    line 8: hold total of order[Paris]
+      held at 216
+    line 9: hold total of order[style1]
+      held at 72
+    line 10: hold total of order[style2]
+      held at 72
+    line 11: hold total of order[style3]
+      held at 72
+    line 12: hold total of order[style4]
+      held at 72
+    line 13: hold total of order[style5]
+      held at 72
+    line 14: hold total of order[style6]
+      held at 72
+    line 15: order[M] += 12
+      144 -> 156, moving 14 cells
+    line 16: show order by store, size
+      store    S    M    L  total
+      Milan   72   75   69    216
+      Paris   69   81   66    216
+      total  141  156  135    432
+
+    The order
+      store  style     S    M    L  total
+      Milan  style1   12   13   11     36
+      Milan  style2   12   12   12     36
+      Milan  style3   12   13   11     36
+      Milan  style4   12   12   12     36
+      Milan  style5   12   13   11     36
+      Milan  style6   12   12   12     36
+      Milan  total    72   75   69    216
+      Paris  style1   11   13   12     36
+      Paris  style2   12   18    6     36
+      Paris  style3   11   13   12     36
+      Paris  style4   12   12   12     36
+      Paris  style5   11   13   12     36
+      Paris  style6   12   12   12     36
+      Paris  total    69   81   66    216
+      total          141  156  135    432
+
+    """
+
+  expect report_of(plan) == Report { text, refused_count: 0 }
 }
 
 // A generated shop, and the `opening` of its plan, which sets its curve and each style's pack. The

@@ -39,6 +39,51 @@ test "after a refusal the plan goes on, and ends with exit code 1" with scenario
   })
 }
 
+test "a plan may work out its targets from totals and percentages, but not below 0" with scenarios {
+  spring = """
+    dimension store: Milan, Paris, "New York"
+    order[Milan] = 200
+    order[Paris] = 45
+    order["new york"] = 80% of order[Milan] + 6
+    order[Paris] -= 10%
+    order[Paris] = 10% + 10%
+    order[store: Milan] = 600 - order[not Milan]
+    order[Paris] -= 9
+
+    """
+
+  stdout = """
+    line 2: order[Milan] = 200
+      0 -> 200, moving 1 cell
+    line 3: order[Paris] = 45
+      0 -> 45, moving 1 cell
+    line 4: order["new york"] = 80% of order[Milan] + 6
+      0 -> 166, moving 1 cell
+    line 5: order[Paris] -= 10%
+      45 -> 41, moving 1 cell
+    line 6: order[Paris] = 10% + 10%
+      41 -> 8, moving 1 cell
+    line 7: order[store: Milan] = 600 - order[not Milan]
+      200 -> 426, moving 1 cell
+    line 8: order[Paris] -= 9
+      REFUSED, and nothing changed: that comes to -1, and a quantity can't be below 0
+
+    The order
+      store     total
+      Milan       426
+      Paris         8
+      New York    166
+      total       600
+
+    """
+
+  with_tool(() => {
+    scenarios.write_file("spring.plan", spring)
+    expect run_command("spring.plan")
+      == CommandResult { exit_code: 1, stdout, stderr: "totals: refused 1 statement\n" }
+  })
+}
+
 test "a plan that can't be read isn't run, and ends with exit code 2" with scenarios {
   with_tool(() => {
     expect run_command("", input: "{plan}order[L] = 1") == CommandResult {
@@ -63,6 +108,15 @@ test "a plan with a member named total isn't run" with scenarios {
       stderr: "totals: line 2, column 25: \"Total\" can't be a member, "
         + "since in a table it would look like a subtotal\n",
     }
+  })
+}
+
+test "a plan that doesn't say which dimension's Milan it means isn't run" with scenarios {
+  with_tool(() => {
+    input = "dimension store: Milan, Paris\ndimension origin: Milan, Porto\n"
+      + "order = 8\norder[Milan] = 2\n"
+    ran = run_command("", input: input)
+    expect ran.exit_code == 2 and ran.stdout == "" and ran.stderr.contains("several")
   })
 }
 

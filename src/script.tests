@@ -1,3 +1,5 @@
+import ./reports { Report, report_of }
+
 const shop = """
   dimension store: Milan, Paris, "New York"
   dimension style: T-shirt, Milan, "not", "No. #5"
@@ -169,4 +171,30 @@ test "what an editor may show as the next line is never skipped as part of a com
 
 test "a comment may have anything but the start of another line" {
   expect mistakes_in("order = 1 # \u{200f}32\" \u{1b}\t\u{c}\r\r\n") == []
+}
+
+test "a # in a list of members starts a comment unless it's quoted, and lines may end in CR LF" {
+  plan = """
+    dimension style: "Coat #101", Dress #102, Skirt
+    dimension size: S, M
+    order = 12  # a draft
+    explain order["coat #101", M]
+    """
+
+  text = """
+    line 3: order = 12
+      0 -> 12, moving 4 cells
+    line 4: explain order["coat #101", M]
+      line  change  result  statement   how
+         3      +3       3  order = 12  evenly
+
+    The order
+      style      S  M  total
+      Coat #101  3  3      6
+      Dress      3  3      6
+      total      6  6     12
+
+    """
+
+  expect report_of(plan.replace("\n", "\r\n") + "\r\n") == Report { text, refused_count: 0 }
 }

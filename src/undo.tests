@@ -357,3 +357,58 @@ test "an undo never overrides a later hold" {
       took back line 3: 60 -> 40, moving 2 cells
     """)
 }
+
+test "an undo is refused by a hold, a pack and a budget in turn, until each is out of the way" {
+  plan = """
+    dimension store: Milan, Paris
+    price 10
+    order = 18
+    order = 12
+    budget 150
+    pack 2
+    hold order[Paris]
+    undo
+    release order[Paris]
+    undo
+    pack 3
+    undo
+    release budget
+    release budget
+    undo
+    """
+
+  text = """
+    line 2: price 10
+    line 3: order = 18
+      0 -> 18, moving 2 cells
+    line 4: order = 12
+      18 -> 12, moving 2 cells
+    line 5: budget 150
+      worth 120.00, with 30.00 left
+    line 6: pack 2
+    line 7: hold order[Paris]
+      held at 6
+    line 8: undo
+      REFUSED, and nothing changed: taking back line 4 would move what's held by line 7
+    line 9: release order[Paris]
+    line 10: undo
+      REFUSED, and nothing changed: taking back line 4 would leave order[Milan] at 9, which isn't a multiple of 2
+    line 11: pack 3
+    line 12: undo
+      REFUSED, and nothing changed: line 5's budget is 150.00, and its cells would be worth 180.00
+    line 13: release budget
+    line 14: release budget
+      REFUSED, and nothing changed: there's no budget on exactly that; name the cells that its `budget` named
+    line 15: undo
+      took back line 4: 12 -> 18, moving 2 cells
+
+    The order
+      store  total
+      Milan      9
+      Paris      9
+      total     18
+
+    """
+
+  expect report_of(plan) == Report { text, refused_count: 4 }
+}

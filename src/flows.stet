@@ -5,23 +5,24 @@
 // library's flows are too narrow for a trillion pieces.
 import graph
 import ./problem { Problem }
-import ./search { NoAnswer }
 
-// Returns none if the problem isn't a table. The pieces are in the largest unit that divides every
-// pack, so they're whole packs if those are all alike. That unit has to divide each sum too.
-pub fn solve(problem: Problem, ideal: [F64]) -> List<Int>? {
-  is_row = try rows_in(problem)
+pub type Flow = met(pieces: List<Int>) | impossible | not_a_table
+
+// The pieces are in the largest unit that divides every pack, so they're whole packs if those are
+// all alike. That unit has to divide each sum too.
+pub fn solve(problem: Problem, ideal: [F64]) -> Flow {
+  is_row = rows_in(problem) else return :not_a_table
   unit = problem.common_pack(List.filled_by(problem.groups.size, group => group))
   start = ideal.map(share => (share / F64(unit)).to_int_clamped() * unit)
   var network = Network(problem, is_row, start)
   for node in 0..network.surplus.size {
     while network.surplus[node] > 0 {
-      path = network.path_from(node) else fail NoAnswer.impossible
+      path = network.path_from(node) else return :impossible
       network.send(node, path)
     }
   }
 
-  network.pieces
+  :met(network.pieces)
 }
 
 // Whether each sum is a row, if they can be split so that no two rows or two columns share a group.

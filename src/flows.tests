@@ -1,5 +1,5 @@
 import ./problem { Group, Sum }
-import ./search { Budget }
+import ./search { Steps }
 import ./untangle
 
 type Target = Int where 0 <= it <= 6
@@ -14,7 +14,7 @@ fn problem_of(group_count: Size, pack: Int, sums: [(List<Size>, Int)]) -> Proble
 test "sums that can't be split into rows and columns are left to the search" {
   ring = problem_of(3, 1, [([0, 1], 2), ([1, 2], 2), ([0, 2], 2)])
   star = problem_of(3, 1, [([0, 1], 2), ([0, 2], 2), ([0, 1, 2], 3)])
-  expect solve(each(ring, star), [1.0; 3]) is none
+  expect solve(each(ring, star), [1.0; 3]) is :not_a_table
 }
 
 // Of three rows and three columns, some have no sum, and some of their cells have no group.
@@ -42,11 +42,11 @@ test "a table is met just if a search of every way can meet it, wherever it star
 
   problem = problem_of(cells.size, pack, sums)
   ideal = cells.map(cell => F64(start[cell]) * 1.5)
-  var budget = Budget {}
-  _ = untangle.solve(problem, edit budget) catch _ {
-    expect solve(problem, ideal) fails :impossible
+  var steps = Steps {}
+  _ = untangle.solve(problem, edit steps) catch _ {
+    expect solve(problem, ideal) is :impossible
     return
   }
 
-  expect solve(problem, ideal) is some(pieces) and problem.accepts(pieces)
+  expect solve(problem, ideal) is :met(pieces) and problem.accepts(pieces)
 }

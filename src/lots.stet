@@ -7,7 +7,7 @@ import ./order { max_pieces }
 import ./problem { Group, Problem, Sum, pieces_in }
 import ./refusal { Refusal }
 import ./rising { includes, is_rising }
-import ./search { Budget }
+import ./search { Steps }
 import ./subtotals { Subtotals }
 import ./untangle
 
@@ -67,8 +67,8 @@ pub fn Lots.sizes(self, target: Int, lines: [Int]) -> List<Int> {
   proved require @is_valid()
   claim if succeeds { @reach(target, result) }
 
-  var budget = Budget {}
-  @solve(target, edit budget) catch e {
+  var steps = Steps {}
+  @solve(target, edit steps) catch e {
     if e is :gave_up { fail Refusal.gave_up }
     if not @is_possible_unpacked(target) { fail Refusal.against_held_totals(target, lines) }
     fail @pack_refusal(target, lines)
@@ -81,8 +81,8 @@ fn Lots.pack_refusal(self, target: Int, lines: [Int]) -> Refusal {
 
   selected = @all.filter(lot => lot.is_selected).map(lot => Lot { ..lot, held_totals: [] })
   alone = Lots { ..self, all: selected, held_total_count: 0 }
-  var budget = Budget {}
-  _ = alone.solve(target, edit budget) catch e {
+  var steps = Steps {}
+  _ = alone.solve(target, edit steps) catch e {
     if e is :impossible {
       return :not_in_packs(target, alone.packs(), [], @nearest(target))
     }
@@ -100,29 +100,29 @@ fn Lots.may_stay_empty(self) -> List<Bool> {
 }
 
 // Empty regions stay empty if the others can do without them.
-pub fn Lots.solve(self, target: Int, edit budget: Budget) -> List<Int> {
+pub fn Lots.solve(self, target: Int, edit steps: Steps) -> List<Int> {
   proved require @is_valid()
   claim if succeeds { @reach(target, result) }
 
   if @may_stay_empty().has(true) {
-    var first_budget = Budget { steps: budget.steps / 2 }
-    budget.steps -= first_budget.steps
+    var first_half = Steps { left: steps.left / 2 }
+    steps.left -= first_half.left
     {
-      return @solve_once(target, edit first_budget, fills_empty: false)
+      return @solve_once(target, edit first_half, fills_empty: false)
     } catch _ {}
 
-    budget.steps += first_budget.steps
+    steps.left += first_half.left
   }
 
-  @solve_once(target, edit budget, fills_empty: true)
+  @solve_once(target, edit steps, fills_empty: true)
 }
 
-fn Lots.solve_once(self, target: Int, edit budget: Budget, fills_empty: Bool) -> List<Int> {
+fn Lots.solve_once(self, target: Int, edit steps: Steps, fills_empty: Bool) -> List<Int> {
   proved require @is_valid()
   claim if succeeds { @reach(target, result) }
 
   problem = @problem(target, fills_empty)
-  sizes = untangle.solve(problem, edit budget)
+  sizes = untangle.solve(problem, edit steps)
   sizes
 }
 
@@ -222,10 +222,10 @@ fn add_to_each(edit sums: [Sum], totals: [Size], group: Size, pieces: Int) {
 fn Lots.is_possible_unpacked(self, target: Int) -> Bool {
   proved require @is_valid()
 
-  var budget = Budget {}
+  var steps = Steps {}
   packed = @problem(target, fills_empty: true)
   unpacked = Problem { ..packed, groups: packed.groups.map(group => Group { ..group, pack: 1 }) }
-  _ = untangle.solve(unpacked, edit budget) catch _ { return false }
+  _ = untangle.solve(unpacked, edit steps) catch _ { return false }
   true
 }
 
@@ -241,11 +241,11 @@ const slack_weight = 1e-30
 pub fn Lots.target_up_to(self, most: Int) -> Int {
   proved require @is_valid()
 
-  var problem = @problem(most, fills_empty: true), budget = Budget {}
+  var problem = @problem(most, fills_empty: true), steps = Steps {}
   slack = problem.groups.size
   problem.groups.push(Group { pack: 1, weight: slack_weight })
   add_to(edit problem.sums[@held_total_count], slack, 0)
-  most - untangle.solve(problem, edit budget)[slack]
+  most - untangle.solve(problem, edit steps)[slack]
 }
 
 // Returns how far the held totals let the target go toward `far`. Nothing past that can be reached,
@@ -296,11 +296,11 @@ fn Lots.nearest(self, target: Int) -> List<Int> {
   below = held_pieces + (target - held_pieces - 1).floor_div(step) * step
   above = held_pieces + ((target - held_pieces).floor_div(step) + 1) * step
   for (first, stride) in [(below, -step), (above, step)] {
-    var budget = Budget {}
+    var steps = Steps {}
     for tried in 0..max_targets_tried {
       other = first + tried * stride
-      if other < held_pieces or other > max_pieces or budget.steps <= 0 { break }
-      sizes = @solve(other, edit budget) catch _ { continue }
+      if other < held_pieces or other > max_pieces or steps.left <= 0 { break }
+      sizes = @solve(other, edit steps) catch _ { continue }
       if not @has_room_for(sizes) { continue }
       nearest.push(other)
       break

@@ -3,10 +3,10 @@ import ./money
 import ./order { max_pieces }
 
 // How the assigned cells lie against those of a held total.
-pub table Nesting | words: Str {
-  same            | "its total is"
-  inside          | "it's part of a total that's"
-  around          | "it includes a total that's"
+pub table Containment | words: Str {
+  same                | "its total is"
+  inside              | "it's part of a total that's"
+  around              | "it includes a total that's"
 }
 
 // `lines` are those of the `hold` statements that are in the way.
@@ -16,7 +16,7 @@ pub type Refusal =
   | all_held(pieces: Int, lines: List<Int>)
   | below_held(pieces: Int, lines: List<Int>)
   | off_curve(lines: List<Int>)
-  | ruled_out(Nesting, pieces: Int, line: Int)
+  | ruled_out(Containment, pieces: Int, line: Int)
   | against_held_totals(target: Int, lines: List<Int>)
   | not_in_packs(target: Int, packs: List<Int>, lines: List<Int>, nearest: List<Int>)
   | gave_up
@@ -38,7 +38,7 @@ pub fn Refusal.reason(self) -> Text {
     :below_held(pieces, lines) => "it includes {pieces} pieces held by {name_lines(lines)}"
     :off_curve(lines) => "the cells that aren't held by {name_lines(lines)} are empty, "
       + "and the curve gives them no share"
-    :ruled_out(nesting, pieces, line) => "{nesting.words} held at {pieces} by line {line}"
+    :ruled_out(containment, pieces, line) => "{containment.words} held at {pieces} by line {line}"
     :against_held_totals(target, lines) =>
       "no spread reaches {target} " + "and keeps what's held by {name_lines(lines)}"
     :not_in_packs(target, packs, lines, nearest) => {

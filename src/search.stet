@@ -4,7 +4,7 @@
 // that leave each sum a multiple of the packs still to come, so it seldom has to go back.
 part proofs/search
 
-import ./flows
+import ./flows { Flow }
 import ./problem { Problem, pieces_in }
 import ./remainders
 import ./rising
@@ -14,13 +14,13 @@ import ./trades
 pub type NoAnswer = impossible | gave_up
 
 // Problems like these can take exponential time, so the work of going back is limited.
-pub data Budget { steps: Int = 2_000_000 }
+pub data Steps { left: Int = 2_000_000 }
 
 // How long to look for a closer answer, once there is one.
 const polishing_steps = 20_000
 
 // Returns the pieces for each group.
-pub fn solve(problem: Problem, edit budget: Budget) -> List<Int> {
+pub fn solve(problem: Problem, edit steps: Steps) -> List<Int> {
   proved require problem.is_valid() and every sum in problem.sums { not sum.groups.is_empty() }
   claim if succeeds { problem.is_solved_by(result) }
 
@@ -37,10 +37,11 @@ pub fn solve(problem: Problem, edit budget: Budget) -> List<Int> {
 
   // The fitting misses a small contradiction, but in a table the flow finds any.
   flow = flows.solve(problem, ideal)
+  if flow is :impossible { fail NoAnswer.impossible }
 
   turns = plan_turns(problem, ideal)
   var search = Search { turns, needs: problem.sums.map(sum => sum.pieces) }
-  search.run(edit budget)
+  search.run(edit steps)
   counts = search.best else {
     if search.path.is_empty() { fail NoAnswer.impossible }
     return without_search(problem, ideal, flow)
@@ -54,11 +55,11 @@ pub fn solve(problem: Problem, edit budget: Budget) -> List<Int> {
 
 // For when the search has run out of steps. In a table with like packs the flow is an answer,
 // though it's further from the ideal than trades would get.
-fn without_search(problem: Problem, ideal: [F64], flow: List<Int>?) -> List<Int> {
+fn without_search(problem: Problem, ideal: [F64], flow: Flow) -> List<Int> {
   claim if succeeds { problem.is_solved_by(result) }
 
   if trades.from_ideal(problem, ideal) is some(answer) { return answer }
-  if flow is some(pieces) and problem.accepts(pieces) {
+  if flow is :met(pieces) and problem.accepts(pieces) {
     return trades.evened(problem, ideal, pieces)
   }
 
@@ -252,28 +253,28 @@ type Search {
   cost_to_beat: F64 = F64.infinity(),
 }
 
-fn Search.run(edit self, edit budget: Budget) {
+fn Search.run(edit self, edit steps: Steps) {
   proved require is_linked(@turns, @needs.size) and @path.is_empty() and @best is none
   claim identical(@turns, old @turns)
   claim if @best is some(counts) { meets(@turns, counts, old @needs) }
 
   var stop_at = 0
-  @open_turn(0.0, edit budget)
-  while not @path.is_empty() and budget.steps > stop_at {
+  @open_turn(0.0, edit steps)
+  while not @path.is_empty() and steps.left > stop_at {
     // The last turn of a sum can only take what the sum still needs.
     invariant is_path(@turns, @path, @needs)
     invariant every sum, pieces in old @needs { @total(sum) == pieces }
 
     cost = @advance() else {
       _ = @path.pop()
-      budget.steps -= 1
+      steps.left -= 1
       continue
     }
 
     if @path.size < @turns.size {
-      @open_turn(cost, edit budget)
+      @open_turn(cost, edit steps)
     } else if cost < @cost_to_beat {
-      if @best is none { stop_at = max(budget.steps - polishing_steps, 0) }
+      if @best is none { stop_at = max(steps.left - polishing_steps, 0) }
       proof whole_path_meets(@turns, @path, @needs)
       @best = @path.map(choice => choice.count)
       @cost_to_beat = cost - 1e-6  // Of two answers that tie, keep the first.
@@ -318,14 +319,14 @@ fn Turn.supply(self, edit needs: [Int], pieces: Int) {
 }
 
 // Adds the next turn to the path, unless it has no count to try.
-fn Search.open_turn(edit self, cost_before: F64, edit budget: Budget) {
+fn Search.open_turn(edit self, cost_before: F64, edit steps: Steps) {
   proved require is_linked(@turns, @needs.size) and is_path(@turns, @path, @needs)
   proved require @path.last() is none or is_tried(@path[@path.size - 1])
   claim @continues(old self) and is_path(@turns, @path, @needs)
 
   turn = @turns[@path.size]
-  (first, stride, last) = turn.counts(@needs, edit budget) else {
-    budget.steps -= 1
+  (first, stride, last) = turn.counts(@needs, edit steps) else {
+    steps.left -= 1
     return
   }
 
@@ -342,7 +343,7 @@ fn Search.open_turn(edit self, cost_before: F64, edit budget: Budget) {
 }
 
 // Returns the `first`, `stride` and `last` of the counts that leave each sum able to be finished.
-fn Turn.counts(self, needs: [Int], edit budget: Budget) -> (Int, Int, Int)? {
+fn Turn.counts(self, needs: [Int], edit steps: Steps) -> (Int, Int, Int)? {
   proved require @pack > 0 and are_links(@links, needs.size)
   claim if result is some((first, stride, last)) {
     first >= 0 and stride > 0 and last >= 0 and every link in @links {
@@ -375,7 +376,7 @@ fn Turn.counts(self, needs: [Int], edit budget: Budget) -> (Int, Int, Int)? {
       first += stride
       if tries == period or first > most { return none }
       tries += 1
-      budget.steps -= 1
+      steps.left -= 1
     }
 
     stride = min(stride * period, most + 1)  // Any longer stride also leaves just the first count.

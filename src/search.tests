@@ -11,9 +11,9 @@ fn one_sum(packs: [Int], pieces: Int) -> Problem {
   }
 }
 
-fn solved(problem: Problem, steps: Int = 2_000_000) -> List<Int> {
-  var budget = Budget { steps }
-  solve(problem, edit budget)
+fn solved(problem: Problem, max_steps: Int = 2_000_000) -> List<Int> {
+  var steps = Steps { left: max_steps }
+  solve(problem, edit steps)
 }
 
 // Lists every answer that gives no group more than 14 pieces.
@@ -43,7 +43,7 @@ test "mixed packs reach a total that rounding alone would miss" {
 }
 
 test "a search that runs out of steps doesn't call the problem impossible" {
-  expect solved(one_sum([6, 10, 15], 29), steps: 1) fails :gave_up
+  expect solved(one_sum([6, 10, 15], 29), max_steps: 1) fails :gave_up
 }
 
 test "rows and columns that differ by one piece are impossible, without a long search" {

@@ -9,7 +9,7 @@ import ./order { Change, Preview, changed, max_pieces }
 import ./packing { Packing }
 import ./prices { Prices }
 import ./refusal { Refusal }
-import ./search { Budget }
+import ./search { Steps }
 import ./spread { Spread }
 
 // Of the numbers that the packs allow, none of this many after the one that's bought may fit.
@@ -29,12 +29,12 @@ pub fn most_for(spread: Spread, curves: Curves, prices: Prices, sum: Int) -> Pur
   claim if succeeds { result.is_within(spread, prices, sum) }
 
   lots = spread.lots(curves)
-  var search = Search { spread, lots, prices, sum }
-  _ = search.weigh(lots.total)
-  if range_of(spread, lots, prices, sum) is some(range) { search.run(range) }
+  var buyer = Buyer { spread, lots, prices, sum }
+  _ = buyer.weigh(lots.total)
+  if range_of(spread, lots, prices, sum) is some(range) { buyer.run(range) }
 
-  take search.best else {
-    if search.is_fewest_unsure { fail Refusal.gave_up }
+  take buyer.best else {
+    if buyer.is_fewest_unsure { fail Refusal.gave_up }
     fail Refusal.held_over_sum(sum, spread.lines())
   }
 }
@@ -71,7 +71,8 @@ fn Range.nearest(self, first: Int, direction: Int) -> List<Int> {
 // `too_much` is a number that can be reached, but costs too much or overfills the order.
 type Verdict = fits | too_much | impossible | gave_up
 
-type Search {
+// Tries numbers of pieces, and keeps the most that fits the sum.
+type Buyer {
   spread: read Spread,
   lots: read Lots,
   prices: read Prices,
@@ -86,7 +87,7 @@ type Search {
     identical(@spread, old @spread) and identical(@prices, old @prices) and @sum == old @sum
   }
 
-fn Search.run(edit self, range: Range) {
+fn Buyer.run(edit self, range: Range) {
   if range.is_all_affordable {
     highest = range.nearest(range.most, -1).reversed()
     if @last_to_fit(highest, is_hasty: false) is not none { return }
@@ -113,7 +114,7 @@ fn Search.run(edit self, range: Range) {
 }
 
 // Running out of steps is slow, so a hasty look ends at the first number that does.
-fn Search.last_to_fit(edit self, numbers: [Int], is_hasty: Bool) -> Int? {
+fn Buyer.last_to_fit(edit self, numbers: [Int], is_hasty: Bool) -> Int? {
   for pieces in reverse numbers {
     verdict = @weigh(pieces)
     if verdict is :fits { return pieces }
@@ -124,7 +125,7 @@ fn Search.last_to_fit(edit self, numbers: [Int], is_hasty: Bool) -> Int? {
 }
 
 // Returns the fewest pieces that the holds allow, or any number that's found to fit on the way.
-fn Search.fewest(edit self, range: Range) -> Int {
+fn Buyer.fewest(edit self, range: Range) -> Int {
   var ruled_out = range.least - 1, fewest = min(@lots.total, range.most + 1), next = range.least
   while @best is none and ruled_out + 1 < fewest {
     found = @reachable(range, ruled_out, next) catch _ {
@@ -141,7 +142,7 @@ fn Search.fewest(edit self, range: Range) -> Int {
 }
 
 // Looks above `start` for a place where the numbers stop fitting.
-fn Search.climb(edit self, range: Range, start: Int) {
+fn Buyer.climb(edit self, range: Range, start: Int) {
   var low = start, high = range.most + 1
   while low + 1 < high {
     middle = low + (high - low) / 2
@@ -156,7 +157,7 @@ fn Search.climb(edit self, range: Range, start: Int) {
 
 // Weighs and returns a number that can be reached, above `floor` and at or near below `ceiling`.
 // It fails if it can't tell whether there's one.
-fn Search.reachable(edit self, range: Range, floor: Int, ceiling: Int) -> Int? {
+fn Buyer.reachable(edit self, range: Range, floor: Int, ceiling: Int) -> Int? {
   for pieces in range.nearest(ceiling, -1) {
     if pieces <= floor { return none }
     match @weigh(pieces) {
@@ -173,7 +174,7 @@ fn Search.reachable(edit self, range: Range, floor: Int, ceiling: Int) -> Int? {
   pieces
 }
 
-fn Search.weigh(edit self, pieces: Int) -> Verdict {
+fn Buyer.weigh(edit self, pieces: Int) -> Verdict {
   if @verdicts.get(pieces) is some(known) { return known }
 
   verdict = @try_to_buy(pieces)
@@ -182,11 +183,11 @@ fn Search.weigh(edit self, pieces: Int) -> Verdict {
 }
 
 // Does what an assignment would, as far as its changes, and keeps those if they're the best so far.
-fn Search.try_to_buy(edit self, pieces: Int) -> Verdict {
+fn Buyer.try_to_buy(edit self, pieces: Int) -> Verdict {
   var changes = List<Change>()
   if pieces != @lots.total {
-    var budget = Budget {}
-    sizes = @lots.solve(pieces, edit budget) catch e {
+    var steps = Steps {}
+    sizes = @lots.solve(pieces, edit steps) catch e {
       return if e is :gave_up { :gave_up } else { :impossible }
     }
 

@@ -308,16 +308,16 @@ test "a spend works out no smaller number, when the mix of pieces can't matter" 
   around = Spread(grid, order, selection)
   lots = around.lots(curves)
   sum = if is_one_price { rng.between(0, 200 * order.total) } else { 1000 * order.total }
-  var search = Search { spread: around, lots, prices, sum }
-  search.run(range_of(around, lots, prices, sum) else panic("the cells can move"))
+  var buyer = Buyer { spread: around, lots, prices, sum }
+  buyer.run(range_of(around, lots, prices, sum) else panic("the cells can move"))
 
   // A store may hold more than the other styles can take, so 0 doesn't always fit. Then none may.
-  bought = search.best?.pieces else {
+  bought = buyer.best?.pieces else {
     expect lots.target_up_to(sum / 100) fails :impossible
     return
   }
 
-  expect search.verdicts.keys().min() == bought
+  expect buyer.verdicts.keys().min() == bought
 }
 
 fn Selection.narrowed(self, dimension: Size, member: Size) -> Selection {

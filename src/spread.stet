@@ -10,7 +10,7 @@ import ./deal { Dealer, Portion, can_deal }
 import ./grid { Grid, Selection }
 import ./lots { Lot, Lots }
 import ./order { Change, Hold, Order, growth, max_pieces, sum_of }
-import ./refusal { Nesting, Refusal }
+import ./refusal { Containment, Refusal }
 import ./rising { includes, is_rising }
 import ./spares
 import ./subtotals { Axis, Subtotals }
@@ -76,9 +76,9 @@ pub fn propose(
   lots = spread.lots(curves)
   if not lots.all.any(lot => lot.is_selected) { fail Refusal.off_curve(lines) }
   for hold in spread.holds {
-    nesting = rules_out(hold, selection, target) else continue
+    containment = rules_out(hold, selection, target) else continue
     proof hold_is_in_the_way(grid, order, selection, target, hold)
-    fail Refusal.ruled_out(nesting, hold.figures[0], hold.line)
+    fail Refusal.ruled_out(containment, hold.figures[0], hold.line)
   }
 
   sizes = lots.sizes(target, spread.lines())
@@ -201,7 +201,7 @@ fn Spread.deal(
 }
 
 // Whether a held total rules out the target by itself, and if so how. That takes no search.
-fn rules_out(hold: Hold, selection: Selection, target: Int) -> Nesting? {
+fn rules_out(hold: Hold, selection: Selection, target: Int) -> Containment? {
   if hold.kind is :cells { return none }
 
   held = hold.figures[0]

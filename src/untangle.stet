@@ -6,10 +6,10 @@ part proofs/untangle
 import graph
 import ./problem { Problem, Sum, are_met, are_valid, pieces_in }
 import ./rising { includes, is_rising }
-import ./search { Budget, NoAnswer }
+import ./search { Steps, NoAnswer }
 
 // Returns the pieces for each group. A sum may have no groups.
-pub fn solve(problem: Problem, edit budget: Budget) -> List<Int> {
+pub fn solve(problem: Problem, edit steps: Steps) -> List<Int> {
   proved require problem.is_valid()
   claim if succeeds { problem.is_solved_by(result) }
 
@@ -25,7 +25,7 @@ pub fn solve(problem: Problem, edit budget: Budget) -> List<Int> {
 
     prove every sum in linked { sums.has(sum) and labels[sum.groups[0]] == label }
     spec before = pieces
-    solve_part(problem, linked, edit pieces, edit budget)
+    solve_part(problem, linked, edit pieces, edit steps)
     prove every group in 0..pieces.size { labels[group] == label or pieces[group] == before[group] }
     prove every sum in sums {
       if labels[sum.groups[0]] != label {
@@ -72,7 +72,7 @@ fn labels_by_group(sums: [Sum], group_count: Size) -> List<Size> {
 }
 
 // Settles the pieces of the groups that are in these sums.
-fn solve_part(problem: Problem, sums: [Sum], edit pieces: [Int], edit budget: Budget) {
+fn solve_part(problem: Problem, sums: [Sum], edit pieces: [Int], edit steps: Steps) {
   proved require problem.is_valid() and problem.is_in_packs(pieces)
   proved require are_valid(sums, pieces.size) and every sum in sums { not sum.groups.is_empty() }
   claim if succeeds { problem.is_in_packs(pieces) and are_met(sums, pieces) }
@@ -84,7 +84,7 @@ fn solve_part(problem: Problem, sums: [Sum], edit pieces: [Int], edit budget: Bu
     sums: sums.map(sum => renumbered(sum, groups)),
   }
 
-  found = search.solve(part, edit budget)
+  found = search.solve(part, edit steps)
   for at, group in groups {
     invariant problem.is_in_packs(pieces)
     invariant every done in 0..at { pieces[groups[done]] == found[done] }

@@ -31,12 +31,12 @@ test "untangling keeps a problem solvable or not, and its answer meets the given
   }
 
   problem = Problem { groups: packs.map(pack => Group { pack, weight: 1.0 }), sums }
-  var budget = Budget {}
-  _ = search.solve(problem, edit budget) catch _ {
-    expect solve(problem, edit budget) fails :impossible
+  var steps = Steps {}
+  _ = search.solve(problem, edit steps) catch _ {
+    expect solve(problem, edit steps) fails :impossible
     return
   }
 
-  found = solve(problem, edit budget)
+  found = solve(problem, edit steps)
   expect sums.all(sum => sum.groups.sum(group => found[group]) == sum.pieces)
 }

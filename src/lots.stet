@@ -165,7 +165,7 @@ pub fn Lots.evened(self, subtotals: Subtotals, target: Int, sizes: [Int]) -> Lis
 // the others can't take.
 const empty_weight = 0.001
 
-fn Lots.problem(self, target: Int, fills_empty: Bool) -> Problem {
+pub fn Lots.problem(self, target: Int, fills_empty: Bool) -> Problem {
   proved require @is_valid()
   claim @is_posed_by(result, target)
 
@@ -231,50 +231,6 @@ fn Lots.is_possible_unpacked(self, target: Int) -> Bool {
 
 pub fn Lots.has_room_for(self, sizes: [Int]) -> Bool {
   sizes.sum() - @all.sum(lot => lot.pieces) <= @room
-}
-
-// Far below the weight of any lot, so that the slack gets only what none of them can take.
-const slack_weight = 1e-30
-
-// Returns a target that can be reached, at or not far below `most`. It adds a group of slack to the
-// selection, so it's only impossible if every target up to `most` is.
-pub fn Lots.target_up_to(self, most: Int) -> Int {
-  proved require @is_valid()
-
-  var problem = @problem(most, fills_empty: true), steps = Steps {}
-  slack = problem.groups.size
-  problem.groups.push(Group { pack: 1, weight: slack_weight })
-  add_to(edit problem.sums[@held_total_count], slack, 0)
-  most - untangle.solve(problem, edit steps)[slack]
-}
-
-// Returns how far the held totals let the target go toward `far`. Nothing past that can be reached,
-// though it may not be reachable itself.
-//
-// Just past the limit, a search would run out of steps, and the fitting is too slow to show that
-// the sums contradict each other. So this works inward, starting each fitting where the last
-// contradiction left off, and afresh if that shows nothing. The present total can be reached, so a
-// contradiction at one target holds for all those beyond it.
-pub fn Lots.limit_toward(self, far: Int) -> Int {
-  proved require @is_valid()
-
-  var within = @total, past = far + (far - @total).sign(), target = far, last: List<F64>? = none
-  while (past - within).abs() > 1 {
-    problem = @problem(target, fills_empty: true)
-    var found: List<F64>? = none
-    if last is some(weights) { found = problem.reweighed(weights).contradiction() }
-    if found is none { found = problem.contradiction() }
-    if found is none {
-      within = target
-    } else {
-      past = target
-      last = found
-    }
-
-    target = (within + past) / 2
-  }
-
-  within
 }
 
 fn Lots.packs(self) -> List<Int> { Set.of(@all.map(lot => lot.pack)).keys().sorted() }

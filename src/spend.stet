@@ -10,6 +10,7 @@ import ./packing { Packing }
 import ./prices { Prices }
 import ./refusal { Refusal }
 import ./search { Steps }
+import ./spend_limits { limit_toward, target_up_to }
 import ./spread { Spread }
 
 // Of the numbers that the packs allow, none of this many after the one that's bought may fit.
@@ -57,14 +58,16 @@ fn range_of(spread: Spread, lots: Lots, prices: Prices, sum: Int) -> Range? {
   affordable = min(held_pieces + Int(sum - held_value) / cheapest, max_pieces)
 
   // The limit is found by working inward, so it helps to begin well outside it.
-  most = min(affordable, lots.limit_toward(2 * max(affordable, lots.total)))
+  most = min(affordable, limit_toward(lots, 2 * max(affordable, lots.total)))
   packing = Packing(Set.of(selected.map(lot => lot.pack)).keys())
   is_all_affordable = cells.all(cell => held_value + prices.value(cell, most - held_pieces) <= sum)
-  Range { held_pieces, packing, least: lots.limit_toward(held_pieces), most, is_all_affordable }
+  Range { held_pieces, packing, least: limit_toward(lots, held_pieces), most, is_all_affordable }
 }
 
-// The numbers that the packs allow, from `first` on, in one direction.
-fn Range.nearest(self, first: Int, direction: Int) -> List<Int> {
+// The numbers that the packs allow, from `first` on, in one direction. Each is the held pieces and
+// some whole packs, so packs of 4 and 6 skip 2. The advice in a refusal goes through other numbers,
+// and would count 2 as one of its tries.
+fn Range.allowed_from(self, first: Int, direction: Int) -> List<Int> {
   @packing.nearest(first - @held_pieces, direction, look_ahead).map(pieces => @held_pieces + pieces)
 }
 
@@ -89,7 +92,7 @@ type Buyer {
 
 fn Buyer.run(edit self, range: Range) {
   if range.is_all_affordable {
-    highest = range.nearest(range.most, -1).reversed()
+    highest = range.allowed_from(range.most, -1).reversed()
     if @last_to_fit(highest, is_hasty: false) is not none { return }
   }
 
@@ -101,7 +104,7 @@ fn Buyer.run(edit self, range: Range) {
   var reached = @best?.pieces else start, gained = 0
   loop {
     skipped = gained / 2
-    ahead = range.nearest(reached + skipped + 1, 1).filter(pieces => pieces <= range.most)
+    ahead = range.allowed_from(reached + skipped + 1, 1).filter(pieces => pieces <= range.most)
     if @last_to_fit(ahead, is_hasty: skipped > 0) is some(pieces) {
       gained += pieces - reached
       reached = pieces
@@ -158,7 +161,7 @@ fn Buyer.climb(edit self, range: Range, start: Int) {
 // Weighs and returns a number that can be reached, above `floor` and at or near below `ceiling`.
 // It fails if it can't tell whether there's one.
 fn Buyer.reachable(edit self, range: Range, floor: Int, ceiling: Int) -> Int? {
-  for pieces in range.nearest(ceiling, -1) {
+  for pieces in range.allowed_from(ceiling, -1) {
     if pieces <= floor { return none }
     match @weigh(pieces) {
       :fits | :too_much => return pieces
@@ -168,7 +171,7 @@ fn Buyer.reachable(edit self, range: Range, floor: Int, ceiling: Int) -> Int? {
   }
 
   // Held totals can leave a gap that's too long to step across.
-  pieces = @lots.target_up_to(ceiling) catch :impossible { return none }
+  pieces = target_up_to(@lots, ceiling) catch :impossible { return none }
   if pieces <= floor { return none }
   _ = @weigh(pieces)
   pieces

@@ -313,7 +313,7 @@ test "a spend works out no smaller number, when the mix of pieces can't matter" 
 
   // A store may hold more than the other styles can take, so 0 doesn't always fit. Then none may.
   bought = buyer.best?.pieces else {
-    expect lots.target_up_to(sum / 100) fails :impossible
+    expect target_up_to(lots, sum / 100) fails :impossible
     return
   }
 

@@ -16,7 +16,7 @@ spec fn Lots.is_sum(self, sum: Sum, number: Int, count: Int, growth: Int) -> Boo
     }
 }
 
-spec fn Lots.is_posed_by(self, problem: Problem, target: Int) -> Bool {
+pub spec fn Lots.is_posed_by(self, problem: Problem, target: Int) -> Bool {
   problem.is_valid()
     and problem.groups.size == @all.size
     and (every at, lot in @all { problem.groups[at].pack == lot.pack })

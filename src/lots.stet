@@ -1,11 +1,10 @@
-// Settles how many pieces each lot of an assignment gets, or finds out why there's no way.
+// Settles how many pieces each lot of an assignment gets, by posing that as a problem and solving
+// it.
 part proofs/lots
 
 import ./balance
 import ./deal { Portion }
-import ./order { max_pieces }
 import ./problem { Group, Problem, Sum, pieces_in }
-import ./refusal { Refusal }
 import ./rising { includes, is_rising }
 import ./search { Steps }
 import ./subtotals { Subtotals }
@@ -62,44 +61,13 @@ pub spec fn Lots.reach(self, target: Int, sizes: [Int]) -> Bool {
     and @total + @growth(@held_total_count, sizes, sizes.size) == target
 }
 
-// Returns the pieces for each lot. `lines` are the holds to name if held totals are in the way.
-pub fn Lots.sizes(self, target: Int, lines: [Int]) -> List<Int> {
-  proved require @is_valid()
-  claim if succeeds { @reach(target, result) }
-
-  var steps = Steps {}
-  @solve(target, edit steps) catch e {
-    if e is :gave_up { fail Refusal.gave_up }
-    if not @is_possible_unpacked(target) { fail Refusal.against_held_totals(target, lines) }
-    fail @pack_refusal(target, lines)
-  }
-}
-
-// Names the held totals only if the selected cells could have reached the target without them.
-fn Lots.pack_refusal(self, target: Int, lines: [Int]) -> Refusal {
-  proved require @is_valid()
-
-  selected = @all.filter(lot => lot.is_selected).map(lot => Lot { ..lot, held_totals: [] })
-  alone = Lots { ..self, all: selected, held_total_count: 0 }
-  var steps = Steps {}
-  _ = alone.solve(target, edit steps) catch e {
-    if e is :impossible {
-      return :not_in_packs(target, alone.packs(), [], @nearest(target))
-    }
-
-    []
-  }
-
-  :not_in_packs(target, @packs(), lines, @nearest(target))
-}
-
 // Whether each lot is empty, and may be able to stay so. A selection that's all empty can't.
 fn Lots.may_stay_empty(self) -> List<Bool> {
   has_pieces = @all.any(lot => lot.is_selected and not lot.is_empty)
   @all.map(lot => lot.is_empty and (has_pieces or not lot.is_selected))
 }
 
-// Empty regions stay empty if the others can do without them.
+// Returns the pieces for each lot. Empty regions stay empty if the others can do without them.
 pub fn Lots.solve(self, target: Int, edit steps: Steps) -> List<Int> {
   proved require @is_valid()
   claim if succeeds { @reach(target, result) }
@@ -121,9 +89,7 @@ fn Lots.solve_once(self, target: Int, edit steps: Steps, fills_empty: Bool) -> L
   proved require @is_valid()
   claim if succeeds { @reach(target, result) }
 
-  problem = @problem(target, fills_empty)
-  sizes = untangle.solve(problem, edit steps)
-  sizes
+  untangle.solve(@problem(target, fills_empty), edit steps)
 }
 
 // The problem that these sizes are an answer to.
@@ -218,50 +184,6 @@ fn add_to_each(edit sums: [Sum], totals: [Size], group: Size, pieces: Int) {
   for total in totals { add_to(edit sums[total], group, pieces) }
 }
 
-// Whether the target could be reached in single pieces, in which case the packs are to blame.
-fn Lots.is_possible_unpacked(self, target: Int) -> Bool {
-  proved require @is_valid()
-
-  var steps = Steps {}
-  packed = @problem(target, fills_empty: true)
-  unpacked = Problem { ..packed, groups: packed.groups.map(group => Group { ..group, pack: 1 }) }
-  _ = untangle.solve(unpacked, edit steps) catch _ { return false }
-  true
-}
-
 pub fn Lots.has_room_for(self, sizes: [Int]) -> Bool {
   sizes.sum() - @all.sum(lot => lot.pieces) <= @room
-}
-
-fn Lots.packs(self) -> List<Int> { Set.of(@all.map(lot => lot.pack)).keys().sorted() }
-
-// How many targets to try in each direction, for the advice in a refusal.
-const max_targets_tried = 100
-
-// Returns the nearest targets below and above that can be reached, if they're quick to find.
-fn Lots.nearest(self, target: Int) -> List<Int> {
-  proved require @is_valid()
-
-  var step = 0, held_pieces = @total, nearest = List<Int>()
-  for lot in @all {
-    if not lot.is_selected { continue }
-    step = step.gcd(lot.pack)
-    held_pieces -= lot.pieces
-  }
-
-  below = held_pieces + (target - held_pieces - 1).floor_div(step) * step
-  above = held_pieces + ((target - held_pieces).floor_div(step) + 1) * step
-  for (first, stride) in [(below, -step), (above, step)] {
-    var steps = Steps {}
-    for tried in 0..max_targets_tried {
-      other = first + tried * stride
-      if other < held_pieces or other > max_pieces or steps.left <= 0 { break }
-      sizes = @solve(other, edit steps) catch _ { continue }
-      if not @has_room_for(sizes) { continue }
-      nearest.push(other)
-      break
-    }
-  }
-
-  nearest
 }

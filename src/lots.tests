@@ -18,6 +18,7 @@ test "an empty lot is filled when there's no other way, and not just to get near
     room: 100,
   }
 
-  expect lots.sizes(18, []) == [6, 12, 0]
-  expect lots.sizes(11, []) == [6, 4, 1]
+  var steps = Steps {}
+  expect lots.solve(18, edit steps) == [6, 12, 0]
+  expect lots.solve(11, edit steps) == [6, 4, 1]
 }

@@ -1,5 +1,6 @@
 // Runs a plan's statements in turn, and writes what each one did.
 import ./amount
+import ./assignment
 import ./budgets { Budget, Budgets }
 import ./curves { Curves }
 import ./explain
@@ -248,11 +249,11 @@ fn Session.assign(edit self, line: Int, selection: Selection, target: Int) {
 
   // A held total that's named alone is in force at that figure, and rules out the target by itself.
   claim if fails :ruled_out(_, pieces, line) {
-    spread.is_in_the_way(@script.grid, old @order, selection, target, pieces, line)
+    assignment.is_in_the_way(@script.grid, old @order, selection, target, pieces, line)
   }
 
   grid = @script.grid
-  changes = spread.propose(grid, @order, @curves, selection, target) catch refusal {
+  changes = assignment.propose(grid, @order, @curves, selection, target) catch refusal {
     :not_in_packs(_, packs, lines, nearest) = refusal else fail refusal
     fail Refusal.not_in_packs(target, packs, lines, @within_budgets(selection, nearest))
   }
@@ -347,7 +348,7 @@ fn Session.within_budgets(self, selection: Selection, targets: [Int]) -> List<In
 fn Session.is_over_budget(self, selection: Selection, target: Int) -> Bool {
   if @budgets.all.is_empty() { return false }
 
-  changes = spread.propose(@script.grid, @order, @curves, selection, target) catch _ {
+  changes = assignment.propose(@script.grid, @order, @curves, selection, target) catch _ {
     return false
   }
 

@@ -54,7 +54,7 @@ fn range_of(spread: Spread, lots: Lots, prices: Prices, sum: Int) -> Range? {
   held_value = prices.value_of(spread.order, spread.cells) - prices.value_of(spread.order, cells)
   if held_value > sum { return none }
 
-  held_pieces = lots.total - spread.order.total_of(cells)
+  held_pieces = spread.held_pieces
   affordable = min(held_pieces + Int(sum - held_value) / cheapest, max_pieces)
 
   // The limit is found by working inward, so it helps to begin well outside it.

@@ -1,4 +1,5 @@
 import random
+import ./assignment
 import ./fixtures { grid_of, picks_of }
 import ./grid { Selection }
 import ./order { Order }
@@ -294,7 +295,7 @@ test "a spend works out no smaller number, when the mix of pieces can't matter" 
       1,
       grid.cells(area),
       target,
-      spread.propose(grid, order, curves, area, target),
+      assignment.propose(grid, order, curves, area, target),
       curves,
     )
     prices.set(grid, area, if is_one_price { 100 } else { rng.between(100, 900) })

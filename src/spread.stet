@@ -10,7 +10,6 @@ import ./deal { Dealer, Portion, can_deal }
 import ./grid { Grid, Selection }
 import ./lots { Lot, Lots }
 import ./order { Change, Hold, Order, growth, max_pieces, sum_of }
-import ./refusal { Containment, Refusal }
 import ./rising { includes, is_rising }
 import ./spares
 import ./subtotals { Axis, Subtotals }
@@ -21,83 +20,22 @@ pub spec fn may_move(grid: Grid, order: Order, selection: Selection, cell: Int) 
     or any hold in order.holds { hold.kind is :total and grid.names(hold.selection, cell) }
 }
 
-// The line holds a total at `pieces`, and no order at all has both that total and the target.
-pub spec fn is_in_the_way(
-  grid: Grid,
-  order: Order,
-  selection: Selection,
-  target: Int,
-  pieces: Int,
-  line: Int,
-) -> Bool {
-  any hold in order.holds {
-    hold.line == line
-      and hold.kind is :total
-      and order.pieces_in(grid, hold.selection) == pieces
-      and every other: Order {
-        other.pieces_in(grid, hold.selection) != pieces
-          or other.pieces_in(grid, selection) != target
-      }
-  }
-}
-
-pub fn propose(
-  grid: Grid,
-  order: Order,
-  curves: Curves,
-  selection: Selection,
-  target: Int,
-) -> List<Change> {
-  proved require order.is_on(grid)
-  claim if succeeds {
-    order.allows(result) and order.would_reach(grid.cells(selection), target, result)
-  }
-
-  claim if succeeds {
-    every change in result { may_move(grid, order, selection, change.cell) }
-  }
-
-  claim if fails :ruled_out(_, pieces, line) {
-    is_in_the_way(grid, order, selection, target, pieces, line)
-  }
-
-  total = order.total_in(grid, selection)
-  if total == target { return [] }
-
-  spread = Spread(grid, order, selection)
-  held_pieces = total - order.total_of(spread.free)
-  lines = spread.holds
-    .filter(hold => hold.kind is :cells and hold.selection.overlaps(selection))
-    .map(hold => hold.line)
-
-  if spread.free.is_empty() { fail Refusal.all_held(held_pieces, lines) }
-  if target < held_pieces { fail Refusal.below_held(held_pieces, lines) }
-
-  lots = spread.lots(curves)
-  if not lots.all.any(lot => lot.is_selected) { fail Refusal.off_curve(lines) }
-  for hold in spread.holds {
-    containment = rules_out(hold, selection, target) else continue
-    proof hold_is_in_the_way(grid, order, selection, target, hold)
-    fail Refusal.ruled_out(containment, hold.figures[0], hold.line)
-  }
-
-  sizes = lots.sizes(target, spread.lines())
-  spread.changes(lots, target, sizes)
-}
-
 // What an assignment to a selection has to work with, whatever its target.
 pub type Spread {
   pub readonly grid: read Grid,
   pub readonly order: read Order,
   pub readonly selection: read Selection,
   pub readonly cells: List<Size>,
-  holds: List<read Hold>,  // those that it touches
+  pub readonly total: Int,              // what the selection has now
+  pub readonly held_pieces: Int,        // how many of those are in cells that are held
+  pub readonly holds: List<read Hold>,  // those that it touches
   // The cells that may move, in the selection and in each held total.
-  free: List<Size>,
+  pub readonly free: List<Size>,
   held_totals: List<List<Size>>,
   axes: List<Axis>,
 }
   claim @order.is_on(@grid) and @grid.lists(@selection, @cells)
+  claim @total == sum_of(@cells, @order.quantities)
   claim are_in_play(@holds, @order.holds, @selection)
   claim is_safe(@order, @cells, @free, @held_totals)
   claim every cells in @held_totals { is_rising(cells) }
@@ -121,11 +59,14 @@ pub fn Spread.new(grid: Grid, order: Order, selection: Selection) -> Spread {
     if hold.kind is :total { areas.push(hold.selection) }
   }
 
+  total = order.total_of(cells)
   Spread {
     grid,
     order,
     selection,
     cells,
+    total,
+    held_pieces: total - order.total_of(free),
     holds,
     free,
     held_totals,
@@ -150,7 +91,7 @@ pub fn Spread.lots(self, curves: Curves) -> Lots {
   is_off_curve = @cells.all(cell => curves.weights[cell] == 0)
   lots = Lots {
     all: lots_of(@order, curves, @free, @held_totals, is_off_curve),
-    total: @order.total_of(@cells),
+    total: @total,
     held_total_count: @held_totals.size,
     room: max_pieces - @order.total,
   }
@@ -198,19 +139,6 @@ fn Spread.deal(
   changes = dealt(@grid, proof_only(@order), lots, sizes, chosen)
   proof dealing_keeps_rules(@order, @cells, @free, @held_totals, lots, target, sizes, changes)
   changes
-}
-
-// Whether a held total rules out the target by itself, and if so how. That takes no search.
-fn rules_out(hold: Hold, selection: Selection, target: Int) -> Containment? {
-  if hold.kind is :cells { return none }
-
-  held = hold.figures[0]
-  match (selection.is_within(hold.selection), hold.selection.is_within(selection)) {
-    (true, true) if target != held => :same
-    (true, false) if target > held => :inside
-    (false, true) if target < held => :around
-    else => none
-  }
 }
 
 // Shares each lot's pieces among its cells. `chosen` may say which cells get the spare packs.

@@ -1,10 +1,12 @@
 // Proposes the changes that an assignment makes, or chooses its refusal and any advice.
 part proofs/assignment
 
+import ./budgets { Budgets }
 import ./curves { Curves }
 import ./grid { Grid, Selection }
 import ./lots { Lot, Lots }
 import ./order { Change, Hold, Order, max_pieces }
+import ./prices { Prices }
 import ./problem { Group, Problem }
 import ./refusal { Containment, Refusal }
 import ./search { Steps }
@@ -31,11 +33,14 @@ pub spec fn is_in_the_way(
   }
 }
 
-// Where there are several reasons to refuse, the first one here is given.
+// Where there are several reasons to refuse, the first one here is given. The prices and the
+// budgets only go into the advice, and it's for the caller to check the changes against them.
 pub fn propose(
   grid: Grid,
   order: Order,
   curves: Curves,
+  prices: Prices,
+  budgets: Budgets,
   selection: Selection,
   target: Int,
 ) -> List<Change> {
@@ -78,7 +83,9 @@ pub fn propose(
     }
 
     (packs, holds) = packs_at_fault(spread, lots, target)
-    fail Refusal.not_in_packs(target, packs, holds, nearest_targets(spread, lots, target))
+    advice = nearest_targets(spread, lots, target)
+      .filter(other => not is_over_budget(spread, lots, prices, budgets, other))
+    fail Refusal.not_in_packs(target, packs, holds, advice)
   }
 
   spread.changes(lots, target, sizes)
@@ -157,4 +164,24 @@ fn nearest_targets(spread: Spread, lots: Lots, target: Int) -> List<Int> {
   }
 
   nearest
+}
+
+// Whether a budget would refuse this target. It's solved afresh, as assigning it would be, since a
+// search with fewer steps left may settle on other sizes.
+fn is_over_budget(
+  spread: Spread,
+  lots: Lots,
+  prices: Prices,
+  budgets: Budgets,
+  target: Int,
+) -> Bool {
+  proved require spread.is_cut_into(lots)
+
+  if budgets.all.is_empty() or target == spread.total { return false }
+
+  var steps = Steps {}
+  sizes = lots.solve(target, edit steps) catch _ { return false }
+  changes = spread.changes(lots, target, sizes)
+  budgets.check_changes(spread.order, prices, changes) catch _ { return true }
+  false
 }

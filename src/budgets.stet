@@ -1,5 +1,7 @@
 // Limits on what some cells may be worth. A budget only refuses, and never reshapes a spread.
 import ./grid { Selection }
+import ./order { Change, Order, Preview, changed }
+import ./prices { Prices }
 import ./refusal { Refusal }
 
 // `limit` is in cents.
@@ -16,6 +18,19 @@ pub fn Budget.check(self, worth: i128) {
 pub type Budgets { pub readonly all: List<Budget> = [] }
 
 pub fn Budgets.new() -> Budgets { Budgets {} }
+
+// Refuses changes that would exceed a budget, and names the earliest.
+pub fn Budgets.check_changes(self, order: Order, prices: Prices, changes: [Change]) {
+  proved require order.allows(changes)
+  claim succeeds == every budget in @all {
+    prices.worth(budget.cells, changed(order.quantities, changes)) <= budget.limit
+  }
+
+  if @all.is_empty() { return }
+
+  after = Preview(order, changes)
+  for budget in @all { budget.check(prices.value_after(after, budget.cells)) }
+}
 
 // Replaces any budget on the same cells.
 pub fn Budgets.set(edit self, take budget: Budget) {

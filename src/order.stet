@@ -90,8 +90,8 @@ pub type Order {
   claim every method except [release] {
     every hold in old @holds { @holds.has(hold) }
   }
-  claim every method except [assign, apply] { @quantities == old @quantities }
-  claim every method except [assign, apply] { @journal == old @journal }
+  claim every method except [reach_target, apply] { @quantities == old @quantities }
+  claim every method except [reach_target, apply] { @journal == old @journal }
   claim every method except [set_pack] { @packs == old @packs }
   claim @total == @quantities.sum()
   claim @packs.size == @quantities.size
@@ -240,7 +240,7 @@ pub spec fn Order.would_reach(self, cells: [Size], target: Int, changes: [Change
 }
 
 // Makes the changes that were proposed for bringing `cells` to `target`, and checks that they did.
-pub fn Order.assign(
+pub fn Order.reach_target(
   edit self,
   line: Int,
   cells: [Size],

@@ -6,7 +6,7 @@ import ./curves { Curves }
 import ./explain
 import ./grid { Selection }
 import ./money { Price }
-import ./order { Change, Order, Pieces, Preview, changed, max_pieces, sum_of }
+import ./order { Change, Order, Pieces, max_pieces, sum_of }
 import ./prices { Prices }
 import ./refusal { Refusal }
 import ./script { Script, Statement }
@@ -253,15 +253,11 @@ fn Session.assign(edit self, line: Int, selection: Selection, target: Int) {
   }
 
   grid = @script.grid
-  changes = assignment.propose(grid, @order, @curves, selection, target) catch refusal {
-    :not_in_packs(_, packs, lines, nearest) = refusal else fail refusal
-    fail Refusal.not_in_packs(target, packs, lines, @within_budgets(selection, nearest))
-  }
-
+  changes = assignment.propose(grid, @order, @curves, @prices, @budgets, selection, target)
   cells = grid.cells(selection)
-  @apply(line, cells, target, changes)
+  @commit(line, cells, target, changes)
 
-  // `apply` brings the list of cells to the target, and their sum is the selection's total.
+  // `commit` brings the list of cells to the target, and their sum is the selection's total.
   proof @order.list_has_pieces(grid, selection, cells)
 }
 
@@ -282,11 +278,12 @@ fn Session.spend(edit self, line: Int, selection: Selection, sum: Int) {
   cells = grid.cells(selection)
   @prices.check_cover(grid, cells)
   purchase = spend.most_for(Spread(grid, @order, selection), @curves, @prices, sum)
-  @apply(line, cells, purchase.pieces, purchase.changes)
+  @commit(line, cells, purchase.pieces, purchase.changes)
 }
 
-// Makes the changes, unless they'd overfill the order or exceed a budget.
-fn Session.apply(edit self, line: Int, cells: [Size], target: Int, changes: [Change]) {
+// Makes an assignment's or a spend's changes and adds them to the history, unless they'd overfill
+// the order or exceed a budget.
+fn Session.commit(edit self, line: Int, cells: [Size], target: Int, changes: [Change]) {
   proved require @order.allows(changes) and @order.would_reach(cells, target, changes)
   claim if succeeds { sum_of(cells, @order.quantities) == target }
   claim if succeeds { @history.is_after(old @history, line, old @order.quantities) }
@@ -294,10 +291,10 @@ fn Session.apply(edit self, line: Int, cells: [Size], target: Int, changes: [Cha
 
   growth = changes.sum(change => change.quantity - @order.quantities[change.cell])
   if @order.total + growth > max_pieces { fail Refusal.too_many_pieces }
-  @check_budgets(changes)
+  @budgets.check_changes(@order, @prices, changes)
   start = @order.journal.size
   before: ProofOnly<List<Pieces>> = proof_only(@order.quantities)
-  @order.assign(line, cells, target, changes, @curves)
+  @order.reach_target(line, cells, target, changes, @curves)
   @history.record(Entry { line, start, end: @order.journal.size, before })
 }
 
@@ -321,39 +318,9 @@ fn Session.undo(edit self, line: Int, latest: Entry) {
   }
 
   changes = latest.reversal(@script.grid, @order)
-  @check_budgets(changes)
+  @budgets.check_changes(@order, @prices, changes)
   @order.apply(line, changes, @curves)
   @history.take_back(line)
-}
-
-// Refuses changes that would exceed a budget, and names the earliest.
-fn Session.check_budgets(self, changes: [Change]) {
-  proved require @order.allows(changes)
-  claim succeeds == every budget in @budgets.all {
-    @prices.worth(budget.cells, changed(@order.quantities, changes)) <= budget.limit
-  }
-
-  if @budgets.all.is_empty() { return }
-
-  after = Preview(@order, changes)
-  for budget in @budgets.all { budget.check(@prices.value_after(after, budget.cells)) }
-}
-
-// Leaves out the targets that a budget would refuse.
-fn Session.within_budgets(self, selection: Selection, targets: [Int]) -> List<Int> {
-  targets.filter(target => not @is_over_budget(selection, target))
-}
-
-// Whether it's a budget that would refuse this assignment.
-fn Session.is_over_budget(self, selection: Selection, target: Int) -> Bool {
-  if @budgets.all.is_empty() { return false }
-
-  changes = assignment.propose(@script.grid, @order, @curves, selection, target) catch _ {
-    return false
-  }
-
-  @check_budgets(changes) catch _ { return true }
-  false
 }
 
 fn Session.set_price(edit self, scope: Selection, price: Price) {

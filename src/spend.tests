@@ -1,5 +1,6 @@
 import random
 import ./assignment
+import ./budgets { Budgets }
 import ./fixtures { grid_of, picks_of }
 import ./grid { Selection }
 import ./order { Order }
@@ -291,11 +292,11 @@ test "a spend works out no smaller number, when the mix of pieces can't matter" 
     pack = [6, 10, 12][rng.below(3)]
     order.set_pack(grid.cells(area), pack)
     target = pack * rng.between(30, 300)
-    order.assign(
+    order.reach_target(
       1,
       grid.cells(area),
       target,
-      assignment.propose(grid, order, curves, area, target),
+      assignment.propose(grid, order, curves, prices, Budgets(), area, target),
       curves,
     )
     prices.set(grid, area, if is_one_price { 100 } else { rng.between(100, 900) })

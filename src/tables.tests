@@ -9,7 +9,7 @@ fn rendered(by: [Size], sizes: [Bool] = [true, true]) -> Text {
   var order = Order(8), selection = grid.everything()
   quantities = [1, 2, 3, 4, 0, 0, 7, 8]
   changes = List.filled_by(8, cell => Change { cell, quantity: quantities[cell] })
-  order.assign(1, grid.cells(selection), 25, changes, Curves(grid.cell_count))
+  order.reach_target(1, grid.cells(selection), 25, changes, Curves(grid.cell_count))
   selection.picked[2] = picks_of(sizes)
   render(grid, order, Prices(8), :pieces, selection, by).trim_end()
 }

@@ -86,14 +86,17 @@ fn Session.perform(edit self, statement: Statement) -> Text {
     )
   }
 
-  // A spend that's accepted leaves its cells worth no more than its sum, and moves only what an
-  // assignment to them may.
+  // An assignment or a spend moves only its own cells, and those of held totals.
+  claim if statement.action is :assign(selection, _) | :spend(selection, _) {
+    every cell, quantity in old @order.quantities {
+      @order.quantities[cell] == quantity
+        or spread.may_move(@script.grid, old @order, selection, cell)
+    }
+  }
+
+  // A spend that's accepted leaves its cells worth no more than its sum.
   claim if succeeds and statement.action is :spend(selection, sum) {
     @prices.worth(@script.grid.cells(selection), @order.quantities) <= sum
-      and every cell, quantity in old @order.quantities {
-        @order.quantities[cell] == quantity
-          or spread.may_move(@script.grid, old @order, selection, cell)
-      }
   }
 
   // Each assignment or spend that's accepted joins the history, with the order as it found it. An
@@ -183,26 +186,22 @@ fn Session.perform(edit self, statement: Statement) -> Text {
   match statement.action {
     :assign(selection, terms) => {
       target = amount.evaluate(terms, grid, @order)
-      before = @order.total_in(grid, selection)
-      move_count = @order.journal.size
+      start = @mark(selection)
       @assign(statement.line, selection, target)
-      return movement(before, target, @order.journal.size - move_count)
+      return @movement(start, target)
     }
     :spend(selection, sum) => {
-      before = @order.total_in(grid, selection)
-      move_count = @order.journal.size
+      start = @mark(selection)
       @spend(statement.line, selection, sum)
-      moved = movement(before, @order.total_in(grid, selection), @order.journal.size - move_count)
-      return "{moved}, worth {money.text(@prices.value_of(@order, grid.cells(selection)))}"
+      worth = @prices.value_of(@order, grid.cells(selection))
+      return "{@movement(start, @order.total_in(grid, selection))}, worth {money.text(worth)}"
     }
     :undo => {
       latest = @history.entries.last() else fail Refusal.nothing_to_undo
       selection = @script.statement_on(latest.line).assigned()
-      before = @order.total_in(grid, selection)
-      move_count = @order.journal.size
+      start = @mark(selection)
       @undo(statement.line, latest)
-      moved = movement(before, @order.total_in(grid, selection), @order.journal.size - move_count)
-      return "took back line {latest.line}: {moved}"
+      return "took back line {latest.line}: {@movement(start, @order.total_in(grid, selection))}"
     }
     :curve(scope, curve) => @curves.set(grid, scope, curve)
     :pack(scope, pack) => @order.set_pack(grid.cells(scope), pack) catch misfit {
@@ -229,8 +228,17 @@ fn Session.perform(edit self, statement: Statement) -> Text {
   ""
 }
 
-fn movement(before: Int, after: Int, cell_count: Int) -> Text {
-  "{before} -> {after}, moving {cell_count.with_noun("cell")}"
+// A selection's pieces and the length of the journal, before a statement that may move some.
+data Mark { pieces: Int, move_count: Size }
+
+fn Session.mark(self, selection: Selection) -> Mark {
+  Mark { pieces: @order.total_in(@script.grid, selection), move_count: @order.journal.size }
+}
+
+// Reports that the selection went to `pieces`, and how many cells have moved since the mark.
+fn Session.movement(self, start: Mark, pieces: Int) -> Text {
+  cell_count = @order.journal.size - start.move_count
+  "{start.pieces} -> {pieces}, moving {cell_count.with_noun("cell")}"
 }
 
 fn Session.assign(edit self, line: Int, selection: Selection, target: Int) {

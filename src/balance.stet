@@ -6,7 +6,7 @@
 // search as in trades.stet.
 import random
 import ./lots { Lot }
-import ./problem { Problem }
+import ./problem { Problem, Trade }
 import ./subtotals { Subtotals }
 import ./trades
 
@@ -60,9 +60,6 @@ fn parts_of(subtotals: Subtotals, lot: Lot) -> List<Part> {
   whole = lot.weight()
   weights.map((subtotal, weight) => Part { subtotal, fraction: F64(weight) / whole })
 }
-
-// The pieces that a lot gains or loses.
-data Trade { group: Size, pieces: Int }
 
 // The seed is fixed, so a plan always gives the same order.
 type Trader {
@@ -123,7 +120,7 @@ fn Trader.go_through(edit self, edit subtotals: Subtotals, edit sizes: [Int]) {
       @extend(edit subtotals, edit sizes, first)
       @complete(edit subtotals, edit sizes)
       is_gain = @upset.is_empty() and @cost < -1e-9
-      if not is_gain { @cut_back(edit subtotals, edit sizes, 0) }
+      if not is_gain { @take_back(edit subtotals, edit sizes) }
       @chain.clear()
       @cost = 0.0
       if not is_gain { break }
@@ -244,9 +241,9 @@ fn Trader.extend(edit self, edit subtotals: Subtotals, edit sizes: [Int], trade:
   @chain.push(trade)
 }
 
-// Takes back all but the chain's first `count` trades.
-fn Trader.cut_back(edit self, edit subtotals: Subtotals, edit sizes: [Int], count: Size) {
-  for trade in @chain.split_off(count) {
+// Takes back all of the chain's trades.
+fn Trader.take_back(edit self, edit subtotals: Subtotals, edit sizes: [Int]) {
+  for trade in replace(edit @chain, []) {
     @make(edit subtotals, edit sizes, Trade { ..trade, pieces: -trade.pieces })
   }
 }

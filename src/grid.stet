@@ -88,6 +88,15 @@ pub fn Selection.is_within(self, other: Selection) -> Bool {
   true
 }
 
+// Some members of one dimension, in rising order.
+pub data Axis { dimension: Size, members: List<Size> }
+
+// The position of the cell's member among them.
+pub fn Axis.place(self, grid: Grid, cell: Size) -> Size {
+  member = grid.member(cell, @dimension)
+  if @members.get(member) == member { member } else { rising.rank(@members, member) }
+}
+
 pub type Grid {
   pub readonly dimensions: List<Dimension> = [],  // in the order they were declared
   // The dimensions' positions, from the one that changes slowest in the cell numbers to the

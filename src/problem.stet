@@ -11,6 +11,9 @@ pub data Sum { groups: List<Size>, pieces: Int }
 // Every group is in at least one sum.
 pub data Problem { groups: List<Group>, sums: List<Sum> }
 
+// A change to an answer: the pieces that one group gains, which are below 0 if it loses some.
+pub data Trade { group: Size, pieces: Int }
+
 pub spec fn Problem.is_valid(self) -> Bool {
   (every group in @groups { group.pack > 0 }) and are_valid(@sums, @groups.size)
 }

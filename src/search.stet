@@ -50,7 +50,7 @@ pub fn solve(problem: Problem, edit steps: Steps) -> List<Int> {
   answer = pieces_by_group(problem, search.turns, counts)
 
   // A search that was cut short has only tried other counts for its last few groups.
-  if search.path.is_empty() { answer } else { trades.evened(problem, ideal, answer) }
+  if search.path.is_empty() { answer } else { trades.nearer_to_ideal(problem, ideal, answer) }
 }
 
 // For when the search has run out of steps. In a table with like packs the flow is an answer,
@@ -60,7 +60,7 @@ fn without_search(problem: Problem, ideal: [F64], flow: Flow) -> List<Int> {
 
   if trades.from_ideal(problem, ideal) is some(answer) { return answer }
   if flow is :met(pieces) and problem.accepts(pieces) {
-    return trades.evened(problem, ideal, pieces)
+    return trades.nearer_to_ideal(problem, ideal, pieces)
   }
 
   fail NoAnswer.gave_up

@@ -7,12 +7,12 @@ part proofs/regions, proofs/spread
 
 import ./curves { Curves }
 import ./deal { Dealer, Portion, can_deal }
-import ./grid { Grid, Selection }
+import ./grid { Axis, Grid, Selection }
 import ./lots { Lot, Lots }
 import ./order { Change, Hold, Order, growth, max_pieces, sum_of }
 import ./rising { includes, is_rising }
 import ./spares
-import ./subtotals { Axis, Subtotals }
+import ./subtotals { Subtotals }
 
 // An assignment can only reach its own cells, and those of held totals.
 pub spec fn may_move(grid: Grid, order: Order, selection: Selection, cell: Int) -> Bool {

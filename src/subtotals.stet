@@ -1,8 +1,7 @@
 // Keeps count of how far rounding has taken each subtotal, by one or two dimensions, from its
 // share. Other modules propose trades to even them out, and this says which are gains.
-import ./grid { Grid, Selection }
+import ./grid { Axis, Grid, Selection }
 import ./lots { Lot }
-import ./rising
 
 // A spread is left as it is unless some subtotal is this many packs from its share.
 const lopsided = 2.0
@@ -20,10 +19,8 @@ data Subtotal { excess: F64 = 0.0, pack: F64 = 1.0, weight: F64 = 1.0 }
 
 fn Subtotal.is_out_by(self, packs: F64) -> Bool { @excess.abs() >= (packs - 1e-6) * @pack }
 
-// The members of one dimension that a spread can reach, if there are several.
-pub data Axis { dimension: Size, members: List<Size> }
-
-// `areas` have all the cells that a spread can reach.
+// The members that a spread can reach, in each dimension where there are several. `areas` have all
+// of its cells.
 pub fn axes_of(grid: Grid, areas: [read Selection]) -> List<Axis> {
   axes = grid.nesting.map(dimension => {
     var members = Set<Size>()
@@ -32,11 +29,6 @@ pub fn axes_of(grid: Grid, areas: [read Selection]) -> List<Axis> {
   })
 
   axes.filter(axis => axis.members.size > 1)
-}
-
-fn Axis.place(self, grid: Grid, cell: Size) -> Size {
-  member = grid.member(cell, @dimension)
-  if @members.get(member) == member { member } else { rising.rank(@members, member) }
 }
 
 // The subtotals by two axes are numbered from `start`, with the second axis changing fastest. Where

@@ -2,7 +2,7 @@
 part proofs/tables
 
 import unicode
-import ./grid { Grid, Selection }
+import ./grid { Axis, Grid, Selection }
 import ./money
 import ./order { Order }
 import ./prices { Prices }
@@ -56,9 +56,6 @@ pub fn render(
 
   unicode.format_table(lines, alignments)
 }
-
-// The selected members of one dimension.
-data Axis { dimension: Size, members: List<Size> }
 
 type Table {
   grid: read Grid,

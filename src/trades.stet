@@ -3,14 +3,15 @@
 // Where many sums cross, the search can't go back far enough to undo its early roundings, and they
 // all land on its last groups. A trade can be anywhere: it gives one group a pack more or fewer.
 // That upsets the group's sums, so further trades follow, in a chain, until they're no worse off.
-import ./problem { Problem }
+// This is part of the search, and knows nothing of cells or subtotals.
+import ./problem { Problem, Trade }
 
 // Returns an answer that's at least as near to the ideal as the given one.
-pub fn evened(problem: Problem, ideal: [F64], answer: [Int]) -> List<Int> {
+pub fn nearer_to_ideal(problem: Problem, ideal: [F64], answer: [Int]) -> List<Int> {
   claim problem.is_solved_by(result)
 
   var draft = Draft(problem, ideal, answer)
-  draft.even_out()
+  draft.bring_in_strays()
   if not problem.accepts(draft.pieces) { panic("a chain of trades broke a sum or a pack") }
   draft.pieces
 }
@@ -24,20 +25,17 @@ pub fn from_ideal(problem: Problem, ideal: [F64]) -> List<Int>? {
   draft.round_ideal(by_pack: false)
   draft.steps += extra_steps_for_sums
   if not draft.meet_sums() { return none }
-  evened(problem, ideal, draft.pieces)
+  nearer_to_ideal(problem, ideal, draft.pieces)
 }
 
 // A quicker try, in which each pack size keeps near to its own share of each sum. The answer isn't
-// evened out, since that would let the small packs make up for the large ones again.
+// brought nearer to the ideal, since the small packs would then make up for the large ones again.
 pub fn pack_by_pack(problem: Problem, ideal: [F64]) -> List<Int>? {
   var draft = Draft(problem, ideal, List.filled(ideal.size, 0))
   draft.round_ideal(by_pack: true)
   draft.steps = quick_steps_per_group * ideal.size
   if draft.meet_sums() { draft.pieces } else { none }
 }
-
-// The pieces that a group gains, which are one pack more or fewer.
-data Trade { group: Size, pieces: Int }
 
 // What some trades would do together. `shifts` are the pieces that each sum would gain, if any.
 // `miss` is how much further the sums would be from being met, and `cost` is how much the squares
@@ -140,8 +138,8 @@ fn Draft.meet_sums(edit self) -> Bool {
   @lacking.all(pieces => pieces == 0)
 }
 
-// Brings in the strays, beginning with the furthest.
-fn Draft.even_out(edit self) {
+// It begins with the furthest.
+fn Draft.bring_in_strays(edit self) {
   var effort = 0
   while effort < widths.size {
     var has_gained = false

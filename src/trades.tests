@@ -9,11 +9,11 @@ fn square(packs: [Int]) -> Problem {
   }
 }
 
-test "a lopsided answer is evened out, as far as its packs allow" {
+test "an answer is brought nearer to the ideal, as far as its packs allow" {
   ideal = [6.0; 4]
-  expect evened(square([1, 1, 1, 1]), ideal, [12, 0, 0, 12]) == [6, 6, 6, 6]
-  expect evened(square([2, 3, 3, 2]), ideal, [12, 0, 0, 12]) == [6, 6, 6, 6]
-  expect evened(square([12, 1, 1, 1]), ideal, [12, 0, 0, 12]) == [12, 0, 0, 12]
+  expect nearer_to_ideal(square([1, 1, 1, 1]), ideal, [12, 0, 0, 12]) == [6, 6, 6, 6]
+  expect nearer_to_ideal(square([2, 3, 3, 2]), ideal, [12, 0, 0, 12]) == [6, 6, 6, 6]
+  expect nearer_to_ideal(square([12, 1, 1, 1]), ideal, [12, 0, 0, 12]) == [12, 0, 0, 12]
 }
 
 test "the check on an answer sees a missed sum, a broken pack and a quantity below 0" {

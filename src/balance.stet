@@ -7,7 +7,8 @@
 import random
 import ./lots { Lot }
 import ./problem { Problem, Trade }
-import ./subtotals { Subtotals }
+import ./rounds { Effort }
+import ./subtotals { Subtotals, tolerable }
 import ./trades
 
 const steps_per_cell = 2000
@@ -31,7 +32,7 @@ pub fn evened(
   }
 
   var start = copy sizes, subtotals = trader.counted(uncounted, sizes)
-  if subtotals.are_tolerable() { return start }
+  if not subtotals.any_out_by(tolerable) { return start }
 
   if trader.fresh_start(sizes) is some(fresh) {
     other = trader.counted(uncounted, fresh)
@@ -41,9 +42,10 @@ pub fn evened(
     }
   }
 
+  goal = rounds.goal_for(lots)
   steps = steps_per_cell * lots.sum(lot => lot.portions.size)
-  subtotals.evened(start, steps, (edit tally, edit draft) => {
-    trader.go_through(edit tally, edit draft)
+  rounds.fairest(edit subtotals, start, goal, steps, (edit tally, edit draft, edit effort) => {
+    trader.go_through(edit tally, edit draft, edit effort)
   })
 }
 
@@ -71,6 +73,7 @@ type Trader {
   rng: random.Rng = random.new(0),
   chain: List<Trade> = [],
   cost: F64 = 0.0,         // the chain's
+  steps_taken: Int = 0,    // by the chain
   shifts: List<Int>,       // what the chain has added to each sum
   upset: List<Size> = [],  // the sums for which that isn't 0
 }
@@ -109,23 +112,39 @@ fn Trader.furthest(self, sizes: [Int]) -> F64 {
 }
 
 // Tries chains from each lot that could help a subtotal that's out, for as long as they're gains.
-fn Trader.go_through(edit self, edit subtotals: Subtotals, edit sizes: [Int]) {
+fn Trader.go_through(edit self, edit subtotals: Subtotals, edit sizes: [Int], edit effort: Effort) {
   for group in 0..sizes.size {
-    while subtotals.steps > 0 {
-      subtotals.steps -= @parts[group].size
+    while not effort.is_used_up() {
+      effort.use_steps(@parts[group].size)
       direction = if F64(sizes[group]) > @ideal[group] { -1 } else { 1 }
       first = @trade(sizes, group, direction, most: 0) else break
-      if not @parts[group].any(part => subtotals.wants(part.subtotal, F64(direction))) { break }
+      if not @parts[group].any(
+        part => subtotals.wants(part.subtotal, F64(direction), effort.goal)
+      ) {
+        break
+      }
 
-      @extend(edit subtotals, edit sizes, first)
-      @complete(edit subtotals, edit sizes)
-      is_gain = @upset.is_empty() and @cost < -1e-9
-      if not is_gain { @take_back(edit subtotals, edit sizes) }
-      @chain.clear()
-      @cost = 0.0
+      is_gain = @try_chain(edit subtotals, edit sizes, first)
+      effort.use_steps(@steps_taken)
       if not is_gain { break }
     }
   }
+}
+
+// Makes a chain that begins with this trade, and keeps it if it's a gain. Returns whether it was.
+fn Trader.try_chain(edit self, edit subtotals: Subtotals, edit sizes: [Int], first: Trade) -> Bool {
+  @chain.clear()
+  @cost = 0.0
+  @steps_taken = 0
+  @extend(edit subtotals, edit sizes, first)
+  @complete(edit subtotals, edit sizes)
+  if @upset.is_empty() and @cost < -1e-9 { return true }
+
+  for at in 0..@chain.size {
+    @make(edit subtotals, edit sizes, Trade { ..@chain[at], pieces: -@chain[at].pieces })
+  }
+
+  false
 }
 
 // An ideal that's a whole number of packs may be a little off, and is still not to be rounded.
@@ -160,7 +179,7 @@ fn Trader.complete(edit self, edit subtotals: Subtotals, edit sizes: [Int]) {
 
   for at in 1..max_chain_trades {
     sum = @upset.min_by(other => @problem.sums[other].groups.size) else return
-    trade = @best_trade(edit subtotals, sizes, sum, pack => {
+    trade = @best_trade(subtotals, sizes, sum, pack => {
       at > change_at or (pack == first_pack) == (at < change_at)
     }) else return
 
@@ -179,7 +198,7 @@ const max_offers = 16
 // A trade that helps to mend a sum, and does the most for the other sums, and then the subtotals.
 fn Trader.best_trade(
   edit self,
-  edit subtotals: Subtotals,
+  subtotals: Subtotals,
   sizes: [Int],
   sum: Size,
   may_use: fn(Int) -> Bool,
@@ -189,7 +208,7 @@ fn Trader.best_trade(
     min(groups.size, if @upset.size == 1 { lots_seen_for_one_sum } else { lots_seen_for_several })
   start = @rng.below(groups.size)
   direction = -@shifts[sum].sign()
-  subtotals.steps -= count
+  @steps_taken += count
 
   var best: Trade? = none, least = (Int.max_value(), 0.0), offers = 0
   for turn in 0..count {
@@ -203,7 +222,7 @@ fn Trader.best_trade(
     if @chain.any(other => other.group == group and other.pieces * direction < 0) { continue }
 
     offers = if harm < least.0 { 1 } else { offers + 1 }
-    subtotals.steps -= @parts[group].size
+    @steps_taken += @parts[group].size
     var slope = 0.0
     for part in @parts[group] {
       slope += subtotals.slope(part.subtotal) * part.fraction * F64(direction)
@@ -241,13 +260,6 @@ fn Trader.extend(edit self, edit subtotals: Subtotals, edit sizes: [Int], trade:
   @chain.push(trade)
 }
 
-// Takes back all of the chain's trades.
-fn Trader.take_back(edit self, edit subtotals: Subtotals, edit sizes: [Int]) {
-  for trade in replace(edit @chain, []) {
-    @make(edit subtotals, edit sizes, Trade { ..trade, pieces: -trade.pieces })
-  }
-}
-
 fn Trader.make(edit self, edit subtotals: Subtotals, edit sizes: [Int], trade: Trade) {
   sizes[trade.group] += trade.pieces
   for sum in @sums_by_group[trade.group] {
@@ -256,7 +268,7 @@ fn Trader.make(edit self, edit subtotals: Subtotals, edit sizes: [Int], trade: T
   }
 
   @upset.retain(sum => @shifts[sum] != 0)
-  subtotals.steps -= @parts[trade.group].size
+  @steps_taken += @parts[trade.group].size
   for part in @parts[trade.group] {
     @cost += subtotals.cost(part.subtotal, F64(trade.pieces) * part.fraction)
     subtotals.add(part.subtotal, F64(trade.pieces) * part.fraction)

@@ -5,7 +5,8 @@
 import random
 import ./lots { Lot }
 import ./order { Change }
-import ./subtotals { Subtotals }
+import ./rounds { Effort }
+import ./subtotals { Subtotals, lopsided }
 
 // Whether a deal, which has a change for each of the lots' cells in turn, leaves a subtotal far
 // from its share. `shares` are the pieces that each lot's cells are due between them.
@@ -16,7 +17,7 @@ pub fn is_lopsided(take subtotals: Subtotals, lots: [Lot], shares: [F64], deal: 
     done += lot.portions.size
   }
 
-  subtotals.are_lopsided()
+  subtotals.any_out_by(lopsided)
 }
 
 fn count(edit subtotals: Subtotals, edit numbers: [Int], lot: Lot, share: F64, deal: [Change]) {
@@ -47,6 +48,7 @@ pub fn chosen(
   sizes: [Int],
   deal: [Change],
 ) -> List<List<Bool>> {
+  goal = rounds.goal_for(lots)
   var mover = Mover { own: subtotals.buffer(), other: subtotals.buffer() }
   var draft = List<List<Rounding>>(), done = 0
 
@@ -55,13 +57,14 @@ pub fn chosen(
   for at, lot in lots {
     count(edit subtotals, edit mover.own, lot, F64(sizes[at]), deal[done..])
     draft.push(roundings_of(lot, sizes[at], deal[done..]))
-    subtotals.steps = steps_per_cell * lot.portions.size
-    mover.go_through(edit subtotals, lot, edit draft[at])
+    var effort = Effort(goal, steps_per_cell * lot.portions.size)
+    mover.go_through(edit subtotals, lot, edit draft[at], edit effort)
     done += lot.portions.size
   }
 
-  best = subtotals.evened(draft, steps_per_cell * deal.size, (edit tally, edit roundings) => {
-    for at, lot in lots { mover.go_through(edit tally, lot, edit roundings[at]) }
+  steps = steps_per_cell * deal.size
+  best = rounds.fairest(edit subtotals, draft, goal, steps, (edit tally, edit all, edit effort) => {
+    for at, lot in lots { mover.go_through(edit tally, lot, edit all[at], edit effort) }
   })
 
   best.map(roundings => roundings.map(rounding => rounding is :up))
@@ -72,17 +75,23 @@ pub fn chosen(
 type Mover { own: List<Int>, other: List<Int>, rng: random.Rng = random.new(0) }
 
 // Finds a partner for each cell that could help a subtotal that's out.
-fn Mover.go_through(edit self, edit subtotals: Subtotals, lot: Lot, edit roundings: [Rounding]) {
+fn Mover.go_through(
+  edit self,
+  edit subtotals: Subtotals,
+  lot: Lot,
+  edit roundings: [Rounding],
+  edit effort: Effort,
+) {
   for at, portion in lot.portions {
-    if subtotals.steps <= 0 { return }
+    if effort.is_used_up() { return }
     if roundings[at] is :exact { continue }
 
     pieces = F64(if roundings[at] is :up { -lot.pack } else { lot.pack })
     subtotals.find(portion.cell, edit @own)
-    subtotals.steps -= @own.size
-    if not @own.any(number => subtotals.wants(number, pieces)) { continue }
+    effort.use_steps(@own.size)
+    if not @own.any(number => subtotals.wants(number, pieces, effort.goal)) { continue }
 
-    subtotals.steps -= @own.size * min(partners_tried, roundings.size)
+    effort.use_steps(@own.size * min(partners_tried, roundings.size))
     partner = @best_partner(subtotals, lot, roundings, at, pieces) else continue
     subtotals.find(lot.portions[partner].cell, edit @other)
     for number in @own { subtotals.add(number, pieces) }

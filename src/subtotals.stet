@@ -4,14 +4,14 @@ import ./grid { Axis, Grid, Selection }
 import ./lots { Lot }
 
 // A spread is left as it is unless some subtotal is this many packs from its share.
-const lopsided = 2.0
+pub const lopsided = 2.0
 
 // Under held totals, the lots' sizes are then brought within this, and so are their cells. That's
 // three packs in all. Otherwise only the cells are rounded, and just mustn't be lopsided.
-const tolerable = 1.5
+pub const tolerable = 1.5
 
 // If it's quick, both are brought to under a pack. Shares are inexact, so this is a bit less.
-const even = 0.99
+pub const even = 0.99
 
 // `excess` is the pieces that it has beyond its share, and `pack` the largest among its cells. A
 // trade is a gain if it lowers the sum of each excess squared, times its `weight`.
@@ -42,8 +42,6 @@ pub type Subtotals {
   starts: List<Int>,  // for each axis
   pairs: List<Pair>,
   all: List<Subtotal>,
-  goal: F64,           // how many packs count as being out
-  pub steps: Int = 0,  // what's left for the trades to look at
 }
 
 pub fn Subtotals.new(grid: Grid, axes: [Axis], lots: [Lot]) -> Subtotals {
@@ -64,8 +62,7 @@ pub fn Subtotals.new(grid: Grid, axes: [Axis], lots: [Lot]) -> Subtotals {
     }
   }
 
-  goal = if lots.all(lot => lot.held_totals.is_empty()) { lopsided } else { tolerable }
-  Subtotals { grid, axes, starts, pairs, goal, all: List.filled(count, Subtotal {}) }
+  Subtotals { grid, axes, starts, pairs, all: List.filled(count, Subtotal {}) }
 }
 
 fn places_in_use(grid: Grid, down: Axis, across: Axis, lots: [Lot]) -> Map<Int, Int> {
@@ -106,15 +103,15 @@ pub fn Subtotals.count(edit self, number: Int, pack: Int, excess: F64) {
   }
 }
 
-pub fn Subtotals.are_lopsided(self) -> Bool { @all.any(subtotal => subtotal.is_out_by(lopsided)) }
+pub fn Subtotals.size(self) -> Size { @all.size }
 
-pub fn Subtotals.are_tolerable(self) -> Bool {
-  not @all.any(subtotal => subtotal.is_out_by(tolerable))
+pub fn Subtotals.any_out_by(self, packs: F64) -> Bool {
+  @all.any(subtotal => subtotal.is_out_by(packs))
 }
 
-// Whether a subtotal is out, and these pieces go the right way for it.
-pub fn Subtotals.wants(self, number: Int, pieces: F64) -> Bool {
-  @all[number].excess * pieces < 0.0 and @all[number].is_out_by(@goal)
+// Whether a subtotal is out by `goal` packs, and these pieces go the right way for it.
+pub fn Subtotals.wants(self, number: Int, pieces: F64, goal: F64) -> Bool {
+  @all[number].excess * pieces < 0.0 and @all[number].is_out_by(goal)
 }
 
 // What adding pieces to a subtotal would cost. A gain is below 0.
@@ -128,49 +125,11 @@ pub fn Subtotals.slope(self, number: Int) -> F64 { @all[number].weight * @all[nu
 
 pub fn Subtotals.add(edit self, number: Int, pieces: F64) { @all[number].excess += pieces }
 
-// It stops when this many rounds in a row have gained next to nothing.
-const patience = 20
-
-// With more subtotals than this, they're seldom all made even, and a `spend` would be slow to try.
-const max_made_even = 5000
-
-const base_steps = 1_000_000
-
-// Has `trade` go over a draft again and again, and returns the fairest that it has been. `steps`
-// limit how much it may look at, so that the time grows no faster than the order.
-pub fn Subtotals.evened<T: Copy>(
-  edit self,
-  take draft: T,
-  steps: Int,
-  trade: fn(edit Subtotals, edit T),
-) -> T {
-  var best = copy draft, least = @unfairness()
-  for (goal, more) in [(@goal, steps), (even, 0)] {
-    if goal == even and @all.size > max_made_even { break }
-
-    @goal = goal
-    @steps = more + base_steps
-    var idle_rounds = 0
-    while idle_rounds < patience and @steps > 0 and @all.any(subtotal => subtotal.is_out_by(goal)) {
-      trade(edit self, edit draft)
-      unfairness = @unfairness()
-      idle_rounds = if unfairness < 0.95 * least { 0 } else { idle_rounds + 1 }
-      if unfairness < least {
-        least = unfairness
-        best = draft
-      }
-
-      // What's still out counts for more, so that in time it's mended even if that puts others out.
-      // Otherwise a subtotal that takes two trades to mend would stay as it is.
-      for edit subtotal in @all {
-        if subtotal.is_out_by(goal) { subtotal.weight *= 1.5 }
-      }
-
-      @steps -= @all.size
-    }
+// Makes each subtotal that's out by this many packs count for more.
+pub fn Subtotals.stress(edit self, packs: F64) {
+  for edit subtotal in @all {
+    if subtotal.is_out_by(packs) { subtotal.weight *= 1.5 }
   }
-
-  best
 }
 
 // How bad they are as a whole. It goes mostly by the worst subtotals.

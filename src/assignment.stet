@@ -3,6 +3,7 @@ part proofs/assignment
 
 import ./budgets { Budgets }
 import ./curves { Curves }
+import ./evening
 import ./grid { Grid, Selection }
 import ./lots { Lot, Lots }
 import ./order { Change, Hold, Order, max_pieces }
@@ -88,7 +89,7 @@ pub fn propose(
     fail Refusal.not_in_packs(target, packs, holds, advice)
   }
 
-  spread.changes(lots, target, sizes)
+  evening.fair_deal(spread, lots, target, sizes)
 }
 
 // Whether a held total rules out the target by itself, and if so how. That takes no search.
@@ -181,7 +182,7 @@ fn is_over_budget(
 
   var steps = Steps {}
   sizes = lots.solve(target, edit steps) catch _ { return false }
-  changes = spread.changes(lots, target, sizes)
+  changes = evening.fair_deal(spread, lots, target, sizes)
   budgets.check_changes(spread.order, prices, changes) catch _ { return true }
   false
 }

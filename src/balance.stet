@@ -15,7 +15,7 @@ const steps_per_cell = 2000
 
 // Returns sizes that meet the problem's sums as the given ones do. None is more than the largest
 // pack from its ideal, unless one of the given ones was as far.
-pub fn evened(
+pub fn trade_between_lots(
   uncounted: Subtotals,
   lots: [Lot],
   take problem: Problem,

@@ -228,6 +228,17 @@ pub fn Grid.cells(self, selection: Selection) -> List<Size> {
   cells
 }
 
+// The members that any of the areas picks, for each dimension where that's more than one.
+pub fn Grid.axes_of(self, areas: [read Selection]) -> List<Axis> {
+  axes = @nesting.map(dimension => {
+    var members = Set<Size>()
+    for area in areas { members.extend(area.members(dimension)) }
+    Axis { dimension, members: members.keys().sorted() }
+  })
+
+  axes.filter(axis => axis.members.size > 1)
+}
+
 // Returns each start plus each number of strides.
 fn combinations(starts: [Size], counts: [Size], stride: Int) -> List<Size> {
   proved require stride > 0 and is_rising(counts) and leaves_room(starts, counts, stride)

@@ -1,13 +1,10 @@
-// Settles how many pieces each lot of an assignment gets, by posing that as a problem and solving
-// it.
+// Poses the sizes of an assignment's lots as a problem in whole numbers, and solves it.
 part proofs/lots
 
-import ./balance
 import ./deal { Portion }
 import ./problem { Group, Problem, Sum, pieces_in }
 import ./rising { includes, is_rising }
 import ./search { Steps }
-import ./subtotals { Subtotals }
 import ./untangle
 
 // Cells that can trade packs with each other without changing any sum.
@@ -93,7 +90,7 @@ fn Lots.solve_once(self, target: Int, edit steps: Steps, fills_empty: Bool) -> L
 }
 
 // The problem that these sizes are an answer to.
-fn Lots.problem_met_by(self, target: Int, sizes: [Int]) -> Problem {
+pub fn Lots.problem_met_by(self, target: Int, sizes: [Int]) -> Problem {
   proved require @is_valid()
   claim @is_posed_by(result, target)
 
@@ -102,29 +99,6 @@ fn Lots.problem_met_by(self, target: Int, sizes: [Int]) -> Problem {
     target,
     fills_empty: List.filled_by(sizes.size, at => may_stay_empty[at] and sizes[at] > 0).has(true),
   )
-}
-
-// The pieces that each lot is due. With no held totals there's a lot for each pack size or so, and
-// no rounding to pile up, so each is due whatever it got.
-pub fn Lots.shares(self, target: Int, sizes: [Int]) -> List<F64> {
-  proved require @is_valid()
-
-  if @held_total_count == 0 { return sizes.map(size => F64(size)) }
-  untangle.simplest(@problem_met_by(target, sizes)).1
-}
-
-// Returns other sizes for the same target, if these leave a subtotal far from its share.
-pub fn Lots.evened(self, subtotals: Subtotals, target: Int, sizes: [Int]) -> List<Int> {
-  proved require @is_valid() and @reach(target, sizes)
-  claim @reach(target, result)
-
-  if @held_total_count == 0 { return copy sizes }
-
-  problem = @problem_met_by(target, sizes)
-  (simple, ideal) = untangle.simplest(problem)
-  evened = balance.evened(subtotals, @all, simple, ideal, sizes)
-  if not problem.accepts(evened) { panic("a chain of trades broke a sum or a pack") }
-  if @has_room_for(evened) { evened } else { copy sizes }
 }
 
 // The weight of all the empty lots together. It's well below one piece, so that they get only what

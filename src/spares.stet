@@ -6,28 +6,7 @@ import random
 import ./lots { Lot }
 import ./order { Change }
 import ./rounds { Effort }
-import ./subtotals { Subtotals, lopsided }
-
-// Whether a deal, which has a change for each of the lots' cells in turn, leaves a subtotal far
-// from its share. `shares` are the pieces that each lot's cells are due between them.
-pub fn is_lopsided(take subtotals: Subtotals, lots: [Lot], shares: [F64], deal: [Change]) -> Bool {
-  var numbers = subtotals.buffer(), done = 0
-  for at, lot in lots {
-    count(edit subtotals, edit numbers, lot, shares[at], deal[done..])
-    done += lot.portions.size
-  }
-
-  subtotals.any_out_by(lopsided)
-}
-
-fn count(edit subtotals: Subtotals, edit numbers: [Int], lot: Lot, share: F64, deal: [Change]) {
-  rate = share / lot.weight()
-  for at, portion in lot.portions {
-    excess = F64(deal[at].quantity) - rate * F64(portion.weight)
-    subtotals.find(portion.cell, edit numbers)
-    for number in numbers { subtotals.count(number, lot.pack, excess) }
-  }
-}
+import ./subtotals { Subtotals }
 
 type Rounding = down | exact | up
 
@@ -41,7 +20,8 @@ fn roundings_of(lot: Lot, size: Int, deal: [Change]) -> List<Rounding> {
 
 const steps_per_cell = 300
 
-// Returns which of each lot's cells should have its spare packs.
+// Returns which of each lot's cells should have its spare packs. `deal` has a change for each of
+// the lots' cells in turn.
 pub fn chosen(
   take subtotals: Subtotals,
   lots: [Lot],
@@ -55,7 +35,7 @@ pub fn chosen(
   // Mending each lot as it's counted keeps the errors from growing, and large ones are slow to
   // mend.
   for at, lot in lots {
-    count(edit subtotals, edit mover.own, lot, F64(sizes[at]), deal[done..])
+    subtotals.count_lot(lot, F64(sizes[at]), deal[done..], edit mover.own)
     draft.push(roundings_of(lot, sizes[at], deal[done..]))
     var effort = Effort(goal, steps_per_cell * lot.portions.size)
     mover.go_through(edit subtotals, lot, edit draft[at], edit effort)

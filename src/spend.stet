@@ -4,6 +4,7 @@
 // a larger number cheaper, so the next ones are then tried too, and the search goes on from any
 // that fits. None of that is needed if the most that can be reached is sure to fit.
 import ./curves { Curves }
+import ./evening
 import ./lots { Lots }
 import ./order { Change, Preview, changed, max_pieces }
 import ./packing { Packing }
@@ -195,7 +196,7 @@ fn Buyer.try_to_buy(edit self, pieces: Int) -> Verdict {
     }
 
     if not @lots.has_room_for(sizes) { return :too_much }
-    changes = @spread.changes(@lots, pieces, sizes)
+    changes = evening.fair_deal(@spread, @lots, pieces, sizes)
   }
 
   worth = @prices.value_after(Preview(@spread.order, changes), @spread.cells)

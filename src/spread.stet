@@ -1,8 +1,12 @@
-// Works out which cells an assignment moves, and to what. It changes nothing itself.
+// Works out which cells an assignment or a spend may move, and deals pieces to them. It changes
+// nothing itself. A target is spread in four steps, which assignment.stet and spend.stet both take:
 //
-// The target and the held totals are sums that have to come out right. They cut the cells that may
-// move into regions, whose cells are all in the same sums, and each region has a lot for each pack
-// size. A search settles the lots' sizes, and a dealer shares each lot among its cells.
+// 1. The target and the held totals are sums that have to come out right. They cut the cells that
+//    may move into regions, whose cells are all in the same sums, and each region has a lot for
+//    each pack size (`Spread.lots`).
+// 2. A search settles the lots' sizes (`Lots.solve`).
+// 3. A dealer shares each lot among its cells (`Spread.deal`).
+// 4. If that leaves a subtotal lopsided, it's evened out and dealt again (evening.stet).
 part proofs/regions, proofs/spread
 
 import ./curves { Curves }
@@ -11,8 +15,6 @@ import ./grid { Axis, Grid, Selection }
 import ./lots { Lot, Lots }
 import ./order { Change, Hold, Order, growth, max_pieces, sum_of }
 import ./rising { includes, is_rising }
-import ./spares
-import ./subtotals { Subtotals }
 
 // An assignment can only reach its own cells, and those of held totals.
 pub spec fn may_move(grid: Grid, order: Order, selection: Selection, cell: Int) -> Bool {
@@ -32,7 +34,7 @@ pub type Spread {
   // The cells that may move, in the selection and in each held total.
   pub readonly free: List<Size>,
   held_totals: List<List<Size>>,
-  axes: List<Axis>,
+  pub readonly axes: List<Axis>,  // the members that it can reach
 }
   claim @order.is_on(@grid) and @grid.lists(@selection, @cells)
   claim @total == sum_of(@cells, @order.quantities)
@@ -70,7 +72,7 @@ pub fn Spread.new(grid: Grid, order: Order, selection: Selection) -> Spread {
     holds,
     free,
     held_totals,
-    axes: subtotals.axes_of(grid, areas),
+    axes: grid.axes_of(areas),
   }
 }
 
@@ -108,25 +110,8 @@ pub spec fn Spread.is_met_by(self, target: Int, changes: [Change]) -> Bool {
     and every change in changes { may_move(@grid, @order, @selection, change.cell) }
 }
 
-// Deals the lots' sizes to their cells. If that leaves a subtotal lopsided, it evens out the sizes,
-// and then the cells that get the spare packs.
-pub fn Spread.changes(self, lots: Lots, target: Int, sizes: [Int]) -> List<Change> {
-  proved require @is_cut_into(lots) and lots.reach(target, sizes)
-  claim @is_met_by(target, result)
-
-  draft = @deal(lots, proof_only(target), sizes, none)
-  if not spares.is_lopsided(@subtotals(lots), lots.all, lots.shares(target, sizes), draft) {
-    return draft
-  }
-
-  evened = lots.evened(@subtotals(lots), target, sizes)
-  second = if evened == sizes { draft } else { @deal(lots, proof_only(target), evened, none) }
-  @deal(lots, proof_only(target), evened, spares.chosen(@subtotals(lots), lots.all, evened, second))
-}
-
-fn Spread.subtotals(self, lots: Lots) -> Subtotals { Subtotals(@grid, @axes, lots.all) }
-
-fn Spread.deal(
+// Shares each lot's size among its cells. `chosen` may say which cells get the spare packs.
+pub fn Spread.deal(
   self,
   lots: Lots,
   target: ProofOnly<Int>,
@@ -141,7 +126,7 @@ fn Spread.deal(
   changes
 }
 
-// Shares each lot's pieces among its cells. `chosen` may say which cells get the spare packs.
+// The dealing itself, whose claim is only about the lots.
 fn dealt(
   grid: Grid,
   order: ProofOnly<Order>,

@@ -1,7 +1,8 @@
 // Keeps count of how far rounding has taken each subtotal, by one or two dimensions, from its
-// share. Other modules propose trades to even them out, and this says which are gains.
-import ./grid { Axis, Grid, Selection }
+// share. It says what a trade would cost, and the stages of evening out choose the trades.
+import ./grid { Axis, Grid }
 import ./lots { Lot }
+import ./order { Change }
 
 // A spread is left as it is unless some subtotal is this many packs from its share.
 pub const lopsided = 2.0
@@ -18,18 +19,6 @@ pub const even = 0.99
 data Subtotal { excess: F64 = 0.0, pack: F64 = 1.0, weight: F64 = 1.0 }
 
 fn Subtotal.is_out_by(self, packs: F64) -> Bool { @excess.abs() >= (packs - 1e-6) * @pack }
-
-// The members that a spread can reach, in each dimension where there are several. `areas` have all
-// of its cells.
-pub fn axes_of(grid: Grid, areas: [read Selection]) -> List<Axis> {
-  axes = grid.nesting.map(dimension => {
-    var members = Set<Size>()
-    for area in areas { members.extend(area.members(dimension)) }
-    Axis { dimension, members: members.keys().sorted() }
-  })
-
-  axes.filter(axis => axis.members.size > 1)
-}
 
 // The subtotals by two axes are numbered from `start`, with the second axis changing fastest. Where
 // one store and one style cross, few of them have any cells, so `in_use` numbers just those.
@@ -100,6 +89,17 @@ pub fn Subtotals.count(edit self, number: Int, pack: Int, excess: F64) {
   if subtotal.pack < F64(pack) {
     subtotal.pack = F64(pack)
     subtotal.weight = 1.0 / F64(pack)
+  }
+}
+
+// Counts the cells of a lot that's due `share` pieces. `deal` begins with a change for each of
+// them, and `numbers` is a buffer.
+pub fn Subtotals.count_lot(edit self, lot: Lot, share: F64, deal: [Change], edit numbers: [Int]) {
+  rate = share / lot.weight()
+  for at, portion in lot.portions {
+    excess = F64(deal[at].quantity) - rate * F64(portion.weight)
+    @find(portion.cell, edit numbers)
+    for number in numbers { @count(number, lot.pack, excess) }
   }
 }
 

@@ -10,7 +10,7 @@ test "two cells share a subtotal just if they share its members" {
   cells = grid.cells(everything).filter(cell => cell % step == 0)
   portions = cells.map(cell => Portion { cell, weight: 1 })
   lot = Lot { portions, pack: 1, pieces: 0, is_empty: true, is_selected: true, held_totals: [] }
-  axes = axes_of(grid, [everything])
+  axes = grid.axes_of([everything])
   subtotals = Subtotals(grid, axes, [lot])
 
   var first = subtotals.buffer(), second = subtotals.buffer()

@@ -1,16 +1,19 @@
 // Evens out a spread, so that rounding to packs doesn't pile up on one store or size.
 //
 // The search and the dealer keep each lot and each cell near its share, but thousands of small
-// roundings can all lean the same way. `fair_deal` has the stages that mend this, in order. Two of
-// them move packs, one between lots (balance.stet) and one within them (spares.stet). Both of those
-// keep count in subtotals.stet, and repeat their work by rounds.stet. No stage changes the target,
-// a held total or a pack.
-import ./balance
+// roundings can all lean the same way. `fair_deal` has the stages that mend this, in order. None of
+// them changes the target, a held total or a pack. Their workings are in evening/:
+//
+// - subtotals.stet keeps count of how far each subtotal is from its share.
+// - balance.stet trades packs between lots, for stage 2.
+// - spares.stet moves packs within a lot, for stage 3.
+// - rounds.stet repeats either of those, and limits its work.
+import ./evening/balance
 import ./lots { Lots }
 import ./order { Change }
-import ./spares
+import ./evening/spares
 import ./spread { Spread }
-import ./subtotals { Subtotals, lopsided }
+import ./evening/subtotals { Subtotals, lopsided }
 import ./untangle
 
 // Returns the changes for a target, given sizes for the lots that reach it.

@@ -1,8 +1,8 @@
 // Keeps count of how far rounding has taken each subtotal, by one or two dimensions, from its
 // share. It says what a trade would cost, and the stages of evening out choose the trades.
-import ./grid { Axis, Grid }
-import ./lots { Lot }
-import ./order { Change }
+import ../grid { Axis, Grid }
+import ../lots { Lot }
+import ../order { Change }
 
 // A spread is left as it is unless some subtotal is this many packs from its share.
 pub const lopsided = 2.0

@@ -1,5 +1,5 @@
 // Runs a stage of evening out in rounds, until the subtotals are fair or it's no use going on.
-import ./lots { Lot }
+import ../lots { Lot }
 import ./subtotals { Subtotals, even, lopsided, tolerable }
 
 // How hard to try. A subtotal is worth mending if it's `goal` packs from its share. The steps limit

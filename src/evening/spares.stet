@@ -3,8 +3,8 @@
 // A cell has a spare pack if its share of its lot was rounded up. Passing that to a cell that was
 // rounded down changes no sum, and leaves both as near to their shares as they have to be.
 import random
-import ./lots { Lot }
-import ./order { Change }
+import ../lots { Lot }
+import ../order { Change }
 import ./rounds { Effort }
 import ./subtotals { Subtotals }
 

@@ -3,13 +3,13 @@
 // Under held totals there are many lots, and the search may round them all the same way. Here a lot
 // that could help a subtotal gets a pack more or fewer, and a chain of further trades makes up for
 // that in each sum. There may be thousands of chains to find, so each is one quick try, and not a
-// search as in trades.stet.
+// search as in ../trades.stet.
 import random
-import ./lots { Lot }
-import ./problem { Problem, Trade }
+import ../lots { Lot }
+import ../problem { Problem, Trade }
 import ./rounds { Effort }
 import ./subtotals { Subtotals, tolerable }
-import ./trades
+import ../trades
 
 const steps_per_cell = 2000
 

@@ -1,5 +1,5 @@
-import ./deal { Portion }
-import ./fixtures { grid_of }
+import ../deal { Portion }
+import ../fixtures { grid_of }
 
 // With every store or just a few, since a sparse pair of axes is numbered in another way.
 test "two cells share a subtotal just if they share its members" {

@@ -48,7 +48,7 @@ totals. The cells of a region that have the same pack size are a *lot*.
 - Assigning the number that a total already has succeeds and moves nothing, even if it's held.
 - A target is never rounded to a pack.
 - The latest `curve` or `pack` that covers a cell applies to it. A `pack` that an existing quantity
-  doesn't fit is refused. There are no assorted packs that mix sizes.
+  doesn't fit is refused.
 - All of a plan's curves are over one dimension. A member that a curve doesn't list gets no share,
   unless the assignment selects only such cells, which then share evenly.
 - For a `spend`, the numbers "that the packs allow" are the held pieces plus any whole packs of its
@@ -57,7 +57,8 @@ totals. The cells of a region that have the same pack size are a *lot*.
 
 ### Holds and budgets
 - Holds and budgets go by their cells, however those are written. A `release` is refused unless it
-  names the very cells of a hold of the same kind, or of a budget. Others that overlap it stay.
+  names the very cells of a hold of the same kind, or of a budget. Others that overlap it stay. The
+  refusal says "there's no hold on exactly that", or "no budget".
 - A budget that replaces another has its own line.
 
 ### Which reason a refusal gives
@@ -80,7 +81,6 @@ totals. The cells of a region that have the same pack size are a *lot*.
 - Lines end with LF or CR LF. Any other line break is a mistake, even inside a comment.
 - Spaces at the ends of a quoted name don't count, so `" total "` can't be a member either.
 - `not` covers every member after it, so `order[not Paris or Milan]` leaves out both.
-- A percentage has at most two decimal places. In it or in money, `.5` and `5.` are 0.50 and 5.00.
-- A pack and a curve's weight are each at most 1,000,000, which keeps the arithmetic exact.
+- In a percentage or in money, `.5` and `5.` are 0.50 and 5.00.
 - The final table has the last declared dimension across the top. A table with three or more
   dimensions leaves out its empty rows.

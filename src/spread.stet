@@ -1,5 +1,5 @@
 // Works out which cells an assignment or a spend may move, and deals pieces to them. It changes
-// nothing itself. A target is spread in four steps, which assignment.stet and spend.stet both take:
+// nothing itself. A target is spread in four parts, for assignment.stet and spend.stet alike:
 //
 // 1. The target and the held totals are sums that have to come out right. They cut the cells that
 //    may move into regions, whose cells are all in the same sums, and each region has a lot for

@@ -187,6 +187,16 @@ def an_undo_takes_back_a_change_to_every_cell_of_the_largest_order():
     assert before == after
 
 
+def an_order_is_entered_line_by_line_under_one_large_budget():
+    shop = dict(store=100, style=100, size=100)
+    lines = [
+        f"order[store{at % 100}, style{at // 100 % 100}, size{at // 10000}] = 7"
+        for at in range(20000)
+    ]
+    report = run(shop, ["price 1", "order = 3000000", "budget 9000000", *lines], seconds=15)
+    assert report.total == "3080000", report.total
+
+
 the_largest_order_keeps_its_holds()
 a_change_goes_around_every_held_store_and_style()
 a_thin_order_rounds_each_share_up_or_down()
@@ -195,3 +205,4 @@ the_largest_order_takes_the_highest_price_and_the_largest_budget()
 a_spend_covers_100_000_cells()
 a_spend_under_three_kinds_of_held_total_takes_seconds()
 an_undo_takes_back_a_change_to_every_cell_of_the_largest_order()
+an_order_is_entered_line_by_line_under_one_large_budget()

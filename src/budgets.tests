@@ -1,3 +1,6 @@
+import random
+import tasks
+import ./plans { numbered_shop, numbers }
 import ./reports { report_of }
 import ./small_shop { outcome, refusal }
 
@@ -152,4 +155,37 @@ test "a budget refuses advice, pieces that keep a held total, and a spend" {
       total    48     48     96
 
     """
+}
+
+// Every kind of line that a budget has to judge, and whether it's refused. Each `*` is a few cells.
+const small_changes = [
+  ("* += 4", false),
+  ("* += 4\nundo", false),
+  ("spend 8 on *", false),
+  ("price 2 for *", false),
+  ("* = 2000000", true),
+  ("* = 4\nprice 10000000 for *", true),
+  ("* = 5", true),  // The budgets judge the advice, which is 4 or 6.
+]
+
+const large_budgets = [
+  "budget 1000000",
+  "budget 900000 for order[not store1]\nbudget 900000 for order[not size2]\nbudget 1000000",
+]
+
+// To go through a million cells for each line would be ten billion steps.
+test "a line takes time for the cells that it changes, however many its budgets have" {
+  set_time_limit(120s)
+  var rng = random.new(1)
+  (change, is_refused) = each(small_changes)
+  lines = numbers(10_000).map(_ => {
+    sizes = if rng.chance(0.5) { "size1" } else { "size2 or size3" }
+    change.replace("*", "order[store{rng.between(1, 100)}, style{rng.between(1, 100)}, {sizes}]")
+  })
+
+  shop = numbered_shop([("store", 100), ("style", 100), ("size", 100)])
+  plan = "{shop.declarations()}pack 2\nprice 1\n{each(large_budgets)}\n{lines.join("\n")}"
+  limits = tasks.Limits { cpu: :total(10s) }
+  expect tasks.isolated(limits: limits, () => report_of(plan).refused_count)
+    == if is_refused { lines.size } else { 0 }
 }

@@ -157,6 +157,211 @@ test "a budget refuses advice, pieces that keep a held total, and a spend" {
     """
 }
 
+test "a budget that's full refuses one more cent, until a line makes room" {
+  plan = """
+    dimension store: Milan, Paris
+    dimension style: Coat, Dress
+    price 100 for order[Coat]
+    price 0.01 for order[Dress]
+    budget 1000
+    order[Milan, Coat] = 6
+    order[Paris, Coat] = 4
+    order[Paris, Dress] = 1
+    order[Milan, Coat] = 5
+    order[Paris, Dress] = 1
+    """
+
+  expect report_of(plan).text == """
+    line 3: price 100 for order[Coat]
+    line 4: price 0.01 for order[Dress]
+    line 5: budget 1000
+      worth 0.00, with 1000.00 left
+    line 6: order[Milan, Coat] = 6
+      0 -> 6, moving 1 cell
+    line 7: order[Paris, Coat] = 4
+      0 -> 4, moving 1 cell
+    line 8: order[Paris, Dress] = 1
+      REFUSED, and nothing changed: line 5's budget is 1000.00, and its cells would be worth 1000.01
+    line 9: order[Milan, Coat] = 5
+      6 -> 5, moving 1 cell
+    line 10: order[Paris, Dress] = 1
+      0 -> 1, moving 1 cell
+
+    The order
+      store  Coat  Dress  total
+      Milan     5      0      5
+      Paris     4      1      5
+      total     9      1     10
+
+    """
+}
+
+test "a line is judged at the prices that came after its budget" {
+  plan = """
+    dimension store: Milan, Paris
+    dimension style: Coat, Dress
+    price 10
+    order = 40
+    budget 500
+    price 15 for order[Coat]
+    order[Milan, Dress] = 11
+    price 16 for order[Coat]
+    price 5 for order[Dress]
+    order[Milan, Dress] = 30
+    order[Paris, Dress] = 11
+    """
+
+  expect report_of(plan).text == """
+    line 3: price 10
+    line 4: order = 40
+      0 -> 40, moving 4 cells
+    line 5: budget 500
+      worth 400.00, with 100.00 left
+    line 6: price 15 for order[Coat]
+    line 7: order[Milan, Dress] = 11
+      REFUSED, and nothing changed: line 5's budget is 500.00, and its cells would be worth 510.00
+    line 8: price 16 for order[Coat]
+      REFUSED, and nothing changed: line 5's budget is 500.00, and its cells would be worth 520.00
+    line 9: price 5 for order[Dress]
+    line 10: order[Milan, Dress] = 30
+      10 -> 30, moving 1 cell
+    line 11: order[Paris, Dress] = 11
+      REFUSED, and nothing changed: line 5's budget is 500.00, and its cells would be worth 505.00
+
+    The order
+      store  Coat  Dress  total
+      Milan    10     30     40
+      Paris    10     10     20
+      total    20     40     60
+
+    """
+}
+
+test "a budget counts the cells that move to keep a held total" {
+  plan = """
+    dimension store: Milan, Paris
+    dimension style: Coat, Dress
+    price 10
+    order = 40
+    budget 230 for order[Paris]
+    hold total of order[Coat]
+    order[Milan, Coat] = 6
+    order[Milan, Coat] = 7
+    order[Paris, Dress] = 11
+    order[Milan, Dress] = 50
+    """
+
+  expect report_of(plan).text == """
+    line 3: price 10
+    line 4: order = 40
+      0 -> 40, moving 4 cells
+    line 5: budget 230 for order[Paris]
+      worth 200.00, with 30.00 left
+    line 6: hold total of order[Coat]
+      held at 20
+    line 7: order[Milan, Coat] = 6
+      REFUSED, and nothing changed: line 5's budget is 230.00, and its cells would be worth 240.00
+    line 8: order[Milan, Coat] = 7
+      10 -> 7, moving 2 cells
+    line 9: order[Paris, Dress] = 11
+      REFUSED, and nothing changed: line 5's budget is 230.00, and its cells would be worth 240.00
+    line 10: order[Milan, Dress] = 50
+      10 -> 50, moving 1 cell
+
+    The order
+      store  Coat  Dress  total
+      Milan     7     50     57
+      Paris    13     10     23
+      total    20     60     80
+
+    """
+}
+
+test "an undo gives a budget its room back" {
+  plan = """
+    dimension store: Milan, Paris
+    dimension style: Coat, Dress
+    price 10
+    order = 40
+    budget 450
+    order[Milan, Coat] = 15
+    order[Paris, Dress] = 15
+    undo
+    order[Paris, Dress] = 15
+    order[Paris, Dress] = 16
+    """
+
+  expect report_of(plan).text == """
+    line 3: price 10
+    line 4: order = 40
+      0 -> 40, moving 4 cells
+    line 5: budget 450
+      worth 400.00, with 50.00 left
+    line 6: order[Milan, Coat] = 15
+      10 -> 15, moving 1 cell
+    line 7: order[Paris, Dress] = 15
+      REFUSED, and nothing changed: line 5's budget is 450.00, and its cells would be worth 500.00
+    line 8: undo
+      took back line 6: 15 -> 10, moving 1 cell
+    line 9: order[Paris, Dress] = 15
+      10 -> 15, moving 1 cell
+    line 10: order[Paris, Dress] = 16
+      REFUSED, and nothing changed: line 5's budget is 450.00, and its cells would be worth 460.00
+
+    The order
+      store  Coat  Dress  total
+      Milan    10     10     20
+      Paris    10     15     25
+      total    20     25     45
+
+    """
+}
+
+test "a line is judged by the budgets that are left, after one is replaced or released" {
+  plan = """
+    dimension store: Milan, Paris
+    dimension style: Coat, Dress
+    price 10
+    order = 40
+    budget 450
+    budget 220 for order[Coat]
+    order[Milan, Coat] = 16
+    budget 600
+    order[Milan, Coat] = 40
+    release budget for order[Coat]
+    order[Milan, Coat] = 31
+    order[Milan, Coat] = 30
+    """
+
+  expect report_of(plan).text == """
+    line 3: price 10
+    line 4: order = 40
+      0 -> 40, moving 4 cells
+    line 5: budget 450
+      worth 400.00, with 50.00 left
+    line 6: budget 220 for order[Coat]
+      worth 200.00, with 20.00 left
+    line 7: order[Milan, Coat] = 16
+      REFUSED, and nothing changed: line 5's budget is 450.00, and its cells would be worth 460.00
+    line 8: budget 600
+      worth 400.00, with 200.00 left
+    line 9: order[Milan, Coat] = 40
+      REFUSED, and nothing changed: line 6's budget is 220.00, and its cells would be worth 500.00
+    line 10: release budget for order[Coat]
+    line 11: order[Milan, Coat] = 31
+      REFUSED, and nothing changed: line 8's budget is 600.00, and its cells would be worth 610.00
+    line 12: order[Milan, Coat] = 30
+      10 -> 30, moving 1 cell
+
+    The order
+      store  Coat  Dress  total
+      Milan    30     10     40
+      Paris    10     10     20
+      total    40     20     60
+
+    """
+}
+
 // Every kind of line that a budget has to judge, and whether it's refused. Each `*` is a few cells.
 const small_changes = [
   ("* += 4", false),

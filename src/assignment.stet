@@ -45,7 +45,7 @@ pub fn propose(
   selection: Selection,
   target: Int,
 ) -> List<Change> {
-  proved require order.is_on(grid)
+  proved require order.is_on(grid) and budgets.are_up_to_date(prices, order.quantities)
   claim if succeeds {
     order.allows(result) and order.would_reach(grid.cells(selection), target, result)
   }
@@ -177,12 +177,13 @@ fn is_over_budget(
   target: Int,
 ) -> Bool {
   proved require spread.is_cut_into(lots)
+  proved require budgets.are_up_to_date(prices, spread.order.quantities)
 
   if budgets.all.is_empty() or target == spread.total { return false }
 
   var steps = Steps {}
   sizes = lots.solve(target, edit steps) catch _ { return false }
   changes = evening.fair_deal(spread, lots, target, sizes)
-  budgets.check_changes(spread.order, prices, changes) catch _ { return true }
+  _ = budgets.check_changes(spread.order, prices, changes) catch _ { return true }
   false
 }

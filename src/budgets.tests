@@ -362,6 +362,27 @@ test "a line is judged by the budgets that are left, after one is replaced or re
     """
 }
 
+// The model's shops are mostly too small for a price's cells to be looked up in a budget's.
+test "a large budget keeps count through lines on few cells and on many, in it or not" {
+  lines = """
+    price 1
+    order = 3000
+    budget 5000 for order[not store1]  # worth 2000
+    order[sku1] = 60                   # 20 more
+    price 2 for order[sku1]            # 40 more
+    order[store1, sku2] = 500
+    price 9 for order[store1, sku3]
+    order[store2] += 100
+    undo
+    price 3 for order[store3]          # 2000 more
+    order[store2, sku3] += 941
+    """
+
+  report = report_of(numbered_shop([("store", 3), ("sku", 100)]).declarations() + lines)
+  expect report.refused_count == 1
+  expect report.last_outcome().ends_with("5000.00, and its cells would be worth 5001.00")
+}
+
 // Every kind of line that a budget has to judge, and whether it's refused. Each `*` is a few cells.
 const small_changes = [
   ("* += 4", false),

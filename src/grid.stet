@@ -49,6 +49,12 @@ pub fn Selection.members(self, dimension: Size) -> List<Size> {
   @picked[dimension].members()
 }
 
+pub fn Selection.cell_count(self) -> Int {
+  var count = 1
+  for picks in @picked { count *= picks.count() }
+  count
+}
+
 // In some dimension, no member is picked by both.
 pub spec fn Selection.is_apart_from(self, other: Selection) -> Bool {
   any dimension in 0..@picked.size {

@@ -43,7 +43,7 @@ pub spec fn changed(quantities: [Pieces], changes: [Change]) -> [Pieces] {
 }
 
 // Looks up those quantities, without copying the ones that stay.
-pub type Preview { before: [Pieces], moved: Map<Size, Pieces> }
+pub type Preview { pub readonly before: [Pieces], moved: Map<Size, Pieces> }
 
 pub spec fn Preview.quantities(self) -> [Pieces] {
   range_list(0, @before.size).map(cell => @moved.get(cell) else (@before.get(cell) else 0))
@@ -52,6 +52,7 @@ pub spec fn Preview.quantities(self) -> [Pieces] {
 pub fn Preview.new(order: Order, changes: [Change]) -> Preview {
   proved require order.has_cells_for(changes)
   claim result.quantities() == changed(order.quantities, changes)
+  claim result.before == order.quantities
 
   moved = Map.of(changes, change => (change.cell, change.quantity))
   Preview { before: order.quantities, moved }
@@ -63,6 +64,9 @@ pub fn Preview.quantity(self, cell: Size) -> Pieces {
   before = @before[cell]
   @moved.get(cell) else before
 }
+
+// The pieces that the cell would gain, or none if there's no change to it.
+pub fn Preview.growth(self, cell: Size) -> Int? { (try @moved.get(cell)) - @before[cell] }
 
 // A hold is on each of some cells, or only on their total.
 pub type HoldKind = cells | total

@@ -15,6 +15,12 @@ pub spec fn Prices.worth(self, cells: [Size], quantities: [Pieces]) -> Int {
   cells.sum(cell => (quantities.get(cell) else 0) * (@cents.get(cell) else 0))
 }
 
+// What one cell gains in worth, between two lists of quantities.
+pub spec fn Prices.gain_at(self, cell: Size, before: [Pieces], after: [Pieces]) -> Int {
+  price = @cents.get(cell) else 0
+  (after.get(cell) else 0) * price - (before.get(cell) else 0) * price
+}
+
 pub spec fn Prices.cover(self, cells: [Size]) -> Bool {
   every cell in cells { cell < @cents.size and @cents[cell] > 0 }
 }
@@ -75,8 +81,15 @@ pub fn Prices.value_after(self, preview: Preview, cells: [Size]) -> i128 {
   cells.sum(cell => @value(cell, preview.quantity(cell)))
 }
 
-// What the cells would be worth, if those in `scope` had a new price.
-pub fn Prices.value_if_set(
+// What the previewed changes would add to one cell's worth.
+pub fn Prices.gain(self, preview: Preview, cell: Size) -> i128 {
+  claim result == @gain_at(cell, preview.before, preview.quantities())
+
+  @value(cell, preview.growth(cell) else return 0)
+}
+
+// What the cells would gain in worth, if those in `scope` had a new price.
+pub fn Prices.gain_if_set(
   self,
   grid: Grid,
   order: Order,
@@ -86,10 +99,16 @@ pub fn Prices.value_if_set(
 ) -> i128 {
   proved require order.is_on(grid) and @cents.size == grid.cell_count
   claim every next: Prices {
-    if next.is_repriced(self, grid, scope, price) { result == next.worth(cells, order.quantities) }
+    if next.is_repriced(self, grid, scope, price) {
+      @worth(cells, order.quantities) + result == next.worth(cells, order.quantities)
+    }
   }
 
   cells.sum(cell => {
-    i128(order.quantities[cell]) * if grid.contains(scope, cell) { price } else { @cents[cell] }
+    if grid.contains(scope, cell) {
+      i128(order.quantities[cell]) * (price - @cents[cell])
+    } else {
+      0
+    }
   })
 }

@@ -25,6 +25,34 @@ pub proof fn sum_after_change(
       + if positions.has(changed) { after(changed) - before(changed) } else { 0 }
 }
 
+// A sum only needs the positions where there's something to add, in any order.
+pub proof fn sum_over_few(positions: [Size], few: [Size], term: fn(Size) -> Int) {
+  require is_rising(positions), few.all_distinct(at => at)
+  require every at in positions { term(at) == 0 or few.has(at) }
+  claim positions.sum(term) == few.sum(at => if positions.has(at) { term(at) } else { 0 })
+
+  sum_in_common(positions, few, term)
+  sum_same(positions, term, at => if few.has(at) { term(at) } else { 0 })
+}
+
+proof fn sum_in_common(positions: [Size], few: [Size], term: fn(Size) -> Int) {
+  require is_rising(positions), few.all_distinct(at => at)
+  claim positions.sum(at => if few.has(at) { term(at) } else { 0 })
+    == few.sum(at => if positions.has(at) { term(at) } else { 0 })
+  decreases few.size
+
+  if few.last() is some(last) {
+    rest = few[..few.size - 1]
+    sum_in_common(positions, rest, term)
+    sum_after_change(
+      positions,
+      last,
+      at => if rest.has(at) { term(at) } else { 0 },
+      at => if few.has(at) { term(at) } else { 0 },
+    )
+  }
+}
+
 pub fn rank(rising: [Size], position: Size) -> Size {
   claim if is_rising(rising) and rising.has(position) { rising.get(result) == position }
 

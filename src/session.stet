@@ -45,6 +45,7 @@ type Session {
 }
   claim @order.is_on(@script.grid) and @prices.cents.size == @script.grid.cell_count
   claim @history.leads_to(@order.journal, @order.quantities)
+  claim @budgets.are_up_to_date(@prices, @order.quantities)
   // No budget in force is ever exceeded, and none counts on a cell that has no price.
   claim every budget in @budgets.all {
     @script.grid.lists(budget.selection, budget.cells)
@@ -142,7 +143,7 @@ fn Session.perform(edit self, statement: Statement) -> Text {
   }
 
   claim every budget in old @budgets.all {
-    @budgets.all.has(budget)
+    @budgets.has(budget)
       or (succeeds
         and statement.action is :budget(scope, _) | :release_budget(scope)
         and budget.selection == scope)
@@ -299,10 +300,11 @@ fn Session.commit(edit self, line: Int, cells: [Size], target: Int, changes: [Ch
 
   growth = changes.sum(change => change.quantity - @order.quantities[change.cell])
   if @order.total + growth > max_pieces { fail Refusal.too_many_pieces }
-  @budgets.check_changes(@order, @prices, changes)
+  worths = @budgets.check_changes(@order, @prices, changes)
   start = @order.journal.size
   before: ProofOnly<List<Pieces>> = proof_only(@order.quantities)
   @order.reach_target(line, cells, target, changes, @curves)
+  @budgets.revalue(worths)
   @history.record(Entry { line, start, end: @order.journal.size, before })
 }
 
@@ -326,18 +328,17 @@ fn Session.undo(edit self, line: Int, latest: Entry) {
   }
 
   changes = latest.reversal(@script.grid, @order)
-  @budgets.check_changes(@order, @prices, changes)
+  worths = @budgets.check_changes(@order, @prices, changes)
   @order.apply(line, changes, @curves)
+  @budgets.revalue(worths)
   @history.take_back(line)
 }
 
 fn Session.set_price(edit self, scope: Selection, price: Price) {
   grid = @script.grid
-  for budget in @budgets.all {
-    budget.check(@prices.value_if_set(grid, @order, budget.cells, scope, price))
-  }
-
+  worths = @budgets.check_price(grid, @order, @prices, scope, price)
   @prices.set(grid, scope, price)
+  @budgets.revalue(worths)
 }
 
 // Returns what the budget's cells are worth.
@@ -345,7 +346,7 @@ fn Session.set_budget(edit self, line: Int, selection: Selection, limit: Int) ->
   cells = @script.grid.cells(selection)
   @prices.check_cover(@script.grid, cells)
   worth = @prices.value_of(@order, cells)
-  budget = Budget { line, selection, cells, limit }
+  budget = Budget { line, selection, cells, limit, worth }
   budget.check(worth)
   @budgets.set(budget)
   worth

@@ -161,13 +161,6 @@ pub fn Budgets.check_price(
 
   var worths: Worths = Map()
   for at, budget in @all {
-    invariant every key, _ in worths { key < at }
-    invariant every next: Prices {
-      if next.is_repriced(prices, grid, scope, price) {
-        would_update(worths, @all[..at], next, order.quantities)
-      }
-    }
-
     worth = budget.worth_if_set(grid, order, prices, scope, price)
     if worth == budget.worth { continue }
     budget.check(worth)
@@ -182,13 +175,7 @@ pub fn Budgets.revalue(edit self, worths: Worths) {
   claim @all.size == old @all.size
     and every at, budget in old @all { @all[at] == budget.revalued(worths.get(at)) }
 
-  for at, worth in worths {
-    invariant @all.size == old @all.size and every other, budget in old @all {
-      @all[other] == if _rest.has(other) { budget } else { budget.revalued(worths.get(other)) }
-    }
-
-    @all[at].worth = worth
-  }
+  for at, worth in worths { @all[at].worth = worth }
 }
 
 // Replaces any budget on the same cells.

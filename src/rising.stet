@@ -32,7 +32,6 @@ pub proof fn sum_over_few(positions: [Size], few: [Size], term: fn(Size) -> Int)
   claim positions.sum(term) == few.sum(at => if positions.has(at) { term(at) } else { 0 })
 
   sum_in_common(positions, few, term)
-  sum_same(positions, term, at => if few.has(at) { term(at) } else { 0 })
 }
 
 proof fn sum_in_common(positions: [Size], few: [Size], term: fn(Size) -> Int) {

@@ -15,7 +15,6 @@ proof fn changes_have_all_the_gain(
       if cells.has(change.cell) { prices.gain_at(change.cell, before, after) } else { 0 }
     })
 
-  gains_add_up(prices, cells, before, after)
   rising.sum_over_few(
     cells,
     changes.map(change => change.cell),
@@ -45,9 +44,7 @@ proof fn scope_has_all_the_gain(
     == after.worth(repriced, quantities) - before.worth(repriced, quantities)
 
   rises_add_up(before, after, cells, quantities)
-  rises_add_up(before, after, repriced, quantities)
   rising.sum_over_few(cells, scope, cell => rise_at(cell, before, after, quantities))
-  filter_sum(scope, cell => cells.has(cell), cell => rise_at(cell, before, after, quantities))
 }
 
 spec fn rise_at(cell: Size, before: Prices, after: Prices, quantities: [Pieces]) -> Int {

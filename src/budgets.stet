@@ -28,30 +28,30 @@ pub fn Budget.check(self, worth: i128) {
   if worth > @limit { fail Refusal.over_budget(@line, @limit, worth) }
 }
 
-// What its cells would be worth after some changes, which `after` previews. It goes through either
-// the changes, with a binary search for each, or its own cells, whichever is less work.
-fn Budget.worth_after(self, prices: Prices, changes: [Change], after: Preview) -> i128 {
+// A line's cells are searched for among a budget's, if the budget has this many times more.
+// Otherwise it's quicker to go through the budget's.
+const min_ratio_to_search = 32
+
+// What its cells would gain in worth from some changes, which `after` previews.
+fn Budget.gain(self, prices: Prices, changes: [Change], after: Preview) -> i128 {
   proved require @is_up_to_date(prices, after.before)
   proved require changes.all_distinct(change => change.cell)
   proved require after.quantities() == changed(after.before, changes)
-  claim result == prices.worth(@cells, after.quantities())
+  claim @worth + result == prices.worth(@cells, after.quantities())
 
   proof gains_add_up(prices, @cells, after.before, after.quantities())
   proof changes_have_all_the_gain(prices, @cells, after.before, after.quantities(), changes)
-  if changes.size * @cells.size.bit_width() >= @cells.size {
-    return @worth + @cells.sum(cell => prices.gain(after, cell))
+  if @cells.size < min_ratio_to_search * changes.size {
+    return @cells.sum(cell => prices.gain(after, cell))
   }
 
-  @worth + changes.sum(change => {
+  changes.sum(change => {
     if rising.has(@cells, change.cell) { prices.gain(after, change.cell) } else { 0 }
   })
 }
 
-// Listing a price's cells only pays for a budget that has this many times more.
-const min_ratio_to_list = 32
-
-// What its cells would be worth, if those in `scope` had a new price.
-fn Budget.worth_if_set(
+// What its cells would gain in worth, if those in `scope` had a new price.
+fn Budget.gain_if_set(
   self,
   grid: Grid,
   order: Order,
@@ -63,13 +63,13 @@ fn Budget.worth_if_set(
   proved require @is_up_to_date(prices, order.quantities)
   claim every next: Prices {
     if next.is_repriced(prices, grid, scope, price) {
-      result == next.worth(@cells, order.quantities)
+      @worth + result == next.worth(@cells, order.quantities)
     }
   }
 
   // The first test saves counting the price's cells for each of many small budgets.
-  if @cells.size < min_ratio_to_list or @cells.size < min_ratio_to_list * scope.cell_count() {
-    return @worth + prices.gain_if_set(grid, order, @cells, scope, price)
+  if @cells.size < min_ratio_to_search or @cells.size < min_ratio_to_search * scope.cell_count() {
+    return prices.gain_if_set(grid, order, @cells, scope, price)
   }
 
   cells = grid.cells(scope)
@@ -83,7 +83,7 @@ fn Budget.worth_if_set(
     scope_has_all_the_gain(prices, next, @cells, cells, repriced, order.quantities)
   }
 
-  @worth + prices.gain_if_set(grid, order, repriced, scope, price)
+  prices.gain_if_set(grid, order, repriced, scope, price)
 }
 
 // The budgets in force, from the earliest line to the latest.
@@ -133,10 +133,10 @@ pub fn Budgets.check_changes(self, order: Order, prices: Prices, changes: [Chang
   for at, budget in @all {
     invariant would_update(worths, @all[..at], prices, after.quantities())
 
-    worth = budget.worth_after(prices, changes, after)
-    if worth == budget.worth { continue }
-    budget.check(worth)
-    worths[at] = worth
+    gain = budget.gain(prices, changes, after)
+    if gain == 0 { continue }
+    budget.check(budget.worth + gain)
+    worths[at] = budget.worth + gain
   }
 
   worths
@@ -161,10 +161,10 @@ pub fn Budgets.check_price(
 
   var worths: Worths = Map()
   for at, budget in @all {
-    worth = budget.worth_if_set(grid, order, prices, scope, price)
-    if worth == budget.worth { continue }
-    budget.check(worth)
-    worths[at] = worth
+    gain = budget.gain_if_set(grid, order, prices, scope, price)
+    if gain == 0 { continue }
+    budget.check(budget.worth + gain)
+    worths[at] = budget.worth + gain
   }
 
   worths

@@ -362,7 +362,7 @@ test "a line is judged by the budgets that are left, after one is replaced or re
     """
 }
 
-// The model's shops are mostly too small for a price's cells to be looked up in a budget's.
+// The model's shops are mostly too small for a line's cells to be searched for in a budget's.
 test "a large budget keeps count through lines on few cells and on many, in it or not" {
   lines = """
     price 1

@@ -245,6 +245,7 @@ of 500,000.
   a style's total never runs out.
 - Any other refusal's reason and lines are true, and its "try" numbers are the nearest that would work.
 - A budget refuses only what would exceed it, and the figures that it reports are true.
+- A line on a few cells stays quick under a budget on very many.
 - A `spend` does just what assigning its number would, and none of the next 100 numbers fits. It's
   refused for its holds only if the fewest pieces that they allow don't fit.
 - A spread follows the proportions or the curve, and its subtotals are within three packs of their
@@ -294,10 +295,13 @@ of 500,000.
 On the largest order, an assignment to the whole order takes a few seconds, as does taking it back, and
 a short plan needs about 2 GB. With the totals of 200 stores and 500 styles all held, an assignment can
 take 10 seconds, or 30 with unlike packs or 10 million cells. A plan with a line for each of 100,000
-articles takes a second and under 100 MB.
+articles takes a second and under 100 MB. With a budget on a million cells, 20,000 one-cell lines take
+about a second too.
 
 These things make a long plan slow:
-- With a budget on a million cells, 20,000 one-cell lines take up to 90 seconds.
+- Every line that moves pieces or sets a price looks at every budget. With a budget for each of 20,000
+  articles, a line for each takes up to 5 seconds in all. With one for each of 100 stores on a million
+  cells, so do 300 lines that each price a whole style.
 - Assigning to 20,000 cells and holding each one in turn takes about 5 seconds, and the time grows with
   the square of their number.
 - On a million cells, 10,000 one-cell lines after one large hold take up to 16 seconds, and 500
